@@ -1,0 +1,13 @@
+# Notes
+
+## Open questions
+- Should an unrecognized line count in the key? It may be a recipient ("Ann Lee") or a separate home ("Garden Cottage"). It counts, since merging two homes does more harm than missing a duplicate.
+- Should 62704 and 62704-1234 match? They don't, since the spec says that postal codes keep every digit.
+
+## Rules that must always hold
+1. Tidying a tidied address changes neither its lines nor its key.
+2. My house number, unit number and postal code keep every digit, including leading zeros.
+3. A word is never treated as a street type if that would leave my street without a name.
+4. No word that I typed is lost, and one that isn't recognized is kept.
+5. The usual ways of typing my address give one key, and my neighbor's address gives another.
+6. Whatever I type gets an answer, and a reading that could have gone either way is reported.
