@@ -1,0 +1,27 @@
+fn shown(typed: Str) -> Text { segments(typed).map(segment => segment.join(" ")).join(", ") }
+
+test shown {
+  ""                              => ""
+  " ,\n. - "                      => ""
+  " 12  main\tst.,,Salem\r\nOR "  => "12 MAIN ST, SALEM, OR"
+  "P.O. Box 7; N.W.; St.Paul"     => "PO BOX 7, NW, ST PAUL"
+  "N.Main, N.O'Hara"              => "N MAIN, N O'HARA"
+  "Apt.#04, km 12.5"              => "APT # 04, KM 12.5"
+  "12–14 O’Hara St - rear (left)" => "12-14 O'HARA ST, REAR, LEFT"
+  "12½ Große\u{a0}Straße"         => "12½ GROSSE STRASSE"
+  "\u{feff}Mon\u{ad}tre\u{301}al" => "MONTRÉAL"
+}
+
+test "splitting keeps every digit, in order" (typed: Text) {
+  expect shown(typed).chars.filter(unicode.is_digit) == typed.chars.filter(unicode.is_digit)
+}
+
+test "splitting keeps every letter, in order" (typed: List<Ascii>) {
+  text = Text.of(typed)
+  letters = text.upper_ascii().chars.filter(unicode.is_letter)
+  expect shown(text).chars.filter(unicode.is_letter) == letters
+}
+
+test "tokens split into themselves" (typed: Text) {
+  expect segments(shown(typed)) == segments(typed)
+}
