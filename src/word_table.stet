@@ -1,0 +1,92 @@
+// One of the user's word tables, indexed so that any spelling finds its standard form.
+
+import ./tokens { is_number }
+
+pub type TableError = empty_row | blank_spelling | has_digit(Text) | two_meanings(Text)
+
+pub TableError is Shown {
+  fn text(self) -> Text {
+    match self {
+      :empty_row => "a table has an empty row"
+      :blank_spelling => "a table has a spelling with no words in it"
+      :has_digit(spelling) => "a table's spellings can't have digits, as {spelling} does"
+      :two_meanings(spelling) => "a table gives {spelling} two standard forms"
+    }
+  }
+}
+
+// A spelling is an abbreviation if its row has a longer one.
+type Entry { standard: Text, is_abbreviation: Bool }
+
+// A spelling may be a phrase of several tokens, such as NEW YORK.
+pub type WordTable { entries: Map<List<Text>, Entry>, longest_phrase: Size }
+
+// Each row is a standard form, followed by the other ways of typing it.
+pub fn WordTable.new(rows: [List<Text>]) -> WordTable fails TableError {
+  var entries = Map<List<Text>, Entry>(), longest_phrase: Size = 0
+  for row in rows {
+    phrases = row.map(spelling => phrase_of(spelling))
+    standard = phrases.first()?.join(" ") else fail :empty_row
+    for phrase in phrases {
+      spelling = phrase.join(" ")
+      if entries.get(phrase) is some(earlier) and earlier.standard != standard {
+        fail :two_meanings(spelling)
+      }
+
+      is_abbreviation = phrases.any(other => other.join(" ").size > spelling.size)
+      entries[phrase] = Entry { standard, is_abbreviation }
+      longest_phrase = max(longest_phrase, phrase.size)
+    }
+  }
+
+  WordTable { entries, longest_phrase }
+}
+
+fn phrase_of(spelling: Str) -> List<Text> fails TableError {
+  phrase = tokens.segments(spelling).flatten()
+  if phrase.is_empty() { fail :blank_spelling }
+
+  // Such a row could add digits to an address, or take them away.
+  if phrase.any(token => is_number(token)) { fail :has_digit(spelling) }
+  phrase
+}
+
+pub fn WordTable.standard(self, phrase: [Text]) -> Text? { @entries.get(phrase)?.standard }
+
+pub fn WordTable.has(self, phrase: [Text]) -> Bool {
+  phrase.size <= @longest_phrase and @entries.has(phrase)
+}
+
+pub fn WordTable.is_abbreviation(self, phrase: [Text]) -> Bool {
+  @entries.get(phrase) is some(entry) and entry.is_abbreviation
+}
+
+// Returns the number of tokens in the longest spelling that `run` starts with.
+pub fn WordTable.match_start(self, run: [Text]) -> Size? {
+  claim if result is some(size) { 0 < size <= run.size }
+
+  for size in reverse 1..min(@longest_phrase, run.size) + 1 {
+    if @has(run[..size]) { return size }
+  }
+
+  none
+}
+
+// Returns the number of tokens in the longest spelling that `run` ends with.
+pub fn WordTable.match_end(self, run: [Text]) -> Size? {
+  claim if result is some(size) { 0 < size <= run.size }
+
+  for size in reverse 1..min(@longest_phrase, run.size) + 1 {
+    if @has(run[run.size - size..]) { return size }
+  }
+
+  none
+}
+
+pub fn WordTable.starts(self, run: [Text]) -> Bool { @match_start(run) is not none }
+
+pub fn WordTable.ends(self, run: [Text]) -> Bool { @match_end(run) is not none }
+
+pub fn WordTable.occurs_in(self, run: [Text]) -> Bool {
+  any at in 0..run.size { @starts(run[at..]) }
+}

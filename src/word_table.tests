@@ -1,0 +1,36 @@
+fn run_of(typed: Str) -> List<Text> { tokens.segments(typed).flatten() }
+
+fn regions() -> WordTable {
+  WordTable.new([["va", "Virginia"], ["WV", "West Virginia", "W. Va."]])
+}
+
+test "any spelling finds the standard form" {
+  expect regions().standard(run_of(each("wv", "west  virginia", "W.Va", "W.V."))) == "WV"
+  expect regions().standard(run_of("Virginia")) == "VA"
+  expect regions().standard(run_of("West")) is none
+}
+
+test "the longest spelling is the one that matches" {
+  expect regions().match_end(run_of("Elkins West Virginia")) == 2
+  expect regions().match_start(run_of("Virginia Beach")) == 1
+  expect regions().match_end(run_of("Virginia Beach")) is none
+  expect regions().occurs_in(run_of("Old Virginia Road"))
+  expect not regions().occurs_in([])
+}
+
+test "all but a row's longest spelling are abbreviations" {
+  expect regions().is_abbreviation(run_of("W Va"))
+  expect not regions().is_abbreviation(run_of("West Virginia"))
+}
+
+test "a table that could spoil an address is refused" {
+  expect WordTable.new([[]]) fails :empty_row
+  expect WordTable.new([[" . ", "Street"]]) fails :blank_spelling
+  expect WordTable.new([["1st", "First"]]) fails :has_digit("1st")
+  expect WordTable.new([["ST", "Street"], ["STR", "St."]]) fails :two_meanings("ST")
+}
+
+test "a standard form may have several rows" {
+  types = WordTable.new([["AVE", "Avenue"], ["Ave", "Av"]])
+  expect types.standard(run_of(each("av", "avenue"))) == "AVE"
+}
