@@ -1,0 +1,29 @@
+// A labeled word. Every change to a word's spelling is made here.
+
+import ./word_table { WordTable }
+
+pub table Label | description: Str {
+  direction     | "a direction"
+  name_prefix   | "a prefix of a name"
+  street_name   | "part of the street's name"
+  street_type   | "the street's type"
+}
+
+// A phrase that a table lists, such as NEW YORK, is one Word with several items in `typed`.
+pub type Word {
+  pub readonly label: Label,
+  // What was typed, in capitals and without stray punctuation.
+  pub readonly typed: List<Text>,
+  // What the mailing lines show for it.
+  pub readonly text: Text,
+}
+
+internal fn Word.kept(label: Label, typed: [Text]) -> Word {
+  Word { label, typed, text: typed.join(" ") }
+}
+
+// Returns a phrase in its standard form, or as it was typed if the table doesn't have it.
+internal fn Word.standardized(label: Label, typed: [Text], spellings: WordTable) -> Word {
+  text = spellings.standard(typed) else return Word.kept(label, typed)
+  Word { label, typed, text }
+}
