@@ -1,0 +1,75 @@
+// A country's line order, which says where each part of an address is printed.
+
+import ./word { Word }
+
+pub table Part | description: Str {
+  house_number | "house number"
+  street       | "street"
+  city         | "city"
+}
+
+// Words that were typed together as one part. Unrecognized words have no part.
+pub data Piece { part: Part?, words: List<Word> }
+
+pub type LayoutError = missing_part(Part) | repeated_part(Part)
+
+pub LayoutError is Shown {
+  fn text(self) -> Text {
+    match self {
+      :missing_part(part) => "the line order has no {part.description}"
+      :repeated_part(part) => "the line order has the {part.description} twice"
+    }
+  }
+}
+
+// An address can't be read without knowing the order of these.
+const required_parts: List<Part> = [:house_number, :street, :city]
+
+// `inserted` is 0 on one of the layout's own lines, and orders the lines that are added below it.
+type Place { line: Int, inserted: Int = 0, column: Int = 0 }
+
+Place is Ordered
+
+pub type Layout { places: Map<Part, Place> }
+
+pub fn Layout.new(lines: [List<Part>]) -> Layout fails LayoutError {
+  var places = Map<Part, Place>()
+  for line, parts in lines {
+    for column, part in parts {
+      if places.has(part) { fail :repeated_part(part) }
+      places[part] = Place { line, column }
+    }
+  }
+
+  for part in required_parts {
+    if not places.has(part) { fail :missing_part(part) }
+  }
+
+  Layout { places }
+}
+
+// A part that the layout leaves out counts as coming after all those that it has.
+pub fn Layout.is_before(self, first: Part, second: Part) -> Bool {
+  place = @places.get(first) else return false
+  other = @places.get(second) else return true
+  place < other
+}
+
+type PlacedPiece { place: Place, words: List<Word> }
+
+// Returns the words of each mailing line. A piece that has no place in the layout gets a line of
+// its own, below the piece that was typed before it.
+pub fn Layout.arrange(self, pieces: [Piece]) -> List<List<Word>> {
+  var placed = List<PlacedPiece>(), line = -1
+  for at, piece in pieces {
+    place = @place_of(piece) else Place { line, inserted: at + 1 }
+    placed.push(PlacedPiece { place, words: piece.words })
+    line = place.line
+  }
+
+  placed.sort_by(piece => piece.place)
+  lines = placed.chunks_by(piece => (piece.place.line, piece.place.inserted))
+  lines.map(on_line => on_line.flat_map(piece => piece.words))
+}
+
+fn Layout.place_of(self, piece: Piece) -> Place? { @places.get(try piece.part) }
