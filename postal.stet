@@ -1,3 +1,48 @@
 // Rewrites freely typed street addresses into a standard mailing form and a matching key.
 
 pub module
+
+import ./src/layout { Layout }
+import ./src/reading
+import ./src/tokens
+import ./src/vocabulary { Vocabulary }
+import ./src/word
+import ./src/word_table
+
+pub type Tables = vocabulary.Tables
+pub type TypePosition = vocabulary.TypePosition
+pub type Part = layout.Part
+pub type Word = word.Word
+pub type Label = word.Label
+pub type TableError = word_table.TableError
+pub type LayoutError = layout.LayoutError
+
+// One country's way of writing addresses. Make it once, and use it for any number of them.
+pub type Country { vocabulary: Vocabulary, layout: Layout }
+
+// `line_order` lists the parts on each mailing line, from the top. It needs a house number, a
+// street and a city.
+pub fn Country.new(tables: Tables, line_order: [List<Part>]) -> Country
+    fails TableError | LayoutError {
+  Country { vocabulary: Vocabulary(tables), layout: Layout(line_order) }
+}
+
+pub data Address {
+  // The mailing lines, with a newline between each and the next.
+  text: Text,
+  // Each word with its label, in the order that they were typed.
+  words: List<Word>,
+}
+
+pub fn Address.lines(self) -> List<Str> { @text.lines() }
+
+// Rewrites an address, which may be typed on one line or on several.
+pub fn Country.tidy(self, typed: Str) -> Address {
+  pieces = reading.read_pieces(tokens.segments(typed), @vocabulary, @layout)
+  lines = @layout.arrange(pieces)
+
+  Address {
+    text: lines.map(line => word.joined(line)).join("\n"),
+    words: pieces.flat_map(piece => piece.words),
+  }
+}

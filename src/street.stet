@@ -94,6 +94,12 @@ fn route_type(run: [Text], vocabulary: Vocabulary) -> (Size, Size)? {
   trailing_type(run[..run.size - 1], vocabulary)
 }
 
+// Whether some word of `run` could be the type of a street that has a name.
+pub fn has_street_type(run: [Text], vocabulary: Vocabulary) -> Bool {
+  leading_type(run, vocabulary) is not none
+    or (not run.is_empty() and vocabulary.street_types.occurs_in(run[1..]))
+}
+
 // Labels the words of a name. The last one is never a prefix, since it has nothing to stand before.
 pub fn name_words(label: Label, name: [Text], vocabulary: Vocabulary) -> List<Word> {
   var words = List<Word>(), has_begun = false

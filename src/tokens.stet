@@ -77,3 +77,13 @@ pub fn is_lone_letter(token: Str) -> Bool {
 
 // Whether a token could pick out one road or unit, as in Highway 66 or Suite B.
 pub fn is_identifier(token: Str) -> Bool { is_number(token) or is_lone_letter(token) }
+
+// Whether a token is digits and then a word's ending, as in 5TH or 2ÈME.
+pub fn looks_ordinal(token: Str) -> Bool {
+  (number, ending) = unicode.split_prefix_where(token, unicode.is_digit)
+  not number.is_empty() and ending.char_count() >= 2 and ending.chars.all(unicode.is_letter)
+}
+
+pub fn is_fraction(token: Str) -> Bool {
+  token.char_list() is ['1'..='9', '/', '1'..='9'] | ['¼' | '½' | '¾']
+}

@@ -3,10 +3,13 @@
 import ./word_table { WordTable }
 
 pub table Label | description: Str {
+  house_number  | "the house number"
   direction     | "a direction"
   name_prefix   | "a prefix of a name"
   street_name   | "part of the street's name"
   street_type   | "the street's type"
+  city          | "part of the city's name"
+  unrecognized  | "an unrecognized word"
 }
 
 // A phrase that a table lists, such as NEW YORK, is one Word with several items in `typed`.
@@ -27,3 +30,5 @@ internal fn Word.standardized(label: Label, typed: [Text], spellings: WordTable)
   text = spellings.standard(typed) else return Word.kept(label, typed)
   Word { label, typed, text }
 }
+
+pub fn joined(words: [Word]) -> Text { words.map(word => word.text).join(" ") }

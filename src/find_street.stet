@@ -1,0 +1,92 @@
+// Finds the house number and the street.
+
+import ./draft { Draft, Run }
+import ./layout { Layout }
+import ./street { has_street_type }
+import ./tokens { is_fraction, is_lone_letter, is_number, looks_ordinal }
+import ./vocabulary { Vocabulary }
+
+// The length of words such as "bis" and "ter".
+const longest_number_suffix = 3
+
+// Where a house number is. Its street is in the same run, or in the next one if a comma parts them.
+type HouseNumber { index: Size, start: Size, end: Size, is_street_typed: Bool }
+
+// Marks the first house number whose street has a type, or else just the first. All of the run
+// beside it is marked as the street.
+pub fn mark_numbered_street(edit draft: Draft, vocabulary: Vocabulary, layout: Layout) {
+  is_number_first = layout.is_before(:house_number, :street)
+
+  var candidates = List<HouseNumber>()
+  for index, run in draft.runs {
+    if not run.is_free() { continue }
+    candidate = if is_number_first {
+      number_before_street(draft.runs, index, vocabulary)
+    } else {
+      number_after_street(draft.runs, index, vocabulary)
+    }
+
+    if candidate is some(number) { candidates.push(number) }
+  }
+
+  number = candidates.min_by(candidate => not candidate.is_street_typed) else return
+  draft.mark(number.index, number.start, number.end, :house_number)
+  marked = if number.start == 0 { number.index } else { number.index + 1 }
+  draft.mark_run(if is_number_first { marked + 1 } else { marked - 1 }, :street)
+}
+
+fn number_before_street(runs: [Run], index: Size, vocabulary: Vocabulary) -> HouseNumber? {
+  run = runs[index].tokens
+  start = try run.find_where(token => is_number(token))
+  end = if starts_with_suffix(run[start + 1..], vocabulary) { start + 2 } else { start + 1 }
+
+  is_alone = start == 0 and end == run.size
+  name = if is_alone { try free_tokens(runs, index + 1) } else { run[end..] }
+  first = try name.first()
+  is_street_typed = has_street_type(name, vocabulary)
+
+  // The first numbers of "4, 12 Main St", "5th Avenue" and "Highway 66 West" aren't house numbers.
+  if is_alone and is_number(first) and not looks_ordinal(first) { return none }
+  is_name = looks_ordinal(run[start])
+    and vocabulary.type_position == :after_name
+    and vocabulary.street_types.starts(name)
+
+  if is_name or (vocabulary.street_types.ends(run[..start]) and not is_street_typed) { return none }
+  HouseNumber { index, start, end, is_street_typed }
+}
+
+// Whether the first token belongs to the number before it, as in "12 1/2" or "12 bis rue Cler".
+fn starts_with_suffix(run: [Text], vocabulary: Vocabulary) -> Bool {
+  first = run.first() else return false
+  if is_fraction(first) or (run.size == 1 and is_lone_letter(first)) { return true }
+
+  vocabulary.type_position == :before_name
+    and first.char_count() <= longest_number_suffix
+    and not vocabulary.street_types.starts(run)
+    and run.size > 2
+    and vocabulary.street_types.starts(run[1..])
+}
+
+// The last number is taken, since a name may hold one, as in "Via 20 Settembre 4".
+fn number_after_street(runs: [Run], index: Size, vocabulary: Vocabulary) -> HouseNumber? {
+  run = runs[index].tokens
+  start = try run.find_last_where(token => is_number(token))
+  end = if run.size == start + 2 and is_lone_letter(run[start + 1]) { start + 2 } else { start + 1 }
+
+  name = if start == 0 { try free_tokens(runs, index - 1) } else { run[..start] }
+  if name.is_empty() { return none }
+  HouseNumber { index, start, end, is_street_typed: has_street_type(name, vocabulary) }
+}
+
+fn free_tokens(runs: [Run], index: Int) -> [Text]? {
+  run = try runs.get(index)
+  if run.is_free() { run.tokens[..] } else { none }
+}
+
+// With no house number to go by, the street is the first free run that has a street type.
+pub fn mark_unnumbered_street(edit draft: Draft, vocabulary: Vocabulary) {
+  if draft.has(:street) { return }
+
+  found = draft.runs.find_where(run => run.is_free() and has_street_type(run.tokens, vocabulary))
+  if found is some(index) { draft.mark_run(index, :street) }
+}

@@ -1,0 +1,33 @@
+// Reads an address in two passes. The first finds its parts, and the second labels their words.
+
+import ./draft { Draft, Run }
+import ./find_locality
+import ./find_street
+import ./layout { Layout, Piece }
+import ./street { name_words, street_words }
+import ./vocabulary { Vocabulary }
+import ./word { Word }
+
+// Returns an address's pieces, in the order that they were typed.
+pub fn read_pieces(segments: [List<Text>], vocabulary: Vocabulary, layout: Layout) -> List<Piece> {
+  runs = find_parts(segments, vocabulary, layout).runs
+  runs.map(run => Piece { part: run.part, words: words_of(run, vocabulary) })
+}
+
+// The parts with the surest signs go first, and each one narrows the search for the rest.
+fn find_parts(segments: [List<Text>], vocabulary: Vocabulary, layout: Layout) -> Draft {
+  var draft = Draft(segments)
+  find_street.mark_numbered_street(edit draft, vocabulary, layout)
+  find_street.mark_unnumbered_street(edit draft, vocabulary)
+  find_locality.mark_city(edit draft, layout)
+  draft
+}
+
+fn words_of(run: Run, vocabulary: Vocabulary) -> List<Word> {
+  part = run.part else return run.tokens.map(token => Word.kept(:unrecognized, [token]))
+  match part {
+    :house_number => [Word.kept(:house_number, run.tokens)]
+    :street => street_words(run.tokens, vocabulary)
+    :city => name_words(:city, run.tokens, vocabulary)
+  }
+}

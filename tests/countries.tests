@@ -1,0 +1,63 @@
+// Small countries for the tests, each with a different line order.
+
+import postal { Country, Tables }
+
+fn english() -> Tables {
+  Tables {
+    street_types: [
+      ["ST", "Street", "Str"],
+      ["AVE", "Avenue", "Av"],
+      ["RD", "Road"],
+      ["DR", "Drive"],
+      ["CT", "Court"],
+      ["HWY", "Highway"],
+      ["PL", "Place"],
+      ["PARK"],
+    ],
+    directions: [
+      ["N", "North"],
+      ["S", "South"],
+      ["E", "East"],
+      ["W", "West"],
+      ["NE", "Northeast", "North East"],
+      ["NW", "Northwest", "North West"],
+    ],
+    name_prefixes: [["Saint", "St"], ["Sainte", "Ste"], ["Mount", "Mt"]],
+  }
+}
+
+pub fn usa() -> Country {
+  tables = english()
+  Country(tables, [[:house_number, :street], [:city]])
+}
+
+pub fn france() -> Country {
+  tables = Tables {
+    street_types: [["RUE", "R"], ["AV", "Avenue"], ["BD", "Boulevard"]],
+    type_position: :before_name,
+  }
+
+  Country(tables, [[:house_number, :street], [:city]])
+}
+
+pub fn spain() -> Country {
+  tables = Tables {
+    street_types: [["CALLE", "C/", "Cl"], ["AVDA", "Avenida"], ["VIA", "Vía"]],
+    type_position: :before_name,
+  }
+
+  Country(tables, [[:street, :house_number], [:city]])
+}
+
+pub fn hungary() -> Country {
+  tables = Tables { street_types: [["UTCA", "u"], ["KÖRÚT", "krt"]] }
+  Country(tables, [[:city], [:street, :house_number]])
+}
+
+// Returns the mailing lines, with a slash between them.
+pub fn mailed(country: Country, typed: Str) -> Text { country.tidy(typed).lines().join(" / ") }
+
+// Returns the words that were given a label.
+pub fn labeled(country: Country, typed: Str, label: postal.Label) -> Text {
+  country.tidy(typed).words.filter(word => word.label == label).map(word => word.text).join(" ")
+}
