@@ -2,6 +2,7 @@
 
 pub module
 
+import ./src/key { comparison_key }
 import ./src/layout { Layout }
 import ./src/reading
 import ./src/tokens
@@ -30,6 +31,8 @@ pub fn Country.new(tables: Tables, line_order: [List<Part>]) -> Country
 pub data Address {
   // The mailing lines, with a newline between each and the next.
   text: Text,
+  // Equal for two ways of typing one address. Only compare keys from the same Country.
+  key: Text,
   // Each word with its label, in the order that they were typed.
   words: List<Word>,
 }
@@ -43,6 +46,7 @@ pub fn Country.tidy(self, typed: Str) -> Address {
 
   Address {
     text: lines.map(line => word.joined(line)).join("\n"),
+    key: comparison_key(lines.flatten(), @vocabulary),
     words: pieces.flat_map(piece => piece.words),
   }
 }

@@ -1,0 +1,28 @@
+import ./countries { france, spain, usa }
+
+fn is_same(a: Str, b: Str) -> Bool { usa().tidy(a).key == usa().tidy(b).key }
+
+test "the key is the standard words, in the order of the mailing lines" {
+  expect usa().tidy("012 North Main Street,\nSalem").key == "012 N MAIN ST SALEM"
+  expect spain().tidy("Avenida de América, 12 b, León").key == "AVDA DE AMERICA 12B LEON"
+  expect france().tidy("3 r. St-Denis").key == "3 RUE SAINT DENIS"
+}
+
+test "ways of typing one address match" {
+  expect is_same("12 O’Hara St., Winston-Salem", "12 ohara street\nwinston salem")
+  expect is_same("12-B Cañon Rd", "12b Canon Road")
+  expect is_same("12 Ct St", "12 Court Street")
+  expect is_same("12 Old St Charles Rd", "12 Old Saint Charles Road")
+}
+
+test "different addresses don't" {
+  expect not is_same("012 Main St", "12 Main St")
+  expect not is_same("12-14 Main St", "1214 Main St")
+  expect not is_same("1 1/2 Main St", "11/2 Main St")
+  expect not is_same("1 23rd St", "12 3rd St")
+  expect not is_same("12E Main St", "12 E Main St")
+  expect not is_same("12 N St", "12 North St")
+  expect not is_same("12 N Main St", "12 Main St N")
+  expect not is_same("12 Main St", "Garden Cottage, 12 Main St")
+  expect not is_same("12 कुल Rd", "12 कल Rd")
+}
