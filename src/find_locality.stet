@@ -4,7 +4,15 @@ import ./draft { Draft }
 import ./layout { Layout, Part }
 
 pub fn mark_city(edit draft: Draft, layout: Layout) {
-  if farthest_from_street(draft, layout) is some(index) { draft.mark_run(index, :city) }
+  found = city_beside(draft, :postal_code, layout) else farthest_from_street(draft, layout)
+  if found is some(index) { draft.mark_run(index, :city) }
+}
+
+// Returns the free run that touches `anchor`, on the side where the layout puts the city.
+fn city_beside(draft: Draft, anchor: Part, layout: Layout) -> Size? {
+  at = try draft.find(anchor)
+  index = if layout.is_before(:city, anchor) { at - 1 } else { at + 1 }
+  if draft.runs.get(index) is some(run) and run.is_free() { index } else { none }
 }
 
 // Districts and buildings come between a street and its city.

@@ -6,6 +6,7 @@ pub table Part | description: Str {
   house_number | "house number"
   street       | "street"
   city         | "city"
+  postal_code  | "postal code"
 }
 
 // Words that were typed together as one part. Unrecognized words have no part.

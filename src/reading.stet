@@ -2,6 +2,7 @@
 
 import ./draft { Draft, Run }
 import ./find_locality
+import ./find_postal_code
 import ./find_street
 import ./layout { Layout, Piece }
 import ./street { name_words, street_words }
@@ -17,6 +18,7 @@ pub fn read_pieces(segments: [List<Text>], vocabulary: Vocabulary, layout: Layou
 // The parts with the surest signs go first, and each one narrows the search for the rest.
 fn find_parts(segments: [List<Text>], vocabulary: Vocabulary, layout: Layout) -> Draft {
   var draft = Draft(segments)
+  find_postal_code.mark_postal_code(edit draft, vocabulary, layout)
   find_street.mark_numbered_street(edit draft, vocabulary, layout)
   find_street.mark_unnumbered_street(edit draft, vocabulary)
   find_locality.mark_city(edit draft, layout)
@@ -29,5 +31,6 @@ fn words_of(run: Run, vocabulary: Vocabulary) -> List<Word> {
     :house_number => [Word.kept(:house_number, run.tokens)]
     :street => street_words(run.tokens, vocabulary)
     :city => name_words(:city, run.tokens, vocabulary)
+    :postal_code => [Word.postal_code(run.tokens, vocabulary.postal_codes)]
   }
 }

@@ -1,5 +1,6 @@
 // The word tables that the user supplies for a country.
 
+import ./postal_code { PostalCodes }
 import ./word_table { TableError, WordTable }
 
 // Each row is a standard form and then its other spellings, as in ["AVE", "Avenue", "Av"].
@@ -9,6 +10,8 @@ pub data Tables {
   directions: List<List<Text>> = [],
   // Words that come before a name, such as Saint, Mount and Fort.
   name_prefixes: List<List<Text>> = [["Saint", "St"]],
+  // Patterns such as "99999-9999" or "A9A 9A9", where 9 is a digit and A is a letter.
+  postal_codes: List<Text> = ["9999", "99999", "999999", "99999-9999"],
   type_position: TypePosition = :after_name,
 }
 
@@ -20,6 +23,7 @@ pub data Vocabulary {
   street_types: WordTable,
   directions: WordTable,
   name_prefixes: WordTable,
+  postal_codes: PostalCodes,
   type_position: TypePosition,
 }
 
@@ -28,6 +32,7 @@ pub fn Vocabulary.new(tables: Tables) -> Vocabulary fails TableError {
     street_types: WordTable(tables.street_types),
     directions: WordTable(tables.directions),
     name_prefixes: WordTable(tables.name_prefixes),
+    postal_codes: PostalCodes(tables.postal_codes),
     type_position: tables.type_position,
   }
 }

@@ -1,5 +1,6 @@
 // A labeled word. Every change to a word's spelling is made here.
 
+import ./postal_code { PostalCodes }
 import ./word_table { WordTable }
 
 pub table Label | description: Str {
@@ -9,6 +10,7 @@ pub table Label | description: Str {
   street_name   | "part of the street's name"
   street_type   | "the street's type"
   city          | "part of the city's name"
+  postal_code   | "the postal code"
   unrecognized  | "an unrecognized word"
 }
 
@@ -29,6 +31,11 @@ internal fn Word.kept(label: Label, typed: [Text]) -> Word {
 internal fn Word.standardized(label: Label, typed: [Text], spellings: WordTable) -> Word {
   text = spellings.standard(typed) else return Word.kept(label, typed)
   Word { label, typed, text }
+}
+
+internal fn Word.postal_code(typed: [Text], codes: PostalCodes) -> Word {
+  text = codes.standard(typed) else return Word.kept(:postal_code, typed)
+  Word { label: :postal_code, typed, text }
 }
 
 pub fn joined(words: [Word]) -> Text { words.map(word => word.text).join(" ") }

@@ -2,7 +2,12 @@
 
 import ./tokens { is_number }
 
-pub type TableError = empty_row | blank_spelling | has_digit(Text) | two_meanings(Text)
+pub type TableError =
+  | empty_row
+  | blank_spelling
+  | has_digit(Text)
+  | two_meanings(Text)
+  | bad_postal_pattern(Text)
 
 pub TableError is Shown {
   fn text(self) -> Text {
@@ -11,6 +16,7 @@ pub TableError is Shown {
       :blank_spelling => "a table has a spelling with no words in it"
       :has_digit(spelling) => "a table's spellings can't have digits, as {spelling} does"
       :two_meanings(spelling) => "a table gives {spelling} two standard forms"
+      :bad_postal_pattern(pattern) => "{pattern} isn't a postal code pattern, such as A9A 9A9"
     }
   }
 }

@@ -27,8 +27,15 @@ fn english() -> Tables {
 }
 
 pub fn usa() -> Country {
-  tables = english()
-  Country(tables, [[:house_number, :street], [:city]])
+  tables = Tables { ..english(), postal_codes: ["99999", "99999-9999"] }
+
+  Country(tables, [[:house_number, :street], [:city, :postal_code]])
+}
+
+pub fn britain() -> Country {
+  postal_codes: List<Text> = ["A9 9AA", "A99 9AA", "A9A 9AA", "AA9 9AA", "AA99 9AA", "AA9A 9AA"]
+  tables = Tables { ..english(), postal_codes }
+  Country(tables, [[:house_number, :street], [:city], [:postal_code]])
 }
 
 pub fn france() -> Country {
@@ -37,7 +44,7 @@ pub fn france() -> Country {
     type_position: :before_name,
   }
 
-  Country(tables, [[:house_number, :street], [:city]])
+  Country(tables, [[:house_number, :street], [:postal_code, :city]])
 }
 
 pub fn spain() -> Country {
@@ -46,12 +53,12 @@ pub fn spain() -> Country {
     type_position: :before_name,
   }
 
-  Country(tables, [[:street, :house_number], [:city]])
+  Country(tables, [[:street, :house_number], [:postal_code, :city]])
 }
 
 pub fn hungary() -> Country {
   tables = Tables { street_types: [["UTCA", "u"], ["KÖRÚT", "krt"]] }
-  Country(tables, [[:city], [:street, :house_number]])
+  Country(tables, [[:city], [:street, :house_number], [:postal_code]])
 }
 
 // Returns the mailing lines, with a slash between them.
