@@ -16,6 +16,18 @@ fn Run.section(self, start: Size, end: Size, part: Part?) -> List<Run> {
   [Run { part, tokens: @tokens[start..end], starts_segment: @starts_segment and start == 0 }]
 }
 
+fn Run.split(self, part: Part, size_at: pure fn([Text], Size) -> Size?) -> List<Run> {
+  var sections = List<Run>(), done: Size = 0
+  for at in 0..@tokens.size {
+    if at >= done and size_at(@tokens, at) is some(size) {
+      sections += @section(done, at, @part) + @section(at, at + size, part)
+      done = at + size
+    }
+  }
+
+  sections + @section(done, @tokens.size, @part)
+}
+
 pub type Draft { pub readonly runs: List<Run> }
 
 pub fn Draft.new(segments: [List<Text>]) -> Draft {
@@ -38,6 +50,12 @@ pub fn Draft.mark_run(edit self, index: Size, part: Part) {
   require index < @runs.size
 
   @runs[index].part = part
+}
+
+// Marks every match in the free runs. `size_at` is given a run's tokens and a position, and returns
+// the size of the match that starts there.
+pub fn Draft.mark_each(edit self, part: Part, size_at: pure fn([Text], Size) -> Size?) {
+  @runs = @runs.flat_map(run => if run.is_free() { run.split(part, size_at) } else { [run] })
 }
 
 // Returns the index of the first run that has this part.

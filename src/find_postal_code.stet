@@ -25,7 +25,7 @@ fn candidates(draft: Draft, vocabulary: Vocabulary) -> List<Candidate> {
   for index, run in draft.runs {
     var end: Size = 0
     for start, token in run.tokens {
-      if start < end { continue }
+      if start < end or expects_number(run.tokens[..start], vocabulary) { continue }
       if vocabulary.postal_codes.match_start(run.tokens[start..]) is some(size) {
         end = start + size
         found.push(Candidate { index, start, end, is_first_number })
@@ -36,6 +36,11 @@ fn candidates(draft: Draft, vocabulary: Vocabulary) -> List<Candidate> {
   }
 
   found
+}
+
+// Whether the next number belongs to a unit or a box.
+fn expects_number(before: [Text], vocabulary: Vocabulary) -> Bool {
+  vocabulary.unit_words.ends(before) or vocabulary.box_words.ends(before)
 }
 
 fn is_house_number(code: Candidate, run: [Text], vocabulary: Vocabulary, layout: Layout) -> Bool {

@@ -3,7 +3,7 @@
 import ./draft { Draft, Run }
 import ./layout { Layout }
 import ./street { has_street_type }
-import ./tokens { is_fraction, is_lone_letter, is_number, looks_ordinal }
+import ./tokens { is_fraction, is_lone_letter, is_number, is_plain_number, looks_ordinal }
 import ./vocabulary { Vocabulary }
 
 // The length of words such as "bis" and "ter".
@@ -30,8 +30,11 @@ pub fn mark_numbered_street(edit draft: Draft, vocabulary: Vocabulary, layout: L
   }
 
   number = candidates.min_by(candidate => not candidate.is_street_typed) else return
-  draft.mark(number.index, number.start, number.end, :house_number)
-  marked = if number.start == 0 { number.index } else { number.index + 1 }
+  has_sign = draft.runs[number.index].tokens.get(number.start - 1) == "#"
+  start = if has_sign { number.start - 1 } else { number.start }
+  draft.mark(number.index, start, number.end, :house_number)
+
+  marked = if start == 0 { number.index } else { number.index + 1 }
   draft.mark_run(if is_number_first { marked + 1 } else { marked - 1 }, :street)
 }
 
@@ -46,7 +49,7 @@ fn number_before_street(runs: [Run], index: Size, vocabulary: Vocabulary) -> Hou
   is_street_typed = has_street_type(name, vocabulary)
 
   // The first numbers of "4, 12 Main St", "5th Avenue" and "Highway 66 West" aren't house numbers.
-  if is_alone and is_number(first) and not looks_ordinal(first) { return none }
+  if is_alone and is_plain_number(first) { return none }
   is_name = looks_ordinal(run[start])
     and vocabulary.type_position == :after_name
     and vocabulary.street_types.starts(name)
@@ -85,7 +88,7 @@ fn free_tokens(runs: [Run], index: Int) -> [Text]? {
 
 // With no house number to go by, the street is the first free run that has a street type.
 pub fn mark_unnumbered_street(edit draft: Draft, vocabulary: Vocabulary) {
-  if draft.has(:street) { return }
+  if draft.has(:street) or draft.has(:box) { return }
 
   found = draft.runs.find_where(run => run.is_free() and has_street_type(run.tokens, vocabulary))
   if found is some(index) { draft.mark_run(index, :street) }

@@ -13,6 +13,7 @@ pub fn comparison_key(words: [Word], vocabulary: Vocabulary) -> Text {
 }
 
 fn terms(word: Word, vocabulary: Vocabulary) -> List<Text> {
+  if word.label == :unit_word and vocabulary.alike_unit_words.has(word.text) { return ["#"] }
   if is_number(word.text) { return [closed_up(word.text)] }
 
   plain = without_accents(word.text).replace("'", "").replace("-", " ")
@@ -25,7 +26,7 @@ fn closed_up(number: Str) -> Text {
   chars = number.char_list()
   var text = ""
   for at, c in chars {
-    if c is not ' ' | '-' or is_between_digits(chars, at) { text.push_char(c) }
+    if c is not ' ' | '-' | '#' or is_between_digits(chars, at) { text.push_char(c) }
   }
 
   text

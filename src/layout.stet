@@ -5,6 +5,8 @@ import ./word { Word }
 pub table Part | description: Str {
   house_number | "house number"
   street       | "street"
+  unit         | "unit"
+  box          | "post office box"
   city         | "city"
   postal_code  | "postal code"
 }

@@ -6,6 +6,7 @@ import ./find_postal_code
 import ./find_street
 import ./layout { Layout, Piece }
 import ./street { name_words, street_words }
+import ./units { numbered_words }
 import ./vocabulary { Vocabulary }
 import ./word { Word }
 
@@ -19,6 +20,8 @@ pub fn read_pieces(segments: [List<Text>], vocabulary: Vocabulary, layout: Layou
 fn find_parts(segments: [List<Text>], vocabulary: Vocabulary, layout: Layout) -> Draft {
   var draft = Draft(segments)
   find_postal_code.mark_postal_code(edit draft, vocabulary, layout)
+  units.mark_boxes(edit draft, vocabulary)
+  units.mark_units(edit draft, vocabulary, layout)
   find_street.mark_numbered_street(edit draft, vocabulary, layout)
   find_street.mark_unnumbered_street(edit draft, vocabulary)
   find_locality.mark_city(edit draft, layout)
@@ -30,6 +33,8 @@ fn words_of(run: Run, vocabulary: Vocabulary) -> List<Word> {
   match part {
     :house_number => [Word.kept(:house_number, run.tokens)]
     :street => street_words(run.tokens, vocabulary)
+    :unit => numbered_words(run.tokens, vocabulary.unit_words, :unit_word, :unit_number)
+    :box => numbered_words(run.tokens, vocabulary.box_words, :box_word, :box_number)
     :city => name_words(:city, run.tokens, vocabulary)
     :postal_code => [Word.postal_code(run.tokens, vocabulary.postal_codes)]
   }

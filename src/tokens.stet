@@ -84,6 +84,8 @@ pub fn looks_ordinal(token: Str) -> Bool {
   not number.is_empty() and ending.char_count() >= 2 and ending.chars.all(unicode.is_letter)
 }
 
+pub fn is_plain_number(token: Str) -> Bool { is_number(token) and not looks_ordinal(token) }
+
 pub fn is_fraction(token: Str) -> Bool {
   token.char_list() is ['1'..='9', '/', '1'..='9'] | ['¼' | '½' | '¾']
 }

@@ -1,6 +1,7 @@
 // The word tables that the user supplies for a country.
 
 import ./postal_code { PostalCodes }
+import ./tokens
 import ./word_table { TableError, WordTable }
 
 // Each row is a standard form and then its other spellings, as in ["AVE", "Avenue", "Av"].
@@ -8,6 +9,12 @@ import ./word_table { TableError, WordTable }
 pub data Tables {
   street_types: List<List<Text>> = [],
   directions: List<List<Text>> = [],
+  // "#" is a unit word too, whether or not it's listed.
+  unit_words: List<List<Text>> = [],
+  // Unit words that people mix up, such as Apt and Unit. The key treats them all as "#".
+  alike_unit_words: List<Text> = [],
+  // Words such as PO Box, whose number takes the place of a street address.
+  box_words: List<List<Text>> = [],
   // Words that come before a name, such as Saint, Mount and Fort.
   name_prefixes: List<List<Text>> = [["Saint", "St"]],
   // Patterns such as "99999-9999" or "A9A 9A9", where 9 is a digit and A is a letter.
@@ -22,17 +29,40 @@ pub type TypePosition = after_name | before_name
 pub data Vocabulary {
   street_types: WordTable,
   directions: WordTable,
+  unit_words: WordTable,
+  alike_unit_words: List<Text>,
+  box_words: WordTable,
   name_prefixes: WordTable,
   postal_codes: PostalCodes,
   type_position: TypePosition,
 }
 
 pub fn Vocabulary.new(tables: Tables) -> Vocabulary fails TableError {
+  unit_words = unit_table(tables.unit_words)
+  alike_unit_words = tables.alike_unit_words.map(spelling => {
+    standard = unit_words.standard(tokens.segments(spelling).flatten())
+    standard else fail TableError.not_a_unit_word(spelling)
+  })
+
   Vocabulary {
     street_types: WordTable(tables.street_types),
     directions: WordTable(tables.directions),
+    unit_words,
+    alike_unit_words,
+    box_words: WordTable(with_number_signs(tables.box_words)),
     name_prefixes: WordTable(tables.name_prefixes),
     postal_codes: PostalCodes(tables.postal_codes),
     type_position: tables.type_position,
   }
+}
+
+fn unit_table(rows: [List<Text>]) -> WordTable fails TableError {
+  var all_rows = with_number_signs(rows)
+  if not WordTable(rows).has(["#"]) { all_rows.push(["#"]) }
+  WordTable(all_rows)
+}
+
+// Makes "Apt #" one more way to spell "Apt".
+fn with_number_signs(rows: [List<Text>]) -> List<List<Text>> {
+  rows.map(row => row + row.map(spelling => "{spelling} #"))
 }

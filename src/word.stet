@@ -9,6 +9,10 @@ pub table Label | description: Str {
   name_prefix   | "a prefix of a name"
   street_name   | "part of the street's name"
   street_type   | "the street's type"
+  unit_word     | "a unit word"
+  unit_number   | "a unit's number"
+  box_word      | "a word for a post office box"
+  box_number    | "a post office box's number"
   city          | "part of the city's name"
   postal_code   | "the postal code"
   unrecognized  | "an unrecognized word"

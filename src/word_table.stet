@@ -8,6 +8,7 @@ pub type TableError =
   | has_digit(Text)
   | two_meanings(Text)
   | bad_postal_pattern(Text)
+  | not_a_unit_word(Text)
 
 pub TableError is Shown {
   fn text(self) -> Text {
@@ -17,6 +18,7 @@ pub TableError is Shown {
       :has_digit(spelling) => "a table's spellings can't have digits, as {spelling} does"
       :two_meanings(spelling) => "a table gives {spelling} two standard forms"
       :bad_postal_pattern(pattern) => "{pattern} isn't a postal code pattern, such as A9A 9A9"
+      :not_a_unit_word(spelling) => "{spelling} isn't in the table of unit words"
     }
   }
 }

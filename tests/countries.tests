@@ -22,6 +22,15 @@ fn english() -> Tables {
       ["NE", "Northeast", "North East"],
       ["NW", "Northwest", "North West"],
     ],
+    unit_words: [
+      ["APT", "Apartment"],
+      ["STE", "Suite"],
+      ["FL", "Floor"],
+      ["RM", "Room"],
+      ["UPPR", "Upper"],
+    ],
+    alike_unit_words: ["Apartment", "Suite"],
+    box_words: [["PO BOX", "Box", "Post Office Box"]],
     name_prefixes: [["Saint", "St"], ["Sainte", "Ste"], ["Mount", "Mt"]],
   }
 }
@@ -29,13 +38,13 @@ fn english() -> Tables {
 pub fn usa() -> Country {
   tables = Tables { ..english(), postal_codes: ["99999", "99999-9999"] }
 
-  Country(tables, [[:house_number, :street], [:city, :postal_code]])
+  Country(tables, [[:house_number, :street, :unit], [:box], [:city, :postal_code]])
 }
 
 pub fn britain() -> Country {
   postal_codes: List<Text> = ["A9 9AA", "A99 9AA", "A9A 9AA", "AA9 9AA", "AA99 9AA", "AA9A 9AA"]
   tables = Tables { ..english(), postal_codes }
-  Country(tables, [[:house_number, :street], [:city], [:postal_code]])
+  Country(tables, [[:unit], [:house_number, :street], [:city], [:postal_code]])
 }
 
 pub fn france() -> Country {

@@ -1,0 +1,71 @@
+// Finds and labels units and post office boxes, which are each a word and usually a number.
+
+import unicode
+
+import ./draft { Draft }
+import ./layout { Layout }
+import ./tokens { is_identifier, is_lone_letter, is_number, is_plain_number, looks_ordinal }
+import ./vocabulary { Vocabulary }
+import ./word { Label, Word }
+import ./word_table { WordTable }
+
+pub fn mark_boxes(edit draft: Draft, vocabulary: Vocabulary) {
+  draft.mark_each(:box, (run, at) => numbered_size(run[at..], vocabulary.box_words, vocabulary))
+}
+
+pub fn mark_units(edit draft: Draft, vocabulary: Vocabulary, layout: Layout) {
+  free_tokens = draft.runs.filter(run => run.is_free()).flat_map(run => run.tokens)
+  has_one_number = free_tokens.count(token => is_plain_number(token)) == 1
+  is_number_first = layout.is_before(:house_number, :street)
+
+  draft.mark_each(:unit, (run, at) => {
+    // Neither "#12 Main St" nor "12 Upper N St" has a unit.
+    is_house_number = has_one_number and run[at..] is ["#", next, ..] and is_plain_number(next)
+    starts_street = is_number_first and at == 1 and is_plain_number(run[0])
+    if is_house_number or starts_street { none } else { unit_size(run, at, vocabulary) }
+  })
+}
+
+// Returns the number of tokens in the unit that starts at `at`, if one does.
+fn unit_size(run: [Text], at: Size, vocabulary: Vocabulary) -> Size? {
+  rest = run[at..]
+  numbered = numbered_size(rest, vocabulary.unit_words, vocabulary)
+  if numbered is not none { return numbered }
+
+  // The ordinal is a unit's in "2nd Floor 12 Main St", but a street's in "12 W 2nd Apt 4".
+  if looks_ordinal(rest[0]) and vocabulary.unit_words.match_start(rest[1..]) is some(size) {
+    has_own_number = numbered_size(rest[1..], vocabulary.unit_words, vocabulary) is not none
+    return if at == 0 or not has_own_number { size + 1 } else { none }
+  }
+
+  // A word such as Rear needs no number if it stands alone, or follows a number, a name and a type.
+  is_apart = at == 0 or (at >= 3 and vocabulary.street_types.ends(run[..at]))
+  if is_apart and vocabulary.unit_words.has(rest) { rest.size } else { none }
+}
+
+// Returns the number of tokens in a word and its number, such as "Apt 4 B", at the start of `run`.
+fn numbered_size(run: [Text], words: WordTable, vocabulary: Vocabulary) -> Size? {
+  size = try words.match_start(run)
+  match run[size..] {
+    [number, letter] if is_number(number) and is_lone_letter(letter) => size + 2
+    [number, ..] if is_identifier(number) => size + 1
+    [code] if is_letter_pair(code) and not vocabulary.street_types.has([code]) => size + 1
+    else => none
+  }
+}
+
+fn is_letter_pair(token: Str) -> Bool {
+  token.char_count() == 2 and token.chars.all(unicode.is_letter)
+}
+
+// Labels a unit or a box, whose word may come before its number or after it.
+pub fn numbered_words(run: [Text], words: WordTable, word: Label, number: Label) -> List<Word> {
+  if words.match_start(run) is some(size) {
+    first = Word.standardized(word, run[..size], words)
+    return if size == run.size { [first] } else { [first, Word.kept(number, run[size..])] }
+  }
+
+  size = words.match_end(run) else return [Word.kept(number, run)]
+  split = run.size - size
+  [Word.kept(number, run[..split]), Word.standardized(word, run[split..], words)]
+}

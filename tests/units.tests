@@ -1,0 +1,52 @@
+import postal { Country, Tables }
+
+import ./countries { britain, labeled, mailed, spain, usa }
+
+test "a unit goes where the layout puts it, wherever it was typed" {
+  typed = each("12 Elm St Apartment 004", "apt. #004, 12 Elm St", "Apt 004 12 Elm St")
+  expect mailed(usa(), typed) == "12 ELM ST APT 004"
+  expect mailed(britain(), typed) == "APT 004 / 12 ELM ST"
+}
+
+fn unit_of(typed: Str) -> Text {
+  "{labeled(usa(), typed, :unit_word)}|{labeled(usa(), typed, :unit_number)}"
+}
+
+test unit_of {
+  "12 Elm St #4"                  => "#|4"
+  "12 Elm St #B"                  => "#|B"
+  "12 Elm St Suite N"             => "STE|N"
+  "12 Elm St Apt 4 b, Lee"        => "APT|4 B"
+  "12 Elm St Apt PH, Lee"         => "APT|PH"
+  "12 Elm St Floor 2 Suite 10001" => "FL STE|2 10001"
+  "2nd Floor 12 Elm St"           => "FL|2ND"
+  "12 W 2nd Apt 4"                => "APT|4"
+  "12 Elm St Upper, Lee"          => "UPPR|"
+  "12 Upper N St"                 => "|"
+  "12 Elm St, Ste Marie"          => "|"
+}
+
+test "a number sign on the only number marks the house" {
+  expect usa().tidy("#12 Elm St").key == "12 ELM ST"
+  expect spain().tidy("Calle Mayor #12").key == "CALLE MAYOR 12"
+}
+
+test "a unit's number isn't the house number or the postal code" {
+  expect mailed(usa(), "Suite 10001, 12345 Broadway, Lee") == "12345 BROADWAY STE 10001 / LEE"
+}
+
+test "a box needs no street" {
+  expect mailed(usa(), "p.o. box #00123, Oak Park") == "PO BOX 00123 / OAK PARK"
+  expect labeled(usa(), "Box 7 Oak Park", :city) == "OAK PARK"
+}
+
+test "alike unit words share a key, and others don't" {
+  key = usa().tidy("12 Elm St # 4B").key
+  expect usa().tidy("12 Elm St {each("Apt 4-B", "Suite 4 b")}").key == key
+  expect usa().tidy("12 Elm St {each("Floor 4B", "Apt 04B", "")}").key != key
+}
+
+test "an alike unit word has to be a unit word" {
+  tables = Tables { alike_unit_words: ["Flat"] }
+  expect Country(tables, [[:house_number, :street], [:city]]) fails :not_a_unit_word("Flat")
+}
