@@ -6,6 +6,7 @@ import ./find_postal_code
 import ./find_street
 import ./layout { Layout, Piece }
 import ./street { name_words, street_words }
+import ./street_end
 import ./units { numbered_words }
 import ./vocabulary { Vocabulary }
 import ./word { Word }
@@ -24,6 +25,7 @@ fn find_parts(segments: [List<Text>], vocabulary: Vocabulary, layout: Layout) ->
   units.mark_units(edit draft, vocabulary, layout)
   find_street.mark_numbered_street(edit draft, vocabulary, layout)
   find_street.mark_unnumbered_street(edit draft, vocabulary)
+  street_end.split_off_city(edit draft, vocabulary, layout)
   find_locality.mark_city(edit draft, layout)
   draft
 }

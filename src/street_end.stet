@@ -1,0 +1,102 @@
+// Decides where a street ends when its city follows with no comma, as in "12 Oak Park Dr St Louis".
+// That takes a type after the name, so other streets are left whole.
+
+import ./draft { Draft }
+import ./layout { Layout }
+import ./tokens { is_identifier }
+import ./vocabulary { Vocabulary }
+
+// How likely a type is to end the street, and not to be a word in a name.
+type Chance = unlikely | possible | likely | almost_sure
+
+type Ending { end: Size, chance: Chance }
+
+// Frees the words after the street's end, so that they can be the city.
+pub fn split_off_city(edit draft: Draft, vocabulary: Vocabulary, layout: Layout) {
+  index = draft.find(:street) else return
+  if not may_hold_city(draft, index, vocabulary, layout) { return }
+
+  run = draft.runs[index].tokens
+  is_last = index == draft.runs.size - 1
+  end = likeliest_end(run, is_last, vocabulary) else return
+  draft.mark(index, end, run.size, none)
+}
+
+// Whether the street's run has an open end, and nothing after it could be the city.
+pub fn may_hold_city(draft: Draft, street: Size, vocabulary: Vocabulary, layout: Layout) -> Bool {
+  has_open_end = vocabulary.type_position == :after_name
+    and layout.is_before(:house_number, :street)
+    and layout.is_before(:street, :city)
+
+  if not has_open_end { return false }
+  for run in draft.runs[street + 1..] {
+    part = run.part else return false
+    if part is :unit | :box and not run.starts_segment { return false }
+    if part == :postal_code and layout.is_before(:city, part) { return true }
+  }
+
+  true
+}
+
+// `is_last` says that the address has nothing after `run`, so that it may well have no city.
+pub fn likeliest_end(run: [Text], is_last: Bool, vocabulary: Vocabulary) -> Size? {
+  name_start = run.find_where(token => {
+    not vocabulary.directions.has([token]) and not vocabulary.name_prefixes.has([token])
+  }) else run.size
+
+  var best: Ending? = none
+  for start in 0..run.size {
+    size = vocabulary.street_types.match_start(run[start..]) else continue
+    is_route = run.get(start + size) is some(next) and is_identifier(next)
+    if start == 0 and not is_route { continue }
+
+    end = past_direction(run, if is_route { start + size + 1 } else { start + size }, vocabulary)
+    chance: Chance = if is_last and end == run.size {
+      is_abbreviated = vocabulary.street_types.is_abbreviation(run[start..start + size])
+      if is_abbreviated { :almost_sure } else { :likely }
+    } else if is_route {
+      :likely
+    } else {
+      chance_of_type(run, start, start + size, name_start, vocabulary)
+    }
+
+    if not (best is some(earlier) and Int(earlier.chance) >= Int(chance)) {
+      best = Ending { end, chance }
+    }
+  }
+
+  best?.end
+}
+
+// `name_start` is the position of the first word that's neither a direction nor a prefix.
+fn chance_of_type(
+  run: [Text],
+  start: Size,
+  end: Size,
+  name_start: Size,
+  vocabulary: Vocabulary,
+) -> Chance {
+  phrase = run[start..end]
+  types = vocabulary.street_types
+
+  // St is Saint in "N St Paul Rd" and in "Oak Avenue St Louis".
+  if vocabulary.name_prefixes.has(phrase) and end < run.size {
+    follows_whole_street = start > name_start + 1 and types.ends(run[..start])
+    if start <= name_start or follows_whole_street { return :unlikely }
+  }
+
+  // People abbreviate a type far more often than a word in a name.
+  if types.is_abbreviation(phrase) { return :likely }
+  if types.starts(run[end..]) { :unlikely } else { :possible }
+}
+
+// A direction stays with the street in "Elm St NW Salem", but not in "Elm St North Bend".
+fn past_direction(run: [Text], end: Size, vocabulary: Vocabulary) -> Size {
+  rest = run[end..]
+  size = vocabulary.directions.match_start(rest) else return end
+  if size == rest.size or vocabulary.directions.is_abbreviation(rest[..size]) {
+    end + size
+  } else {
+    end
+  }
+}

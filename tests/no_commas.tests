@@ -1,0 +1,30 @@
+import ./countries { mailed, spain, usa }
+
+fn in_usa(typed: Str) -> Text { mailed(usa(), typed) }
+
+test in_usa {
+  "12 Elm Street Salem"          => "12 ELM ST / SALEM"
+  "12 St Paul St St Louis"       => "12 SAINT PAUL ST / SAINT LOUIS"
+  "12 N St Paul Street Salem"    => "12 N SAINT PAUL ST / SALEM"
+  "12 North St St Louis"         => "12 NORTH ST / SAINT LOUIS"
+  "12 Oak Avenue St Louis"       => "12 OAK AVE / SAINT LOUIS"
+  "12 N Court St Salem"          => "12 N COURT ST / SALEM"
+  "12 Oak Park Drive Salem"      => "12 OAK PARK DR / SALEM"
+  "12 Elm St Park City"          => "12 ELM ST / PARK CITY"
+  "12 Elm Street Oak Park 60301" => "12 ELM ST / OAK PARK 60301"
+  "12 Elm St NW Salem"           => "12 ELM ST NW / SALEM"
+  "12 Elm St North Bend"         => "12 ELM ST / NORTH BEND"
+  "12 Highway 66 W Tulsa"        => "12 HWY 66 W / TULSA"
+  "12 Avenue B New York"         => "12 AVE B / NEW YORK"
+  "12 Old Park Row Apt 4 Salem"  => "12 OLD PARK ROW APT 4 / SALEM"
+  "12 Old Park Pond Road"        => "12 OLD PARK POND RD"
+}
+
+test "a house number after the street ends it" {
+  expect mailed(spain(), "Calle Mayor 12 Madrid") == "CALLE MAYOR 12 / MADRID"
+}
+
+test "a street with no type is left whole, and its key still matches" {
+  expect in_usa("12 Broadway Salem") == "12 BROADWAY SALEM"
+  expect usa().tidy("12 Broadway Salem").key == usa().tidy("12 Broadway, Salem").key
+}
