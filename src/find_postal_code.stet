@@ -38,8 +38,9 @@ fn candidates(draft: Draft, vocabulary: Vocabulary) -> List<Candidate> {
   found
 }
 
-// Whether the next number belongs to a unit or a box.
+// Whether the next number belongs to a unit or a box. FL may be a floor, but not in FL 33101.
 fn expects_number(before: [Text], vocabulary: Vocabulary) -> Bool {
+  if vocabulary.regions.ends(before) { return false }
   vocabulary.unit_words.ends(before) or vocabulary.box_words.ends(before)
 }
 

@@ -1,6 +1,7 @@
 // Finds the house number and the street.
 
 import ./draft { Draft, Run }
+import ./find_city { anchored_city }
 import ./layout { Layout }
 import ./street { has_street_type }
 import ./tokens { is_fraction, is_lone_letter, is_number, is_plain_number, looks_ordinal }
@@ -87,9 +88,13 @@ fn free_tokens(runs: [Run], index: Int) -> [Text]? {
 }
 
 // With no house number to go by, the street is the first free run that has a street type.
-pub fn mark_unnumbered_street(edit draft: Draft, vocabulary: Vocabulary) {
+pub fn mark_unnumbered_street(edit draft: Draft, vocabulary: Vocabulary, layout: Layout) {
   if draft.has(:street) or draft.has(:box) { return }
 
   found = draft.runs.find_where(run => run.is_free() and has_street_type(run.tokens, vocabulary))
-  if found is some(index) { draft.mark_run(index, :street) }
+  index = found else return
+
+  // "The Mill, Port St Lucie, FL" has a named house and a city, and no street.
+  follows_name = draft.runs[..index].any(run => run.is_free())
+  if not (follows_name and anchored_city(draft, layout) == index) { draft.mark_run(index, :street) }
 }

@@ -13,6 +13,7 @@ pub fn comparison_key(words: [Word], vocabulary: Vocabulary) -> Text {
 }
 
 fn terms(word: Word, vocabulary: Vocabulary) -> List<Text> {
+  if word.label == :country { return [] }
   if word.label == :unit_word and vocabulary.alike_unit_words.has(word.text) { return ["#"] }
   if is_number(word.text) { return [closed_up(word.text)] }
 

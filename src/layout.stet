@@ -8,7 +8,9 @@ pub table Part | description: Str {
   unit         | "unit"
   box          | "post office box"
   city         | "city"
+  region       | "region"
   postal_code  | "postal code"
+  country      | "country"
 }
 
 // Words that were typed together as one part. Unrecognized words have no part.

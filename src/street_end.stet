@@ -32,7 +32,7 @@ pub fn may_hold_city(draft: Draft, street: Size, vocabulary: Vocabulary, layout:
   for run in draft.runs[street + 1..] {
     part = run.part else return false
     if part is :unit | :box and not run.starts_segment { return false }
-    if part == :postal_code and layout.is_before(:city, part) { return true }
+    if part is :region | :postal_code and layout.is_before(:city, part) { return true }
   }
 
   true

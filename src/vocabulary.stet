@@ -15,6 +15,9 @@ pub data Tables {
   alike_unit_words: List<Text> = [],
   // Words such as PO Box, whose number takes the place of a street address.
   box_words: List<List<Text>> = [],
+  regions: List<List<Text>> = [],
+  // The names of this one country, with the standard one first. They're left out of the key.
+  country_names: List<Text> = [],
   // Words that come before a name, such as Saint, Mount and Fort.
   name_prefixes: List<List<Text>> = [["Saint", "St"]],
   // Patterns such as "99999-9999" or "A9A 9A9", where 9 is a digit and A is a letter.
@@ -32,6 +35,8 @@ pub data Vocabulary {
   unit_words: WordTable,
   alike_unit_words: List<Text>,
   box_words: WordTable,
+  regions: WordTable,
+  country_names: WordTable,
   name_prefixes: WordTable,
   postal_codes: PostalCodes,
   type_position: TypePosition,
@@ -50,10 +55,16 @@ pub fn Vocabulary.new(tables: Tables) -> Vocabulary fails TableError {
     unit_words,
     alike_unit_words,
     box_words: WordTable(with_number_signs(tables.box_words)),
+    regions: WordTable(tables.regions),
+    country_names: WordTable([tables.country_names].filter(row => not row.is_empty())),
     name_prefixes: WordTable(tables.name_prefixes),
     postal_codes: PostalCodes(tables.postal_codes),
     type_position: tables.type_position,
   }
+}
+
+pub fn Vocabulary.can_end_street(self, phrase: [Text]) -> Bool {
+  @street_types.has(phrase) or @directions.has(phrase)
 }
 
 fn unit_table(rows: [List<Text>]) -> WordTable fails TableError {

@@ -14,7 +14,9 @@ pub table Label | description: Str {
   box_word      | "a word for a post office box"
   box_number    | "a post office box's number"
   city          | "part of the city's name"
+  region        | "the region"
   postal_code   | "the postal code"
+  country       | "the country"
   unrecognized  | "an unrecognized word"
 }
 

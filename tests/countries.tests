@@ -36,9 +36,29 @@ fn english() -> Tables {
 }
 
 pub fn usa() -> Country {
-  tables = Tables { ..english(), postal_codes: ["99999", "99999-9999"] }
+  tables = Tables {
+    ..english(),
+    regions: [
+      ["CT", "Connecticut"],
+      ["DC", "District of Columbia"],
+      ["FL", "Florida"],
+      ["IL", "Illinois", "Ill"],
+      ["NE", "Nebraska"],
+      ["NY", "New York"],
+      ["VA", "Virginia"],
+      ["WA", "Washington"],
+      ["WV", "West Virginia"],
+    ],
+    country_names: ["USA", "United States"],
+    postal_codes: ["99999", "99999-9999"],
+  }
 
-  Country(tables, [[:house_number, :street, :unit], [:box], [:city, :postal_code]])
+  Country(tables, [
+    [:house_number, :street, :unit],
+    [:box],
+    [:city, :region, :postal_code],
+    [:country],
+  ])
 }
 
 pub fn britain() -> Country {
@@ -50,6 +70,7 @@ pub fn britain() -> Country {
 pub fn france() -> Country {
   tables = Tables {
     street_types: [["RUE", "R"], ["AV", "Avenue"], ["BD", "Boulevard"]],
+    country_names: ["France"],
     type_position: :before_name,
   }
 

@@ -2,10 +2,19 @@
 
 import ./draft { Draft }
 import ./layout { Layout, Part }
+import ./vocabulary { Vocabulary }
 
-pub fn mark_city(edit draft: Draft, layout: Layout) {
-  found = city_beside(draft, :postal_code, layout) else farthest_from_street(draft, layout)
+pub fn mark_city(edit draft: Draft, vocabulary: Vocabulary, layout: Layout) {
+  found = anchored_city(draft, layout)
+    else farthest_from_street(draft, layout)
+    else region_as_city(draft, vocabulary)
+
   if found is some(index) { draft.mark_run(index, :city) }
+}
+
+// Returns the free run that the region or the postal code shows to be the city.
+pub fn anchored_city(draft: Draft, layout: Layout) -> Size? {
+  city_beside(draft, :region, layout) else city_beside(draft, :postal_code, layout)
 }
 
 // Returns the free run that touches `anchor`, on the side where the layout puts the city.
@@ -25,4 +34,10 @@ fn farthest_from_street(draft: Draft, layout: Layout) -> Size? {
     index = try draft.runs.find_where(run => run.is_free())
     if street is some(at) and index > at { none } else { index }
   }
+}
+
+// If there's no other city, "New York" is likelier to be the city than the region.
+fn region_as_city(draft: Draft, vocabulary: Vocabulary) -> Size? {
+  index = try draft.find(:region)
+  if vocabulary.regions.is_abbreviation(draft.runs[index].tokens) { none } else { index }
 }

@@ -1,0 +1,32 @@
+import ./countries { france, labeled, mailed, usa }
+
+fn in_usa(typed: Str) -> Text { mailed(usa(), typed) }
+
+test in_usa {
+  "1 Elm St, Elkins, West Virginia"  => "1 ELM ST / ELKINS WV"
+  "1 Elm St New York New York 10001" => "1 ELM ST / NEW YORK NY 10001"
+  "1 Elm St, Washington, D.C."       => "1 ELM ST / WASHINGTON DC"
+  "1 Elm St, Virginia Beach"         => "1 ELM ST / VIRGINIA BEACH"
+  "1 Elm St, New York 10001"         => "1 ELM ST / NEW YORK 10001"
+  "1 Elm St, Omaha 68102 Nebraska"   => "1 ELM ST / OMAHA NE 68102"
+  "Omaha Nebraska 68102, 1 Elm St"   => "1 ELM ST / OMAHA NE 68102"
+  "Ann Washington, 1 Elm St"         => "ANN WASHINGTON / 1 ELM ST"
+  "1 North Washington"               => "1 N WASHINGTON"
+  "1 Elm St Fl 2 Miami Fl 33101"     => "1 ELM ST FL 2 / MIAMI FL 33101"
+  "1 Elm St NE Omaha NE"             => "1 ELM ST NE / OMAHA NE"
+  "1 Oak Ct Hartford Ct"             => "1 OAK CT / HARTFORD CT"
+  "1 Oak Park Ct 06101"              => "1 OAK PARK CT / 06101"
+  "Box 7 Oak Park Illinois"          => "PO BOX 7 / OAK PARK IL"
+  "The Mill, Port St Lucie, Florida" => "THE MILL / PORT SAINT LUCIE FL"
+}
+
+test "a name in a note isn't the region" {
+  expect labeled(usa(), "1 Elm St, Troy NY 12180, ask for Virginia", :region) == "NY"
+}
+
+test "the country's name is printed, but isn't in the key" {
+  typed = "1 Elm St Troy NY 12180{each(", U.S.A.", " united states")}"
+  expect in_usa(typed) == "1 ELM ST / TROY NY 12180 / USA"
+  expect usa().tidy(typed).key == "1 ELM ST TROY NY 12180"
+  expect mailed(france(), "3 rue de France") == "3 RUE DE FRANCE"
+}
