@@ -2,6 +2,7 @@
 
 pub module
 
+import ./src/doubts { find_doubts }
 import ./src/key { comparison_key }
 import ./src/layout { Layout }
 import ./src/reading
@@ -15,6 +16,7 @@ pub type TypePosition = vocabulary.TypePosition
 pub type Part = layout.Part
 pub type Word = word.Word
 pub type Label = word.Label
+pub type Doubt = doubts.Doubt
 pub type TableError = word_table.TableError
 pub type LayoutError = layout.LayoutError
 
@@ -35,6 +37,8 @@ pub data Address {
   key: Text,
   // Each word with its label, in the order that they were typed.
   words: List<Word>,
+  // What a person may want to check.
+  doubts: List<Doubt>,
 }
 
 pub fn Address.lines(self) -> List<Str> { @text.lines() }
@@ -48,5 +52,6 @@ pub fn Country.tidy(self, typed: Str) -> Address {
     text: lines.map(line => word.joined(line)).join("\n"),
     key: comparison_key(lines.flatten(), @vocabulary),
     words: pieces.flat_map(piece => piece.words),
+    doubts: find_doubts(pieces, @vocabulary, @layout),
   }
 }

@@ -14,7 +14,9 @@ pub table Part | description: Str {
 }
 
 // Words that were typed together as one part. Unrecognized words have no part.
-pub data Piece { part: Part?, words: List<Word> }
+pub data Piece { part: Part?, words: List<Word>, starts_segment: Bool = true }
+
+pub fn Piece.tokens(self) -> List<Text> { @words.flat_map(word => word.typed) }
 
 pub type LayoutError = missing_part(Part) | repeated_part(Part)
 
@@ -52,6 +54,8 @@ pub fn Layout.new(lines: [List<Part>]) -> Layout fails LayoutError {
 
   Layout { places }
 }
+
+pub fn Layout.has(self, part: Part) -> Bool { @places.has(part) }
 
 // A part that the layout leaves out counts as coming after all those that it has.
 pub fn Layout.is_before(self, first: Part, second: Part) -> Bool {

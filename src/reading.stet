@@ -15,7 +15,11 @@ import ./word { Word }
 // Returns an address's pieces, in the order that they were typed.
 pub fn read_pieces(segments: [List<Text>], vocabulary: Vocabulary, layout: Layout) -> List<Piece> {
   runs = find_parts(segments, vocabulary, layout).runs
-  runs.map(run => Piece { part: run.part, words: words_of(run, vocabulary) })
+  runs.map(run => Piece {
+    part: run.part,
+    words: words_of(run, vocabulary),
+    starts_segment: run.starts_segment,
+  })
 }
 
 // The parts with the surest signs go first, and each one narrows the search for the rest.

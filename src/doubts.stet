@@ -1,0 +1,131 @@
+// Looks over a finished reading for the choices that could have gone another way.
+
+import ./layout { Layout, Part, Piece }
+import ./tokens { is_identifier, is_lone_letter }
+import ./vocabulary { Vocabulary }
+import ./word { Label, Word, joined }
+
+pub type Doubt =
+  // The word has one label, but could have had this other one.
+  | ambiguous(Word, Label)
+  // No comma follows the street, and it could have ended at another word.
+  | unclear_street_end
+  // These words were kept on a line of their own.
+  | unrecognized(Text)
+  | missing(Part)
+
+pub Doubt is Shown {
+  fn text(self) -> Text {
+    match self {
+      :ambiguous(word, other) => {
+        typed = word.typed.join(" ")
+        "{typed} was read as {word.label.description}, but could be {other.description}"
+      }
+      :unclear_street_end => "it isn't clear where the street ends"
+      :unrecognized(words) => "{words} wasn't recognized"
+      :missing(part) => "no {part.description} was found"
+    }
+  }
+}
+
+pub fn find_doubts(pieces: [Piece], vocabulary: Vocabulary, layout: Layout) -> List<Doubt> {
+  missing = Part.all.filter(part => is_missing(part, pieces, layout))
+
+  var doubts = List<Doubt>()
+  for at, piece in pieces {
+    match piece.part {
+      none => doubts.push(:unrecognized(joined(piece.words)))
+      some(:street) => {
+        doubts += street_doubts(piece.words, missing, vocabulary)
+        if pieces.get(at + 1) is some(next) and is_end_unclear(piece.words, next, vocabulary) {
+          doubts.push(:unclear_street_end)
+        }
+      }
+      some(:city) => if missing.has(:region) and vocabulary.regions.has(piece.tokens()) {
+        for word in piece.words { doubts.push(:ambiguous(word, :region)) }
+      }
+      some(:region) => if may_be_in_city(piece, missing, vocabulary) {
+        for word in piece.words { doubts.push(:ambiguous(word, :city)) }
+      }
+      else => {}
+    }
+  }
+
+  doubts + missing.map(part => Doubt.missing(part))
+}
+
+fn is_missing(part: Part, pieces: [Piece], layout: Layout) -> Bool {
+  is_expected = match part {
+    :house_number | :street => not pieces.any(piece => piece.part == :box)
+    :city | :region | :postal_code => layout.has(part)
+    :unit | :box | :country => false
+  }
+
+  is_expected and not pieces.any(piece => piece.part == part)
+}
+
+fn street_doubts(street: [Word], missing: [Part], vocabulary: Vocabulary) -> List<Doubt> {
+  type_at = street.find_where(word => word.label == :street_type)
+
+  var doubts = List<Doubt>()
+  for at, word in street {
+    other: Label? = match word.label {
+      :street_name => other_label_of_name(street, at, type_at, vocabulary)
+      :street_type if is_out_of_position(street, at, vocabulary) => :street_name
+      else => none
+    }
+
+    if other is some(label) { doubts.push(:ambiguous(word, label)) }
+  }
+
+  // In "12 Broadway Hartford CT", the street has swallowed the city and the region.
+  has_no_locality = missing.has(:city) and missing.has(:region)
+  if has_no_locality and street.last() is some(last) and vocabulary.regions.has(last.typed) {
+    doubts.push(:ambiguous(last, :region))
+  }
+
+  doubts
+}
+
+fn other_label_of_name(street: [Word], at: Size, type_at: Int?, vocabulary: Vocabulary) -> Label? {
+  word = street[at]
+  is_before_name = street.get(at + 1)?.label == :street_name
+  is_outermost = at == 0 or at == street.size - 1
+  follows_name_and_type = type_at == at - 1 and street.get(at - 2)?.label == :street_name
+
+  if is_outermost and vocabulary.directions.has(word.typed) { return :direction }
+  if is_before_name and vocabulary.name_prefixes.has(word.typed) { return :name_prefix }
+  if type_at is none and vocabulary.street_types.has(word.typed) { return :street_type }
+  if follows_name_and_type { return :unit_number }
+  if at == 0 and is_before_name and is_lone_letter(word.text) { return :house_number }
+  none
+}
+
+// A type on the unusual side of the name may be part of it, as in Court Yard but not in Avenue B.
+fn is_out_of_position(street: [Word], at: Size, vocabulary: Vocabulary) -> Bool {
+  name_after = street[at + 1..].first_where(word => word.label == :street_name)
+  match vocabulary.type_position {
+    :after_name => name_after is some(word) and not is_identifier(word.text)
+    :before_name => name_after is none
+  }
+}
+
+// The end is clear if a comma marks it, or if there's just one type and no direction beside it.
+fn is_end_unclear(street: [Word], next: Piece, vocabulary: Vocabulary) -> Bool {
+  if next.starts_segment or next.part is not none | some(:city) { return false }
+
+  following = next.tokens()
+  street.last()?.label != :street_type
+    or vocabulary.directions.starts(following)
+    or vocabulary.street_types.occurs_in(following)
+    or street.count(word => vocabulary.street_types.has(word.typed)) > 1
+}
+
+// With no comma before it, a region may be the end of a name, as in Port Washington or Oak Ct.
+fn may_be_in_city(region: Piece, missing: [Part], vocabulary: Vocabulary) -> Bool {
+  if region.starts_segment { return false }
+
+  phrase = region.tokens()
+  not vocabulary.regions.is_abbreviation(phrase)
+    or (vocabulary.can_end_street(phrase) and missing.has(:postal_code))
+}

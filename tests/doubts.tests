@@ -1,0 +1,36 @@
+import ./countries { britain, usa }
+
+fn doubts_of(typed: Str) -> Text { usa().tidy(typed).doubts.map(doubt => "{doubt}").join("; ") }
+
+fn doubts_of_street(street: Str) -> Text { doubts_of("{street}, Troy NY 12180") }
+
+test "a plain address has no doubts" {
+  expect doubts_of_street(each("12 N St Paul St Apt 4", "12 Avenue B", "PO Box 7")) == ""
+  expect doubts_of("12 Elm St Hartford CT 06101") == ""
+  expect britain().tidy("1 High St, Oxford OX1 4AB").doubts == []
+}
+
+test doubts_of_street {
+  "1 North St"     => "NORTH was read as part of the street's name, but could be a direction"
+  "1 Avenue"       => "AVENUE was read as part of the street's name, but could be the street's type"
+  "1 Old St Jo Rd" => "ST was read as part of the street's name, but could be a prefix of a name"
+  "1 Elm St 4"     => "4 was read as part of the street's name, but could be a unit's number"
+  "1 B Elm St"     => "B was read as part of the street's name, but could be the house number"
+  "1 Court Yard"   => "COURT was read as the street's type, but could be part of the street's name"
+  "Ann, 1 Elm St"  => "ANN wasn't recognized"
+  "Elm St"         => "no house number was found"
+}
+
+test "a street's end is unclear if another word could have been it" {
+  typed = each("Elm St North Bend", "Elm St N Bend", "Oak Park St Paul", "Elm Street Park City")
+  expect usa().tidy("1 {typed} WA 98045").doubts == [:unclear_street_end]
+}
+
+test "a word that may or may not be the region is reported" {
+  expect doubts_of("1 Elm St, Port Washington 11050")
+    == "WASHINGTON was read as the region, but could be part of the city's name"
+  expect doubts_of("1 Elm St, Washington 20001")
+    == "WASHINGTON was read as part of the city's name, but could be the region; no region was found"
+  expect doubts_of("1 Broadway Hartford CT 06101")
+    .starts_with("CT was read as the street's type, but could be the region; no city was found")
+}
