@@ -43,8 +43,30 @@ pub data Address {
 
 pub fn Address.lines(self) -> List<Str> { @text.lines() }
 
-// Rewrites an address, which may be typed on one line or on several.
+// Rewrites an address, which may be typed on one line or on several. Tidying the result's text
+// again gives the same text and the same key.
 pub fn Country.tidy(self, typed: Str) -> Address {
+  var address = @rewrite(typed)
+
+  // Moving a word can change what it seems to be. If the new lines would be read as some other
+  // address, it's safer to mail what was typed.
+  again = @rewrite(address.text)
+  if again.text != address.text or again.key != address.key {
+    address.text = typed
+    address.doubts.push(:left_as_typed)
+  }
+
+  address
+}
+
+pub proof fn tidying_again_changes_nothing(country: Country, typed: Str) {
+  spec once = country.tidy(typed)
+  spec twice = country.tidy(once.text)
+
+  claim twice.text == once.text and twice.key == once.key
+}
+
+fn Country.rewrite(self, typed: Str) -> Address {
   pieces = reading.read_pieces(tokens.segments(typed), @vocabulary, @layout)
   lines = @layout.arrange(pieces)
 

@@ -13,6 +13,8 @@ pub type Doubt =
   // These words were kept on a line of their own.
   | unrecognized(Text)
   | missing(Part)
+  // The standard form would have been read as another address, so the text wasn't changed at all.
+  | left_as_typed
 
 pub Doubt is Shown {
   fn text(self) -> Text {
@@ -24,6 +26,7 @@ pub Doubt is Shown {
       :unclear_street_end => "it isn't clear where the street ends"
       :unrecognized(words) => "{words} wasn't recognized"
       :missing(part) => "no {part.description} was found"
+      :left_as_typed => "the address was too unclear to rewrite, and was left as typed"
     }
   }
 }

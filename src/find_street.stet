@@ -31,18 +31,16 @@ pub fn mark_numbered_street(edit draft: Draft, vocabulary: Vocabulary, layout: L
   }
 
   number = candidates.min_by(candidate => not candidate.is_street_typed) else return
-  has_sign = draft.runs[number.index].tokens.get(number.start - 1) == "#"
-  start = if has_sign { number.start - 1 } else { number.start }
-  draft.mark(number.index, start, number.end, :house_number)
-
-  marked = if start == 0 { number.index } else { number.index + 1 }
+  draft.mark(number.index, number.start, number.end, :house_number)
+  marked = if number.start == 0 { number.index } else { number.index + 1 }
   draft.mark_run(if is_number_first { marked + 1 } else { marked - 1 }, :street)
 }
 
 fn number_before_street(runs: [Run], index: Size, vocabulary: Vocabulary) -> HouseNumber? {
   run = runs[index].tokens
-  start = try run.find_where(token => is_number(token))
-  end = if starts_with_suffix(run[start + 1..], vocabulary) { start + 2 } else { start + 1 }
+  at = try run.find_where(token => is_number(token))
+  start = including_sign(run, at)
+  end = if starts_with_suffix(run[at + 1..], vocabulary) { at + 2 } else { at + 1 }
 
   is_alone = start == 0 and end == run.size
   name = if is_alone { try free_tokens(runs, index + 1) } else { run[end..] }
@@ -51,7 +49,7 @@ fn number_before_street(runs: [Run], index: Size, vocabulary: Vocabulary) -> Hou
 
   // The first numbers of "4, 12 Main St", "5th Avenue" and "Highway 66 West" aren't house numbers.
   if is_alone and is_plain_number(first) { return none }
-  is_name = looks_ordinal(run[start])
+  is_name = looks_ordinal(run[at])
     and vocabulary.type_position == :after_name
     and vocabulary.street_types.starts(name)
 
@@ -74,12 +72,17 @@ fn starts_with_suffix(run: [Text], vocabulary: Vocabulary) -> Bool {
 // The last number is taken, since a name may hold one, as in "Via 20 Settembre 4".
 fn number_after_street(runs: [Run], index: Size, vocabulary: Vocabulary) -> HouseNumber? {
   run = runs[index].tokens
-  start = try run.find_last_where(token => is_number(token))
-  end = if run.size == start + 2 and is_lone_letter(run[start + 1]) { start + 2 } else { start + 1 }
+  at = try run.find_last_where(token => is_number(token))
+  start = including_sign(run, at)
+  end = if run.size == at + 2 and is_lone_letter(run[at + 1]) { at + 2 } else { at + 1 }
 
   name = if start == 0 { try free_tokens(runs, index - 1) } else { run[..start] }
   if name.is_empty() { return none }
   HouseNumber { index, start, end, is_street_typed: has_street_type(name, vocabulary) }
+}
+
+fn including_sign(run: [Text], number: Size) -> Size {
+  if run.get(number - 1) == "#" { number - 1 } else { number }
 }
 
 fn free_tokens(runs: [Run], index: Int) -> [Text]? {

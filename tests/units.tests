@@ -29,6 +29,8 @@ test unit_of {
 test "a number sign on the only number marks the house" {
   expect usa().tidy("#12 Elm St").key == "12 ELM ST"
   expect spain().tidy("Calle Mayor #12").key == "CALLE MAYOR 12"
+  expect mailed(spain(), "Calle Mayor, #12") == "CALLE MAYOR # 12"
+  expect mailed(spain(), "# 0042") == "# 0042"
 }
 
 test "a unit's number isn't the house number or the postal code" {

@@ -1,0 +1,55 @@
+// Checks the rules on jumbles of the words that are hardest to read, and on arbitrary text.
+
+import postal { Country }
+import random
+import unicode
+
+import ./countries { britain, france, hungary, spain, usa }
+
+const listed_words = """
+  St St. Street Ave Court Ct Park Rue Calle u N North East NE Apt Ste Fl Floor Upper # Box
+  Washington Virginia West Nebraska USA France , , , - B
+  """
+
+const kept_words = "Elm Salem Zoë bis 007 12 4B 5th 1/2 01238 0042 OX1 4AB"
+
+fn jumble(edit rng: random.Rng) -> Text {
+  words = listed_words.words().list() + kept_words.words().list()
+  List.filled_by(rng.below(12), _ => words[rng.below(words.size)]).join(" ")
+}
+
+fn digits(text: Str) -> List<Char> { text.chars.filter(unicode.is_digit).sorted() }
+
+fn expect_rules_hold(country: Country, typed: Str) {
+  once = country.tidy(typed)
+  twice = country.tidy(once.text)
+  expect twice.lines() == once.lines() and twice.key == once.key
+
+  expect digits(once.text) == digits(typed)
+  expect digits(once.key) == digits(typed)
+
+  labels = once.words.map(word => word.label)
+  expect labels.has(:street_name) or not labels.has(:street_type)
+
+  for word in unicode.upper(kept_words).words() {
+    times_typed = unicode.upper(typed).words().list().count(each => each == word)
+    expect unicode.upper(once.text).count(word) >= times_typed
+  }
+}
+
+test "the rules hold for jumbled words" (seed: u64) {
+  var rng = random.new(seed)
+  for country in [usa(), britain(), france(), spain(), hungary()] {
+    for _ in 0..10 { expect_rules_hold(country, jumble(edit rng)) }
+  }
+}
+
+test "the rules hold for any text" (typed: Text) {
+  for country in [usa(), spain()] { expect_rules_hold(country, typed) }
+}
+
+test "an address whose standard form would be misread is left as typed" {
+  // The last number is taken for the postal code and moved to the front, time after time.
+  address = france().tidy("0042 01238")
+  expect address.text == "0042 01238" and address.doubts.has(:left_as_typed)
+}
