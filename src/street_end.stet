@@ -76,18 +76,23 @@ fn chance_of_type(
   name_start: Size,
   vocabulary: Vocabulary,
 ) -> Chance {
-  phrase = run[start..end]
   types = vocabulary.street_types
 
   // St is Saint in "N St Paul Rd" and in "Oak Avenue St Louis".
-  if vocabulary.name_prefixes.has(phrase) and end < run.size {
+  if starts_with_prefix(run[start..], vocabulary) {
     follows_whole_street = start > name_start + 1 and types.ends(run[..start])
     if start <= name_start or follows_whole_street { return :unlikely }
   }
 
   // People abbreviate a type far more often than a word in a name.
-  if types.is_abbreviation(phrase) { return :likely }
-  if types.starts(run[end..]) { :unlikely } else { :possible }
+  if types.is_abbreviation(run[start..end]) { return :likely }
+
+  is_before_type = types.starts(run[end..]) and not starts_with_prefix(run[end..], vocabulary)
+  if is_before_type { :unlikely } else { :possible }
+}
+
+fn starts_with_prefix(run: [Text], vocabulary: Vocabulary) -> Bool {
+  run.size > 1 and vocabulary.name_prefixes.has(run[..1])
 }
 
 // A direction stays with the street in "Elm St NW Salem", but not in "Elm St North Bend".

@@ -40,7 +40,8 @@ fn unit_size(run: [Text], at: Size, vocabulary: Vocabulary) -> Size? {
 
   // A word such as Rear needs no number if it stands alone, or follows a number, a name and a type.
   is_apart = at == 0 or (at >= 3 and vocabulary.street_types.ends(run[..at]))
-  if is_apart and vocabulary.unit_words.has(rest) { rest.size } else { none }
+  is_unit_word = vocabulary.unit_words.has(rest) and not vocabulary.regions.has(rest)
+  if is_apart and is_unit_word { rest.size } else { none }
 }
 
 // Returns the number of tokens in a word and its number, such as "Apt 4 B", at the start of `run`.

@@ -34,3 +34,7 @@ test "a word that may or may not be the region is reported" {
   expect doubts_of("1 Broadway Hartford CT 06101")
     .starts_with("CT was read as the street's type, but could be the region; no city was found")
 }
+
+test "a street that two types could end is reported" {
+  expect usa().tidy("7 North Avenue St. Louis FL 00501").doubts == [:unclear_street_end]
+}
