@@ -78,10 +78,11 @@ fn chance_of_type(
 ) -> Chance {
   types = vocabulary.street_types
 
-  // St is Saint in "N St Paul Rd" and in "Oak Avenue St Louis".
+  // St is Saint in "N St Paul Rd", "Oak Avenue St Louis" and "North Street St Louis".
   if starts_with_prefix(run[start..], vocabulary) {
     follows_whole_street = start > name_start + 1 and types.ends(run[..start])
-    if start <= name_start or follows_whole_street { return :unlikely }
+    repeats_type = start > 0 and types.are_synonyms(run[start - 1..start], run[start..end])
+    if start <= name_start or follows_whole_street or repeats_type { return :unlikely }
   }
 
   // People abbreviate a type far more often than a word in a name.

@@ -65,6 +65,10 @@ pub fn WordTable.has(self, phrase: [Text]) -> Bool {
   phrase.size <= @longest_phrase and @entries.has(phrase)
 }
 
+pub fn WordTable.are_synonyms(self, a: [Text], b: [Text]) -> Bool {
+  @has(a) and @standard(a) == @standard(b)
+}
+
 pub fn WordTable.is_abbreviation(self, phrase: [Text]) -> Bool {
   @entries.get(phrase) is some(entry) and entry.is_abbreviation
 }

@@ -8,6 +8,7 @@ test in_usa {
   "12 N St Paul Street Salem"    => "12 N SAINT PAUL ST / SALEM"
   "12 North St St Louis"         => "12 NORTH ST / SAINT LOUIS"
   "12 Oak Avenue St Louis"       => "12 OAK AVE / SAINT LOUIS"
+  "12 North Street St Louis"     => "12 NORTH ST / SAINT LOUIS"
   "12 Oak Park Court St Louis"   => "12 OAK PARK CT / SAINT LOUIS"
   "12 N Court St Salem"          => "12 N COURT ST / SALEM"
   "12 Oak Park Drive Salem"      => "12 OAK PARK DR / SALEM"
