@@ -60,10 +60,9 @@ pub fn Country.tidy(self, typed: Str) -> Address {
 }
 
 pub proof fn tidying_again_changes_nothing(country: Country, typed: Str) {
-  spec once = country.tidy(typed)
-  spec twice = country.tidy(once.text)
-
-  claim twice.text == once.text and twice.key == once.key
+  claim if country.tidy(typed) returns once and country.tidy(once.text) returns twice {
+    twice.text == once.text and twice.key == once.key
+  }
 }
 
 fn Country.rewrite(self, typed: Str) -> Address {

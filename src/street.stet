@@ -19,6 +19,8 @@ pub fn street_words(run: [Text], vocabulary: Vocabulary) -> List<Word> {
 }
 
 fn optional_word(label: Label, phrase: [Text], spellings: WordTable) -> List<Word> {
+  proved require not word.is_never_respelled(label)
+
   if phrase.is_empty() { [] } else { [Word.standardized(label, phrase, spellings)] }
 }
 

@@ -2,6 +2,8 @@
 
 import unicode
 
+import ./digits { digits }
+
 // Returns the tokens of each segment, which is a stretch of text between commas or line ends.
 // No segment is empty.
 pub fn segments(typed: Str) -> List<List<Text>> {
@@ -69,7 +71,11 @@ fn is_in_word(neighbor: Char?) -> Bool {
 }
 
 // Any token with a digit counts as a number, such as 12, 4B, 1/2 or N6W23001.
-pub fn is_number(token: Str) -> Bool { token.chars.any(unicode.is_digit) }
+pub fn is_number(token: Str) -> Bool {
+  claim result or digits(token).size == 0
+
+  token.bytes.any(c => c.is_digit()) or (not token.is_ascii() and token.chars.any(unicode.is_digit))
+}
 
 pub fn is_lone_letter(token: Str) -> Bool {
   token.char_count() == 1 and token.chars.all(unicode.is_letter)

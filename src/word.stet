@@ -1,5 +1,6 @@
 // A labeled word. Every change to a word's spelling is made here.
 
+import ./digits { digits }
 import ./postal_code { PostalCodes }
 import ./word_table { WordTable }
 
@@ -28,6 +29,14 @@ pub type Word {
   // What the mailing lines show for it.
   pub readonly text: Text,
 }
+  // Every word keeps its digits, in order.
+  claim digits(@text) == digits(@typed.join(" "))
+  // These keep every other character too.
+  claim if is_never_respelled(@label) { @text == @typed.join(" ") }
+
+pub spec fn is_never_respelled(label: Label) -> Bool {
+  label is :house_number | :unit_number | :box_number | :street_name | :city | :unrecognized
+}
 
 internal fn Word.kept(label: Label, typed: [Text]) -> Word {
   Word { label, typed, text: typed.join(" ") }
@@ -35,6 +44,8 @@ internal fn Word.kept(label: Label, typed: [Text]) -> Word {
 
 // Returns a phrase in its standard form, or as it was typed if the table doesn't have it.
 internal fn Word.standardized(label: Label, typed: [Text], spellings: WordTable) -> Word {
+  proved require not is_never_respelled(label)
+
   text = spellings.standard(typed) else return Word.kept(label, typed)
   Word { label, typed, text }
 }

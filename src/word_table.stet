@@ -1,5 +1,6 @@
 // One of the user's word tables, indexed so that any spelling finds its standard form.
 
+import ./digits { digits }
 import ./tokens { is_number }
 
 pub type TableError =
@@ -28,6 +29,9 @@ type Entry { standard: Text, is_abbreviation: Bool }
 
 // A spelling may be a phrase of several tokens, such as NEW YORK.
 pub type WordTable { entries: Map<List<Text>, Entry>, longest_phrase: Size }
+  claim every phrase, entry in @entries {
+    digits(phrase.join(" ")).size == 0 and digits(entry.standard).size == 0
+  }
 
 // Each row is a standard form, followed by the other ways of typing it.
 pub fn WordTable.new(rows: [List<Text>]) -> WordTable fails TableError {
@@ -51,15 +55,21 @@ pub fn WordTable.new(rows: [List<Text>]) -> WordTable fails TableError {
 }
 
 fn phrase_of(spelling: Str) -> List<Text> fails TableError {
+  claim if succeeds { digits(result.join(" ")).size == 0 }
+
   phrase = tokens.segments(spelling).flatten()
   if phrase.is_empty() { fail :blank_spelling }
 
   // Such a row could add digits to an address, or take them away.
-  if phrase.any(token => is_number(token)) { fail :has_digit(spelling) }
+  if is_number(phrase.join(" ")) { fail :has_digit(spelling) }
   phrase
 }
 
-pub fn WordTable.standard(self, phrase: [Text]) -> Text? { @entries.get(phrase)?.standard }
+pub fn WordTable.standard(self, phrase: [Text]) -> Text? {
+  claim if result is some(text) { digits(text) == digits(phrase.join(" ")) }
+
+  @entries.get(phrase)?.standard
+}
 
 pub fn WordTable.has(self, phrase: [Text]) -> Bool {
   phrase.size <= @longest_phrase and @entries.has(phrase)
