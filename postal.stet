@@ -46,6 +46,10 @@ pub fn Address.lines(self) -> List<Str> { @text.lines() }
 // Rewrites an address, which may be typed on one line or on several. Tidying the result's text
 // again gives the same text and the same key.
 pub fn Country.tidy(self, typed: Str) -> Address {
+  claim word.typed_tokens(result.words) == tokens.segments(typed).flatten()
+  claim word.has_name_for_type(result.words)
+  claim prints_each_word(result) or (result.text == typed and result.doubts.has(:left_as_typed))
+
   var address = @rewrite(typed)
 
   // Moving a word can change what it seems to be. If the new lines would be read as some other
@@ -66,13 +70,26 @@ pub proof fn tidying_again_changes_nothing(country: Country, typed: Str) {
 }
 
 fn Country.rewrite(self, typed: Str) -> Address {
+  claim word.typed_tokens(result.words) == tokens.segments(typed).flatten()
+  claim word.has_name_for_type(result.words)
+  claim prints_each_word(result)
+
   pieces = reading.read_pieces(tokens.segments(typed), @vocabulary, @layout)
   lines = @layout.arrange(pieces)
 
   Address {
-    text: lines.map(line => word.joined(line)).join("\n"),
+    text: printed(lines),
     key: comparison_key(lines.flatten(), @vocabulary),
     words: pieces.flat_map(piece => piece.words),
     doubts: find_doubts(pieces, @vocabulary, @layout),
+  }
+}
+
+fn printed(lines: [List<Word>]) -> Text { lines.map(line => word.joined(line)).join("\n") }
+
+// The text is lines that have each of the words once, and no others.
+spec fn prints_each_word(address: Address) -> Bool {
+  any lines: List<List<Word>> {
+    is_permutation(lines.flatten(), address.words) and address.text == printed(lines)
   }
 }

@@ -8,17 +8,24 @@ pub data Run { part: Part?, tokens: List<Text>, starts_segment: Bool }
 
 pub fn Run.is_free(self) -> Bool { @part is none }
 
+pub spec fn tokens_of(runs: [Run]) -> [Text] { runs.flat_map(run => run.tokens) }
+
 // Returns some of the tokens as a run of their own, or no run if there are none.
 fn Run.section(self, start: Size, end: Size, part: Part?) -> List<Run> {
   require start <= end <= @tokens.size
+  claim tokens_of(result) == @tokens[start..end]
 
   if start == end { return [] }
   [Run { part, tokens: @tokens[start..end], starts_segment: @starts_segment and start == 0 }]
 }
 
 fn Run.split(self, part: Part, size_at: pure fn([Text], Size) -> Size?) -> List<Run> {
+  claim tokens_of(result) == @tokens
+
   var sections = List<Run>(), done: Size = 0
   for at in 0..@tokens.size {
+    invariant done <= @tokens.size and tokens_of(sections) == @tokens[..done]
+
     if at >= done and size_at(@tokens, at) is some(size) {
       sections += @section(done, at, @part) + @section(at, at + size, part)
       done = at + size
@@ -29,8 +36,11 @@ fn Run.split(self, part: Part, size_at: pure fn([Text], Size) -> Size?) -> List<
 }
 
 pub type Draft { pub readonly runs: List<Run> }
+  claim every pub method { tokens_of(@runs) == tokens_of(old @runs) }
 
 pub fn Draft.new(segments: [List<Text>]) -> Draft {
+  claim tokens_of(result.runs) == segments.flatten()
+
   Draft { runs: segments.map(tokens => Run { part: none, tokens, starts_segment: true }) }
 }
 

@@ -18,6 +18,8 @@ pub data Piece { part: Part?, words: List<Word>, starts_segment: Bool = true }
 
 pub fn Piece.tokens(self) -> List<Text> { @words.flat_map(word => word.typed) }
 
+pub spec fn words_in(pieces: [Piece]) -> [Word] { pieces.flat_map(piece => piece.words) }
+
 pub type LayoutError = missing_part(Part) | repeated_part(Part)
 
 pub LayoutError is Shown {
@@ -69,16 +71,55 @@ type PlacedPiece { place: Place, words: List<Word> }
 // Returns the words of each mailing line. A piece that has no place in the layout gets a line of
 // its own, below the piece that was typed before it.
 pub fn Layout.arrange(self, pieces: [Piece]) -> List<List<Word>> {
+  claim is_permutation(result.flatten(), words_in(pieces))
+
   var placed = List<PlacedPiece>(), line = -1
   for at, piece in pieces {
+    invariant words_placed(placed) == words_in(pieces[..at])
+
     place = @place_of(piece) else Place { line, inserted: at + 1 }
     placed.push(PlacedPiece { place, words: piece.words })
     line = place.line
   }
 
+  spec unsorted = placed
   placed.sort_by(piece => piece.place)
+  proof sorting_keeps_words(placed, unsorted)
+
   lines = placed.chunks_by(piece => (piece.place.line, piece.place.inserted))
-  lines.map(on_line => on_line.flat_map(piece => piece.words))
+  var arranged = List<List<Word>>()
+  for at, on_line in lines {
+    invariant identical(
+      arranged.flat_map(words => words),
+      words_placed(lines[..at].flat_map(each => each)),
+    )
+
+    arranged.push(on_line.flat_map(piece => piece.words))
+  }
+
+  prove identical(lines.flat_map(each => each), placed)
+  prove identical(words_placed(unsorted), words_in(pieces))
+  prove identical(arranged.flatten(), words_placed(placed))
+  arranged
 }
 
 fn Layout.place_of(self, piece: Piece) -> Place? { @places.get(try piece.part) }
+
+spec fn words_placed(placed: [PlacedPiece]) -> [Word] { placed.flat_map(piece => piece.words) }
+
+proof fn sorting_keeps_words(sorted: [PlacedPiece], unsorted: [PlacedPiece]) {
+  require is_permutation(sorted, unsorted)
+  claim is_permutation(words_placed(sorted), words_placed(unsorted))
+
+  prove every word in words_placed(sorted) + words_placed(unsorted) {
+    words_placed(sorted).count_of(word) == words_placed(unsorted).count_of(word)
+  } by {
+    count_by_piece(sorted, word)
+    count_by_piece(unsorted, word)
+    permutation_sum(sorted, unsorted, piece => piece.words.count_of(word))
+  }
+}
+
+proof fn count_by_piece(placed: [PlacedPiece], word: Word) {
+  claim words_placed(placed).count_of(word) == placed.sum(piece => piece.words.count_of(word))
+}

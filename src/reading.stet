@@ -1,29 +1,39 @@
 // Reads an address in two passes. The first finds its parts, and the second labels their words.
 
-import ./draft { Draft, Run }
+import ./draft { Draft, Run, tokens_of }
 import ./find_city
 import ./find_postal_code
 import ./find_region
 import ./find_street
-import ./layout { Layout, Piece }
+import ./layout { Layout, Piece, words_in }
 import ./street { name_words, street_words }
 import ./street_end
 import ./units { numbered_words }
 import ./vocabulary { Vocabulary }
-import ./word { Word }
+import ./word { Word, has_name_for_type, typed_tokens }
 
 // Returns an address's pieces, in the order that they were typed.
 pub fn read_pieces(segments: [List<Text>], vocabulary: Vocabulary, layout: Layout) -> List<Piece> {
+  claim typed_tokens(words_in(result)) == segments.flatten()
+  claim every piece in result { has_name_for_type(piece.words) }
+
   runs = find_parts(segments, vocabulary, layout).runs
-  runs.map(run => Piece {
-    part: run.part,
-    words: words_of(run, vocabulary),
-    starts_segment: run.starts_segment,
-  })
+  var pieces = List<Piece>()
+  for at, run in runs {
+    invariant typed_tokens(words_in(pieces)) == tokens_of(runs[..at])
+    invariant every piece in pieces { has_name_for_type(piece.words) }
+
+    words = words_of(run, vocabulary)
+    pieces.push(Piece { part: run.part, words, starts_segment: run.starts_segment })
+  }
+
+  pieces
 }
 
 // The parts with the surest signs go first, and each one narrows the search for the rest.
 fn find_parts(segments: [List<Text>], vocabulary: Vocabulary, layout: Layout) -> Draft {
+  claim tokens_of(result.runs) == segments.flatten()
+
   var draft = Draft(segments)
   find_region.mark_country(edit draft, vocabulary)
   find_postal_code.mark_postal_code(edit draft, vocabulary, layout)
@@ -38,6 +48,9 @@ fn find_parts(segments: [List<Text>], vocabulary: Vocabulary, layout: Layout) ->
 }
 
 fn words_of(run: Run, vocabulary: Vocabulary) -> List<Word> {
+  claim typed_tokens(result) == run.tokens
+  claim has_name_for_type(result)
+
   part = run.part else return run.tokens.map(token => Word.kept(:unrecognized, [token]))
   match part {
     :house_number => [Word.kept(:house_number, run.tokens)]

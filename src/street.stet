@@ -3,13 +3,16 @@
 
 import ./tokens { is_identifier }
 import ./vocabulary { Vocabulary }
-import ./word { Label, Word }
+import ./word { Label, Word, has_label, has_name_for_type, is_never_respelled, typed_tokens }
 import ./word_table { WordTable }
 
 // The length of words such as "du", "del" and "the".
 const longest_linking_word = 3
 
 pub fn street_words(run: [Text], vocabulary: Vocabulary) -> List<Word> {
+  claim typed_tokens(result) == run
+  claim has_name_for_type(result)
+
   end = run.size - trailing_direction_size(run, vocabulary)
   start = leading_direction_size(run[..end], vocabulary)
 
@@ -19,7 +22,8 @@ pub fn street_words(run: [Text], vocabulary: Vocabulary) -> List<Word> {
 }
 
 fn optional_word(label: Label, phrase: [Text], spellings: WordTable) -> List<Word> {
-  proved require not word.is_never_respelled(label)
+  proved require not is_never_respelled(label)
+  claim typed_tokens(result) == phrase
 
   if phrase.is_empty() { [] } else { [Word.standardized(label, phrase, spellings)] }
 }
@@ -58,6 +62,9 @@ fn ends_with_linking_word(run: [Text], vocabulary: Vocabulary) -> Bool {
 }
 
 fn name_and_type(run: [Text], vocabulary: Vocabulary) -> List<Word> {
+  claim typed_tokens(result) == run
+  claim has_name_for_type(result)
+
   (start, end) = find_type(run, vocabulary) else return name_words(:street_name, run, vocabulary)
 
   name_words(:street_name, run[..start], vocabulary)
@@ -104,8 +111,16 @@ pub fn has_street_type(run: [Text], vocabulary: Vocabulary) -> Bool {
 
 // Labels the words of a name. The last one is never a prefix, since it has nothing to stand before.
 pub fn name_words(label: Label, name: [Text], vocabulary: Vocabulary) -> List<Word> {
+  claim typed_tokens(result) == name
+  claim name.is_empty() or has_label(result, label)
+  claim every word in result { word.label == label or word.label == :name_prefix }
+
   var words = List<Word>(), has_begun = false
   for at in 0..name.size {
+    invariant typed_tokens(words) == name[..at]
+    invariant if 0 < at and at == name.size { has_label(words, label) }
+    invariant every word in words { word.label == label or word.label == :name_prefix }
+
     phrase = name[at..at + 1]
 
     // Nothing tells the St of Old St Charles Road from that of Main St Bridge Road, so it's kept.

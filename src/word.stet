@@ -56,3 +56,13 @@ internal fn Word.postal_code(typed: [Text], codes: PostalCodes) -> Word {
 }
 
 pub fn joined(words: [Word]) -> Text { words.map(word => word.text).join(" ") }
+
+pub spec fn typed_tokens(words: [Word]) -> [Text] { words.flat_map(word => word.typed) }
+
+pub spec fn has_label(words: [Word], label: Label) -> Bool {
+  any word in words { word.label == label }
+}
+
+pub spec fn has_name_for_type(words: [Word]) -> Bool {
+  has_label(words, :street_name) or not has_label(words, :street_type)
+}
