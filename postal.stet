@@ -2,6 +2,9 @@
 
 pub module
 
+// Anyone can type an address, so no text may crash the caller.
+must only panic explicitly
+
 import ./src/doubts { find_doubts }
 import ./src/key { comparison_key }
 import ./src/layout { Layout }

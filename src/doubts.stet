@@ -91,6 +91,8 @@ fn street_doubts(street: [Word], missing: [Part], vocabulary: Vocabulary) -> Lis
 }
 
 fn other_label_of_name(street: [Word], at: Size, type_at: Int?, vocabulary: Vocabulary) -> Label? {
+  require at < street.size
+
   word = street[at]
   is_before_name = street.get(at + 1)?.label == :street_name
   is_outermost = at == 0 or at == street.size - 1
@@ -106,6 +108,8 @@ fn other_label_of_name(street: [Word], at: Size, type_at: Int?, vocabulary: Voca
 
 // A type on the unusual side of the name may be part of it, as in Court Yard but not in Avenue B.
 fn is_out_of_position(street: [Word], at: Size, vocabulary: Vocabulary) -> Bool {
+  require at < street.size
+
   name_after = street[at + 1..].first_where(word => word.label == :street_name)
   match vocabulary.type_position {
     :after_name => name_after is some(word) and not is_identifier(word.text)

@@ -21,6 +21,10 @@ pub fn mark_postal_code(edit draft: Draft, vocabulary: Vocabulary, layout: Layou
 }
 
 fn candidates(draft: Draft, vocabulary: Vocabulary) -> List<Candidate> {
+  claim every code in result {
+    code.index < draft.runs.size and code.start <= code.end <= draft.runs[code.index].tokens.size
+  }
+
   var found = List<Candidate>(), is_first_number = true
   for index, run in draft.runs {
     var end: Size = 0
@@ -45,6 +49,8 @@ fn expects_number(before: [Text], vocabulary: Vocabulary) -> Bool {
 }
 
 fn is_house_number(code: Candidate, run: [Text], vocabulary: Vocabulary, layout: Layout) -> Bool {
+  require code.end <= run.size
+
   if code.end - code.start > 1 { return false }
 
   after = run[code.end..]

@@ -83,6 +83,8 @@ fn at_street_end(
   vocabulary: Vocabulary,
   layout: Layout,
 ) -> (Size, Size)? {
+  require index < draft.runs.size
+
   if not may_hold_city(draft, index, vocabulary, layout) { return none }
   run = draft.runs[index].tokens
   size = try vocabulary.regions.match_end(run)

@@ -13,6 +13,17 @@ const longest_number_suffix = 3
 // Where a house number is. Its street is in the same run, or in the next one if a comma parts them.
 type HouseNumber { index: Size, start: Size, end: Size, is_street_typed: Bool }
 
+spec fn leaves_room_for_street(number: HouseNumber, runs: [Run], is_number_first: Bool) -> Bool {
+  run = runs.get(number.index) else return false
+  has_room = if is_number_first {
+    number.end < run.tokens.size or number.index < runs.size - 1
+  } else {
+    number.start > 0 or number.index > 0
+  }
+
+  has_room and number.start < number.end <= run.tokens.size
+}
+
 // Marks the first house number whose street has a type, or else just the first. All of the run
 // beside it is marked as the street.
 pub fn mark_numbered_street(edit draft: Draft, vocabulary: Vocabulary, layout: Layout) {
@@ -20,6 +31,10 @@ pub fn mark_numbered_street(edit draft: Draft, vocabulary: Vocabulary, layout: L
 
   var candidates = List<HouseNumber>()
   for index, run in draft.runs {
+    invariant every number in candidates {
+      leaves_room_for_street(number, draft.runs, is_number_first)
+    }
+
     if not run.is_free() { continue }
     candidate = if is_number_first {
       number_before_street(draft.runs, index, vocabulary)
@@ -37,6 +52,9 @@ pub fn mark_numbered_street(edit draft: Draft, vocabulary: Vocabulary, layout: L
 }
 
 fn number_before_street(runs: [Run], index: Size, vocabulary: Vocabulary) -> HouseNumber? {
+  require index < runs.size
+  claim if result is some(number) { leaves_room_for_street(number, runs, true) }
+
   run = runs[index].tokens
   at = try run.find_where(token => is_number(token))
   start = including_sign(run, at)
@@ -71,6 +89,9 @@ fn starts_with_suffix(run: [Text], vocabulary: Vocabulary) -> Bool {
 
 // The last number is taken, since a name may hold one, as in "Via 20 Settembre 4".
 fn number_after_street(runs: [Run], index: Size, vocabulary: Vocabulary) -> HouseNumber? {
+  require index < runs.size
+  claim if result is some(number) { leaves_room_for_street(number, runs, false) }
+
   run = runs[index].tokens
   at = try run.find_last_where(token => is_number(token))
   start = including_sign(run, at)

@@ -24,6 +24,8 @@ pub fn split_off_city(edit draft: Draft, vocabulary: Vocabulary, layout: Layout)
 
 // Whether the street's run has an open end, and nothing after it could be the city.
 pub fn may_hold_city(draft: Draft, street: Size, vocabulary: Vocabulary, layout: Layout) -> Bool {
+  require street < draft.runs.size
+
   has_open_end = vocabulary.type_position == :after_name
     and layout.is_before(:house_number, :street)
     and layout.is_before(:street, :city)
@@ -76,6 +78,8 @@ fn chance_of_type(
   name_start: Size,
   vocabulary: Vocabulary,
 ) -> Chance {
+  require start <= end <= run.size
+
   types = vocabulary.street_types
 
   // St is Saint in "N St Paul Rd", "Oak Avenue St Louis" and "North Street St Louis".
@@ -98,6 +102,8 @@ fn starts_with_prefix(run: [Text], vocabulary: Vocabulary) -> Bool {
 
 // A direction stays with the street in "Elm St NW Salem", but not in "Elm St North Bend".
 fn past_direction(run: [Text], end: Size, vocabulary: Vocabulary) -> Size {
+  require end <= run.size
+
   rest = run[end..]
   size = vocabulary.directions.match_start(rest) else return end
   if size == rest.size or vocabulary.directions.is_abbreviation(rest[..size]) {

@@ -28,6 +28,8 @@ pub fn mark_units(edit draft: Draft, vocabulary: Vocabulary, layout: Layout) {
 
 // Returns the number of tokens in the unit that starts at `at`, if one does.
 fn unit_size(run: [Text], at: Size, vocabulary: Vocabulary) -> Size? {
+  require at < run.size
+
   rest = run[at..]
   numbered = numbered_size(rest, vocabulary.unit_words, vocabulary)
   if numbered is not none { return numbered }
