@@ -1,7 +1,7 @@
 // Looks over a finished reading for the choices that could have gone another way.
 
 import ./layout { Layout, Part, Piece }
-import ./tokens { is_identifier, is_lone_letter }
+import ./tokens { is_identifier, is_lone_letter, is_number }
 import ./vocabulary { Vocabulary }
 import ./word { Label, Word, joined }
 
@@ -95,6 +95,7 @@ fn other_label_of_name(street: [Word], at: Size, type_at: Int?, vocabulary: Voca
 
   word = street[at]
   is_before_name = street.get(at + 1)?.label == :street_name
+  is_after_name = street.get(at - 1)?.label == :street_name
   is_outermost = at == 0 or at == street.size - 1
   follows_name_and_type = type_at == at - 1 and street.get(at - 2)?.label == :street_name
 
@@ -103,6 +104,7 @@ fn other_label_of_name(street: [Word], at: Size, type_at: Int?, vocabulary: Voca
   if type_at is none and vocabulary.street_types.has(word.typed) { return :street_type }
   if follows_name_and_type { return :unit_number }
   if at == 0 and is_before_name and is_lone_letter(word.text) { return :house_number }
+  if at == street.size - 1 and is_after_name and is_number(word.text) { return :house_number }
   none
 }
 

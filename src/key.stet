@@ -18,7 +18,7 @@ fn terms(word: Word, vocabulary: Vocabulary) -> List<Text> {
   if is_number(word.text) { return [closed_up(word.text)] }
 
   plain = without_accents(word.text).replace("'", "").replace("-", " ")
-  is_name = word.label is :street_name | :city
+  is_name = word.label is :street_name | :city | :unrecognized
   plain.words().map(term => if is_name { name_term(term, vocabulary) } else { copy term })
 }
 
@@ -27,7 +27,8 @@ fn closed_up(number: Str) -> Text {
   chars = number.char_list()
   var text = ""
   for at, c in chars {
-    if c is not ' ' | '-' | '#' or is_between_digits(chars, at) { text.push_char(c) }
+    is_minus = c == '-' and at == 0
+    if c is not ' ' | '-' | '#' or is_minus or is_between_digits(chars, at) { text.push_char(c) }
   }
 
   text

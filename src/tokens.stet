@@ -14,7 +14,7 @@ pub fn segments(typed: Str) -> List<List<Text>> {
 
   var found = List<List<Text>>()
   for stretch in unicode.split_where(capitals, ends_segment) {
-    tokens = unicode.words(respaced(stretch.char_list())).map(word => copy word.trim_chars("-"))
+    tokens = unicode.words(respaced(stretch.char_list())).map(word => without_loose_dashes(word))
 
     // A dash that stood alone is now empty, and separates segments as a comma does.
     for segment in tokens.split_where(token => token.is_empty()) {
@@ -23,6 +23,11 @@ pub fn segments(typed: Str) -> List<List<Text>> {
   }
 
   found
+}
+
+// A dash just before a digit stays, since floor -1 isn't floor 1.
+fn without_loose_dashes(word: Str) -> Text {
+  if word.bytes is ['-', '0'..='9', ..] { word.trim_end_chars("-") } else { word.trim_chars("-") }
 }
 
 // Soft hyphens, zero-width spaces and direction marks come along with pasted text. The joiners

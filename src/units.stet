@@ -9,6 +9,8 @@ import ./vocabulary { Vocabulary }
 import ./word { Label, Word, is_never_respelled, typed_tokens }
 import ./word_table { WordTable }
 
+const longest_floor_number = 3
+
 pub fn mark_boxes(edit draft: Draft, vocabulary: Vocabulary) {
   draft.mark_each(:box, (run, at) => numbered_size(run[at..], vocabulary.box_words, vocabulary))
 }
@@ -31,6 +33,12 @@ fn unit_size(run: [Text], at: Size, vocabulary: Vocabulary) -> Size? {
   require at < run.size
 
   rest = run[at..]
+
+  // "FL 3310" is a region and a mistyped postal code.
+  if rest is [word, number, ..] and vocabulary.regions.has([word]) {
+    if number.size > longest_floor_number { return none }
+  }
+
   numbered = numbered_size(rest, vocabulary.unit_words, vocabulary)
   if numbered is not none { return numbered }
 

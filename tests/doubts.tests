@@ -16,6 +16,7 @@ test doubts_of_street {
   "1 Old St Jo Rd" => "ST was read as part of the street's name, but could be a prefix of a name"
   "1 Elm St 4"     => "4 was read as part of the street's name, but could be a unit's number"
   "1 B Elm St"     => "B was read as part of the street's name, but could be the house number"
+  "1 Broadway 12"  => "12 was read as part of the street's name, but could be the house number"
   "1 Court Yard"   => "COURT was read as the street's type, but could be part of the street's name"
   "Ann, 1 Elm St"  => "ANN wasn't recognized"
   "Elm St"         => "no house number was found"

@@ -11,6 +11,7 @@ test "the key is the standard words, in the order of the mailing lines" {
 test "ways of typing one address match" {
   expect is_same("12 O’Hara St., Winston-Salem", "12 ohara street\nwinston salem")
   expect is_same("12-B Cañon Rd", "12b Canon Road")
+  expect is_same("Rose Ct, 12 Main St", "Rose Court, 12 Main St")
   expect is_same("12 Ct St", "12 Court Street")
   expect is_same("12 Old St Charles Rd", "12 Old Saint Charles Road")
 }
@@ -21,6 +22,7 @@ test "different addresses don't" {
   expect not is_same("1 1/2 Main St", "11/2 Main St")
   expect not is_same("1 23rd St", "12 3rd St")
   expect not is_same("12E Main St", "12 E Main St")
+  expect not is_same("12 Main St Floor -1", "12 Main St Floor 1")
   expect not is_same("12 N St", "12 North St")
   expect not is_same("12 N Main St", "12 Main St N")
   expect not is_same("12 Main St", "Garden Cottage, 12 Main St")

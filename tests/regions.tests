@@ -14,6 +14,7 @@ test in_usa {
   "1 North Washington"               => "1 N WASHINGTON"
   "1 Elm St Fl 2 Miami Fl 33101"     => "1 ELM ST FL 2 / MIAMI FL 33101"
   "1 Elm St, Miami, Fl 33101"        => "1 ELM ST / MIAMI FL 33101"
+  "1 Elm St, Miami FL 3310"          => "1 ELM ST / MIAMI FL 3310"
   "1 Elm St NE Omaha NE"             => "1 ELM ST NE / OMAHA NE"
   "1 Oak Ct Hartford Ct"             => "1 OAK CT / HARTFORD CT"
   "1 Oak Park Ct 06101"              => "1 OAK PARK CT / 06101"
