@@ -9,7 +9,7 @@ import ./src/doubts { find_doubts }
 import ./src/key { comparison_key }
 import ./src/layout { Layout }
 import ./src/reading
-import ./src/tokens
+import ./src/spacing { mended_segments }
 import ./src/vocabulary { Vocabulary }
 import ./src/word
 import ./src/word_table
@@ -49,7 +49,7 @@ pub fn Address.lines(self) -> List<Str> { @text.lines() }
 // Rewrites an address, which may be typed on one line or on several. Tidying the result's text
 // again gives the same text and the same key.
 pub fn Country.tidy(self, typed: Str) -> Address {
-  claim word.typed_tokens(result.words) == tokens.segments(typed).flatten()
+  claim word.typed_tokens(result.words) == mended_segments(typed, @vocabulary).flatten()
   claim word.has_name_for_type(result.words)
   claim prints_each_word(result) or (result.text == typed and result.doubts.has(:left_as_typed))
 
@@ -73,11 +73,11 @@ pub proof fn tidying_again_changes_nothing(country: Country, typed: Str) {
 }
 
 fn Country.rewrite(self, typed: Str) -> Address {
-  claim word.typed_tokens(result.words) == tokens.segments(typed).flatten()
+  claim word.typed_tokens(result.words) == mended_segments(typed, @vocabulary).flatten()
   claim word.has_name_for_type(result.words)
   claim prints_each_word(result)
 
-  pieces = reading.read_pieces(tokens.segments(typed), @vocabulary, @layout)
+  pieces = reading.read_pieces(mended_segments(typed, @vocabulary), @vocabulary, @layout)
   lines = @layout.arrange(pieces)
 
   Address {

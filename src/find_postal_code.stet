@@ -44,8 +44,7 @@ fn candidates(draft: Draft, vocabulary: Vocabulary) -> List<Candidate> {
 
 // Whether the next number belongs to a unit or a box. FL may be a floor, but not in FL 33101.
 fn expects_number(before: [Text], vocabulary: Vocabulary) -> Bool {
-  if vocabulary.regions.ends(before) { return false }
-  vocabulary.unit_words.ends(before) or vocabulary.box_words.ends(before)
+  vocabulary.ends_with_numbered_word(before) and not vocabulary.regions.ends(before)
 }
 
 fn is_house_number(code: Candidate, run: [Text], vocabulary: Vocabulary, layout: Layout) -> Bool {

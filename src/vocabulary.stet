@@ -67,13 +67,17 @@ pub fn Vocabulary.can_end_street(self, phrase: [Text]) -> Bool {
   @street_types.has(phrase) or @directions.has(phrase)
 }
 
+pub fn Vocabulary.ends_with_numbered_word(self, run: [Text]) -> Bool {
+  @unit_words.ends(run) or @box_words.ends(run)
+}
+
 fn unit_table(rows: [List<Text>]) -> WordTable fails TableError {
   var all_rows = with_number_signs(rows)
   if not WordTable(rows).has(["#"]) { all_rows.push(["#"]) }
   WordTable(all_rows)
 }
 
-// Makes "Apt #" one more way to spell "Apt".
+// Makes "Apt #" and "Apt No." two more ways to spell "Apt".
 fn with_number_signs(rows: [List<Text>]) -> List<List<Text>> {
-  rows.map(row => row + row.map(spelling => "{spelling} #"))
+  rows.map(row => row + row.flat_map(spelling => ["{spelling} #", "{spelling} No"]))
 }

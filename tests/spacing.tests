@@ -1,0 +1,17 @@
+import ./countries { britain, mailed, usa }
+
+test "a unit word is split from its number" {
+  expect mailed(usa(), "1 Elm St {each("Apt04b", "Apartment-04B", "Apt No. 04B")}")
+    == "1 ELM ST APT 04B"
+  expect mailed(usa(), "Box007") == "PO BOX 007"
+}
+
+test "a number that starts like a unit word is left whole" {
+  expect mailed(usa(), "1 Elm St Suite RM2") == "1 ELM ST STE RM2"
+  expect mailed(britain(), "1 High St Romford RM1 2AB") == "1 HIGH ST / ROMFORD / RM1 2AB"
+}
+
+test "a comma doesn't part a street from its direction" {
+  expect mailed(usa(), "1 Elm St., N.W., Washington, DC") == "1 ELM ST NW / WASHINGTON DC"
+  expect mailed(usa(), "1 Elm St, Oak Park, NE") == "1 ELM ST / OAK PARK NE"
+}
