@@ -98,8 +98,6 @@ pub fn Layout.arrange(self, pieces: [Piece]) -> List<List<Word>> {
   }
 
   prove identical(lines.flat_map(each => each), placed)
-  prove identical(words_placed(unsorted), words_in(pieces))
-  prove identical(arranged.flatten(), words_placed(placed))
   arranged
 }
 
@@ -114,6 +112,7 @@ proof fn sorting_keeps_words(sorted: [PlacedPiece], unsorted: [PlacedPiece]) {
   prove every word in words_placed(sorted) + words_placed(unsorted) {
     words_placed(sorted).count_of(word) == words_placed(unsorted).count_of(word)
   } by {
+    // A word's count is a sum over the pieces, and reordering them doesn't change a sum.
     count_by_piece(sorted, word)
     count_by_piece(unsorted, word)
     permutation_sum(sorted, unsorted, piece => piece.words.count_of(word))

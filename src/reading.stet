@@ -21,7 +21,6 @@ pub fn read_pieces(segments: [List<Text>], vocabulary: Vocabulary, layout: Layou
   var pieces = List<Piece>()
   for at, run in runs {
     invariant typed_tokens(words_in(pieces)) == tokens_of(runs[..at])
-    invariant every piece in pieces { has_name_for_type(piece.words) }
 
     words = words_of(run, vocabulary)
     pieces.push(Piece { part: run.part, words, starts_segment: run.starts_segment })

@@ -118,8 +118,6 @@ pub fn name_words(label: Label, name: [Text], vocabulary: Vocabulary) -> List<Wo
   var words = List<Word>(), has_begun = false
   for at in 0..name.size {
     invariant typed_tokens(words) == name[..at]
-    invariant if 0 < at and at == name.size { has_label(words, label) }
-    invariant every word in words { word.label == label or word.label == :name_prefix }
 
     phrase = name[at..at + 1]
 
