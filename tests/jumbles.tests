@@ -53,3 +53,7 @@ test "an address whose standard form would be misread is left as typed" {
   address = france().tidy("0042 01238")
   expect address.text == "0042 01238" and address.doubts.has(:left_as_typed)
 }
+
+test "the rules hold for a very long text" {
+  expect_rules_hold(usa(), "12 " + each("St ", "Apt 4B, ", "01238 ", "CT, ", "#").repeat(500))
+}

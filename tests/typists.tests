@@ -68,11 +68,10 @@ test "however a whole address is typed, it gets its standard lines and one key" 
     address = country.tidy(typed)
 
     // No table can tell "North Avenue St. Louis" from "North Court St. Troy".
-    if typed.lower_ascii().replace(" ", "").contains("northavenuest.louis") {
-      expect address.doubts.has(:unclear_street_end)
+    expect if typed.lower_ascii().replace(" ", "").contains("northavenuest.louis") {
+      address.doubts.has(:unclear_street_end)
     } else {
-      expect address.text == standard
-      expect address.key == country.tidy(standard).key
+      address.text == standard and address.key == country.tidy(standard).key
     }
   }
 }
