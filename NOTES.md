@@ -11,3 +11,13 @@
 4. No word that I typed is lost, and one that isn't recognized is kept.
 5. The usual ways of typing my address give one key, and my neighbor's address gives another.
 6. Whatever I type gets an answer, and a reading that could have gone either way is reported.
+
+## Other rules
+- Commas, semicolons, brackets, line ends and a dash between spaces all separate parts. So "12 - 14 Elm St" has the house number 14, and an unrecognized 12.
+- Periods, colons and double quotes are dropped, but a period or a colon between digits stays, and so does a minus sign.
+- A name is printed as it was typed, so "N St" and "North St" stay different streets.
+- St in the middle of a street's name is kept as St, and reported.
+- With no other city, a region that's spelled out, such as New York, is read as the city, and reported.
+- Several units keep the order that they were typed in, in the key too, and "2nd Floor" doesn't match "Floor 2".
+- "#" before the address's only number marks the house number. "#" or "No." after a unit word is dropped.
+- A street type has to be a word of its own, so "Hauptstr." doesn't match "Hauptstraße".

@@ -9,7 +9,7 @@ fn united_states() -> Country {
     directions: [["N", "North"], ["S", "South"], ["E", "East"], ["W", "West"]],
     unit_words: [["APT", "Apartment"], ["STE", "Suite"], ["FL", "Floor"]],
     alike_unit_words: ["APT", "STE"],
-    box_words: [["PO BOX", "Box"]],
+    box_words: [["PO BOX", "Post Office Box"], ["BOX"]],
     regions: [["CT", "Connecticut"], ["MA", "Massachusetts", "Mass"], ["MO", "Missouri"]],
     country_names: ["USA", "United States"],
     postal_codes: ["99999", "99999-9999"],
