@@ -13,7 +13,7 @@
 6. Whatever I type gets an answer, and a reading that could have gone either way is reported.
 
 ## Other rules
-- Commas, semicolons, brackets, line ends and a dash between spaces all separate parts. So "12 - 14 Elm St" has the house number 14, and an unrecognized 12.
+- Commas, semicolons, parentheses, line ends and a dash between spaces all separate parts. So "12 - 14 Elm St" has the house number 14, and an unrecognized 12.
 - Periods, colons and double quotes are dropped, but a period or a colon between digits stays, and so does a minus sign.
 - A name is printed as it was typed, so "N St" and "North St" stay different streets.
 - St in the middle of a street's name is kept as St, and reported.

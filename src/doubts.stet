@@ -123,11 +123,13 @@ fn is_out_of_position(street: [Word], at: Size, vocabulary: Vocabulary) -> Bool 
 fn is_end_unclear(street: [Word], next: Piece, vocabulary: Vocabulary) -> Bool {
   if next.starts_segment or next.part is not none | some(:city) { return false }
 
+  // A street can't end at its first word, even if that's St or Court.
+  later_words = street.last_items(max(street.size - 1, 0))
   following = next.tokens()
   street.last()?.label != :street_type
     or vocabulary.directions.starts(following)
     or vocabulary.street_types.occurs_in(following)
-    or street.count(word => vocabulary.street_types.has(word.typed)) > 1
+    or later_words.count(word => vocabulary.street_types.has(word.typed)) > 1
 }
 
 // With no comma before it, a region may be the end of a name, as in Port Washington or Oak Ct.

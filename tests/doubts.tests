@@ -7,6 +7,7 @@ fn doubts_of_street(street: Str) -> Text { doubts_of("{street}, Troy NY 12180") 
 test "a plain address has no doubts" {
   expect doubts_of_street(each("12 N St Paul St Apt 4", "12 Avenue B", "PO Box 7")) == ""
   expect doubts_of("12 Elm St Hartford CT 06101") == ""
+  expect doubts_of("12 St James Street Hartford CT 06101") == ""
   expect britain().tidy("1 High St, Oxford OX1 4AB").doubts == []
 }
 
