@@ -1,4 +1,4 @@
-// Small countries for the tests, each with a different line order.
+// Small countries for the tests, with different tables and line orders.
 
 import postal { Country, Tables }
 
@@ -60,6 +60,34 @@ pub fn usa() -> Country {
     [:country],
   ])
 }
+
+// As in the postal service's own tables, many words of cities' names are types or unit words too.
+pub fn realistic_tables() -> Tables {
+  Tables {
+    street_types: [
+      ["ST", "Street"],
+      ["RD", "Road"],
+      ["CT", "Court"],
+      ["PKWY", "Parkway"],
+      ["LK", "Lake"],
+      ["FRST", "Forest"],
+      ["GRV", "Grove"],
+      ["MTN", "Mountain"],
+      ["VW", "View"],
+    ],
+    directions: english().directions,
+    unit_words: [["APT", "Apartment"], ["FL", "Floor"], ["FRNT", "Front"], ["REAR"]],
+    regions: [["CA"], ["CT"], ["FL"], ["IL"], ["MA", "Massachusetts"], ["MT"], ["NV"], ["VA"]],
+    country_names: ["USA"],
+    postal_codes: ["99999", "99999-9999"],
+  }
+}
+
+pub fn in_us_order(tables: Tables) -> Country {
+  Country(tables, [[:house_number, :street, :unit], [:city, :region, :postal_code]])
+}
+
+pub fn realistic_usa() -> Country { in_us_order(realistic_tables()) }
 
 pub fn britain() -> Country {
   postal_codes: List<Text> = ["A9 9AA", "A99 9AA", "A9A 9AA", "AA9 9AA", "AA99 9AA", "AA9A 9AA"]

@@ -1,4 +1,4 @@
-import ./countries { france, spain, usa }
+import ./countries { france, realistic_usa, spain, usa }
 
 fn is_same(a: Str, b: Str) -> Bool { usa().tidy(a).key == usa().tidy(b).key }
 
@@ -27,4 +27,27 @@ test "different addresses don't" {
   expect not is_same("12 N Main St", "12 Main St N")
   expect not is_same("12 Main St", "Garden Cottage, 12 Main St")
   expect not is_same("12 कुल Rd", "12 कल Rd")
+}
+
+fn key_of(typed: Str) -> Text { realistic_usa().tidy(typed).key }
+
+test "a comma before the city doesn't change the key" {
+  expect key_of("12 Oak Street Lake Forest IL 60045")
+    == key_of("12 Oak Street, Lake Forest IL 60045")
+  expect key_of("1600 Amphitheatre Parkway Mountain View CA 94043")
+    == key_of("1600 Amphitheatre Parkway, Mountain View CA 94043")
+  expect key_of("12 Maple Grove St Salem MA 01970")
+    == key_of("12 Maple Grove Street, Salem, MA 01970")
+  expect key_of("1600 Maple Rd North Billings MT 59101")
+    == key_of("1600 Maple Rd North, Billings, MT 59101")
+}
+
+test "a direction in a city's name matches its other spellings, but is printed as typed" {
+  short = realistic_usa().tidy("100 Main St, N. Las Vegas, NV 89030")
+  long = realistic_usa().tidy("100 Main St, North Las Vegas, NV 89030")
+
+  expect short.key == long.key
+  expect short.key != key_of("100 Main St, Las Vegas, NV 89030")
+  expect short.text == "100 MAIN ST\nN LAS VEGAS NV 89030"
+  expect long.text == "100 MAIN ST\nNORTH LAS VEGAS NV 89030"
 }
