@@ -1,4 +1,8 @@
-import ./countries { france, realistic_usa, spain, usa }
+import postal { Country, Tables }
+import random
+
+import ./countries { france, in_us_order, realistic_usa, spain, usa }
+import ./whole_addresses { drawn_address, one_of, parts, typed_somehow }
 
 fn is_same(a: Str, b: Str) -> Bool { usa().tidy(a).key == usa().tidy(b).key }
 
@@ -50,4 +54,51 @@ test "a direction in a city's name matches its other spellings, but is printed a
   expect short.key != key_of("100 Main St, Las Vegas, NV 89030")
   expect short.text == "100 MAIN ST\nN LAS VEGAS NV 89030"
   expect long.text == "100 MAIN ST\nNORTH LAS VEGAS NV 89030"
+}
+
+test "two whole addresses share a key just when they're the same address" (seed: u64) {
+  var rng = random.new(seed)
+  country = realistic_usa()
+  for _ in 0..5 {
+    address = drawn_address(edit rng)
+    key = country.tidy(typed_somehow(address, edit rng)).key
+    for at, choices in parts {
+      var other = copy address
+      other[at] = one_of(choices, edit rng)
+      expect (country.tidy(typed_somehow(other, edit rng)).key == key) == (other == address)
+    }
+  }
+}
+
+// These have long standard forms, phrases, an accent, and spellings that two tables share.
+fn tangled_tables() -> Tables {
+  Tables {
+    street_types: [
+      ["Street", "St"],
+      ["RD", "Road"],
+      ["SVRD", "Service Road"],
+      ["ALL", "Allée"],
+      ["MTN", "Mt"],
+      ["MNT", "Mount"],
+    ],
+    directions: [["North", "N"], ["E", "East"], ["NE", "North East"]],
+    name_prefixes: [["Saint", "St"], ["Mount", "Mt"]],
+    unit_words: [["APT"]],
+    box_words: [["BOX"]],
+  }
+}
+
+test "the key is the same wherever the street ends and the city begins" (seed: u64) {
+  var rng = random.new(seed)
+  words = "Oak St Street Saint Road Service Allée Mt Mount N North East NE".words().list()
+  code_first = Country(tangled_tables(), [[:house_number, :street], [:box], [:postal_code, :city]])
+
+  for country in [usa(), in_us_order(tangled_tables()), code_first] {
+    start = one_of(["12 Elm", "Apt 4, 12 Elm", "Box 7, 12 Elm"], edit rng)
+    name = List.filled_by(rng.below(6), _ => words[rng.below(words.size)])
+    key = country.tidy("{start} {name.join(" ")} 01970").key
+    for at in 0..=name.size {
+      expect country.tidy("{start} {name[..at].join(" ")}, {name[at..].join(" ")} 01970").key == key
+    }
+  }
 }
