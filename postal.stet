@@ -82,7 +82,7 @@ fn Country.rewrite(self, typed: Str) -> Address {
 
   Address {
     text: printed(lines),
-    key: comparison_key(lines.flatten(), @vocabulary),
+    key: comparison_key(@layout.in_order(pieces), @vocabulary, @layout),
     words: pieces.flat_map(piece => piece.words),
     doubts: find_doubts(pieces, @vocabulary, @layout),
   }
@@ -93,6 +93,6 @@ fn printed(lines: [List<Word>]) -> Text { lines.map(line => word.joined(line)).j
 // The text is lines that have each of the words once, and no others.
 spec fn prints_each_word(address: Address) -> Bool {
   any lines: List<List<Word>> {
-    is_permutation(lines.flatten(), address.words) and address.text == printed(lines)
+    is_permutation(lines.flat_map(line => line), address.words) and address.text == printed(lines)
   }
 }

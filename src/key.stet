@@ -1,48 +1,74 @@
 // Makes the comparison key, which is the words of the mailing lines with minor differences folded
-// away. It has no marks between parts, so two addresses match even if a missing comma made one of
-// them split in the wrong place.
+// away. Two addresses have to match even if a missing comma made one of them split in the wrong
+// place, so nothing in the key may show where the street ends and the city begins.
 
-import unicode
-
-import ./tokens { is_between_digits, is_number }
+import ./layout { Layout, Piece }
+import ./synonyms { plain_terms }
+import ./units { needs_no_comma }
 import ./vocabulary { Vocabulary }
 import ./word { Word }
 
-pub fn comparison_key(words: [Word], vocabulary: Vocabulary) -> Text {
-  words.flat_map(word => terms(word, vocabulary)).join(" ")
-}
+// `pieces` are in the order of the mailing lines.
+pub fn comparison_key(pieces: [Piece], vocabulary: Vocabulary, layout: Layout) -> Text {
+  has_region = pieces.any(piece => piece.part == :region)
 
-fn terms(word: Word, vocabulary: Vocabulary) -> List<Text> {
-  if word.label == :country { return [] }
-  if word.label == :unit_word and vocabulary.alike_unit_words.has(word.text) { return ["#"] }
-  if is_number(word.text) { return [closed_up(word.text)] }
+  // Neighboring names are folded together, since a phrase such as North East may span the split.
+  var terms = List<Text>(), names = List<Text>(), last_terms = List<Text>()
+  for piece in pieces {
+    if piece.part == :country { continue }
+    if goes_last(piece, vocabulary, layout) {
+      last_terms += piece.words.flat_map(word => unfolded_terms(word, vocabulary))
+      continue
+    }
 
-  plain = without_accents(word.text).replace("'", "").replace("-", " ")
-  is_name = word.label is :street_name | :city | :unrecognized
-  plain.words().map(term => if is_name { name_term(term, vocabulary) } else { copy term })
-}
+    if piece.part == :postal_code and not has_region { standardize_region(edit names, vocabulary) }
 
-// 4-B and 4 B are both 4B, but 12-14 isn't 1214.
-fn closed_up(number: Str) -> Text {
-  chars = number.char_list()
-  var text = ""
-  for at, c in chars {
-    is_minus = c == '-' and at == 0
-    if c is not ' ' | '-' | '#' or is_minus or is_between_digits(chars, at) { text.push_char(c) }
+    kept = direction_in_name(piece.words, vocabulary)
+    for at, word in piece.words {
+      is_kept = kept is some((start, end)) and start <= at < end
+      if is_name(piece) and not is_kept {
+        names.push(word.text)
+      } else {
+        terms += vocabulary.synonyms.folded(names) + unfolded_terms(word, vocabulary)
+        names.clear()
+      }
+    }
   }
 
-  text
+  (terms + vocabulary.synonyms.folded(names) + last_terms).join(" ")
 }
 
-// Only the accents of Latin, Greek and Cyrillic go, since in other scripts a mark may be a vowel.
-fn without_accents(text: Str) -> Text {
-  unaccented = unicode.nfd(text).char_list().filter(c => c is not '\u{300}'..='\u{36f}')
-  unicode.nfc(Text.from_chars(unaccented))
+// Without commas, the words of any of these parts can be taken for another's.
+fn is_name(piece: Piece) -> Bool { piece.part is none | some(:street | :city | :region) }
+
+// Finds a direction that begins a street's name, since N St and North St are different streets.
+fn direction_in_name(words: [Word], vocabulary: Vocabulary) -> (Int, Int)? {
+  start = try words.find_where(word => word.label == :street_name)
+  size = try vocabulary.directions.match_start(words[start..].map(word => word.text))
+  (start, start + size)
 }
 
-// The mailing lines keep a name as it was typed, but Ct St should still match Court St, and
-// St-Denis should match Saint-Denis.
-fn name_term(term: Str, vocabulary: Vocabulary) -> Text {
-  as_type = vocabulary.street_types.standard([term]) else term
-  without_accents(vocabulary.name_prefixes.standard([as_type]) else as_type)
+// A part that's printed between the street and the city would show the split. But a unit that may
+// be read as part of either has to stay between them, so that both readings match.
+fn goes_last(piece: Piece, vocabulary: Vocabulary, layout: Layout) -> Bool {
+  part = piece.part else return false
+  layout.is_before(:house_number, :street)
+    and layout.is_before(:street, part)
+    and layout.is_before(part, :city)
+    and (part is not :unit | :box or needs_no_comma(piece.words, vocabulary))
+}
+
+// In "12 Broadway Salem Oregon 97301", no type ends the street, so it has taken in the region too.
+// A street and a city need a word each.
+fn standardize_region(edit names: List<Text>, vocabulary: Vocabulary) {
+  size = vocabulary.regions.match_end(names) else return
+  start = names.size - size
+  if start >= 2 and vocabulary.regions.standard(names[start..]) is some(region) {
+    names = names[..start] + [region]
+  }
+}
+
+fn unfolded_terms(word: Word, vocabulary: Vocabulary) -> List<Text> {
+  is_alike = word.label == :unit_word and vocabulary.alike_unit_words.has(word.text)
+  if is_alike { ["#"] } else { plain_terms(word.text) }
 }

@@ -66,26 +66,37 @@ pub fn Layout.is_before(self, first: Part, second: Part) -> Bool {
   place < other
 }
 
-type PlacedPiece { place: Place, words: List<Word> }
+type PlacedPiece { place: Place, piece: Piece }
 
-// Returns the words of each mailing line. A piece that has no place in the layout gets a line of
-// its own, below the piece that was typed before it.
-pub fn Layout.arrange(self, pieces: [Piece]) -> List<List<Word>> {
-  claim is_permutation(result.flatten(), words_in(pieces))
+// Sorts the pieces by their places. A piece that has no place in the layout gets a line of its own,
+// below the piece that was typed before it.
+fn Layout.placed(self, pieces: [Piece]) -> List<PlacedPiece> {
+  claim is_permutation(words_placed(result), words_in(pieces))
 
   var placed = List<PlacedPiece>(), line = -1
   for at, piece in pieces {
     invariant words_placed(placed) == words_in(pieces[..at])
 
     place = @place_of(piece) else Place { line, inserted: at + 1 }
-    placed.push(PlacedPiece { place, words: piece.words })
+    placed.push(PlacedPiece { place, piece })
     line = place.line
   }
 
   spec unsorted = placed
   placed.sort_by(piece => piece.place)
   proof sorting_keeps_words(placed, unsorted)
+  placed
+}
 
+pub fn Layout.in_order(self, pieces: [Piece]) -> List<Piece> {
+  @placed(pieces).map(each => each.piece)
+}
+
+// Returns the words of each mailing line.
+pub fn Layout.arrange(self, pieces: [Piece]) -> List<List<Word>> {
+  claim is_permutation(result.flatten(), words_in(pieces))
+
+  placed = @placed(pieces)
   lines = placed.chunks_by(piece => (piece.place.line, piece.place.inserted))
   var arranged = List<List<Word>>()
   for at, on_line in lines {
@@ -94,7 +105,7 @@ pub fn Layout.arrange(self, pieces: [Piece]) -> List<List<Word>> {
       words_placed(lines[..at].flat_map(each => each)),
     )
 
-    arranged.push(on_line.flat_map(piece => piece.words))
+    arranged.push(on_line.flat_map(each => each.piece.words))
   }
 
   prove identical(lines.flat_map(each => each), placed)
@@ -103,7 +114,7 @@ pub fn Layout.arrange(self, pieces: [Piece]) -> List<List<Word>> {
 
 fn Layout.place_of(self, piece: Piece) -> Place? { @places.get(try piece.part) }
 
-spec fn words_placed(placed: [PlacedPiece]) -> [Word] { placed.flat_map(piece => piece.words) }
+spec fn words_placed(placed: [PlacedPiece]) -> [Word] { placed.flat_map(each => each.piece.words) }
 
 proof fn sorting_keeps_words(sorted: [PlacedPiece], unsorted: [PlacedPiece]) {
   require is_permutation(sorted, unsorted)
@@ -115,10 +126,10 @@ proof fn sorting_keeps_words(sorted: [PlacedPiece], unsorted: [PlacedPiece]) {
     // A word's count is a sum over the pieces, and reordering them doesn't change a sum.
     count_by_piece(sorted, word)
     count_by_piece(unsorted, word)
-    permutation_sum(sorted, unsorted, piece => piece.words.count_of(word))
+    permutation_sum(sorted, unsorted, each => each.piece.words.count_of(word))
   }
 }
 
 proof fn count_by_piece(placed: [PlacedPiece], word: Word) {
-  claim words_placed(placed).count_of(word) == placed.sum(piece => piece.words.count_of(word))
+  claim words_placed(placed).count_of(word) == placed.sum(each => each.piece.words.count_of(word))
 }

@@ -33,11 +33,7 @@ fn unit_size(run: [Text], at: Size, vocabulary: Vocabulary) -> Size? {
   require at < run.size
 
   rest = run[at..]
-
-  // "FL 3310" is a region and a mistyped postal code.
-  if rest is [word, number, ..] and vocabulary.regions.has([word]) {
-    if number.size > longest_floor_number { return none }
-  }
+  if starts_with_region_and_code(rest, vocabulary) { return none }
 
   numbered = numbered_size(rest, vocabulary.unit_words, vocabulary)
   if numbered is not none { return numbered }
@@ -52,6 +48,22 @@ fn unit_size(run: [Text], at: Size, vocabulary: Vocabulary) -> Size? {
   is_apart = at == 0 or (at >= 3 and vocabulary.street_types.ends(run[..at]))
   is_unit_word = vocabulary.unit_words.has(rest) and not vocabulary.regions.has(rest)
   if is_apart and is_unit_word { rest.size } else { none }
+}
+
+// "FL 3310" is a region and a mistyped postal code.
+fn starts_with_region_and_code(run: [Text], vocabulary: Vocabulary) -> Bool {
+  run is [word, number, ..]
+    and vocabulary.regions.has([word])
+    and number.size > longest_floor_number
+}
+
+// Whether a unit or a box is plain to see with a city straight after it. Rear and Apt PH aren't,
+// and the N of "Rear N Las Vegas" may be the city's.
+pub fn needs_no_comma(unit: [Word], vocabulary: Vocabulary) -> Bool {
+  texts = unit.map(word => word.text)
+  texts.any(text => is_identifier(text))
+    and not vocabulary.directions.ends(texts)
+    and not starts_with_region_and_code(texts, vocabulary)
 }
 
 // Returns the number of tokens in a word and its number, such as "Apt 4 B", at the start of `run`.

@@ -1,6 +1,7 @@
 // The word tables that the user supplies for a country.
 
 import ./postal_code { PostalCodes }
+import ./synonyms { Synonyms }
 import ./tokens
 import ./word_table { TableError, WordTable }
 
@@ -38,6 +39,7 @@ pub data Vocabulary {
   regions: WordTable,
   country_names: WordTable,
   name_prefixes: WordTable,
+  synonyms: Synonyms,
   postal_codes: PostalCodes,
   type_position: TypePosition,
 }
@@ -58,6 +60,7 @@ pub fn Vocabulary.new(tables: Tables) -> Vocabulary fails TableError {
     regions: WordTable(tables.regions),
     country_names: WordTable([tables.country_names].filter(row => not row.is_empty())),
     name_prefixes: WordTable(tables.name_prefixes),
+    synonyms: Synonyms(tables.street_types + tables.directions + tables.name_prefixes),
     postal_codes: PostalCodes(tables.postal_codes),
     type_position: tables.type_position,
   }

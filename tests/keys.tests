@@ -28,6 +28,8 @@ test "different addresses don't" {
   expect not is_same("12E Main St", "12 E Main St")
   expect not is_same("12 Main St Floor -1", "12 Main St Floor 1")
   expect not is_same("12 N St", "12 North St")
+  expect not is_same("12 N Avenue Oak Park IL", "12 North Avenue Oak Park IL")
+  expect not is_same("12 Avenue N Troy", "12 Avenue North Troy")
   expect not is_same("12 N Main St", "12 Main St N")
   expect not is_same("12 Main St", "Garden Cottage, 12 Main St")
   expect not is_same("12 कुल Rd", "12 कल Rd")
@@ -54,6 +56,19 @@ test "a direction in a city's name matches its other spellings, but is printed a
   expect short.key != key_of("100 Main St, Las Vegas, NV 89030")
   expect short.text == "100 MAIN ST\nN LAS VEGAS NV 89030"
   expect long.text == "100 MAIN ST\nNORTH LAS VEGAS NV 89030"
+}
+
+test "a unit that's typed in its standard form matches even if it's read as part of the city" {
+  start = "12 {each("Main St", "Maple Grove Rd")} {each("Rear", "Apt PH", "Apt 4 Rear")}"
+  end = "{each("Salem", "N Las Vegas")} NV 89030"
+  expect key_of("{start} {end}") == key_of("{start}, {end}")
+}
+
+test "a street that may be named after a direction keeps its key or brings a doubt" {
+  street = each("North St", "N Street", "E North Road", "North Lake Shore Road")
+  city = each("Salem", "Lake Forest", "St Louis", "North Las Vegas")
+  address = realistic_usa().tidy("12 {street} {city} IL 60045")
+  expect address.key == key_of("12 {street}, {city}, IL 60045") or not address.doubts.is_empty()
 }
 
 test "two whole addresses share a key just when they're the same address" (seed: u64) {
