@@ -1,4 +1,4 @@
-import ./countries { mailed, spain, usa }
+import ./countries { mailed, realistic_usa, spain, usa }
 
 fn in_usa(typed: Str) -> Text { mailed(usa(), typed) }
 
@@ -29,4 +29,24 @@ test "a house number after the street ends it" {
 test "a street with no type is left whole, and its key still matches" {
   expect in_usa("12 Broadway Salem") == "12 BROADWAY SALEM"
   expect usa().tidy("12 Broadway Salem").key == usa().tidy("12 Broadway, Salem").key
+}
+
+test "a street doesn't swallow a city whose words are all types" {
+  (typed, text) = each(
+    ("12 Oak Street Lake Forest IL 60045", "12 OAK ST\nLAKE FOREST IL 60045"),
+    (
+      "1600 Amphitheatre Parkway Mountain View CA 94043",
+      "1600 AMPHITHEATRE PKWY\nMOUNTAIN VIEW CA 94043",
+    ),
+  )
+
+  address = realistic_usa().tidy(typed)
+  expect address.text == text
+  expect address.doubts == [:unclear_street_end]
+}
+
+test "an abbreviated type or a comma ends a street that has no city" {
+  address = realistic_usa().tidy("12 Maple Grove {each("Rd", "Road,")} MA 01970")
+  expect address.text == "12 MAPLE GROVE RD\nMA 01970"
+  expect address.doubts == [:missing(:city)]
 }
