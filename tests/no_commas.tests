@@ -1,4 +1,7 @@
+import random
+
 import ./countries { mailed, realistic_usa, spain, usa }
+import ./whole_addresses { one_of }
 
 fn in_usa(typed: Str) -> Text { mailed(usa(), typed) }
 
@@ -49,4 +52,24 @@ test "an abbreviated type or a comma ends a street that has no city" {
   address = realistic_usa().tidy("12 Maple Grove {each("Rd", "Road,")} MA 01970")
   expect address.text == "12 MAPLE GROVE RD\nMA 01970"
   expect address.doubts == [:missing(:city)]
+}
+
+test "a street with one type is split from any city, whatever types are in its name" (seed: u64) {
+  var rng = random.new(seed)
+  country = realistic_usa()
+  for _ in 0..20 {
+    name = one_of(["OAK", "N OAK", "N LAKE", "SAINT PAUL", "OLD MILL", "5TH"], edit rng)
+    (typed, standard) = [("Street", "ST"), ("St", "ST"), ("Parkway", "PKWY")][rng.below(3)]
+    city =
+      List.filled_by(1 + rng.below(3), _ => one_of(["LAKE", "FOREST", "VIEW", "ELK"], edit rng))
+    region = one_of(["IL", "IL 60045", "FL 33101"], edit rng)
+
+    address = country.tidy("12 {name} {typed} {city.join(" ")} {region}")
+    expect not address.doubts.has(:missing(:city))
+    expect address.doubts.has(:unclear_street_end) or city.all(word => word == "ELK")
+
+    // No table can tell "Oak Street Lake Elk" from "Maple Grove Road Elk".
+    ends_late = typed != "St" and city[0] != "ELK" and city.has("ELK")
+    expect ends_late or address.text == "12 {name} {standard}\n{city.join(" ")} {region}"
+  }
 }
