@@ -2,6 +2,7 @@
 
 ## Open questions
 - "12 North Lake Shore Drive Chicago" is read as the street North Lake, so it gets a doubt and not the key that it has with a comma. Is that enough? Nothing tells it from "12 North Avenue Oak Park IL", which rule 5 keeps apart from N Avenue.
+- Does a street "leave no city" if a spelled-out region or a later line could stand in for one? The stand-in wins only if the split would give just the last type. So "12 Oak Park Avenue New York" keeps its city, and "12 Oak Street Lake Forest Illinois" is split.
 
 ## Rules that must always hold
 1. Tidying a tidied address changes neither its lines nor its key.
@@ -18,6 +19,7 @@
 - A name is printed as it was typed. In the key, the spellings of a direction match unless it begins a street's name, so "N St" and "North St" stay different streets.
 - An unrecognized line counts in the key, and 62704 and 62704-1234 give different keys.
 - St in the middle of a street's name is kept as St, and reported.
+- A street that would run up to the region with no separator, end in a spelled-out type and leave no city ends at the first type that follows a name, and that's reported. A direction or a prefix alone isn't a name here, so "12 North Lake Road MA" stays whole.
 - With no other city, a region that's spelled out, such as New York, is read as the city, and reported.
 - Several units keep the order that they were typed in, and numbered ones do in the key too. "2nd Floor" doesn't match "Floor 2".
 - A unit that may be taken for part of the city, such as Rear, Apt PH or Apt N, stays between the street and the city in the key. So if it's typed somewhere else, the key does depend on their split.

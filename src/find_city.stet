@@ -5,11 +5,20 @@ import ./layout { Layout, Part }
 import ./vocabulary { Vocabulary }
 
 pub fn mark_city(edit draft: Draft, vocabulary: Vocabulary, layout: Layout) {
-  found = anchored_city(draft, layout)
+  if likeliest_city(draft, vocabulary, layout) is some(index) { draft.mark_run(index, :city) }
+}
+
+// A region in its standard form, such as VA, isn't a likely city, even if its row has no other.
+pub fn has_likely_city(draft: Draft, vocabulary: Vocabulary, layout: Layout) -> Bool {
+  index = likeliest_city(draft, vocabulary, layout) else return false
+  city = draft.runs[index].tokens
+  vocabulary.regions.standard(city) != city.join(" ")
+}
+
+fn likeliest_city(draft: Draft, vocabulary: Vocabulary, layout: Layout) -> Size? {
+  anchored_city(draft, layout)
     else farthest_from_street(draft, layout)
     else region_as_city(draft, vocabulary)
-
-  if found is some(index) { draft.mark_run(index, :city) }
 }
 
 // Returns the free run that the region or the postal code shows to be the city.

@@ -2,6 +2,7 @@
 // That takes a type after the name, so other streets are left whole.
 
 import ./draft { Draft }
+import ./find_city { has_likely_city }
 import ./layout { Layout }
 import ./tokens { is_identifier }
 import ./vocabulary { Vocabulary }
@@ -18,8 +19,51 @@ pub fn split_off_city(edit draft: Draft, vocabulary: Vocabulary, layout: Layout)
 
   run = draft.runs[index].tokens
   is_last = index == draft.runs.size - 1
-  end = likeliest_end(run, is_last, vocabulary) else return
+  var end = likeliest_end(run, is_last, vocabulary) else return
+  if end == run.size {
+    end = end_that_leaves_city(draft, index, vocabulary, layout) else return
+  }
+
   draft.mark(index, end, run.size, none)
+}
+
+// A street that runs up to the region and ends in a spelled-out type has probably swallowed its
+// city, as in "Oak Street Lake Forest IL". It's ended at the first type that follows a name.
+fn end_that_leaves_city(
+  draft: Draft,
+  street: Size,
+  vocabulary: Vocabulary,
+  layout: Layout,
+) -> Size? {
+  require street < draft.runs.size
+
+  next = try draft.runs.get(street + 1)
+  if next.part != :region or next.starts_segment { return none }
+
+  run = draft.runs[street].tokens
+  types = vocabulary.street_types
+  last_type_start = run.size - (try types.match_end(run))
+  if types.is_abbreviation(run[last_type_start..]) { return none }
+
+  end = past_direction(run, try end_of_first_type(run[..last_type_start], vocabulary), vocabulary)
+
+  // In "Oak Park Avenue New York", New York is a likelier city than Avenue.
+  if end == last_type_start and has_likely_city(draft, vocabulary, layout) { none } else { end }
+}
+
+fn end_of_first_type(run: [Text], vocabulary: Vocabulary) -> Size? {
+  for start in start_of_name(run, vocabulary) + 1..run.size {
+    if vocabulary.street_types.match_start(run[start..]) is some(size) { return start + size }
+  }
+
+  none
+}
+
+// Returns the position of the first word that's neither a direction nor a prefix.
+fn start_of_name(run: [Text], vocabulary: Vocabulary) -> Size {
+  run.find_where(token => {
+    not vocabulary.directions.has([token]) and not vocabulary.name_prefixes.has([token])
+  }) else run.size
 }
 
 // Whether the street's run has an open end, and nothing after it could be the city.
@@ -42,9 +86,7 @@ pub fn may_hold_city(draft: Draft, street: Size, vocabulary: Vocabulary, layout:
 
 // `is_last` says that the address has nothing after `run`, so that it may well have no city.
 pub fn likeliest_end(run: [Text], is_last: Bool, vocabulary: Vocabulary) -> Size? {
-  name_start = run.find_where(token => {
-    not vocabulary.directions.has([token]) and not vocabulary.name_prefixes.has([token])
-  }) else run.size
+  name_start = start_of_name(run, vocabulary)
 
   var best: Ending? = none
   for start in 0..run.size {
@@ -70,7 +112,6 @@ pub fn likeliest_end(run: [Text], is_last: Bool, vocabulary: Vocabulary) -> Size
   best?.end
 }
 
-// `name_start` is the position of the first word that's neither a direction nor a prefix.
 fn chance_of_type(
   run: [Text],
   start: Size,

@@ -45,7 +45,7 @@ test "a street doesn't swallow a city whose words are all types" {
 
   address = realistic_usa().tidy(typed)
   expect address.text == text
-  expect address.doubts == [:unclear_street_end]
+  expect address.doubts.has(:unclear_street_end) and not address.doubts.has(:missing(:city))
 }
 
 test "an abbreviated type or a comma ends a street that has no city" {
@@ -72,4 +72,23 @@ test "a street with one type is split from any city, whatever types are in its n
     ends_late = typed != "St" and city[0] != "ELK" and city.has("ELK")
     expect ends_late or address.text == "12 {name} {standard}\n{city.join(" ")} {region}"
   }
+}
+
+fn in_realistic_usa(typed: Str) -> Text { mailed(realistic_usa(), typed) }
+
+test in_realistic_usa {
+  "12 Maple Grove Road MA"              => "12 MAPLE GRV / ROAD MA"
+  "12 Maple Grove Road Lake View MA"    => "12 MAPLE GRV / ROAD LAKE VIEW MA"
+  "12 Oak Road Lake View Massachusetts" => "12 OAK RD / LAKE VIEW MA"
+  "Oak Road Lake View MA"               => "OAK RD / LAKE VIEW MA"
+  "12 Lake Road MA"                     => "12 LAKE RD / MA"
+  "12 North Lake Road MA"               => "12 N LAKE RD / MA"
+  "12 Maple Grove Road North MA"        => "12 MAPLE GROVE RD N / MA"
+  "12 Maple Grove Road Apt 4 MA"        => "12 MAPLE GROVE RD APT 4 / MA"
+  "12 Maple Grove Road 01970"           => "12 MAPLE GROVE RD / 01970"
+}
+
+test "a street keeps its last type if something else can be the city" {
+  expect in_usa("12 Oak Park Avenue New York 10001") == "12 OAK PARK AVE / NEW YORK 10001"
+  expect in_usa("12 Oak Park Avenue NY 12180, Troy") == "12 OAK PARK AVE / TROY NY 12180"
 }
