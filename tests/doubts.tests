@@ -1,4 +1,4 @@
-import ./countries { britain, usa }
+import ./countries { britain, realistic_usa, usa }
 
 fn doubts_of(typed: Str) -> Text { usa().tidy(typed).doubts.map(doubt => "{doubt}").join("; ") }
 
@@ -39,4 +39,22 @@ test "a word that may or may not be the region is reported" {
 
 test "a street that two types could end is reported" {
   expect usa().tidy("7 North Avenue St. Louis FL 00501").doubts == [:unclear_street_end]
+}
+
+fn doubts_of_unit(unit: Str) -> Text {
+  realistic_usa().tidy("12 Main St {unit} Salem MA 01970").doubts.map(doubt => "{doubt}").join("; ")
+}
+
+test doubts_of_unit {
+  "Rear"         => "REAR was read as part of the city's name, but could be a unit word"
+  "Apt PH"       => "APT was read as part of the city's name, but could be a unit word"
+  "Second Floor" => "FLOOR was read as part of the city's name, but could be a unit word"
+  "Apt 4 B"      => "B was read as part of the city's name, but could be a unit's number"
+  "Apt 4"        => ""
+  "Rear,"        => ""
+}
+
+test "a city that follows a comma isn't taken for a unit" {
+  expect realistic_usa().tidy("12 Main St, {each("Front Royal", "N Las Vegas")}, VA 22630").doubts
+    == []
 }
