@@ -1,4 +1,7 @@
+import random
+
 import ./countries { britain, realistic_usa, usa }
+import ./whole_addresses { one_of }
 
 fn doubts_of(typed: Str) -> Text { usa().tidy(typed).doubts.map(doubt => "{doubt}").join("; ") }
 
@@ -57,4 +60,21 @@ test doubts_of_unit {
 test "a city that follows a comma isn't taken for a unit" {
   expect realistic_usa().tidy("12 Main St, {each("Front Royal", "N Las Vegas")}, VA 22630").doubts
     == []
+}
+
+test "leaving out the comma after any unit changes nothing, or else brings a doubt" (seed: u64) {
+  var rng = random.new(seed)
+  country = realistic_usa()
+  for _ in 0..20 {
+    street = one_of(["Main St", "Maple Grove Road", "Maple Rd N", "Broadway"], edit rng)
+    word = one_of(["Apt", "Apartment", "Floor", "Front", "Rear", "#"], edit rng)
+    unit = one_of(["_", "_ 4", "_ B", "_ PH", "_ 4 B", "Second _", "2nd _", "Apt 4 _"], edit rng)
+    city = one_of(["Salem", "Lake Forest", "St Louis", "Front Royal"], edit rng)
+
+    start = "12 {street} {unit.replace("_", word)}"
+    with_comma = country.tidy("{start}, {city} MA 01970")
+    without = country.tidy("{start} {city} MA 01970")
+    is_unchanged = without.text == with_comma.text and without.key == with_comma.key
+    expect is_unchanged or not without.doubts.is_empty()
+  }
 }
