@@ -3,6 +3,7 @@
 ## Open questions
 - "12 North Lake Shore Drive Chicago" is read as the street North Lake, so it gets a doubt and not the key that it has with a comma. Is that enough? Nothing tells it from "12 North Avenue Oak Park IL", which rule 5 keeps apart from N Avenue.
 - Does a street "leave no city" if a spelled-out region or a later line could stand in for one? The stand-in wins only if the split would give just the last type. So "12 Oak Park Avenue New York" keeps its city, and "12 Oak Street Lake Forest Illinois" is split.
+- Should "PO Box 7 B Salem" be reported, as "Apt 4 B Salem" is? It isn't, since only a city after a street or a unit was asked for.
 
 ## Rules that must always hold
 1. Tidying a tidied address changes neither its lines nor its key.
@@ -11,7 +12,7 @@
 4. No word that I typed is lost, and one that isn't recognized is kept.
 5. The usual ways of typing my address give one key, and my neighbor's address gives another.
 6. Whatever I type gets an answer, and a reading that could have gone either way is reported.
-7. Leaving the commas out of an ordinary whole address keeps its key. For a street that's read as named after a direction, a doubt will do.
+7. Leaving the commas out of an ordinary whole address keeps its key. For a street that's read as named after a direction, or a unit that runs into the city, a doubt will do.
 
 ## Other rules
 - Commas, semicolons, parentheses, line ends and a dash between spaces all separate parts. So "12 - 14 Elm St" has the house number 14, and an unrecognized 12.
@@ -20,6 +21,7 @@
 - An unrecognized line counts in the key, and 62704 and 62704-1234 give different keys.
 - St in the middle of a street's name is kept as St, and reported.
 - A street that would run up to the region with no separator, end in a spelled-out type and leave no city ends at the first type that follows a name, and that's reported. A direction or a prefix alone isn't a name here, so "12 North Lake Road MA" stays whole.
+- A city that follows a street or a unit with no separator is reported if it holds a unit word or begins with a lone letter.
 - With no other city, a region that's spelled out, such as New York, is read as the city, and reported.
 - Several units keep the order that they were typed in, and numbered ones do in the key too. "2nd Floor" doesn't match "Floor 2".
 - A unit that may be taken for part of the city, such as Rear, Apt PH or Apt N, stays between the street and the city in the key. So if it's typed somewhere else, the key does depend on their split.

@@ -44,8 +44,14 @@ pub fn find_doubts(pieces: [Piece], vocabulary: Vocabulary, layout: Layout) -> L
           doubts.push(:unclear_street_end)
         }
       }
-      some(:city) => if missing.has(:region) and vocabulary.regions.has(piece.tokens()) {
-        for word in piece.words { doubts.push(:ambiguous(word, :region)) }
+      some(:city) => {
+        if missing.has(:region) and vocabulary.regions.has(piece.tokens()) {
+          for word in piece.words { doubts.push(:ambiguous(word, :region)) }
+        }
+
+        if not piece.starts_segment and pieces.get(at - 1)?.part is some(:street | :unit) {
+          doubts += unit_doubts(piece.words, vocabulary)
+        }
       }
       some(:region) => if may_be_in_city(piece, missing, vocabulary) {
         for word in piece.words { doubts.push(:ambiguous(word, :city)) }
@@ -130,6 +136,23 @@ fn is_end_unclear(street: [Word], next: Piece, vocabulary: Vocabulary) -> Bool {
     or vocabulary.directions.starts(following)
     or vocabulary.street_types.occurs_in(following)
     or later_words.count(word => vocabulary.street_types.has(word.typed)) > 1
+}
+
+// With no comma before it, a city may have taken in a unit or its letter, as in "Elm St Rear Salem"
+// or "Apt 4 B Salem". They're only reported, since Front Royal and N Las Vegas are real cities.
+fn unit_doubts(city: [Word], vocabulary: Vocabulary) -> List<Doubt> {
+  typed = city.map(word => word.typed.join(" "))
+
+  var doubts = List<Doubt>()
+  for at, word in city {
+    if vocabulary.unit_words.starts(typed[at..]) {
+      doubts.push(:ambiguous(word, :unit_word))
+    } else if at == 0 and is_lone_letter(typed[at]) {
+      doubts.push(:ambiguous(word, :unit_number))
+    }
+  }
+
+  doubts
 }
 
 // With no comma before it, a region may be the end of a name, as in Port Washington or Oak Ct.
