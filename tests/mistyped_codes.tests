@@ -1,0 +1,34 @@
+import ./countries { labeled, mailed, realistic_usa }
+
+fn doubts_of(typed: Str) -> List<Text> {
+  realistic_usa().tidy(typed).doubts.map(doubt => "{doubt}")
+}
+
+test "a code that has lost its zero keeps its city and region" {
+  country = realistic_usa()
+  typed = "12 Main St, Salem, {each("MA", "Massachusetts")} 1970"
+
+  expect mailed(country, typed) == "12 MAIN ST / SALEM MA 1970"
+  expect labeled(country, typed, :city) == "SALEM"
+  expect labeled(country, typed, :region) == "MA"
+  expect labeled(country, typed, :postal_code) == "1970"
+  expect doubts_of(typed) == ["1970 fits none of the postal code patterns"]
+  expect country.tidy(typed).key == country.tidy("12 Main St, Salem, MA 1970").key
+  expect country.tidy(typed).key != country.tidy("12 Main St, Salem, MA 01970").key
+}
+
+test "a mistyped code may follow a region that's also a type or a unit word" {
+  (typed, locality, code) = each(
+    ("12 Main St Hartford CT 6101", "HARTFORD CT", "6101"),
+    ("12 Main St, Miami, FL 33101-123", "MIAMI FL", "33101-123"),
+  )
+
+  expect mailed(realistic_usa(), typed) == "12 MAIN ST / {locality} {code}"
+  expect doubts_of(typed).has("{code} fits none of the postal code patterns")
+}
+
+test "a number that follows no region isn't a code" {
+  typed = each("12 Oak Ct 1203", "12 Main St Fl 2")
+  expect mailed(realistic_usa(), typed) == typed.upper_ascii()
+  expect labeled(realistic_usa(), typed, each(:region, :postal_code)) == ""
+}
