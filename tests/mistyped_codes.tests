@@ -1,4 +1,7 @@
-import ./countries { labeled, mailed, realistic_usa }
+import random
+
+import ./countries { labeled, mailed, realistic_usa, usa }
+import ./whole_addresses { drawn_address, one_of, typed_somehow }
 
 fn doubts_of(typed: Str) -> List<Text> {
   realistic_usa().tidy(typed).doubts.map(doubt => "{doubt}")
@@ -31,4 +34,33 @@ test "a number that follows no region isn't a code" {
   typed = each("12 Oak Ct 1203", "12 Main St Fl 2")
   expect mailed(realistic_usa(), typed) == typed.upper_ascii()
   expect labeled(realistic_usa(), typed, each(:region, :postal_code)) == ""
+}
+
+test "a mistyped code after a region is read as a valid one would be, and reported" (seed: u64) {
+  var rng = random.new(seed)
+  for country in [realistic_usa(), usa()] {
+    for _ in 0..10 {
+      parts = drawn_address(edit rng)[..5] + ["_{one_of(["", " USA", ", USA"], edit rng)}"]
+      typed = typed_somehow(parts, edit rng)
+      code = one_of(["1970", "0042", "019700", "1970-1234", "01970-123", "0197012345"], edit rng)
+      valid = country.tidy(typed.replace("_", "99999"))
+      mistyped = country.tidy(typed.replace("_", code))
+
+      if valid.doubts.has(:missing(:region)) {
+        expect not mistyped.words.any(word => word.label == :postal_code and word.text == code)
+        continue
+      }
+
+      expect mistyped.text == valid.text.replace("99999", code)
+      expect mistyped.key == valid.key.replace("99999", code)
+      expect mistyped.words.map(word => word.label) == valid.words.map(word => word.label)
+      expect mistyped.doubts.map(doubt => "{doubt}").sorted()
+        == (
+          valid.doubts.map(doubt => "{doubt}") + ["{code} fits none of the postal code patterns"]
+        ).sorted()
+
+      again = country.tidy(mistyped.text)
+      expect again.text == mistyped.text and again.key == mistyped.key
+    }
+  }
 }
