@@ -7,7 +7,7 @@
 
 ## Rules that must always hold
 1. Tidying a tidied address changes neither its lines nor its key.
-2. My house number, unit number and postal code keep every digit, including leading zeros.
+2. My house number, unit number and postal code keep every digit, including leading zeros. A mistyped postal code has exactly the digits that I typed.
 3. A word is never treated as a street type if that would leave my street without a name.
 4. No word that I typed is lost, and one that isn't recognized is kept.
 5. The usual ways of typing my address give one key, and my neighbor's address gives another.
@@ -22,6 +22,7 @@
 - St in the middle of a street's name is kept as St, and reported.
 - A street that would run up to the region with no separator, end in a spelled-out type and leave no city ends at the first type that follows a name, and that's reported. A direction or a prefix alone isn't a name here, so "12 North Lake Road MA" stays whole.
 - A city that follows a street or a unit with no separator is reported if it holds a unit word or begins with a lone letter.
+- A final number of four or more digits, with at most one hyphen, is the postal code even if it fits no pattern, and is reported. That needs a line order with the code just after the region, the region just before the number, and no valid code. A house number doesn't count as a valid code.
 - With no other city, a region that's spelled out, such as New York, is read as the city, and reported.
 - Several units keep the order that they were typed in, and numbered ones do in the key too. "2nd Floor" doesn't match "Floor 2".
 - A unit that may be taken for part of the city, such as Rear, Apt PH or Apt N, stays between the street and the city in the key. So if it's typed somewhere else, the key does depend on their split.

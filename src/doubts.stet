@@ -15,6 +15,8 @@ pub type Doubt =
   | missing(Part)
   // The standard form would have been read as another address, so the text wasn't changed at all.
   | left_as_typed
+  // This number was taken for the postal code, exactly as typed, though it fits no pattern.
+  | invalid_postal_code(Text)
 
 pub Doubt is Shown {
   fn text(self) -> Text {
@@ -27,6 +29,7 @@ pub Doubt is Shown {
       :unrecognized(words) => "{words} wasn't recognized"
       :missing(part) => "no {part.description} was found"
       :left_as_typed => "the address was too unclear to rewrite, and was left as typed"
+      :invalid_postal_code(code) => "{code} fits none of the postal code patterns"
     }
   }
 }
@@ -55,6 +58,9 @@ pub fn find_doubts(pieces: [Piece], vocabulary: Vocabulary, layout: Layout) -> L
       }
       some(:region) => if may_be_in_city(piece, missing, vocabulary) {
         for word in piece.words { doubts.push(:ambiguous(word, :city)) }
+      }
+      some(:postal_code) => if vocabulary.postal_codes.standard(piece.tokens()) is none {
+        doubts.push(:invalid_postal_code(joined(piece.words)))
       }
       else => {}
     }

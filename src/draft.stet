@@ -76,3 +76,6 @@ pub fn Draft.find(self, part: Part) -> Size? {
 }
 
 pub fn Draft.has(self, part: Part) -> Bool { @find(part) is not none }
+
+// Returns the tokens of the first run that has this part.
+pub fn Draft.tokens_in(self, part: Part) -> [Text]? { @runs[try @find(part)].tokens[..] }

@@ -1,17 +1,21 @@
 // Finds the postal code, and tells it from a house number that has as many digits.
 
-import ./draft { Draft }
+import unicode
+
+import ./draft { Draft, tokens_of }
 import ./layout { Layout }
 import ./street { has_street_type }
 import ./tokens { is_number }
 import ./vocabulary { Vocabulary }
+
+const fewest_mistyped_digits = 4
 
 // Some tokens that have the form of a postal code.
 type Candidate { index: Size, start: Size, end: Size, is_first_number: Bool }
 
 // Only the outermost candidate is considered, at the end where the layout puts the code.
 pub fn mark_postal_code(edit draft: Draft, vocabulary: Vocabulary, layout: Layout) {
-  found = candidates(draft, vocabulary)
+  found = candidates(draft, vocabulary, rest => vocabulary.postal_codes.match_start(rest))
   outermost = if layout.is_before(:postal_code, :street) { found.first() } else { found.last() }
   code = outermost else return
 
@@ -20,7 +24,41 @@ pub fn mark_postal_code(edit draft: Draft, vocabulary: Vocabulary, layout: Layou
   }
 }
 
-fn candidates(draft: Draft, vocabulary: Vocabulary) -> List<Candidate> {
+// Returns a copy of the draft with its final number as the postal code, if that fits no pattern but
+// could be a mistyped code after a region.
+pub fn with_mistyped_code(draft: Draft, vocabulary: Vocabulary, layout: Layout) -> Draft? {
+  claim if result is some(marked) { tokens_of(marked.runs) == tokens_of(draft.runs) }
+
+  last = try draft.runs.find_last_where(run => run.part != :country)
+  code = try candidates(draft, vocabulary, rest => {
+    is_mistyped =
+      rest is [number] and is_long_number(number) and vocabulary.postal_codes.standard(rest) is none
+    if is_mistyped { 1 } else { none }
+  }).last()
+
+  is_in_place = code.index == last and layout.is_just_before(:region, :postal_code)
+  if not is_in_place or is_house_number(code, draft.runs[last].tokens, vocabulary, layout) {
+    return none
+  }
+
+  var marked = draft
+  marked.mark(code.index, code.start, code.end, :postal_code)
+  marked
+}
+
+// Whether a token is enough digits to be a mistyped code, perhaps with a hyphen.
+fn is_long_number(token: Str) -> Bool {
+  token.chars.all(c => unicode.is_digit(c) or c == '-')
+    and token.chars.filter(unicode.is_digit).size >= fewest_mistyped_digits
+    and token.count("-") <= 1
+}
+
+// `code_size` returns the number of tokens in the code that the rest of a run starts with.
+fn candidates(
+  draft: Draft,
+  vocabulary: Vocabulary,
+  code_size: pure fn([Text]) -> Size?,
+) -> List<Candidate> {
   claim every code in result {
     code.index < draft.runs.size and code.start <= code.end <= draft.runs[code.index].tokens.size
   }
@@ -30,7 +68,7 @@ fn candidates(draft: Draft, vocabulary: Vocabulary) -> List<Candidate> {
     var end: Size = 0
     for start, token in run.tokens {
       if start < end or expects_number(run.tokens[..start], vocabulary) { continue }
-      if vocabulary.postal_codes.match_start(run.tokens[start..]) is some(size) {
+      if code_size(run.tokens[start..]) is some(size) {
         end = start + size
         found.push(Candidate { index, start, end, is_first_number })
       }

@@ -66,6 +66,13 @@ pub fn Layout.is_before(self, first: Part, second: Part) -> Bool {
   place < other
 }
 
+// Whether `second` is the next part after `first`, on the same line or on a later one.
+pub fn Layout.is_just_before(self, first: Part, second: Part) -> Bool {
+  @has(second)
+    and @is_before(first, second)
+    and not Part.all.any(part => @is_before(first, part) and @is_before(part, second))
+}
+
 type PlacedPiece { place: Place, piece: Piece }
 
 // Sorts the pieces by their places. A piece that has no place in the layout gets a line of its own,

@@ -35,7 +35,28 @@ fn find_parts(segments: [List<Text>], vocabulary: Vocabulary, layout: Layout) ->
 
   var draft = Draft(segments)
   find_region.mark_country(edit draft, vocabulary)
+  guess = find_postal_code.with_mistyped_code(draft, vocabulary, layout)
   find_postal_code.mark_postal_code(edit draft, vocabulary, layout)
+
+  if guess is some(mistyped) {
+    finished = with_other_parts(mistyped, vocabulary, layout)
+    if confirms_mistyped_code(finished, draft.tokens_in(:postal_code)) { return finished }
+  }
+
+  with_other_parts(draft, vocabulary, layout)
+}
+
+// The region has to be just before the code. No valid code may have been found, unless that turned
+// out to be the house number, as in "Apt 4, 12345 Broadway, Salem MA 1970".
+fn confirms_mistyped_code(finished: Draft, valid_code: [Text]?) -> Bool {
+  region = finished.find(:region) else return false
+  finished.find(:postal_code) == region + 1
+    and (valid_code is none or valid_code == finished.tokens_in(:house_number))
+}
+
+fn with_other_parts(take draft: Draft, vocabulary: Vocabulary, layout: Layout) -> Draft {
+  claim tokens_of(result.runs) == tokens_of(old draft.runs)
+
   units.mark_boxes(edit draft, vocabulary)
   units.mark_units(edit draft, vocabulary, layout)
   find_street.mark_numbered_street(edit draft, vocabulary, layout)

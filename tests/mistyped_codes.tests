@@ -1,6 +1,7 @@
+import postal { Country }
 import random
 
-import ./countries { labeled, mailed, realistic_usa, usa }
+import ./countries { labeled, mailed, realistic_tables, realistic_usa, usa }
 import ./whole_addresses { drawn_address, one_of, typed_somehow }
 
 fn doubts_of(typed: Str) -> List<Text> {
@@ -34,6 +35,34 @@ test "a number that follows no region isn't a code" {
   typed = each("12 Oak Ct 1203", "12 Main St Fl 2")
   expect mailed(realistic_usa(), typed) == typed.upper_ascii()
   expect labeled(realistic_usa(), typed, each(:region, :postal_code)) == ""
+}
+
+fn code_in(typed: Str) -> Text { labeled(realistic_usa(), typed, :postal_code) }
+
+test code_in {
+  "12 Main St, Salem, MA, 1970"           => "1970"
+  "Apt 4, 12345 Broadway, Salem MA 1970"  => "1970"
+  "12 Main St, Salem 01970 MA 1970"       => "01970"
+  "12 Main St, Salem MA 01970 1234"       => "01970-1234"
+  "12 Main St, Salem MA 970"              => ""
+  "12 Main St, Salem MA 9-70"             => ""
+  "12 Main St, Salem MA 1970B"            => ""
+  "12 Main St, Salem MA 978-555-0100"     => ""
+  "12 Main St, Salem MA 1970, ring twice" => ""
+  "12 Main St, MA, Salem 1970"            => ""
+}
+
+test "a mistyped code is only read where the line order puts it just after the region" {
+  country = Country(realistic_tables(), [
+    [:house_number, :street],
+    each(
+      [:city, :postal_code, :region],
+      [:region, :city, :postal_code],
+      [:city, :region, :country],
+    ),
+  ])
+
+  expect labeled(country, "12 Main St, Salem, MA 1970", :postal_code) == ""
 }
 
 test "a mistyped code after a region is read as a valid one would be, and reported" (seed: u64) {
