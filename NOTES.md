@@ -1,7 +1,7 @@
 # Notes
 
 ## Open questions
-- "12 North Lake Shore Drive Chicago" is read as the street North Lake, so it gets a doubt and not the key that it has with a comma. Is that enough? Nothing tells it from "12 North Avenue Oak Park IL", which rule 5 keeps apart from N Avenue.
+- "12 North Lake Shore Drive Chicago IL" and "12 North Lake Street Forest VA" are read as the street North Lake, so they get a doubt and not the key that they have with a comma. Is that enough? Nothing tells them from "12 North Street Salt Lake City UT" and "12 North Street Lake Forest IL", which rule 5 keeps apart from N Street.
 - Does a street "leave no city" if a spelled-out region or a later line could stand in for one? The stand-in wins only if the split would give just the last type. So "12 Oak Park Avenue New York" keeps its city, and "12 Oak Street Lake Forest Illinois" is split.
 - Should "PO Box 7 B Salem" be reported, as "Apt 4 B Salem" is? It isn't, since only a city after a street or a unit was asked for.
 
@@ -20,7 +20,7 @@
 - A name is printed as it was typed. In the key, the spellings of a direction match unless it begins a street's name, so "N St" and "North St" stay different streets.
 - An unrecognized line counts in the key, and 62704 and 62704-1234 give different keys.
 - St in the middle of a street's name is kept as St, and reported.
-- A street that would run up to the region with no separator, end in a spelled-out type and leave no city ends at the first type that follows a name, and that's reported. A direction or a prefix alone isn't a name here, so "12 North Lake Road MA" stays whole.
+- A street that would run up to the region with no separator, end in a spelled-out type and leave no city ends at the first type that follows a name, and that's reported. A direction or a prefix is a name here only if that leaves a city of two types. So "12 North Street Lake Forest IL" is split after Street, and "12 North Lake Road MA" stays whole.
 - A city that follows a street or a unit with no separator is reported if it holds a unit word or begins with a lone letter.
 - A final number of four or more digits, with at most one hyphen, is the postal code even if it fits no pattern, and is reported. That needs a line order with the code just after the region, the region just before the number, and no valid code. A house number doesn't count as a valid code.
 - With no other city, a region that's spelled out, such as New York, is read as the city, and reported.

@@ -51,9 +51,15 @@ fn end_that_leaves_city(
   if end == last_type_start and has_likely_city(draft, vocabulary, layout) { none } else { end }
 }
 
+// `run` is a street without its last type. A direction or a prefix is a name only if just one more
+// type follows, as in "North Street Lake Forest" but not in "North Lake Street Lake Forest".
 fn end_of_first_type(run: [Text], vocabulary: Vocabulary) -> Size? {
-  for start in start_of_name(run, vocabulary) + 1..run.size {
-    if vocabulary.street_types.match_start(run[start..]) is some(size) { return start + size }
+  name_start = start_of_name(run, vocabulary)
+  for start in 1..run.size {
+    size = vocabulary.street_types.match_start(run[start..]) else continue
+    if start > name_start or vocabulary.street_types.has(run[start + size..]) {
+      return start + size
+    }
   }
 
   none

@@ -70,7 +70,12 @@ test "a street with one type is split from any city, whatever types are in its n
 
     // No table can tell "Oak Street Lake Elk" from "Maple Grove Road Elk".
     ends_late = typed != "St" and city[0] != "ELK" and city.has("ELK")
-    expect ends_late or address.text == "12 {name} {standard}\n{city.join(" ")} {region}"
+
+    // Nor "N Lake Street Forest" from "N Street Lake Forest".
+    ends_early = name == "N LAKE" and typed != "St" and city.size == 1 and city[0] != "ELK"
+    expect ends_late
+      or ends_early
+      or address.text == "12 {name} {standard}\n{city.join(" ")} {region}"
   }
 }
 
@@ -81,6 +86,10 @@ test in_realistic_usa {
   "12 Maple Grove Road Lake View MA"    => "12 MAPLE GRV / ROAD LAKE VIEW MA"
   "12 Oak Road Lake View Massachusetts" => "12 OAK RD / LAKE VIEW MA"
   "Oak Road Lake View MA"               => "OAK RD / LAKE VIEW MA"
+  "12 North Street Lake Forest IL"      => "12 NORTH ST / LAKE FOREST IL"
+  "12 N St Lake Forest IL"              => "12 N ST / LAKE FOREST IL"
+  "12 E North Road Lake View MA"        => "12 E NORTH RD / LAKE VIEW MA"
+  "12 North Lake Road Lake View MA"     => "12 N LAKE RD / LAKE VIEW MA"
   "12 Lake Road MA"                     => "12 LAKE RD / MA"
   "12 North Lake Road MA"               => "12 N LAKE RD / MA"
   "12 Maple Grove Road North MA"        => "12 MAPLE GROVE RD N / MA"
