@@ -29,15 +29,15 @@ pub fn mark_postal_code(edit draft: Draft, vocabulary: Vocabulary, layout: Layou
 pub fn with_mistyped_code(draft: Draft, vocabulary: Vocabulary, layout: Layout) -> Draft? {
   claim if result is some(marked) { tokens_of(marked.runs) == tokens_of(draft.runs) }
 
-  last = try draft.runs.find_last_where(run => run.part != :country)
-  code = try candidates(draft, vocabulary, rest => {
-    is_mistyped =
-      rest is [number] and is_long_number(number) and vocabulary.postal_codes.standard(rest) is none
-    if is_mistyped { 1 } else { none }
-  }).last()
+  run = try draft.runs.last_where(each => each.part != :country)
+  number = try run.tokens.last()
+  is_mistyped = is_long_number(number) and vocabulary.postal_codes.standard([number]) is none
+  if not is_mistyped or not layout.is_just_before(:region, :postal_code) { return none }
 
-  is_in_place = code.index == last and layout.is_just_before(:region, :postal_code)
-  if not is_in_place or is_house_number(code, draft.runs[last].tokens, vocabulary, layout) {
+  // It has to pass the same tests as a valid code.
+  code = try candidates(draft, vocabulary, rest => if rest == [number] { 1 } else { none }).last()
+  is_final = draft.runs[code.index + 1..].all(each => each.part == :country)
+  if not is_final or is_house_number(code, draft.runs[code.index].tokens, vocabulary, layout) {
     return none
   }
 

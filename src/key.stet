@@ -29,7 +29,8 @@ pub fn comparison_key(pieces: [Piece], vocabulary: Vocabulary, layout: Layout) -
       if is_name(piece) and not is_kept {
         names.push(word.text)
       } else {
-        terms += vocabulary.synonyms.folded(names) + unfolded_terms(word, vocabulary)
+        terms.append(vocabulary.synonyms.folded(names))
+        terms.append(unfolded_terms(word, vocabulary))
         names.clear()
       }
     }

@@ -24,6 +24,8 @@ fn closed_up(number: Str) -> Text {
 
 // Only the accents of Latin, Greek and Cyrillic go, since in other scripts a mark may be a vowel.
 fn without_accents(text: Str) -> Text {
+  if text.is_ascii() { return text }
+
   unaccented = unicode.nfd(text).char_list().filter(c => c is not '\u{300}'..='\u{36f}')
   unicode.nfc(Text.from_chars(unaccented))
 }
