@@ -19,17 +19,25 @@ pub fn mark_units(edit draft: Draft, vocabulary: Vocabulary, layout: Layout) {
   free_tokens = draft.runs.filter(run => run.is_free()).flat_map(run => run.tokens)
   has_one_number = free_tokens.count(token => is_plain_number(token)) == 1
   is_number_first = layout.is_before(:house_number, :street)
+  after_number = after_lone_number(draft)
 
   draft.mark_each(:unit, (run, at) => {
     // Neither "#12 Main St" nor "12 Upper N St" has a unit.
     is_house_number = has_one_number and run[at..] is ["#", next, ..] and is_plain_number(next)
     starts_street = is_number_first and at == 1 and is_plain_number(run[0])
-    if is_house_number or starts_street { none } else { unit_size(run, at, vocabulary) }
+    if is_house_number or starts_street { return none }
+    unit_size(run, at, run == after_number, vocabulary)
   })
 }
 
+// Returns the segment after a number that stands alone, as in "12, Main St", or else no tokens.
+fn after_lone_number(draft: Draft) -> List<Text> {
+  at = draft.runs.find_where(run => run.tokens.all(token => is_number(token))) else return []
+  draft.runs.get(at + 1)?.tokens else []
+}
+
 // Returns the number of tokens in the unit that starts at `at`, if one does.
-fn unit_size(run: [Text], at: Size, vocabulary: Vocabulary) -> Size? {
+fn unit_size(run: [Text], at: Size, follows_number: Bool, vocabulary: Vocabulary) -> Size? {
   require at < run.size
 
   rest = run[at..]
@@ -45,9 +53,19 @@ fn unit_size(run: [Text], at: Size, vocabulary: Vocabulary) -> Size? {
   }
 
   // A word such as Rear needs no number if it stands alone, or follows a number, a name and a type.
-  is_apart = at == 0 or (at >= 3 and vocabulary.street_types.ends(run[..at]))
-  is_unit_word = vocabulary.unit_words.has(rest) and not vocabulary.regions.has(rest)
-  if is_apart and is_unit_word { rest.size } else { none }
+  if not vocabulary.unit_words.has(rest) or vocabulary.regions.has(rest) { return none }
+  has_room = at >= if follows_number { 2 } else { 3 }
+  if at == 0 or (has_room and ends_like_street(run[..at], vocabulary)) { rest.size } else { none }
+}
+
+// Whether a run ends as Elm St, Elm St W and Hwy 66 W do.
+fn ends_like_street(run: [Text], vocabulary: Vocabulary) -> Bool {
+  types = vocabulary.street_types
+  street = run[..run.size - (vocabulary.directions.match_end(run) else 0)]
+  last = street.last() else return false
+  types.ends(run)
+    or types.ends(street)
+    or (is_identifier(last) and types.ends(street[..street.size - 1]))
 }
 
 // "FL 3310" is a region and a mistyped postal code.

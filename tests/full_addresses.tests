@@ -1,0 +1,73 @@
+// Checks the rules on US addresses, with tables of a real size.
+
+import random
+
+import ./forms { Form, expect_standard_lines }
+import ./full_tables { full_usa }
+
+const houses = "12; 012; 120; 12345; 12B; 12 1/2"
+
+const streets = """
+  MAIN ST|Main Street; LAKE SHORE DR W|Lake Shore Drive West; PARK AVE S|Park Avenue South;
+  N LAKE SHORE DR|North Lake Shore Drive; WALL ST|Wall Street; UNION SQ|Union Square;
+  SPRING GARDEN ST|Spring Garden Street; PINE RIDGE RD NE|Pine Ridge Road North East;
+  MILL CREEK CT|Mill Creek Court; MOUNT VERNON AVE|Mt Vernon Avenue; W 42ND ST|West 42nd Street;
+  SAINT CHARLES AVE|St. Charles Avenue; S FRONT ST|South Front Street; OCEAN FRONT WALK;
+  LOWER RIVER RD|Lower River Road; OLD OFFICE PARK RD|Old Office Park Road; AVE B|Avenue B;
+  COUNTY RD 66|County Road 66; HWY 66 W|Highway 66 West; K ST NW|K Street N.W.;
+  PENNSYLVANIA AVE NW|Pennsylvania Avenue Northwest; CENTRAL PARK W|Central Park West;
+  FRANCIS SCOTT KEY HWY|Francis Scott Key Highway
+  """
+
+const numbered_units = """
+  ; APT 04|Apartment #04; APT 40; BLDG 3 APT 4|Building 3, Apt 4; BLDG 4 APT 3; STE 200|Suite 200;
+  FL 2|Floor 2; 2ND FL|2nd Floor; UNIT B; APT E; # 7; TRLR 5|Trailer 5
+  """
+
+const bare_units = "BSMT|Basement; REAR; FRNT|Front; PH|Penthouse; UPPR|Upper"
+
+const cities = """
+  CHICAGO; LAKE FOREST; SALT LAKE CITY; FORT WORTH|Ft. Worth; MOUNT PLEASANT|Mt Pleasant; KEY WEST;
+  SAINT LOUIS|St. Louis; GRAND RAPIDS; COLORADO SPRINGS; NEW YORK; WASHINGTON; KANSAS CITY; UNION;
+  WEST PALM BEACH; PORT SAINT LUCIE|Port St Lucie; FRONT ROYAL; UPPER DARBY; FALLS CHURCH;
+  BOWLING GREEN; NORTH LAS VEGAS; WINSTON-SALEM
+  """
+
+const states = """
+  IL|Illinois; CT|Connecticut; FL|Florida; KY|Kentucky; MT|Montana; NE|Nebraska; NY|New York;
+  NC|North Carolina; RI|Rhode Island; WV|West Virginia
+  """
+
+const codes = "60606; 06066; 01970-1234|019701234"
+
+fn form(street: Str, unit: Str) -> Form {
+  Form { lines: [[houses, street, unit], [cities, states, codes]] }
+}
+
+test "a unit with no number may follow a direction or a road's number" {
+  street = each("Lake Shore Dr W", "County Rd 66", "Hwy 66 W")
+  address = full_usa().tidy("12 {street}{each(", Bsmt", " Basement")}, Chicago IL 60606")
+
+  expect address.text == "12 {street.upper_ascii()} BSMT\nCHICAGO IL 60606"
+  expect address.doubts == full_usa().tidy("12 {street}, Chicago IL 60606").doubts
+}
+
+test "a unit with no number may follow a street that a comma parts from its number" {
+  expect full_usa().tidy("12B, Main Street Basement, Chicago, IL 60606").text
+    == "12B MAIN ST BSMT\nCHICAGO IL 60606"
+}
+
+test "a unit word that names a street isn't a unit" {
+  street = each("12 Front", "12 N Front", "12 1/2 N Front", "12 Lake Side")
+  expect not full_usa().tidy("{street}, Troy NY").words.any(word => word.label == :unit_word)
+}
+
+test "an address with its lines marked gets its standard lines and one key" (seed: u64) {
+  var rng = random.new(seed)
+  country = full_usa()
+  for units in [numbered_units, bare_units] {
+    for _ in 0..20 {
+      expect_standard_lines(country, form(streets, units), edit rng)
+    }
+  }
+}
