@@ -20,12 +20,19 @@ pub fn mark_units(edit draft: Draft, vocabulary: Vocabulary, layout: Layout) {
   has_one_number = free_tokens.count(token => is_plain_number(token)) == 1
   is_number_first = layout.is_before(:house_number, :street)
   after_number = after_lone_number(draft)
+  locality = likely_locality(draft)
 
   draft.mark_each(:unit, (run, at) => {
     // Neither "#12 Main St" nor "12 Upper N St" has a unit.
     is_house_number = has_one_number and run[at..] is ["#", next, ..] and is_plain_number(next)
     starts_street = is_number_first and at == 1 and is_plain_number(run[0])
     if is_house_number or starts_street { return none }
+
+    // Nor has "Cedar Key FL 32625", even if Key is a unit word.
+    if at > 0 and at == run.size - 2 and run == locality and vocabulary.regions.has(run[at + 1..]) {
+      return none
+    }
+
     unit_size(run, at, run == after_number, vocabulary)
   })
 }
@@ -34,6 +41,14 @@ pub fn mark_units(edit draft: Draft, vocabulary: Vocabulary, layout: Layout) {
 fn after_lone_number(draft: Draft) -> List<Text> {
   at = draft.runs.find_where(run => run.tokens.all(token => is_number(token))) else return []
   draft.runs.get(at + 1)?.tokens else []
+}
+
+// Returns the tokens that a region would end: those before the postal code, or with no code, the
+// last of several segments.
+fn likely_locality(draft: Draft) -> List<Text> {
+  code = draft.find(:postal_code)
+  end = code else draft.find(:country) else draft.runs.size
+  if code is none and end < 2 { [] } else { draft.runs.get(end - 1)?.tokens else [] }
 }
 
 // Returns the number of tokens in the unit that starts at `at`, if one does.

@@ -30,7 +30,7 @@ const cities = """
   CHICAGO; LAKE FOREST; SALT LAKE CITY; FORT WORTH|Ft. Worth; MOUNT PLEASANT|Mt Pleasant; KEY WEST;
   SAINT LOUIS|St. Louis; GRAND RAPIDS; COLORADO SPRINGS; NEW YORK; WASHINGTON; KANSAS CITY; UNION;
   WEST PALM BEACH; PORT SAINT LUCIE|Port St Lucie; FRONT ROYAL; UPPER DARBY; FALLS CHURCH;
-  BOWLING GREEN; NORTH LAS VEGAS; WINSTON-SALEM
+  BOWLING GREEN; NORTH LAS VEGAS; WINSTON-SALEM; CEDAR KEY; NARRAGANSETT PIER
   """
 
 const states = """
@@ -60,6 +60,17 @@ test "a unit with no number may follow a street that a comma parts from its numb
 test "a unit word that names a street isn't a unit" {
   street = each("12 Front", "12 N Front", "12 1/2 N Front", "12 Lake Side")
   expect not full_usa().tidy("{street}, Troy NY").words.any(word => word.label == :unit_word)
+}
+
+test "a city that ends in a unit word keeps it, and keeps its region" {
+  (city, code) = (each("Cedar Key", "Big Pine Key"), each("", " 32625"))
+  address = full_usa().tidy("12B, Main Street Basement, {city}{each(" ", ", ")}FL{code}")
+  expect address.text == "12B MAIN ST BSMT\n{city.upper_ascii()} FL{code}"
+}
+
+test "a unit may have the letters of a region" {
+  typed = "12 Main St{each(" ", ", ")}Apt NE{each("", ", Omaha NE", ", Omaha NE 68102")}"
+  expect full_usa().tidy(typed).lines()[0] == "12 MAIN ST APT NE"
 }
 
 test "an address with its lines marked gets its standard lines and one key" (seed: u64) {
