@@ -67,10 +67,22 @@ fn unit_size(run: [Text], at: Size, follows_number: Bool, vocabulary: Vocabulary
     return if at == 0 or not has_own_number { size + 1 } else { none }
   }
 
-  // A word such as Rear needs no number if it stands alone, or follows a number, a name and a type.
+  // A word such as Rear needs no number if it stands alone, or follows another unit, or follows a
+  // number, a name and a type.
   if not vocabulary.unit_words.has(rest) or vocabulary.regions.has(rest) { return none }
   has_room = at >= if follows_number { 2 } else { 3 }
-  if at == 0 or (has_room and ends_like_street(run[..at], vocabulary)) { rest.size } else { none }
+  is_apart = at == 0
+    or ends_with_unit(run[..at], vocabulary)
+    or (has_room and ends_like_street(run[..at], vocabulary))
+  if is_apart { rest.size } else { none }
+}
+
+// Whether a run ends as Apt 4 and 2nd Floor do.
+fn ends_with_unit(run: [Text], vocabulary: Vocabulary) -> Bool {
+  [.., first, second] = run else return false
+  words = vocabulary.unit_words
+  (is_identifier(second) and words.ends(run[..run.size - 1]))
+    or (looks_ordinal(first) and words.has([second]))
 }
 
 // Whether a run ends as Elm St, Elm St W and Hwy 66 W do.

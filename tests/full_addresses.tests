@@ -24,7 +24,10 @@ const numbered_units = """
   FL 2|Floor 2; 2ND FL|2nd Floor; UNIT B; APT E; # 7; TRLR 5|Trailer 5
   """
 
-const bare_units = "BSMT|Basement; REAR; FRNT|Front; PH|Penthouse; UPPR|Upper"
+const bare_units = """
+  BSMT|Basement; REAR; FRNT|Front; PH|Penthouse; UPPR|Upper; APT 4 REAR|Apt 4, Rear;
+  2ND FL FRNT|2nd Floor Front|2nd Floor, Front
+  """
 
 const cities = """
   CHICAGO; LAKE FOREST; SALT LAKE CITY; FORT WORTH|Ft. Worth; MOUNT PLEASANT|Mt Pleasant; KEY WEST;
@@ -55,6 +58,11 @@ test "a unit with no number may follow a direction or a road's number" {
 test "a unit with no number may follow a street that a comma parts from its number" {
   expect full_usa().tidy("12B, Main Street Basement, Chicago, IL 60606").text
     == "12B MAIN ST BSMT\nCHICAGO IL 60606"
+}
+
+test "a unit with no number may follow another unit" {
+  expect full_usa().tidy("12 Main St, Apt 4{each(" ", ", ")}Rear, Chicago IL 60606").text
+    == "12 MAIN ST APT 4 REAR\nCHICAGO IL 60606"
 }
 
 test "a unit word that names a street isn't a unit" {
