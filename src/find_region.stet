@@ -92,9 +92,12 @@ fn at_street_end(
 
   // CT is a region in "Elm St Hartford CT", and a type in "Oak Park Ct".
   has_one_meaning = not vocabulary.can_end_street(run[start..])
+
+  // Rhode Island would otherwise be taken for the end of a street that has no type.
+  is_plain = vocabulary.regions.is_abbreviation(run[start..]) or vocabulary.street_types.ends(run)
   is_region = match likeliest_end(run[..start], false, vocabulary) {
     some(end) => has_one_meaning or end < start
-    none => has_one_meaning and start >= 2 and vocabulary.regions.is_abbreviation(run[start..])
+    none => has_one_meaning and start >= 2 and is_plain
   }
 
   if is_region { (start, run.size) } else { none }

@@ -56,3 +56,11 @@ pub fn expect_standard_lines(country: Country, form: Form, edit rng: random.Rng)
   expect address.text == drawn.standard() and not address.doubts.has(:left_as_typed)
   expect address.key == country.tidy(drawn.standard()).key
 }
+
+pub fn expect_same_key(country: Country, form: Form, edit rng: random.Rng) {
+  drawn = form.draw(edit rng)
+  address = country.tidy(drawn.typed([" "], [" "], edit rng).replace(",", ""))
+
+  expect address.key == country.tidy(drawn.standard()).key
+  expect not address.doubts.has(:left_as_typed)
+}

@@ -2,7 +2,7 @@
 
 import random
 
-import ./forms { Form, expect_standard_lines }
+import ./forms { Form, expect_same_key, expect_standard_lines }
 import ./full_tables { full_usa }
 
 const houses = "12; 012; 120; 12345; 12B; 12 1/2"
@@ -17,6 +17,12 @@ const streets = """
   COUNTY RD 66|County Road 66; HWY 66 W|Highway 66 West; K ST NW|K Street N.W.;
   PENNSYLVANIA AVE NW|Pennsylvania Avenue Northwest; CENTRAL PARK W|Central Park West;
   FRANCIS SCOTT KEY HWY|Francis Scott Key Highway
+  """
+
+// These have no type at the end to show where they stop.
+const open_streets = """
+  BROADWAY; N BROADWAY|North Broadway; BROADWAY E|Broadway East; EL CAMINO REAL;
+  AVE OF THE AMERICAS|Avenue of the Americas
   """
 
 const numbered_units = """
@@ -87,6 +93,33 @@ test "an address with its lines marked gets its standard lines and one key" (see
   for units in [numbered_units, bare_units] {
     for _ in 0..20 {
       expect_standard_lines(country, form(streets, units), edit rng)
+    }
+  }
+}
+
+test "a street with no type gets its standard lines too" (seed: u64) {
+  var rng = random.new(seed)
+  country = full_usa()
+  for _ in 0..20 {
+    expect_standard_lines(country, form(open_streets, numbered_units), edit rng)
+  }
+}
+
+test "a region that ends in a type isn't the end of a street" {
+  address = full_usa().tidy("12 Broadway Providence Rhode Island 02903")
+
+  // Nothing shows where the street ends, so the region stands in for the city.
+  expect address.text == "12 BROADWAY PROVIDENCE\nRHODE ISLAND 02903"
+  expect address.doubts.has(:missing(:region))
+  expect address.key == full_usa().tidy("12 Broadway, Providence, RI 02903").key
+}
+
+test "an address with no commas keeps its key" (seed: u64) {
+  var rng = random.new(seed)
+  country = full_usa()
+  for choices in [streets, open_streets] {
+    for _ in 0..20 {
+      expect_same_key(country, form(choices, numbered_units), edit rng)
     }
   }
 }
