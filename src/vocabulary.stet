@@ -60,7 +60,9 @@ pub fn Vocabulary.new(tables: Tables) -> Vocabulary fails TableError {
     regions: WordTable(tables.regions),
     country_names: WordTable([tables.country_names].filter(row => not row.is_empty())),
     name_prefixes: WordTable(tables.name_prefixes),
-    synonyms: Synonyms(tables.street_types + tables.directions + tables.name_prefixes),
+    synonyms: Synonyms(
+      tables.street_types + tables.directions + tables.name_prefixes + tables.unit_words
+    ),
     postal_codes: PostalCodes(tables.postal_codes),
     type_position: tables.type_position,
   }

@@ -123,3 +123,21 @@ test "an address with no commas keeps its key" (seed: u64) {
     }
   }
 }
+
+test "a unit word's spellings match, even if it's read as part of a name" {
+  key = full_usa().tidy("12 Broadway, Bsmt, Chicago IL 60606").key
+  typed = each("12 Broadway Basement, Chicago IL 60606", "12 Broadway, Basement Chicago IL 60606")
+  expect full_usa().tidy(typed).key == key
+}
+
+test "a unit with no number keeps its key whatever the commas" (seed: u64) {
+  var rng = random.new(seed)
+  country = full_usa()
+  for choices in [streets, open_streets] {
+    for _ in 0..20 {
+      drawn = form(choices, bare_units).draw(edit rng)
+      key = country.tidy(drawn.typed([", "], [", "], edit rng)).key
+      expect country.tidy(drawn.typed([" ", ", "], [" ", ", "], edit rng)).key == key
+    }
+  }
+}
