@@ -24,7 +24,7 @@
 - A city that follows a street or a unit with no separator is reported if it holds a unit word or begins with a lone letter.
 - A final number of four or more digits, with at most one hyphen, is the postal code even if it fits no pattern, and is reported. That needs a line order with the code just after the region, the region just before the number, and no valid code. A house number doesn't count as a valid code.
 - With no other city, a region that's spelled out, such as New York, is read as the city, and reported.
-- A unit word with no number, such as Bsmt, is a unit if a separator follows it, and it stands alone or follows a numbered unit or a street's type. A road's number and a direction may come between, as in "Hwy 66 W Bsmt".
+- A unit word with no number, such as Bsmt, is a unit if a separator follows it, and it stands alone or follows a numbered unit, a house number that comes after its street, or a street's type. A road's number and a direction may follow that type, as in "Hwy 66 W Bsmt".
 - Two letters after a unit word are the region if they spell one, other words come before them in their segment, and it's the one before the postal code or the last of several. So "Cedar Key FL" has no unit, and nor has "12 Main St Apt NE 68102".
 - Several units keep the order that they were typed in, and numbered ones do in the key too. "2nd Floor" doesn't match "Floor 2".
 - A unit that may be taken for part of the city, such as Rear, Apt PH or Apt N, stays between the street and the city in the key. So if it's typed somewhere else, the key does depend on their split.

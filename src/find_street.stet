@@ -58,10 +58,11 @@ fn number_before_street(runs: [Run], index: Size, vocabulary: Vocabulary) -> Hou
   run = runs[index].tokens
   at = try run.find_where(token => is_number(token))
   start = including_sign(run, at)
-  end = if starts_with_suffix(run[at + 1..], vocabulary) { at + 2 } else { at + 1 }
+  next = free_tokens(runs, index + 1) else []
+  end = if starts_with_suffix(run[at + 1..], next, vocabulary) { at + 2 } else { at + 1 }
 
   is_alone = start == 0 and end == run.size
-  name = if is_alone { try free_tokens(runs, index + 1) } else { run[end..] }
+  name = if is_alone { next } else { run[end..] }
   first = try name.first()
   is_street_typed = has_street_type(name, vocabulary)
 
@@ -76,15 +77,17 @@ fn number_before_street(runs: [Run], index: Size, vocabulary: Vocabulary) -> Hou
 }
 
 // Whether the first token belongs to the number before it, as in "12 1/2" or "12 bis rue Cler".
-fn starts_with_suffix(run: [Text], vocabulary: Vocabulary) -> Bool {
+// `next` is the segment after `run`, which has the street in "12 bis, rue Cler".
+fn starts_with_suffix(run: [Text], next: [Text], vocabulary: Vocabulary) -> Bool {
   first = run.first() else return false
   if is_fraction(first) or (run.size == 1 and is_lone_letter(first)) { return true }
 
+  street = if run.size == 1 { next } else { run[1..] }
   vocabulary.type_position == :before_name
     and first.char_count() <= longest_number_suffix
     and not vocabulary.street_types.starts(run)
-    and run.size > 2
-    and vocabulary.street_types.starts(run[1..])
+    and street.size > 1
+    and vocabulary.street_types.starts(street)
 }
 
 // The last number is taken, since a name may hold one, as in "Via 20 Settembre 4".

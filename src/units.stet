@@ -33,7 +33,12 @@ pub fn mark_units(edit draft: Draft, vocabulary: Vocabulary, layout: Layout) {
       return none
     }
 
-    unit_size(run, at, run == after_number, vocabulary)
+    rest = run[at..]
+    is_bare_unit = vocabulary.unit_words.has(rest)
+      and not vocabulary.regions.has(rest)
+      and may_precede_bare_unit(run[..at], run == after_number, vocabulary, layout)
+
+    if is_bare_unit { rest.size } else { unit_size(run, at, vocabulary) }
   })
 }
 
@@ -51,8 +56,8 @@ fn likely_locality(draft: Draft) -> List<Text> {
   if code is none and end < 2 { [] } else { draft.runs.get(end - 1)?.tokens else [] }
 }
 
-// Returns the number of tokens in the unit that starts at `at`, if one does.
-fn unit_size(run: [Text], at: Size, follows_number: Bool, vocabulary: Vocabulary) -> Size? {
+// Returns the number of tokens in the numbered unit that starts at `at`, if one does.
+fn unit_size(run: [Text], at: Size, vocabulary: Vocabulary) -> Size? {
   require at < run.size
 
   rest = run[at..]
@@ -67,14 +72,22 @@ fn unit_size(run: [Text], at: Size, follows_number: Bool, vocabulary: Vocabulary
     return if at == 0 or not has_own_number { size + 1 } else { none }
   }
 
-  // A word such as Rear needs no number if it stands alone, or follows another unit, or follows a
-  // number, a name and a type.
-  if not vocabulary.unit_words.has(rest) or vocabulary.regions.has(rest) { return none }
-  has_room = at >= if follows_number { 2 } else { 3 }
-  is_apart = at == 0
-    or ends_with_unit(run[..at], vocabulary)
-    or (has_room and ends_like_street(run[..at], vocabulary))
-  if is_apart { rest.size } else { none }
+  none
+}
+
+// A word such as Rear needs no number if it stands alone, or follows another unit or a whole
+// street. `follows_number` says that a house number may be in the segment before this one.
+fn may_precede_bare_unit(
+  before: [Text],
+  follows_number: Bool,
+  vocabulary: Vocabulary,
+  layout: Layout,
+) -> Bool {
+  last = before.last() else return true
+  has_room_for_name = before.size >= if follows_number { 2 } else { 3 }
+  ends_with_unit(before, vocabulary)
+    or (has_room_for_name and ends_like_street(before, vocabulary))
+    or (is_plain_number(last) and layout.is_before(:street, :house_number))
 }
 
 // Whether a run ends as Apt 4 and 2nd Floor do.
