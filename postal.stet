@@ -5,11 +5,13 @@ pub module
 // Anyone can type an address, so no text may crash the caller.
 must only panic explicitly
 
+import ./src/content { content_of_flattened, content_of_tokens, flattened }
 import ./src/doubts { find_doubts }
 import ./src/key { comparison_key }
 import ./src/layout { Layout }
 import ./src/reading
 import ./src/spacing { mended_segments }
+import ./src/tokens { typed_content }
 import ./src/vocabulary { Vocabulary }
 import ./src/word
 import ./src/word_table
@@ -49,7 +51,8 @@ pub fn Address.lines(self) -> List<Str> { @text.lines() }
 // Rewrites an address, which may be typed on one line or on several. Tidying the result's text
 // again gives the same text and the same key.
 pub fn Country.tidy(self, typed: Str) -> Address {
-  claim word.typed_tokens(result.words) == mended_segments(typed, @vocabulary).flatten()
+  claim content_of_tokens(word.typed_tokens(result.words)) == typed_content(typed)
+  claim word.typed_tokens(result.words) == flattened(mended_segments(typed, @vocabulary))
   claim word.has_name_for_type(result.words)
   claim prints_each_word(result) or (result.text == typed and result.doubts.has(:left_as_typed))
 
@@ -73,17 +76,22 @@ pub proof fn tidying_again_changes_nothing(country: Country, typed: Str) {
 }
 
 fn Country.rewrite(self, typed: Str) -> Address {
-  claim word.typed_tokens(result.words) == mended_segments(typed, @vocabulary).flatten()
+  claim content_of_tokens(word.typed_tokens(result.words)) == typed_content(typed)
+  claim word.typed_tokens(result.words) == flattened(mended_segments(typed, @vocabulary))
   claim word.has_name_for_type(result.words)
   claim prints_each_word(result)
 
-  pieces = reading.read_pieces(mended_segments(typed, @vocabulary), @vocabulary, @layout)
+  segments = mended_segments(typed, @vocabulary)
+  pieces = reading.read_pieces(segments, @vocabulary, @layout)
+  words = pieces.flat_map(piece => piece.words)
+  proof content_of_flattened(word.typed_tokens(words), segments)
+
   lines = @layout.arrange(pieces)
 
   Address {
     text: printed(lines),
     key: comparison_key(@layout.in_order(pieces), @vocabulary, @layout),
-    words: pieces.flat_map(piece => piece.words),
+    words,
     doubts: find_doubts(pieces, @vocabulary, @layout),
   }
 }

@@ -1,6 +1,7 @@
 // An address while its parts are being found. A finder can only mark tokens, so whatever it
 // decides, none is lost, changed or moved.
 
+import ./content { flattened }
 import ./layout { Part }
 
 // Tokens of one segment that belong to one part. A run is free until it's given a part.
@@ -39,7 +40,7 @@ pub type Draft { pub readonly runs: List<Run> }
   claim every pub method { tokens_of(@runs) == tokens_of(old @runs) }
 
 pub fn Draft.new(segments: [List<Text>]) -> Draft {
-  claim tokens_of(result.runs) == segments.flatten()
+  claim tokens_of(result.runs) == flattened(segments)
 
   Draft { runs: segments.map(tokens => Run { part: none, tokens, starts_segment: true }) }
 }

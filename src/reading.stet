@@ -1,5 +1,6 @@
 // Reads an address in two passes. The first finds its parts, and the second labels their words.
 
+import ./content { flattened }
 import ./draft { Draft, Run, tokens_of }
 import ./find_city
 import ./find_postal_code
@@ -14,7 +15,7 @@ import ./word { Word, has_name_for_type, typed_tokens }
 
 // Returns an address's pieces, in the order that they were typed.
 pub fn read_pieces(segments: [List<Text>], vocabulary: Vocabulary, layout: Layout) -> List<Piece> {
-  claim typed_tokens(words_in(result)) == segments.flatten()
+  claim typed_tokens(words_in(result)) == flattened(segments)
   claim every piece in result { has_name_for_type(piece.words) }
 
   runs = find_parts(segments, vocabulary, layout).runs
@@ -31,7 +32,7 @@ pub fn read_pieces(segments: [List<Text>], vocabulary: Vocabulary, layout: Layou
 
 // The parts with the surest signs go first, and each one narrows the search for the rest.
 fn find_parts(segments: [List<Text>], vocabulary: Vocabulary, layout: Layout) -> Draft {
-  claim tokens_of(result.runs) == segments.flatten()
+  claim tokens_of(result.runs) == flattened(segments)
 
   var draft = Draft(segments)
   find_region.mark_country(edit draft, vocabulary)

@@ -2,32 +2,96 @@
 
 import unicode
 
+import ./content {
+  content, content_by_chars, content_of_char, content_of_chars, content_of_segments,
+  content_of_tokens, splitting_keeps,
+}
 import ./digits { digits }
 
 // Returns the tokens of each segment, which is a stretch of text between commas or line ends.
 // No segment is empty.
 pub fn segments(typed: Str) -> List<List<Text>> {
+  claim content_of_segments(result) == typed_content(typed)
+
+  capitals = in_capitals(typed)
+  chars = capitals.char_list()
+  stretches = chars.split_where(ends_segment)
+  proof content_by_chars(capitals, chars)
+  proof splitting_keeps(chars, ends_segment, c => content_of_char(c))
+
+  var found = List<List<Text>>()
+  for at, stretch in stretches {
+    invariant content_of_segments(found) == stretches[..at].flat_map(each => content_of_chars(each))
+
+    found.append(between_dashes(tokens_in(stretch)))
+  }
+
+  found
+}
+
+// All that was typed, in capitals, apart from spaces and stray punctuation.
+pub spec fn typed_content(typed: Str) -> [Int] {
+  opaque
+  content(in_capitals(typed))
+}
+
+// Returns the text in capitals and in one normal form, without its invisible characters.
+pub fn in_capitals(typed: Str) -> Text {
+  claim if typed.is_ascii() { result == typed.upper_ascii() }
+
+  if typed.is_ascii() { return typed.upper_ascii() }
   visible = Text.from_chars(typed.char_list().filter(c => not is_invisible(c)))
 
   // NFKC would be wrong here, as it runs the digits of 12½ together.
-  capitals = unicode.nfc(unicode.upper(unicode.nfc(visible)))
+  unicode.nfc(unicode.upper(unicode.nfc(visible)))
+}
+
+// A dash that stands alone gives an empty token.
+fn tokens_in(stretch: [Char]) -> List<Text> {
+  claim content_of_tokens(result) == content_of_chars(stretch)
+
+  chars = respaced(stretch)
+  words = chars.split_where(c => c.is_space())
+  proof splitting_keeps(chars, c => c.is_space(), c => content_of_char(c))
+
+  var tokens = List<Text>()
+  for at, word in words {
+    invariant content_of_tokens(tokens) == words[..at].flat_map(each => content_of_chars(each))
+
+    if word.is_empty() { continue }
+    kept = without_loose_dashes(word)
+    token = Text.from_chars(kept)
+    proof content_by_chars(token, kept)
+    tokens.push(token)
+  }
+
+  tokens
+}
+
+// A dash that stood alone separates segments, as a comma does.
+fn between_dashes(tokens: [Text]) -> List<List<Text>> {
+  claim content_of_segments(result) == content_of_tokens(tokens)
+
+  parts = tokens.split_where(token => token.is_empty())
+  proof splitting_keeps(tokens, token => token.is_empty(), token => content(token))
 
   var found = List<List<Text>>()
-  for stretch in unicode.split_where(capitals, ends_segment) {
-    tokens = unicode.words(respaced(stretch.char_list())).map(word => without_loose_dashes(word))
+  for at, part in parts {
+    invariant content_of_segments(found) == parts[..at].flat_map(each => content_of_tokens(each))
 
-    // A dash that stood alone is now empty, and separates segments as a comma does.
-    for segment in tokens.split_where(token => token.is_empty()) {
-      if not segment.is_empty() { found.push(segment) }
-    }
+    if not part.is_empty() { found.push(part) }
   }
 
   found
 }
 
 // A dash just before a digit stays, since floor -1 isn't floor 1.
-fn without_loose_dashes(word: Str) -> Text {
-  if word.bytes is ['-', '0'..='9', ..] { word.trim_end_chars("-") } else { word.trim_chars("-") }
+fn without_loose_dashes(word: [Char]) -> [Char] {
+  claim content_of_chars(result) == content_of_chars(word)
+
+  start = word.find_where(c => c != '-') else return word[..0]
+  last = word.find_last_where(c => c != '-') else return word[..0]
+  if word is ['-', '0'..='9', ..] { word[..last + 1] } else { word[start..last + 1] }
 }
 
 // Soft hyphens, zero-width spaces and direction marks come along with pasted text. The joiners
@@ -41,24 +105,28 @@ fn ends_segment(c: Char) -> Bool {
 }
 
 // Rewrites punctuation so that only white space separates the tokens.
-fn respaced(chars: [Char]) -> Text {
-  var text = ""
+fn respaced(chars: [Char]) -> List<Char> {
+  claim content_of_chars(result) == content_of_chars(chars)
+
+  var spaced = List<Char>()
   for at, c in chars {
+    invariant content_of_chars(spaced) == content_of_chars(chars[..at])
+
     match c {
-      '.' | ':' if is_between_digits(chars, at) => text.push_char(c)
+      '.' | ':' if is_between_digits(chars, at) => spaced.push(c)
       '.' if is_initial(chars, at - 1) and is_initial(chars, at + 1) => {}
-      '.' | ':' | '"' | '“' | '”' => text.push(' ')
-      '#' => text.add(" # ")
-      '‘' | '’' => text.add("'")
+      '.' | ':' | '"' | '“' | '”' => spaced.push(' ')
+      '#' => spaced.extend([' ', '#', ' '])
+      '‘' | '’' => spaced.push('\'')
       else => match unicode.category(c) {
-        :dash_punctuation => text.push('-')
-        :control => text.push(' ')
-        else => text.push_char(c)
+        :dash_punctuation => spaced.push('-')
+        :control => spaced.push(' ')
+        else => spaced.push(c)
       }
     }
   }
 
-  text
+  spaced
 }
 
 pub fn is_between_digits(chars: [Char], at: Size) -> Bool {

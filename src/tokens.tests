@@ -22,6 +22,21 @@ test "splitting keeps every letter, in order" (typed: List<Ascii>) {
   expect shown(text).chars.filter(unicode.is_letter) == letters
 }
 
+// The proofs start from the text in capitals, so this tries that step on all of Unicode.
+test "no letter or digit of any script is lost, and no digit is made up" {
+  set_time_limit(120s)
+  for code in 0..0x11_0000 {
+    c = Char.of(u32(code)) else continue
+    if unicode.category(c) is :unassigned | :private_use { continue }
+
+    tokens = shown("0{c}1")
+    expect tokens.chars.filter(unicode.is_digit) == "0{c}1".chars.filter(unicode.is_digit)
+    if unicode.is_letter(c) {
+      expect unicode.nfd(tokens) == unicode.nfd(unicode.upper("0{c}1"))
+    }
+  }
+}
+
 test "tokens split into themselves" (typed: Text) {
   expect segments(shown(typed)) == segments(typed)
 }
