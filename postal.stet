@@ -8,12 +8,13 @@ must only panic explicitly
 import ./src/content { content_of_flattened, content_of_tokens, flattened }
 import ./src/doubts { find_doubts }
 import ./src/key { comparison_key }
-import ./src/layout { Layout }
+import ./src/layout { Layout, Piece, pieces_on, words_in }
 import ./src/reading
+import ./src/spaced { joining_keeps_words, spaced_words, spaced_words_in }
 import ./src/spacing { mended_segments }
 import ./src/tokens { typed_content }
 import ./src/vocabulary { Vocabulary }
-import ./src/word
+import ./src/word { shown_words }
 import ./src/word_table
 
 pub type Tables = vocabulary.Tables
@@ -54,7 +55,11 @@ pub fn Country.tidy(self, typed: Str) -> Address {
   claim content_of_tokens(word.typed_tokens(result.words)) == typed_content(typed)
   claim word.typed_tokens(result.words) == flattened(mended_segments(typed, @vocabulary))
   claim word.has_name_for_type(result.words)
-  claim prints_each_word(result) or (result.text == typed and result.doubts.has(:left_as_typed))
+  claim identical(result.words, words_in(@read(typed)))
+  claim (result.text == typed and result.doubts.has(:left_as_typed)) or any mailed: List<Piece> {
+    @layout.is_mailing_order(mailed, @read(typed))
+      and spaced_words(result.text) == shown_words(words_in(mailed))
+  }
 
   var address = @rewrite(typed)
 
@@ -76,31 +81,53 @@ pub proof fn tidying_again_changes_nothing(country: Country, typed: Str) {
 }
 
 fn Country.rewrite(self, typed: Str) -> Address {
-  claim content_of_tokens(word.typed_tokens(result.words)) == typed_content(typed)
-  claim word.typed_tokens(result.words) == flattened(mended_segments(typed, @vocabulary))
-  claim word.has_name_for_type(result.words)
-  claim prints_each_word(result)
+  spec read = @read(typed)
 
-  segments = mended_segments(typed, @vocabulary)
-  pieces = reading.read_pieces(segments, @vocabulary, @layout)
-  words = pieces.flat_map(piece => piece.words)
-  proof content_of_flattened(word.typed_tokens(words), segments)
+  claim identical(result.words, words_in(read))
+  claim any mailed: List<Piece> {
+    @layout.is_mailing_order(mailed, read)
+      and spaced_words(result.text) == shown_words(words_in(mailed))
+  }
 
+  pieces = @read(typed)
   lines = @layout.arrange(pieces)
+  in_order = lines.flatten()
+  text = printed(lines)
+  prove @layout.is_mailing_order(in_order, pieces)
+    and spaced_words(text) == shown_words(words_in(in_order))
 
   Address {
-    text: printed(lines),
-    key: comparison_key(@layout.in_order(pieces), @vocabulary, @layout),
-    words,
+    text,
+    key: comparison_key(in_order, @vocabulary, @layout),
+    words: pieces.flat_map(piece => piece.words),
     doubts: find_doubts(pieces, @vocabulary, @layout),
   }
 }
 
-fn printed(lines: [List<Word>]) -> Text { lines.map(line => word.joined(line)).join("\n") }
+// Returns the address's pieces, in the order that they were typed.
+fn Country.read(self, typed: Str) -> List<Piece> {
+  claim content_of_tokens(word.typed_tokens(words_in(result))) == typed_content(typed)
+  claim word.typed_tokens(words_in(result)) == flattened(mended_segments(typed, @vocabulary))
+  claim word.has_name_for_type(words_in(result))
+  claim every piece in result { layout.are_labeled_for(piece.part, piece.words) }
 
-// The text is lines that have each of the words once, and no others.
-spec fn prints_each_word(address: Address) -> Bool {
-  any lines: List<List<Word>> {
-    is_permutation(lines.flat_map(line => line), address.words) and address.text == printed(lines)
+  segments = mended_segments(typed, @vocabulary)
+  pieces = reading.read_pieces(segments, @vocabulary, @layout)
+  proof content_of_flattened(word.typed_tokens(words_in(pieces)), segments)
+  pieces
+}
+
+fn printed(lines: [List<Piece>]) -> Text {
+  claim spaced_words(result) == shown_words(words_in(pieces_on(lines)))
+
+  var texts = List<Text>()
+  for at, line in lines {
+    invariant spaced_words_in(texts) == shown_words(words_in(pieces_on(lines[..at])))
+
+    texts.push(word.joined(line.flat_map(piece => piece.words)))
   }
+
+  text = texts.join("\n")
+  proof joining_keeps_words(text, texts, '\n')
+  text
 }

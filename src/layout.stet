@@ -20,6 +20,24 @@ pub fn Piece.tokens(self) -> List<Text> { @words.flat_map(word => word.typed) }
 
 pub spec fn words_in(pieces: [Piece]) -> [Word] { pieces.flat_map(piece => piece.words) }
 
+// Whether each word's label is one of the part's own.
+pub spec fn are_labeled_for(part: Part?, words: [Word]) -> Bool {
+  every word in words {
+    match word.label {
+      :house_number => part == :house_number
+      :direction | :street_name | :street_type => part == :street
+      :name_prefix => part == :street or part == :city
+      :unit_word | :unit_number => part == :unit
+      :box_word | :box_number => part == :box
+      :city => part == :city
+      :region => part == :region
+      :postal_code => part == :postal_code
+      :country => part == :country
+      :unrecognized => part is none
+    }
+  }
+}
+
 pub type LayoutError = missing_part(Part) | repeated_part(Part)
 
 pub LayoutError is Shown {
@@ -42,6 +60,12 @@ Place is Ordered
 pub type Layout { places: Map<Part, Place> }
 
 pub fn Layout.new(lines: [List<Part>]) -> Layout fails LayoutError {
+  claim if succeeds {
+    every line, parts in lines {
+      every column, part in parts { result.places.get(part) == Place { line, column } }
+    }
+  }
+
   var places = Map<Part, Place>()
   for line, parts in lines {
     for column, part in parts {
@@ -73,70 +97,124 @@ pub fn Layout.is_just_before(self, first: Part, second: Part) -> Bool {
     and not Part.all.any(part => @is_before(first, part) and @is_before(part, second))
 }
 
-type PlacedPiece { place: Place, piece: Piece }
+// `mailed` is the typed pieces in the layout's order. Those of one part, such as BLDG 3 and APT 4,
+// stay in the order that they were typed.
+pub spec fn Layout.is_mailing_order(self, mailed: [Piece], typed: [Piece]) -> Bool {
+  is_permutation(mailed, typed) and @orders_parts(mailed) and @keeps_typed_order(mailed, typed)
+}
+
+spec fn Layout.orders_parts(self, mailed: [Piece]) -> Bool {
+  every j in 0..mailed.size {
+    every i in 0..j {
+      if mailed[i].part is some(earlier) and @has(earlier) and mailed[j].part is some(later) {
+        not @is_before(later, earlier)
+      }
+    }
+  }
+}
+
+spec fn Layout.keeps_typed_order(self, mailed: [Piece], typed: [Piece]) -> Bool {
+  every part: Part {
+    not @has(part) or identical(pieces_of(part, mailed), pieces_of(part, typed))
+  }
+}
+
+spec fn pieces_of(part: Part, pieces: [Piece]) -> [Piece] {
+  pieces.filter(piece => piece.part == part)
+}
+
+pub spec fn pieces_on(lines: [List<Piece>]) -> [Piece] { lines.flat_map(line => line) }
+
+type PlacedPiece { place: Place, typed_at: Int, piece: Piece }
 
 // Sorts the pieces by their places. A piece that has no place in the layout gets a line of its own,
 // below the piece that was typed before it.
 fn Layout.placed(self, pieces: [Piece]) -> List<PlacedPiece> {
-  claim is_permutation(words_placed(result), words_in(pieces))
+  claim @is_mailing_order(unplaced(result), pieces)
 
   var placed = List<PlacedPiece>(), line = -1
   for at, piece in pieces {
-    invariant words_placed(placed) == words_in(pieces[..at])
+    invariant identical(unplaced(placed), pieces[..at])
+    invariant every i in 0..placed.size { placed[i].typed_at == i }
+    invariant every each in placed { @fits(each) }
 
     place = @place_of(piece) else Place { line, inserted: at + 1 }
-    placed.push(PlacedPiece { place, piece })
+    placed.push(PlacedPiece { place, typed_at: at, piece })
     line = place.line
   }
 
   spec unsorted = placed
-  placed.sort_by(piece => piece.place)
-  proof sorting_keeps_words(placed, unsorted)
+  placed.sort_by(each => (each.place, each.typed_at))
+  proof sorting_gives_mailing_order(self, placed, unsorted)
   placed
 }
 
-pub fn Layout.in_order(self, pieces: [Piece]) -> List<Piece> {
-  @placed(pieces).map(each => each.piece)
-}
-
-// Returns the words of each mailing line.
-pub fn Layout.arrange(self, pieces: [Piece]) -> List<List<Word>> {
-  claim is_permutation(result.flatten(), words_in(pieces))
+// Returns the pieces on each mailing line.
+pub fn Layout.arrange(self, pieces: [Piece]) -> List<List<Piece>> {
+  claim @is_mailing_order(pieces_on(result), pieces)
 
   placed = @placed(pieces)
   lines = placed.chunks_by(piece => (piece.place.line, piece.place.inserted))
-  var arranged = List<List<Word>>()
+  var arranged = List<List<Piece>>()
   for at, on_line in lines {
-    invariant identical(
-      arranged.flat_map(words => words),
-      words_placed(lines[..at].flat_map(each => each)),
-    )
+    invariant identical(pieces_on(arranged), unplaced(lines[..at].flat_map(each => each)))
 
-    arranged.push(on_line.flat_map(each => each.piece.words))
+    arranged.push(on_line.map(each => each.piece))
   }
 
   prove identical(lines.flat_map(each => each), placed)
+  prove identical(pieces_on(arranged), unplaced(placed))
   arranged
 }
 
 fn Layout.place_of(self, piece: Piece) -> Place? { @places.get(try piece.part) }
 
-spec fn words_placed(placed: [PlacedPiece]) -> [Word] { placed.flat_map(each => each.piece.words) }
+spec fn unplaced(placed: [PlacedPiece]) -> [Piece] { placed.map(each => each.piece) }
 
-proof fn sorting_keeps_words(sorted: [PlacedPiece], unsorted: [PlacedPiece]) {
-  require is_permutation(sorted, unsorted)
-  claim is_permutation(words_placed(sorted), words_placed(unsorted))
+spec fn Layout.fits(self, each: PlacedPiece) -> Bool {
+  if @place_of(each.piece) is some(place) { each.place == place } else { true }
+}
 
-  prove every word in words_placed(sorted) + words_placed(unsorted) {
-    words_placed(sorted).count_of(word) == words_placed(unsorted).count_of(word)
+spec fn goes_before(a: PlacedPiece, b: PlacedPiece) -> Bool {
+  (a.place, a.typed_at) < (b.place, b.typed_at)
+}
+
+proof fn sorting_gives_mailing_order(layout: Layout, sorted: [PlacedPiece], typed: [PlacedPiece]) {
+  require is_permutation(sorted, typed), sorted.sorted(goes_before)
+  require every i in 0..typed.size { typed[i].typed_at == i }
+  require every each in typed { layout.fits(each) }
+  claim layout.is_mailing_order(unplaced(sorted), unplaced(typed))
+
+  permutation_map(sorted, typed, each => each.piece)
+  prove every each in sorted { layout.fits(each) }
+  prove layout.orders_parts(unplaced(sorted))
+  prove every part: Part {
+    if layout.has(part) {
+      identical(pieces_of(part, unplaced(sorted)), pieces_of(part, unplaced(typed)))
+    }
   } by {
-    // A word's count is a sum over the pieces, and reordering them doesn't change a sum.
-    count_by_piece(sorted, word)
-    count_by_piece(unsorted, word)
-    permutation_sum(sorted, unsorted, each => each.piece.words.count_of(word))
+    sorting_keeps_typed_order(layout, sorted, typed, part)
   }
 }
 
-proof fn count_by_piece(placed: [PlacedPiece], word: Word) {
-  claim words_placed(placed).count_of(word) == placed.sum(each => each.piece.words.count_of(word))
+proof fn sorting_keeps_typed_order(
+  layout: Layout,
+  sorted: [PlacedPiece],
+  typed: [PlacedPiece],
+  part: Part,
+) {
+  require is_permutation(sorted, typed), sorted.sorted(goes_before), layout.has(part)
+  require every i in 0..typed.size { typed[i].typed_at == i }
+  require every each in typed { layout.fits(each) }
+  claim identical(pieces_of(part, unplaced(sorted)), pieces_of(part, unplaced(typed)))
+
+  a = sorted.filter(each => each.piece.part == part)
+  b = typed.filter(each => each.piece.part == part)
+  permutation_filter(sorted, typed, each => each.piece.part == part)
+  prove a.sorted(goes_before)
+  prove every i in 1..b.size { b[i - 1].typed_at < b[i].typed_at }
+  prove every each in b { layout.places.get(part) == each.place }
+  permutation_sorted(a, b, goes_before)
+  prove identical(pieces_of(part, unplaced(sorted)), unplaced(a))
+  prove identical(pieces_of(part, unplaced(typed)), unplaced(b))
 }

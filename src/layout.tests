@@ -4,7 +4,7 @@ fn piece(part: Part?, text: Str) -> Piece {
 
 fn arranged(pieces: [Piece]) -> List<Text> {
   lines = Layout.new([[:street, :house_number], [], [:city]]).arrange(pieces)
-  lines.map(line => line.map(word => word.text).join(" "))
+  lines.map(line => line.flat_map(piece => piece.tokens()).join(" "))
 }
 
 test "pieces are printed in the layout's order, with no empty lines" {

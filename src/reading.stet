@@ -6,7 +6,7 @@ import ./find_city
 import ./find_postal_code
 import ./find_region
 import ./find_street
-import ./layout { Layout, Piece, words_in }
+import ./layout { Layout, Piece, are_labeled_for, words_in }
 import ./street { name_words, street_words }
 import ./street_end
 import ./units { numbered_words }
@@ -17,6 +17,7 @@ import ./word { Word, has_name_for_type, typed_tokens }
 pub fn read_pieces(segments: [List<Text>], vocabulary: Vocabulary, layout: Layout) -> List<Piece> {
   claim typed_tokens(words_in(result)) == flattened(segments)
   claim every piece in result { has_name_for_type(piece.words) }
+  claim every piece in result { are_labeled_for(piece.part, piece.words) }
 
   runs = find_parts(segments, vocabulary, layout).runs
   var pieces = List<Piece>()
@@ -71,6 +72,7 @@ fn with_other_parts(take draft: Draft, vocabulary: Vocabulary, layout: Layout) -
 fn words_of(run: Run, vocabulary: Vocabulary) -> List<Word> {
   claim typed_tokens(result) == run.tokens
   claim has_name_for_type(result)
+  claim are_labeled_for(run.part, result)
 
   part = run.part else return run.tokens.map(token => Word.kept(:unrecognized, [token]))
   match part {

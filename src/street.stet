@@ -12,6 +12,9 @@ const longest_linking_word = 3
 pub fn street_words(run: [Text], vocabulary: Vocabulary) -> List<Word> {
   claim typed_tokens(result) == run
   claim has_name_for_type(result)
+  claim every word in result {
+    word.label is :direction | :name_prefix | :street_name | :street_type
+  }
 
   end = run.size - trailing_direction_size(run, vocabulary)
   start = leading_direction_size(run[..end], vocabulary)

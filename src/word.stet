@@ -2,6 +2,7 @@
 
 import ./digits { digits }
 import ./postal_code { PostalCodes }
+import ./spaced { joining_keeps_words, spaced_words }
 import ./word_table { WordTable }
 
 pub table Label | description: Str {
@@ -55,7 +56,17 @@ internal fn Word.postal_code(typed: [Text], codes: PostalCodes) -> Word {
   Word { label: :postal_code, typed, text }
 }
 
-pub fn joined(words: [Word]) -> Text { words.map(word => word.text).join(" ") }
+pub fn joined(words: [Word]) -> Text {
+  claim spaced_words(result) == shown_words(words)
+
+  texts = words.map(word => word.text)
+  text = texts.join(" ")
+  proof joining_keeps_words(text, texts, ' ')
+  proof flat_map_same(texts, each => spaced_words(each), words, word => spaced_words(word.text))
+  text
+}
+
+pub spec fn shown_words(words: [Word]) -> [[u8]] { words.flat_map(word => spaced_words(word.text)) }
 
 pub spec fn typed_tokens(words: [Word]) -> [Text] { words.flat_map(word => word.typed) }
 

@@ -26,6 +26,16 @@ test unit_of {
   "12 Elm St, Ste Marie"          => "|"
 }
 
+test "several units keep the order that they were typed in" {
+  typed = each(
+    "12 Elm St Floor 3 Apt 4, Lee",
+    "Floor 3, 12 Elm St, Apt 4, Lee",
+    "Fl 3, Apt 4, 12 Elm St, Lee",
+  )
+  expect mailed(usa(), typed) == "12 ELM ST FL 3 APT 4 / LEE"
+  expect usa().tidy(typed).key == "12 ELM ST LEE FL 3 # 4"
+}
+
 test "a number sign on the only number marks the house" {
   expect usa().tidy("#12 Elm St").key == "12 ELM ST"
   expect spain().tidy("Calle Mayor #12").key == "CALLE MAYOR 12"
