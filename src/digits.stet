@@ -2,3 +2,6 @@
 
 // The digits 0 to 9 of a text, in order.
 pub spec fn digits(text: [u8]) -> [u8] { text.filter(c => '0' <= c <= '9') }
+
+// A postal code's letters and digits, without the spaces and hyphens that group them.
+pub spec fn without_gaps(code: [u8]) -> [u8] { code.filter(c => c is not ' ' | '-') }

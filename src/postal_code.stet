@@ -1,6 +1,6 @@
 // The forms that a country's postal codes take, such as "99999-9999" or "A9A 9A9".
 
-import ./digits { digits }
+import ./digits { digits, without_gaps }
 import ./word_table { TableError }
 
 // In a pattern, 9 is a digit and A is a letter. A space or a hyphen is a gap, which may be typed as
@@ -26,6 +26,7 @@ fn is_gap(c: u8) -> Bool { c is ' ' | '-' }
 // Returns a code with the gaps of the first pattern that it fits.
 pub fn PostalCodes.standard(self, code: [Text]) -> Text? {
   claim if result is some(text) { digits(text) == digits(code.join(" ")) }
+  claim if result is some(text) { without_gaps(text) == without_gaps(code.join(" ")) }
 
   typed = code.join(" ")
   for pattern in @patterns {
@@ -37,10 +38,12 @@ pub fn PostalCodes.standard(self, code: [Text]) -> Text? {
 
 fn fitted(typed: [u8], pattern: [u8]) -> Text? {
   claim if result is some(text) { digits(text) == digits(typed) }
+  claim if result is some(text) { without_gaps(text) == without_gaps(typed) }
 
   var code = List<u8>(), at = 0
   for wanted in pattern {
     invariant 0 <= at <= typed.size and digits(code) == digits(typed[..at])
+    invariant without_gaps(code) == without_gaps(typed[..at])
 
     c = try typed.get(at)
     if is_gap(wanted) {

@@ -3,7 +3,7 @@
 
 import ./tokens { is_identifier }
 import ./vocabulary { Vocabulary }
-import ./word { Label, Word, has_label, has_name_for_type, is_never_respelled, typed_tokens }
+import ./word { Label, Word, has_label, has_name_for_type, may_come_from_table, typed_tokens }
 import ./word_table { WordTable }
 
 // The length of words such as "du", "del" and "the".
@@ -25,7 +25,7 @@ pub fn street_words(run: [Text], vocabulary: Vocabulary) -> List<Word> {
 }
 
 fn optional_word(label: Label, phrase: [Text], spellings: WordTable) -> List<Word> {
-  proved require not is_never_respelled(label)
+  proved require may_come_from_table(label)
   claim typed_tokens(result) == phrase
 
   if phrase.is_empty() { [] } else { [Word.standardized(label, phrase, spellings)] }

@@ -6,7 +6,7 @@ import ./draft { Draft }
 import ./layout { Layout }
 import ./tokens { is_identifier, is_lone_letter, is_number, is_plain_number, looks_ordinal }
 import ./vocabulary { Vocabulary }
-import ./word { Label, Word, is_never_respelled, typed_tokens }
+import ./word { Label, Word, may_come_from_table, typed_tokens }
 import ./word_table { WordTable }
 
 const longest_floor_number = 3
@@ -141,7 +141,7 @@ fn is_letter_pair(token: Str) -> Bool {
 
 // Labels a unit or a box, whose word may come before its number or after it.
 pub fn numbered_words(run: [Text], words: WordTable, word: Label, number: Label) -> List<Word> {
-  proved require not is_never_respelled(word)
+  proved require may_come_from_table(word)
   claim typed_tokens(result) == run
   claim every each in result { each.label == word or each.label == number }
 

@@ -1,6 +1,6 @@
 // A labeled word. Every change to a word's spelling is made here.
 
-import ./digits { digits }
+import ./digits { digits, without_gaps }
 import ./postal_code { PostalCodes }
 import ./spaced { joining_keeps_words, spaced_words }
 import ./word_table { WordTable }
@@ -34,9 +34,15 @@ pub type Word {
   claim digits(@text) == digits(@typed.join(" "))
   // These keep every other character too.
   claim if is_never_respelled(@label) { @text == @typed.join(" ") }
+  // A postal code keeps its letters too, and only its spaces and hyphens may change.
+  claim if @label == :postal_code { without_gaps(@text) == without_gaps(@typed.join(" ")) }
 
 pub spec fn is_never_respelled(label: Label) -> Bool {
   label is :house_number | :unit_number | :box_number | :street_name | :city | :unrecognized
+}
+
+pub spec fn may_come_from_table(label: Label) -> Bool {
+  not is_never_respelled(label) and label != :postal_code
 }
 
 internal fn Word.kept(label: Label, typed: [Text]) -> Word {
@@ -45,7 +51,7 @@ internal fn Word.kept(label: Label, typed: [Text]) -> Word {
 
 // Returns a phrase in its standard form, or as it was typed if the table doesn't have it.
 internal fn Word.standardized(label: Label, typed: [Text], spellings: WordTable) -> Word {
-  proved require not is_never_respelled(label)
+  proved require may_come_from_table(label)
 
   text = spellings.standard(typed) else return Word.kept(label, typed)
   Word { label, typed, text }

@@ -8,6 +8,11 @@ test "a postal code gets its pattern's gaps, and keeps its zeros" {
   expect mailed(britain(), "1 High St, Oxford ox14ab") == "1 HIGH ST / OXFORD / OX1 4AB"
 }
 
+test "a postal code keeps its letters, in the lines and in the key" {
+  address = britain().tidy("1 High St, Oxford {each("ox14ba", "OX1 4BA", "Ox1-4ba")}")
+  expect address.text == "1 HIGH ST\nOXFORD\nOX1 4BA" and address.key == "1 HIGH ST OXFORD OX1 4BA"
+}
+
 test "a postal code goes where the layout puts it" {
   expect mailed(france(), "3 rue Cler 01000 Bourg") == "3 RUE CLER / 01000 BOURG"
   expect mailed(france(), "3 rue Cler, Bourg, 01000") == "3 RUE CLER / 01000 BOURG"
