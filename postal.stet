@@ -7,7 +7,7 @@ must only panic explicitly
 
 import ./src/content { content_of_flattened, content_of_tokens, flattened }
 import ./src/doubts { find_doubts }
-import ./src/key { comparison_key }
+import ./src/key { comparison_key, holds_numbers, numbers_in_key_order }
 import ./src/layout { Layout, Piece, pieces_on, words_in }
 import ./src/reading
 import ./src/spaced { joining_keeps_words, spaced_words, spaced_words_in }
@@ -52,13 +52,21 @@ pub fn Address.lines(self) -> List<Str> { @text.lines() }
 // Rewrites an address, which may be typed on one line or on several. Tidying the result's text
 // again gives the same text and the same key.
 pub fn Country.tidy(self, typed: Str) -> Address {
+  spec pieces = @read(typed)
+
+  // The words have all that was typed, in order, and a street's type never leaves it without a
+  // name.
+  claim identical(result.words, words_in(pieces))
   claim content_of_tokens(word.typed_tokens(result.words)) == typed_content(typed)
   claim word.typed_tokens(result.words) == flattened(mended_segments(typed, @vocabulary))
   claim word.has_name_for_type(result.words)
-  claim identical(result.words, words_in(@read(typed)))
-  claim (result.text == typed and result.doubts.has(:left_as_typed)) or any mailed: List<Piece> {
-    @layout.is_mailing_order(mailed, @read(typed))
-      and spaced_words(result.text) == shown_words(words_in(mailed))
+
+  // The text has just those words, and the key has just their numbers, in the mailing order.
+  claim any mailed: List<Piece>, terms: List<Text> {
+    @layout.is_mailing_order(mailed, pieces)
+      and (shows(result.text, mailed)
+        or (result.text == typed and result.doubts.has(:left_as_typed)))
+      and holds_numbers(result.key, terms, numbers_in_key_order(mailed, @vocabulary, @layout))
   }
 
   var address = @rewrite(typed)
@@ -81,20 +89,18 @@ pub proof fn tidying_again_changes_nothing(country: Country, typed: Str) {
 }
 
 fn Country.rewrite(self, typed: Str) -> Address {
-  spec read = @read(typed)
-
-  claim identical(result.words, words_in(read))
-  claim any mailed: List<Piece> {
-    @layout.is_mailing_order(mailed, read)
-      and spaced_words(result.text) == shown_words(words_in(mailed))
+  claim identical(result.words, words_in(@read(typed)))
+  claim any mailed: List<Piece>, terms: List<Text> {
+    @layout.is_mailing_order(mailed, @read(typed))
+      and shows(result.text, mailed)
+      and holds_numbers(result.key, terms, numbers_in_key_order(mailed, @vocabulary, @layout))
   }
 
   pieces = @read(typed)
   lines = @layout.arrange(pieces)
   in_order = lines.flatten()
   text = printed(lines)
-  prove @layout.is_mailing_order(in_order, pieces)
-    and spaced_words(text) == shown_words(words_in(in_order))
+  prove @layout.is_mailing_order(in_order, pieces) and shows(text, in_order)
 
   Address {
     text,
@@ -110,6 +116,7 @@ fn Country.read(self, typed: Str) -> List<Piece> {
   claim word.typed_tokens(words_in(result)) == flattened(mended_segments(typed, @vocabulary))
   claim word.has_name_for_type(words_in(result))
   claim every piece in result { layout.are_labeled_for(piece.part, piece.words) }
+  claim every piece in result { key.has_no_number_in_country(piece) }
 
   segments = mended_segments(typed, @vocabulary)
   pieces = reading.read_pieces(segments, @vocabulary, @layout)
@@ -118,7 +125,7 @@ fn Country.read(self, typed: Str) -> List<Piece> {
 }
 
 fn printed(lines: [List<Piece>]) -> Text {
-  claim spaced_words(result) == shown_words(words_in(pieces_on(lines)))
+  claim shows(result, pieces_on(lines))
 
   var texts = List<Text>()
   for at, line in lines {
@@ -130,4 +137,9 @@ fn printed(lines: [List<Piece>]) -> Text {
   text = texts.join("\n")
   proof joining_keeps_words(text, texts, '\n')
   text
+}
+
+// Between its spaces and line ends, the text has just the words of these pieces, in order.
+spec fn shows(text: [u8], pieces: [Piece]) -> Bool {
+  spaced_words(text) == shown_words(words_in(pieces))
 }

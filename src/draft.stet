@@ -2,6 +2,7 @@
 // decides, none is lost, changed or moved.
 
 import ./content { flattened }
+import ./digits { have_no_digits }
 import ./layout { Part }
 
 // Tokens of one segment that belong to one part. A run is free until it's given a part.
@@ -22,6 +23,7 @@ fn Run.section(self, start: Size, end: Size, part: Part?) -> List<Run> {
 
 fn Run.split(self, part: Part, size_at: pure fn([Text], Size) -> Size?) -> List<Run> {
   claim tokens_of(result) == @tokens
+  claim every run in result { run.part == part or run.part == @part }
 
   var sections = List<Run>(), done: Size = 0
   for at in 0..@tokens.size {
@@ -38,6 +40,8 @@ fn Run.split(self, part: Part, size_at: pure fn([Text], Size) -> Size?) -> List<
 
 pub type Draft { pub readonly runs: List<Run> }
   claim every pub method { tokens_of(@runs) == tokens_of(old @runs) }
+  // The key leaves the country's name out, so no number may be taken for it.
+  claim every run in @runs { run.part != :country or have_no_digits(run.tokens) }
 
 pub fn Draft.new(segments: [List<Text>]) -> Draft {
   claim tokens_of(result.runs) == flattened(segments)
@@ -48,6 +52,7 @@ pub fn Draft.new(segments: [List<Text>]) -> Draft {
 // Gives a part to some of a run's tokens, which splits that run.
 pub fn Draft.mark(edit self, index: Size, start: Size, end: Size, part: Part?) {
   require index < @runs.size and start <= end <= @runs[index].tokens.size
+  proved require part != :country or have_no_digits(@runs[index].tokens[start..end])
 
   run = @runs[index]
   sections = run.section(0, start, run.part)
@@ -59,6 +64,7 @@ pub fn Draft.mark(edit self, index: Size, start: Size, end: Size, part: Part?) {
 
 pub fn Draft.mark_run(edit self, index: Size, part: Part) {
   require index < @runs.size
+  proved require part != :country
 
   @runs[index].part = part
 }
@@ -66,6 +72,8 @@ pub fn Draft.mark_run(edit self, index: Size, part: Part) {
 // Marks every match in the free runs. `size_at` is given a run's tokens and a position, and returns
 // the size of the match that starts there.
 pub fn Draft.mark_each(edit self, part: Part, size_at: pure fn([Text], Size) -> Size?) {
+  proved require part != :country
+
   @runs = @runs.flat_map(run => if run.is_free() { run.split(part, size_at) } else { [run] })
 }
 

@@ -1,6 +1,7 @@
 // Finds the region and the country's name. Their words often mean something else, as CT, NE and
 // Washington do, so each counts only where it could stand.
 
+import ./digits
 import ./draft { Draft }
 import ./layout { Layout }
 import ./street_end { likeliest_end, may_hold_city }
@@ -16,6 +17,7 @@ pub fn mark_country(edit draft: Draft, vocabulary: Vocabulary) {
 
   before = run[..run.size - size]
   if before.is_empty() or is_number(before[before.size - 1]) or vocabulary.regions.ends(before) {
+    proof digits.joining_adds_no_digit(run[before.size..])
     draft.mark(index, before.size, run.size, :country)
   }
 }

@@ -2,41 +2,108 @@
 // away. Two addresses have to match even if a missing comma made one of them split in the wrong
 // place, so nothing in the key may show where the street ends and the city begins.
 
+import ./digits { digits }
 import ./layout { Layout, Piece }
+import ./numbers { no_numbers_in_joined, number_in, numbers_in }
 import ./synonyms { plain_terms }
 import ./units { needs_no_comma }
 import ./vocabulary { Vocabulary }
 import ./word { Word }
 
+// The key is terms with spaces between them, and those that have a digit are just these numbers.
+pub spec fn holds_numbers(key: [u8], terms: [Text], numbers: [[Int]]) -> Bool {
+  key == terms.join(" ") and numbers_in(terms) == numbers
+}
+
+// The numbers of the pieces, in order, except that some pieces come last.
+pub spec fn numbers_in_key_order(
+  pieces: [Piece],
+  vocabulary: Vocabulary,
+  layout: Layout,
+) -> [[Int]] {
+  numbers_in_place(pieces, vocabulary, layout) + numbers_put_last(pieces, vocabulary, layout)
+}
+
+spec fn numbers_in_place(pieces: [Piece], vocabulary: Vocabulary, layout: Layout) -> [[Int]] {
+  pieces.flat_map(piece => if goes_last(piece, vocabulary, layout) {
+    []
+  } else {
+    numbers_of(piece)
+  })
+}
+
+spec fn numbers_put_last(pieces: [Piece], vocabulary: Vocabulary, layout: Layout) -> [[Int]] {
+  pieces.flat_map(piece => if goes_last(piece, vocabulary, layout) {
+    numbers_of(piece)
+  } else {
+    []
+  })
+}
+
+// So the key loses no number by leaving the country's name out.
+pub spec fn has_no_number_in_country(piece: Piece) -> Bool {
+  piece.part != :country or every word in piece.words { digits(word.text).size == 0 }
+}
+
+spec fn numbers_of(piece: Piece) -> [[Int]] { numbers_of_words(piece.words) }
+
+spec fn numbers_of_words(words: [Word]) -> [[Int]] { words.flat_map(word => number_in(word.text)) }
+
 // `pieces` are in the order of the mailing lines.
 pub fn comparison_key(pieces: [Piece], vocabulary: Vocabulary, layout: Layout) -> Text {
+  proved require every piece in pieces { has_no_number_in_country(piece) }
+  claim any each: List<Text> {
+    holds_numbers(result, each, numbers_in_key_order(pieces, vocabulary, layout))
+  }
+
   has_region = pieces.any(piece => piece.part == :region)
 
-  // Neighboring names are folded together, since a phrase such as North East may span the split.
-  var terms = List<Text>(), names = List<Text>(), last_terms = List<Text>()
-  for piece in pieces {
+  var terms = Terms {}, last_terms = List<Text>()
+  for at, piece in pieces {
+    invariant terms.numbers() == numbers_in_place(pieces[..at], vocabulary, layout)
+    invariant numbers_in(last_terms) == numbers_put_last(pieces[..at], vocabulary, layout)
+
     if piece.part == :country { continue }
     if goes_last(piece, vocabulary, layout) {
-      last_terms += piece.words.flat_map(word => unfolded_terms(word, vocabulary))
+      last_terms += unfolded(piece.words, vocabulary)
       continue
     }
 
-    if piece.part == :postal_code and not has_region { standardize_region(edit names, vocabulary) }
-
-    kept = direction_in_name(piece.words, vocabulary)
-    for at, word in piece.words {
-      is_kept = kept is some((start, end)) and start <= at < end
-      if is_name(piece) and not is_kept {
-        names.push(word.text)
-      } else {
-        terms.append(vocabulary.synonyms.folded(names))
-        terms.append(unfolded_terms(word, vocabulary))
-        names.clear()
-      }
+    if piece.part == :postal_code and not has_region {
+      standardize_region(edit terms.names, vocabulary)
     }
+
+    terms.add(piece, vocabulary)
   }
 
-  (terms + vocabulary.synonyms.folded(names) + last_terms).join(" ")
+  all = terms.done + vocabulary.synonyms.folded(terms.names) + last_terms
+  key = all.join(" ")
+  prove holds_numbers(key, all, numbers_in_key_order(pieces, vocabulary, layout))
+  key
+}
+
+// Neighboring names are folded together, since a phrase such as North East may span the split. So
+// they wait in `names` until some other word comes.
+type Terms { done: List<Text> = [], names: List<Text> = [] }
+
+spec fn Terms.numbers(self) -> [[Int]] { numbers_in(@done) + numbers_in(@names) }
+
+fn Terms.add(edit self, piece: Piece, vocabulary: Vocabulary) {
+  claim @numbers() == (old self).numbers() + numbers_of_words(piece.words)
+
+  kept = direction_in_name(piece.words, vocabulary)
+  for at, word in piece.words {
+    invariant @numbers() == (old self).numbers() + numbers_of_words(piece.words[..at])
+
+    is_kept = kept is some((start, end)) and start <= at < end
+    if is_name(piece) and not is_kept {
+      @names.push(word.text)
+    } else {
+      @done.append(vocabulary.synonyms.folded(@names))
+      @done.append(unfolded_terms(word, vocabulary))
+      @names.clear()
+    }
+  }
 }
 
 // Without commas, the words of any of these parts can be taken for another's.
@@ -52,6 +119,10 @@ fn direction_in_name(words: [Word], vocabulary: Vocabulary) -> (Int, Int)? {
 // A part that's printed between the street and the city would show the split. But a unit that may
 // be read as part of either has to stay between them, so that both readings match.
 fn goes_last(piece: Piece, vocabulary: Vocabulary, layout: Layout) -> Bool {
+  claim if result {
+    piece.part is not none | some(:house_number | :street | :city)
+  }
+
   part = piece.part else return false
   layout.is_before(:house_number, :street)
     and layout.is_before(:street, part)
@@ -62,14 +133,32 @@ fn goes_last(piece: Piece, vocabulary: Vocabulary, layout: Layout) -> Bool {
 // In "12 Broadway Salem Oregon 97301", no type ends the street, so it has taken in the region too.
 // A street and a city need a word each.
 fn standardize_region(edit names: List<Text>, vocabulary: Vocabulary) {
+  claim numbers_in(names) == numbers_in(old names)
+
   size = vocabulary.regions.match_end(names) else return
   start = names.size - size
   if start >= 2 and vocabulary.regions.standard(names[start..]) is some(region) {
+    proof no_numbers_in_joined(names[start..])
     names = names[..start] + [region]
   }
 }
 
+fn unfolded(words: [Word], vocabulary: Vocabulary) -> List<Text> {
+  claim numbers_in(result) == numbers_of_words(words)
+
+  var terms = List<Text>()
+  for at, word in words {
+    invariant numbers_in(terms) == numbers_of_words(words[..at])
+
+    terms.append(unfolded_terms(word, vocabulary))
+  }
+
+  terms
+}
+
 fn unfolded_terms(word: Word, vocabulary: Vocabulary) -> List<Text> {
+  claim numbers_in(result) == number_in(word.text)
+
   is_alike = word.label == :unit_word and vocabulary.alike_unit_words.has(word.text)
   if is_alike { ["#"] } else { plain_terms(word.text) }
 }

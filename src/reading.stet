@@ -1,11 +1,13 @@
 // Reads an address in two passes. The first finds its parts, and the second labels their words.
 
 import ./content { flattened }
+import ./digits
 import ./draft { Draft, Run, tokens_of }
 import ./find_city
 import ./find_postal_code
 import ./find_region
 import ./find_street
+import ./key { has_no_number_in_country }
 import ./layout { Layout, Piece, are_labeled_for, words_in }
 import ./street { name_words, street_words }
 import ./street_end
@@ -18,6 +20,7 @@ pub fn read_pieces(segments: [List<Text>], vocabulary: Vocabulary, layout: Layou
   claim typed_tokens(words_in(result)) == flattened(segments)
   claim every piece in result { has_name_for_type(piece.words) }
   claim every piece in result { are_labeled_for(piece.part, piece.words) }
+  claim every piece in result { has_no_number_in_country(piece) }
 
   runs = find_parts(segments, vocabulary, layout).runs
   var pieces = List<Piece>()
@@ -25,6 +28,7 @@ pub fn read_pieces(segments: [List<Text>], vocabulary: Vocabulary, layout: Layou
     invariant typed_tokens(words_in(pieces)) == tokens_of(runs[..at])
 
     words = words_of(run, vocabulary)
+    proof digits.joining_adds_no_digit(run.tokens)
     pieces.push(Piece { part: run.part, words, starts_segment: run.starts_segment })
   }
 
@@ -73,6 +77,9 @@ fn words_of(run: Run, vocabulary: Vocabulary) -> List<Word> {
   claim typed_tokens(result) == run.tokens
   claim has_name_for_type(result)
   claim are_labeled_for(run.part, result)
+  claim if run.part == :country {
+    every word in result { word.typed == run.tokens }
+  }
 
   part = run.part else return run.tokens.map(token => Word.kept(:unrecognized, [token]))
   match part {

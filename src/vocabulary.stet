@@ -1,5 +1,6 @@
 // The word tables that the user supplies for a country.
 
+import ./digits { digits }
 import ./postal_code { PostalCodes }
 import ./synonyms { Synonyms }
 import ./tokens
@@ -30,19 +31,20 @@ pub data Tables {
 pub type TypePosition = after_name | before_name
 
 // The tables, checked and indexed.
-pub data Vocabulary {
-  street_types: WordTable,
-  directions: WordTable,
-  unit_words: WordTable,
-  alike_unit_words: List<Text>,
-  box_words: WordTable,
-  regions: WordTable,
-  country_names: WordTable,
-  name_prefixes: WordTable,
-  synonyms: Synonyms,
-  postal_codes: PostalCodes,
-  type_position: TypePosition,
+pub type Vocabulary {
+  pub readonly street_types: WordTable,
+  pub readonly directions: WordTable,
+  pub readonly unit_words: WordTable,
+  pub readonly alike_unit_words: List<Text>,
+  pub readonly box_words: WordTable,
+  pub readonly regions: WordTable,
+  pub readonly country_names: WordTable,
+  pub readonly name_prefixes: WordTable,
+  pub readonly synonyms: Synonyms,
+  pub readonly postal_codes: PostalCodes,
+  pub readonly type_position: TypePosition,
 }
+  claim every word in @alike_unit_words { digits(word).size == 0 }
 
 pub fn Vocabulary.new(tables: Tables) -> Vocabulary fails TableError {
   unit_words = unit_table(tables.unit_words)

@@ -1,6 +1,7 @@
 // One of the user's word tables, indexed so that any spelling finds its standard form.
 
 import ./digits { digits }
+import ./numbers { no_numbers_in_joined, numbers_in }
 import ./tokens { is_number }
 
 pub type TableError =
@@ -54,19 +55,22 @@ pub fn WordTable.new(rows: [List<Text>]) -> WordTable fails TableError {
   WordTable { entries, longest_phrase }
 }
 
-fn phrase_of(spelling: Str) -> List<Text> fails TableError {
+pub fn phrase_of(spelling: Str) -> List<Text> fails TableError {
   claim if succeeds { digits(result.join(" ")).size == 0 }
+  claim if succeeds { numbers_in(result).size == 0 }
 
   phrase = tokens.segments(spelling).flatten()
   if phrase.is_empty() { fail :blank_spelling }
 
   // Such a row could add digits to an address, or take them away.
   if is_number(phrase.join(" ")) { fail :has_digit(spelling) }
+  proof no_numbers_in_joined(phrase)
   phrase
 }
 
 pub fn WordTable.standard(self, phrase: [Text]) -> Text? {
   claim if result is some(text) { digits(text) == digits(phrase.join(" ")) }
+  claim if result is some(text) { digits(text).size == 0 }
 
   @entries.get(phrase)?.standard
 }
@@ -97,6 +101,7 @@ pub fn WordTable.match_start(self, run: [Text]) -> Size? {
 // Returns the number of tokens in the longest spelling that `run` ends with.
 pub fn WordTable.match_end(self, run: [Text]) -> Size? {
   claim if result is some(size) { 0 < size <= run.size }
+  claim if result is some(size) { digits(run[run.size - size..].join(" ")).size == 0 }
 
   for size in reverse 1..min(@longest_phrase, run.size) + 1 {
     if @has(run[run.size - size..]) { return size }

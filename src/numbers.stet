@@ -1,0 +1,53 @@
+// What the claims about the key mean by a number, which is any word or term that has a digit.
+
+import ./digits { digits }
+
+// The text's code points without its spaces, hyphens and number signs, or nothing if it has no
+// digit.
+pub spec fn number_in(text: [u8]) -> [[Int]] {
+  if digits(text).size == 0 { [] } else { [without_signs(utf8_chars(text))] }
+}
+
+pub spec fn without_signs(codes: [Int]) -> [Int] {
+  codes.filter(code => code is not ' ' | '-' | '#')
+}
+
+pub spec fn numbers_in(texts: [Text]) -> [[Int]] { texts.flat_map(text => number_in(text)) }
+
+pub proof fn no_numbers_in_joined(texts: [Text]) {
+  require digits(texts.join(" ")).size == 0
+  claim numbers_in(texts).size == 0
+
+  if texts.size > 1 { no_numbers_in_joined(texts[..texts.size - 1]) }
+}
+
+pub proof fn same_number(a: [u8], b: [u8]) {
+  require is_utf8(a), is_utf8(b), without_signs(utf8_chars(a)) == without_signs(utf8_chars(b))
+  claim number_in(a) == number_in(b)
+
+  digits_by_codes(a)
+  digits_by_codes(b)
+  signs_are_not_digits(utf8_chars(a))
+  signs_are_not_digits(utf8_chars(b))
+}
+
+spec fn digit_codes(codes: [Int]) -> [Int] { codes.filter(code => '0' <= code <= '9') }
+
+proof fn signs_are_not_digits(codes: [Int]) {
+  claim digit_codes(without_signs(codes)) == digit_codes(codes)
+}
+
+// No byte of a longer character can pass for a digit.
+proof fn digits_by_codes(text: [u8]) {
+  require is_utf8(text)
+  claim digit_codes(utf8_chars(text)).size == digits(text).size
+  decreases text.size
+
+  if text.size > 0 {
+    utf8_rest(text)
+    width = utf8_width(text[0])
+    digits_by_codes(text[width..])
+    prove digits(text) == digits(text[..width]) + digits(text[width..])
+    prove digits(text[..width]).size == digit_codes([utf8_point(text, 0)]).size by { cases width }
+  }
+}
