@@ -23,6 +23,7 @@
 - A street that would run up to the region with no separator, end in a spelled-out type and leave no city ends at the first type that follows a name, and that's reported. A direction or a prefix is a name here only if that leaves a city of two types. So "12 North Street Lake Forest IL" is split after Street, and "12 North Lake Road MA" stays whole.
 - A city that follows a street or a unit with no separator is reported if it holds a unit word or begins with a lone letter.
 - A final number of four or more digits, with at most one hyphen, is the postal code even if it fits no pattern, and is reported. That needs a line order with the code just after the region, the region just before the number, and no valid code. A house number doesn't count as a valid code.
+- A first number that stands alone before a street with a type and no number, as in "12345, Elm St", is the house number and not the postal code.
 - With no other city, a region that's spelled out, such as New York, is read as the city, and reported.
 - A unit word with no number, such as Bsmt, is a unit if a separator follows it, and it stands alone or follows a numbered unit, a house number that comes after its street, or a street's type. A road's number and a direction may follow that type, as in "Hwy 66 W Bsmt".
 - Two letters after a unit word are the region if they spell one, other words come before them in their segment, and it's the one before the postal code or the last of several. So "Cedar Key FL" has no unit, and nor has "12 Main St Apt NE 68102".

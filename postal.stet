@@ -69,6 +69,17 @@ pub fn Country.tidy(self, typed: Str) -> Address {
       and holds_numbers(result.key, terms, numbers_in_key_order(mailed, @vocabulary, @layout))
   }
 
+  // It's left as typed only if its own lines would be read differently, and then it says so.
+  claim if @rewrite(typed) returns first and @rewrite(first.text) returns second {
+    if second.text == first.text and second.key == first.key {
+      result.text == first.text and not result.doubts.has(:left_as_typed)
+    } else {
+      result.text == typed and result.doubts.has(:left_as_typed)
+    }
+  }
+
+  claim terminates
+
   var address = @rewrite(typed)
 
   // Moving a word can change what it seems to be. If the new lines would be read as some other
@@ -90,6 +101,7 @@ pub proof fn tidying_again_changes_nothing(country: Country, typed: Str) {
 
 fn Country.rewrite(self, typed: Str) -> Address {
   claim identical(result.words, words_in(@read(typed)))
+  claim not result.doubts.has(:left_as_typed)
   claim any mailed: List<Piece>, terms: List<Text> {
     @layout.is_mailing_order(mailed, @read(typed))
       and shows(result.text, mailed)

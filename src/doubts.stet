@@ -35,6 +35,8 @@ pub Doubt is Shown {
 }
 
 pub fn find_doubts(pieces: [Piece], vocabulary: Vocabulary, layout: Layout) -> List<Doubt> {
+  claim not result.has(:left_as_typed)
+
   missing = Part.all.filter(part => is_missing(part, pieces, layout))
 
   var doubts = List<Doubt>()

@@ -5,7 +5,7 @@ import unicode
 import ./draft { Draft, tokens_of }
 import ./layout { Layout }
 import ./street { has_street_type }
-import ./tokens { is_number }
+import ./tokens { is_number, is_plain_number }
 import ./vocabulary { Vocabulary }
 
 const fewest_mistyped_digits = 4
@@ -19,7 +19,7 @@ pub fn mark_postal_code(edit draft: Draft, vocabulary: Vocabulary, layout: Layou
   outermost = if layout.is_before(:postal_code, :street) { found.first() } else { found.last() }
   code = outermost else return
 
-  if not is_house_number(code, draft.runs[code.index].tokens, vocabulary, layout) {
+  if not is_house_number(code, draft, vocabulary, layout) {
     draft.mark(code.index, code.start, code.end, :postal_code)
   }
 }
@@ -37,9 +37,7 @@ pub fn with_mistyped_code(draft: Draft, vocabulary: Vocabulary, layout: Layout) 
   // It has to pass the same tests as a valid code.
   code = try candidates(draft, vocabulary, rest => if rest == [number] { 1 } else { none }).last()
   is_final = draft.runs[code.index + 1..].all(each => each.part == :country)
-  if not is_final or is_house_number(code, draft.runs[code.index].tokens, vocabulary, layout) {
-    return none
-  }
+  if not is_final or is_house_number(code, draft, vocabulary, layout) { return none }
 
   var marked = draft
   marked.mark(code.index, code.start, code.end, :postal_code)
@@ -85,14 +83,21 @@ fn expects_number(before: [Text], vocabulary: Vocabulary) -> Bool {
   vocabulary.ends_with_numbered_word(before) and not vocabulary.regions.ends(before)
 }
 
-fn is_house_number(code: Candidate, run: [Text], vocabulary: Vocabulary, layout: Layout) -> Bool {
-  require code.end <= run.size
+fn is_house_number(code: Candidate, draft: Draft, vocabulary: Vocabulary, layout: Layout) -> Bool {
+  require code.index < draft.runs.size and code.end <= draft.runs[code.index].tokens.size
 
   if code.end - code.start > 1 { return false }
 
+  run = draft.runs[code.index].tokens
   after = run[code.end..]
   if layout.is_before(:street, :house_number) {
     return code.is_first_number and after.is_empty() and layout.is_before(:street, :postal_code)
+  }
+
+  // A comma may follow it, as in "12345, Main St", unless the street has a number of its own.
+  if run.size == 1 and code.is_first_number and draft.runs.get(code.index + 1) is some(next) {
+    return has_street_type(next.tokens, vocabulary)
+      and not next.tokens.first_items(1).any(token => is_plain_number(token))
   }
 
   // Where codes come before cities, the words after one are probably its city.

@@ -4,7 +4,7 @@ import postal { Country, Tables }
 import random
 
 import ./countries { in_us_order, mailed }
-import ./forms { Form, expect_same_key, expect_standard_lines }
+import ./forms { Form, expect_neighbors_differ, expect_same_key, expect_standard_lines }
 import ./full_tables { full_tables, rows }
 
 pub data Abroad { country: Country, form: Form }
@@ -161,5 +161,12 @@ test "an address with no commas keeps its key" (seed: u64) {
   var rng = random.new(seed)
   for abroad in all_abroad() {
     for _ in 0..10 { expect_same_key(abroad.country, abroad.form, edit rng) }
+  }
+}
+
+test "changing any one part of an address changes its key" (seed: u64) {
+  var rng = random.new(seed)
+  for abroad in all_abroad() {
+    expect_neighbors_differ(abroad.country, abroad.form, edit rng)
   }
 }

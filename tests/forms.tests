@@ -64,3 +64,20 @@ pub fn expect_same_key(country: Country, form: Form, edit rng: random.Rng) {
   expect address.key == country.tidy(drawn.standard()).key
   expect not address.doubts.has(:left_as_typed)
 }
+
+// Draws an address, and then tries every other choice for each of its parts.
+pub fn expect_neighbors_differ(country: Country, form: Form, edit rng: random.Rng) {
+  chosen = form.lines.map(line => line.map(choices => pick(choices, ';', edit rng)))
+  for line, parts in form.lines {
+    for column, choices in parts {
+      var keys = Set<Text>()
+      for choice in choices.split(';') {
+        var lines = copy chosen
+        lines[line][column] = choice
+        key = country.tidy(Form { lines }.draw(edit rng).typed([" "], [", "], edit rng)).key
+        expect not keys.has(key)
+        keys.add(key)
+      }
+    }
+  }
+}

@@ -2,7 +2,7 @@
 
 import random
 
-import ./forms { Form, expect_same_key, expect_standard_lines }
+import ./forms { Form, expect_neighbors_differ, expect_same_key, expect_standard_lines }
 import ./full_tables { full_usa }
 
 const houses = "12; 012; 120; 12345; 12B; 12 1/2"
@@ -140,4 +140,39 @@ test "a unit with no number keeps its key whatever the commas" (seed: u64) {
       expect country.tidy(drawn.typed([" ", ", "], [" ", ", "], edit rng)).key == key
     }
   }
+}
+
+test "changing any one part of an address changes its key" (seed: u64) {
+  var rng = random.new(seed)
+  every_street = "{streets}; {open_streets}"
+  expect_neighbors_differ(
+    full_usa(),
+    form(every_street, "{numbered_units}; {bare_units}"),
+    edit rng,
+  )
+}
+
+test "an address that lacks its region or its postal code is still rewritten" (seed: u64) {
+  var rng = random.new(seed)
+  country = full_usa()
+  partial = Form {
+    lines: [
+      [houses, streets, "{numbered_units}; {bare_units}"],
+      [cities, "; IL|Illinois; FL", "; 60606"],
+    ],
+  }
+
+  for _ in 0..40 {
+    drawn = partial.draw(edit rng)
+    address = country.tidy(drawn.typed([" ", ", "], [", "], edit rng))
+
+    // With no region, the standard line "CEDAR KEY 60606" has the same shape as "ACME STE 10001".
+    looks_like_unit = ["KEY 60606", "PIER 60606"].any(end => drawn.standard().ends_with(end))
+    expect looks_like_unit or not address.doubts.has(:left_as_typed)
+  }
+}
+
+test "a code straight after a city's unit word is reported" {
+  expect full_usa().tidy("12 Main St, Cedar Key, 32625").doubts.has(:left_as_typed)
+  expect full_usa().tidy("12 Main St, Cedar Key 32625").doubts.has(:missing(:postal_code))
 }

@@ -34,6 +34,9 @@ fn expect_rules_hold(country: Country, typed: Str) {
   for word in unicode.upper(kept_words).words() {
     times_typed = unicode.upper(typed).words().list().count(each => each == word)
     expect unicode.upper(once.text).count(word) >= times_typed
+
+    // The counts of digits above can't tell 0042 from 4200.
+    if not digits(word).is_empty() { expect once.key.count(word) >= times_typed }
   }
 }
 

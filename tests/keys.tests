@@ -20,6 +20,11 @@ test "ways of typing one address match" {
   expect is_same("12 Old St Charles Rd", "12 Old Saint Charles Road")
 }
 
+// The claims only count 0 to 9 as digits.
+test "the key keeps the digits of other scripts in order" {
+  expect usa().tidy("٠١٢ Main St Apt ०४-B, Salem").key == "٠١٢ MAIN ST SALEM # ०४B"
+}
+
 test "different addresses don't" {
   expect not is_same("012 Main St", "12 Main St")
   expect not is_same("12-14 Main St", "1214 Main St")

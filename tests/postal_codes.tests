@@ -28,6 +28,11 @@ test "a long house number isn't a postal code" {
   expect labeled(france(), "Rue Cler, 75007 Paris", :postal_code) == "75007"
 }
 
+test "a long house number may have a comma after it" {
+  expect mailed(usa(), "12345, Elm St, Lee") == "12345 ELM ST / LEE"
+  expect mailed(usa(), "01238, 12 Elm St, Lee") == "12 ELM ST / LEE 01238"
+}
+
 test "a code of the wrong form is kept" {
   expect mailed(usa(), "1 Elm St, Lee 0123") == "1 ELM ST / LEE 0123"
 }

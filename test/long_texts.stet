@@ -1,0 +1,38 @@
+// Tidies texts of a megabyte in an optimized build, so that work that grows with the square of a
+// text's size is noticed.
+
+import postal { Country, Tables }
+
+const text_size = 1_000_000
+
+// Each takes a few seconds at most. Quadratic work would take many minutes.
+const time_limit = 60s
+
+const stretches: List<Text> = [
+  "St ", "Apt 4B, ", "01238 ", "N, ", "#", "Rear ", "St W Rear, ", "é-", "7",
+]
+
+fn digit_count(text: Str) -> Int { text.bytes.count(c => c.is_digit()) }
+
+fn main() -> u8 {
+  tables = Tables {
+    street_types: [["ST", "Street"]],
+    directions: [["N", "North"], ["W", "West"]],
+    unit_words: [["APT", "Apartment"], ["REAR"]],
+    regions: [["MA", "Massachusetts"]],
+  }
+
+  country = Country(tables, [[:house_number, :street, :unit], [:city, :region, :postal_code]])
+  for stretch in stretches {
+    typed = "12 {stretch.repeat(text_size / stretch.size)}"
+    start = Clock.monotonic()
+    address = country.tidy(typed)
+    took = Clock.monotonic() - start
+
+    Console.print("{stretch}: {took}")
+    keeps_digits = [address.text, address.key].all(text => digit_count(text) == digit_count(typed))
+    if took > time_limit or not keeps_digits { return 1 }
+  }
+
+  0
+}
