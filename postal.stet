@@ -112,7 +112,6 @@ fn Country.rewrite(self, typed: Str) -> Address {
   lines = @layout.arrange(pieces)
   in_order = lines.flatten()
   text = printed(lines)
-  prove @layout.is_mailing_order(in_order, pieces) and shows(text, in_order)
 
   Address {
     text,

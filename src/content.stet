@@ -52,10 +52,7 @@ pub proof fn content_by_chars(text: [u8], chars: [Char]) {
 proof fn content_by_codes(chars: [Char]) {
   claim chars.map(c => Int(u32(c))).filter(code => is_content_code(code)) == content_of_chars(chars)
 
-  if chars.last() is some(last) {
-    content_by_codes(chars[..chars.size - 1])
-    prove is_content_code(Int(u32(last))) == is_content(last)
-  }
+  if chars.last() is some(last) { content_by_codes(chars[..chars.size - 1]) }
 }
 
 pub proof fn splitting_keeps<T: Exact, U: Exact>(
@@ -70,30 +67,18 @@ pub proof fn splitting_keeps<T: Exact, U: Exact>(
   )
   decreases items.size
 
-  if items.find_where(is_gap) is some(end) {
-    splitting_keeps(items[end + 1..], is_gap, kept)
-    prove identical(items, items[..end] + [items[end]] + items[end + 1..])
-    prove identical(
-      items.split_where(is_gap),
-      [items[..end]] + items[end + 1..].split_where(is_gap),
-    )
-  }
+  if items.find_where(is_gap) is some(end) { splitting_keeps(items[end + 1..], is_gap, kept) }
 }
 
 pub proof fn content_of_cut(text: [u8], first: [u8], second: [u8]) {
   require is_utf8(first), text == first + second
   claim content(text) == content(first) + content(second)
-
-  utf8_chars_join(first, second)
 }
 
 pub proof fn dash_is_not_content(text: Str) {
   claim content(text.trim_prefix("-")) == content(text)
 
-  if text.starts_with("-") {
-    prove not is_content_code('-')
-    utf8_chars_around(text, 0, code => is_content_code(code))
-  }
+  if text.starts_with("-") { prove not is_content_code('-') }
 }
 
 pub proof fn content_of_flattened(tokens: [Text], segments: [List<Text>]) {
@@ -103,6 +88,5 @@ pub proof fn content_of_flattened(tokens: [Text], segments: [List<Text>]) {
   if segments.last() is some(last) {
     earlier = segments[..segments.size - 1]
     content_of_flattened(flattened(earlier), earlier)
-    prove identical(tokens, flattened(earlier) + last)
   }
 }

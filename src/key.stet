@@ -146,14 +146,7 @@ fn standardize_region(edit names: List<Text>, vocabulary: Vocabulary) {
 fn unfolded(words: [Word], vocabulary: Vocabulary) -> List<Text> {
   claim numbers_in(result) == numbers_of_words(words)
 
-  var terms = List<Text>()
-  for at, word in words {
-    invariant numbers_in(terms) == numbers_of_words(words[..at])
-
-    terms.append(unfolded_terms(word, vocabulary))
-  }
-
-  terms
+  words.flat_map(word => unfolded_terms(word, vocabulary))
 }
 
 fn unfolded_terms(word: Word, vocabulary: Vocabulary) -> List<Text> {

@@ -135,8 +135,6 @@ fn Layout.placed(self, pieces: [Piece]) -> List<PlacedPiece> {
   var placed = List<PlacedPiece>(), line = -1
   for at, piece in pieces {
     invariant identical(unplaced(placed), pieces[..at])
-    invariant every i in 0..placed.size { placed[i].typed_at == i }
-    invariant every each in placed { @fits(each) }
 
     place = @place_of(piece) else Place { line, inserted: at + 1 }
     placed.push(PlacedPiece { place, typed_at: at, piece })
@@ -163,7 +161,6 @@ pub fn Layout.arrange(self, pieces: [Piece]) -> List<List<Piece>> {
   }
 
   prove identical(lines.flat_map(each => each), placed)
-  prove identical(pieces_on(arranged), unplaced(placed))
   arranged
 }
 
@@ -186,8 +183,6 @@ proof fn sorting_gives_mailing_order(layout: Layout, sorted: [PlacedPiece], type
   claim layout.is_mailing_order(unplaced(sorted), unplaced(typed))
 
   permutation_map(sorted, typed, each => each.piece)
-  prove every each in sorted { layout.fits(each) }
-  prove layout.orders_parts(unplaced(sorted))
   prove every part: Part {
     if layout.has(part) {
       identical(pieces_of(part, unplaced(sorted)), pieces_of(part, unplaced(typed)))
@@ -210,7 +205,6 @@ proof fn sorting_keeps_typed_order(
 
   a = sorted.filter(each => each.piece.part == part)
   b = typed.filter(each => each.piece.part == part)
-  permutation_filter(sorted, typed, each => each.piece.part == part)
   prove a.sorted(goes_before)
   prove every i in 1..b.size { b[i - 1].typed_at < b[i].typed_at }
   prove every each in b { layout.places.get(part) == each.place }

@@ -25,9 +25,12 @@ pub proof fn same_number(a: [u8], b: [u8]) {
   require is_utf8(a), is_utf8(b), without_signs(utf8_chars(a)) == without_signs(utf8_chars(b))
   claim number_in(a) == number_in(b)
 
+  // Each text has as many digits as are left without its signs.
   digits_by_codes(a)
-  digits_by_codes(b)
   signs_are_not_digits(utf8_chars(a))
+
+  // So they both have one, or neither does.
+  digits_by_codes(b)
   signs_are_not_digits(utf8_chars(b))
 }
 
@@ -44,10 +47,10 @@ proof fn digits_by_codes(text: [u8]) {
   decreases text.size
 
   if text.size > 0 {
-    utf8_rest(text)
     width = utf8_width(text[0])
     digits_by_codes(text[width..])
-    prove digits(text) == digits(text[..width]) + digits(text[width..])
+
+    // The first character is a digit just if its bytes hold one.
     prove digits(text[..width]).size == digit_codes([utf8_point(text, 0)]).size by { cases width }
   }
 }

@@ -29,6 +29,4 @@ proof fn gap_parts_words(joined: [u8], first: [u8], gap: u8, second: [u8]) {
   claim spaced_words(joined) == spaced_words(first) + spaced_words(second)
 
   prove on_one_line(joined) == on_one_line(first) + [' '] + on_one_line(second)
-
-  parts_join(on_one_line(first), ' ', on_one_line(second))
 }

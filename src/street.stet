@@ -120,8 +120,6 @@ pub fn name_words(label: Label, name: [Text], vocabulary: Vocabulary) -> List<Wo
 
   var words = List<Word>(), has_begun = false
   for at in 0..name.size {
-    invariant typed_tokens(words) == name[..at]
-
     phrase = name[at..at + 1]
 
     // Nothing tells the St of Old St Charles Road from that of Main St Bridge Road, so it's kept.

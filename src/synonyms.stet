@@ -74,14 +74,7 @@ fn phrase_of(spelling: Str) -> Phrase fails TableError {
 fn terms_of(words: [Text]) -> List<Text> {
   claim numbers_in(result) == numbers_in(words)
 
-  var terms = List<Text>()
-  for at, text in words {
-    invariant numbers_in(terms) == numbers_in(words[..at])
-
-    terms.append(plain_terms(text))
-  }
-
-  terms
+  words.flat_map(text => plain_terms(text))
 }
 
 spec fn has_no_numbers(row: [Phrase]) -> Bool {
