@@ -56,6 +56,11 @@ pub fn find_doubts(pieces: [Piece], vocabulary: Vocabulary, layout: Layout) -> L
 
         if not piece.starts_segment and pieces.get(at - 1)?.part is some(:street | :unit) {
           doubts += unit_doubts(piece.words, vocabulary)
+        } else if piece.words.first() is some(word)
+            and word.label == :city
+            and vocabulary.is_alike_unit_word(word.typed) {
+          // Front Royal's key is the same either way, but that of "Apt PH Salem" isn't.
+          doubts.push(:ambiguous(word, :unit_word))
         }
       }
       some(:region) => if may_be_in_city(piece, missing, vocabulary) {
@@ -116,6 +121,7 @@ fn other_label_of_name(street: [Word], at: Size, type_at: Int?, vocabulary: Voca
   if is_outermost and vocabulary.directions.has(word.typed) { return :direction }
   if is_before_name and vocabulary.name_prefixes.has(word.typed) { return :name_prefix }
   if type_at is none and vocabulary.street_types.has(word.typed) { return :street_type }
+  if vocabulary.is_alike_unit_word(word.typed) { return :unit_word }
   if follows_name_and_type { return :unit_number }
   if at == 0 and is_before_name and is_lone_letter(word.text) { return :house_number }
   if at == street.size - 1 and is_after_name and is_number(word.text) { return :house_number }

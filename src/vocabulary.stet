@@ -74,6 +74,10 @@ pub fn Vocabulary.can_end_street(self, phrase: [Text]) -> Bool {
   @street_types.has(phrase) or @directions.has(phrase)
 }
 
+pub fn Vocabulary.is_alike_unit_word(self, phrase: [Text]) -> Bool {
+  @unit_words.standard(phrase) is some(standard) and @alike_unit_words.has(standard)
+}
+
 pub fn Vocabulary.ends_with_numbered_word(self, run: [Text]) -> Bool {
   @unit_words.ends(run) or @box_words.ends(run)
 }

@@ -142,6 +142,25 @@ test "a unit with no number keeps its key whatever the commas" (seed: u64) {
   }
 }
 
+test "a unit of two letters that's read as part of a name is reported" {
+  doubts = full_usa()
+    .tidy(
+      each("12 Main St, Apt PH Salem MA 01970", "12 Broadway Apt PH Mt Pleasant SC 29464")
+    ).doubts
+  expect doubts.any(doubt => doubt is :ambiguous(word, :unit_word) and word.text == "APT")
+}
+
+test "a unit of two letters keeps its key whatever the commas, or brings a doubt" (seed: u64) {
+  var rng = random.new(seed)
+  country = full_usa()
+  for _ in 0..40 {
+    drawn = form("{streets}; {open_streets}", "APT PH|Apartment PH; UNIT LL").draw(edit rng)
+    key = country.tidy(drawn.typed([", "], [", "], edit rng)).key
+    address = country.tidy(drawn.typed([" ", ", "], [" ", ", "], edit rng))
+    if address.doubts.is_empty() { expect address.key == key }
+  }
+}
+
 test "changing any one part of an address changes its key" (seed: u64) {
   var rng = random.new(seed)
   every_street = "{streets}; {open_streets}"
