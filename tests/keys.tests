@@ -40,6 +40,12 @@ test "different addresses don't" {
   expect not is_same("12 कुल Rd", "12 कल Rd")
 }
 
+test "a range that's typed with two hyphens is still a range" {
+  expect not is_same("12--14 Main St", "1214 Main St")
+  expect not is_same("12 Main St Apt 1--2", "12 Main St Apt 12")
+  expect is_same("12--14 Main St", "12-14 Main St")
+}
+
 fn key_of(typed: Str) -> Text { realistic_usa().tidy(typed).key }
 
 test "a comma before the city doesn't change the key" {
