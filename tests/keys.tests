@@ -46,6 +46,24 @@ test "a range that's typed with two hyphens is still a range" {
   expect is_same("12--14 Main St", "12-14 Main St")
 }
 
+fn digit_groups(text: Str) -> List<Text> {
+  groups = text.char_list().split_where(c => not c.is_digit())
+  groups.filter(group => not group.is_empty()).map(group => Text.from_chars(group)).sorted()
+}
+
+test "digits that were typed apart are never run together" {
+  country = usa()
+  marks = " -–—#.:/'’\"(,".char_list().map(c => "{c}")
+  for gap in marks + marks.flat_map(a => marks.map(b => a + b)) + ["---", " - ", "-#-"] {
+    for place in ["_ Main St", "7 Main St Apt _", "7 Hwy _", "PO Box _", "Gate _, 7 Main St"] {
+      typed = "{place.replace("_", "12{gap}14")}, Troy"
+      address = country.tidy(typed)
+      expect digit_groups(address.text) == digit_groups(typed)
+      expect digit_groups(address.key) == digit_groups(typed)
+    }
+  }
+}
+
 fn key_of(typed: Str) -> Text { realistic_usa().tidy(typed).key }
 
 test "a comma before the city doesn't change the key" {
