@@ -4,7 +4,7 @@ import unicode
 
 import ./digits { digits }
 import ./numbers { number_in, numbers_in, same_number, without_signs }
-import ./tokens { is_between_digits, is_number }
+import ./tokens { is_number }
 import ./word_table { TableError }
 
 // Splits a word's text into terms, which have no accents or apostrophes, and no hyphens in names.
@@ -19,7 +19,7 @@ pub fn plain_terms(text: Str) -> List<Text> {
   terms
 }
 
-// 4-B and 4 B are both 4B, but 12-14 isn't 1214.
+// 4-B and 4 B are both 4B, but 12-14 and 12--14 aren't 1214.
 fn closed_up(number: Str) -> Text {
   claim number_in(result) == number_in(number)
 
@@ -30,7 +30,12 @@ fn closed_up(number: Str) -> Text {
       == without_signs(chars[..at].map(each => Int(u32(each))))
 
     is_minus = c == '-' and at == 0
-    if c is not ' ' | '-' | '#' or is_minus or is_between_digits(chars, at) { kept.push(c) }
+    parts_digits = kept.last() is some(previous)
+      and unicode.is_digit(previous)
+      and chars.get(at + 1) is some(next)
+      and unicode.is_digit(next)
+
+    if c is not ' ' | '-' | '#' or is_minus or parts_digits { kept.push(c) }
   }
 
   text = Text.from_chars(kept)

@@ -129,7 +129,7 @@ fn respaced(chars: [Char]) -> List<Char> {
   spaced
 }
 
-pub fn is_between_digits(chars: [Char], at: Size) -> Bool {
+fn is_between_digits(chars: [Char], at: Size) -> Bool {
   0 < at < chars.size - 1 and unicode.is_digit(chars[at - 1]) and unicode.is_digit(chars[at + 1])
 }
 
