@@ -62,3 +62,8 @@ test "an alike unit word has to be a unit word" {
   tables = Tables { alike_unit_words: ["Flat"] }
   expect Country(tables, [[:house_number, :street], [:city]]) fails :not_a_unit_word("Flat")
 }
+
+test "No isn't dropped unless a unit's number follows it" {
+  expect mailed(usa(), "12 Elm St 2nd Floor No Andover") == "12 ELM ST 2ND FL / NO ANDOVER"
+  expect mailed(usa(), "12 Elm St Apt NO, Lee") == "12 ELM ST APT NO / LEE"
+}
