@@ -1,6 +1,8 @@
 import postal { Country, Tables }
+import random
 
 import ./countries { britain, labeled, mailed, spain, usa }
+import ./full_tables { full_tables, full_usa }
 
 test "a unit goes where the layout puts it, wherever it was typed" {
   typed = each("12 Elm St Apartment 004", "apt. #004, 12 Elm St", "Apt 004 12 Elm St")
@@ -66,4 +68,27 @@ test "an alike unit word has to be a unit word" {
 test "No isn't dropped unless a unit's number follows it" {
   expect mailed(usa(), "12 Elm St 2nd Floor No Andover") == "12 ELM ST 2ND FL / NO ANDOVER"
   expect mailed(usa(), "12 Elm St Apt NO, Lee") == "12 ELM ST APT NO / LEE"
+}
+
+// Whether a phrase is a spelling in one of the rows that the caller supplied.
+fn is_listed(rows: [List<Text>], phrase: Str) -> Bool {
+  rows.any(row => row.any(spelling => spelling.upper_ascii() == phrase))
+}
+
+test "a unit or a box loses only a sign that stands before its number" (seed: u64) {
+  var rng = random.new(seed)
+  (country, tables) = (full_usa(), full_tables())
+  words = "Apt;Floor;Rear;PO Box;No;No.;#;4;2nd;B;PH;Salem;,".split(';').list()
+  for _ in 0..40 {
+    jumble = List.filled_by(rng.below(6), _ => words[rng.below(words.size)])
+    address = country.tidy("12 Elm St {jumble.join(" ")}")
+    for at, word in address.words {
+      typed = word.typed.join(" ")
+      has_number = address.words.get(at + 1)?.label is some(:unit_number | :box_number)
+      spelling = if has_number { typed.trim_suffix(" #").trim_suffix(" NO") } else { typed }
+      if word.label is :unit_word | :box_word and word.text != typed {
+        expect is_listed(tables.unit_words + tables.box_words + [["#"]], spelling)
+      }
+    }
+  }
 }
