@@ -31,5 +31,5 @@
 - Two letters after a unit word are the region if they spell one, other words come before them in their segment, and it's the one before the postal code or the last of several. So "Cedar Key FL" has no unit, and nor has "12 Main St Apt NE 68102".
 - If the line order has a unit, several units keep the order that they were typed in, and numbered ones do in the key too. "2nd Floor" doesn't match "Floor 2".
 - A unit that may be taken for part of the city, such as Rear, Apt PH or Apt N, stays between the street and the city in the key. So if it's typed somewhere else, the key does depend on their split.
-- "#" before the address's only number marks the house number. "#" or "No." after a unit word is dropped.
+- "#" before the address's only number marks the house number. "#" or "No." between a unit word and its number is dropped.
 - A street type has to be a word of its own, so "Hauptstr." doesn't match "Hauptstraße".

@@ -67,7 +67,7 @@ fn unit_size(run: [Text], at: Size, vocabulary: Vocabulary) -> Size? {
   if numbered is not none { return numbered }
 
   // The ordinal is a unit's in "2nd Floor 12 Main St", but a street's in "12 W 2nd Apt 4".
-  if looks_ordinal(rest[0]) and vocabulary.unit_words.match_start(rest[1..]) is some(size) {
+  if looks_ordinal(rest[0]) and unsigned_size(rest[1..], vocabulary.unit_words) is some(size) {
     has_own_number = numbered_size(rest[1..], vocabulary.unit_words, vocabulary) is not none
     return if at == 0 or not has_own_number { size + 1 } else { none }
   }
@@ -135,6 +135,16 @@ fn numbered_size(run: [Text], words: WordTable, vocabulary: Vocabulary) -> Size?
   }
 }
 
+// Returns the number of tokens in the word that starts `run`, without any # or No after it. The
+// tables list those as part of the word, which is only right if a number follows.
+fn unsigned_size(run: [Text], words: WordTable) -> Size? {
+  claim if result is some(size) { 0 < size <= run.size }
+
+  size = try words.match_start(run)
+  is_signed = size > 1 and run[size - 1] is "#" | "NO" and words.has(run[..size - 1])
+  if is_signed { size - 1 } else { size }
+}
+
 fn is_letter_pair(token: Str) -> Bool {
   token.char_count() == 2 and token.chars.all(unicode.is_letter)
 }
@@ -145,7 +155,8 @@ pub fn numbered_words(run: [Text], words: WordTable, word: Label, number: Label)
   claim typed_tokens(result) == run
   claim every each in result { each.label == word or each.label == number }
 
-  if words.match_start(run) is some(size) {
+  word_size = if words.has(run) { unsigned_size(run, words) } else { words.match_start(run) }
+  if word_size is some(size) {
     first = Word.standardized(word, run[..size], words)
     return if size == run.size { [first] } else { [first, Word.kept(number, run[size..])] }
   }
