@@ -195,3 +195,21 @@ test "a code straight after a city's unit word is reported" {
   expect full_usa().tidy("12 Main St, Cedar Key, 32625").doubts.has(:left_as_typed)
   expect full_usa().tidy("12 Main St, Cedar Key 32625").doubts.has(:missing(:postal_code))
 }
+
+test "2nd Floor keeps its ordinal, whatever comes after it" {
+  expect full_usa().tidy("12 Court St 2nd Fl N Las Vegas NV 89030").text
+    == "12 COURT ST 2ND FL\nN LAS VEGAS NV 89030"
+  expect full_usa().tidy("12 Elm St, 2nd Floor, #4, Salem MA 01970").text
+    == "12 ELM ST 2ND FL # 4\nSALEM MA 01970"
+}
+
+test "a floor's number may be four characters long, even if FL is a region" {
+  expect full_usa().tidy("12 Broadway Fl 10th Front Royal VA 22630").text
+    == "12 BROADWAY FL 10TH\nFRONT ROYAL VA 22630"
+}
+
+test "a unit keeps its letters when another unit follows it" {
+  unit = each("Apt 4 B", "Apt PH")
+  expect full_usa().tidy("12 Main St, {unit}, Bldg 3, Salem MA 01970").text
+    == "12 MAIN ST {unit.upper_ascii()} BLDG 3\nSALEM MA 01970"
+}
