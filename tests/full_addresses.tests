@@ -213,3 +213,32 @@ test "a unit keeps its letters when another unit follows it" {
   expect full_usa().tidy("12 Main St, {unit}, Bldg 3, Salem MA 01970").text
     == "12 MAIN ST {unit.upper_ascii()} BLDG 3\nSALEM MA 01970"
 }
+
+// Each of these is plain to see, wherever it stands.
+const plain_units = """
+  APT 4|Apartment #4; APT B; # 7; STE 200|Suite No. 200; FL 2|Floor 2; FL 10TH|Floor 10th;
+  FL 12-A|Floor 12-A; 2ND FL|2nd Floor; BLDG 3
+  """
+
+// These need a separator or another unit after them.
+const lettered_units = "APT 4 B|Apartment 4 B; APT PH; BLDG AA|Building AA"
+
+test "any units in any order get their standard lines and one key" (seed: u64) {
+  var rng = random.new(seed)
+  country = full_usa()
+  units = "{plain_units}; {lettered_units}"
+  for _ in 0..20 {
+    expect_standard_lines(
+      country,
+      Form { lines: [[houses, streets, units, "; {units}", "; REAR"], [cities, states, codes]] },
+      edit rng,
+    )
+
+    places = "N LAS VEGAS; FRONT ROYAL; SALEM"
+    expect_same_key(
+      country,
+      Form { lines: [[houses, streets, "; {units}", plain_units], [places, states, codes]] },
+      edit rng,
+    )
+  }
+}
