@@ -66,13 +66,26 @@ fn unit_size(run: [Text], at: Size, vocabulary: Vocabulary) -> Size? {
   numbered = numbered_size(rest, vocabulary.unit_words, vocabulary)
   if numbered is not none { return numbered }
 
-  // The ordinal is a unit's in "2nd Floor 12 Main St", but a street's in "12 W 2nd Apt 4".
-  if looks_ordinal(rest[0]) and unsigned_size(rest[1..], vocabulary.unit_words) is some(size) {
-    has_own_number = numbered_size(rest[1..], vocabulary.unit_words, vocabulary) is not none
-    return if at == 0 or not has_own_number { size + 1 } else { none }
+  if not looks_ordinal(rest[0]) { return none }
+  size = try unsigned_size(rest[1..], vocabulary.unit_words)
+  if takes_ordinal(run[..at], rest[1..], size, vocabulary) { size + 1 } else { none }
+}
+
+// Whether the unit word that starts `rest`, and has `size` tokens, takes the ordinal before it. It
+// does in "2nd Floor 12 Main St" and "12 Main St 2nd Floor #4", but not in "12 W 2nd Floor B".
+fn takes_ordinal(before: [Text], rest: [Text], size: Size, vocabulary: Vocabulary) -> Bool {
+  require size <= rest.size
+
+  if before.is_empty() or numbered_size(rest, vocabulary.unit_words, vocabulary) is none {
+    return true
   }
 
-  none
+  start = before[..before.size - (vocabulary.directions.match_end(before) else 0)]
+  is_street_name = start.size <= 2 and start.all(token => is_plain_number(token))
+  has_own_number = vocabulary.is_alike_unit_word(rest[..size])
+    or (rest.get(size) is some(next) and is_plain_number(next))
+
+  not is_street_name and not has_own_number
 }
 
 // A word such as Rear needs no number if it stands alone, or follows another unit or a whole
@@ -90,11 +103,12 @@ fn may_precede_bare_unit(
     or (is_plain_number(last) and layout.is_before(:street, :house_number))
 }
 
-// Whether a run ends as Apt 4 and 2nd Floor do.
+// Whether a run ends as Apt 4, Apt PH, Apt 4 B and 2nd Floor do.
 fn ends_with_unit(run: [Text], vocabulary: Vocabulary) -> Bool {
   [.., first, second] = run else return false
   words = vocabulary.unit_words
-  (is_identifier(second) and words.ends(run[..run.size - 1]))
+  ((is_identifier(second) or is_letter_pair(second)) and words.ends(run[..run.size - 1]))
+    or (is_number(first) and is_lone_letter(second) and words.ends(run[..run.size - 2]))
     or (looks_ordinal(first) and words.has([second]))
 }
 
@@ -112,7 +126,7 @@ fn ends_like_street(run: [Text], vocabulary: Vocabulary) -> Bool {
 fn starts_with_region_and_code(run: [Text], vocabulary: Vocabulary) -> Bool {
   run is [word, number, ..]
     and vocabulary.regions.has([word])
-    and number.size > longest_floor_number
+    and number.chars.filter(unicode.is_digit).size > longest_floor_number
 }
 
 // Whether a unit or a box is plain to see with a city straight after it. Rear and Apt PH aren't,
@@ -127,12 +141,34 @@ pub fn needs_no_comma(unit: [Word], vocabulary: Vocabulary) -> Bool {
 // Returns the number of tokens in a word and its number, such as "Apt 4 B", at the start of `run`.
 fn numbered_size(run: [Text], words: WordTable, vocabulary: Vocabulary) -> Size? {
   size = try words.match_start(run)
-  match run[size..] {
-    [number, letter] if is_number(number) and is_lone_letter(letter) => size + 2
-    [number, ..] if is_identifier(number) => size + 1
-    [code] if is_letter_pair(code) and not vocabulary.street_types.has([code]) => size + 1
-    else => none
-  }
+  rest = run[size..]
+
+  // A house number follows the letter in "Unit 4 B 12 Smith St".
+  has_letter = rest is [number, letter, ..]
+    and is_number(number)
+    and is_lone_letter(letter)
+    and (may_follow_letters(rest[2..], vocabulary)
+      or (rest.get(2) is some(next) and is_plain_number(next)))
+
+  if has_letter { return size + 2 }
+
+  first = try rest.first()
+  is_code = is_letter_pair(first)
+    and not vocabulary.street_types.has([first])
+    and may_follow_letters(rest[1..], vocabulary)
+
+  if is_identifier(first) or is_code { size + 1 } else { none }
+}
+
+// Letters such as B and PH could begin a name, unless their segment ends or another unit follows.
+fn may_follow_letters(rest: [Text], vocabulary: Vocabulary) -> Bool {
+  first = rest.first() else return true
+  words = vocabulary.unit_words
+  if looks_ordinal(first) { return words.starts(rest[1..]) }
+
+  size = words.match_start(rest) else return false
+  next = rest.get(size) else return not vocabulary.regions.has(rest)
+  is_identifier(next) or is_letter_pair(next)
 }
 
 // Returns the number of tokens in the word that starts `run`, without any # or No after it. The
