@@ -134,6 +134,11 @@ test "a unit with no number may follow a house number that comes after its stree
     == "CALLE MAYOR 12 BAJO / 28013 GETAFE"
 }
 
+test "a postal code after 2ème étage isn't the floor's number" {
+  expect mailed(france(houses, french_streets).country, "12 rue Cler 2ème étage 75007 Paris")
+    == "2ÈME ETG / 12 RUE CLER / 75007 PARIS"
+}
+
 test "a street may be named by a plain number, but a comma before that brings a doubt" {
   country = canada().country
   expect mailed(country, "012 17 Avenue SW, Ottawa") == "012 17 AVE SW / OTTAWA"

@@ -87,6 +87,11 @@ test "a unit may have the letters of a region" {
   expect full_usa().tidy(typed).lines()[0] == "12 MAIN ST APT NE"
 }
 
+test "Apt NE is a unit even if the postal code comes next" {
+  expect full_usa().tidy("12 Main St{each(" Apt NE ", ", Apt NE, ")}68102").text
+    == "12 MAIN ST APT NE\n68102"
+}
+
 test "an address with its lines marked gets its standard lines and one key" (seed: u64) {
   var rng = random.new(seed)
   country = full_usa()
