@@ -5,7 +5,7 @@ import random
 
 import ./countries { in_us_order, mailed }
 import ./forms { Form, expect_neighbors_differ, expect_same_key, expect_standard_lines }
-import ./full_tables { full_tables, rows }
+import ./full_tables { full_tables, full_usa, rows }
 
 pub data Abroad { country: Country, form: Form }
 
@@ -159,6 +159,21 @@ test "an address with its lines marked gets its standard lines and one key" (see
   var rng = random.new(seed)
   for abroad in all_abroad() {
     for _ in 0..10 { expect_standard_lines(abroad.country, abroad.form, edit rng) }
+  }
+}
+
+test "a whole unit and the postal code after it need no comma between them" {
+  (country, street, units, city) = each(
+    (france(houses, "").country, "12 rue Cler", "App 4; Bat B; App 4 B; 1er étage", " Paris"),
+    (spain().country, "Calle Mayor 12", "Piso 2; Puerta B; Piso 2 B; 2do piso", " Getafe"),
+    (full_usa(), "12 Main St", "Apt 4; Apt B; Apt 4 B; Apt PH; Apt NE; Unit FL; 2nd Floor", ""),
+  )
+
+  for unit in units.split(';') {
+    address = country.tidy("{street} {unit} 75007{city}")
+    with_commas = country.tidy("{street}, {unit}, 75007{city}")
+    expect address.text == with_commas.text and address.key == with_commas.key
+    expect address.words.any(word => word.label == :postal_code and word.text == "75007")
   }
 }
 
