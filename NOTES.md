@@ -4,7 +4,6 @@
 - "12 North Lake Shore Drive Chicago IL" and "12 North Lake Street Forest VA" are read as the street North Lake, so they get a doubt and not the key that they have with a comma. Is that enough? Nothing tells them from "12 North Street Salt Lake City UT" and "12 North Street Lake Forest IL", which rule 5 keeps apart from N Street.
 - Does a street "leave no city" if a spelled-out region or a later line could stand in for one? The stand-in wins only if the split would give just the last type. So "12 Oak Park Avenue New York" keeps its city, and "12 Oak Street Lake Forest Illinois" is split.
 - Should "PO Box 7 B Salem" be reported, as "Apt 4 B Salem" is? It isn't, since only a city after a street or a unit was asked for.
-- Should "12 Main St Apt NE 68102", which has no city, keep its unit? It's read as the city APT in Nebraska, and reported, so that "Cedar Key FL 32625" keeps its city and region.
 
 ## Rules that must always hold
 1. Tidying a tidied address changes neither its lines nor its key.
@@ -28,7 +27,7 @@
 - A first number that stands alone before a street with a type and no number, as in "12345, Elm St", is the house number and not the postal code.
 - With no other city, a region that's spelled out, such as New York, is read as the city, and reported.
 - A unit word with no number, such as Bsmt, is a unit if a separator follows it, and it stands alone or follows a numbered unit, a house number that comes after its street, or a street's type. A road's number and a direction may follow that type, as in "Hwy 66 W Bsmt".
-- Two letters after a unit word are the region if they spell one, other words come before them in their segment, and it's the one before the postal code or the last of several. So "Cedar Key FL" has no unit, and nor has "12 Main St Apt NE 68102".
+- Two letters after a unit word are the region if they spell one, other words come before them in their segment, and it's the one before the postal code or the last of several. So "Cedar Key FL" has no unit. That doesn't apply to an alike unit word, as in "12 Main St Apt NE 68102".
 - If the line order has a unit, several units keep the order that they were typed in, and numbered ones do in the key too. "2nd Floor" doesn't match "Floor 2".
 - A unit that may be taken for part of the city, such as Rear, Apt PH or Apt N, stays between the street and the city in the key. So if it's typed somewhere else, the key does depend on their split.
 - "#" before the address's only number marks the house number. "#" or "No." between a unit word and its number is dropped.

@@ -5,7 +5,7 @@ import unicode
 import ./draft { Draft, tokens_of }
 import ./layout { Layout }
 import ./street { has_street_type }
-import ./tokens { is_number, is_plain_number }
+import ./tokens { is_number, is_plain_number, looks_ordinal }
 import ./vocabulary { Vocabulary }
 
 const fewest_mistyped_digits = 4
@@ -78,9 +78,17 @@ fn candidates(
   found
 }
 
-// Whether the next number belongs to a unit or a box. FL may be a floor, but not in FL 33101.
+// Whether the next number belongs to a unit or a box. FL may be a floor, but not in FL 33101, and
+// 2nd Floor and Apt PH are whole already.
 fn expects_number(before: [Text], vocabulary: Vocabulary) -> Bool {
-  vocabulary.ends_with_numbered_word(before) and not vocabulary.regions.ends(before)
+  is_whole = before is [.., first, word]
+    and (looks_ordinal(first) or vocabulary.is_alike_unit_word([first]))
+    and vocabulary.unit_words.has([word])
+    and not vocabulary.is_alike_unit_word([word])
+
+  vocabulary.ends_with_numbered_word(before)
+    and not vocabulary.regions.ends(before)
+    and not is_whole
 }
 
 fn is_house_number(code: Candidate, draft: Draft, vocabulary: Vocabulary, layout: Layout) -> Bool {

@@ -28,10 +28,15 @@ pub fn mark_units(edit draft: Draft, vocabulary: Vocabulary, layout: Layout) {
     starts_street = is_number_first and at == 1 and is_plain_number(run[0])
     if is_house_number or starts_street { return none }
 
-    // Nor has "Cedar Key FL 32625", even if Key is a unit word.
-    if at > 0 and at == run.size - 2 and run == locality and vocabulary.regions.has(run[at + 1..]) {
-      return none
-    }
+    // Nor has "Cedar Key FL 32625", even if Key is a unit word. No city ends in Apt.
+    may_end_city = at > 0
+      and at == run.size - 2
+      and run == locality
+      and vocabulary.regions.has(run[at + 1..])
+      and vocabulary.unit_words.has(run[at..at + 1])
+      and not vocabulary.is_alike_unit_word(run[at..at + 1])
+
+    if may_end_city { return none }
 
     rest = run[at..]
     is_bare_unit = vocabulary.unit_words.has(rest)
