@@ -92,3 +92,12 @@ test "a unit or a box loses only a sign that stands before its number" (seed: u6
     }
   }
 }
+
+fn germany() -> Country {
+  tables = Tables { box_words: [["Postfach"]], postal_codes: ["99999"] }
+  Country(tables, [[:street, :house_number], [:box], [:postal_code, :city]])
+}
+
+test "a box's number may be typed in groups" {
+  expect mailed(germany(), "Postfach 12 34 56, 10115 Berlin") == "POSTFACH 12 34 56 / 10115 BERLIN"
+}
