@@ -101,3 +101,14 @@ fn germany() -> Country {
 test "a box's number may be typed in groups" {
   expect mailed(germany(), "Postfach 12 34 56, 10115 Berlin") == "POSTFACH 12 34 56 / 10115 BERLIN"
 }
+
+test "a box or a unit keeps the whole of its number" (groups: List<u8>) {
+  number = (["07"] + groups.first_items(4).map(group => "{group}")).join(" ")
+  comma = each(" ", ", ")
+
+  expect labeled(germany(), "Postfach {number}{comma}10115 Berlin", :box_number) == number
+  expect labeled(usa(), "PO Box {number}, Lee{comma}NY 01238", :box_number) == number
+  for suffix in ["B", "1/2", "½"] {
+    expect labeled(usa(), "12 Elm St{comma}Apt 07 {suffix}, Lee", :unit_number) == "07 {suffix}"
+  }
+}
