@@ -31,4 +31,5 @@
 - If the line order has a unit, several units keep the order that they were typed in, and numbered ones do in the key too. "2nd Floor" doesn't match "Floor 2".
 - A unit that may be taken for part of the city, such as Rear, Apt PH or Apt N, stays between the street and the city in the key. So if it's typed somewhere else, the key does depend on their split.
 - "#" before the address's only number marks the house number. "#" or "No." between a unit word and its number is dropped.
+- Numbers that fill the rest of a segment after a box's are part of it, as in "Postfach 12 34 56". A fraction is part of the unit before it.
 - A street type has to be a word of its own, so "Hauptstr." doesn't match "Hauptstraße".

@@ -4,7 +4,9 @@ import unicode
 
 import ./draft { Draft }
 import ./layout { Layout }
-import ./tokens { is_identifier, is_lone_letter, is_number, is_plain_number, looks_ordinal }
+import ./tokens {
+  is_fraction, is_identifier, is_lone_letter, is_number, is_plain_number, looks_ordinal,
+}
 import ./vocabulary { Vocabulary }
 import ./word { Label, Word, may_come_from_table, typed_tokens }
 import ./word_table { WordTable }
@@ -12,7 +14,14 @@ import ./word_table { WordTable }
 const longest_floor_number = 3
 
 pub fn mark_boxes(edit draft: Draft, vocabulary: Vocabulary) {
-  draft.mark_each(:box, (run, at) => numbered_size(run[at..], vocabulary.box_words, vocabulary))
+  draft.mark_each(:box, (run, at) => box_size(run[at..], vocabulary))
+}
+
+// Numbers that fill the rest of the run are groups of the box's, as in "Postfach 12 34 56".
+fn box_size(run: [Text], vocabulary: Vocabulary) -> Size? {
+  size = try numbered_size(run, vocabulary.box_words, vocabulary)
+  is_grouped = run[size..].all(token => token.chars.all(unicode.is_digit))
+  if is_grouped { run.size } else { size }
 }
 
 pub fn mark_units(edit draft: Draft, vocabulary: Vocabulary, layout: Layout) {
@@ -112,8 +121,9 @@ fn may_precede_bare_unit(
 fn ends_with_unit(run: [Text], vocabulary: Vocabulary) -> Bool {
   [.., first, second] = run else return false
   words = vocabulary.unit_words
+  is_suffix = is_lone_letter(second) or is_fraction(second)
   ((is_identifier(second) or is_letter_pair(second)) and words.ends(run[..run.size - 1]))
-    or (is_number(first) and is_lone_letter(second) and words.ends(run[..run.size - 2]))
+    or (is_number(first) and is_suffix and words.ends(run[..run.size - 2]))
     or (looks_ordinal(first) and words.has([second]))
 }
 
@@ -155,7 +165,8 @@ fn numbered_size(run: [Text], words: WordTable, vocabulary: Vocabulary) -> Size?
     and (may_follow_letters(rest[2..], vocabulary)
       or (rest.get(2) is some(next) and is_plain_number(next)))
 
-  if has_letter { return size + 2 }
+  has_fraction = rest is [number, fraction, ..] and is_number(number) and is_fraction(fraction)
+  if has_letter or has_fraction { return size + 2 }
 
   first = try rest.first()
   is_code = is_letter_pair(first)
