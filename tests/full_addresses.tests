@@ -247,3 +247,8 @@ test "any units in any order get their standard lines and one key" (seed: u64) {
     )
   }
 }
+
+test "St isn't Saint before a number" {
+  expect full_usa().tidy("12 Court St 4, Salem MA 01970").text == "12 COURT ST 4\nSALEM MA 01970"
+  expect full_usa().tidy("12 North St B, Salem MA 01970").lines()[0].ends_with(" ST B")
+}
