@@ -55,3 +55,10 @@ test "the type is sought in its usual position first" {
   expect french("Grande Rue") == "GRANDE:name RUE:type"
   expect english("County Road 012") == "COUNTY:name RD:type 012:name"
 }
+
+test "a number or a letter after a street doesn't change which word is its type" {
+  name = each("Elm", "Court", "Avenue", "N Court", "St Paul", "Court House", "Old Court")
+  street = "{name} {each("St", "Street", "Road", "Court")}"
+  identifier = each("4", "12B", "B")
+  expect english("{street} {identifier}") == "{english(street)} {identifier}:name"
+}
