@@ -81,12 +81,11 @@ fn find_type(run: [Text], vocabulary: Vocabulary) -> (Size, Size)? {
 
   leading = leading_type(run, vocabulary)
   trailing = trailing_type(run, vocabulary)
-  outer = match vocabulary.type_position {
-    :after_name => trailing else leading
-    :before_name => leading else trailing
+  route = route_type(run, vocabulary)
+  match vocabulary.type_position {
+    :after_name => trailing else route else leading
+    :before_name => leading else trailing else route
   }
-
-  outer else route_type(run, vocabulary)
 }
 
 // The St of St James is a prefix, and not a type.
@@ -112,7 +111,7 @@ pub fn has_street_type(run: [Text], vocabulary: Vocabulary) -> Bool {
     or (not run.is_empty() and vocabulary.street_types.occurs_in(run[1..]))
 }
 
-// Labels the words of a name. The last one is never a prefix, since it has nothing to stand before.
+// Labels the words of a name. A prefix needs more than a number or a letter to stand before.
 pub fn name_words(label: Label, name: [Text], vocabulary: Vocabulary) -> List<Word> {
   claim typed_tokens(result) == name
   claim name.is_empty() or has_label(result, label)
@@ -124,7 +123,13 @@ pub fn name_words(label: Label, name: [Text], vocabulary: Vocabulary) -> List<Wo
 
     // Nothing tells the St of Old St Charles Road from that of Main St Bridge Road, so it's kept.
     may_be_type = label == :street_name and has_begun and vocabulary.street_types.has(phrase)
-    if at < name.size - 1 and vocabulary.name_prefixes.has(phrase) and not may_be_type {
+    is_before_name = match name[at + 1..] {
+      [] => false
+      [last] => not is_identifier(last)
+      else => true
+    }
+
+    if is_before_name and vocabulary.name_prefixes.has(phrase) and not may_be_type {
       words.push(Word.standardized(:name_prefix, phrase, vocabulary.name_prefixes))
     } else {
       words.push(Word.kept(label, phrase))
