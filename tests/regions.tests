@@ -26,6 +26,14 @@ test "a name in a note isn't the region" {
   expect labeled(usa(), "1 Elm St, Troy NY 12180, ask for Virginia", :region) == "NY"
 }
 
+test "a region after the postal code doesn't displace the one before it" {
+  expect in_usa("1 Elm St, Miami FL 33101, Florida") == "1 ELM ST / MIAMI FL 33101 / FLORIDA"
+}
+
+test "a flat's number isn't the city" {
+  expect in_usa("1 Elm St, 4B, New York 10001") == "1 ELM ST / 4B / NEW YORK 10001"
+}
+
 test "the country's name is printed, but isn't in the key" {
   typed = "1 Elm St Troy NY 12180{each(", U.S.A.", " united states")}"
   expect in_usa(typed) == "1 ELM ST / TROY NY 12180 / USA"
