@@ -1,9 +1,12 @@
 // Checks the rules on US addresses, with tables of a real size.
 
+import postal { Address }
 import random
+import unicode
 
 import ./forms { Form, expect_neighbors_differ, expect_same_key, expect_standard_lines }
 import ./full_tables { full_usa }
+import ./whole_addresses { one_of }
 
 const houses = "12; 012; 120; 12345; 12B; 12 1/2"
 
@@ -251,4 +254,30 @@ test "any units in any order get their standard lines and one key" (seed: u64) {
 test "St isn't Saint before a number" {
   expect full_usa().tidy("12 Court St 4, Salem MA 01970").text == "12 COURT ST 4\nSALEM MA 01970"
   expect full_usa().tidy("12 North St B, Salem MA 01970").lines()[0].ends_with(" ST B")
+}
+
+fn locality_of(address: Address) -> List<Text> {
+  words = address.words.filter(word => word.label is :city | :region | :postal_code)
+  words.map(word => "{word.text}:{word.label.name}")
+}
+
+test "a line that isn't recognized leaves the city, region and code alone" (seed: u64) {
+  var rng = random.new(seed)
+  country = full_usa()
+  for _ in 0..20 {
+    street = Form { lines: [[houses, streets]] }.draw(edit rng).standard()
+    whole = Form { lines: [[cities, "IL; FL; CT; NE; NY", codes]] }.draw(edit rng).standard()
+    flat = one_of(["4", "4B", "4 B", "2º B"], edit rng)
+    note = one_of(["Florida", "Puerto Rico", "OK", "ask for Virginia", "thanks"], edit rng)
+
+    for place in [whole, "NEW YORK 10001", "WASHINGTON 20001"] {
+      address = country.tidy("{street}, {flat}, {place}")
+      expect locality_of(address) == locality_of(country.tidy("{street}, {place}"))
+      expect address.doubts.has(:unrecognized(unicode.upper(flat)))
+    }
+
+    address = country.tidy("{street}, {whole}, {note}")
+    expect locality_of(address) == locality_of(country.tidy("{street}, {whole}"))
+    expect address.doubts.has(:unrecognized(note.upper_ascii()))
+  }
 }
