@@ -25,6 +25,8 @@
 - An alike unit word, such as Apt, is reported if it's read as part of a street's name or as the start of a city's.
 - A final number of four or more digits, with at most one hyphen, is the postal code even if it fits no pattern, and is reported. That needs a line order with the code just after the region, the region just before the number, and no valid code. A house number doesn't count as a valid code.
 - A first number that stands alone before a street with a type and no number, as in "12345, Elm St", is the house number and not the postal code.
+- An abbreviated region just before the postal code is the region, whatever follows the code. Otherwise the outermost one is.
+- A line of numbers and lone letters, such as 4B, is never the city. With no unit word, it's unrecognized.
 - With no other city, a region that's spelled out, such as New York, is read as the city, and reported.
 - A unit word with no number, such as Bsmt, is a unit if a separator follows it, and it stands alone or follows a numbered unit, a house number that comes after its street, or a street's type. A road's number and a direction may follow that type, as in "Hwy 66 W Bsmt".
 - Two letters after a unit word are the region if they spell one, other words come before them in their segment, and it's the one before the postal code or the last of several. So "Cedar Key FL" has no unit. That doesn't apply to an alike unit word, as in "12 Main St Apt NE 68102".

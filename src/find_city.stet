@@ -1,7 +1,8 @@
 // Finds the city.
 
-import ./draft { Draft }
+import ./draft { Draft, Run }
 import ./layout { Layout, Part }
+import ./tokens { is_identifier, is_number }
 import ./vocabulary { Vocabulary }
 
 pub fn mark_city(edit draft: Draft, vocabulary: Vocabulary, layout: Layout) {
@@ -30,19 +31,26 @@ pub fn anchored_city(draft: Draft, layout: Layout) -> Size? {
 fn city_beside(draft: Draft, anchor: Part, layout: Layout) -> Size? {
   at = try draft.find(anchor)
   index = if layout.is_before(:city, anchor) { at - 1 } else { at + 1 }
-  if draft.runs.get(index) is some(run) and run.is_free() { index } else { none }
+  if draft.runs.get(index) is some(run) and may_be_city(run) { index } else { none }
 }
 
 // Districts and buildings come between a street and its city.
 fn farthest_from_street(draft: Draft, layout: Layout) -> Size? {
   street = draft.find(:street)
   if layout.is_before(:street, :city) {
-    index = try draft.runs.find_last_where(run => run.is_free())
+    index = try draft.runs.find_last_where(run => may_be_city(run))
     if street is some(at) and index < at { none } else { index }
   } else {
-    index = try draft.runs.find_where(run => run.is_free())
+    index = try draft.runs.find_where(run => may_be_city(run))
     if street is some(at) and index > at { none } else { index }
   }
+}
+
+// A line such as 4B is likelier to be a flat. A city may begin with a number, or be one letter.
+fn may_be_city(run: Run) -> Bool {
+  run.is_free()
+    and not (run.tokens.any(token => is_number(token))
+      and run.tokens.all(token => is_identifier(token)))
 }
 
 // If there's no other city, "New York" is likelier to be the city than the region.

@@ -22,7 +22,8 @@ pub fn mark_country(edit draft: Draft, vocabulary: Vocabulary) {
   }
 }
 
-// The outermost region is taken, since a city may have a region's name, as in "Washington, DC".
+// The outermost region is taken, since a city may have a region's name, as in "Washington, DC". But
+// an abbreviation just before the postal code is no city's name, so the search ends there.
 pub fn mark_region(edit draft: Draft, vocabulary: Vocabulary, layout: Layout) {
   landmarks = Landmarks {
     delivery: draft.find(:street) else draft.find(:box),
@@ -37,7 +38,11 @@ pub fn mark_region(edit draft: Draft, vocabulary: Vocabulary, layout: Layout) {
       else => none
     }
 
-    if span is some((start, end)) { found.push((index, start, end)) }
+    (start, end) = span else continue
+    found.push((index, start, end))
+
+    is_before_code = landmarks.postal_code == index + 1 and layout.is_before(:region, :postal_code)
+    if is_before_code and vocabulary.regions.is_abbreviation(run.tokens[start..end]) { break }
   }
 
   outermost = if layout.is_before(:region, :city) { found.first() } else { found.last() }

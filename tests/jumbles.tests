@@ -53,8 +53,8 @@ test "the rules hold for any text" (typed: Text) {
 
 test "an address whose standard form would be misread is left as typed" {
   // The last number is taken for the postal code and moved to the front, time after time.
-  address = france().tidy("0042 01238")
-  expect address.text == "0042 01238" and address.doubts.has(:left_as_typed)
+  address = france().tidy("3 rue Cler, 0042 Paris 01238")
+  expect address.text == "3 rue Cler, 0042 Paris 01238" and address.doubts.has(:left_as_typed)
 }
 
 test "the rules hold for a very long text" {
