@@ -40,3 +40,9 @@ test "the country's name is printed, but isn't in the key" {
   expect usa().tidy(typed).key == "1 ELM ST TROY NY 12180"
   expect mailed(france(), "3 rue de France") == "3 RUE DE FRANCE"
 }
+
+test "the country's name stays out of the key without a comma, or before the postal code" {
+  expect france().tidy("3 rue Cler 75007 Paris France").key
+    == france().tidy("3 rue Cler, 75007 Paris, France").key
+  expect in_usa("1 Elm St, Troy, NY, USA, 12180") == "1 ELM ST / TROY NY 12180 / USA"
+}
