@@ -4,7 +4,7 @@ import postal { Country, Tables }
 import random
 
 import ./countries { in_us_order, mailed }
-import ./forms { Form, expect_neighbors_differ, expect_same_key, expect_standard_lines }
+import ./forms { DrawnPart, Form, expect_neighbors_differ, expect_same_key, expect_standard_lines }
 import ./full_tables { full_tables, full_usa, rows }
 
 pub data Abroad { country: Country, form: Form }
@@ -15,6 +15,7 @@ fn canada() -> Abroad {
   tables = Tables {
     ..full_tables(),
     regions: rows("ON, Ontario; PE, Prince Edward Island; QC, Québec"),
+    country_names: ["Canada"],
     postal_codes: ["A9A 9A9"],
   }
 
@@ -181,6 +182,22 @@ test "an address with no commas keeps its key" (seed: u64) {
   var rng = random.new(seed)
   for abroad in all_abroad() {
     for _ in 0..10 { expect_same_key(abroad.country, abroad.form, edit rng) }
+  }
+}
+
+test "typing the country's name doesn't change an address's key" (seed: u64) {
+  var rng = random.new(seed)
+  for (abroad, name) in [(france(houses, french_streets), "France"), (canada(), "Canada")] {
+    for _ in 0..10 {
+      var drawn = abroad.form.draw(edit rng)
+      key = abroad.country.tidy(drawn.standard()).key
+
+      // It may come last, or between a region and a final postal code.
+      at = drawn.parts.size - if name == "Canada" { rng.below(2) } else { 0 }
+      drawn.parts.insert(at, DrawnPart { standard: name, typed: name, line: 9 })
+      address = abroad.country.tidy(drawn.typed([" "], [" ", ", "], edit rng))
+      expect address.key == key and not address.doubts.has(:left_as_typed)
+    }
   }
 }
 
