@@ -62,6 +62,12 @@ pub fn find_doubts(pieces: [Piece], vocabulary: Vocabulary, layout: Layout) -> L
           // Front Royal's key is the same either way, but that of "Apt PH Salem" isn't.
           doubts.push(:ambiguous(word, :unit_word))
         }
+
+        if at == pieces.size - 1
+            and vocabulary.country_names.ends(piece.tokens())
+            and piece.words.last() is some(last) {
+          doubts.push(:ambiguous(last, :country))
+        }
       }
       some(:region) => if may_be_in_city(piece, missing, vocabulary) {
         for word in piece.words { doubts.push(:ambiguous(word, :city)) }

@@ -84,6 +84,12 @@ pub fn Draft.find(self, part: Part) -> Size? {
   try @runs.find_where(run => run.part == part)
 }
 
+// Returns the index of the postal code, or of the country's name if that stands just before it.
+pub fn Draft.start_of_code(self) -> Size? {
+  code = try @find(:postal_code)
+  if @find(:country) is some(country) and country + 1 == code { country } else { code }
+}
+
 pub fn Draft.has(self, part: Part) -> Bool { @find(part) is not none }
 
 // Returns the tokens of the first run that has this part.

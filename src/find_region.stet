@@ -22,12 +22,27 @@ pub fn mark_country(edit draft: Draft, vocabulary: Vocabulary) {
   }
 }
 
+// It may also stand between the region and a final postal code, as in "Toronto ON Canada M5H 1A1".
+pub fn mark_country_before_code(edit draft: Draft, vocabulary: Vocabulary) {
+  [.., last_words, code] = draft.runs[..] else return
+  if code.part != :postal_code or not last_words.is_free() { return }
+
+  index = draft.runs.size - 2
+  run = last_words.tokens
+  start = run.size - (vocabulary.country_names.match_end(run) else return)
+  earlier = draft.runs[..index].flat_map(each => each.tokens) + run[..start]
+  if vocabulary.regions.ends(earlier) {
+    proof digits.joining_adds_no_digit(run[start..])
+    draft.mark(index, start, run.size, :country)
+  }
+}
+
 // The outermost region is taken, since a city may have a region's name, as in "Washington, DC". But
 // an abbreviation just before the postal code is no city's name, so the search ends there.
 pub fn mark_region(edit draft: Draft, vocabulary: Vocabulary, layout: Layout) {
   landmarks = Landmarks {
     delivery: draft.find(:street) else draft.find(:box),
-    postal_code: draft.find(:postal_code),
+    postal_code: draft.start_of_code(),
   }
 
   var found = List<(Size, Size, Size)>()

@@ -76,6 +76,7 @@ pub fn comparison_key(pieces: [Piece], vocabulary: Vocabulary, layout: Layout) -
     terms.add(piece, vocabulary)
   }
 
+  drop_country_name(edit terms.names, vocabulary)
   all = terms.done + vocabulary.synonyms.folded(terms.names) + last_terms
   key = all.join(" ")
   prove holds_numbers(key, all, numbers_in_key_order(pieces, vocabulary, layout))
@@ -140,6 +141,20 @@ fn standardize_region(edit names: List<Text>, vocabulary: Vocabulary) {
   if start >= 2 and vocabulary.regions.standard(names[start..]) is some(region) {
     proof no_numbers_in_joined(names[start..])
     names = names[..start] + [region]
+  }
+}
+
+// "Paris France" is read as a city, since Fort de France is one. Both lose their last word here.
+fn drop_country_name(edit names: List<Text>, vocabulary: Vocabulary) {
+  claim numbers_in(names) == numbers_in(old names)
+
+  while vocabulary.country_names.match_end(names) is some(size) and size < names.size {
+    decreases names.size
+    invariant numbers_in(names) == numbers_in(old names)
+
+    start = names.size - size
+    proof no_numbers_in_joined(names[start..])
+    names.truncate(start)
   }
 }
 

@@ -43,6 +43,7 @@ fn find_parts(segments: [List<Text>], vocabulary: Vocabulary, layout: Layout) ->
   find_region.mark_country(edit draft, vocabulary)
   guess = find_postal_code.with_mistyped_code(draft, vocabulary, layout)
   find_postal_code.mark_postal_code(edit draft, vocabulary, layout)
+  find_region.mark_country_before_code(edit draft, vocabulary)
 
   if guess is some(mistyped) {
     finished = with_other_parts(mistyped, vocabulary, layout)

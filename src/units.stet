@@ -65,7 +65,7 @@ fn after_lone_number(draft: Draft) -> List<Text> {
 // Returns the tokens that a region would end: those before the postal code, or with no code, the
 // last of several segments.
 fn likely_locality(draft: Draft) -> List<Text> {
-  code = draft.find(:postal_code)
+  code = draft.start_of_code()
   end = code else draft.find(:country) else draft.runs.size
   if code is none and end < 2 { [] } else { draft.runs.get(end - 1)?.tokens else [] }
 }

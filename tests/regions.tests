@@ -46,3 +46,10 @@ test "the country's name stays out of the key without a comma, or before the pos
     == france().tidy("3 rue Cler, 75007 Paris, France").key
   expect in_usa("1 Elm St, Troy, NY, USA, 12180") == "1 ELM ST / TROY NY 12180 / USA"
 }
+
+test "a city that ends in the country's name keeps it in the lines, and is reported" {
+  address = france().tidy("3 rue Cler 97200 Fort de France")
+  expect address.text == "3 RUE CLER\n97200 FORT DE FRANCE"
+  expect address.doubts is [:ambiguous(_, :country)]
+  expect address.key == france().tidy("3 rue Cler 97200 Fort de France France").key
+}
