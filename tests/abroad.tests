@@ -140,6 +140,13 @@ test "a postal code after 2ème étage isn't the floor's number" {
     == "2ÈME ETG / 12 RUE CLER / 75007 PARIS"
 }
 
+test "a word from a table is known without its accents" {
+  key = canada().country.tidy("12 King St, Montréal, Québec H2X 1Y4").key
+  expect canada().country.tidy("12 King St, Montreal, Quebec H2X 1Y4").key == key
+  expect mailed(france(houses, "").country, "12 rue Cler, etage 2, 75007 Paris")
+    == "ETG 2 / 12 RUE CLER / 75007 PARIS"
+}
+
 test "a street may be named by a plain number, but a comma before that brings a doubt" {
   country = canada().country
   expect mailed(country, "012 17 Avenue SW, Ottawa") == "012 17 AVE SW / OTTAWA"

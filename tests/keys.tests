@@ -46,6 +46,16 @@ test "a range that's typed with two hyphens is still a range" {
   expect is_same("12--14 Main St", "12-14 Main St")
 }
 
+test "the key ignores a number's accents, a capital ß and any kind of apostrophe" {
+  expect is_same("12 rue du 2ème RIMA", "12 rue du 2eme RIMA")
+  expect is_same("12 GROẞE Rd", "12 Große Rd")
+  expect is_same("12 O{each("´", "`", "ʼ", "ʻ")}Hara St", "12 O'Hara St")
+}
+
+test "the key ignores the invisible marks around pasted text" {
+  expect is_same("\u{2066}12 Main St, Troy NY 12180\u{2069}", "12 Main St, Troy NY 12180")
+}
+
 fn digit_groups(text: Str) -> List<Text> {
   groups = text.char_list().split_where(c => not c.is_digit())
   groups.filter(group => not group.is_empty()).map(group => Text.from_chars(group)).sorted()
