@@ -2,6 +2,7 @@
 
 import postal { Country, Tables }
 import random
+import unicode
 
 import ./countries { in_us_order, mailed }
 import ./forms { DrawnPart, Form, expect_neighbors_differ, expect_same_key, expect_standard_lines }
@@ -204,6 +205,19 @@ test "typing the country's name doesn't change an address's key" (seed: u64) {
       drawn.parts.insert(at, DrawnPart { standard: name, typed: name, line: 9 })
       address = abroad.country.tidy(drawn.typed([" "], [" ", ", "], edit rng))
       expect address.key == key and not address.doubts.has(:left_as_typed)
+    }
+  }
+}
+
+test "leaving out accents, or adding them, doesn't change an address's key" (seed: u64) {
+  var rng = random.new(seed)
+  for abroad in all_abroad() {
+    for _ in 0..10 {
+      typed = abroad.form.draw(edit rng).typed([" "], [", "], edit rng)
+      plain = Text.from_chars(unicode.nfd(typed).chars.filter(c => c.utf8_size() != 2))
+      key = abroad.country.tidy(typed).key
+      expect abroad.country.tidy(plain).key == key
+      expect abroad.country.tidy(plain.replace("o", "ô")).key == key
     }
   }
 }

@@ -1,5 +1,6 @@
 import postal { Country, Tables }
 import random
+import unicode
 
 import ./countries { france, in_us_order, realistic_usa, spain, usa }
 import ./whole_addresses { drawn_address, one_of, parts, typed_somehow }
@@ -54,6 +55,27 @@ test "the key ignores a number's accents, a capital ß and any kind of apostroph
 
 test "the key ignores the invisible marks around pasted text" {
   expect is_same("\u{2066}12 Main St, Troy NY 12180\u{2069}", "12 Main St, Troy NY 12180")
+}
+
+test "no letter's case shows in the key" {
+  set_time_limit(120s)
+  country = france()
+  for code in 0x80..0x11_0000 {
+    c = Char.of(u32(code)) else continue
+    if unicode.lower_char(c) != c {
+      expect country.tidy("1 a{c}z").key == country.tidy("1 a{unicode.lower_char(c)}z").key
+    }
+  }
+}
+
+test "no mark that only guides a text's direction or its line breaks shows in the key" {
+  directions = "\u{61c}\u{200e}\u{200f}\u{202a}\u{202b}\u{202c}\u{202d}\u{202e}"
+  isolates = "\u{2066}\u{2067}\u{2068}\u{2069}"
+  line_breaks = "\u{ad}\u{200b}\u{2060}\u{feff}"
+  typed = "12 Main St, Troy NY 12180"
+  for mark in "{directions}{isolates}{line_breaks}".chars {
+    for at in 0..=typed.size { expect is_same("{typed[..at]}{mark}{typed[at..]}", typed) }
+  }
 }
 
 fn digit_groups(text: Str) -> List<Text> {
