@@ -18,6 +18,8 @@
 - Commas, semicolons, parentheses, line ends and a dash between spaces all separate parts. So "12 - 14 Elm St" has the house number 14, and an unrecognized 12.
 - Periods, colons and double quotes are dropped, but a period or a colon between digits stays, and so does a minus sign.
 - A name is printed as it was typed. In the key, the spellings of a type, a prefix or a unit word match, and so do a direction's unless it begins a street's name, so "N St" and "North St" stay different streets.
+- A word from a table may be typed with other accents, apostrophes or hyphens, unless that would give it two meanings.
+- In the key, an ordinal such as 2ème loses its accents, but any other word with a digit keeps them, since 12Å and 12A may be neighbors. Letters such as Ø, Ł and Œ aren't accented ones.
 - An unrecognized line counts in the key, and 62704 and 62704-1234 give different keys.
 - St in the middle of a street's name is kept as St, and reported.
 - A street that would run up to the region with no separator, end in a spelled-out type and leave no city ends at the first type that follows a name, and that's reported. A direction or a prefix is a name here only if that leaves a city of two types. So "12 North Street Lake Forest IL" is split after Street, and "12 North Lake Road MA" stays whole.

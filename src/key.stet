@@ -5,7 +5,7 @@
 import ./digits { digits }
 import ./layout { Layout, Piece }
 import ./numbers { no_numbers_in_joined, number_in, numbers_in }
-import ./synonyms { plain_terms }
+import ./terms { plain_terms, with_plain_ordinal }
 import ./units { needs_no_comma }
 import ./vocabulary { Vocabulary }
 import ./word { Word }
@@ -47,7 +47,9 @@ pub spec fn has_no_number_in_country(piece: Piece) -> Bool {
 
 spec fn numbers_of(piece: Piece) -> [[Int]] { numbers_of_words(piece.words) }
 
-spec fn numbers_of_words(words: [Word]) -> [[Int]] { words.flat_map(word => number_in(word.text)) }
+spec fn numbers_of_words(words: [Word]) -> [[Int]] {
+  words.flat_map(word => number_in(with_plain_ordinal(word.text)))
+}
 
 // `pieces` are in the order of the mailing lines.
 pub fn comparison_key(pieces: [Piece], vocabulary: Vocabulary, layout: Layout) -> Text {
@@ -98,7 +100,7 @@ fn Terms.add(edit self, piece: Piece, vocabulary: Vocabulary) {
 
     is_kept = kept is some((start, end)) and start <= at < end
     if is_name(piece) and not is_kept {
-      @names.push(word.text)
+      @names.push(with_plain_ordinal(word.text))
     } else {
       @done.append(vocabulary.synonyms.folded(@names))
       @done.append(unfolded_terms(word, vocabulary))
@@ -165,8 +167,8 @@ fn unfolded(words: [Word], vocabulary: Vocabulary) -> List<Text> {
 }
 
 fn unfolded_terms(word: Word, vocabulary: Vocabulary) -> List<Text> {
-  claim numbers_in(result) == number_in(word.text)
+  claim numbers_in(result) == number_in(with_plain_ordinal(word.text))
 
   is_alike = word.label == :unit_word and vocabulary.alike_unit_words.has(word.text)
-  if is_alike { ["#"] } else { plain_terms(word.text) }
+  if is_alike { ["#"] } else { plain_terms(with_plain_ordinal(word.text)) }
 }

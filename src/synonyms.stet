@@ -1,60 +1,8 @@
 // The spellings that the key treats as one, whatever their words were taken to mean.
 
-import unicode
-
-import ./digits { digits }
-import ./numbers { number_in, numbers_in, same_number, without_signs }
-import ./tokens { is_number }
+import ./numbers { numbers_in }
+import ./terms { terms_of }
 import ./word_table { TableError }
-
-// Splits a word's text into terms, which have no accents or apostrophes, and no hyphens in names.
-pub fn plain_terms(text: Str) -> List<Text> {
-  claim numbers_in(result) == number_in(text)
-
-  if is_number(text) { return [closed_up(text)] }
-  plain = without_accents(text).replace("'", "").replace("-", " ")
-  prove digits(plain).size == 0
-  terms = plain.words().map(term => copy term)
-  prove every term in terms { digits(term).size == 0 }
-  terms
-}
-
-// 4-B and 4 B are both 4B, but 12-14 and 12--14 aren't 1214.
-fn closed_up(number: Str) -> Text {
-  claim number_in(result) == number_in(number)
-
-  chars = number.char_list()
-  var kept = List<Char>()
-  for at, c in chars {
-    invariant without_signs(kept.map(each => Int(u32(each))))
-      == without_signs(chars[..at].map(each => Int(u32(each))))
-
-    is_minus = c == '-' and at == 0
-    parts_digits = kept.last() is some(previous)
-      and unicode.is_digit(previous)
-      and chars.get(at + 1) is some(next)
-      and unicode.is_digit(next)
-
-    if c is not ' ' | '-' | '#' or is_minus or parts_digits { kept.push(c) }
-  }
-
-  text = Text.from_chars(kept)
-  proof same_number(text, number)
-  text
-}
-
-// Only the accents of Latin, Greek and Cyrillic go, since in other scripts a mark may be a vowel.
-fn without_accents(text: Str) -> Text {
-  claim digits(result).size == 0 or digits(text).size > 0
-
-  if text.is_ascii() { return text }
-
-  unaccented = unicode.nfd(text).char_list().filter(c => c is not '\u{300}'..='\u{36f}')
-  plain = unicode.nfc(Text.from_chars(unaccented))
-
-  // No accent hides a digit today, but Unicode's tables are outside the proof.
-  if is_number(plain) { text } else { plain }
-}
 
 type Phrase = List<Text>
 
@@ -74,12 +22,6 @@ fn phrase_of(spelling: Str) -> Phrase fails TableError {
   claim if succeeds { numbers_in(result).size == 0 }
 
   terms_of(word_table.phrase_of(spelling))
-}
-
-fn terms_of(words: [Text]) -> List<Text> {
-  claim numbers_in(result) == numbers_in(words)
-
-  words.flat_map(text => plain_terms(text))
 }
 
 spec fn has_no_numbers(row: [Phrase]) -> Bool {

@@ -94,10 +94,12 @@ fn without_loose_dashes(word: [Char]) -> [Char] {
   if word is ['-', '0'..='9', ..] { word[..last + 1] } else { word[start..last + 1] }
 }
 
-// Soft hyphens, zero-width spaces and direction marks come along with pasted text. The joiners
-// U+200C and U+200D aren't here, since some scripts spell with them.
+// Soft hyphens, zero-width spaces and direction marks come along with pasted text. The joiners and
+// Mongolian's vowel separator are left out, since some scripts spell with them.
 fn is_invisible(c: Char) -> Bool {
-  c is '\u{ad}' | '\u{200b}' | '\u{200e}' | '\u{200f}' | '\u{202a}'..='\u{202e}' | '\u{feff}'
+  unicode.is_default_ignorable(c)
+    and unicode.category(c) == :format
+    and c is not '\u{200c}' | '\u{200d}' | '\u{180e}'
 }
 
 fn ends_segment(c: Char) -> Bool {

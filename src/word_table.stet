@@ -2,6 +2,7 @@
 
 import ./digits { digits }
 import ./numbers { no_numbers_in_joined, numbers_in }
+import ./terms { may_have_marks, terms_of }
 import ./tokens { is_number }
 
 pub type TableError =
@@ -28,7 +29,8 @@ pub TableError is Shown {
 // A spelling is an abbreviation if its row has a longer one.
 type Entry { standard: Text, is_abbreviation: Bool }
 
-// A spelling may be a phrase of several tokens, such as NEW YORK.
+// A spelling may be a phrase of several tokens, such as NEW YORK. It's also found with other
+// accents, apostrophes or hyphens, so that what the key ignores can't change an address's reading.
 pub type WordTable { entries: Map<List<Text>, Entry>, longest_phrase: Size }
   claim every phrase, entry in @entries {
     digits(phrase.join(" ")).size == 0 and digits(entry.standard).size == 0
@@ -46,13 +48,41 @@ pub fn WordTable.new(rows: [List<Text>]) -> WordTable fails TableError {
         fail :two_meanings(spelling)
       }
 
-      is_abbreviation = phrases.any(other => other.join(" ").size > spelling.size)
+      is_abbreviation = phrases.any(other => other.join(" ").char_count() > spelling.char_count())
       entries[phrase] = Entry { standard, is_abbreviation }
       longest_phrase = max(longest_phrase, phrase.size)
     }
   }
 
-  WordTable { entries, longest_phrase }
+  var words = WordTable { entries, longest_phrase }
+  words.add_spellings(phrase => terms_of(phrase))
+  words
+}
+
+// Lets each spelling be typed another way too, unless that has a meaning already or could have two.
+fn WordTable.add_spellings(edit self, respelled: pure fn([Text]) -> List<Text>) {
+  var meanings = Map<List<Text>, List<Entry>>()
+  for phrase, entry in @entries { meanings.get_or_insert(respelled(phrase), []).push(entry) }
+
+  for phrase, found in meanings {
+    [entry, ..] = found else panic("each phrase has an entry that it came from")
+    is_clear = not @entries.has(phrase) and found.all(other => other.standard == entry.standard)
+    if is_clear and not phrase.is_empty() and not is_number(phrase.join(" ")) {
+      @entries[phrase] = entry
+      @longest_phrase = max(@longest_phrase, phrase.size)
+    }
+  }
+}
+
+fn WordTable.entry(self, phrase: [Text]) -> read Entry? {
+  claim if result is some(entry) {
+    digits(phrase.join(" ")).size == 0 and digits(entry.standard).size == 0
+  }
+
+  if phrase.size > @longest_phrase { return none }
+  if @entries.get(phrase) is some(entry) { return entry }
+  if not phrase.any(token => may_have_marks(token)) or is_number(phrase.join(" ")) { return none }
+  @entries.get(terms_of(phrase))
 }
 
 pub fn phrase_of(spelling: Str) -> List<Text> fails TableError {
@@ -72,19 +102,17 @@ pub fn WordTable.standard(self, phrase: [Text]) -> Text? {
   claim if result is some(text) { digits(text) == digits(phrase.join(" ")) }
   claim if result is some(text) { digits(text).size == 0 }
 
-  @entries.get(phrase)?.standard
+  @entry(phrase)?.standard
 }
 
-pub fn WordTable.has(self, phrase: [Text]) -> Bool {
-  phrase.size <= @longest_phrase and @entries.has(phrase)
-}
+pub fn WordTable.has(self, phrase: [Text]) -> Bool { @entry(phrase) is not none }
 
 pub fn WordTable.are_synonyms(self, a: [Text], b: [Text]) -> Bool {
   @has(a) and @standard(a) == @standard(b)
 }
 
 pub fn WordTable.is_abbreviation(self, phrase: [Text]) -> Bool {
-  @entries.get(phrase) is some(entry) and entry.is_abbreviation
+  @entry(phrase) is some(entry) and entry.is_abbreviation
 }
 
 // Returns the number of tokens in the longest spelling that `run` starts with.

@@ -10,6 +10,15 @@ test "any spelling finds the standard form" {
   expect regions().standard(run_of("West")) is none
 }
 
+test "accents, apostrophes and hyphens don't matter, unless they tell two rows apart" {
+  words = WordTable.new([["HI", "Hawaii"], ["IDF", "Île-de-France"], ["A", "Côte"], ["B", "Côté"]])
+  expect words.standard(run_of("Hawaiʻi")) == "HI"
+  expect words.match_end(run_of("Paris Ile de France")) == 3
+  expect words.standard(run_of("Côté")) == "B"
+  expect words.standard(run_of("Cote")) is none
+  expect not WordTable.new([["Málaga", "Malaga"]]).is_abbreviation(run_of("Malaga"))
+}
+
 test "the longest spelling is the one that matches" {
   expect regions().match_end(run_of("Elkins West Virginia")) == 2
   expect regions().match_start(run_of("Virginia Beach")) == 1

@@ -217,7 +217,7 @@ test "leaving out accents, or adding them, doesn't change an address's key" (see
       plain = Text.from_chars(unicode.nfd(typed).chars.filter(c => c.utf8_size() != 2))
       key = abroad.country.tidy(typed).key
       expect abroad.country.tidy(plain).key == key
-      expect abroad.country.tidy(plain.replace("o", "ô")).key == key
+      expect abroad.country.tidy(plain.replace("on", "ôn")).key == key
     }
   }
 }
