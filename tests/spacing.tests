@@ -1,4 +1,5 @@
 import ./countries { britain, mailed, usa }
+import ./full_tables { full_usa }
 
 test "a unit word is split from its number" {
   expect mailed(usa(), "1 Elm St {each("Apt04b", "Apartment-04B", "Apt No. 04B")}")
@@ -14,4 +15,13 @@ test "a number that starts like a unit word is left whole" {
 test "a comma doesn't part a street from its direction" {
   expect mailed(usa(), "1 Elm St., N.W., Washington, DC") == "1 ELM ST NW / WASHINGTON DC"
   expect mailed(usa(), "1 Elm St, Oak Park, NE") == "1 ELM ST / OAK PARK NE"
+}
+
+test "initials may have spaces between them" {
+  expect mailed(usa(), "P. O. Box 7, Washington, D. C. 20001") == "PO BOX 7 / WASHINGTON DC 20001"
+}
+
+test "a hyphen may join a unit word to its letter, and a box's number may touch its word" {
+  expect mailed(full_usa(), "1 Elm St Apt-B, Lee") == "1 ELM ST APT B / LEE"
+  expect mailed(full_usa(), "PO Box7, Lee") == "PO BOX 7 / LEE"
 }
