@@ -25,3 +25,27 @@ test "a hyphen may join a unit word to its letter, and a box's number may touch 
   expect mailed(full_usa(), "1 Elm St Apt-B, Lee") == "1 ELM ST APT B / LEE"
   expect mailed(full_usa(), "PO Box7, Lee") == "PO BOX 7 / LEE"
 }
+
+test "however its initials and its number are spaced, an address reads the same" {
+  country = full_usa()
+  gap = each("", ".", ". ", " ")
+  (word, number) = each(
+    ("P{gap}O Box", "7"),
+    ("Post Office Box", "7B"),
+    ("1 Elm St Apt", "4"),
+    ("1 Elm St Suite", "B"),
+  )
+
+  // With no hyphen, a letter would be part of the word.
+  joint = each(" ", "-", " #", if number == "B" { "#" } else { "" })
+  for region in ["D{gap}C", "N{gap}Y", "W{gap}V"] {
+    address = country.tidy("{word}{joint}{number}, Washington, {region} 20001, U{gap}S{gap}A")
+    start = if word.ends_with("Box") { "PO Box" } else { word }
+    plain = country.tidy("{start} {number}, Washington {region.replace(" ", "")} 20001, USA")
+    expect address.text == plain.text and address.key == plain.key and address.doubts == []
+  }
+}
+
+test "N E isn't taken for Nebraska" {
+  expect full_usa().tidy("1 Elm St N E 68102").doubts.has(:missing(:region))
+}
