@@ -18,6 +18,7 @@
 - Commas, semicolons, parentheses, line ends and a dash between spaces all separate parts. So "12 - 14 Elm St" has the house number 14, and an unrecognized 12.
 - Periods, colons and double quotes are dropped, but a period or a colon between digits stays, and so does a minus sign.
 - A name is printed as it was typed. In the key, the spellings of a type, a prefix or a unit word match, and so do a direction's unless it begins a street's name, so "N St" and "North St" stay different streets.
+- A box word, a region or the country's name may be typed as initials with spaces, as in "P. O. Box" and "D. C.". A direction may not, since "12 N E St" is North E Street.
 - A word from a table may be typed with other accents, apostrophes or hyphens, unless that would give it two meanings.
 - In the key, an ordinal such as 2ème loses its accents, but any other word with a digit keeps them, since 12Å and 12A may be neighbors. Letters such as Ø, Ł and Œ aren't accented ones.
 - An unrecognized line counts in the key, and 62704 and 62704-1234 give different keys.

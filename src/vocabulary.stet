@@ -53,14 +53,17 @@ pub fn Vocabulary.new(tables: Tables) -> Vocabulary fails TableError {
     standard else fail TableError.not_a_unit_word(spelling)
   })
 
+  directions = WordTable(tables.directions)
+  country_names = WordTable([tables.country_names].filter(row => not row.is_empty()))
+
   Vocabulary {
     street_types: WordTable(tables.street_types),
-    directions: WordTable(tables.directions),
+    directions,
     unit_words,
     alike_unit_words,
-    box_words: WordTable(with_number_signs(tables.box_words)),
-    regions: WordTable(tables.regions),
-    country_names: WordTable([tables.country_names].filter(row => not row.is_empty())),
+    box_words: WordTable(with_number_signs(tables.box_words)).with_initials(directions),
+    regions: WordTable(tables.regions).with_initials(directions),
+    country_names: country_names.with_initials(directions),
     name_prefixes: WordTable(tables.name_prefixes),
     synonyms: Synonyms(
       tables.street_types + tables.directions + tables.name_prefixes + tables.unit_words

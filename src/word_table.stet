@@ -5,6 +5,9 @@ import ./numbers { no_numbers_in_joined, numbers_in }
 import ./terms { may_have_marks, terms_of }
 import ./tokens { is_number }
 
+// As in USA and NSW.
+const most_initials = 3
+
 pub type TableError =
   | empty_row
   | blank_spelling
@@ -57,6 +60,19 @@ pub fn WordTable.new(rows: [List<Text>]) -> WordTable fails TableError {
   var words = WordTable { entries, longest_phrase }
   words.add_spellings(phrase => terms_of(phrase))
   words
+}
+
+// Lets a short first word be typed as initials with spaces, as in "P. O. Box" and "D. C.". That
+// isn't done for a direction, since the N E of "Elm St N E" is no region.
+pub fn WordTable.with_initials(take self, directions: WordTable) -> WordTable {
+  @add_spellings(phrase => match phrase {
+    [first, ..] if first.char_count() <= most_initials and not directions.has(phrase) => {
+      first.char_list().map(c => "{c}") + phrase[1..]
+    }
+    else => phrase
+  })
+
+  self
 }
 
 // Lets each spelling be typed another way too, unless that has a meaning already or could have two.
