@@ -81,3 +81,13 @@ test "leaving out the comma after any unit changes nothing, or else brings a dou
     expect is_unchanged or not without.doubts.is_empty()
   }
 }
+
+test "a letter between a box and its city is reported" {
+  expect doubts_of("PO Box 7 B Troy NY 12180")
+    == "B was read as part of the city's name, but could be a post office box's number"
+}
+
+test "a second number before a street's name is reported" {
+  expect doubts_of_street(each("12- 14 Elm St", "12 -14 Elm St"))
+    .ends_with("14 was read as part of the street's name, but could be the house number")
+}
