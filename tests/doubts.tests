@@ -91,3 +91,15 @@ test "a second number before a street's name is reported" {
   expect doubts_of_street(each("12- 14 Elm St", "12 -14 Elm St"))
     .ends_with("14 was read as part of the street's name, but could be the house number")
 }
+
+test "a stray number or letter beside a number is never taken for a name with no doubt" {
+  stray = each("B", "14", "14B", "#4", "-14")
+  typed = each("12 _ Elm St, Troy", "12 Elm St Apt 4 _ Troy", "PO Box 7 _ Troy", "12 Elm St _ Troy")
+  address = usa().tidy("{typed.replace("_", stray)} NY 12180")
+
+  is_in_name = address.words.any(word => {
+    word.label is :street_name | :city and word.text is not "ELM" | "TROY"
+  })
+
+  expect not is_in_name or not address.doubts.is_empty()
+}
