@@ -3,7 +3,6 @@
 ## Open questions
 - "12 North Lake Shore Drive Chicago IL" and "12 North Lake Street Forest VA" are read as the street North Lake, so they get a doubt and not the key that they have with a comma. Is that enough? Nothing tells them from "12 North Street Salt Lake City UT" and "12 North Street Lake Forest IL", which rule 5 keeps apart from N Street.
 - Does a street "leave no city" if a spelled-out region or a later line could stand in for one? The stand-in wins only if the split would give just the last type. So "12 Oak Park Avenue New York" keeps its city, and "12 Oak Street Lake Forest Illinois" is split.
-- Should "PO Box 7 B Salem" be reported, as "Apt 4 B Salem" is? It isn't, since only a city after a street or a unit was asked for.
 
 ## Rules that must always hold
 1. Tidying a tidied address changes neither its lines nor its key.
@@ -24,7 +23,8 @@
 - An unrecognized line counts in the key, and 62704 and 62704-1234 give different keys.
 - St in the middle of a street's name is kept as St, and reported.
 - A street that would run up to the region with no separator, end in a spelled-out type and leave no city ends at the first type that follows a name, and that's reported. A direction or a prefix is a name here only if that leaves a city of two types. So "12 North Street Lake Forest IL" is split after Street, and "12 North Lake Road MA" stays whole.
-- A city that follows a street or a unit with no separator is reported if it holds a unit word or begins with a lone letter.
+- A city that follows a street, a unit or a box with no separator is reported if it holds a unit word or begins with a number or a lone letter.
+- A number or a lone letter that begins a street's name of several words is reported, as in "12 14 Elm St" and "12 8 Mile Rd". An ordinal isn't.
 - An alike unit word, such as Apt, is reported if it's read as part of a street's name or as the start of a city's.
 - A final number of four or more digits, with at most one hyphen, is the postal code even if it fits no pattern, and is reported. That needs a line order with the code just after the region, the region just before the number, and no valid code. A house number doesn't count as a valid code.
 - A first number that stands alone before a street with a type and no number, as in "12345, Elm St", is the house number and not the postal code.

@@ -1,7 +1,7 @@
 // Looks over a finished reading for the choices that could have gone another way.
 
 import ./layout { Layout, Part, Piece }
-import ./tokens { is_identifier, is_lone_letter, is_number }
+import ./tokens { is_identifier, is_lone_letter, is_number, is_plain_number }
 import ./vocabulary { Vocabulary }
 import ./word { Label, Word, joined }
 
@@ -54,8 +54,10 @@ pub fn find_doubts(pieces: [Piece], vocabulary: Vocabulary, layout: Layout) -> L
           for word in piece.words { doubts.push(:ambiguous(word, :region)) }
         }
 
-        if not piece.starts_segment and pieces.get(at - 1)?.part is some(:street | :unit) {
-          doubts += unit_doubts(piece.words, vocabulary)
+        before = pieces.get(at - 1)?.part
+        if not piece.starts_segment and before is some(:street | :unit | :box) {
+          number: Label = if before == :box { :box_number } else { :unit_number }
+          doubts += unit_doubts(piece.words, number, vocabulary)
         } else if piece.words.first() is some(word)
             and word.label == :city
             and vocabulary.is_alike_unit_word(word.typed) {
@@ -122,14 +124,15 @@ fn other_label_of_name(street: [Word], at: Size, type_at: Int?, vocabulary: Voca
   is_before_name = street.get(at + 1)?.label == :street_name
   is_after_name = street.get(at - 1)?.label == :street_name
   is_outermost = at == 0 or at == street.size - 1
+  may_end_house_number = is_lone_letter(word.text) or is_plain_number(word.text)
   follows_name_and_type = type_at == at - 1 and street.get(at - 2)?.label == :street_name
 
   if is_outermost and vocabulary.directions.has(word.typed) { return :direction }
   if is_before_name and vocabulary.name_prefixes.has(word.typed) { return :name_prefix }
   if type_at is none and vocabulary.street_types.has(word.typed) { return :street_type }
-  if vocabulary.is_alike_unit_word(word.typed) { return :unit_word }
+  if word.text == "#" or vocabulary.is_alike_unit_word(word.typed) { return :unit_word }
   if follows_name_and_type { return :unit_number }
-  if at == 0 and is_before_name and is_lone_letter(word.text) { return :house_number }
+  if at == 0 and is_before_name and may_end_house_number { return :house_number }
   if at == street.size - 1 and is_after_name and is_number(word.text) { return :house_number }
   none
 }
@@ -158,17 +161,18 @@ fn is_end_unclear(street: [Word], next: Piece, vocabulary: Vocabulary) -> Bool {
     or later_words.count(word => vocabulary.street_types.has(word.typed)) > 1
 }
 
-// With no comma before it, a city may have taken in a unit or its letter, as in "Elm St Rear Salem"
-// or "Apt 4 B Salem". They're only reported, since Front Royal and N Las Vegas are real cities.
-fn unit_doubts(city: [Word], vocabulary: Vocabulary) -> List<Doubt> {
+// With no comma before it, a city may have taken in a unit or the end of a number, as in "Elm St
+// Rear Salem" or "Apt 4 B Salem". They're only reported, since Front Royal and N Las Vegas are real
+// cities.
+fn unit_doubts(city: [Word], number: Label, vocabulary: Vocabulary) -> List<Doubt> {
   typed = city.map(word => word.typed.join(" "))
 
   var doubts = List<Doubt>()
   for at, word in city {
     if vocabulary.unit_words.starts(typed[at..]) {
       doubts.push(:ambiguous(word, :unit_word))
-    } else if at == 0 and is_lone_letter(typed[at]) {
-      doubts.push(:ambiguous(word, :unit_number))
+    } else if at == 0 and is_identifier(typed[at]) {
+      doubts.push(:ambiguous(word, number))
     }
   }
 
