@@ -74,6 +74,13 @@ test "a unit with no number may follow another unit" {
     == "12 MAIN ST APT 4 REAR\nCHICAGO IL 60606"
 }
 
+test "a unit with no number may come before another unit, or after a numbered street" {
+  expect full_usa().tidy("12 Lake Rd, Rear, Apt 4, Chicago IL 60606").text
+    == "12 LAKE RD REAR APT 4\nCHICAGO IL 60606"
+  expect full_usa().tidy("12 E 5th, Upper, Chicago IL 60606").text
+    == "12 E 5TH UPPR\nCHICAGO IL 60606"
+}
+
 test "a unit word that names a street isn't a unit" {
   street = each("12 Front", "12 N Front", "12 1/2 N Front", "12 Lake Side")
   expect not full_usa().tidy("{street}, Troy NY").words.any(word => word.label == :unit_word)
