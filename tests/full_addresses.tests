@@ -263,6 +263,23 @@ test "St isn't Saint before a number" {
   expect full_usa().tidy("12 North St B, Salem MA 01970").lines()[0].ends_with(" ST B")
 }
 
+test "a unit with no number is read wherever it stands among the units" (seed: u64) {
+  var rng = random.new(seed)
+  country = full_usa()
+  (bare, next) = ("REAR; UPPR|Upper; BSMT|Basement", "; APT 4; STE B|Suite B; APT PH; FRNT|Front")
+  for _ in 0..20 {
+    line: List<Text> = [houses, "{streets}; LAKE RD|Lake Road", "; BLDG 3", bare, next]
+    expect_standard_lines(country, Form { lines: [line, [cities, states, codes]] }, edit rng)
+
+    untyped = Form { lines: [[houses, "E 5TH; NW 42ND", bare], [cities, states, codes]] }
+    drawn = untyped.draw(edit rng)
+    key = country.tidy(drawn.standard()).key
+    address = country.tidy(drawn.typed([" ", ", "], [", "], edit rng))
+    expect address.key == key and not address.doubts.has(:left_as_typed)
+    expect address.words.first()?.label == :house_number
+  }
+}
+
 fn locality_of(address: Address) -> List<Text> {
   words = address.words.filter(word => word.label is :city | :region | :postal_code)
   words.map(word => "{word.text}:{word.label.name}")
