@@ -32,7 +32,8 @@
 - A line of numbers and lone letters, such as 4B, is never the city. With no unit word, it's unrecognized.
 - The country's name is read if it's last and follows a separator, a number or a region, or if it stands between the region and a final postal code. A final city that ends in it, as "Paris France" and "Fort de France" do, is printed whole and reported, and the key leaves the name out.
 - With no other city, a region that's spelled out, such as New York, is read as the city, and reported.
-- A unit word with no number, such as Bsmt, is a unit if a separator follows it, and it stands alone or follows a numbered unit, a house number that comes after its street, or a street's type. A road's number and a direction may follow that type, as in "Hwy 66 W Bsmt".
+- A unit word with no number, such as Bsmt, is a unit if a separator or another unit follows it, and it begins its segment or follows a unit, a house number that comes after its street, or a street's type. A road's number and a direction may follow that type, as in "Hwy 66 W Bsmt".
+- The B of "Apt 4 B" and the PH of "Apt PH" are the unit's if a separator or another unit follows them. A number may follow the B too.
 - Two letters after a unit word are the region if they spell one, other words come before them in their segment, and it's the one before the postal code or the last of several. So "Cedar Key FL" has no unit. That doesn't apply to an alike unit word, as in "12 Main St Apt NE 68102".
 - If the line order has a unit, several units keep the order that they were typed in, and numbered ones do in the key too. "2nd Floor" doesn't match "Floor 2".
 - A unit that may be taken for part of the city, such as Rear, Apt PH or Apt N, stays between the street and the city in the key. So if it's typed somewhere else, the key does depend on their split.

@@ -47,12 +47,23 @@ pub fn mark_units(edit draft: Draft, vocabulary: Vocabulary, layout: Layout) {
 
     if may_end_city { return none }
 
-    rest = run[at..]
-    is_bare_unit = vocabulary.unit_words.has(rest)
-      and not vocabulary.regions.has(rest)
-      and may_precede_bare_unit(run[..at], run == after_number, vocabulary, layout)
+    if unit_size(run, at, vocabulary) is some(size) { return size }
 
-    if is_bare_unit { rest.size } else { unit_size(run, at, vocabulary) }
+    rest = run[at..]
+    size = try vocabulary.unit_words.match_start(rest)
+    if vocabulary.regions.has(rest[..size]) or not is_end_or_unit(rest[size..], vocabulary) {
+      return none
+    }
+
+    // This word has no number. There may be two such in a row, as in "Upper Front".
+    earlier = at - (vocabulary.unit_words.match_end(run[..at]) else 0)
+
+    // This only matters near the run's start, and comparing runs at every word would be slow.
+    follows_number = earlier <= 2 and run == after_number
+    is_in_place = may_precede_bare_unit(run[..at], follows_number, vocabulary, layout)
+      or may_precede_bare_unit(run[..earlier], follows_number, vocabulary, layout)
+
+    if is_in_place { size } else { none }
   })
 }
 
@@ -90,16 +101,20 @@ fn unit_size(run: [Text], at: Size, vocabulary: Vocabulary) -> Size? {
 fn takes_ordinal(before: [Text], rest: [Text], size: Size, vocabulary: Vocabulary) -> Bool {
   require size <= rest.size
 
-  if before.is_empty() or numbered_size(rest, vocabulary.unit_words, vocabulary) is none {
-    return true
+  if before.is_empty() { return true }
+
+  start = before.size - (vocabulary.directions.match_end(before) else 0)
+  lacks_name = start <= 2 and before[..start].all(token => is_plain_number(token))
+
+  // West could be the street's name in "12 West 2nd Floor", but W is no name.
+  if numbered_size(rest, vocabulary.unit_words, vocabulary) is none {
+    return not (lacks_name and vocabulary.directions.is_abbreviation(before[start..]))
   }
 
-  start = before[..before.size - (vocabulary.directions.match_end(before) else 0)]
-  is_street_name = start.size <= 2 and start.all(token => is_plain_number(token))
   has_own_number = vocabulary.is_alike_unit_word(rest[..size])
     or (rest.get(size) is some(next) and is_plain_number(next))
 
-  not is_street_name and not has_own_number
+  not lacks_name and not has_own_number
 }
 
 // A word such as Rear needs no number if it stands alone, or follows another unit or a whole
@@ -162,7 +177,7 @@ fn numbered_size(run: [Text], words: WordTable, vocabulary: Vocabulary) -> Size?
   has_letter = rest is [number, letter, ..]
     and is_number(number)
     and is_lone_letter(letter)
-    and (may_follow_letters(rest[2..], vocabulary)
+    and (is_end_or_unit(rest[2..], vocabulary)
       or (rest.get(2) is some(next) and is_plain_number(next)))
 
   has_fraction = rest is [number, fraction, ..] and is_number(number) and is_fraction(fraction)
@@ -171,13 +186,14 @@ fn numbered_size(run: [Text], words: WordTable, vocabulary: Vocabulary) -> Size?
   first = try rest.first()
   is_code = is_letter_pair(first)
     and not vocabulary.street_types.has([first])
-    and may_follow_letters(rest[1..], vocabulary)
+    and is_end_or_unit(rest[1..], vocabulary)
 
   if is_identifier(first) or is_code { size + 1 } else { none }
 }
 
-// Letters such as B and PH could begin a name, unless their segment ends or another unit follows.
-fn may_follow_letters(rest: [Text], vocabulary: Vocabulary) -> Bool {
+// Whether the segment ends here or another unit begins. Anywhere else, B, PH and Rear could be the
+// start of a name.
+fn is_end_or_unit(rest: [Text], vocabulary: Vocabulary) -> Bool {
   first = rest.first() else return true
   words = vocabulary.unit_words
   if looks_ordinal(first) { return words.starts(rest[1..]) }

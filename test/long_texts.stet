@@ -23,8 +23,9 @@ fn main() -> u8 {
   }
 
   country = Country(tables, [[:house_number, :street, :unit], [:city, :region, :postal_code]])
-  for stretch in stretches {
-    typed = "12 {stretch.repeat(text_size / stretch.size)}"
+  shapes = stretches.map(stretch => ("12", stretch)) + [("12,", "Rear Apt 4 ")]
+  for (house, stretch) in shapes {
+    typed = "{house} {stretch.repeat(text_size / stretch.size)}"
     start = Clock.monotonic()
     address = country.tidy(typed)
     took = Clock.monotonic() - start
