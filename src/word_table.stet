@@ -77,15 +77,18 @@ pub fn WordTable.with_initials(take self, directions: WordTable) -> WordTable {
 
 // Lets each spelling be typed another way too, unless that has a meaning already or could have two.
 fn WordTable.add_spellings(edit self, respelled: pure fn([Text]) -> List<Text>) {
-  var meanings = Map<List<Text>, List<Entry>>()
-  for phrase, entry in @entries { meanings.get_or_insert(respelled(phrase), []).push(entry) }
+  listed = copy @entries
+  var meanings = Map<List<Text>, Set<Text>>()
+  for phrase, entry in listed {
+    meanings.get_or_insert(respelled(phrase), Set()).add(entry.standard)
+  }
 
-  for phrase, found in meanings {
-    [entry, ..] = found else panic("each phrase has an entry that it came from")
-    is_clear = not @entries.has(phrase) and found.all(other => other.standard == entry.standard)
-    if is_clear and not phrase.is_empty() and not is_number(phrase.join(" ")) {
-      @entries[phrase] = entry
-      @longest_phrase = max(@longest_phrase, phrase.size)
+  for phrase, entry in listed {
+    other = respelled(phrase)
+    is_clear = not listed.has(other) and meanings.get(other)?.size == 1
+    if is_clear and not other.is_empty() and not is_number(other.join(" ")) {
+      @entries[other] = entry
+      @longest_phrase = max(@longest_phrase, other.size)
     }
   }
 }
