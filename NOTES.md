@@ -3,6 +3,13 @@
 ## Open questions
 - "12 North Lake Shore Drive Chicago IL" and "12 North Lake Street Forest VA" are read as the street North Lake, so they get a doubt and not the key that they have with a comma. Is that enough? Nothing tells them from "12 North Street Salt Lake City UT" and "12 North Street Lake Forest IL", which rule 5 keeps apart from N Street.
 - Does a street "leave no city" if a spelled-out region or a later line could stand in for one? The stand-in wins only if the split would give just the last type. So "12 Oak Park Avenue New York" keeps its city, and "12 Oak Street Lake Forest Illinois" is split.
+- Should the tables say which unit words take no number? Today nothing tells "Rear #4" from "Trailer #4", so it's read as REAR 4, with no doubt, and doesn't match "Rear, #4". That and "Rear, 2nd Floor" are left as typed. Such a list wouldn't settle "12 Main St, Cedar Key, 32625" or "12 Main Street Trailer Salem", which are left as typed too, or "12 E Stop 11 Rd", which loses its street and is reported. Those would need the words taken out of the table of unit words.
+- Should numbers that are written differently match? "12 1/2", "12-1/2" and "12½" get three keys, and nor does "Hwy-66" match "Hwy 66", or "5th" match "Fifth". None is reported. Matching them would give up the proof that each number stays whole in the key.
+- Should a type that ends a word count, so that "Hauptstr." matches "Hauptstraße"? It doesn't, and that isn't reported, so German and Dutch duplicates are missed.
+- Should the tables list a house number's suffixes? Without them, "12 bis, Grande Rue" has the street BIS, and is reported.
+- Is a doubt enough where a number could be either of two parts? The house number is misread in "012, 17 Avenue SW" and "#12 Elm St Apt 4". With no postal code typed, the road's number is taken for one in "12 County Road 12345, Salem MA", where the only doubt is a missing region.
+- Should a spelled-out region before the postal code beat one after it? It doesn't, so that "Port Washington 11050, New York" is right. But "Miami Florida 33101, Florida" gets the city MIAMI FLORIDA, with no doubt.
+- Should a slash or a bar between spaces separate parts? It's kept as a word, with no doubt, so "12 Elm St / Salem" misses its duplicate.
 
 ## Rules that must always hold
 1. Tidying a tidied address changes neither its lines nor its key.
@@ -21,7 +28,7 @@
 - A word from a table may be typed with other accents, apostrophes or hyphens, unless that would give it two meanings.
 - In the key, an ordinal such as 2ème loses its accents, but any other word with a digit keeps them, since 12Å and 12A may be neighbors. Letters such as Ø, Ł and Œ aren't accented ones.
 - An unrecognized line counts in the key, and 62704 and 62704-1234 give different keys.
-- St in the middle of a street's name is kept as St, and reported.
+- St in the middle of a street's name, or before a final number or letter, is never read as Saint. It's reported if it isn't the type.
 - A street that would run up to the region with no separator, end in a spelled-out type and leave no city ends at the first type that follows a name, and that's reported. A direction or a prefix is a name here only if that leaves a city of two types. So "12 North Street Lake Forest IL" is split after Street, and "12 North Lake Road MA" stays whole.
 - A city that follows a street, a unit or a box with no separator is reported if it holds a unit word or begins with a number or a lone letter.
 - A number or a lone letter that begins a street's name of several words is reported, as in "12 14 Elm St" and "12 8 Mile Rd". An ordinal isn't.
@@ -39,4 +46,4 @@
 - A unit that may be taken for part of the city, such as Rear, Apt PH or Apt N, stays between the street and the city in the key. So if it's typed somewhere else, the key does depend on their split.
 - "#" before the address's only number marks the house number. "#" or "No." between a unit word and its number is dropped.
 - Numbers that fill the rest of a segment after a box's are part of it, as in "Postfach 12 34 56". A fraction is part of the unit before it.
-- A street type has to be a word of its own, so "Hauptstr." doesn't match "Hauptstraße".
+- A street type has to be a word of its own.

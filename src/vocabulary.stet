@@ -7,7 +7,7 @@ import ./tokens
 import ./word_table { TableError, WordTable }
 
 // Each row is a standard form and then its other spellings, as in ["AVE", "Avenue", "Av"].
-// Case and periods don't matter, and a spelling may be several words.
+// Case, periods, accents, apostrophes and hyphens don't matter. A spelling may be several words.
 pub data Tables {
   street_types: List<List<Text>> = [],
   directions: List<List<Text>> = [],
