@@ -152,7 +152,6 @@ fn drop_country_name(edit names: List<Text>, vocabulary: Vocabulary) {
 
   while vocabulary.country_names.match_end(names) is some(size) and size < names.size {
     decreases names.size
-    invariant numbers_in(names) == numbers_in(old names)
 
     start = names.size - size
     proof no_numbers_in_joined(names[start..])

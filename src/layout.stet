@@ -205,6 +205,8 @@ proof fn sorting_keeps_typed_order(
 
   a = sorted.filter(each => each.piece.part == part)
   b = typed.filter(each => each.piece.part == part)
+
+  // Both lists are sorted, and one is a permutation of the other, so they're equal.
   prove a.sorted(goes_before)
   prove every i in 1..b.size { b[i - 1].typed_at < b[i].typed_at }
   prove every each in b { layout.places.get(part) == each.place }

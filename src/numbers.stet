@@ -31,7 +31,7 @@ pub proof fn same_number(a: [u8], b: [u8]) {
 
   // So they both have one, or neither does.
   digits_by_codes(b)
-  signs_are_not_digits(utf8_chars(b))
+  signs_are_not_digits(utf8_chars(b))  // This mirrors the step for `a`.
 }
 
 spec fn digit_codes(codes: [Int]) -> [Int] { codes.filter(code => '0' <= code <= '9') }
@@ -51,6 +51,6 @@ proof fn digits_by_codes(text: [u8]) {
     digits_by_codes(text[width..])
 
     // The first character is a digit just if its bytes hold one.
-    prove digits(text[..width]).size == digit_codes([utf8_point(text, 0)]).size by { cases width }
+    prove digits(text[..width]).size == digit_codes([utf8_point(text, 0)]).size
   }
 }
