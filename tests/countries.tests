@@ -89,6 +89,27 @@ pub fn in_us_order(tables: Tables) -> Country {
 
 pub fn realistic_usa() -> Country { in_us_order(realistic_tables()) }
 
+// No word here has two meanings, except for FL.
+pub fn plain_tables() -> Tables {
+  Tables {
+    street_types: [["ST", "Street"], ["HWY", "Highway"]],
+    unit_words: [
+      ["APT", "Apartment"],
+      ["STE", "Suite"],
+      ["FL", "Floor"],
+      ["TRLR", "Trailer"],
+      ["BSMT", "Basement"],
+      ["REAR"],
+    ],
+    regions: [["FL", "Florida"], ["MA"], ["NY", "New York"], ["WA", "Washington"]],
+    postal_codes: ["99999"],
+  }
+}
+
+pub fn plain_usa() -> Country { in_us_order(plain_tables()) }
+
+pub fn in_salem(start: Str) -> postal.Address { plain_usa().tidy("{start}, Salem MA 01970") }
+
 pub fn britain() -> Country {
   postal_codes: List<Text> = ["A9 9AA", "A99 9AA", "A9A 9AA", "AA9 9AA", "AA99 9AA", "AA9A 9AA"]
   tables = Tables { ..english(), postal_codes }
