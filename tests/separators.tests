@@ -1,4 +1,9 @@
-import ./countries { plain_usa }
+import postal { Country }
+import random
+
+import ./abroad { all_abroad }
+import ./countries { plain_usa, realistic_usa }
+import ./whole_addresses { drawn_address, typed_somehow }
 
 test "bars, bullets, and middle dots or slashes between spaces separate parts" {
   address = plain_usa().tidy(
@@ -23,4 +28,49 @@ test first_line {
   "12 Paral·lel St"       => "12 PARAL·LEL ST"
   "c/o Acme, 12 Elm St"   => "C/O ACME"
   "c / o Acme, 12 Elm St" => "C / O ACME"
+}
+
+test "an address reads the same with other separators in place of its commas" (seed: u64) {
+  var rng = random.new(seed)
+  var samples = List<(Country, Text)>()
+  samples.push((realistic_usa(), typed_somehow(drawn_address(edit rng), edit rng)))
+  for abroad in all_abroad() {
+    samples.push((abroad.country, abroad.form.draw(edit rng).typed([" ", ", "], [", "], edit rng)))
+  }
+
+  for (country, typed) in samples {
+    address = country.tidy(typed)
+    for mark in ["|", " | ", "•", " • ", " · ", "\u{a0}·\t"] {
+      expect country.tidy(typed.replace(", ", mark)) == address
+    }
+  }
+}
+
+test "bars or bullets in place of commas never change the key of any text" (parts: List<Text>) {
+  country = plain_usa()
+  key = country.tidy(parts.join(",")).key
+  for mark in ["|", "•"] { expect country.tidy(parts.join(mark)).key == key }
+}
+
+test "a slash between spaces is a comma, unless it's between two numbers or two lone letters" {
+  country = plain_usa()
+  kinds = [("number", "4 012B 2nd 4½ ½ ٤"), ("letter", "c É o."), ("word", "Elm N.W. Apt ,")]
+  (left_kind, lefts) = each(kinds)
+  (right_kind, rights) = each(kinds)
+  for left in lefts.words() {
+    for right in rights.words() {
+      words = country.tidy("Acme {left} /  {right} Oak").words
+      if left_kind == right_kind and left_kind != "word" {
+        expect words.any(word => word.typed.has("/"))
+      } else {
+        expect words == country.tidy("Acme {left}, {right} Oak").words
+      }
+    }
+  }
+}
+
+test "a slash or a middle dot stays if it lacks a space on either side" {
+  mark = each("/", "·")
+  typed = each("Elm_Oak", "Elm_ Oak", "Elm _Oak", "C._ Mayor", "_ Oak", "Elm _").replace("_", mark)
+  expect plain_usa().tidy(typed).key.contains(mark)
 }
