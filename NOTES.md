@@ -9,7 +9,6 @@
 - Should the tables list a house number's suffixes? Without them, "12 bis, Grande Rue" has the street BIS, and is reported.
 - Is a doubt enough where a number could be either of two parts? The house number is misread in "012, 17 Avenue SW" and "#12 Elm St Apt 4". With no postal code typed, the road's number is taken for one in "12 County Road 12345, Salem MA", where the only doubt is a missing region.
 - Should a spelled-out region before the postal code beat one after it? It doesn't, so that "Port Washington 11050, New York" is right. But "Miami Florida 33101, Florida" gets the city MIAMI FLORIDA, with no doubt.
-- Should a slash or a bar between spaces separate parts? It's kept as a word, with no doubt, so "12 Elm St / Salem" misses its duplicate.
 
 ## Rules that must always hold
 1. Tidying a tidied address changes neither its lines nor its key.
@@ -19,9 +18,11 @@
 5. The usual ways of typing my address give one key, and my neighbor's address gives another.
 6. Whatever I type gets an answer, and a reading that could have gone either way is reported.
 7. Leaving the commas out of an ordinary whole address keeps its key. For a street that's read as named after a direction, or a unit that runs into the city, a doubt will do.
+8. Typing bars or bullets in place of my commas never changes my key.
 
 ## Other rules
-- Commas, semicolons, parentheses, line ends and a dash between spaces all separate parts. So "12 - 14 Elm St" has the house number 14, and an unrecognized 12.
+- Commas, semicolons, parentheses, bars, bullets, line ends and a dash between spaces all separate parts. So "12 - 14 Elm St" has the house number 14, and an unrecognized 12.
+- So does a middle dot or a slash with a space on each side. A line end isn't a space. A slash stays between two lone letters or two numbers, and any word with a digit is a number, so it stays in "Apt 4 / 12 Elm St" and "Hauptstr. 5 / 10115 Berlin".
 - Periods, colons and double quotes are dropped, but a period or a colon between digits stays, and so does a minus sign.
 - A name is printed as it was typed. In the key, the spellings of a type, a prefix or a unit word match, and so do a direction's unless it begins a street's name, so "N St" and "North St" stay different streets.
 - A box word, a region or the country's name may be typed as initials with spaces, as in "P. O. Box" and "D. C.". A direction may not, since "12 N E St" is North E Street.

@@ -7,8 +7,16 @@ pub spec fn is_content(c: Char) -> Bool {
   opaque
   not c.is_space()
     and unicode.category(c) is not :control | :dash_punctuation
-    and c is not ',' | ';' | '(' | ')' | '،' | '、' | '，' | '.' | ':' | '-' | ' '
+    and c is not ',' | ';' | '(' | ')' | '،' | '、' | '，' | '|' | '•' | '.' | ':' | '-' | ' '
     and c is not '"' | '“' | '”' | '\'' | '‘' | '’'
+}
+
+// Only such a slash or middle dot may be dropped as a separator.
+pub spec fn is_mark_between_spaces(chars: [Char], at: Int) -> Bool {
+  0 < at < chars.size - 1
+    and chars[at] is '/' | '·'
+    and chars[at - 1].is_space()
+    and chars[at + 1].is_space()
 }
 
 pub spec fn is_content_code(code: Int) -> Bool {

@@ -4,19 +4,17 @@ import unicode
 
 import ./content {
   content, content_by_chars, content_of_char, content_of_chars, content_of_segments,
-  content_of_tokens, splitting_keeps,
+  content_of_tokens, is_mark_between_spaces, splitting_keeps,
 }
 import ./digits { digits }
 
-// Returns the tokens of each segment, which is a stretch of text between commas or line ends.
-// No segment is empty.
+// Returns the tokens of each segment, which is a stretch of text between separators, such as
+// commas or line ends. No segment is empty.
 pub fn segments(typed: Str) -> List<List<Text>> {
   claim content_of_segments(result) == typed_content(typed)
 
-  capitals = in_capitals(typed)
-  chars = capitals.char_list()
+  chars = with_commas_for_marks(in_capitals(typed).char_list())
   stretches = chars.split_where(ends_segment)
-  proof content_by_chars(capitals, chars)
   proof splitting_keeps(chars, ends_segment, c => content_of_char(c))
 
   var found = List<List<Text>>()
@@ -29,10 +27,10 @@ pub fn segments(typed: Str) -> List<List<Text>> {
   found
 }
 
-// All that was typed, in capitals, apart from spaces and stray punctuation.
+// All that was typed, in capitals, apart from spaces, separators and stray punctuation.
 pub spec fn typed_content(typed: Str) -> [Int] {
   opaque
-  content(in_capitals(typed))
+  content_of_chars(with_commas_for_marks(in_capitals(typed).char_list()))
 }
 
 // Returns the text in capitals and in one normal form, without its invisible characters.
@@ -45,6 +43,48 @@ pub fn in_capitals(typed: Str) -> Text {
   // NFKC would be wrong here, as it runs the digits of 12½ together.
   unicode.nfc(unicode.upper(unicode.nfc(visible)))
 }
+
+// Puts a comma in place of each slash or middle dot that separates parts.
+fn with_commas_for_marks(chars: [Char]) -> List<Char> {
+  // The claims about content start from this function's result, so it may change nothing else.
+  claim result.size == chars.size
+  claim every at in 0..chars.size {
+    result[at] == chars[at] or (result[at] == ',' and is_mark_between_spaces(chars, at))
+  }
+
+  List.filled_by(chars.size, at => if is_separating_mark(chars, at) { ',' } else { chars[at] })
+}
+
+// The slashes of "4 / 12 Elm St" and "c / o" don't separate parts.
+fn is_separating_mark(chars: [Char], at: Size) -> Bool {
+  is_spaced = 0 < at < chars.size - 1
+    and chars[at] is '/' | '·'
+    and is_space_in_line(chars[at - 1])
+    and is_space_in_line(chars[at + 1])
+
+  if not is_spaced { return false }
+  if chars[at] == '·' { return true }
+
+  sides = [last_token(chars[..at]) else return true, first_token(chars[at + 1..]) else return true]
+  not sides.all(token => is_number(token) or is_fraction(token))
+    and not sides.all(token => is_lone_letter(token))
+}
+
+fn last_token(chars: [Char]) -> Text? {
+  trimmed = chars[..(try chars.find_last_where(c => not is_space_in_line(c))) + 1]
+  start = if trimmed.find_last_where(ends_word) is some(gap) { gap + 1 } else { 0 }
+  tokens_in(trimmed[start..]).last()
+}
+
+fn first_token(chars: [Char]) -> Text? {
+  trimmed = chars[(try chars.find_where(c => not is_space_in_line(c)))..]
+  end = trimmed.find_where(ends_word) else trimmed.size
+  tokens_in(trimmed[..end]).first()
+}
+
+fn is_space_in_line(c: Char) -> Bool { c.is_space() and not ends_segment(c) }
+
+fn ends_word(c: Char) -> Bool { c.is_space() or ends_segment(c) }
 
 // A dash that stands alone gives an empty token.
 fn tokens_in(stretch: [Char]) -> List<Text> {
@@ -103,7 +143,8 @@ fn is_invisible(c: Char) -> Bool {
 }
 
 fn ends_segment(c: Char) -> Bool {
-  c is ',' | ';' | '(' | ')' | '\n' | '\r' | '\u{85}' | '\u{2028}' | '\u{2029}' | '،' | '、' | '，'
+  c is ',' | ';' | '(' | ')' | '|' | '•' | '،' | '、' | '，'
+    or c is '\n' | '\r' | '\u{85}' | '\u{2028}' | '\u{2029}'
 }
 
 // Rewrites punctuation so that only white space separates the tokens.
