@@ -266,7 +266,8 @@ test "St isn't Saint before a number" {
 test "a unit with no number is read wherever it stands among the units" (seed: u64) {
   var rng = random.new(seed)
   country = full_usa()
-  (bare, next) = ("REAR; UPPR|Upper; BSMT|Basement", "; APT 4; STE B|Suite B; APT PH; FRNT|Front")
+  bare = "REAR; UPPR|Upper; BSMT|Basement"
+  next = "; APT 4; STE B|Suite B; APT PH; FRNT|Front; # 4|#4; 2ND FL|2nd Floor"
   for _ in 0..20 {
     line: List<Text> = [houses, "{streets}; LAKE RD|Lake Road", "; BLDG 3", bare, next]
     expect_standard_lines(country, Form { lines: [line, [cities, states, codes]] }, edit rng)
