@@ -37,6 +37,7 @@
 - A final number of four or more digits, with at most one hyphen, is the postal code even if it fits no pattern, and is reported. That needs a line order with the code just after the region, the region just before the number, and no valid code. A house number doesn't count as a valid code.
 - A first number that stands alone before a street with a type and no number, as in "12345, Elm St", is the house number and not the postal code.
 - An abbreviated region just before the postal code is the region, whatever follows the code. Otherwise the outermost one is.
+- A region with no separator before it is reported unless it's abbreviated. Two letters between a city and a postal code count as abbreviated, even if their row has no longer spelling.
 - A line of numbers and lone letters, such as 4B, is never the city. With no unit word, it's unrecognized.
 - The country's name is read if it's last and follows a separator, a number or a region, or if it stands between the region and a final postal code. A final city that ends in it, as "Paris France" and "Fort de France" do, is printed whole and reported, and the key leaves the name out.
 - With no other city, a region that's spelled out, such as New York, is read as the city, and reported.

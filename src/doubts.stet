@@ -1,7 +1,7 @@
 // Looks over a finished reading for the choices that could have gone another way.
 
 import ./layout { Layout, Part, Piece }
-import ./tokens { is_identifier, is_lone_letter, is_number, is_plain_number }
+import ./tokens { is_identifier, is_letter_pair, is_lone_letter, is_number, is_plain_number }
 import ./vocabulary { Vocabulary }
 import ./word { Label, Word, joined }
 
@@ -184,6 +184,12 @@ fn may_be_in_city(region: Piece, missing: [Part], vocabulary: Vocabulary) -> Boo
   if region.starts_segment { return false }
 
   phrase = region.tokens()
-  not vocabulary.regions.is_abbreviation(phrase)
-    or (vocabulary.can_end_street(phrase) and missing.has(:postal_code))
+  is_abbreviation = vocabulary.regions.is_abbreviation(phrase)
+  if missing.has(:postal_code) {
+    return not is_abbreviation or vocabulary.can_end_street(phrase)
+  }
+
+  // The MA of "Salem MA 01970" is plain even if its row has no longer spelling.
+  is_plain = phrase is [token] and is_letter_pair(token) and not missing.has(:city)
+  not is_abbreviation and not is_plain
 }

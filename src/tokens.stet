@@ -197,6 +197,10 @@ pub fn is_lone_letter(token: Str) -> Bool {
   token.char_count() == 1 and token.chars.all(unicode.is_letter)
 }
 
+pub fn is_letter_pair(token: Str) -> Bool {
+  token.char_count() == 2 and token.chars.all(unicode.is_letter)
+}
+
 // Whether a token could pick out one road or unit, as in Highway 66 or Suite B.
 pub fn is_identifier(token: Str) -> Bool { is_number(token) or is_lone_letter(token) }
 

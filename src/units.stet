@@ -5,7 +5,8 @@ import unicode
 import ./draft { Draft }
 import ./layout { Layout }
 import ./tokens {
-  is_fraction, is_identifier, is_lone_letter, is_number, is_plain_number, looks_ordinal,
+  is_fraction, is_identifier, is_letter_pair, is_lone_letter, is_number, is_plain_number,
+  looks_ordinal,
 }
 import ./vocabulary { Vocabulary }
 import ./word { Label, Word, may_come_from_table, typed_tokens }
@@ -211,10 +212,6 @@ fn unsigned_size(run: [Text], words: WordTable) -> Size? {
   size = try words.match_start(run)
   is_signed = size > 1 and run[size - 1] is "#" | "NO" and words.has(run[..size - 1])
   if is_signed { size - 1 } else { size }
-}
-
-fn is_letter_pair(token: Str) -> Bool {
-  token.char_count() == 2 and token.chars.all(unicode.is_letter)
 }
 
 // Labels a unit or a box, whose word may come before its number or after it.

@@ -1,6 +1,7 @@
+import postal { Tables }
 import random
 
-import ./countries { britain, realistic_usa, usa }
+import ./countries { britain, in_us_order, plain_tables, realistic_usa, usa }
 import ./whole_addresses { one_of }
 
 fn doubts_of(typed: Str) -> Text { usa().tidy(typed).doubts.map(doubt => "{doubt}").join("; ") }
@@ -38,6 +39,13 @@ test "a word that may or may not be the region is reported" {
     == "WASHINGTON was read as part of the city's name, but could be the region; no region was found"
   expect doubts_of("1 Broadway Hartford CT 06101")
     .starts_with("CT was read as the street's type, but could be the region; no city was found")
+}
+
+test "a region with one spelling isn't reported if it's two letters between a city and a code" {
+  country = in_us_order(Tables { ..plain_tables(), regions: [["MA"], ["Ohio"]] })
+  expect country.tidy("1 Elm St, Salem MA 01970").doubts == []
+  expect country.tidy("1 Elm St, Salem {each("MA", "Ohio 01970")}").doubts
+    is [:ambiguous(_, :city), ..]
 }
 
 test "a street that two types could end is reported" {
