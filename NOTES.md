@@ -3,7 +3,6 @@
 ## Open questions
 - "12 North Lake Shore Drive Chicago IL" and "12 North Lake Street Forest VA" are read as the street North Lake, so they get a doubt and not the key that they have with a comma. Is that enough? Nothing tells them from "12 North Street Salt Lake City UT" and "12 North Street Lake Forest IL", which rule 5 keeps apart from N Street.
 - Does a street "leave no city" if a spelled-out region or a later line could stand in for one? The stand-in wins only if the split would give just the last type. So "12 Oak Park Avenue New York" keeps its city, and "12 Oak Street Lake Forest Illinois" is split.
-- Should the tables say which unit words take no number? Today nothing tells "Rear #4" from "Trailer #4", so it's read as REAR 4, with no doubt, and doesn't match "Rear, #4". That and "Rear, 2nd Floor" are left as typed. Such a list wouldn't settle "12 Main St, Cedar Key, 32625" or "12 Main Street Trailer Salem", which are left as typed too, or "12 E Stop 11 Rd", which loses its street and is reported. Those would need the words taken out of the table of unit words.
 - Should numbers that are written differently match? "12 1/2", "12-1/2" and "12½" get three keys, and nor does "Hwy-66" match "Hwy 66", or "5th" match "Fifth". None is reported. Matching them would give up the proof that each number stays whole in the key.
 - Should a type that ends a word count, so that "Hauptstr." matches "Hauptstraße"? It doesn't, and that isn't reported, so German and Dutch duplicates are missed.
 - Should the tables list a house number's suffixes? Without them, "12 bis, Grande Rue" has the street BIS, and is reported.
@@ -42,10 +41,11 @@
 - The country's name is read if it's last and follows a separator, a number or a region, or if it stands between the region and a final postal code. A final city that ends in it, as "Paris France" and "Fort de France" do, is printed whole and reported, and the key leaves the name out.
 - With no other city, a region that's spelled out, such as New York, is read as the city, and reported.
 - A unit word with no number, such as Bsmt, is a unit if a separator or another unit follows it, and it begins its segment or follows a unit, a house number that comes after its street, or a street's type. A road's number and a direction may follow that type, as in "Hwy 66 W Bsmt".
+- A word that's listed as needing no number is a whole unit before # and a unit's number or letter, or before an ordinal and its unit word, with or without a separator. It isn't one if only a house number and a direction come before it, so "12 N Front #4" is on Front. "Rear 4", "Rear No. 4" and "Bsmt B" are each one unit.
 - The B of "Apt 4 B" and the PH of "Apt PH" are the unit's if a separator or another unit follows them. A number may follow the B too.
 - Two letters after a unit word are the region if they spell one, other words come before them in their segment, and it's the one before the postal code or the last of several. So "Cedar Key FL" has no unit. That doesn't apply to an alike unit word, as in "12 Main St Apt NE 68102".
 - If the line order has a unit, several units keep the order that they were typed in, and numbered ones do in the key too. "2nd Floor" doesn't match "Floor 2".
 - A unit that may be taken for part of the city, such as Rear, Apt PH or Apt N, stays between the street and the city in the key. So if it's typed somewhere else, the key does depend on their split.
-- "#" before the address's only number marks the house number. "#" or "No." between a unit word and its number is dropped.
+- "#" before the address's only number marks the house number. "#" or "No." between a unit word and its own number is dropped.
 - Numbers that fill the rest of a segment after a box's are part of it, as in "Postfach 12 34 56". A fraction is part of the unit before it.
 - A street type has to be a word of its own.

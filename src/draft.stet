@@ -21,7 +21,7 @@ fn Run.section(self, start: Size, end: Size, part: Part?) -> List<Run> {
   [Run { part, tokens: @tokens[start..end], starts_segment: @starts_segment and start == 0 }]
 }
 
-fn Run.split(self, part: Part, size_at: pure fn([Text], Size) -> Size?) -> List<Run> {
+fn Run.split(self, part: Part, size_at: pure fn(Size) -> Size?) -> List<Run> {
   claim tokens_of(result) == @tokens
   claim every run in result { run.part == part or run.part == @part }
 
@@ -29,7 +29,7 @@ fn Run.split(self, part: Part, size_at: pure fn([Text], Size) -> Size?) -> List<
   for at in 0..@tokens.size {
     invariant done <= @tokens.size and tokens_of(sections) == @tokens[..done]
 
-    if at >= done and size_at(@tokens, at) is some(size) {
+    if at >= done and size_at(at) is some(size) {
       sections += @section(done, at, @part) + @section(at, at + size, part)
       done = at + size
     }
@@ -69,12 +69,24 @@ pub fn Draft.mark_run(edit self, index: Size, part: Part) {
   @runs[index].part = part
 }
 
-// Marks every match in the free runs. `size_at` is given a run's tokens and a position, and returns
-// the size of the match that starts there.
-pub fn Draft.mark_each(edit self, part: Part, size_at: pure fn([Text], Size) -> Size?) {
+// Marks every match in the free runs. `size_at` is given a run's tokens, a position and the next
+// run's tokens, and returns the size of the match that starts there.
+pub fn Draft.mark_each(edit self, part: Part, size_at: pure fn([Text], Size, [Text]) -> Size?) {
   proved require part != :country
 
-  @runs = @runs.flat_map(run => if run.is_free() { run.split(part, size_at) } else { [run] })
+  var marked = List<Run>()
+  for index, run in @runs {
+    invariant tokens_of(marked) == tokens_of(@runs[..index])
+
+    if run.is_free() {
+      next = if @runs.get(index + 1) is some(following) { following.tokens[..] } else { [] }
+      marked += run.split(part, at => size_at(run.tokens, at, next))
+    } else {
+      marked.push(run)
+    }
+  }
+
+  @runs = marked
 }
 
 // Returns the index of the first run that has this part.

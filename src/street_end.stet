@@ -5,6 +5,7 @@ import ./draft { Draft }
 import ./find_city { has_likely_city }
 import ./layout { Layout }
 import ./tokens { is_identifier }
+import ./units { have_implied_comma }
 import ./vocabulary { Vocabulary }
 
 // How likely a type is to end the street, and not to be a word in a name.
@@ -81,9 +82,14 @@ pub fn may_hold_city(draft: Draft, street: Size, vocabulary: Vocabulary, layout:
     and layout.is_before(:street, :city)
 
   if not has_open_end { return false }
-  for run in draft.runs[street + 1..] {
+  for index in street + 1..draft.runs.size {
+    previous = draft.runs[index - 1]
+    run = draft.runs[index]
     part = run.part else return false
-    if part is :unit | :box and not run.starts_segment { return false }
+    follows_comma = run.starts_segment
+      or (previous.part == :unit and have_implied_comma(previous.tokens, run.tokens, vocabulary))
+
+    if part is :unit | :box and not follows_comma { return false }
     if part is :region | :postal_code and layout.is_before(:city, part) { return true }
   }
 

@@ -15,7 +15,7 @@ import ./word_table { WordTable }
 const longest_floor_number = 3
 
 pub fn mark_boxes(edit draft: Draft, vocabulary: Vocabulary) {
-  draft.mark_each(:box, (run, at) => box_size(run[at..], vocabulary))
+  draft.mark_each(:box, (run, at, _) => box_size(run[at..], vocabulary))
 }
 
 // Numbers that fill the rest of the run are groups of the box's, as in "Postfach 12 34 56".
@@ -26,15 +26,14 @@ fn box_size(run: [Text], vocabulary: Vocabulary) -> Size? {
 }
 
 pub fn mark_units(edit draft: Draft, vocabulary: Vocabulary, layout: Layout) {
-  free_tokens = draft.runs.filter(run => run.is_free()).flat_map(run => run.tokens)
-  has_one_number = free_tokens.count(token => is_plain_number(token)) == 1
+  may_sign_house = may_have_signed_house(draft, vocabulary)
   is_number_first = layout.is_before(:house_number, :street)
   after_number = after_lone_number(draft)
   locality = likely_locality(draft)
 
-  draft.mark_each(:unit, (run, at) => {
+  draft.mark_each(:unit, (run, at, next_run) => {
     // Neither "#12 Main St" nor "12 Upper N St" has a unit.
-    is_house_number = has_one_number and run[at..] is ["#", next, ..] and is_plain_number(next)
+    is_house_number = may_sign_house and run[at..] is ["#", next, ..] and is_plain_number(next)
     starts_street = is_number_first and at == 1 and is_plain_number(run[0])
     if is_house_number or starts_street { return none }
 
@@ -47,6 +46,20 @@ pub fn mark_units(edit draft: Draft, vocabulary: Vocabulary, layout: Layout) {
       and not vocabulary.is_alike_unit_word(run[at..at + 1])
 
     if may_end_city { return none }
+
+    // Rear is a whole unit in "Rear #4". But the street needs its name in "12 N Front #4" and in
+    // "12 East 5th Rear, #4".
+    may_name_street = is_number_first and at > 0
+    if numberless_size(run, at, next_run, vocabulary) is some(size) {
+      return if may_name_street and lacks_name(run[..at], vocabulary) { none } else { size }
+    }
+
+    is_ordinal_name = may_name_street
+      and looks_ordinal(run[at])
+      and lacks_name(run[..at], vocabulary)
+      and numberless_size(run, at + 1, next_run, vocabulary) is not none
+
+    if is_ordinal_name { return none }
 
     if unit_size(run, at, vocabulary) is some(size) { return size }
 
@@ -66,6 +79,43 @@ pub fn mark_units(edit draft: Draft, vocabulary: Vocabulary, layout: Layout) {
 
     if is_in_place { size } else { none }
   })
+}
+
+// A # before the only number marks the house, unless it follows a street's unit, as it does in
+// "Main St Rear #4".
+fn may_have_signed_house(draft: Draft, vocabulary: Vocabulary) -> Bool {
+  free_tokens = draft.runs.filter(run => run.is_free()).flat_map(run => run.tokens)
+  before = free_tokens[..free_tokens.find("#") else return false]
+  start = before.size - (vocabulary.unit_words.match_end(before) else 0)
+  follows_unit = start > 0 and vocabulary.needs_no_number(before[start..])
+  free_tokens.count(token => is_plain_number(token)) == 1 and not follows_unit
+}
+
+// Returns the number of tokens in the word at `at`, if it needs no number and comes before a unit
+// such as #4 or 2nd Floor. That may begin the next run.
+fn numberless_size(run: [Text], at: Size, next_run: [Text], vocabulary: Vocabulary) -> Size? {
+  require at <= run.size
+
+  if vocabulary.numberless_unit_words.is_empty() { return none }
+  size = try unsigned_size(run[at..], vocabulary.unit_words)
+  end = at + size
+  is_followed = if end < run.size {
+    starts_signed_or_ordinal_unit(run, end, vocabulary)
+  } else {
+    starts_signed_or_ordinal_unit(next_run, 0, vocabulary)
+  }
+
+  if is_followed and vocabulary.needs_no_number(run[at..end]) { size } else { none }
+}
+
+fn starts_signed_or_ordinal_unit(run: [Text], at: Size, vocabulary: Vocabulary) -> Bool {
+  first = run.get(at) else return false
+  (first == "#" or looks_ordinal(first)) and unit_size(run, at, vocabulary) is not none
+}
+
+// Whether two units are read as if a comma stood between them, as Rear and #4 are.
+pub fn have_implied_comma(first: [Text], second: [Text], vocabulary: Vocabulary) -> Bool {
+  numberless_size(first, 0, second, vocabulary) == first.size
 }
 
 // Returns the segment after a number that stands alone, as in "12, Main St", or else no tokens.
@@ -104,18 +154,24 @@ fn takes_ordinal(before: [Text], rest: [Text], size: Size, vocabulary: Vocabular
 
   if before.is_empty() { return true }
 
-  start = before.size - (vocabulary.directions.match_end(before) else 0)
-  lacks_name = start <= 2 and before[..start].all(token => is_plain_number(token))
-
   // West could be the street's name in "12 West 2nd Floor", but W is no name.
   if numbered_size(rest, vocabulary.unit_words, vocabulary) is none {
-    return not (lacks_name and vocabulary.directions.is_abbreviation(before[start..]))
+    direction = before.last_items(vocabulary.directions.match_end(before) else 0)
+    return not (lacks_name(before, vocabulary) and vocabulary.directions.is_abbreviation(direction))
   }
 
+  // The 12 of "Rear 2nd Floor 12 Main St" is the house number.
+  may_precede_street = vocabulary.needs_no_number(before) and rest.size > size + 1
   has_own_number = vocabulary.is_alike_unit_word(rest[..size])
-    or (rest.get(size) is some(next) and is_plain_number(next))
+    or (rest.get(size) is some(next) and is_plain_number(next) and not may_precede_street)
 
-  not lacks_name and not has_own_number
+  not lacks_name(before, vocabulary) and not has_own_number
+}
+
+// Whether the start of a street is no more than a house number and a direction.
+fn lacks_name(street: [Text], vocabulary: Vocabulary) -> Bool {
+  number = street[..street.size - (vocabulary.directions.match_end(street) else 0)]
+  number.size <= 2 and number.all(token => is_plain_number(token))
 }
 
 // A word such as Rear needs no number if it stands alone, or follows another unit or a whole

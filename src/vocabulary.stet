@@ -15,6 +15,8 @@ pub data Tables {
   unit_words: List<List<Text>> = [],
   // Unit words that people mix up, such as Apt and Unit. The key treats them all as "#".
   alike_unit_words: List<Text> = [],
+  // Unit words that need no number, such as Rear. So "Rear #4" is two units, unlike "Trailer #4".
+  numberless_unit_words: List<Text> = [],
   // Words such as PO Box, whose number takes the place of a street address.
   box_words: List<List<Text>> = [],
   regions: List<List<Text>> = [],
@@ -36,6 +38,7 @@ pub type Vocabulary {
   pub readonly directions: WordTable,
   pub readonly unit_words: WordTable,
   pub readonly alike_unit_words: List<Text>,
+  pub readonly numberless_unit_words: List<Text>,
   pub readonly box_words: WordTable,
   pub readonly regions: WordTable,
   pub readonly country_names: WordTable,
@@ -48,10 +51,7 @@ pub type Vocabulary {
 
 pub fn Vocabulary.new(tables: Tables) -> Vocabulary fails TableError {
   unit_words = unit_table(tables.unit_words)
-  alike_unit_words = tables.alike_unit_words.map(spelling => {
-    standard = unit_words.standard(tokens.segments(spelling).flatten())
-    standard else fail TableError.not_a_unit_word(spelling)
-  })
+  alike_unit_words = standard_unit_words(tables.alike_unit_words, unit_words)
 
   directions = WordTable(tables.directions)
   country_names = WordTable([tables.country_names].filter(row => not row.is_empty()))
@@ -61,6 +61,7 @@ pub fn Vocabulary.new(tables: Tables) -> Vocabulary fails TableError {
     directions,
     unit_words,
     alike_unit_words,
+    numberless_unit_words: standard_unit_words(tables.numberless_unit_words, unit_words),
     box_words: WordTable(with_number_signs(tables.box_words)).with_initials(directions),
     regions: WordTable(tables.regions).with_initials(directions),
     country_names: country_names.with_initials(directions),
@@ -81,8 +82,19 @@ pub fn Vocabulary.is_alike_unit_word(self, phrase: [Text]) -> Bool {
   @unit_words.standard(phrase) is some(standard) and @alike_unit_words.has(standard)
 }
 
+pub fn Vocabulary.needs_no_number(self, phrase: [Text]) -> Bool {
+  @unit_words.standard(phrase) is some(standard) and @numberless_unit_words.has(standard)
+}
+
 pub fn Vocabulary.ends_with_numbered_word(self, run: [Text]) -> Bool {
   @unit_words.ends(run) or @box_words.ends(run)
+}
+
+fn standard_unit_words(spellings: [Text], unit_words: WordTable) -> List<Text> fails TableError {
+  spellings.map(spelling => {
+    standard = unit_words.standard(tokens.segments(spelling).flatten())
+    standard else fail TableError.not_a_unit_word(spelling)
+  })
 }
 
 fn unit_table(rows: [List<Text>]) -> WordTable fails TableError {

@@ -10,6 +10,7 @@ const time_limit = 60s
 
 const stretches: List<Text> = [
   "St ", "Apt 4B, ", "01238 ", "N, ", "#", "Rear ", "St W Rear, ", "é-", "7", "/ ", "7 / ",
+  "Rear #4 ", "Rear, 2nd Apt ",
 ]
 
 fn digit_count(text: Str) -> Int { text.bytes.count(c => c.is_digit()) }
@@ -19,6 +20,7 @@ fn main() -> u8 {
     street_types: [["ST", "Street"]],
     directions: [["N", "North"], ["W", "West"]],
     unit_words: [["APT", "Apartment"], ["REAR"]],
+    numberless_unit_words: ["Rear"],
     regions: [["MA", "Massachusetts"]],
   }
 

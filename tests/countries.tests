@@ -101,6 +101,7 @@ pub fn plain_tables() -> Tables {
       ["BSMT", "Basement"],
       ["REAR"],
     ],
+    numberless_unit_words: ["Basement", "Rear"],
     regions: [["FL", "Florida"], ["MA"], ["NY", "New York"], ["WA", "Washington"]],
     postal_codes: ["99999"],
   }

@@ -60,6 +60,7 @@ pub fn full_tables() -> Tables {
     directions: rows(directions),
     unit_words: rows(unit_words),
     alike_unit_words: ["Apt", "Suite", "Unit"],
+    numberless_unit_words: ["Basement", "Front", "Lower", "PH", "Rear", "Side", "Upper"],
     box_words: rows("PO BOX, Post Office Box"),
     regions: rows(states),
     country_names: ["USA", "United States"],

@@ -1,4 +1,6 @@
-import ./countries { in_salem }
+import postal { Tables }
+
+import ./countries { in_salem, in_us_order, mailed, plain_tables }
 import ./full_tables { full_usa }
 
 test "Rear doesn't take the next unit's number" {
@@ -52,4 +54,32 @@ test "a word that needs no number is a whole unit before the next, wherever they
     expect address.text.replace("{standard} ", "") == without.text
     expect address.doubts == without.doubts
   }
+}
+
+test "a word that needs no number has to be a unit word" {
+  expect in_us_order(Tables {
+    ..plain_tables(),
+    numberless_unit_words: ["Attic"],
+  }) fails :not_a_unit_word("Attic")
+}
+
+test "with no list, any unit word takes the number after a #" {
+  country = in_us_order(Tables { ..plain_tables(), numberless_unit_words: [] })
+  expect mailed(country, "12 Main St Rear #4") == "12 MAIN ST REAR 4"
+}
+
+test "Rear keeps an ordinal if the next unit has a number of its own" {
+  expect in_salem("12 Main St Rear 2nd Apt 4").key == "12 MAIN ST SALEM MA 01970 REAR 2ND APT 4"
+}
+
+test "a word that needs no number isn't a unit if the street needs it for a name" {
+  (next, standard) = each(("#4", "# 4"), ("2nd Floor", "2ND FL"))
+  expect mailed(full_usa(), "12 {each("N", "North")} Front{each(" ", ", ")}{next}, Troy NY")
+    == "12 N FRONT {standard} / TROY NY"
+}
+
+test "the only number is the house's if Rear comes first, and a unit's if Rear follows the street" {
+  comma = each(" ", ", ")
+  expect in_salem("Rear{comma}#12 Main St").text == "# 12 MAIN ST REAR\nSALEM MA 01970"
+  expect in_salem("Main St, Rear{comma}#4").text == "MAIN ST REAR # 4\nSALEM MA 01970"
 }
