@@ -11,14 +11,6 @@ pub spec fn is_content(c: Char) -> Bool {
     and c is not '"' | '“' | '”' | '\'' | '‘' | '’'
 }
 
-// Only such a slash or middle dot may be dropped as a separator.
-pub spec fn is_mark_between_spaces(chars: [Char], at: Int) -> Bool {
-  0 < at < chars.size - 1
-    and chars[at] is '/' | '·'
-    and chars[at - 1].is_space()
-    and chars[at + 1].is_space()
-}
-
 pub spec fn is_content_code(code: Int) -> Bool {
   opaque
   0 <= code < 0x11_0000 and Char.of(u32(code)) is some(c) and is_content(c)
@@ -42,6 +34,13 @@ pub spec fn flattened(segments: [List<Text>]) -> [Text] { segments.flat_map(segm
 
 pub spec fn content_of_segments(segments: [List<Text>]) -> [Int] {
   segments.flat_map(segment => content_of_tokens(segment))
+}
+
+// The tokens are as they were typed, except that a lone slash or middle dot may have been emptied.
+pub spec fn loses_only_lone_marks(kept: [Text], typed: [Text]) -> Bool {
+  kept.size == typed.size and every at in 0..typed.size {
+    kept[at] == typed[at] or (kept[at] == "" and typed[at] is "/" | "·")
+  }
 }
 
 // So a claim about content can't hold merely because too little counts as content.

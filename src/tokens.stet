@@ -4,7 +4,7 @@ import unicode
 
 import ./content {
   content, content_by_chars, content_of_char, content_of_chars, content_of_segments,
-  content_of_tokens, is_mark_between_spaces, splitting_keeps,
+  content_of_tokens, loses_only_lone_marks, splitting_keeps,
 }
 import ./digits { digits }
 
@@ -13,24 +13,55 @@ import ./digits { digits }
 pub fn segments(typed: Str) -> List<List<Text>> {
   claim content_of_segments(result) == typed_content(typed)
 
-  chars = with_commas_for_marks(in_capitals(typed).char_list())
+  between_separators(without_separating_marks(all_tokens(typed)))
+}
+
+// All that was typed, in capitals, apart from spaces, separators and stray punctuation. The claims
+// of the two functions that this calls say that nothing else is left out.
+pub spec fn typed_content(typed: Str) -> [Int] {
+  opaque
+  content_of_tokens(without_separating_marks(all_tokens(typed)))
+}
+
+// An empty token stands for a separator.
+fn all_tokens(typed: Str) -> List<Text> {
+  claim content_of_tokens(result) == content(in_capitals(typed))
+
+  capitals = in_capitals(typed)
+  chars = capitals.char_list()
   stretches = chars.split_where(ends_segment)
+  proof content_by_chars(capitals, chars)
   proof splitting_keeps(chars, ends_segment, c => content_of_char(c))
 
-  var found = List<List<Text>>()
+  var found = List<Text>()
   for at, stretch in stretches {
-    invariant content_of_segments(found) == stretches[..at].flat_map(each => content_of_chars(each))
+    invariant content_of_tokens(found) == stretches[..at].flat_map(each => content_of_chars(each))
 
-    found.append(between_dashes(tokens_in(stretch)))
+    found.append(tokens_in(stretch))
+    found.push("")
   }
 
   found
 }
 
-// All that was typed, in capitals, apart from spaces, separators and stray punctuation.
-pub spec fn typed_content(typed: Str) -> [Int] {
-  opaque
-  content_of_chars(with_commas_for_marks(in_capitals(typed).char_list()))
+// A slash or a middle dot that stands alone is a separator too.
+fn without_separating_marks(take tokens: List<Text>) -> List<Text> {
+  claim loses_only_lone_marks(result, old tokens)
+
+  for at in 0..tokens.size {
+    invariant loses_only_lone_marks(tokens, old tokens)
+
+    if tokens[at] == "·" or (tokens[at] == "/" and not joins_pair(tokens, at)) { tokens[at] = "" }
+  }
+
+  tokens
+}
+
+// Whether a token is between two numbers or two lone letters, as in "4 / 12 Elm St" and "c / o".
+fn joins_pair(tokens: [Text], at: Size) -> Bool {
+  sides = [(tokens.get(at - 1) else return false)[..], (tokens.get(at + 1) else return false)[..]]
+  sides.all(token => is_number(token) or is_fraction(token))
+    or sides.all(token => is_lone_letter(token))
 }
 
 // Returns the text in capitals and in one normal form, without its invisible characters.
@@ -43,48 +74,6 @@ pub fn in_capitals(typed: Str) -> Text {
   // NFKC would be wrong here, as it runs the digits of 12½ together.
   unicode.nfc(unicode.upper(unicode.nfc(visible)))
 }
-
-// Puts a comma in place of each slash or middle dot that separates parts.
-fn with_commas_for_marks(chars: [Char]) -> List<Char> {
-  // The claims about content start from this function's result, so it may change nothing else.
-  claim result.size == chars.size
-  claim every at in 0..chars.size {
-    result[at] == chars[at] or (result[at] == ',' and is_mark_between_spaces(chars, at))
-  }
-
-  List.filled_by(chars.size, at => if is_separating_mark(chars, at) { ',' } else { chars[at] })
-}
-
-// The slashes of "4 / 12 Elm St" and "c / o" don't separate parts.
-fn is_separating_mark(chars: [Char], at: Size) -> Bool {
-  is_spaced = 0 < at < chars.size - 1
-    and chars[at] is '/' | '·'
-    and is_space_in_line(chars[at - 1])
-    and is_space_in_line(chars[at + 1])
-
-  if not is_spaced { return false }
-  if chars[at] == '·' { return true }
-
-  sides = [last_token(chars[..at]) else return true, first_token(chars[at + 1..]) else return true]
-  not sides.all(token => is_number(token) or is_fraction(token))
-    and not sides.all(token => is_lone_letter(token))
-}
-
-fn last_token(chars: [Char]) -> Text? {
-  trimmed = chars[..(try chars.find_last_where(c => not is_space_in_line(c))) + 1]
-  start = if trimmed.find_last_where(ends_word) is some(gap) { gap + 1 } else { 0 }
-  tokens_in(trimmed[start..]).last()
-}
-
-fn first_token(chars: [Char]) -> Text? {
-  trimmed = chars[(try chars.find_where(c => not is_space_in_line(c)))..]
-  end = trimmed.find_where(ends_word) else trimmed.size
-  tokens_in(trimmed[..end]).first()
-}
-
-fn is_space_in_line(c: Char) -> Bool { c.is_space() and not ends_segment(c) }
-
-fn ends_word(c: Char) -> Bool { c.is_space() or ends_segment(c) }
 
 // A dash that stands alone gives an empty token.
 fn tokens_in(stretch: [Char]) -> List<Text> {
@@ -108,8 +97,7 @@ fn tokens_in(stretch: [Char]) -> List<Text> {
   tokens
 }
 
-// A dash that stood alone separates segments, as a comma does.
-fn between_dashes(tokens: [Text]) -> List<List<Text>> {
+fn between_separators(tokens: [Text]) -> List<List<Text>> {
   claim content_of_segments(result) == content_of_tokens(tokens)
 
   parts = tokens.split_where(token => token.is_empty())
@@ -158,6 +146,7 @@ fn respaced(chars: [Char]) -> List<Char> {
     match c {
       '.' | ':' if is_between_digits(chars, at) => spaced.push(c)
       '.' if is_initial(chars, at - 1) and is_initial(chars, at + 1) => {}
+      '.' if parts_initial_from_slash(chars, at) => {}
       '.' | ':' | '"' | '“' | '”' => spaced.push(' ')
       '#' => spaced.extend([' ', '#', ' '])
       '‘' | '’' => spaced.push('\'')
@@ -180,6 +169,14 @@ fn is_between_digits(chars: [Char], at: Size) -> Bool {
 fn is_initial(chars: [Char], at: Int) -> Bool {
   c = chars.get(at) else return false
   unicode.is_letter(c) and not is_in_word(chars.get(at - 1)) and not is_in_word(chars.get(at + 1))
+}
+
+// A space for the period of "C./ Mayor" would leave its slash alone, and make that a separator.
+fn parts_initial_from_slash(chars: [Char], at: Size) -> Bool {
+  chars.get(at + 1) == '/'
+    and not is_in_word(chars.get(at + 2))
+    and is_initial(chars, at - 1)
+    and chars.get(at - 2) != '.'
 }
 
 fn is_in_word(neighbor: Char?) -> Bool {

@@ -5,6 +5,7 @@ test shown {
   " ,\n. - "                      => ""
   " 12  main\tst.,,Salem\r\nOR "  => "12 MAIN ST, SALEM, OR"
   "P.O. Box 7; N.W.; St.Paul"     => "PO BOX 7, NW, ST PAUL"
+  "a\"/ <"                        => "A, <"
   "N.Main, N.O'Hara"              => "N MAIN, N O'HARA"
   "Apt.#04, km 12.5"              => "APT # 04, KM 12.5"
   "12–14 O’Hara St - rear (left)" => "12-14 O'HARA ST, REAR, LEFT"

@@ -2,7 +2,7 @@ import postal { Country }
 import random
 
 import ./abroad { all_abroad }
-import ./countries { plain_usa, realistic_usa }
+import ./countries { plain_usa, realistic_usa, spain }
 import ./whole_addresses { drawn_address, typed_somehow }
 
 test "bars, bullets, and middle dots or slashes between spaces separate parts" {
@@ -69,8 +69,18 @@ test "a slash between spaces is a comma, unless it's between two numbers or two 
   }
 }
 
-test "a slash or a middle dot stays if it lacks a space on either side" {
+test "a slash or a middle dot stays if it touches a word" {
   mark = each("/", "·")
-  typed = each("Elm_Oak", "Elm_ Oak", "Elm _Oak", "C._ Mayor", "_ Oak", "Elm _").replace("_", mark)
+  typed = each("Elm_Oak", "Elm_ Oak", "Elm _Oak").replace("_", mark)
   expect plain_usa().tidy(typed).key.contains(mark)
+}
+
+test "a dropped period or another separator counts as a space beside a slash or a middle dot" {
+  mark = each("/", "·")
+  gap = each("._ ", "\"_ ", " _\n", "\n_ ", " _, ", " _ | ").replace("_", mark)
+  expect plain_usa().tidy("12 Elm St{gap}Salem") == plain_usa().tidy("12 Elm St, Salem")
+}
+
+test "the slash of an abbreviation such as C./ isn't a separator" {
+  expect spain().tidy("C./ Mayor 12").text == "CALLE MAYOR 12"
 }
