@@ -1,5 +1,7 @@
 // What the claims about the key mean by a number, which is any word or term that has a digit.
 
+import unicode
+
 import ./digits { digits }
 
 // The text's code points without its spaces, hyphens and number signs, or nothing if it has no
@@ -13,6 +15,13 @@ pub spec fn without_signs(codes: [Int]) -> [Int] {
 }
 
 pub spec fn numbers_in(texts: [Text]) -> [[Int]] { texts.flat_map(text => number_in(text)) }
+
+// An ordinal is digits and then two or more letters, as 5TH and 2ÈME are. This is kept apart from
+// the code's own test, so that one slip can't change both.
+pub spec fn is_ordinal(chars: [Char]) -> Bool {
+  start = chars.find_where(c => not unicode.is_digit(c)) else return false
+  0 < start <= chars.size - 2 and every c in chars[start..] { unicode.is_letter(c) }
+}
 
 pub proof fn no_numbers_in_joined(texts: [Text]) {
   require digits(texts.join(" ")).size == 0

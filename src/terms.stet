@@ -3,7 +3,7 @@
 import unicode
 
 import ./digits { digits }
-import ./numbers { number_in, numbers_in, same_number, without_signs }
+import ./numbers { is_ordinal, number_in, numbers_in, same_number, without_signs }
 import ./tokens { is_number, looks_ordinal }
 
 // Splits a word's text into terms, which have no accents or apostrophes, and no hyphens in names.
@@ -24,7 +24,7 @@ pub fn may_have_marks(word: Str) -> Bool { word.bytes.any(c => c >= 0x80 or c is
 // 2ÈME is 2EME. Other numbers keep their accents, since 12Å and 12A may be neighbors.
 pub fn with_plain_ordinal(text: Str) -> Text {
   claim digits(result) == digits(text)
-  claim if text.is_ascii() { result == text }
+  claim if text.is_ascii() or not is_ordinal(text.char_list()) { result == text }
 
   if text.is_ascii() or not looks_ordinal(text) { return text }
   without_marks(text)

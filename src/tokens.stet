@@ -7,6 +7,7 @@ import ./content {
   content_of_tokens, loses_only_lone_marks, splitting_keeps,
 }
 import ./digits { digits }
+import ./numbers { is_ordinal }
 
 // Returns the tokens of each segment, which is a stretch of text between separators, such as
 // commas or line ends. No segment is empty.
@@ -203,8 +204,12 @@ pub fn is_identifier(token: Str) -> Bool { is_number(token) or is_lone_letter(to
 
 // Whether a token is digits and then a word's ending, as in 5TH or 2ÈME.
 pub fn looks_ordinal(token: Str) -> Bool {
-  (number, ending) = unicode.split_prefix_where(token, unicode.is_digit)
-  not number.is_empty() and ending.char_count() >= 2 and ending.chars.all(unicode.is_letter)
+  claim if result { is_ordinal(token.char_list()) }
+
+  if not is_number(token) or not token.chars.any(unicode.is_letter) { return false }
+  chars = token.char_list()
+  start = chars.find_where(c => not unicode.is_digit(c)) else return false
+  0 < start <= chars.size - 2 and chars[start..].all(unicode.is_letter)
 }
 
 pub fn is_plain_number(token: Str) -> Bool { is_number(token) and not looks_ordinal(token) }
