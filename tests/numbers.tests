@@ -1,6 +1,9 @@
 // Which numbers of houses and units share a key.
 
-import ./countries { in_salem }
+import postal { Country }
+
+import ./countries { britain, france, hungary, in_salem, plain_tables, spain }
+import ./full_tables { full_usa }
 
 // Counts the keys that an address gets with each of the numbers in place of its _.
 fn key_count(start: Str, numbers: [Text]) -> Int {
@@ -32,4 +35,54 @@ test "a house or a unit has one key however its fraction is written" {
 
 test "a unit's letter keeps its accent even with no digit" {
   expect key_count("12 Main St Apt _", ["Å", "Ä", "A"]) == 3
+}
+
+// Each item is the ways to write one number.
+fn numbers() -> List<List<Text>> {
+  var all = List<List<Text>>()
+  for whole in ["1", "12", "012", "121"] {
+    for (sign, written) in [("¼", "1/4"), ("½", "1/2"), ("¾", "3/4")] {
+      endings: List<Text> = [sign, " {sign}", "-{sign}", " {written}", "-{written}", "–{written}"]
+      all.push(endings.map(ending => whole + ending))
+    }
+  }
+
+  others = "1 12 012 121 12A 12Å 12Ä Å12 A12 1/2 11/2 121/2 123/4 12-1/23 12½3 12-1/3 12⅓ 1-2½"
+  for number in others.words() { all.push([number]) }
+  all
+}
+
+test "two numbers share a key just when they're the same number, wherever they stand" {
+  street_first = Country(plain_tables(), [[:street, :house_number, :unit], [:postal_code, :city]])
+  (country, places, end) = each(
+    (full_usa(), "_ Main St;_, Main St;#_ Main St;_ B, Main St;Apt 4 _ Main St", ", Troy NY 12180"),
+    (full_usa(), "_ Upper N St;_ East 5th Rear #4;_ W 2nd Floor B;_ North St", " Troy NY 12180"),
+    (full_usa(), "7 Elm St Apt _;7 Elm St #_;7 Elm St Apt _ B Rear;Apt_ 7 Elm St", ", Troy NY"),
+    (britain(), "_ High St;Apt _, 7 High St;7 High St Apt _ B Upper", ", Oxford OX1 4AB"),
+    (france(), "_ rue Cler;_, rue Cler;_ bis rue Cler", " 75007 Paris"),
+    (spain(), "Calle Mayor _;Calle Mayor, _;Calle Mayor _ B;C/ 2 de Mayo #_", ", 28013 Madrid"),
+    (hungary(), "Budapest, Váci u. _;Budapest, Váci u., _", ", 1052"),
+    (street_first, "Elm St _ Basement;Elm St _ Apt 4;Elm St 7 Apt _", ", 10115 Berlin"),
+  )
+
+  for place in places.split(';') {
+    var keys = Set<Text>()
+    for ways in numbers() {
+      key = country.tidy(place.replace("_", ways[0]) + end).key
+      expect not keys.has(key)
+      keys.add(key)
+
+      for number in ways {
+        address = country.tidy(place.replace("_", number) + end)
+        expect address.key == key and address.text.contains(number.replace("–", "-"))
+        expect not address.doubts.has(:left_as_typed)
+      }
+    }
+  }
+}
+
+test "units whose letters differ have different keys" {
+  letters: List<Text> = ["A", "Å", "Ä", "O", "Ö", "Ø", "И", "Й", "AB", "ÅB", "4 A", "4 Å"]
+  place = each("12 Main St Apt _", "12 Main St #_", "Suite _, 12 Main St", "12 Main St Rear #_")
+  expect key_count(place, letters) == letters.size
 }
