@@ -3,7 +3,6 @@
 ## Open questions
 - "12 North Lake Shore Drive Chicago IL" and "12 North Lake Street Forest VA" are read as the street North Lake, so they get a doubt and not the key that they have with a comma. Is that enough? Nothing tells them from "12 North Street Salt Lake City UT" and "12 North Street Lake Forest IL", which rule 5 keeps apart from N Street.
 - Does a street "leave no city" if a spelled-out region or a later line could stand in for one? The stand-in wins only if the split would give just the last type. So "12 Oak Park Avenue New York" keeps its city, and "12 Oak Street Lake Forest Illinois" is split.
-- Should numbers that are written differently match? "12 1/2", "12-1/2" and "12½" get three keys, and nor does "Hwy-66" match "Hwy 66", or "5th" match "Fifth". None is reported. Matching them would give up the proof that each number stays whole in the key.
 - Should a type that ends a word count, so that "Hauptstr." matches "Hauptstraße"? It doesn't, and that isn't reported, so German and Dutch duplicates are missed.
 - Should the tables list a house number's suffixes? Without them, "12 bis, Grande Rue" has the street BIS, and is reported.
 - Is a doubt enough where a number could be either of two parts? The house number is misread in "012, 17 Avenue SW" and "#12 Elm St Apt 4". With no postal code typed, the road's number is taken for one in "12 County Road 12345, Salem MA", where the only doubt is a missing region.
@@ -18,6 +17,7 @@
 6. Whatever I type gets an answer, and a reading that could have gone either way is reported.
 7. Leaving the commas out of an ordinary whole address keeps its key. For a street that's read as named after a direction, or a unit that runs into the city, a doubt will do.
 8. Typing bars or bullets in place of my commas never changes my key.
+9. Houses or units whose numbers differ in a digit, a letter or a fraction never share a key.
 
 ## Other rules
 - Commas, semicolons, parentheses, bars, bullets, line ends and a dash between spaces all separate parts. So "12 - 14 Elm St" has the house number 14, and an unrecognized 12.
@@ -26,7 +26,8 @@
 - A name is printed as it was typed. In the key, the spellings of a type, a prefix or a unit word match, and so do a direction's unless it begins a street's name, so "N St" and "North St" stay different streets.
 - A box word, a region or the country's name may be typed as initials with spaces, as in "P. O. Box" and "D. C.". A direction may not, since "12 N E St" is North E Street.
 - A word from a table may be typed with other accents, apostrophes or hyphens, unless that would give it two meanings.
-- In the key, an ordinal such as 2ème loses its accents, but any other word with a digit keeps them, since 12Å and 12A may be neighbors. Letters such as Ø, Ł and Œ aren't accented ones.
+- In the key, an ordinal such as 2ème loses its accents, but any other word with a digit keeps them, since 12Å and 12A may be neighbors. So does a unit's number with no digit, as in Apt Å. Letters such as Ø, Ł and Œ aren't accented ones.
+- In a house's or a unit's number, "12 1/2", "12-1/2", "12½" and "12 ½" are each read as one number in any line order, are printed as typed, and match. So do ¼ and ¾, but no other fraction, and none in a box's number or a name. "121/2" matches none of them.
 - An unrecognized line counts in the key, and 62704 and 62704-1234 give different keys.
 - St in the middle of a street's name, or before a final number or letter, is never read as Saint. It's reported if it isn't the type.
 - A street that would run up to the region with no separator, end in a spelled-out type and leave no city ends at the first type that follows a name, and that's reported. A direction or a prefix is a name here only if that leaves a city of two types. So "12 North Street Lake Forest IL" is split after Street, and "12 North Lake Road MA" stays whole.

@@ -4,7 +4,10 @@ import ./draft { Draft, Run }
 import ./find_city { anchored_city }
 import ./layout { Layout }
 import ./street { has_street_type }
-import ./tokens { is_fraction, is_lone_letter, is_number, is_plain_number, looks_ordinal }
+import ./tokens {
+  continues_number, end_of_number, is_fraction, is_lone_letter, is_number, is_plain_number,
+  looks_ordinal,
+}
 import ./vocabulary { Vocabulary }
 
 // The length of words such as "bis" and "ter".
@@ -59,7 +62,8 @@ fn number_before_street(runs: [Run], index: Size, vocabulary: Vocabulary) -> Hou
   at = try run.find_where(token => is_number(token))
   start = including_sign(run, at)
   next = free_tokens(runs, index + 1) else []
-  end = if starts_with_suffix(run[at + 1..], next, vocabulary) { at + 2 } else { at + 1 }
+  suffix = end_of_number(run, at)
+  end = if starts_with_suffix(run[suffix..], next, vocabulary) { suffix + 1 } else { suffix }
 
   is_alone = start == 0 and end == run.size
   name = if is_alone { next } else { run[end..] }
@@ -96,9 +100,11 @@ fn number_after_street(runs: [Run], index: Size, vocabulary: Vocabulary) -> Hous
   claim if result is some(number) { leaves_room_for_street(number, runs, false) }
 
   run = runs[index].tokens
-  at = try run.find_last_where(token => is_number(token))
+  last = try run.find_last_where(token => is_number(token))
+  at = if continues_number(run, last) { last - 1 } else { last }
   start = including_sign(run, at)
-  end = if run.size == at + 2 and is_lone_letter(run[at + 1]) { at + 2 } else { at + 1 }
+  suffix = end_of_number(run, at)
+  end = if run[suffix..] is [letter] and is_lone_letter(letter) { suffix + 1 } else { suffix }
 
   name = if start == 0 { try free_tokens(runs, index - 1) } else { run[..start] }
   if name.is_empty() { return none }

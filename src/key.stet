@@ -4,8 +4,9 @@
 
 import ./digits { digits }
 import ./layout { Layout, Piece }
-import ./numbers { no_numbers_in_joined, number_in, numbers_in }
-import ./terms { plain_terms, with_plain_ordinal }
+import ./numbers { no_numbers_in_joined, number_in, numbers_in, writes_out_fractions }
+import ./terms { plain_terms, with_plain_fractions, with_plain_ordinal }
+import ./tokens { is_number }
 import ./units { needs_no_comma }
 import ./vocabulary { Vocabulary }
 import ./word { Word }
@@ -42,13 +43,14 @@ spec fn numbers_put_last(pieces: [Piece], vocabulary: Vocabulary, layout: Layout
 
 // So the key loses no number by leaving the country's name out.
 pub spec fn has_no_number_in_country(piece: Piece) -> Bool {
-  piece.part != :country or every word in piece.words { digits(word.text).size == 0 }
+  piece.part != :country
+    or every word in piece.words { word.label == :country and digits(word.text).size == 0 }
 }
 
 spec fn numbers_of(piece: Piece) -> [[Int]] { numbers_of_words(piece.words) }
 
 spec fn numbers_of_words(words: [Word]) -> [[Int]] {
-  words.flat_map(word => number_in(with_plain_ordinal(word.text)))
+  words.flat_map(word => number_in(compared_text(word)))
 }
 
 // `pieces` are in the order of the mailing lines.
@@ -100,7 +102,7 @@ fn Terms.add(edit self, piece: Piece, vocabulary: Vocabulary) {
 
     is_kept = kept is some((start, end)) and start <= at < end
     if is_name(piece) and not is_kept {
-      @names.push(with_plain_ordinal(word.text))
+      @names.push(compared_text(word))
     } else {
       @done.append(vocabulary.synonyms.folded(@names))
       @done.append(unfolded_terms(word, vocabulary))
@@ -166,8 +168,24 @@ fn unfolded(words: [Word], vocabulary: Vocabulary) -> List<Text> {
 }
 
 fn unfolded_terms(word: Word, vocabulary: Vocabulary) -> List<Text> {
-  claim numbers_in(result) == number_in(with_plain_ordinal(word.text))
+  claim numbers_in(result) == number_in(compared_text(word))
 
   is_alike = word.label == :unit_word and vocabulary.alike_unit_words.has(word.text)
-  if is_alike { ["#"] } else { plain_terms(with_plain_ordinal(word.text)) }
+  if is_alike { return ["#"] }
+
+  // Apt Å and Apt A may be neighbors.
+  text = compared_text(word)
+  if word.label == :unit_number and not is_number(text) { [text] } else { plain_terms(text) }
+}
+
+// The claims about the key start from this, so its own say what a word may lose.
+fn compared_text(word: Word) -> Text {
+  claim if word.label is :house_number | :unit_number {
+    writes_out_fractions(result, with_plain_ordinal(word.text))
+  } else {
+    result == with_plain_ordinal(word.text)
+  }
+
+  text = with_plain_ordinal(word.text)
+  if word.label is :house_number | :unit_number { with_plain_fractions(text) } else { text }
 }

@@ -16,6 +16,25 @@ pub spec fn without_signs(codes: [Int]) -> [Int] {
 
 pub spec fn numbers_in(texts: [Text]) -> [[Int]] { texts.flat_map(text => number_in(text)) }
 
+pub spec fn writes_out_fractions(written: [u8], number: [u8]) -> Bool {
+  without_signs(utf8_chars(written))
+    == without_signs(with_fractions_written_out(utf8_chars(number)))
+}
+
+// The code points with 1/4, 1/2 and 3/4 in place of ¼, ½ and ¾.
+pub spec fn with_fractions_written_out(codes: [Int]) -> [Int] {
+  codes.flat_map(code => written_out(code))
+}
+
+pub spec fn written_out(code: Int) -> [Int] {
+  match code {
+    0xbc => ['1', '/', '4']
+    0xbd => ['1', '/', '2']
+    0xbe => ['3', '/', '4']
+    else => [code]
+  }
+}
+
 // An ordinal is digits and then two or more letters, as 5TH and 2ÈME are. This is kept apart from
 // the code's own test, so that one slip can't change both.
 pub spec fn is_ordinal(chars: [Char]) -> Bool {

@@ -3,8 +3,11 @@
 import unicode
 
 import ./digits { digits }
-import ./numbers { is_ordinal, number_in, numbers_in, same_number, without_signs }
-import ./tokens { is_number, looks_ordinal }
+import ./numbers {
+  is_ordinal, number_in, numbers_in, same_number, with_fractions_written_out, without_signs,
+  writes_out_fractions, written_out,
+}
+import ./tokens { is_common_fraction, is_number, looks_ordinal }
 
 // Splits a word's text into terms, which have no accents or apostrophes, and no hyphens in names.
 pub fn plain_terms(text: Str) -> List<Text> {
@@ -28,6 +31,39 @@ pub fn with_plain_ordinal(text: Str) -> Text {
 
   if text.is_ascii() or not looks_ordinal(text) { return text }
   without_marks(text)
+}
+
+// 12½ and 12-1/2 are 12 1/2. A space keeps the fraction apart, since 121/2 may be another house.
+pub fn with_plain_fractions(number: Str) -> Text {
+  claim writes_out_fractions(result, number)
+
+  chars = number.char_list()
+  var plain = List<Char>()
+  for at, c in chars {
+    invariant without_signs(plain.map(each => Int(u32(each))))
+      == without_signs(with_fractions_written_out(chars[..at].map(each => Int(u32(each)))))
+
+    joins_fraction = c == '-' and at > 0 and starts_with_fraction(chars[at + 1..])
+    if joins_fraction { plain.push(' ') } else { plain.append(spaced_out(c)) }
+  }
+
+  Text.from_chars(plain)
+}
+
+fn spaced_out(c: Char) -> List<Char> {
+  claim without_signs(result.map(each => Int(u32(each)))) == without_signs(written_out(Int(u32(c))))
+
+  match c {
+    '¼' => [' ', '1', '/', '4', ' ']
+    '½' => [' ', '1', '/', '2', ' ']
+    '¾' => [' ', '3', '/', '4', ' ']
+    else => [c]
+  }
+}
+
+fn starts_with_fraction(chars: [Char]) -> Bool {
+  end = chars.find_where(c => not unicode.is_digit(c) and c != '/') else chars.size
+  is_common_fraction(Text.from_chars(chars[..end]))
 }
 
 // 4-B and 4 B are both 4B, but 12-14 and 12--14 aren't 1214.

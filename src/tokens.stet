@@ -217,3 +217,22 @@ pub fn is_plain_number(token: Str) -> Bool { is_number(token) and not looks_ordi
 pub fn is_fraction(token: Str) -> Bool {
   token.char_list() is ['1'..='9', '/', '1'..='9'] | ['¼' | '½' | '¾']
 }
+
+// These are the fractions that match however they're written.
+pub fn is_common_fraction(token: Str) -> Bool { token is "1/4" | "1/2" | "3/4" | "¼" | "½" | "¾" }
+
+// Whether the token at `at` is a fraction that belongs to the number before it, as in "12 1/2".
+pub fn continues_number(run: [Text], at: Int) -> Bool {
+  0 < at < run.size and is_common_fraction(run[at]) and is_number(run[at - 1])
+}
+
+// Returns where the number that starts at `at` ends, so that "12 1/2" can be read as 12½ is.
+pub fn end_of_number(run: [Text], at: Size) -> Size {
+  require at < run.size
+
+  if continues_number(run, at + 1) { at + 2 } else { at + 1 }
+}
+
+pub fn without_last_fraction(run: [Text]) -> [Text] {
+  if continues_number(run, run.size - 1) { run[..run.size - 1] } else { run }
+}

@@ -5,8 +5,8 @@ import unicode
 import ./draft { Draft }
 import ./layout { Layout }
 import ./tokens {
-  is_fraction, is_identifier, is_letter_pair, is_lone_letter, is_number, is_plain_number,
-  looks_ordinal,
+  end_of_number, is_common_fraction, is_fraction, is_identifier, is_letter_pair, is_lone_letter,
+  is_number, is_plain_number, looks_ordinal, without_last_fraction,
 }
 import ./vocabulary { Vocabulary }
 import ./word { Label, Word, may_come_from_table, typed_tokens }
@@ -34,7 +34,7 @@ pub fn mark_units(edit draft: Draft, vocabulary: Vocabulary, layout: Layout) {
   draft.mark_each(:unit, (run, at, next_run) => {
     // Neither "#12 Main St" nor "12 Upper N St" has a unit.
     is_house_number = may_sign_house and run[at..] is ["#", next, ..] and is_plain_number(next)
-    starts_street = is_number_first and at == 1 and is_plain_number(run[0])
+    starts_street = is_number_first and at == end_of_number(run, 0) and is_plain_number(run[0])
     if is_house_number or starts_street { return none }
 
     // Nor has "Cedar Key FL 32625", even if Key is a unit word. No city ends in Apt.
@@ -88,7 +88,11 @@ fn may_have_signed_house(draft: Draft, vocabulary: Vocabulary) -> Bool {
   before = free_tokens[..free_tokens.find("#") else return false]
   start = before.size - (vocabulary.unit_words.match_end(before) else 0)
   follows_unit = start > 0 and vocabulary.needs_no_number(before[start..])
-  free_tokens.count(token => is_plain_number(token)) == 1 and not follows_unit
+
+  first = free_tokens.find_where(token => is_plain_number(token)) else return false
+  has_another =
+    free_tokens[end_of_number(free_tokens, first)..].any(token => is_plain_number(token))
+  not has_another and not follows_unit
 }
 
 // Returns the number of tokens in the word at `at`, if it needs no number and comes before a unit
@@ -171,7 +175,7 @@ fn takes_ordinal(before: [Text], rest: [Text], size: Size, vocabulary: Vocabular
 // Whether the start of a street is no more than a house number and a direction.
 fn lacks_name(street: [Text], vocabulary: Vocabulary) -> Bool {
   number = street[..street.size - (vocabulary.directions.match_end(street) else 0)]
-  number.size <= 2 and number.all(token => is_plain_number(token))
+  number.size <= 2 and without_last_fraction(number).all(token => is_plain_number(token))
 }
 
 // A word such as Rear needs no number if it stands alone, or follows another unit or a whole
@@ -182,7 +186,7 @@ fn may_precede_bare_unit(
   vocabulary: Vocabulary,
   layout: Layout,
 ) -> Bool {
-  last = before.last() else return true
+  last = without_last_fraction(before).last() else return true
   has_room_for_name = before.size >= if follows_number { 2 } else { 3 }
   ends_with_unit(before, vocabulary)
     or (has_room_for_name and ends_like_street(before, vocabulary))
@@ -194,8 +198,12 @@ fn ends_with_unit(run: [Text], vocabulary: Vocabulary) -> Bool {
   [.., first, second] = run else return false
   words = vocabulary.unit_words
   is_suffix = is_lone_letter(second) or is_fraction(second)
+  numbered = without_last_fraction(run[..run.size - 1])
   ((is_identifier(second) or is_letter_pair(second)) and words.ends(run[..run.size - 1]))
-    or (is_number(first) and is_suffix and words.ends(run[..run.size - 2]))
+    or (is_suffix
+      and numbered is [.., number]
+      and is_number(number)
+      and words.ends(numbered[..numbered.size - 1]))
     or (looks_ordinal(first) and words.has([second]))
 }
 
@@ -209,11 +217,12 @@ fn ends_like_street(run: [Text], vocabulary: Vocabulary) -> Bool {
     or (is_identifier(last) and types.ends(street[..street.size - 1]))
 }
 
-// "FL 3310" is a region and a mistyped postal code.
+// "FL 3310" is a region and a mistyped postal code, but "Fl 12-1/2" is a floor.
 fn starts_with_region_and_code(run: [Text], vocabulary: Vocabulary) -> Bool {
   run is [word, number, ..]
     and vocabulary.regions.has([word])
     and number.chars.filter(unicode.is_digit).size > longest_floor_number
+    and not number.replace("-", " ").words().any(part => is_common_fraction(part))
 }
 
 // Whether a unit or a box is plain to see with a city straight after it. Rear and Apt PH aren't,
@@ -229,18 +238,19 @@ pub fn needs_no_comma(unit: [Word], vocabulary: Vocabulary) -> Bool {
 fn numbered_size(run: [Text], words: WordTable, vocabulary: Vocabulary) -> Size? {
   size = try words.match_start(run)
   rest = run[size..]
+  first = try rest.first()
+  suffix = end_of_number(rest, 0)
 
   // A house number follows the letter in "Unit 4 B 12 Smith St".
-  has_letter = rest is [number, letter, ..]
-    and is_number(number)
+  has_letter = is_number(first)
+    and rest.get(suffix) is some(letter)
     and is_lone_letter(letter)
-    and (is_end_or_unit(rest[2..], vocabulary)
-      or (rest.get(2) is some(next) and is_plain_number(next)))
+    and (is_end_or_unit(rest[suffix + 1..], vocabulary)
+      or (rest.get(suffix + 1) is some(next) and is_plain_number(next)))
 
-  has_fraction = rest is [number, fraction, ..] and is_number(number) and is_fraction(fraction)
-  if has_letter or has_fraction { return size + 2 }
+  if has_letter { return size + suffix + 1 }
+  if is_number(first) and rest.get(1) is some(next) and is_fraction(next) { return size + 2 }
 
-  first = try rest.first()
   is_code = is_letter_pair(first)
     and not vocabulary.street_types.has([first])
     and is_end_or_unit(rest[1..], vocabulary)

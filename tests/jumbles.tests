@@ -8,7 +8,7 @@ import ./countries { britain, france, hungary, spain, usa }
 
 const listed_words = """
   St St. Street Ave Court Ct Park Rue Calle u N North East NE Apt Ste Fl Floor Upper # Box
-  Washington Virginia West Nebraska USA France , , , - B
+  Washington Virginia West Nebraska USA France , , , - B ½ / |
   """
 
 const kept_words = "Elm Salem Zoë bis 007 12 4B 5th 1/2 01238 0042 OX1 4AB"
@@ -20,13 +20,24 @@ fn jumble(edit rng: random.Rng) -> Text {
 
 fn digits(text: Str) -> List<Char> { text.chars.filter(unicode.is_digit).sorted() }
 
+table digits_of_fraction(c: Char) -> Str {
+  '¼'  => "14"
+  '½'  => "12"
+  '¾'  => "34"
+  else => ""
+}
+
 fn expect_rules_hold(country: Country, typed: Str) {
   once = country.tidy(typed)
   twice = country.tidy(once.text)
   expect twice.lines() == once.lines() and twice.key == once.key
 
   expect digits(once.text) == digits(typed)
-  expect digits(once.key) == digits(typed)
+
+  // The key writes out the fractions of houses and units, and has no other new digit.
+  numbers = once.words.filter(word => word.label is :house_number | :unit_number)
+  fractions = numbers.flat_map(word => word.text.chars.map(c => copy digits_of_fraction(c)))
+  expect digits(once.key) == digits(typed + fractions.join(""))
 
   labels = once.words.map(word => word.label)
   expect labels.has(:street_name) or not labels.has(:street_type)

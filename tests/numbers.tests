@@ -66,6 +66,9 @@ test "two numbers share a key just when they're the same number, wherever they s
   )
 
   for place in places.split(';') {
+    // "12 B, Main St" is left as typed, since its line would be read as the street B Main.
+    is_left_as_typed = country.tidy(place.replace("_", "12") + end).doubts.has(:left_as_typed)
+
     var keys = Set<Text>()
     for ways in numbers() {
       key = country.tidy(place.replace("_", ways[0]) + end).key
@@ -74,8 +77,9 @@ test "two numbers share a key just when they're the same number, wherever they s
 
       for number in ways {
         address = country.tidy(place.replace("_", number) + end)
-        expect address.key == key and address.text.contains(number.replace("–", "-"))
-        expect not address.doubts.has(:left_as_typed)
+        printed = if is_left_as_typed { number } else { number.replace("–", "-") }
+        expect address.key == key and address.text.contains(printed)
+        expect address.doubts.has(:left_as_typed) == is_left_as_typed
       }
     }
   }
@@ -85,4 +89,8 @@ test "units whose letters differ have different keys" {
   letters: List<Text> = ["A", "Å", "Ä", "O", "Ö", "Ø", "И", "Й", "AB", "ÅB", "4 A", "4 Å"]
   place = each("12 Main St Apt _", "12 Main St #_", "Suite _, 12 Main St", "12 Main St Rear #_")
   expect key_count(place, letters) == letters.size
+}
+
+test "a floor's fraction doesn't make it a postal code" {
+  expect key_count("12 Main St Fl _", ["12½", "12 1/2", "12-1/2"]) == 1
 }
