@@ -1,4 +1,4 @@
-import ./countries { britain, mailed, usa }
+import ./countries { britain, in_salem, mailed, usa }
 import ./full_tables { full_usa }
 
 test "a unit word is split from its number" {
@@ -48,4 +48,10 @@ test "however its initials and its number are spaced, an address reads the same"
 
 test "N E isn't taken for Nebraska" {
   expect full_usa().tidy("1 Elm St N E 68102").doubts.has(:missing(:region))
+}
+
+test "a hyphen may join a street's type to the road's number" {
+  address = in_salem("12 {each("Hwy", "Highway")}-66")
+  expect address.text == "12 HWY 66\nSALEM MA 01970" and address.doubts == []
+  expect address.key == in_salem("12 Highway 66").key
 }
