@@ -55,3 +55,28 @@ test "a hyphen may join a street's type to the road's number" {
   expect address.text == "12 HWY 66\nSALEM MA 01970" and address.doubts == []
   expect address.key == in_salem("12 Highway 66").key
 }
+
+test "any numbered road reads the same with a hyphen as with a space" {
+  country = full_usa()
+  road = each("Hwy", "Rte.", "N Route", "County Road", "Old State Rd", "US-Hwy", "Scott Key Hwy")
+  place =
+    each("12 _, Troy NY 12180", "12 _ W Apt 4 Troy NY", "12 _ Lake Forest IL", "12, _, Troy", "_")
+  for number in ["66", "066", "9A", "A1A", "12-14", "12345"] {
+    expect country.tidy(place.replace("_", "{road}-{number}"))
+      == country.tidy(place.replace("_", "{road} {number}"))
+  }
+}
+
+test "a number that only starts like a road keeps its hyphen" {
+  (typed, number) = each(
+    ("1 Elm St Suite PL-2, Troy", "PL-2"),
+    ("1 Elm St #RD-4, Troy", "RD-4"),
+    ("1 Elm St Trailer -1, Troy", "-1"),
+    ("PO Box ST-7, Troy", "ST-7"),
+    ("PL-4 Elm St, Troy", "PL-4"),
+    ("1 Elm St, Hartford CT-06101", "CT-06101"),
+    ("1 US-66, Troy", "US-66"),
+  )
+
+  expect full_usa().tidy(typed).words.any(word => word.text == number)
+}
