@@ -5,6 +5,8 @@ import unicode
 import ./content {
   content, content_of_cut, content_of_segments, content_of_tokens, dash_is_not_content,
 }
+import ./street { has_street_type }
+import ./terms { plain_terms }
 import ./tokens { is_lone_letter, is_number, typed_content }
 import ./vocabulary { Vocabulary }
 
@@ -19,7 +21,7 @@ pub fn mended_segments(typed: Str, vocabulary: Vocabulary) -> List<List<Text>> {
     if edit mended.last() is some(previous) and continues_street(previous, segment, vocabulary) {
       previous.extend(segment)
     } else {
-      mended.push(with_numbers_apart(segment, vocabulary))
+      mended.push(with_road_numbers_apart(with_numbers_apart(segment, vocabulary), vocabulary))
     }
   }
 
@@ -62,4 +64,65 @@ fn with_numbers_apart(segment: [Text], vocabulary: Vocabulary) -> List<Text> {
 fn awaits_number(run: [Text], vocabulary: Vocabulary) -> Bool {
   size = vocabulary.box_words.match_end(run) else vocabulary.unit_words.match_end(run) else 0
   size > 0 and not vocabulary.ends_with_numbered_word(run[..run.size - size])
+}
+
+// Splits HWY-66 and US-HWY-A1A.
+fn with_road_numbers_apart(take segment: List<Text>, vocabulary: Vocabulary) -> List<Text> {
+  claim content_of_tokens(result) == content_of_tokens(old segment)
+
+  if not segment.any(token => token.has('-')) { return segment }
+
+  var apart = List<Text>()
+  for at, token in segment {
+    invariant content_of_tokens(apart) == content_of_tokens(segment[..at])
+
+    (word, rest) = cut_before_number(token) else {
+      apart.push(token)
+      continue
+    }
+
+    // The word is empty in "Hwy.-66", whose period has ended a token already.
+    done = apart.size
+    if not word.is_empty() { apart.push(word) }
+
+    number = rest.trim_prefix("-")
+    if is_road_number(apart, number, segment[at + 1..], vocabulary) {
+      proof content_of_cut(token, word, rest)
+      proof dash_is_not_content(rest)
+      apart.push(number)
+    } else {
+      apart.truncate(done)
+      apart.push(token)
+    }
+  }
+
+  apart
+}
+
+// Cuts a token just before the last hyphen that comes before its first digit.
+fn cut_before_number(token: Str) -> (Str, Str)? {
+  claim if result is some((word, rest)) { token == word + rest }
+
+  (start, number) = unicode.split_prefix_where(token, c => not unicode.is_digit(c))
+  if number.is_empty() { return none }
+  hyphen = try start.find_last('-')
+  (token[..hyphen], token[hyphen..])
+}
+
+// Whether a number that has a hyphen before it is a road's. It isn't in "Suite PL-2", "Trailer -1",
+// "PL-4 Elm St" or "Hartford CT-06101".
+fn is_road_number(before: [Text], number: Str, after: [Text], vocabulary: Vocabulary) -> Bool {
+  last = before.last() else return false
+  earlier = before[..before.size - 1]
+  types = vocabulary.street_types
+  follows_type = types.ends(before) or types.ends(plain_terms(last))
+
+  // Key is no unit word in "Scott Key Hwy-66".
+  is_in_unit = vocabulary.ends_with_numbered_word(before)
+    or (vocabulary.ends_with_numbered_word(earlier) and not types.ends(earlier))
+
+  is_house_number = earlier.is_empty() and has_street_type(after, vocabulary)
+  is_code =
+    vocabulary.regions.ends(before) and vocabulary.postal_codes.standard([number]) is not none
+  follows_type and not is_in_unit and not is_house_number and not is_code
 }
