@@ -1,6 +1,7 @@
 import postal { Country, Tables }
 
-import ./countries { mailed }
+import ./countries { in_us_order, mailed }
+import ./full_tables { rows }
 
 fn german_tables() -> Tables {
   Tables { street_types: [["STR", "Straße", "Strasse"], ["WEG"]], postal_codes: ["99999"] }
@@ -19,4 +20,40 @@ test "a type that ends a word matches its other spellings, and is printed as typ
   expect key_of(country, "Hauptweg") != key
   expect mailed(country, "Hauptstr. 5, 10115 Berlin") == "HAUPTSTR 5 / 10115 BERLIN"
   expect mailed(country, "Hauptstraße 5, 10115 Berlin") == "HAUPTSTRASSE 5 / 10115 BERLIN"
+}
+
+// Some of these spellings end others, in the same row, in another row or in another table.
+fn overlapping_tables() -> Tables {
+  Tables {
+    street_types: rows("STR, Straße, St; WEG, Wg; ALLEE, Lee; STWG, Steinweg; LS, Landstraße; PL"),
+    directions: rows("N, Nord; O, Ost; NO, Nord Ost"),
+    postal_codes: ["99999"],
+  }
+}
+
+test "two streets share a key just when they have one name and one type, joined or not" {
+  country = in_german_order(overlapping_tables())
+  var keys = Set<Text>()
+  for name in "Haupt;Mühlen;Karl-Marx;Alte Post;Nord;N;Ost;Land;Feldweg;X".split(';') {
+    for spellings in rows(
+      "straße, STRAẞE, strasse, str., st; weg, wg; allée, lee; steinweg, stwg"
+    ) {
+      key = key_of(country, "{name} {spellings[0]}")
+      expect not keys.has(key)
+      keys.add(key)
+
+      for spelling in spellings {
+        for joint in ["", "-", " "] { expect key_of(country, name + joint + spelling) == key }
+      }
+    }
+  }
+}
+
+test "a joined type matches wherever its word is taken to stand" {
+  country = in_us_order(overlapping_tables())
+  place = each("5 _, Berlin", "5 Elm Pl, _", "5 Elm, Am _", "_, 5 Elm Pl, Berlin", "5 Nordweg, _")
+  key = country.tidy("{place.replace("_", "Bergstraße")} 10115").key
+  for comma in [",", ""] {
+    expect country.tidy("{place.replace("_", "Bergstr.").replace(",", comma)} 10115").key == key
+  }
 }
