@@ -3,7 +3,6 @@
 ## Open questions
 - "12 North Lake Shore Drive Chicago IL" and "12 North Lake Street Forest VA" are read as the street North Lake, so they get a doubt and not the key that they have with a comma. Is that enough? Nothing tells them from "12 North Street Salt Lake City UT" and "12 North Street Lake Forest IL", which rule 5 keeps apart from N Street.
 - Does a street "leave no city" if a spelled-out region or a later line could stand in for one? The stand-in wins only if the split would give just the last type. So "12 Oak Park Avenue New York" keeps its city, and "12 Oak Street Lake Forest Illinois" is split.
-- Should a type that ends a word count, so that "Hauptstr." matches "Hauptstraße"? It doesn't, and that isn't reported, so German and Dutch duplicates are missed.
 - Should the tables list a house number's suffixes? Without them, "12 bis, Grande Rue" has the street BIS, and is reported.
 - Is a doubt enough where a number could be either of two parts? The house number is misread in "012, 17 Avenue SW" and "#12 Elm St Apt 4". With no postal code typed, the road's number is taken for one in "12 County Road 12345, Salem MA", where the only doubt is a missing region.
 - Should a spelled-out region before the postal code beat one after it? It doesn't, so that "Port Washington 11050, New York" is right. But "Miami Florida 33101, Florida" gets the city MIAMI FLORIDA, with no doubt.
@@ -50,4 +49,4 @@
 - A unit that may be taken for part of the city, such as Rear, Apt PH or Apt N, stays between the street and the city in the key. So if it's typed somewhere else, the key does depend on their split.
 - "#" before the address's only number marks the house number. "#" or "No." between a unit word and its own number is dropped.
 - Numbers that fill the rest of a segment after a box's are part of it, as in "Postfach 12 34 56". A fraction is part of the unit before it.
-- A street type has to be a word of its own.
+- A street type is only labeled if it's a word of its own. In the key, a listed type is split from the end of any word with no digit in a street, a city, a region or an unrecognized line, and what's left is split in turn. A direction that's joined to a street's only type is its name, so Nordstraße matches "Nord Straße" and not "N Straße".

@@ -97,17 +97,34 @@ fn Terms.add(edit self, piece: Piece, vocabulary: Vocabulary) {
   claim @numbers() == (old self).numbers() + numbers_of_words(piece.words)
 
   kept = direction_in_name(piece.words, vocabulary)
+  untyped_name = start_of_untyped_name(piece.words)
   for at, word in piece.words {
     invariant @numbers() == (old self).numbers() + numbers_of_words(piece.words[..at])
 
     is_kept = kept is some((start, end)) and start <= at < end
-    if is_name(piece) and not is_kept {
+    if untyped_name == at and not is_kept {
+      @add_start_of_name(compared_text(word), vocabulary)
+    } else if is_name(piece) and not is_kept {
       @names.push(compared_text(word))
     } else {
       @done.append(vocabulary.synonyms.folded(@names))
       @done.append(unfolded_terms(word, vocabulary))
       @names.clear()
     }
+  }
+}
+
+// The direction in Nordstraße is the street's name, as it is in Nord Straße, so it isn't folded.
+fn Terms.add_start_of_name(edit self, text: Str, vocabulary: Vocabulary) {
+  claim @numbers() == (old self).numbers() + number_in(text)
+
+  if vocabulary.synonyms.endings.cut_word(text) is some((stem, ending))
+      and vocabulary.directions.has(stem) {
+    @done.append(vocabulary.synonyms.folded(@names))
+    @done.extend(stem)
+    @names = [ending]
+  } else {
+    @names.push(text)
   }
 }
 
@@ -119,6 +136,12 @@ fn direction_in_name(words: [Word], vocabulary: Vocabulary) -> (Int, Int)? {
   start = try words.find_where(word => word.label == :street_name)
   size = try vocabulary.directions.match_start(words[start..].map(word => word.text))
   (start, start + size)
+}
+
+// Finds where a street's name begins, if no word of its own is the street's type.
+fn start_of_untyped_name(words: [Word]) -> Int? {
+  if words.any(word => word.label == :street_type) { return none }
+  words.find_where(word => word.label == :street_name)
 }
 
 // A part that's printed between the street and the city would show the split. But a unit that may

@@ -1,5 +1,6 @@
 // The spellings that the key treats as one, whatever their words were taken to mean.
 
+import ./endings { Endings }
 import ./numbers { numbers_in }
 import ./terms { terms_of }
 import ./word_table { TableError }
@@ -7,15 +8,45 @@ import ./word_table { TableError }
 type Phrase = List<Text>
 
 // Single terms are replaced before phrases, so that listing North East covers N East too.
-pub type Synonyms { terms: Replacements, phrases: Replacements }
+pub type Synonyms { pub readonly endings: Endings, terms: Replacements, phrases: Replacements }
 
-pub fn Synonyms.new(rows: [List<Text>]) -> Synonyms fails TableError {
+pub fn Synonyms.new(rows: [List<Text>], take endings: Endings) -> Synonyms fails TableError {
   plain_rows = rows.map(row => row.map(spelling => phrase_of(spelling)))
 
   var terms = Replacements {}, phrases = Replacements {}
   for row in plain_rows { terms.add_row(row.filter(phrase => phrase.size == 1)) }
-  for row in plain_rows { phrases.add_row(row.map(phrase => terms.applied_to(phrase))) }
-  Synonyms { terms, phrases }
+  for row in plain_rows {
+    var spellings = row.map(phrase => with_endings_apart(phrase, endings, terms))
+
+    // If Landstraße is a type itself, Landstr and Land Straße have to match it.
+    if not endings.is_empty() {
+      spellings += row.map(phrase => with_endings_apart(phrase, endings, Replacements {}))
+    }
+
+    phrases.add_row(spellings.map(phrase => terms.applied_to(phrase)))
+  }
+
+  Synonyms { endings, terms, phrases }
+}
+
+// A term that's `listed` is left whole, so that it still finds its synonyms.
+fn with_endings_apart(take terms: Phrase, endings: Endings, listed: Replacements) -> Phrase {
+  claim numbers_in(result) == numbers_in(old terms)
+
+  if endings.is_empty() { return terms }
+
+  var apart = List<Text>()
+  for at, term in terms {
+    invariant numbers_in(apart) == numbers_in(terms[..at])
+
+    if listed.standards.has(terms[at..at + 1]) {
+      apart.push(term)
+    } else {
+      apart += endings.split(term)
+    }
+  }
+
+  apart
 }
 
 fn phrase_of(spelling: Str) -> Phrase fails TableError {
@@ -32,7 +63,7 @@ spec fn has_no_numbers(row: [Phrase]) -> Bool {
 pub fn Synonyms.folded(self, words: [Text]) -> List<Text> {
   claim numbers_in(result) == numbers_in(words)
 
-  @phrases.applied_to(@terms.applied_to(terms_of(words)))
+  @phrases.applied_to(@terms.applied_to(with_endings_apart(terms_of(words), @endings, @terms)))
 }
 
 type Replacements { standards: Map<Phrase, Phrase> = Map(), longest_phrase: Size = 0 }

@@ -2,7 +2,7 @@
 
 import unicode
 
-import ./digits { digits }
+import ./digits { digits, have_no_digits }
 import ./numbers {
   is_ordinal, number_in, numbers_in, same_number, with_fractions_written_out, without_signs,
   writes_out_fractions, written_out,
@@ -12,6 +12,7 @@ import ./tokens { is_common_fraction, is_number, looks_ordinal }
 // Splits a word's text into terms, which have no accents or apostrophes, and no hyphens in names.
 pub fn plain_terms(text: Str) -> List<Text> {
   claim numbers_in(result) == number_in(text)
+  claim is_number(text) or have_no_digits(result)
 
   if is_number(text) { return [closed_up(text)] }
   plain = without_marks(text).replace("'", "").replace("`", "").replace("-", " ")

@@ -1,6 +1,7 @@
 // The word tables that the user supplies for a country.
 
 import ./digits { digits }
+import ./endings { Endings }
 import ./postal_code { PostalCodes }
 import ./synonyms { Synonyms }
 import ./tokens
@@ -10,6 +11,8 @@ import ./word_table { TableError, WordTable }
 // Case, periods, accents, apostrophes and hyphens don't matter. A spelling may be several words.
 pub data Tables {
   street_types: List<List<Text>> = [],
+  // Street types that may end a word, such as Straße. The key reads Hauptstraße as Haupt Straße.
+  joined_street_types: List<Text> = [],
   directions: List<List<Text>> = [],
   // "#" is a unit word too, whether or not it's listed.
   unit_words: List<List<Text>> = [],
@@ -67,7 +70,8 @@ pub fn Vocabulary.new(tables: Tables) -> Vocabulary fails TableError {
     country_names: country_names.with_initials(directions),
     name_prefixes: WordTable(tables.name_prefixes),
     synonyms: Synonyms(
-      tables.street_types + tables.directions + tables.name_prefixes + tables.unit_words
+      tables.street_types + tables.directions + tables.name_prefixes + tables.unit_words,
+      Endings(tables.joined_street_types, tables.street_types),
     ),
     postal_codes: PostalCodes(tables.postal_codes),
     type_position: tables.type_position,

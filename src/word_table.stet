@@ -15,6 +15,7 @@ pub type TableError =
   | two_meanings(Text)
   | bad_postal_pattern(Text)
   | not_a_unit_word(Text)
+  | not_a_street_type(Text)
 
 pub TableError is Shown {
   fn text(self) -> Text {
@@ -25,6 +26,7 @@ pub TableError is Shown {
       :two_meanings(spelling) => "a table gives {spelling} two standard forms"
       :bad_postal_pattern(pattern) => "{pattern} isn't a postal code pattern, such as A9A 9A9"
       :not_a_unit_word(spelling) => "{spelling} isn't in the table of unit words"
+      :not_a_street_type(spelling) => "{spelling} isn't in the table of street types"
     }
   }
 }

@@ -9,8 +9,8 @@ const text_size = 1_000_000
 const time_limit = 60s
 
 const stretches: List<Text> = [
-  "St ", "Apt 4B, ", "01238 ", "N, ", "#", "Rear ", "St W Rear, ", "é-", "7", "/ ", "7 / ", "St-7 ",
-  "7½", "-1/2", "Rear #4 ", "Rear, 2nd Apt ",
+  "St ", "Apt 4B, ", "01238 ", "N, ", "#", "Rear ", "St W Rear, ", "é-", "7", "/ ", "7 / ", "St",
+  "Elmst ", "St-7 ", "7½", "-1/2", "Rear #4 ", "Rear, 2nd Apt ",
 ]
 
 fn digit_count(text: Str) -> Int { text.bytes.count(c => c.is_digit()) }
@@ -18,6 +18,7 @@ fn digit_count(text: Str) -> Int { text.bytes.count(c => c.is_digit()) }
 fn main() -> u8 {
   tables = Tables {
     street_types: [["ST", "Street"]],
+    joined_street_types: ["Street"],
     directions: [["N", "North"], ["W", "West"]],
     unit_words: [["APT", "Apartment"], ["REAR"]],
     numberless_unit_words: ["Rear"],

@@ -1,10 +1,15 @@
 import postal { Country, Tables }
+import random
 
 import ./countries { in_us_order, mailed }
 import ./full_tables { rows }
 
 fn german_tables() -> Tables {
-  Tables { street_types: [["STR", "Straße", "Strasse"], ["WEG"]], postal_codes: ["99999"] }
+  Tables {
+    street_types: [["STR", "Straße", "Strasse"], ["WEG"]],
+    joined_street_types: ["Straße", "Weg"],
+    postal_codes: ["99999"],
+  }
 }
 
 fn in_german_order(tables: Tables) -> Country {
@@ -25,7 +30,8 @@ test "a type that ends a word matches its other spellings, and is printed as typ
 // Some of these spellings end others, in the same row, in another row or in another table.
 fn overlapping_tables() -> Tables {
   Tables {
-    street_types: rows("STR, Straße, St; WEG, Wg; ALLEE, Lee; STWG, Steinweg; LS, Landstraße; PL"),
+    street_types: rows("STR, Straße, St; WEG, Wg; ALLEE, Lee; SWG, Steinweg; LS, Landstraße; PL"),
+    joined_street_types: ["str.", "Wg", "Allee", "Steinweg"],
     directions: rows("N, Nord; O, Ost; NO, Nord Ost"),
     postal_codes: ["99999"],
   }
@@ -35,9 +41,7 @@ test "two streets share a key just when they have one name and one type, joined 
   country = in_german_order(overlapping_tables())
   var keys = Set<Text>()
   for name in "Haupt;Mühlen;Karl-Marx;Alte Post;Nord;N;Ost;Land;Feldweg;X".split(';') {
-    for spellings in rows(
-      "straße, STRAẞE, strasse, str., st; weg, wg; allée, lee; steinweg, stwg"
-    ) {
+    for spellings in rows("straße, STRAẞE, strasse, str., st; weg, wg; allée, lee; steinweg, swg") {
       key = key_of(country, "{name} {spellings[0]}")
       expect not keys.has(key)
       keys.add(key)
@@ -55,5 +59,40 @@ test "a joined type matches wherever its word is taken to stand" {
   key = country.tidy("{place.replace("_", "Bergstraße")} 10115").key
   for comma in [",", ""] {
     expect country.tidy("{place.replace("_", "Bergstr.").replace(",", comma)} 10115").key == key
+  }
+}
+
+test "with no list, a type that ends a word isn't found" {
+  country = in_german_order(Tables { ..german_tables(), joined_street_types: [] })
+  expect key_of(country, "Hauptstr.") != key_of(country, "Hauptstraße")
+}
+
+test "a joined type has to be a street type" {
+  tables = Tables { ..german_tables(), joined_street_types: ["Gasse"] }
+  expect in_german_order(tables) fails :not_a_street_type("Gasse")
+}
+
+fn street_key(street: Str) -> Text {
+  key_of(in_german_order(overlapping_tables()), street).trim_suffix(" 5 10115 BERLIN")
+}
+
+test street_key {
+  "Hauptsteinweg" => "HAUPT SWG"
+  "Am Steinweg"   => "AM SWG"
+  "Hauptpl"       => "HAUPTPL"
+  "Wegner"        => "WEGNER"
+  "B1weg"         => "B1WEG"
+  "Elm &weg"      => "ELM &WEG"
+}
+
+test "the list changes no line, label or doubt" (seed: u64) {
+  var rng = random.new(seed)
+  listed = in_german_order(overlapping_tables())
+  unlisted = in_german_order(Tables { ..overlapping_tables(), joined_street_types: [] })
+  words = "Hauptstr. Nordweg Ost-Allee Landstraße Weg Ost Am Berlin 5 10115 , ,".words().list()
+  for _ in 0..20 {
+    typed = List.filled_by(rng.below(8), _ => words[rng.below(words.size)]).join(" ")
+    (address, plain) = (listed.tidy(typed), unlisted.tidy(typed))
+    expect (address.text, address.words, address.doubts) == (plain.text, plain.words, plain.doubts)
   }
 }
