@@ -1,4 +1,4 @@
-import ./countries { france, labeled, mailed, usa }
+import ./countries { france, labeled, mailed, plain_usa, usa }
 
 fn in_usa(typed: Str) -> Text { mailed(usa(), typed) }
 
@@ -52,4 +52,15 @@ test "a city that ends in the country's name keeps it in the lines, and is repor
   expect address.text == "3 RUE CLER\n97200 FORT DE FRANCE"
   expect address.doubts is [:ambiguous(_, :country)]
   expect address.key == france().tidy("3 rue Cler 97200 Fort de France France").key
+}
+
+fn doubts_of_place(place: Str) -> Text {
+  plain_usa().tidy("12 Main St, {place}").doubts.map(doubt => "{doubt}").join("; ")
+}
+
+test "a city that ends in its own region is reported" {
+  doubt = "was read as part of the city's name, but could be the region"
+  expect doubts_of_place("Miami Florida 33101, Florida") == "FLORIDA {doubt}"
+  expect doubts_of_place("Miami FL, FL 33101") == "FL {doubt}"
+  expect doubts_of_place(each("New York, NY 10001", "Port Washington, NY 11050")) == ""
 }
