@@ -1,4 +1,7 @@
+import postal
+
 import ./countries { france, labeled, mailed, plain_usa, usa }
+import ./full_tables { full_tables, full_usa }
 
 fn in_usa(typed: Str) -> Text { mailed(usa(), typed) }
 
@@ -63,4 +66,27 @@ test "a city that ends in its own region is reported" {
   expect doubts_of_place("Miami Florida 33101, Florida") == "FLORIDA {doubt}"
   expect doubts_of_place("Miami FL, FL 33101") == "FL {doubt}"
   expect doubts_of_place(each("New York, NY 10001", "Port Washington, NY 11050")) == ""
+}
+
+fn may_end_in_region(address: postal.Address) -> Bool {
+  last = address.words.last_where(word => word.label == :city) else return false
+  address.doubts.count(doubt => doubt == :ambiguous(last, :region)) == 1
+}
+
+test "any city that has other words and then its own region is reported, and no other is" {
+  country = full_usa()
+  for row in full_tables().regions {
+    other = if row[0] == "OH" { "TX" } else { "OH" }
+    for ending in row {
+      expect not may_end_in_region(country.tidy("12 Main St, Elm {ending}, {other} 33101"))
+      for region in row {
+        expect not may_end_in_region(country.tidy("12 Main St, {ending}, {region} 33101"))
+
+        // West Virginia ends in Virginia, though it's a longer region too.
+        for start in ["Elm", "West", "St Anne"] {
+          expect may_end_in_region(country.tidy("12 Main St, {start} {ending}, {region} 33101"))
+        }
+      }
+    }
+  }
 }
