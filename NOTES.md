@@ -5,7 +5,6 @@
 - Does a street "leave no city" if a spelled-out region or a later line could stand in for one? The stand-in wins only if the split would give just the last type. So "12 Oak Park Avenue New York" keeps its city, and "12 Oak Street Lake Forest Illinois" is split.
 - Should the tables list a house number's suffixes? Without them, "12 bis, Grande Rue" has the street BIS, and is reported.
 - Is a doubt enough where a number could be either of two parts? The house number is misread in "012, 17 Avenue SW" and "#12 Elm St Apt 4". With no postal code typed, the road's number is taken for one in "12 County Road 12345, Salem MA", where the only doubt is a missing region.
-- Should a spelled-out region before the postal code beat one after it? It doesn't, so that "Port Washington 11050, New York" is right. But "Miami Florida 33101, Florida" gets the city MIAMI FLORIDA, with no doubt.
 
 ## Rules that must always hold
 1. Tidying a tidied address changes neither its lines nor its key.
@@ -38,6 +37,7 @@
 - A first number that stands alone before a street with a type and no number, as in "12345, Elm St", is the house number and not the postal code.
 - An abbreviated region just before the postal code is the region, whatever follows the code. Otherwise the outermost one is.
 - A region with no separator before it is reported unless it's abbreviated. Two letters between a city and a postal code count as abbreviated, even if their row has no longer spelling.
+- A city that has other words and then a spelling of the address's own region, as in "Miami Florida, FL" and "East New York, NY", keeps them in the lines and the key, and is reported.
 - A line of numbers and lone letters, such as 4B, is never the city. With no unit word, it's unrecognized.
 - The country's name is read if it's last and follows a separator, a number or a region, or if it stands between the region and a final postal code. A final city that ends in it, as "Paris France" and "Fort de France" do, is printed whole and reported, and the key leaves the name out.
 - With no other city, a region that's spelled out, such as New York, is read as the city, and reported.

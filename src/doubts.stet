@@ -54,6 +54,10 @@ pub fn find_doubts(pieces: [Piece], vocabulary: Vocabulary, layout: Layout) -> L
           for word in piece.words { doubts.push(:ambiguous(word, :region)) }
         }
 
+        if ends_in_own_region(piece, pieces, vocabulary) and piece.words.last() is some(last) {
+          doubts.push(:ambiguous(last, :region))
+        }
+
         before = pieces.get(at - 1)?.part
         if not piece.starts_segment and before is some(:street | :unit | :box) {
           number: Label = if before == :box { :box_number } else { :unit_number }
@@ -177,6 +181,13 @@ fn unit_doubts(city: [Word], number: Label, vocabulary: Vocabulary) -> List<Doub
   }
 
   doubts
+}
+
+// The region may have been typed twice. That's only reported, since East New York is a real place.
+fn ends_in_own_region(city: Piece, pieces: [Piece], vocabulary: Vocabulary) -> Bool {
+  region = (pieces.first_where(piece => piece.part == :region) else return false).tokens()
+  name = city.tokens()
+  any start in 1..name.size { vocabulary.regions.are_synonyms(name[start..], region) }
 }
 
 // With no comma before it, a region may be the end of a name, as in Port Washington or Oak Ct.

@@ -80,7 +80,7 @@ test "any city that has other words and then its own region is reported, and no 
     for ending in row {
       expect not may_end_in_region(country.tidy("12 Main St, Elm {ending}, {other} 33101"))
       for region in row {
-        expect not may_end_in_region(country.tidy("12 Main St, {ending}, {region} 33101"))
+        expect not may_end_in_region(country.tidy("12 Broadway, {ending}, {region} 33101"))
 
         // West Virginia ends in Virginia, though it's a longer region too.
         for start in ["Elm", "West", "St Anne"] {
