@@ -8,6 +8,7 @@ import ./content {
 import ./street { has_street_type }
 import ./terms { plain_terms }
 import ./tokens { is_lone_letter, is_number, typed_content }
+import ./units { lacks_name }
 import ./vocabulary { Vocabulary }
 
 pub fn mended_segments(typed: Str, vocabulary: Vocabulary) -> List<List<Text>> {
@@ -21,7 +22,9 @@ pub fn mended_segments(typed: Str, vocabulary: Vocabulary) -> List<List<Text>> {
     if edit mended.last() is some(previous) and continues_street(previous, segment, vocabulary) {
       previous.extend(segment)
     } else {
-      mended.push(with_road_numbers_apart(with_numbers_apart(segment, vocabulary), vocabulary))
+      follows_number = mended.last() is some(last) and last.all(token => is_number(token))
+      apart = with_numbers_apart(segment, vocabulary)
+      mended.push(with_road_numbers_apart(apart, follows_number, vocabulary))
     }
   }
 
@@ -66,8 +69,12 @@ fn awaits_number(run: [Text], vocabulary: Vocabulary) -> Bool {
   size > 0 and not vocabulary.ends_with_numbered_word(run[..run.size - size])
 }
 
-// Splits HWY-66 and US-HWY-A1A.
-fn with_road_numbers_apart(take segment: List<Text>, vocabulary: Vocabulary) -> List<Text> {
+// Splits HWY-66 and US-HWY-A1A. `follows_number` says that the segment before is just a number.
+fn with_road_numbers_apart(
+  take segment: List<Text>,
+  follows_number: Bool,
+  vocabulary: Vocabulary,
+) -> List<Text> {
   claim content_of_tokens(result) == content_of_tokens(old segment)
 
   if not segment.any(token => token.has('-')) { return segment }
@@ -86,7 +93,8 @@ fn with_road_numbers_apart(take segment: List<Text>, vocabulary: Vocabulary) -> 
     if not word.is_empty() { apart.push(word) }
 
     number = rest.trim_prefix("-")
-    if is_road_number(apart, number, segment[at + 1..], vocabulary) {
+    is_house_number = at == 0 and not follows_number and has_street_type(segment[1..], vocabulary)
+    if is_road_number(apart, number, vocabulary) and not is_house_number {
       proof content_of_cut(token, word, rest)
       proof dash_is_not_content(rest)
       apart.push(number)
@@ -109,20 +117,21 @@ fn cut_before_number(token: Str) -> (Str, Str)? {
   (token[..hyphen], token[hyphen..])
 }
 
-// Whether a number that has a hyphen before it is a road's. It isn't in "Suite PL-2", "Trailer -1",
-// "PL-4 Elm St" or "Hartford CT-06101".
-fn is_road_number(before: [Text], number: Str, after: [Text], vocabulary: Vocabulary) -> Bool {
+// Whether a number that has a hyphen before it is a road's. It isn't in "Suite PL-2", "Trailer -1"
+// or "Hartford CT-06101".
+fn is_road_number(before: [Text], number: Str, vocabulary: Vocabulary) -> Bool {
   last = before.last() else return false
   earlier = before[..before.size - 1]
   types = vocabulary.street_types
   follows_type = types.ends(before) or types.ends(plain_terms(last))
 
-  // Key is no unit word in "Scott Key Hwy-66".
+  // Neither "Scott Key Hwy-66" nor "12 Side Road-10" has a unit.
+  start = earlier[..earlier.size - (vocabulary.unit_words.match_end(earlier) else 0)]
+  is_in_name = types.ends(earlier) or (not start.is_empty() and lacks_name(start, vocabulary))
   is_in_unit = vocabulary.ends_with_numbered_word(before)
-    or (vocabulary.ends_with_numbered_word(earlier) and not types.ends(earlier))
+    or (vocabulary.ends_with_numbered_word(earlier) and not is_in_name)
 
-  is_house_number = earlier.is_empty() and has_street_type(after, vocabulary)
   is_code =
     vocabulary.regions.ends(before) and vocabulary.postal_codes.standard([number]) is not none
-  follows_type and not is_in_unit and not is_house_number and not is_code
+  follows_type and not is_in_unit and not is_code
 }

@@ -81,13 +81,13 @@ pub fn mark_units(edit draft: Draft, vocabulary: Vocabulary, layout: Layout) {
   })
 }
 
-// A # before the only number marks the house, unless it follows a street's unit, as it does in
-// "Main St Rear #4".
+// A # before the only number marks the house, unless it follows the unit of a street or a box, as
+// it does in "Main St Rear #4".
 fn may_have_signed_house(draft: Draft, vocabulary: Vocabulary) -> Bool {
   free_tokens = draft.runs.filter(run => run.is_free()).flat_map(run => run.tokens)
   before = free_tokens[..free_tokens.find("#") else return false]
   start = before.size - (vocabulary.unit_words.match_end(before) else 0)
-  follows_unit = start > 0 and vocabulary.needs_no_number(before[start..])
+  follows_unit = (start > 0 or draft.has(:box)) and vocabulary.needs_no_number(before[start..])
 
   first = free_tokens.find_where(token => is_plain_number(token)) else return false
   has_another =
@@ -124,7 +124,9 @@ pub fn have_implied_comma(first: [Text], second: [Text], vocabulary: Vocabulary)
 
 // Returns the segment after a number that stands alone, as in "12, Main St", or else no tokens.
 fn after_lone_number(draft: Draft) -> List<Text> {
-  at = draft.runs.find_where(run => run.tokens.all(token => is_number(token))) else return []
+  at = draft.runs.find_where(
+    run => without_last_fraction(run.tokens).all(token => is_number(token))
+  ) else return []
   draft.runs.get(at + 1)?.tokens else []
 }
 
@@ -173,7 +175,7 @@ fn takes_ordinal(before: [Text], rest: [Text], size: Size, vocabulary: Vocabular
 }
 
 // Whether the start of a street is no more than a house number and a direction.
-fn lacks_name(street: [Text], vocabulary: Vocabulary) -> Bool {
+pub fn lacks_name(street: [Text], vocabulary: Vocabulary) -> Bool {
   number = street[..street.size - (vocabulary.directions.match_end(street) else 0)]
   number.size <= 2 and without_last_fraction(number).all(token => is_plain_number(token))
 }

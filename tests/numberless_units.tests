@@ -1,6 +1,6 @@
 import postal { Tables }
 
-import ./countries { in_salem, in_us_order, mailed, plain_tables }
+import ./countries { in_salem, in_us_order, labeled, mailed, plain_tables }
 import ./full_tables { full_usa }
 
 test "Rear doesn't take the next unit's number" {
@@ -82,4 +82,8 @@ test "the only number is the house's if Rear comes first, and a unit's if Rear f
   comma = each(" ", ", ")
   expect in_salem("Rear{comma}#12 Main St").text == "# 12 MAIN ST REAR\nSALEM MA 01970"
   expect in_salem("Main St, Rear{comma}#4").text == "MAIN ST REAR # 4\nSALEM MA 01970"
+}
+
+test "a box may have such units too" {
+  expect labeled(full_usa(), "PO Box 7 Rear #4, Salem MA 01970", :unit_number) == "4"
 }

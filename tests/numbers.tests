@@ -94,3 +94,7 @@ test "units whose letters differ have different keys" {
 test "a floor's fraction doesn't make it a postal code" {
   expect key_count("12 Main St Fl _", ["12½", "12 1/2", "12-1/2"]) == 1
 }
+
+test "a comma may part a number and its fraction from a street that has a unit" {
+  expect in_salem("{each("12 ½", "12 1/2", "12½")}, Main St Bsmt").doubts == []
+}

@@ -59,8 +59,14 @@ test "a hyphen may join a street's type to the road's number" {
 test "any numbered road reads the same with a hyphen as with a space" {
   country = full_usa()
   road = each("Hwy", "Rte.", "N Route", "County Road", "Old State Rd", "US-Hwy", "Scott Key Hwy")
-  place =
-    each("12 _, Troy NY 12180", "12 _ W Apt 4 Troy NY", "12 _ Lake Forest IL", "12, _, Troy", "_")
+  place = each(
+    "12 _, Troy NY 12180",
+    "12 _ W Apt 4 Troy NY",
+    "12 _ Lake Forest IL",
+    "12, _, Troy",
+    "12, _ Lake Forest IL",
+    "_",
+  )
   for number in ["66", "066", "9A", "A1A", "12-14", "12345"] {
     typed = place.replace("_", "{road}-{number}")
     var spaced = country.tidy(place.replace("_", "{road} {number}"))
@@ -81,4 +87,8 @@ test "a number that only starts like a road keeps its hyphen" {
   )
 
   expect full_usa().tidy(typed).words.any(word => word.text == number)
+}
+
+test "a numbered road may be named by a unit word" {
+  expect mailed(full_usa(), "12 N Side Road-10, Troy") == "12 N SIDE RD 10 / TROY"
 }
