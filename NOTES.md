@@ -19,7 +19,7 @@
 
 ## Other rules
 - Commas, semicolons, parentheses, bars, bullets, line ends and a dash between spaces all separate parts. So "12 - 14 Elm St" has the house number 14, and an unrecognized 12.
-- So does a middle dot or a slash with a space on each side. As with a dash, a line end, another separator or a dropped period will do for a space, but "C./ Mayor" is "C/ Mayor". A slash stays between two lone letters or two numbers, and any word with a digit is a number, so it stays in "Apt 4 / 12 Elm St" and "Hauptstr. 5 / 10115 Berlin".
+- So does a middle dot or a slash with a space on each side. As with a dash, a line end, another separator or a dropped period will do for a space, but a slash that begins a line stays, and "C./ Mayor" is "C/ Mayor". A slash stays between two lone letters or two numbers, and any word with a digit is a number, so it stays in "Apt 4 / 12 Elm St" and "Hauptstr. 5 / 10115 Berlin".
 - A hyphen between a street's type and a number is a space, as in Hwy-66. It stays if the whole could be a unit's, a box's or a house's number, as in "Suite PL-2" and "PL-4 Elm St", or a region and a postal code.
 - Periods, colons and double quotes are dropped, but a period or a colon between digits stays, and so does a minus sign.
 - A name is printed as it was typed. In the key, the spellings of a type, a prefix or a unit word match, and so do a direction's unless it begins a street's name, so "N St" and "North St" stay different streets.

@@ -14,24 +14,35 @@ import ./numbers { is_ordinal }
 pub fn segments(typed: Str) -> List<List<Text>> {
   claim content_of_segments(result) == typed_content(typed)
 
-  between_separators(without_separating_marks(all_tokens(typed)))
+  chars = in_capitals(typed).char_list()
+  lines = chars.split_where(c => c == '\n')
+
+  var found = List<List<Text>>()
+  for at, line in lines {
+    invariant content_of_segments(found) == lines[..at].flat_map(each => content_of_line(each))
+
+    found.append(between_separators(without_separating_marks(all_tokens(line), line)))
+  }
+
+  found
 }
 
-// All that was typed, in capitals, apart from spaces, separators and stray punctuation. The claims
-// of the two functions that this calls say that nothing else is left out.
+// All that was typed, in capitals, apart from spaces, separators and stray punctuation.
 pub spec fn typed_content(typed: Str) -> [Int] {
   opaque
-  content_of_tokens(without_separating_marks(all_tokens(typed)))
+  in_capitals(typed).char_list().split_where(c => c == '\n').flat_map(each => content_of_line(each))
+}
+
+// The claims of the two functions that this calls say what's left out.
+spec fn content_of_line(line: [Char]) -> [Int] {
+  content_of_tokens(without_separating_marks(all_tokens(line), line))
 }
 
 // An empty token stands for a separator.
-fn all_tokens(typed: Str) -> List<Text> {
-  claim content_of_tokens(result) == content(in_capitals(typed))
+fn all_tokens(chars: [Char]) -> List<Text> {
+  claim content_of_tokens(result) == content_of_chars(chars)
 
-  capitals = in_capitals(typed)
-  chars = capitals.char_list()
   stretches = chars.split_where(ends_segment)
-  proof content_by_chars(capitals, chars)
   proof splitting_keeps(chars, ends_segment, c => content_of_char(c))
 
   var found = List<Text>()
@@ -45,13 +56,15 @@ fn all_tokens(typed: Str) -> List<Text> {
   found
 }
 
-// A slash or a middle dot that stands alone is a separator too.
-fn without_separating_marks(take tokens: List<Text>) -> List<Text> {
+// A slash or a middle dot that stands alone is a separator too. But a slash that begins its line
+// has no space before it, and may have been printed there from "Apt 4 / 5".
+fn without_separating_marks(take tokens: List<Text>, line: [Char]) -> List<Text> {
   claim loses_only_lone_marks(result, old tokens)
 
   for at in 0..tokens.size {
     invariant loses_only_lone_marks(tokens, old tokens)
 
+    if at == 0 and line is ['/', ..] { continue }
     if tokens[at] == "·" or (tokens[at] == "/" and not joins_pair(tokens, at)) { tokens[at] = "" }
   }
 

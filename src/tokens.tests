@@ -39,5 +39,6 @@ test "no letter or digit of any script is lost, and no digit is made up" {
 }
 
 test "tokens split into themselves" (typed: Text) {
-  expect segments(shown(typed)) == segments(typed)
+  on_lines = segments(typed).map(segment => segment.join(" ")).join("\n")
+  expect segments(on_lines) == segments(typed)
 }

@@ -77,10 +77,15 @@ test "a slash or a middle dot stays if it touches a word" {
 
 test "a dropped period or another separator counts as a space beside a slash or a middle dot" {
   mark = each("/", "·")
-  gap = each("._ ", "\"_ ", " _\n", "\n_ ", " _, ", " _ | ").replace("_", mark)
+  gap = each("._ ", "\"_ ", " _\n", "\n _ ", " _, ", " _ | ").replace("_", mark)
   expect plain_usa().tidy("12 Elm St{gap}Salem") == plain_usa().tidy("12 Elm St, Salem")
 }
 
 test "the slash of an abbreviation such as C./ isn't a separator" {
   expect spain().tidy("C./ Mayor 12").text == "CALLE MAYOR 12"
+}
+
+test "a slash that stays may be mailed at the start of a line" {
+  expect plain_usa().tidy("Apt 4 / 12 Elm St, Salem").text == "12 ELM ST APT 4\n/\nSALEM"
+  expect plain_usa().tidy("12 Elm St Apt 4 / 5, Salem").text == "12 ELM ST APT 4\n/ 5\nSALEM"
 }
