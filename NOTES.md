@@ -1,8 +1,9 @@
 # Notes
 
 ## Open questions
-- "12 North Lake Shore Drive Chicago IL" and "12 North Lake Street Forest VA" are read as the street North Lake, so they get a doubt and not the key that they have with a comma. Is that enough? Nothing tells them from "12 North Street Salt Lake City UT" and "12 North Street Lake Forest IL", which rule 5 keeps apart from N Street.
-- Does a street "leave no city" if a spelled-out region or a later line could stand in for one? The stand-in wins only if the split would give just the last type. So "12 Oak Park Avenue New York" keeps its city, and "12 Oak Street Lake Forest Illinois" is split.
+- Is a unit's letter its number? It's taken to be. So Apt Å isn't Apt A, by rule 9, and "Bsmt #B" is two units, as "Bsmt #4" is, and doesn't match "Bsmt B".
+- Should the tables list the endings of ordinals? Today any digits with two or more letters after them are one, so 12ÅB shares the key of 12AB, against rule 9. Nothing else tells it from 2ème.
+- Should a listed word that may end a street's name be reported? If Front needs no number, "12 Ocean Front #4" is mailed as 12 OCEAN FRNT # 4, with no doubt, since it has the shape of "12 Broadway Rear #4". Its key is the same either way.
 - Should the tables list a house number's suffixes? Without them, "12 bis, Grande Rue" has the street BIS, and is reported.
 - Is a doubt enough where a number could be either of two parts? The house number is misread in "012, 17 Avenue SW" and "#12 Elm St Apt 4". With no postal code typed, the road's number is taken for one in "12 County Road 12345, Salem MA", where the only doubt is a missing region.
 
@@ -20,7 +21,7 @@
 ## Other rules
 - Commas, semicolons, parentheses, bars, bullets, line ends and a dash between spaces all separate parts. So "12 - 14 Elm St" has the house number 14, and an unrecognized 12.
 - So does a middle dot or a slash with a space on each side. As with a dash, a line end, another separator or a dropped period will do for a space, but a slash that begins a line stays, and "C./ Mayor" is "C/ Mayor". A slash stays between two lone letters or two numbers, and any word with a digit is a number, so it stays in "Apt 4 / 12 Elm St" and "Hauptstr. 5 / 10115 Berlin".
-- A hyphen between a street's type and a number is a space, as in Hwy-66. It stays if the whole could be a unit's, a box's or a house's number, as in "Suite PL-2" and "PL-4 Elm St", or a region and a postal code.
+- A hyphen between a street's type and a number is a space, as in Hwy-66. It stays if the whole is likelier to be a unit's, a box's or a house's number, as in "Suite PL-2" and "PL-4 Elm St", or a region and a postal code.
 - Periods, colons and double quotes are dropped, but a period or a colon between digits stays, and so does a minus sign.
 - A name is printed as it was typed. In the key, the spellings of a type, a prefix or a unit word match, and so do a direction's unless it begins a street's name, so "N St" and "North St" stay different streets.
 - A box word, a region or the country's name may be typed as initials with spaces, as in "P. O. Box" and "D. C.". A direction may not, since "12 N E St" is North E Street.
