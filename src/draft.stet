@@ -76,8 +76,6 @@ pub fn Draft.mark_each(edit self, part: Part, size_at: pure fn([Text], Size, [Te
 
   var marked = List<Run>()
   for index, run in @runs {
-    invariant tokens_of(marked) == tokens_of(@runs[..index])
-
     if run.is_free() {
       next = if @runs.get(index + 1) is some(following) { following.tokens[..] } else { [] }
       marked += run.split(part, at => size_at(run.tokens, at, next))

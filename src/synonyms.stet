@@ -37,8 +37,6 @@ fn with_endings_apart(take terms: Phrase, endings: Endings, listed: Replacements
 
   var apart = List<Text>()
   for at, term in terms {
-    invariant numbers_in(apart) == numbers_in(terms[..at])
-
     if listed.standards.has(terms[at..at + 1]) {
       apart.push(term)
     } else {

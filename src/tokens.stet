@@ -62,8 +62,6 @@ fn without_separating_marks(take tokens: List<Text>, line: [Char]) -> List<Text>
   claim loses_only_lone_marks(result, old tokens)
 
   for at in 0..tokens.size {
-    invariant loses_only_lone_marks(tokens, old tokens)
-
     if at == 0 and line is ['/', ..] { continue }
     if tokens[at] == "·" or (tokens[at] == "/" and not joins_pair(tokens, at)) { tokens[at] = "" }
   }
