@@ -1,22 +1,21 @@
 # Notes
 
 ## Open questions
-- Is a unit's letter its number? It's taken to be. So Apt Å isn't Apt A, by rule 9, and "Bsmt #B" is two units, as "Bsmt #4" is, and doesn't match "Bsmt B".
-- Should the tables list the endings of ordinals? Today any digits with two or more letters after them are one, so 12ÅB shares the key of 12AB, against rule 9. Nothing else tells it from 2ème.
-- Should a listed word that may end a street's name be reported? If Front needs no number, "12 Ocean Front #4" is mailed as 12 OCEAN FRNT # 4, with no doubt, since it has the shape of "12 Broadway Rear #4". Its key is the same either way.
-- Should the tables list a house number's suffixes? Without them, "12 bis, Grande Rue" has the street BIS, and is reported.
-- Is a doubt enough where a number could be either of two parts? The house number is misread in "012, 17 Avenue SW" and "#12 Elm St Apt 4". With no postal code typed, the road's number is taken for one in "12 County Road 12345, Salem MA", where the only doubt is a missing region.
+- When do two rows have the same name? It's taken to be when they're printed alike, so case and periods don't matter. Münster and Munster stay two places, as they are in Germany, and so do St Louis and Saint Louis.
 
 ## Rules that must always hold
 1. Tidying a tidied address changes neither its lines nor its key.
 2. My house number, unit number and postal code keep every digit, including leading zeros. A mistyped postal code has exactly the digits that I typed.
 3. A word is never treated as a street type if that would leave my street without a name.
-4. No word that I typed is lost, and one that isn't recognized is kept.
+4. No word that I typed is lost, though my city may get its standard name, and one that isn't recognized is kept.
 5. The usual ways of typing my address give one key, and my neighbor's address gives another.
 6. Whatever I type gets an answer, and a reading that could have gone either way is reported.
-7. Leaving the commas out of an ordinary whole address keeps its key. For a street that's read as named after a direction, or a unit that runs into the city, a doubt will do.
+7. Leaving the commas out of an ordinary whole address keeps its key. For a street that's read as named after a direction, a unit that runs into the city, a city that won as the longest or one that was added, a doubt will do.
 8. Typing bars or bullets in place of my commas never changes my key.
-9. Houses or units whose numbers differ in a digit, a letter or a fraction never share a key.
+9. Houses or units whose numbers differ in a digit, a letter or a fraction never share a key. The exception is an accent in digits and then two or more letters, as in 12ÅB.
+10. The table of places never adds, drops or changes a postal code.
+11. The table only renames or adds a city or a region from a place that agrees with all that I typed. If no place fits, my lines and key are as they'd be without it.
+12. If my whole address fits one place in one way, every spelling of my city gives the same lines and key, with or without the commas around it.
 
 ## Other rules
 - Commas, semicolons, parentheses, bars, bullets, line ends and a dash between spaces all separate parts. So "12 - 14 Elm St" has the house number 14, and an unrecognized 12.
@@ -51,3 +50,5 @@
 - "#" before the address's only number marks the house number. "#" or "No." between a unit word and its own number is dropped.
 - Numbers that fill the rest of a segment after a box's are part of it, as in "Postfach 12 34 56". A fraction is part of the unit before it.
 - A street type is only labeled if it's a word of its own. In the key, a listed type is split from the end of any word with no digit in a street, a city, a region or an unrecognized line, and what's left is split in turn. A direction that's joined to a street's only type is its name, so Nordstraße matches "Nord Straße" and not "N Straße".
+- A listed 01970-1234 doesn't cover a typed 01970, and a place with no codes agrees with no valid one. If a pattern has several gaps, the part before any of them may be listed.
+- A place's standard name is printed as the table gives it, in capitals, so St Louis isn't made SAINT LOUIS.
