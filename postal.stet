@@ -9,6 +9,7 @@ import ./src/content { content_of_flattened, content_of_tokens, flattened }
 import ./src/doubts { find_doubts }
 import ./src/key { comparison_key, holds_numbers, numbers_in_key_order }
 import ./src/layout { Layout, Piece, pieces_on, words_in }
+import ./src/places
 import ./src/reading
 import ./src/spaced { joining_keeps_words, spaced_words, spaced_words_in }
 import ./src/spacing { mended_segments }
@@ -19,6 +20,8 @@ import ./src/word_table
 
 pub type Tables = vocabulary.Tables
 pub type TypePosition = vocabulary.TypePosition
+pub type Place = places.Place
+pub type PlaceName = places.PlaceName
 pub type Part = layout.Part
 pub type Word = word.Word
 pub type Label = word.Label

@@ -1,6 +1,7 @@
 // The forms that a country's postal codes take, such as "99999-9999" or "A9A 9A9".
 
 import ./digits { digits, without_gaps }
+import ./tokens
 import ./word_table { TableError }
 
 // In a pattern, 9 is a digit and A is a letter. A space or a hyphen is a gap, which may be typed as
@@ -70,3 +71,25 @@ pub fn PostalCodes.match_start(self, run: [Text]) -> Size? {
 
   none
 }
+
+// Checks a place's code, which may stop at one of a pattern's gaps, and returns it with no gaps.
+pub fn PostalCodes.listed(self, code: Str) -> Text fails TableError {
+  [groups] = tokens.segments(code) else fail :bad_postal_code(code)
+  typed = groups.join(" ")
+  forms = @patterns.flat_map(pattern => beginnings(pattern))
+  if not forms.any(form => fitted(typed, form) is not none) { fail :bad_postal_code(code) }
+  closed_up(typed)
+}
+
+// Returns the part before each gap of a code or a pattern, and then the whole.
+fn beginnings(code: Str) -> List<Text> {
+  var found = List<Text>(), before = ""
+  for c in code.chars {
+    if c is ' ' | '-' { found.push(before) }
+    before.push_char(c)
+  }
+
+  found + [before]
+}
+
+fn closed_up(code: Str) -> Text { code.replace(" ", "").replace("-", "") }

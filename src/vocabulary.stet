@@ -2,6 +2,7 @@
 
 import ./digits { digits }
 import ./endings { Endings }
+import ./places { Place, Places }
 import ./postal_code { PostalCodes }
 import ./synonyms { Synonyms }
 import ./tokens
@@ -30,6 +31,8 @@ pub data Tables {
   // Patterns such as "99999-9999" or "A9A 9A9", where 9 is a digit and A is a letter.
   postal_codes: List<Text> = ["9999", "99999", "999999", "99999-9999"],
   type_position: TypePosition = :after_name,
+  // If any are listed, all must be, since an address that fits none is reported.
+  places: List<Place> = [],
 }
 
 // Where a street's type usually stands, as in Main Street or in Rue Cler.
@@ -49,6 +52,7 @@ pub type Vocabulary {
   pub readonly synonyms: Synonyms,
   pub readonly postal_codes: PostalCodes,
   pub readonly type_position: TypePosition,
+  pub readonly places: Places,
 }
   claim every word in @alike_unit_words { digits(word).size == 0 }
 
@@ -59,7 +63,7 @@ pub fn Vocabulary.new(tables: Tables) -> Vocabulary fails TableError {
   directions = WordTable(tables.directions)
   country_names = WordTable([tables.country_names].filter(row => not row.is_empty()))
 
-  Vocabulary {
+  var vocabulary = Vocabulary {
     street_types: WordTable(tables.street_types),
     directions,
     unit_words,
@@ -75,7 +79,13 @@ pub fn Vocabulary.new(tables: Tables) -> Vocabulary fails TableError {
     ),
     postal_codes: PostalCodes(tables.postal_codes),
     type_position: tables.type_position,
+    places: Places.empty(),
   }
+
+  // The places are read with the help of the other tables.
+  vocabulary.places =
+    Places(tables.places, vocabulary.regions, vocabulary.synonyms, vocabulary.postal_codes)
+  vocabulary
 }
 
 pub fn Vocabulary.can_end_street(self, phrase: [Text]) -> Bool {

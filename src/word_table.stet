@@ -16,6 +16,8 @@ pub type TableError =
   | bad_postal_pattern(Text)
   | not_a_unit_word(Text)
   | not_a_street_type(Text)
+  | not_a_region(Text)
+  | bad_postal_code(Text)
 
 pub TableError is Shown {
   fn text(self) -> Text {
@@ -27,6 +29,8 @@ pub TableError is Shown {
       :bad_postal_pattern(pattern) => "{pattern} isn't a postal code pattern, such as A9A 9A9"
       :not_a_unit_word(spelling) => "{spelling} isn't in the table of unit words"
       :not_a_street_type(spelling) => "{spelling} isn't in the table of street types"
+      :not_a_region(spelling) => "{spelling} isn't in the table of regions"
+      :bad_postal_code(code) => "{code} isn't a postal code, or the part before its hyphen or space"
     }
   }
 }

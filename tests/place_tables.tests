@@ -1,0 +1,63 @@
+// Countries that have a table of places.
+
+import postal { Country, Place, Tables }
+
+import ./full_tables { rows }
+
+// `spellings` has the standard name first. Commas part the items of each list.
+pub fn place(spellings: Str, region: Text?, codes: Str) -> Place {
+  names = rows(spellings)[0]
+  postal_codes = rows(codes)[0].filter(code => code != "")
+  Place { city: names[0], other_spellings: names[1..], region, postal_codes }
+}
+
+pub fn us_places() -> List<Place> {
+  [
+    place("Salem", "MA", "01970, 01971"),
+    place("Salem", "Oregon", "97301"),
+    place("New York, NYC, New York City", "NY", "10001"),
+    place("East New York", "NY", "11207"),
+    place("Philadelphia, Phila", "PA", "19103, 19123"),
+    place("Pasadena", "CA", "91103"),
+    place("Salt Lake City", "UT", "84101"),
+    place("Green Bay", "WI", "54301"),
+    place("Omaha", "NE", "68102"),
+    place("Palm Beach", "FL", "33480"),
+    place("West Palm Beach", "FL", "33401"),
+    place("Miami", "FL", "33101, 33161"),
+    place("North Miami", "FL", "33161"),
+  ]
+}
+
+const states = """
+  CA, California; FL, Florida; MA, Massachusetts; NE, Nebraska; NY, New York; OR, Oregon;
+  PA, Pennsylvania; UT, Utah; WI, Wisconsin
+  """
+
+pub fn us_tables(places: [Place]) -> Tables {
+  Tables {
+    street_types: rows("ST, Street; DR, Drive; BCH, Beach; GDN, Garden; GRN, Green; LK, Lake"),
+    directions: rows("N, North; W, West; NE, Northeast"),
+    unit_words: rows("APT, Apartment; REAR"),
+    box_words: rows("PO BOX"),
+    regions: rows(states),
+    postal_codes: ["99999", "99999-9999"],
+    places,
+  }
+}
+
+pub fn with_us_lines(tables: Tables) -> Country {
+  Country(tables, [[:house_number, :street, :unit], [:box], [:city, :region, :postal_code]])
+}
+
+pub fn usa_with(places: [Place]) -> Country { with_us_lines(us_tables(places)) }
+
+pub fn britain_with(places: [Place]) -> Country {
+  tables = Tables {
+    street_types: [["ST", "Street"]],
+    postal_codes: ["AA9 9AA", "AA99 9AA"],
+    places,
+  }
+
+  Country(tables, [[:house_number, :street], [:city], [:postal_code]])
+}
