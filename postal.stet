@@ -10,7 +10,7 @@ import ./src/doubts { find_doubts }
 import ./src/key { comparison_key, holds_numbers, numbers_in_key_order }
 import ./src/layout { Layout, Piece, pieces_on, words_in }
 import ./src/places
-import ./src/reading
+import ./src/reading { Reading, read_address }
 import ./src/spaced { joining_keeps_words, spaced_words, spaced_words_in }
 import ./src/spacing { mended_segments }
 import ./src/tokens { typed_content }
@@ -55,7 +55,7 @@ pub fn Address.lines(self) -> List<Str> { @text.lines() }
 // Rewrites an address, which may be typed on one line or on several. Tidying the result's text
 // again gives the same text and the same key.
 pub fn Country.tidy(self, typed: Str) -> Address {
-  spec pieces = @read(typed)
+  spec pieces = @read(typed).pieces
 
   // The words have all that was typed, in order, and a street's type never leaves it without a
   // name.
@@ -103,15 +103,15 @@ pub proof fn tidying_again_changes_nothing(country: Country, typed: Str) {
 }
 
 fn Country.rewrite(self, typed: Str) -> Address {
-  claim identical(result.words, words_in(@read(typed)))
+  claim identical(result.words, words_in(@read(typed).pieces))
   claim not result.doubts.has(:left_as_typed)
   claim any mailed: List<Piece>, terms: List<Text> {
-    @layout.is_mailing_order(mailed, @read(typed))
+    @layout.is_mailing_order(mailed, @read(typed).pieces)
       and shows(result.text, mailed)
       and holds_numbers(result.key, terms, numbers_in_key_order(mailed, @vocabulary, @layout))
   }
 
-  pieces = @read(typed)
+  Reading { pieces, fit } = @read(typed)
   lines = @layout.arrange(pieces)
   in_order = lines.flatten()
   text = printed(lines)
@@ -120,22 +120,21 @@ fn Country.rewrite(self, typed: Str) -> Address {
     text,
     key: comparison_key(in_order, @vocabulary, @layout),
     words: pieces.flat_map(piece => piece.words),
-    doubts: find_doubts(pieces, @vocabulary, @layout),
+    doubts: find_doubts(pieces, fit, @vocabulary, @layout),
   }
 }
 
-// Returns the address's pieces, in the order that they were typed.
-fn Country.read(self, typed: Str) -> List<Piece> {
-  claim content_of_tokens(word.typed_tokens(words_in(result))) == typed_content(typed)
-  claim word.typed_tokens(words_in(result)) == flattened(mended_segments(typed, @vocabulary))
-  claim word.has_name_for_type(words_in(result))
-  claim every piece in result { layout.are_labeled_for(piece.part, piece.words) }
-  claim every piece in result { key.has_no_number_in_country(piece) }
+fn Country.read(self, typed: Str) -> Reading {
+  claim content_of_tokens(word.typed_tokens(words_in(result.pieces))) == typed_content(typed)
+  claim word.typed_tokens(words_in(result.pieces)) == flattened(mended_segments(typed, @vocabulary))
+  claim word.has_name_for_type(words_in(result.pieces))
+  claim every piece in result.pieces { layout.are_labeled_for(piece.part, piece.words) }
+  claim every piece in result.pieces { key.has_no_number_in_country(piece) }
 
   segments = mended_segments(typed, @vocabulary)
-  pieces = reading.read_pieces(segments, @vocabulary, @layout)
-  proof content_of_flattened(word.typed_tokens(words_in(pieces)), segments)
-  pieces
+  found = read_address(segments, @vocabulary, @layout)
+  proof content_of_flattened(word.typed_tokens(words_in(found.pieces)), segments)
+  found
 }
 
 fn printed(lines: [List<Piece>]) -> Text {

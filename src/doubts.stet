@@ -1,6 +1,8 @@
 // Looks over a finished reading for the choices that could have gone another way.
 
+import ./find_place { Fit }
 import ./layout { Layout, Part, Piece }
+import ./places { PlaceName }
 import ./tokens { is_identifier, is_letter_pair, is_lone_letter, is_number, is_plain_number }
 import ./vocabulary { Vocabulary }
 import ./word { Label, Word, joined }
@@ -17,6 +19,8 @@ pub type Doubt =
   | left_as_typed
   // This number was taken for the postal code, exactly as typed, though it fits no pattern.
   | invalid_postal_code(Text)
+  // No listed place agrees with the city, the region and the postal code. These ones have the code.
+  | no_place_fits(List<PlaceName>)
 
 pub Doubt is Shown {
   fn text(self) -> Text {
@@ -30,11 +34,21 @@ pub Doubt is Shown {
       :missing(part) => "no {part.description} was found"
       :left_as_typed => "the address was too unclear to rewrite, and was left as typed"
       :invalid_postal_code(code) => "{code} fits none of the postal code patterns"
+      :no_place_fits([]) => "no listed place fits"
+      :no_place_fits(places) => {
+        names = places.map(place => "{place}").join(" or ")
+        "no listed place fits, and the postal code is that of {names}"
+      }
     }
   }
 }
 
-pub fn find_doubts(pieces: [Piece], vocabulary: Vocabulary, layout: Layout) -> List<Doubt> {
+pub fn find_doubts(
+  pieces: [Piece],
+  fit: Fit,
+  vocabulary: Vocabulary,
+  layout: Layout,
+) -> List<Doubt> {
   claim not result.has(:left_as_typed)
 
   missing = Part.all.filter(part => is_missing(part, pieces, layout))
@@ -85,7 +99,9 @@ pub fn find_doubts(pieces: [Piece], vocabulary: Vocabulary, layout: Layout) -> L
     }
   }
 
-  doubts + missing.map(part => Doubt.missing(part))
+  doubts += missing.map(part => Doubt.missing(part))
+  if fit is :no_place(with_code) { doubts.push(:no_place_fits(with_code)) }
+  doubts
 }
 
 fn is_missing(part: Part, pieces: [Piece], layout: Layout) -> Bool {

@@ -1,7 +1,7 @@
 // The user's table of places, indexed by spelling and by postal code.
 
 import ./digits { digits }
-import ./postal_code { PostalCodes }
+import ./postal_code { PostalCodes, covering }
 import ./synonyms { Synonyms }
 import ./tokens
 import ./word_table { TableError, WordTable, phrase_of }
@@ -68,4 +68,42 @@ fn name_of(row: Place, regions: WordTable) -> PlaceName fails TableError {
   spelling = row.region else return PlaceName { city, region: none }
   region = regions.standard(tokens.segments(spelling).flatten()) else fail :not_a_region(spelling)
   PlaceName { city, region }
+}
+
+pub fn Places.is_empty(self) -> Bool { @names.is_empty() }
+
+// The parts of an address that a place has to agree with, if they were typed. The city is folded as
+// it is in the key, and the others are in their standard forms.
+pub data Locality { city: List<Text>? = none, region: Text? = none, code: Text? = none }
+
+pub fn Locality.can_be_looked_up(self) -> Bool {
+  @code is not none or (@city is not none and @region is not none)
+}
+
+// Returns the places that fit, in the table's order. It finds none without a city or a code.
+pub fn Places.fitting(self, locality: Locality) -> List<PlaceName> {
+  @positions(locality)
+    .map(position => copy (@names.get(position) else panic("each position is that of a name")))
+    .filter(
+      name => name.region is none or locality.region is none or name.region == locality.region
+    )
+}
+
+// Returns the positions of the places that have both the spelling and the code.
+fn Places.positions(self, locality: Locality) -> List<Size> {
+  codes = locality.code.map(code => covering(code)) else []
+
+  var found = List<Size>()
+  if locality.city is some(city) {
+    spelled = @by_spelling.get(city) else return []
+    found = spelled.keys().filter(position => {
+      codes.is_empty() or codes.any(code => @by_code.get(code)?.has(position) == true)
+    })
+  } else {
+    for code in codes { found += @by_code.get(code)?.keys() else [] }
+  }
+
+  found.sort()
+  found.dedup()
+  found
 }

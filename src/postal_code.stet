@@ -81,6 +81,9 @@ pub fn PostalCodes.listed(self, code: Str) -> Text fails TableError {
   closed_up(typed)
 }
 
+// Returns the listed codes that would cover a code in its standard form.
+pub fn covering(code: Str) -> List<Text> { beginnings(code).map(part => closed_up(part)) }
+
 // Returns the part before each gap of a code or a pattern, and then the whole.
 fn beginnings(code: Str) -> List<Text> {
   var found = List<Text>(), before = ""

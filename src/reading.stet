@@ -4,6 +4,7 @@ import ./content { flattened }
 import ./digits
 import ./draft { Draft, Run, tokens_of }
 import ./find_city
+import ./find_place { Fit, fit_of }
 import ./find_postal_code
 import ./find_region
 import ./find_street
@@ -15,14 +16,26 @@ import ./units { numbered_words }
 import ./vocabulary { Vocabulary }
 import ./word { Word, has_name_for_type, typed_tokens }
 
-// Returns an address's pieces, in the order that they were typed.
-pub fn read_pieces(segments: [List<Text>], vocabulary: Vocabulary, layout: Layout) -> List<Piece> {
-  claim typed_tokens(words_in(result)) == flattened(segments)
+// An address's pieces, in the order that they were typed, and what the table of places says of
+// them.
+pub data Reading { pieces: List<Piece>, fit: Fit }
+
+pub fn read_address(segments: [List<Text>], vocabulary: Vocabulary, layout: Layout) -> Reading {
+  claim typed_tokens(words_in(result.pieces)) == flattened(segments)
+  claim every piece in result.pieces { has_name_for_type(piece.words) }
+  claim every piece in result.pieces { are_labeled_for(piece.part, piece.words) }
+  claim every piece in result.pieces { has_no_number_in_country(piece) }
+
+  draft = find_parts(segments, vocabulary, layout)
+  Reading { pieces: labeled(draft.runs, vocabulary), fit: fit_of(draft, vocabulary) }
+}
+
+fn labeled(runs: [Run], vocabulary: Vocabulary) -> List<Piece> {
+  claim typed_tokens(words_in(result)) == tokens_of(runs)
   claim every piece in result { has_name_for_type(piece.words) }
   claim every piece in result { are_labeled_for(piece.part, piece.words) }
   claim every piece in result { has_no_number_in_country(piece) }
 
-  runs = find_parts(segments, vocabulary, layout).runs
   var pieces = List<Piece>()
   for at, run in runs {
     invariant typed_tokens(words_in(pieces)) == tokens_of(runs[..at])

@@ -61,3 +61,13 @@ pub fn britain_with(places: [Place]) -> Country {
 
   Country(tables, [[:house_number, :street], [:city], [:postal_code]])
 }
+
+pub fn oxfordshire() -> Country {
+  britain_with([place("Oxford", none, "OX1"), place("Abingdon", none, "OX14")])
+}
+
+// Returns the lines with slashes between them, and then each doubt after a semicolon.
+pub fn outcome(country: Country, typed: Str) -> Text {
+  address = country.tidy(typed)
+  ([address.lines().join(" / ")] + address.doubts.map(doubt => "{doubt}")).join("; ")
+}
