@@ -44,7 +44,8 @@ pub data Address {
   text: Text,
   // Equal for two ways of typing one address. Only compare keys from the same Country.
   key: Text,
-  // Each word with its label, in the order that they were typed.
+  // Each word with its label, in the order that they were typed. A place may add a city and a
+  // region.
   words: List<Word>,
   // What a person may want to check.
   doubts: List<Doubt>,

@@ -19,6 +19,8 @@ pub type Doubt =
   | left_as_typed
   // This number was taken for the postal code, exactly as typed, though it fits no pattern.
   | invalid_postal_code(Text)
+  // No city was typed, so this one was added from the postal code, which nothing then checks.
+  | added_city(Text)
   // No listed place agrees with the city, the region and the postal code. These ones have the code.
   | no_place_fits(List<PlaceName>)
 
@@ -34,6 +36,7 @@ pub Doubt is Shown {
       :missing(part) => "no {part.description} was found"
       :left_as_typed => "the address was too unclear to rewrite, and was left as typed"
       :invalid_postal_code(code) => "{code} fits none of the postal code patterns"
+      :added_city(city) => "the city {city} was added from the postal code"
       :no_place_fits([]) => "no listed place fits"
       :no_place_fits(places) => {
         names = places.map(place => "{place}").join(" or ")
@@ -55,6 +58,7 @@ pub fn find_doubts(
 
   var doubts = List<Doubt>()
   for at, piece in pieces {
+    if piece.is_added() { continue }
     match piece.part {
       none => doubts.push(:unrecognized(joined(piece.words)))
       some(:street) => {
@@ -99,11 +103,18 @@ pub fn find_doubts(
     }
   }
 
-  doubts += missing.map(part => Doubt.missing(part))
+  for part in missing {
+    match pieces.first_where(piece => piece.part == part) {
+      none => doubts.push(:missing(part))
+      some(added) => if part == :city { doubts.push(:added_city(joined(added.words))) }
+    }
+  }
+
   if fit is :no_place(with_code) { doubts.push(:no_place_fits(with_code)) }
   doubts
 }
 
+// Whether a part is expected and wasn't typed, even if a place has added it.
 fn is_missing(part: Part, pieces: [Piece], layout: Layout) -> Bool {
   is_expected = match part {
     :house_number | :street => not pieces.any(piece => piece.part == :box)
@@ -111,7 +122,7 @@ fn is_missing(part: Part, pieces: [Piece], layout: Layout) -> Bool {
     :unit | :box | :country => false
   }
 
-  is_expected and not pieces.any(piece => piece.part == part)
+  is_expected and not pieces.any(piece => piece.part == part and not piece.is_added())
 }
 
 fn street_doubts(street: [Word], missing: [Part], vocabulary: Vocabulary) -> List<Doubt> {

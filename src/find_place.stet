@@ -12,6 +12,13 @@ pub type Fit =
   // These places fit.
   | one_way(List<PlaceName>)
 
+pub fn Fit.places(self) -> [PlaceName] {
+  match self {
+    :one_way(places) => places[..]
+    :not_looked_up | :no_place(_) => []
+  }
+}
+
 pub fn fit_of(draft: Draft, vocabulary: Vocabulary) -> Fit {
   if vocabulary.places.is_empty() { return :not_looked_up }
 

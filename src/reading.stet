@@ -1,5 +1,6 @@
 // Reads an address in two passes. The first finds its parts, and the second labels their words.
 
+import ./completion { completed }
 import ./content { flattened }
 import ./digits
 import ./draft { Draft, Run, tokens_of }
@@ -27,7 +28,8 @@ pub fn read_address(segments: [List<Text>], vocabulary: Vocabulary, layout: Layo
   claim every piece in result.pieces { has_no_number_in_country(piece) }
 
   draft = find_parts(segments, vocabulary, layout)
-  Reading { pieces: labeled(draft.runs, vocabulary), fit: fit_of(draft, vocabulary) }
+  fit = fit_of(draft, vocabulary)
+  Reading { pieces: completed(labeled(draft.runs, vocabulary), fit.places(), layout), fit }
 }
 
 fn labeled(runs: [Run], vocabulary: Vocabulary) -> List<Piece> {

@@ -1,8 +1,10 @@
 // A labeled word. Every change to a word's spelling is made here.
 
 import ./digits { digits, without_gaps }
+import ./places { PlaceName }
 import ./postal_code { PostalCodes }
 import ./spaced { joining_keeps_words, spaced_words }
+import ./tokens { is_number }
 import ./word_table { WordTable }
 
 pub table Label | description: Str {
@@ -25,7 +27,8 @@ pub table Label | description: Str {
 // A phrase that a table lists, such as NEW YORK, is one Word with several items in `typed`.
 pub type Word {
   pub readonly label: Label,
-  // What was typed, in capitals and without stray punctuation.
+  // What was typed, in capitals and without stray punctuation. It's empty if a place added the
+  // word.
   pub readonly typed: List<Text>,
   // What the mailing lines show for it.
   pub readonly text: Text,
@@ -38,11 +41,11 @@ pub type Word {
   claim if @label == :postal_code { without_gaps(@text) == without_gaps(@typed.join(" ")) }
 
 pub spec fn is_never_respelled(label: Label) -> Bool {
-  label is :house_number | :unit_number | :box_number | :street_name | :city | :unrecognized
+  label is :house_number | :unit_number | :box_number | :street_name | :unrecognized
 }
 
 pub spec fn may_come_from_table(label: Label) -> Bool {
-  not is_never_respelled(label) and label != :postal_code
+  not is_never_respelled(label) and label is not :city | :postal_code
 }
 
 internal fn Word.kept(label: Label, typed: [Text]) -> Word {
@@ -60,6 +63,16 @@ internal fn Word.standardized(label: Label, typed: [Text], spellings: WordTable)
 internal fn Word.postal_code(typed: [Text], codes: PostalCodes) -> Word {
   text = codes.standard(typed) else return Word.kept(:postal_code, typed)
   Word { label: :postal_code, typed, text }
+}
+
+// Returns a place's standard name, in place of one of its spellings or of nothing.
+internal fn Word.city_of(place: PlaceName, typed: [Text]) -> Word {
+  if is_number(typed.join(" ")) { panic("no spelling of a place has a digit") }
+  Word { label: :city, typed, text: place.city }
+}
+
+internal fn Word.added_region(place: PlaceName) -> Word? {
+  Word { label: :region, typed: [], text: try place.region }
 }
 
 pub fn joined(words: [Word]) -> Text {

@@ -71,3 +71,15 @@ pub fn outcome(country: Country, typed: Str) -> Text {
   address = country.tidy(typed)
   ([address.lines().join(" / ")] + address.doubts.map(doubt => "{doubt}")).join("; ")
 }
+
+pub fn germany_with(places: [Place]) -> Country {
+  Country(Tables { places }, [[:street, :house_number], [:postal_code, :city]])
+}
+
+pub fn germany() -> Country {
+  germany_with([
+    place("München, Muenchen, Munich", none, "80331"),
+    place("Frankfurt am Main, Frankfurt", none, "60311"),
+    place("Frankfurt an der Oder, Frankfurt", none, "15230"),
+  ])
+}
