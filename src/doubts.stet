@@ -56,6 +56,9 @@ pub fn find_doubts(
 
   missing = Part.all.filter(part => is_missing(part, pieces, layout))
 
+  // A typed city that fits leaves no doubt about where it is, or about its words or the region's.
+  is_city_known = not fit.places().is_empty() and not missing.has(:city)
+
   var doubts = List<Doubt>()
   for at, piece in pieces {
     if piece.is_added() { continue }
@@ -63,10 +66,13 @@ pub fn find_doubts(
       none => doubts.push(:unrecognized(joined(piece.words)))
       some(:street) => {
         doubts += street_doubts(piece.words, missing, vocabulary)
-        if pieces.get(at + 1) is some(next) and is_end_unclear(piece.words, next, vocabulary) {
+        if pieces.get(at + 1) is some(next)
+            and not (is_city_known and next.part == :city)
+            and is_end_unclear(piece.words, next, vocabulary) {
           doubts.push(:unclear_street_end)
         }
       }
+      some(:city | :region) if is_city_known => {}
       some(:city) => {
         if missing.has(:region) and vocabulary.regions.has(piece.tokens()) {
           for word in piece.words { doubts.push(:ambiguous(word, :region)) }
@@ -102,6 +108,8 @@ pub fn find_doubts(
       else => {}
     }
   }
+
+  if fit is :several_ways(_) { doubts.push_unique(:unclear_street_end) }
 
   for part in missing {
     match pieces.first_where(piece => piece.part == part) {

@@ -104,3 +104,10 @@ pub fn Draft.has(self, part: Part) -> Bool { @find(part) is not none }
 
 // Returns the tokens of the first run that has this part.
 pub fn Draft.tokens_in(self, part: Part) -> [Text]? { @runs[try @find(part)].tokens[..] }
+
+// Returns the part of each token in the address.
+pub fn Draft.token_parts(self) -> List<Part?> {
+  var parts = List<Part?>()
+  for run in @runs { parts.grow_by(run.tokens.size, run.part) }
+  parts
+}

@@ -1,7 +1,11 @@
-// Looks an address up in the table of places.
+// Looks an address up in the table of places, which may show where its city is.
 
+import ./city_spans { Span, city_spans }
 import ./draft { Draft }
+import ./layout { Layout }
 import ./places { Locality, PlaceName }
+import ./reading { find_parts }
+import ./spacing { with_commas }
 import ./vocabulary { Vocabulary }
 
 // What the table says of an address.
@@ -11,26 +15,101 @@ pub type Fit =
   | no_place(List<PlaceName>)
   // These places fit.
   | one_way(List<PlaceName>)
+  // These places fit, but other words could have been the city too.
+  | several_ways(List<PlaceName>)
 
 pub fn Fit.places(self) -> [PlaceName] {
   match self {
-    :one_way(places) => places[..]
+    :one_way(places) | :several_ways(places) => places[..]
     :not_looked_up | :no_place(_) => []
   }
 }
 
-pub fn fit_of(draft: Draft, vocabulary: Vocabulary) -> Fit {
-  if vocabulary.places.is_empty() { return :not_looked_up }
+pub data Lookup { draft: Draft, fit: Fit }
 
+// One way to read an address, and the places that fit it.
+type Way { draft: Draft, places: List<PlaceName> }
+
+fn Way.new(take draft: Draft, vocabulary: Vocabulary) -> Way {
   locality = locality_of(draft, vocabulary)
-  if not locality.can_be_looked_up() { return :not_looked_up }
+  places = if locality.can_be_looked_up() { vocabulary.places.fitting(locality) } else { [] }
+  Way { draft, places }
+}
 
-  places = vocabulary.places.fitting(locality)
-  if places.is_empty() {
-    :no_place(vocabulary.places.fitting(Locality { code: locality.code }))
-  } else {
-    :one_way(places)
+fn Way.fits(self) -> Bool { not @places.is_empty() }
+
+fn Way.city_length(self) -> Size { (@draft.tokens_in(:city) else []).join(" ").char_count() }
+
+// Finds an address's parts, and the places that fit them.
+pub fn look_up(segments: [List<Text>], vocabulary: Vocabulary, layout: Layout) -> Lookup {
+  plain = find_parts(segments, vocabulary, layout)
+  if vocabulary.places.is_empty() { return Lookup { draft: plain, fit: :not_looked_up } }
+
+  locality = locality_of(plain, vocabulary)
+  ways = city_spans(segments, plain, locality.code, vocabulary)
+    .filter_map(span => fitting_way(span, segments, plain, vocabulary, layout))
+
+  if ways.max_by(way => way.city_length()) is some(longest) {
+    fit: Fit = if ways.size == 1 { :one_way(longest.places) } else { :several_ways(longest.places) }
+    return Lookup { draft: longest.draft, fit }
   }
+
+  if not locality.can_be_looked_up() { return Lookup { draft: plain, fit: :not_looked_up } }
+
+  as_typed = Way(plain, vocabulary)
+  if as_typed.fits() {
+    return Lookup { draft: plain, fit: :one_way(as_typed.places) }
+  }
+
+  with_code = vocabulary.places.fitting(Locality { code: locality.code })
+  Lookup { draft: plain, fit: :no_place(with_code) }
+}
+
+// Commas may spoil a city that fits without them, since a code that's cut off from its city may
+// pass for the house number.
+fn fitting_way(
+  span: Span,
+  segments: [List<Text>],
+  plain: Draft,
+  vocabulary: Vocabulary,
+  layout: Layout,
+) -> Way? {
+  if read_with_commas(span, segments, plain, vocabulary, layout) is some(way) and way.fits() {
+    return way
+  }
+
+  if not is_city(span, plain) { return none }
+  as_typed = Way(plain, vocabulary)
+  if as_typed.fits() { as_typed } else { none }
+}
+
+// Reads the address with commas around the span, if that makes it the city and loses nothing.
+fn read_with_commas(
+  span: Span,
+  segments: [List<Text>],
+  plain: Draft,
+  vocabulary: Vocabulary,
+  layout: Layout,
+) -> Way? {
+  parted = with_commas(segments, span.segment, span.start, span.end, vocabulary)
+  draft = find_parts(parted, vocabulary, layout)
+  if is_city(span, draft) and loses_nothing(draft, plain) { Way(draft, vocabulary) } else { none }
+}
+
+fn is_city(span: Span, draft: Draft) -> Bool {
+  parts = draft.token_parts()
+  every at in 0..parts.size { (parts[at] == :city) == span.has(at) }
+}
+
+// Whether a draft keeps the street, the postal code and a part for each word, where the plain one
+// has them. Any street has a name, even if that's its only word.
+fn loses_nothing(draft: Draft, plain: Draft) -> Bool {
+  code = plain.tokens_in(:postal_code)
+  if code is not none and draft.tokens_in(:postal_code) != code { return false }
+  if plain.has(:street) and not draft.has(:street) { return false }
+
+  parts = draft.token_parts()
+  every at, part in plain.token_parts() { part is none or parts.get(at) is some(some(_)) }
 }
 
 fn locality_of(draft: Draft, vocabulary: Vocabulary) -> Locality {

@@ -35,9 +35,13 @@ pub type Places {
   names: List<PlaceName>,
   by_spelling: Map<List<Text>, Set<Size>>,
   by_code: Map<Text, Set<Size>>,
+  // No way of typing a spelling has more tokens than this.
+  pub readonly most_tokens: Size,
 }
 
-pub fn Places.empty() -> Places { Places { names: [], by_spelling: Map(), by_code: Map() } }
+pub fn Places.empty() -> Places {
+  Places { names: [], by_spelling: Map(), by_code: Map(), most_tokens: 0 }
+}
 
 pub fn Places.new(
   rows: [Place],
@@ -45,7 +49,7 @@ pub fn Places.new(
   synonyms: Synonyms,
   codes: PostalCodes,
 ) -> Places fails TableError {
-  var positions = Map<PlaceName, Size>()
+  var positions = Map<PlaceName, Size>(), most_terms: Size = 0
   var by_spelling = Map<List<Text>, Set<Size>>(), by_code = Map<Text, Set<Size>>()
   for row in rows {
     position = positions.get_or_insert(name_of(row, regions), positions.size)
@@ -53,6 +57,7 @@ pub fn Places.new(
       terms = synonyms.folded(phrase_of(spelling))
       if terms.is_empty() { fail :blank_spelling }
       by_spelling.get_or_insert(terms, Set()).add(position)
+      most_terms = max(most_terms, terms.size)
     }
 
     for code in row.postal_codes {
@@ -60,7 +65,9 @@ pub fn Places.new(
     }
   }
 
-  Places { names: positions.keys(), by_spelling, by_code }
+  most_tokens =
+    Size.of(i128(most_terms) * synonyms.longest_phrase()) else panic("the tables fit in memory")
+  Places { names: positions.keys(), by_spelling, by_code, most_tokens }
 }
 
 fn name_of(row: Place, regions: WordTable) -> PlaceName fails TableError {
@@ -71,6 +78,8 @@ fn name_of(row: Place, regions: WordTable) -> PlaceName fails TableError {
 }
 
 pub fn Places.is_empty(self) -> Bool { @names.is_empty() }
+
+pub fn Places.has_spelling(self, folded: [Text]) -> Bool { @by_spelling.has(folded) }
 
 // The parts of an address that a place has to agree with, if they were typed. The city is folded as
 // it is in the key, and the others are in their standard forms.

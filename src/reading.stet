@@ -5,7 +5,7 @@ import ./content { flattened }
 import ./digits
 import ./draft { Draft, Run, tokens_of }
 import ./find_city
-import ./find_place { Fit, fit_of }
+import ./find_place { Fit, Lookup, look_up }
 import ./find_postal_code
 import ./find_region
 import ./find_street
@@ -27,8 +27,7 @@ pub fn read_address(segments: [List<Text>], vocabulary: Vocabulary, layout: Layo
   claim every piece in result.pieces { are_labeled_for(piece.part, piece.words) }
   claim every piece in result.pieces { has_no_number_in_country(piece) }
 
-  draft = find_parts(segments, vocabulary, layout)
-  fit = fit_of(draft, vocabulary)
+  Lookup { draft, fit } = look_up(segments, vocabulary, layout)
   Reading { pieces: completed(labeled(draft.runs, vocabulary), fit.places(), layout), fit }
 }
 
@@ -51,7 +50,7 @@ fn labeled(runs: [Run], vocabulary: Vocabulary) -> List<Piece> {
 }
 
 // The parts with the surest signs go first, and each one narrows the search for the rest.
-fn find_parts(segments: [List<Text>], vocabulary: Vocabulary, layout: Layout) -> Draft {
+pub fn find_parts(segments: [List<Text>], vocabulary: Vocabulary, layout: Layout) -> Draft {
   claim tokens_of(result.runs) == flattened(segments)
 
   var draft = Draft(segments)

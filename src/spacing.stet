@@ -31,6 +31,32 @@ pub fn mended_segments(typed: Str, vocabulary: Vocabulary) -> List<List<Text>> {
   mended
 }
 
+// Returns the segments as they'd be if commas had been typed around some tokens of one.
+pub fn with_commas(
+  segments: [List<Text>],
+  index: Size,
+  start: Size,
+  end: Size,
+  vocabulary: Vocabulary,
+) -> List<List<Text>> {
+  require index < segments.size and start <= end <= segments[index].size
+
+  segment = segments[index]
+  var parted = copy segments[..index]
+  add_segment(edit parted, segment[..start], vocabulary)
+  add_segment(edit parted, segment[start..end], vocabulary)
+  add_segment(edit parted, segment[end..], vocabulary)
+  parted + segments[index + 1..]
+}
+
+fn add_segment(edit segments: List<List<Text>>, segment: [Text], vocabulary: Vocabulary) {
+  if edit segments.last() is some(previous) and continues_street(previous, segment, vocabulary) {
+    previous.extend(segment)
+  } else if not segment.is_empty() {
+    segments.push(segment)
+  }
+}
+
 // A direction is often set off by a comma, as in "Elm St, N.W., Washington".
 fn continues_street(previous: [Text], segment: [Text], vocabulary: Vocabulary) -> Bool {
   vocabulary.street_types.ends(previous) and vocabulary.directions.is_abbreviation(segment)

@@ -61,8 +61,20 @@ spec fn has_no_numbers(row: [Phrase]) -> Bool {
 pub fn Synonyms.folded(self, words: [Text]) -> List<Text> {
   claim numbers_in(result) == numbers_in(words)
 
-  @phrases.applied_to(@terms.applied_to(with_endings_apart(terms_of(words), @endings, @terms)))
+  @folded_phrases(@folded_terms(words))
 }
+
+// The first half of folding, in which no word depends on its neighbors.
+pub fn Synonyms.folded_terms(self, words: [Text]) -> List<Text> {
+  claim numbers_in(result) == numbers_in(words)
+
+  @terms.applied_to(with_endings_apart(terms_of(words), @endings, @terms))
+}
+
+pub fn Synonyms.folded_phrases(self, terms: [Text]) -> List<Text> { @phrases.applied_to(terms) }
+
+// The most terms that may be folded into one.
+pub fn Synonyms.longest_phrase(self) -> Size { max(@phrases.longest_phrase, 1) }
 
 type Replacements { standards: Map<Phrase, Phrase> = Map(), longest_phrase: Size = 0 }
   claim every phrase, standard in @standards {

@@ -1,0 +1,72 @@
+// Addresses whose city the table finds.
+
+import postal { Tables }
+
+import ./full_tables { full_tables }
+import ./place_tables { germany, outcome, place, us_places, usa_with, with_us_lines }
+
+fn in_usa(typed: Str) -> Text { outcome(usa_with(us_places()), typed) }
+
+test "a city that fits is read alike with and without its commas, and brings no doubt" {
+  (typed, lines) = each(
+    ("12 Spring Garden St, Philadelphia, PA 19123", "12 SPRING GARDEN ST / PHILADELPHIA PA 19123"),
+    ("100 N Main, Salt Lake City, Utah 84101", "100 N MAIN / SALT LAKE CITY UT 84101"),
+    ("12 Oak Drive, Green Bay, WI 54301", "12 OAK DR / GREEN BAY WI 54301"),
+    ("12 Elm, Omaha, NE 68102", "12 ELM / OMAHA NE 68102"),
+    ("12 Main St Apt 4 B, Salem, MA 01970", "12 MAIN ST APT 4 B / SALEM MA 01970"),
+    ("12 Main St Rear, Salem, Massachusetts 01970", "12 MAIN ST REAR / SALEM MA 01970"),
+    ("12 Main St, East New York, NY 11207", "12 MAIN ST / EAST NEW YORK NY 11207"),
+    ("12 Main St, West Palm Beach, FL 33401", "12 MAIN ST / WEST PALM BEACH FL 33401"),
+    ("12 Main St West, Palm Beach, FL 33480", "12 MAIN ST W / PALM BEACH FL 33480"),
+    ("12 Broadway, New York City, NY 10001", "12 BROADWAY / NEW YORK NY 10001"),
+    ("12 Broadway, New York, 10001", "12 BROADWAY / NEW YORK NY 10001"),
+  )
+
+  country = usa_with(us_places())
+  for text in [typed[..], typed.replace(",", "")] {
+    expect outcome(country, text) == lines
+    expect country.tidy(text).key == usa_with([]).tidy(lines.replace("/", ",")).key
+  }
+}
+
+const unclear = "it isn't clear where the street ends"
+
+test "the longest of several cities wins, and that's reported" {
+  expect in_usa("12 Main St West Palm Beach FL")
+    == "12 MAIN ST / WEST PALM BEACH FL; {unclear}; no postal code was found"
+  expect in_usa("12 Main St North Miami FL 33161") == "12 MAIN ST / NORTH MIAMI FL 33161; {unclear}"
+}
+
+test "no word may become unrecognized, but one may stay so" {
+  expect in_usa("12 Main St, North Miami FL 33161") == "12 MAIN ST / NORTH MIAMI FL 33161"
+  expect in_usa("Ann, 12 Elm Omaha NE 68102")
+    == "ANN / 12 ELM / OMAHA NE 68102; ANN wasn't recognized"
+}
+
+test "a mistyped code is ignored, and reported" {
+  expect in_usa("12 Spring Garden St Phila PA 1912")
+    == "12 SPRING GARDEN ST / PHILADELPHIA PA 1912; 1912 fits none of the postal code patterns"
+}
+
+test "a city that fits as typed is kept, even if commas would lose its code" {
+  expect germany().tidy("80331 Munich, Hauptstr. 5").text == "HAUPTSTR 5\n80331 MÜNCHEN"
+  expect germany().tidy("Hauptstr., 80331 Munich").text == "HAUPTSTR\n80331 MÜNCHEN"
+}
+
+fn with_full_tables(typed: Str) -> Text {
+  places = us_places() + [place("Washington", "DC", "20500"), place("Cedar Key", "FL", "32625")]
+  outcome(with_us_lines(Tables { ..full_tables(), places }), typed)
+}
+
+test with_full_tables {
+  "16 Elm Ave., NW Washington, DC 20500" => "16 ELM AVE NW / WASHINGTON DC 20500"
+  "12 Main St, Cedar Key 32625"          => "12 MAIN ST / CEDAR KEY FL 32625"
+  "12 Broadway Salem Apt 4 MA 01970"     => "12 BROADWAY APT 4 / SALEM MA 01970"
+  "12 Salem Salem 01970 USA"             => "12 SALEM / SALEM MA 01970 / USA"
+}
+
+test "the city is found however many other words spell one" {
+  names = "SALEM ".repeat(40)
+  expect in_usa("12 {names}Salem Oregon 97301") == "12 {names}/ SALEM OR 97301"
+  expect in_usa("12 Elm St Rear Salem OR 97301, {names}").starts_with("12 ELM ST REAR / SALEM OR")
+}
