@@ -2,6 +2,7 @@
 
 ## Open questions
 - When do two rows have the same name? It's taken to be when they're printed alike, so case and periods don't matter. Münster and Munster stay two places, as they are in Germany, and so do St Louis and Saint Louis.
+- May the table tell a city from a region where commas alone don't? It's taken to, if a place then fits. So "East New York 11207" is that city, and not East in NY. And "12 Main St, Massachusetts 01970" gets Salem, as it does with MA, so that the two still share a key. A region that's also a listed spelling stays the city, so no place fits "New York 11207".
 
 ## Rules that must always hold
 1. Tidying a tidied address changes neither its lines nor its key.
@@ -40,7 +41,7 @@
 - A city that has other words and then a spelling of the address's own region, as in "Miami Florida, FL" and "East New York, NY", keeps them in the lines and the key, and is reported.
 - A line of numbers and lone letters, such as 4B, is never the city. With no unit word, it's unrecognized.
 - The country's name is read if it's last and follows a separator, a number or a region, or if it stands between the region and a final postal code. A final city that ends in it, as "Paris France" and "Fort de France" do, is printed whole and reported, and the key leaves the name out.
-- With no other city, a region that's spelled out, such as New York, is read as the city, and reported.
+- With no other city, a region that's spelled out, such as New York, is read as the city, and reported unless a place fits. It's never a rival to another city that fits, so "12 Broadway NYC New York 10001" has no doubt.
 - A unit word with no number, such as Bsmt, is a unit if a separator or another unit follows it, and it begins its segment or follows a unit, a house number that comes after its street, or a street's type. A road's number and a direction may follow that type, as in "Hwy 66 W Bsmt".
 - A word that's listed as needing no number is a whole unit before # and a unit's number or letter, or before an ordinal and its unit word, with or without a separator. It isn't one if only a house number and a direction come before it, so "12 N Front #4" is on Front. "Rear 4", "Rear No. 4" and "Bsmt B" are each one unit.
 - The B of "Apt 4 B" and the PH of "Apt PH" are the unit's if a separator or another unit follows them. A number may follow the B too.

@@ -69,6 +69,17 @@ pub fn Draft.mark_run(edit self, index: Size, part: Part) {
   @runs[index].part = part
 }
 
+// Makes one run of the city and the region, if they touch with no separator between them.
+pub fn Draft.join_region_to_city(edit self) {
+  city = @find(:city) else return
+  region = @find(:region) else return
+  (first, second) = (min(city, region), max(city, region))
+  if second != first + 1 or @runs[second].starts_segment { return }
+
+  joined = Run { ..@runs[first], part: :city, tokens: @runs[first].tokens + @runs[second].tokens }
+  @runs = @runs[..first] + [joined] + @runs[second + 1..]
+}
+
 // Marks every match in the free runs. `size_at` is given a run's tokens, a position and the next
 // run's tokens, and returns the size of the match that starts there.
 pub fn Draft.mark_each(edit self, part: Part, size_at: pure fn([Text], Size, [Text]) -> Size?) {

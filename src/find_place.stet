@@ -46,8 +46,11 @@ pub fn look_up(segments: [List<Text>], vocabulary: Vocabulary, layout: Layout) -
   if vocabulary.places.is_empty() { return Lookup { draft: plain, fit: :not_looked_up } }
 
   locality = locality_of(plain, vocabulary)
-  ways = city_spans(segments, plain, locality.code, vocabulary)
+  var ways = city_spans(segments, plain, locality.code, vocabulary)
     .filter_map(span => fitting_way(span, segments, plain, vocabulary, layout))
+
+  // The region of "12 Broadway NYC New York" only stands in for the city if there's no other.
+  if ways.any(way => way.draft.has(:region)) { ways.retain(way => way.draft.has(:region)) }
 
   if ways.max_by(way => way.city_length()) is some(longest) {
     fit: Fit = if ways.size == 1 { :one_way(longest.places) } else { :several_ways(longest.places) }
@@ -61,8 +64,24 @@ pub fn look_up(segments: [List<Text>], vocabulary: Vocabulary, layout: Layout) -
     return Lookup { draft: plain, fit: :one_way(as_typed.places) }
   }
 
+  if with_city_as_region(plain, vocabulary) is some(way) and way.fits() {
+    return Lookup { draft: way.draft, fit: :one_way(way.places) }
+  }
+
   with_code = vocabulary.places.fitting(Locality { code: locality.code })
   Lookup { draft: plain, fit: :no_place(with_code) }
+}
+
+// With no table, Massachusetts stands in for a city that's missing. But no place has that name.
+fn with_city_as_region(plain: Draft, vocabulary: Vocabulary) -> Way? {
+  index = try plain.find(:city)
+  city = plain.runs[index].tokens
+  if plain.has(:region) or not vocabulary.regions.has(city) { return none }
+  if vocabulary.places.has_spelling(vocabulary.synonyms.folded(city)) { return none }
+
+  var draft = plain
+  draft.mark_run(index, :region)
+  Way(draft, vocabulary)
 }
 
 // Commas may spoil a city that fits without them, since a code that's cut off from its city may
@@ -92,7 +111,10 @@ fn read_with_commas(
   layout: Layout,
 ) -> Way? {
   parted = with_commas(segments, span.segment, span.start, span.end, vocabulary)
-  draft = find_parts(parted, vocabulary, layout)
+  var draft = find_parts(parted, vocabulary, layout)
+
+  // Even between commas, the end of East New York is taken for the region if no other follows.
+  draft.join_region_to_city()
   if is_city(span, draft) and loses_nothing(draft, plain) { Way(draft, vocabulary) } else { none }
 }
 

@@ -70,3 +70,21 @@ test "the city is found however many other words spell one" {
   expect in_usa("12 {names}Salem Oregon 97301") == "12 {names}/ SALEM OR 97301"
   expect in_usa("12 Elm St Rear Salem OR 97301, {names}").starts_with("12 ELM ST REAR / SALEM OR")
 }
+
+test "a city may end in a region's name, with no region after it" {
+  expect in_usa("12 Main St{each("", ",")} East New York{each("", ",")} 11207")
+    == "12 MAIN ST / EAST NEW YORK NY 11207"
+}
+
+test "a region is only the city if no other words are" {
+  expect in_usa("12 Broadway {each("NYC", "New York")}{each("", ",")} New York 10001")
+    == "12 BROADWAY / NEW YORK NY 10001"
+}
+
+test "a spelled-out region with no city gets one, unless it's a listed city's name" {
+  expect in_usa("12 Main St, Massachusetts 01970") == in_usa("12 Main St, MA 01970")
+  expect in_usa("12 Main St, Florida 33161") == in_usa("12 Main St, FL 33161")
+
+  typed = "12 Main St, {each("New York 11207", "Oregon 01970")}"
+  expect in_usa(typed).starts_with("{outcome(usa_with([]), typed)}; no listed place fits")
+}
