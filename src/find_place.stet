@@ -59,12 +59,8 @@ pub fn look_up(segments: [List<Text>], vocabulary: Vocabulary, layout: Layout) -
 
   if not locality.can_be_looked_up() { return Lookup { draft: plain, fit: :not_looked_up } }
 
-  as_typed = Way(plain, vocabulary)
-  if as_typed.fits() {
-    return Lookup { draft: plain, fit: :one_way(as_typed.places) }
-  }
-
-  if with_city_as_region(plain, vocabulary) is some(way) and way.fits() {
+  way = Way(with_region_restored(plain, vocabulary), vocabulary)
+  if way.fits() and (way.draft.has(:city) or not hides_place(segments, plain, vocabulary, layout)) {
     return Lookup { draft: way.draft, fit: :one_way(way.places) }
   }
 
@@ -72,16 +68,35 @@ pub fn look_up(segments: [List<Text>], vocabulary: Vocabulary, layout: Layout) -
   Lookup { draft: plain, fit: :no_place(with_code) }
 }
 
-// With no table, Massachusetts stands in for a city that's missing. But no place has that name.
-fn with_city_as_region(plain: Draft, vocabulary: Vocabulary) -> Way? {
-  index = try plain.find(:city)
-  city = plain.runs[index].tokens
-  if plain.has(:region) or not vocabulary.regions.has(city) { return none }
-  if vocabulary.places.has_spelling(vocabulary.synonyms.folded(city)) { return none }
+// A region such as Massachusetts only stands in for a missing city if some place has that name.
+fn with_region_restored(take draft: Draft, vocabulary: Vocabulary) -> Draft {
+  index = draft.find(:city) else return draft
+  city = draft.runs[index].tokens
+  is_region = not draft.has(:region)
+    and vocabulary.regions.has(city)
+    and not vocabulary.places.has_spelling(vocabulary.synonyms.folded(city))
 
-  var draft = plain
-  draft.mark_run(index, :region)
-  Way(draft, vocabulary)
+  if is_region { draft.mark_run(index, :region) }
+  draft
+}
+
+// "12 Broadway Phila Pennsylvania 91103" seems to have no city, since the street has swallowed it.
+// Adding the code's own would send it to a place that disagrees with what was typed.
+fn hides_place(
+  segments: [List<Text>],
+  plain: Draft,
+  vocabulary: Vocabulary,
+  layout: Layout,
+) -> Bool {
+  city_spans(segments, plain, none, vocabulary).any(span => {
+    way = read_with_commas(span, segments, plain, vocabulary, layout) else return false
+    named = Locality { ..locality_of(way.draft, vocabulary), code: none }
+
+    // In "12 N Miami, FL 33480", Miami is likelier to be the street.
+    named.can_be_looked_up()
+      and not vocabulary.places.fitting(named).is_empty()
+      and not vocabulary.directions.has(way.draft.tokens_in(:street) else [])
+  })
 }
 
 // Commas may spoil a city that fits without them, since a code that's cut off from its city may

@@ -65,3 +65,17 @@ test "with no places, nothing is checked or renamed" {
   expect outcome(usa_with([]), "12 Broadway, NYC, NY 10001") == "12 BROADWAY / NYC NY 10001"
   expect outcome(usa_with([]), "12 Main St, Phila, PA 91103") == "12 MAIN ST / PHILA PA 91103"
 }
+
+test "no city is added if the street has swallowed another place's city and region" {
+  locality =
+    each("Phila Pennsylvania 91103", "Omaha NE 01970", "Miami FL 33480", "Miami, Florida 33480")
+
+  typed = "12 Broadway {locality}"
+  expect outcome(usa_with(us_places()), typed)
+    .starts_with("{outcome(usa_with([]), typed)}; no listed place fits")
+}
+
+test "a street that's named after another place still gets its city" {
+  typed = "12 {each("Miami, FL", "N Miami, FL", "Old Miami", "Old Salem, FL")} 33480"
+  expect usa_with(us_places()).tidy(typed).doubts == [:added_city("PALM BEACH")]
+}
