@@ -69,17 +69,6 @@ pub fn Draft.mark_run(edit self, index: Size, part: Part) {
   @runs[index].part = part
 }
 
-// Makes one run of the city and the region, if they touch with no separator between them.
-pub fn Draft.join_region_to_city(edit self) {
-  city = @find(:city) else return
-  region = @find(:region) else return
-  (first, second) = (min(city, region), max(city, region))
-  if second != first + 1 or @runs[second].starts_segment { return }
-
-  joined = Run { ..@runs[first], part: :city, tokens: @runs[first].tokens + @runs[second].tokens }
-  @runs = @runs[..first] + [joined] + @runs[second + 1..]
-}
-
 // Marks every match in the free runs. `size_at` is given a run's tokens, a position and the next
 // run's tokens, and returns the size of the match that starts there.
 pub fn Draft.mark_each(edit self, part: Part, size_at: pure fn([Text], Size, [Text]) -> Size?) {
@@ -121,4 +110,17 @@ pub fn Draft.token_parts(self) -> List<Part?> {
   var parts = List<Part?>()
   for run in @runs { parts.grow_by(run.tokens.size, run.part) }
   parts
+}
+
+// Returns the index of the run that has the token at this position in the address.
+pub fn Draft.run_at(self, position: Int) -> Size? {
+  claim if result is some(index) { index < @runs.size }
+
+  var left = position
+  for index, run in @runs {
+    if left < run.tokens.size { return index }
+    left -= run.tokens.size
+  }
+
+  none
 }

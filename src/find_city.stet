@@ -5,7 +5,9 @@ import ./layout { Layout, Part }
 import ./tokens { is_identifier, is_number }
 import ./vocabulary { Vocabulary }
 
+// The table of places may have marked it already.
 pub fn mark_city(edit draft: Draft, vocabulary: Vocabulary, layout: Layout) {
+  if draft.has(:city) { return }
   if likeliest_city(draft, vocabulary, layout) is some(index) { draft.mark_run(index, :city) }
 }
 

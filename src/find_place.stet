@@ -2,7 +2,7 @@
 
 import ./city_spans { Span, city_spans }
 import ./draft { Draft }
-import ./layout { Layout }
+import ./layout { Layout, Part }
 import ./places { Locality, PlaceName }
 import ./reading { find_parts }
 import ./spacing { with_commas }
@@ -42,7 +42,7 @@ fn Way.city_length(self) -> Size { (@draft.tokens_in(:city) else []).join(" ").c
 
 // Finds an address's parts, and the places that fit them.
 pub fn look_up(segments: [List<Text>], vocabulary: Vocabulary, layout: Layout) -> Lookup {
-  plain = find_parts(segments, vocabulary, layout)
+  plain = find_parts(Draft(segments), vocabulary, layout)
   if vocabulary.places.is_empty() { return Lookup { draft: plain, fit: :not_looked_up } }
 
   locality = locality_of(plain, vocabulary)
@@ -125,12 +125,25 @@ fn read_with_commas(
   vocabulary: Vocabulary,
   layout: Layout,
 ) -> Way? {
-  parted = with_commas(segments, span.segment, span.start, span.end, vocabulary)
+  var parted = Draft(with_commas(segments, span.segment, span.start, span.end, vocabulary))
   var draft = find_parts(parted, vocabulary, layout)
+  if is_misread(span, draft) {
+    parted.mark_run(try parted.run_at(span.offset + span.start), :city)
+    draft = find_parts(parted, vocabulary, layout)
+  }
 
-  // Even between commas, the end of East New York is taken for the region if no other follows.
-  draft.join_region_to_city()
   if is_city(span, draft) and loses_nothing(draft, plain) { Way(draft, vocabulary) } else { none }
+}
+
+// Even between commas, the end of East New York may be taken for a region, and Key W for a unit. A
+// span that's all region is rightly one, since some other words are then the city.
+fn is_misread(span: Span, draft: Draft) -> Bool {
+  var parts = List<Part?>()
+  for at, part in draft.token_parts() {
+    if span.has(at) { parts.push(part) }
+  }
+
+  parts.has(:unit) or (parts.has(:region) and parts.has(:city))
 }
 
 fn is_city(span: Span, draft: Draft) -> Bool {

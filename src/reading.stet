@@ -50,10 +50,9 @@ fn labeled(runs: [Run], vocabulary: Vocabulary) -> List<Piece> {
 }
 
 // The parts with the surest signs go first, and each one narrows the search for the rest.
-pub fn find_parts(segments: [List<Text>], vocabulary: Vocabulary, layout: Layout) -> Draft {
-  claim tokens_of(result.runs) == flattened(segments)
+pub fn find_parts(take draft: Draft, vocabulary: Vocabulary, layout: Layout) -> Draft {
+  claim tokens_of(result.runs) == tokens_of(old draft.runs)
 
-  var draft = Draft(segments)
   find_region.mark_country(edit draft, vocabulary)
   guess = find_postal_code.with_mistyped_code(draft, vocabulary, layout)
   find_postal_code.mark_postal_code(edit draft, vocabulary, layout)

@@ -31,7 +31,8 @@ pub fn mended_segments(typed: Str, vocabulary: Vocabulary) -> List<List<Text>> {
   mended
 }
 
-// Returns the segments as they'd be if commas had been typed around some tokens of one.
+// Returns the segments as they'd be if commas had been typed around a city. That never joins the
+// street, even if it's Northeast.
 pub fn with_commas(
   segments: [List<Text>],
   index: Size,
@@ -42,19 +43,18 @@ pub fn with_commas(
   require index < segments.size and start <= end <= segments[index].size
 
   segment = segments[index]
-  var parted = copy segments[..index]
-  add_segment(edit parted, segment[..start], vocabulary)
-  add_segment(edit parted, segment[start..end], vocabulary)
-  add_segment(edit parted, segment[end..], vocabulary)
-  parted + segments[index + 1..]
-}
+  (before, city, after) = (segment[..start], segment[start..end], segment[end..])
 
-fn add_segment(edit segments: List<List<Text>>, segment: [Text], vocabulary: Vocabulary) {
-  if edit segments.last() is some(previous) and continues_street(previous, segment, vocabulary) {
-    previous.extend(segment)
-  } else if not segment.is_empty() {
-    segments.push(segment)
+  var parted = copy segments[..index]
+  if edit parted.last() is some(previous) and continues_street(previous, before, vocabulary) {
+    previous.extend(before)
+  } else if not before.is_empty() {
+    parted.push(before)
   }
+
+  parted.push(city)
+  if not after.is_empty() { parted.push(after) }
+  parted + segments[index + 1..]
 }
 
 // A direction is often set off by a comma, as in "Elm St, N.W., Washington".

@@ -89,7 +89,7 @@ pub fn may_hold_city(draft: Draft, street: Size, vocabulary: Vocabulary, layout:
     follows_comma = run.starts_segment
       or (previous.part == :unit and have_implied_comma(previous.tokens, run.tokens, vocabulary))
 
-    if part is :unit | :box and not follows_comma { return false }
+    if part == :city or (part is :unit | :box and not follows_comma) { return false }
     if part is :region | :postal_code and layout.is_before(:city, part) { return true }
   }
 

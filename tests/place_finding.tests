@@ -88,3 +88,15 @@ test "a spelled-out region with no city gets one, unless it's a listed city's na
   typed = "12 Main St, {each("New York 11207", "Oregon 01970")}"
   expect in_usa(typed).starts_with("{outcome(usa_with([]), typed)}; no listed place fits")
 }
+
+test "a spelling may look like a unit" {
+  country = with_us_lines(Tables { ..full_tables(), places: [place("Key West", "FL", "33040")] })
+  street = each("Main St", "Oak Hill Farm Rd", "Oak Hill Farm Way")
+  expect outcome(country, "12 {street}, Key W, {each("FL", "Florida")} 33040")
+    == "12 {street.upper_ascii()} / KEY WEST FL 33040"
+}
+
+test "a spelling may look like the street's direction" {
+  country = with_us_lines(Tables { ..full_tables(), places: [place("North East", "MD", "21901")] })
+  expect outcome(country, "12 Main St, Northeast, MD 21901") == "12 MAIN ST / NORTH EAST MD 21901"
+}
