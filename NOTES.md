@@ -53,7 +53,7 @@
 - Numbers that fill the rest of a segment after a box's are part of it, as in "Postfach 12 34 56". A fraction is part of the unit before it.
 - A street type is only labeled if it's a word of its own. In the key, a listed type is split from the end of any word with no digit in a street, a city, a region or an unrecognized line, and what's left is split in turn. A direction that's joined to a street's only type is its name, so Nordstraße matches "Nord Straße" and not "N Straße".
 - A listed 01970-1234 doesn't cover a typed 01970, and a place with no codes agrees with no valid one. If a pattern has several gaps, the part before any of them may be listed.
-- A place's standard name is printed as the table gives it, in capitals, so St Louis isn't made SAINT LOUIS.
+- A place's standard name is printed as the table gives it, in capitals, so St Louis isn't made SAINT LOUIS. A city that's typed just that way stays so, even if several places fit.
 - Commas that the table supplies may show a postal code, as in "Cedar Key 32625", but never hide or replace one. No word that had a part may become unrecognized, and a direction will do for the street's name, so "12 North Miami FL 33101" is on North, and reported.
 - A direction that such commas set off joins the street, as it does with typed ones. So "12 Main St, W Palm Beach FL 33480" is on Main St W in Palm Beach.
 - The longest city is the one with the most characters as typed. In a text with more than 16 stretches that spell a listed city, only the 16 nearest to its region, its postal code or its ends are tried.

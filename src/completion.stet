@@ -6,11 +6,13 @@ import ./word { Word }
 
 // `places` are those that fit.
 pub fn completed(take pieces: List<Piece>, places: [PlaceName], layout: Layout) -> List<Piece> {
-  [place] = places else return pieces
+  if places.is_empty() { return pieces }
+  for edit piece in pieces {
+    if piece.part == :city { rename(edit piece, places) }
+  }
 
-  if pieces.find_where(piece => piece.part == :city) is some(at) {
-    pieces[at].words = [Word.city_of(place, pieces[at].tokens())]
-  } else {
+  [place] = places else return pieces
+  if not pieces.any(piece => piece.part == :city) {
     add(edit pieces, :city, Word.city_of(place, []), layout)
   }
 
@@ -20,6 +22,14 @@ pub fn completed(take pieces: List<Piece>, places: [PlaceName], layout: Layout) 
   }
 
   pieces
+}
+
+// A standard name is kept as typed even if other places share it. Otherwise STL would be mailed as
+// ST LOUIS, and tidying that again would make it SAINT LOUIS.
+fn rename(edit city: Piece, places: [PlaceName]) {
+  typed = city.tokens()
+  place = places.first_where(each => places.size == 1 or each.city == typed.join(" ")) else return
+  city.words = [Word.city_of(place, typed)]
 }
 
 // The part goes where it would have been typed among the city, the region and the postal code,

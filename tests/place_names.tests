@@ -91,3 +91,10 @@ test "a standard name is printed as the table gives it" {
   expect outcome(country, "12 Elm, {each("St", "Saint")} Louis 63101")
     == "12 ELM / ST LOUIS NE 63101"
 }
+
+test "a standard name that another place shares isn't changed when it's read back" {
+  country =
+    usa_with([place("St Louis, STL", "NE", "63105"), place("Clayton, St Louis", "NE", "63105")])
+  expect outcome(country, "12 Elm, {each("STL", "St Louis")}, NE 63105")
+    == "12 ELM / ST LOUIS NE 63105"
+}
