@@ -5,6 +5,7 @@ import random
 import unicode
 
 import ./countries { britain, france, hungary, spain, usa }
+import ./place_tables { britain_with, place, usa_with }
 
 const listed_words = """
   St St. Street Ave Court Ct Park Rue Calle u N North East NE Apt Ste Fl Floor Upper # Box
@@ -54,6 +55,18 @@ fn expect_rules_hold(country: Country, typed: Str) {
 test "the rules hold for jumbled words" (seed: u64) {
   var rng = random.new(seed)
   for country in [usa(), britain(), france(), spain(), hungary()] {
+    for _ in 0..10 { expect_rules_hold(country, jumble(edit rng)) }
+  }
+}
+
+test "the rules hold for jumbled words when some of them spell places" (seed: u64) {
+  var rng = random.new(seed)
+  countries = [
+    usa_with([place("Salem, Park, North East", "NE", "01238"), place("Washington", none, "")]),
+    britain_with([place("Salem, West Park", none, "OX1")]),
+  ]
+
+  for country in countries {
     for _ in 0..10 { expect_rules_hold(country, jumble(edit rng)) }
   }
 }
