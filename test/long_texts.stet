@@ -1,7 +1,7 @@
 // Tidies texts of a megabyte in an optimized build, so that work that grows with the square of a
 // text's size is noticed.
 
-import postal { Country, Tables }
+import postal { Country, Part, Place, Tables }
 
 const text_size = 1_000_000
 
@@ -11,6 +11,14 @@ const time_limit = 60s
 const stretches: List<Text> = [
   "St ", "Apt 4B, ", "01238 ", "N, ", "#", "Rear ", "St W Rear, ", "é-", "7", "/ ", "7 / ", "St",
   "Elmst ", "St-7 ", "7½", "-1/2", "Rear #4 ", "Rear, 2nd Apt ",
+]
+
+// Each word of these could be the city, with or without a code to narrow the search.
+const city_stretches: List<Text> = ["Salem ", "Salem MA, ", "Salem MA 01970 ", "North ", "' "]
+
+const line_order: List<List<Part>> = [
+  [:house_number, :street, :unit],
+  [:city, :region, :postal_code],
 ]
 
 fn digit_count(text: Str) -> Int { text.bytes.count(c => c.is_digit()) }
@@ -25,18 +33,27 @@ fn main() -> u8 {
     regions: [["MA", "Massachusetts"]],
   }
 
-  country = Country(tables, [[:house_number, :street, :unit], [:city, :region, :postal_code]])
-  shapes = stretches.map(stretch => ("12", stretch)) + [("12,", "Rear Apt 4 ")]
-  for (house, stretch) in shapes {
-    typed = "{house} {stretch.repeat(text_size / stretch.size)}"
-    start = Clock.monotonic()
-    address = country.tidy(typed)
-    took = Clock.monotonic() - start
+  places = [
+    Place { city: "Salem", region: "MA", postal_codes: ["01970"] },
+    Place { city: "North Salem by the Sea", other_spellings: ["North"] },
+  ]
 
-    Console.print("{stretch}: {took}")
-    keeps_digits = [address.text, address.key].all(text => digit_count(text) == digit_count(typed))
-    if took > time_limit or not keeps_digits { return 1 }
-  }
+  country = Country(tables, line_order)
+  with_places = Country(Tables { ..tables, places }, line_order)
+  passes = stretches.all(stretch => is_tidied_in_time(country, "12", stretch))
+    and is_tidied_in_time(country, "12,", "Rear Apt 4 ")
+    and city_stretches.all(stretch => is_tidied_in_time(with_places, "12", stretch))
 
-  0
+  if passes { 0 } else { 1 }
+}
+
+fn is_tidied_in_time(country: Country, house: Str, stretch: Str) -> Bool {
+  typed = "{house} {stretch.repeat(text_size / stretch.size)}"
+  start = Clock.monotonic()
+  address = country.tidy(typed)
+  took = Clock.monotonic() - start
+
+  Console.print("{stretch}: {took}")
+  keeps_digits = [address.text, address.key].all(text => digit_count(text) == digit_count(typed))
+  took <= time_limit and keeps_digits
 }
