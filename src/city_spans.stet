@@ -1,7 +1,6 @@
 // Finds the words of an address that spell a listed city.
 
 import ./draft { Draft }
-import ./places { Locality }
 import ./tokens { is_number }
 import ./vocabulary { Vocabulary }
 
@@ -12,6 +11,10 @@ const most_spans = 16
 // Some tokens of one segment. `offset` is the number of tokens in the segments before it.
 pub data Span { segment: Size, offset: Size, start: Size, end: Size }
 
+pub fn Span.is_within(self, segments: [List<Text>]) -> Bool {
+  @segment < segments.size and @start <= @end <= segments[@segment].size
+}
+
 // Whether the span has the token at this position in the whole address.
 pub fn Span.has(self, position: Size) -> Bool { @offset + @start <= position < @offset + @end }
 
@@ -19,17 +22,11 @@ fn Span.distance_to(self, position: Size) -> Int {
   max(max(@offset + @start - position, position - (@offset + @end)), 0)
 }
 
-// Returns the spans that spell a place, which has to have `code` if there's one. `plain` is how the
-// address is read with no table.
-pub fn city_spans(
-  segments: [List<Text>],
-  plain: Draft,
-  code: Text?,
-  vocabulary: Vocabulary,
-) -> List<Span> {
+// `plain` is how the address is read with no table.
+pub fn city_spans(segments: [List<Text>], plain: Draft, vocabulary: Vocabulary) -> List<Span> {
   var spans = List<Span>(), offset: Size = 0
   for segment, tokens in segments {
-    for (start, end) in spellings_in(tokens, code, vocabulary) {
+    for (start, end) in spellings_in(tokens, vocabulary) {
       spans.push(Span { segment, offset, start, end })
     }
 
@@ -46,7 +43,7 @@ pub fn city_spans(
 }
 
 // Returns where each spelling starts and ends.
-fn spellings_in(tokens: [Text], code: Text?, vocabulary: Vocabulary) -> List<(Size, Size)> {
+fn spellings_in(tokens: [Text], vocabulary: Vocabulary) -> List<(Size, Size)> {
   synonyms = vocabulary.synonyms
   places = vocabulary.places
   terms =
@@ -57,10 +54,7 @@ fn spellings_in(tokens: [Text], code: Text?, vocabulary: Vocabulary) -> List<(Si
     spelling.clear()
     for last in start..min(start + places.most_tokens, terms.size) {
       spelling.extend(terms[last] else break)
-      city = synonyms.folded_phrases(spelling)
-      if places.has_spelling(city) and not places.fitting(Locality { city, code }).is_empty() {
-        found.push((start, last + 1))
-      }
+      if places.has_spelling(synonyms.folded_phrases(spelling)) { found.push((start, last + 1)) }
     }
   }
 

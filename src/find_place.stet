@@ -46,7 +46,8 @@ pub fn look_up(segments: [List<Text>], vocabulary: Vocabulary, layout: Layout) -
   if vocabulary.places.is_empty() { return Lookup { draft: plain, fit: :not_looked_up } }
 
   locality = locality_of(plain, vocabulary)
-  var ways = city_spans(segments, plain, locality.code, vocabulary)
+  var ways = city_spans(segments, plain, vocabulary)
+    .filter(span => may_fit(span, segments, locality.code, vocabulary))
     .filter_map(span => fitting_way(span, segments, plain, vocabulary, layout))
 
   // The region of "12 Broadway NYC New York" only stands in for the city if there's no other.
@@ -88,7 +89,7 @@ fn hides_place(
   vocabulary: Vocabulary,
   layout: Layout,
 ) -> Bool {
-  city_spans(segments, plain, none, vocabulary).any(span => {
+  city_spans(segments, plain, vocabulary).any(span => {
     way = read_with_commas(span, segments, plain, vocabulary, layout) else return false
     named = Locality { ..locality_of(way.draft, vocabulary), code: none }
 
@@ -97,6 +98,15 @@ fn hides_place(
       and not vocabulary.places.fitting(named).is_empty()
       and not vocabulary.directions.has(way.draft.tokens_in(:street) else [])
   })
+}
+
+// Commas never change a valid code, so this saves reading the address for a city that lacks it.
+fn may_fit(span: Span, segments: [List<Text>], code: Text?, vocabulary: Vocabulary) -> Bool {
+  require span.is_within(segments)
+
+  if code is none { return true }
+  city = vocabulary.synonyms.folded(segments[span.segment][span.start..span.end])
+  not vocabulary.places.fitting(Locality { city, code }).is_empty()
 }
 
 // Commas may spoil a city that fits without them, since a code that's cut off from its city may
