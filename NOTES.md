@@ -57,4 +57,4 @@
 - A place's standard name is printed as the table gives it, in capitals, so St Louis isn't made SAINT LOUIS. A city that's typed just that way stays so, even if several places fit.
 - Commas that the table supplies may show a postal code, as in "Cedar Key 32625", but never hide or replace one. No word that had a part may become unrecognized, and a direction will do for the street's name, so "12 North Miami FL 33101" is on North, and reported.
 - A direction that such commas set off joins the street, as it does with typed ones. So "12 Main St, W Palm Beach FL 33480" is on Main St W in Palm Beach.
-- The longest city is the one with the most characters as typed. In a text with more than 16 stretches that spell a listed city, only the 16 nearest to its region, its postal code or its ends are tried.
+- The longest city is the one with the most characters as typed. In a text with more than 16 stretches that could be a listed city, only the 16 nearest to its region, its postal code or its ends are tried.

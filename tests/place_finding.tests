@@ -1,6 +1,6 @@
 // Addresses whose city the table finds.
 
-import postal { Tables }
+import postal { Country, Tables }
 
 import ./full_tables { full_tables }
 import ./place_tables { germany, outcome, place, us_places, usa_with, with_us_lines }
@@ -99,4 +99,10 @@ test "a spelling may look like a unit" {
 test "a spelling may look like the street's direction" {
   country = with_us_lines(Tables { ..full_tables(), places: [place("North East", "MD", "21901")] })
   expect outcome(country, "12 Main St, Northeast, MD 21901") == "12 MAIN ST / NORTH EAST MD 21901"
+}
+
+test "a city is found before its street, if the line order has it there" {
+  tables = Tables { places: [place("Budapest, Bp", none, "1051")] }
+  country = Country(tables, [[:city], [:street, :house_number], [:postal_code]])
+  expect outcome(country, "Bp. Sas utca 5 1051") == "BUDAPEST / SAS UTCA 5 / 1051"
 }
