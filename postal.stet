@@ -65,6 +65,9 @@ pub fn Country.tidy(self, typed: Str) -> Address {
   claim word.typed_tokens(result.words) == flattened(mended_segments(typed, @vocabulary))
   claim word.has_name_for_type(result.words)
 
+  // A city is only renamed or added if just one place was found to fit.
+  claim word.renames_city_only_to(@read(typed).fit.places(), result.words)
+
   // The text has just those words, and the key has just their numbers, in the mailing order.
   claim any mailed: List<Piece>, terms: List<Text> {
     @layout.is_mailing_order(mailed, pieces)
@@ -129,6 +132,7 @@ fn Country.read(self, typed: Str) -> Reading {
   claim content_of_tokens(word.typed_tokens(words_in(result.pieces))) == typed_content(typed)
   claim word.typed_tokens(words_in(result.pieces)) == flattened(mended_segments(typed, @vocabulary))
   claim word.has_name_for_type(words_in(result.pieces))
+  claim word.renames_city_only_to(result.fit.places(), words_in(result.pieces))
   claim every piece in result.pieces { layout.are_labeled_for(piece.part, piece.words) }
   claim every piece in result.pieces { key.has_no_number_in_country(piece) }
 

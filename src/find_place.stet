@@ -1,7 +1,8 @@
 // Looks an address up in the table of places, which may show where its city is.
 
 import ./city_spans { Span, city_spans }
-import ./draft { Draft }
+import ./content { flattened }
+import ./draft { Draft, tokens_of }
 import ./layout { Layout, Part }
 import ./places { Locality, PlaceName }
 import ./reading { find_parts }
@@ -42,17 +43,17 @@ fn Way.city_length(self) -> Size { (@draft.tokens_in(:city) else []).join(" ").c
 
 // Finds an address's parts, and the places that fit them.
 pub fn look_up(segments: [List<Text>], vocabulary: Vocabulary, layout: Layout) -> Lookup {
+  spec with_no_table = find_parts(Draft(segments), vocabulary, layout)
+
+  claim tokens_of(result.draft.runs) == flattened(segments)
+  claim keeps_tokens_and_code(result.draft, with_no_table)
+  claim if result.fit.places().is_empty() { identical(result.draft, with_no_table) }
+
   plain = find_parts(Draft(segments), vocabulary, layout)
   if vocabulary.places.is_empty() { return Lookup { draft: plain, fit: :not_looked_up } }
 
   locality = locality_of(plain, vocabulary)
-  var ways = city_spans(segments, plain, vocabulary)
-    .filter(span => may_fit(span, segments, locality.code, vocabulary))
-    .filter_map(span => fitting_way(span, segments, plain, vocabulary, layout))
-
-  // The region of "12 Broadway NYC New York" only stands in for the city if there's no other.
-  if ways.any(way => way.draft.has(:region)) { ways.retain(way => way.draft.has(:region)) }
-
+  ways = fitting_ways(segments, plain, locality.code, vocabulary, layout)
   if ways.max_by(way => way.city_length()) is some(longest) {
     fit: Fit = if ways.size == 1 { :one_way(longest.places) } else { :several_ways(longest.places) }
     return Lookup { draft: longest.draft, fit }
@@ -71,6 +72,8 @@ pub fn look_up(segments: [List<Text>], vocabulary: Vocabulary, layout: Layout) -
 
 // A region such as Massachusetts only stands in for a missing city if some place has that name.
 fn with_region_restored(take draft: Draft, vocabulary: Vocabulary) -> Draft {
+  claim keeps_tokens_and_code(result, old draft)
+
   index = draft.find(:city) else return draft
   city = draft.runs[index].tokens
   is_region = not draft.has(:region)
@@ -89,6 +92,8 @@ fn hides_place(
   vocabulary: Vocabulary,
   layout: Layout,
 ) -> Bool {
+  proved require tokens_of(plain.runs) == flattened(segments)
+
   city_spans(segments, plain, vocabulary).any(span => {
     way = read_with_commas(span, segments, plain, vocabulary, layout) else return false
     named = Locality { ..locality_of(way.draft, vocabulary), code: none }
@@ -98,6 +103,33 @@ fn hides_place(
       and not vocabulary.places.fitting(named).is_empty()
       and not vocabulary.directions.has(way.draft.tokens_in(:street) else [])
   })
+}
+
+// Returns each reading whose typed city fits. `code` is the plain one's postal code, if it's valid.
+fn fitting_ways(
+  segments: [List<Text>],
+  plain: Draft,
+  code: Text?,
+  vocabulary: Vocabulary,
+  layout: Layout,
+) -> List<Way> {
+  proved require tokens_of(plain.runs) == flattened(segments)
+  claim every way in result { way.fits() and keeps_tokens_and_code(way.draft, plain) }
+
+  var ways = city_spans(segments, plain, vocabulary)
+    .filter(span => may_fit(span, segments, code, vocabulary))
+    .filter_map(span => fitting_way(span, segments, plain, vocabulary, layout))
+
+  // The region of "12 Broadway NYC New York" only stands in for the city if there's no other.
+  if ways.any(way => way.draft.has(:region)) { ways.retain(way => way.draft.has(:region)) }
+
+  ways
+}
+
+spec fn keeps_tokens_and_code(draft: Draft, plain: Draft) -> Bool {
+  code = plain.tokens_in(:postal_code)
+  tokens_of(draft.runs) == tokens_of(plain.runs)
+    and (code is none or draft.tokens_in(:postal_code) == code)
 }
 
 // Commas never change a valid code, so this saves reading the address for a city that lacks it.
@@ -118,6 +150,10 @@ fn fitting_way(
   vocabulary: Vocabulary,
   layout: Layout,
 ) -> Way? {
+  require span.is_within(segments)
+  proved require tokens_of(plain.runs) == flattened(segments)
+  claim if result is some(way) { way.fits() and keeps_tokens_and_code(way.draft, plain) }
+
   if read_with_commas(span, segments, plain, vocabulary, layout) is some(way) and way.fits() {
     return way
   }
@@ -135,6 +171,10 @@ fn read_with_commas(
   vocabulary: Vocabulary,
   layout: Layout,
 ) -> Way? {
+  require span.is_within(segments)
+  proved require tokens_of(plain.runs) == flattened(segments)
+  claim if result is some(way) { keeps_tokens_and_code(way.draft, plain) }
+
   var parted = Draft(with_commas(segments, span.segment, span.start, span.end, vocabulary))
   var draft = find_parts(parted, vocabulary, layout)
   if is_misread(span, draft) {

@@ -15,7 +15,7 @@ import ./street { name_words, street_words }
 import ./street_end
 import ./units { numbered_words }
 import ./vocabulary { Vocabulary }
-import ./word { Word, has_name_for_type, typed_tokens }
+import ./word { Word, has_name_for_type, keeps_city_as_typed, renames_city_only_to, typed_tokens }
 
 // An address's pieces, in the order that they were typed, and what the table of places says of
 // them.
@@ -26,17 +26,20 @@ pub fn read_address(segments: [List<Text>], vocabulary: Vocabulary, layout: Layo
   claim every piece in result.pieces { has_name_for_type(piece.words) }
   claim every piece in result.pieces { are_labeled_for(piece.part, piece.words) }
   claim every piece in result.pieces { has_no_number_in_country(piece) }
+  claim every piece in result.pieces { renames_city_only_to(result.fit.places(), piece.words) }
 
   Lookup { draft, fit } = look_up(segments, vocabulary, layout)
-  Reading { pieces: completed(labeled(draft.runs, vocabulary), fit.places(), layout), fit }
+  Reading { pieces: completed(labeled(draft, vocabulary), fit.places(), layout), fit }
 }
 
-fn labeled(runs: [Run], vocabulary: Vocabulary) -> List<Piece> {
-  claim typed_tokens(words_in(result)) == tokens_of(runs)
+fn labeled(draft: Draft, vocabulary: Vocabulary) -> List<Piece> {
+  claim typed_tokens(words_in(result)) == tokens_of(draft.runs)
   claim every piece in result { has_name_for_type(piece.words) }
   claim every piece in result { are_labeled_for(piece.part, piece.words) }
   claim every piece in result { has_no_number_in_country(piece) }
+  claim every piece in result { keeps_city_as_typed(piece.words) }
 
+  runs = draft.runs
   var pieces = List<Piece>()
   for at, run in runs {
     invariant typed_tokens(words_in(pieces)) == tokens_of(runs[..at])
@@ -91,6 +94,7 @@ fn words_of(run: Run, vocabulary: Vocabulary) -> List<Word> {
   claim typed_tokens(result) == run.tokens
   claim has_name_for_type(result)
   claim are_labeled_for(run.part, result)
+  claim keeps_city_as_typed(result)
   claim if run.part == :country {
     every word in result { word.typed == run.tokens }
   }

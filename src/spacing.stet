@@ -3,7 +3,7 @@
 import unicode
 
 import ./content {
-  content, content_of_cut, content_of_segments, content_of_tokens, dash_is_not_content,
+  content, content_of_cut, content_of_segments, content_of_tokens, dash_is_not_content, flattened,
 }
 import ./street { has_street_type }
 import ./terms { plain_terms }
@@ -41,6 +41,7 @@ pub fn with_commas(
   vocabulary: Vocabulary,
 ) -> List<List<Text>> {
   require index < segments.size and start <= end <= segments[index].size
+  claim flattened(result) == flattened(segments)
 
   segment = segments[index]
   (before, city, after) = (segment[..start], segment[start..end], segment[end..])

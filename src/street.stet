@@ -3,7 +3,9 @@
 
 import ./tokens { is_identifier }
 import ./vocabulary { Vocabulary }
-import ./word { Label, Word, has_label, has_name_for_type, may_come_from_table, typed_tokens }
+import ./word {
+  Label, Word, has_label, has_name_for_type, keeps_city_as_typed, may_come_from_table, typed_tokens,
+}
 import ./word_table { WordTable }
 
 // The length of words such as "du", "del" and "the".
@@ -116,6 +118,7 @@ pub fn name_words(label: Label, name: [Text], vocabulary: Vocabulary) -> List<Wo
   claim typed_tokens(result) == name
   claim name.is_empty() or has_label(result, label)
   claim every word in result { word.label == label or word.label == :name_prefix }
+  claim keeps_city_as_typed(result)
 
   var words = List<Word>(), has_begun = false
   for at in 0..name.size {

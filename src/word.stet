@@ -96,3 +96,16 @@ pub spec fn has_label(words: [Word], label: Label) -> Bool {
 pub spec fn has_name_for_type(words: [Word]) -> Bool {
   has_label(words, :street_name) or not has_label(words, :street_type)
 }
+
+// A city's word keeps every character, unless just one place fits and it's that place's name.
+pub spec fn renames_city_only_to(places: [PlaceName], words: [Word]) -> Bool {
+  every word in words {
+    word.label != :city
+      or word.text == word.typed.join(" ")
+      or (places is [place] and word.text == place.city)
+  }
+}
+
+pub spec fn keeps_city_as_typed(words: [Word]) -> Bool {
+  every word in words { word.label != :city or word.text == word.typed.join(" ") }
+}
