@@ -106,3 +106,14 @@ test "a city is found before its street, if the line order has it there" {
   country = Country(tables, [[:city], [:street, :house_number], [:postal_code]])
   expect outcome(country, "Bp. Sas utca 5 1051") == "BUDAPEST / SAS UTCA 5 / 1051"
 }
+
+test "the table can't tell a street's last word from a city that's left out or misspelled" {
+  expect in_usa("12 Old Salem, MA 01970") == "12 OLD / SALEM MA 01970"
+  expect in_usa("12 Broadway Salme MA 01970")
+    == "12 BROADWAY SALME / SALEM MA 01970; the city SALEM was added from the postal code"
+}
+
+test "a direction before the city may be the street's name, or join the street" {
+  expect in_usa("12 North Miami FL 33101").starts_with("12 NORTH / MIAMI FL 33101; NORTH was read")
+  expect in_usa("12 Main St, W Palm Beach FL 33480") == "12 MAIN ST W / PALM BEACH FL 33480"
+}
