@@ -3,7 +3,7 @@
 ## Open questions
 - What if no place fits an address, but one would fit its lines? With no table, "12 Main St MA Salem" gets the line MA SALEM, which the table would make SALEM MA. Rules 1 and 11 can't both hold there. The older one wins, so it's left as typed and reported, with the key that it has with no table.
 - When do two rows have the same name? It's taken to be when they're printed alike, so case and periods don't matter. Münster and Munster stay two places, as they are in Germany, and so do St Louis and Saint Louis.
-- May the table tell a city from a region, a unit or a direction where commas alone don't? It's taken to, if a place then fits. So "East New York 11207" is that city, and not East in NY, and "Key W, FL" is Key West. And "12 Main St, Massachusetts 01970" gets Salem, as it does with MA, so that the two still share a key. A region that's also a listed spelling stays the city, so no place fits "New York 11207".
+- May the table tell a city from a region, a unit, a direction or the country's name where commas alone don't? It's taken to, if a place then fits. So "East New York 11207" is that city, and not East in NY, and "Key W, FL" is Key West. And "12 Main St, Massachusetts 01970" gets Salem, as it does with MA, so that the two still share a key. A region that's also a listed spelling stays the city, so no place fits "New York 11207".
 - Was a city typed, if the street has swallowed it? It's taken to be, if commas would show a listed city with its own region, and leave the street more than a direction. So by rule 11, "12 Broadway Phila Pennsylvania 91103" fits no place, and doesn't get Pasadena.
 
 ## Rules that must always hold

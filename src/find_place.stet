@@ -185,15 +185,16 @@ fn read_with_commas(
   if is_city(span, draft) and loses_nothing(draft, plain) { Way(draft, vocabulary) } else { none }
 }
 
-// Even between commas, the end of East New York may be taken for a region, and Key W for a unit. A
-// span that's all region is rightly one, since some other words are then the city.
+// Even between commas, the end of East New York may be taken for a region, Key W for a unit and
+// Luxembourg for the country. A span that's all region is rightly one, since some other words are
+// then the city.
 fn is_misread(span: Span, draft: Draft) -> Bool {
   var parts = List<Part?>()
   for at, part in draft.token_parts() {
     if span.has(at) { parts.push(part) }
   }
 
-  parts.has(:unit) or (parts.has(:region) and parts.has(:city))
+  parts.has(:unit) or parts.has(:country) or (parts.has(:region) and parts.has(:city))
 }
 
 fn is_city(span: Span, draft: Draft) -> Bool {

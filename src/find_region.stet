@@ -12,6 +12,8 @@ import ./vocabulary { Vocabulary }
 pub fn mark_country(edit draft: Draft, vocabulary: Vocabulary) {
   if draft.runs.is_empty() { return }
   index = draft.runs.size - 1
+  if not draft.runs[index].is_free() { return }
+
   run = draft.runs[index].tokens
   size = vocabulary.country_names.match_end(run) else return
 

@@ -3,7 +3,7 @@
 import postal { Country, Tables }
 
 import ./full_tables { full_tables }
-import ./place_tables { germany, outcome, place, us_places, usa_with, with_us_lines }
+import ./place_tables { germany, outcome, oxfordshire, place, us_places, usa_with, with_us_lines }
 
 fn in_usa(typed: Str) -> Text { outcome(usa_with(us_places()), typed) }
 
@@ -116,4 +116,22 @@ test "the table can't tell a street's last word from a city that's left out or m
 test "a direction before the city may be the street's name, or join the street" {
   expect in_usa("12 North Miami FL 33101").starts_with("12 NORTH / MIAMI FL 33101; NORTH was read")
   expect in_usa("12 Main St, W Palm Beach FL 33480") == "12 MAIN ST W / PALM BEACH FL 33480"
+}
+
+test "a city may have its country's name" {
+  places = [place("Luxembourg, Lux", none, "1234")]
+  tables = Tables { country_names: ["Luxembourg"], places }
+  country = Country(tables, [[:house_number, :street], [:postal_code, :city]])
+  typed = "3 rue Neuve 1234 {each("Lux", "Luxembourg")}"
+
+  expect outcome(country, typed) == "3 RUE NEUVE / 1234 LUXEMBOURG"
+  expect outcome(country, "{typed} Luxembourg") == "3 RUE NEUVE / 1234 LUXEMBOURG / LUXEMBOURG"
+}
+
+test "a city's commas don't matter in other line orders" {
+  (before, after) = (each("", ","), each("", ","))
+  expect outcome(germany(), "Hauptstr. 5 60311{before} Frankfurt{each("", " am Main")}{after}")
+    == "HAUPTSTR 5 / 60311 FRANKFURT AM MAIN"
+  expect outcome(oxfordshire(), "12 Abingdon Road{before} Oxford{after} OX1 4AB")
+    == "12 ABINGDON ROAD / OXFORD / OX1 4AB"
 }
