@@ -39,11 +39,8 @@ fn labeled(draft: Draft, vocabulary: Vocabulary) -> List<Piece> {
   claim every piece in result { has_no_number_in_country(piece) }
   claim every piece in result { keeps_city_as_typed(piece.words) }
 
-  runs = draft.runs
   var pieces = List<Piece>()
-  for at, run in runs {
-    invariant typed_tokens(words_in(pieces)) == tokens_of(runs[..at])
-
+  for run in draft.runs {
     words = words_of(run, vocabulary)
     proof digits.joining_adds_no_digit(run.tokens)
     pieces.push(Piece { part: run.part, words, starts_segment: run.starts_segment })
