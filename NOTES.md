@@ -1,10 +1,10 @@
 # Notes
 
 ## Open questions
-- What if no place fits an address, but one would fit its lines? With no table, "12 Main St MA Salem" gets the line MA SALEM, which the table would make SALEM MA. Rules 1 and 11 can't both hold there. The older one wins, so it's left as typed and reported, with the key that it has with no table.
-- When do two rows have the same name? It's taken to be when they're printed alike, so case and periods don't matter. Münster and Munster stay two places, as they are in Germany, and so do St Louis and Saint Louis.
-- May the table tell a city from a region, a unit, a direction or the country's name where commas alone don't? It's taken to, if a place then fits. So "East New York 11207" is that city, and not East in NY, and "Key W, FL" is Key West. And "12 Main St, Massachusetts 01970" gets Salem, as it does with MA, so that the two still share a key. A region that's also a listed spelling stays the city, so no place fits "New York 11207".
-- Was a city typed, if the street has swallowed it? It's taken to be, if commas would show a listed city with its own region, and leave the street more than a direction. So by rule 11, "12 Broadway Phila Pennsylvania 91103" fits no place, and doesn't get Pasadena.
+These only arise if the key ignores the addressee.
+- Is a bare number above the street an addressee? It's taken not to be, by rule 9, since "4B, 12 Main St" and "4C, 12 Main St" are two doors. So a line of just numbers and lone letters stays in the key, even if it's the company 3M. Nothing tells "Flat 2" from "Studio 54" unless Flat is a listed unit word, so both are left out.
+- What if the mailing lines would be read with another addressee than the typed text? With the city first, "Anna Kiss, Fő utca 5, Budapest 1011" is mailed with ANNA KISS on top, which would then be read as the city. Rule 1 and leaving the name out can't both hold there without changing the lines. The older rule wins, so the key is always that of the lines, and here it keeps the name.
+- Does rule 7 cover the comma after an addressee? It's taken not to where a street or a city comes next, since nothing else shows where the name ends. "Anna Müller Hauptstr. 5 10115 Berlin" has the name in its street, and so in its key, with no doubt.
 
 ## Rules that must always hold
 1. Tidying a tidied address changes neither its lines nor its key.
@@ -19,6 +19,8 @@
 10. The table of places never adds, drops or changes a postal code.
 11. The table only renames or adds a city or a region from a place that agrees with all that I typed. If no place fits, my lines and key are as they'd be without it, unless that would break rule 1.
 12. If my whole address fits one place in one way, every spelling of my city gives the same lines and key, with or without the commas around it.
+13. Unless I have the key ignore the addressee, the addressee counts in it, so my stored keys stay good.
+14. If I do, only the key changes, and my mailing lines still show every word of the addressee.
 
 ## Other rules
 - Commas, semicolons, parentheses, bars, bullets, line ends and a dash between spaces all separate parts. So "12 - 14 Elm St" has the house number 14, and an unrecognized 12.
@@ -30,7 +32,8 @@
 - A word from a table may be typed with other accents, apostrophes or hyphens, unless that would give it two meanings.
 - In the key, an ordinal such as 2ème loses its accents, but any other word with a digit keeps them, since 12Å and 12A may be neighbors. So does a unit's number with no digit, as in Apt Å. Letters such as Ø, Ł and Œ aren't accented ones.
 - In a house's or a unit's number, "12 1/2", "12-1/2", "12½" and "12 ½" are each read as one number in any line order, are printed as typed, and match. So do ¼ and ¾, but no other fraction, and none in a box's number or a name. "121/2" matches none of them.
-- An unrecognized line counts in the key, and 62704 and 62704-1234 give different keys.
+- An unrecognized line counts in the key, unless it's an addressee that the key is set to ignore. The addressee is the unrecognized words that were typed before every recognized part, apart from a line that may be a door's number. That's one lone letter, or numbers with or without lone letters, where a number has at most three letters, so 12bis is one and 7-Eleven isn't.
+- 62704 and 62704-1234 give different keys.
 - St in the middle of a street's name, or before a final number or letter, is never read as Saint. It's reported if it isn't the type.
 - A street that would run up to the region with no separator, end in a spelled-out type and leave no city ends at the first type that follows a name, and that's reported. A direction or a prefix is a name here only if that leaves a city of two types. So "12 North Street Lake Forest IL" is split after Street, and "12 North Lake Road MA" stays whole.
 - A city that follows a street, a unit or a box with no separator is reported if it holds a unit word or begins with a number or a lone letter.
@@ -57,4 +60,7 @@
 - A place's standard name is printed as the table gives it, in capitals, so St Louis isn't made SAINT LOUIS. A city that's typed just that way stays so, even if several places fit.
 - Commas that the table supplies may show a postal code, as in "Cedar Key 32625", but never hide or replace one. No word that had a part may become unrecognized, and a direction will do for the street's name, so "12 North Miami FL 33101" is on North, and reported.
 - A direction that such commas set off joins the street, as it does with typed ones. So "12 Main St, W Palm Beach FL 33480" is on Main St W in Palm Beach.
-- The longest city is the one with the most characters as typed. In a text with more than 16 stretches that could be a listed city, only the 16 nearest to its region, its postal code or its ends are tried.
+- The longest city is the one with the most characters as typed.
+- Two rows have the same name if they're printed alike, so case and periods don't matter.
+- The table may tell a city from a region, a unit, a direction or the country's name where commas alone don't, if a place then fits. So "East New York 11207" is that city, and not East in NY, and "Key W, FL" is Key West. And "12 Main St, Massachusetts 01970" gets Salem, as it does with MA. A region that's also a listed spelling stays the city, so no place fits "New York 11207".
+- A city that the street has swallowed counts as typed, if commas would show a listed city with its own region, and leave the street more than a direction. So "12 Broadway Phila Pennsylvania 91103" fits no place, and doesn't get Pasadena.
