@@ -5,6 +5,7 @@ pub module
 // Anyone can type an address, so no text may crash the caller.
 must only panic explicitly
 
+import ./src/addressee { without_addressee }
 import ./src/content { content_of_flattened, content_of_tokens, flattened }
 import ./src/doubts { find_doubts }
 import ./src/key { comparison_key, holds_numbers, numbers_in_key_order }
@@ -30,13 +31,17 @@ pub type TableError = word_table.TableError
 pub type LayoutError = layout.LayoutError
 
 // One country's way of writing addresses. Make it once, and use it for any number of them.
-pub type Country { vocabulary: Vocabulary, layout: Layout }
+pub type Country { vocabulary: Vocabulary, layout: Layout, key_ignores_addressee: Bool }
 
 // `line_order` lists the parts on each mailing line, from the top. It needs a house number, a
 // street and a city.
 pub fn Country.new(tables: Tables, line_order: [List<Part>]) -> Country
     fails TableError | LayoutError {
-  Country { vocabulary: Vocabulary(tables), layout: Layout(line_order) }
+  Country {
+    vocabulary: Vocabulary(tables),
+    layout: Layout(line_order),
+    key_ignores_addressee: tables.key_ignores_addressee,
+  }
 }
 
 pub data Address {
@@ -73,11 +78,17 @@ pub fn Country.tidy(self, typed: Str) -> Address {
     @layout.is_mailing_order(mailed, pieces)
       and (shows(result.text, mailed)
         or (result.text == typed and result.doubts.has(:left_as_typed)))
-      and holds_numbers(result.key, terms, numbers_in_key_order(mailed, @vocabulary, @layout))
+      and (@key_ignores_addressee
+        or holds_numbers(result.key, terms, numbers_in_key_order(mailed, @vocabulary, @layout)))
+  }
+
+  // Or the key is that of the text without its addressee.
+  claim if @key_ignores_addressee {
+    result.key == @key_without_addressee(@read(result.text).pieces)
   }
 
   // It's left as typed only if its own lines would be read differently, and then it says so.
-  claim if @rewrite(typed) returns first and @rewrite(first.text) returns second {
+  claim if @rewrite(@read(typed)) returns first and @rewrite(@read(first.text)) returns second {
     if second.text == first.text and second.key == first.key {
       result.text == first.text and not result.doubts.has(:left_as_typed)
     } else {
@@ -87,14 +98,23 @@ pub fn Country.tidy(self, typed: Str) -> Address {
 
   claim terminates
 
-  var address = @rewrite(typed)
+  reading = @read(typed)
+  var address = @rewrite(reading)
 
   // Moving a word can change what it seems to be. If the new lines would be read as some other
   // address, it's safer to mail what was typed.
-  again = @rewrite(address.text)
-  if again.text != address.text or again.key != address.key {
+  rereading = @read(address.text)
+  again = @rewrite(rereading)
+  is_stable = again.text == address.text and again.key == address.key
+  if not is_stable {
     address.text = typed
     address.doubts.push(:left_as_typed)
+  }
+
+  // This comes last so that it can't change the lines. The addressee is the one that's read in
+  // them, or else tidying them again could change the key.
+  if @key_ignores_addressee {
+    address.key = @key_without_addressee(if is_stable { rereading.pieces } else { reading.pieces })
   }
 
   address
@@ -106,16 +126,18 @@ pub proof fn tidying_again_changes_nothing(country: Country, typed: Str) {
   }
 }
 
-fn Country.rewrite(self, typed: Str) -> Address {
-  claim identical(result.words, words_in(@read(typed).pieces))
+// The key here still has the addressee.
+fn Country.rewrite(self, reading: Reading) -> Address {
+  proved require every piece in reading.pieces { key.has_no_number_in_country(piece) }
+  claim identical(result.words, words_in(reading.pieces))
   claim not result.doubts.has(:left_as_typed)
   claim any mailed: List<Piece>, terms: List<Text> {
-    @layout.is_mailing_order(mailed, @read(typed).pieces)
+    @layout.is_mailing_order(mailed, reading.pieces)
       and shows(result.text, mailed)
       and holds_numbers(result.key, terms, numbers_in_key_order(mailed, @vocabulary, @layout))
   }
 
-  Reading { pieces, fit } = @read(typed)
+  Reading { pieces, fit } = reading
   lines = @layout.arrange(pieces)
   in_order = lines.flatten()
   text = printed(lines)
@@ -126,6 +148,17 @@ fn Country.rewrite(self, typed: Str) -> Address {
     words: pieces.flat_map(piece => piece.words),
     doubts: find_doubts(pieces, fit, @vocabulary, @layout),
   }
+}
+
+fn Country.key_without_addressee(self, pieces: [Piece]) -> Text {
+  proved require every piece in pieces { key.has_no_number_in_country(piece) }
+  claim any mailed: List<Piece>, terms: List<Text> {
+    @layout.is_mailing_order(mailed, without_addressee(pieces))
+      and holds_numbers(result, terms, numbers_in_key_order(mailed, @vocabulary, @layout))
+  }
+
+  lines = @layout.arrange(without_addressee(pieces))
+  comparison_key(lines.flatten(), @vocabulary, @layout)
 }
 
 fn Country.read(self, typed: Str) -> Reading {

@@ -33,6 +33,8 @@ pub data Tables {
   type_position: TypePosition = :after_name,
   // If any are listed, all must be, since an address that fits none is reported.
   places: List<Place> = [],
+  // Leaves out of the key any name or company that's typed above the address.
+  key_ignores_addressee: Bool = false,
 }
 
 // Where a street's type usually stands, as in Main Street or in Rue Cler.

@@ -1,0 +1,107 @@
+// Checks the setting that has the key ignore the addressee.
+
+import postal { Address, Country, Part, Tables }
+
+import ./full_tables { rows }
+import ./place_tables { outcome, place, with_us_lines }
+
+fn tables() -> Tables {
+  Tables {
+    street_types: rows("ST, Street; LN, Lane"),
+    unit_words: rows("APT, Apartment; STE, Suite"),
+    box_words: rows("PO BOX"),
+    regions: rows("MA, Massachusetts"),
+    postal_codes: ["99999"],
+    key_ignores_addressee: true,
+  }
+}
+
+fn usa() -> Country { with_us_lines(tables()) }
+
+fn key_of(typed: Str) -> Text { usa().tidy(typed).key }
+
+const street_first: List<List<Part>> = [[:street, :house_number], [:postal_code, :city]]
+const city_first: List<List<Part>> = [[:city], [:street, :house_number], [:postal_code]]
+
+fn with_no_words(line_order: [List<Part>], key_ignores_addressee: Bool = true) -> Country {
+  Country(Tables { key_ignores_addressee }, line_order)
+}
+
+test "the addressee is printed and reported, but isn't in the key" {
+  expect outcome(usa(), "Ann Lee, 12 Main St, Salem, MA 01970")
+    == "ANN LEE / 12 MAIN ST / SALEM MA 01970; ANN LEE wasn't recognized"
+
+  typed = each(
+    "Ann Lee, 12 Main St, Salem, MA 01970",
+    "12 Main St, Salem, MA 01970",
+    "Bob Lee 12 Main Street Salem MA 01970",
+    "Lois Lane, 12 Main St, Salem, MA 01970",
+  )
+
+  expect key_of(typed) == "12 MAIN ST SALEM MA 01970"
+}
+
+test "the addressee may fill several lines, or come before a unit" {
+  address = usa().tidy("Acme Corp\nAttn: Ann Lee\n12 Main St Suite 200\nSalem, MA 01970")
+  expect address.lines() == ["ACME CORP", "ATTN ANN LEE", "12 MAIN ST STE 200", "SALEM MA 01970"]
+  expect address.key == "12 MAIN ST SALEM MA 01970 STE 200"
+  expect key_of("Ann Lee, Ste 200, 12 Main St, Salem, MA 01970") == address.key
+}
+
+test "the addressee may come before a box" {
+  address = usa().tidy("c/o Ann Lee, PO Box 7, Salem, MA 01970")
+  expect address.lines() == ["C/O ANN LEE", "PO BOX 7", "SALEM MA 01970"]
+  expect address.key == key_of("PO Box 7, Salem, MA 01970")
+}
+
+test "the addressee's name may have a digit" {
+  name = each("3M Company", "Studio 54", "7-Eleven")
+  expect key_of("{name}, 12 Main St, Salem, MA 01970") == "12 MAIN ST SALEM MA 01970"
+}
+
+test "unrecognized words that are typed later still count" {
+  expect key_of("Ann Lee, 12 Main St, Leave at door, Salem, MA 01970")
+    == "12 MAIN ST LEAVE AT DOOR SALEM MA 01970"
+  expect key_of("12 Main St, Salem, MA 01970, Ann Lee") == "12 MAIN ST SALEM MA 01970 ANN LEE"
+  expect key_of("Ste 200, Ann Lee, 12 Main St, Salem, MA 01970")
+    == "12 MAIN ST ANN LEE SALEM MA 01970 STE 200"
+}
+
+test "the key ignores the addressee of an address that a place completes" {
+  country = with_us_lines(Tables { ..tables(), places: [place("Salem", "MA", "01970")] })
+  address = country.tidy("Ann Lee, 12 Main St, 01970")
+  expect address.lines() == ["ANN LEE", "12 MAIN ST", "SALEM MA 01970"]
+  expect address.key == "12 MAIN ST SALEM MA 01970"
+  expect address.doubts == [:unrecognized("ANN LEE"), :added_city("SALEM")]
+}
+
+test "the key ignores the addressee where the street comes first" {
+  country = with_no_words(street_first)
+  address = country.tidy("Anna Müller, Hauptstr. 5, 10115 Berlin")
+  expect address.lines() == ["ANNA MÜLLER", "HAUPTSTR 5", "10115 BERLIN"]
+  expect address.key == country.tidy("Hauptstr. 5, 10115 Berlin").key
+}
+
+test "the addressee counts unless the setting is turned on" {
+  not_given = Tables { street_types: tables().street_types, regions: tables().regions }
+  country = with_us_lines(each(not_given, Tables { ..tables(), key_ignores_addressee: false }))
+  expect country.tidy("Ann Lee, 12 Main St, Salem, MA 01970").key
+    == "ANN LEE 12 MAIN ST SALEM MA 01970"
+}
+
+test "an address that's left as typed stays so, and its key ignores the addressee" {
+  typed = "Ann Lee, Hauptstr. 5, 0042 Berlin 01238"
+  address = with_no_words(street_first).tidy(typed)
+  counted = with_no_words(street_first, false).tidy(typed)
+  expect counted.doubts.has(:left_as_typed)
+  expect address == Address { ..counted, key: counted.key.trim_prefix("ANN LEE ") }
+}
+
+test "the key keeps an addressee that the mailing lines would make the city" {
+  (country, typed) = (with_no_words(city_first), "Anna Kiss, Fő utca 5, Budapest 1011")
+  address = country.tidy(typed)
+  expect address == with_no_words(city_first, false).tidy(typed)
+  expect address.lines() == ["ANNA KISS", "BUDAPEST", "FŐ UTCA 5", "1011"]
+  expect address.doubts == [:unrecognized("ANNA KISS")]
+  expect country.tidy(address.text).key == address.key
+}
