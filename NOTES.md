@@ -32,7 +32,7 @@ These only arise if the key ignores the addressee.
 - A word from a table may be typed with other accents, apostrophes or hyphens, unless that would give it two meanings.
 - In the key, an ordinal such as 2ème loses its accents, but any other word with a digit keeps them, since 12Å and 12A may be neighbors. So does a unit's number with no digit, as in Apt Å. Letters such as Ø, Ł and Œ aren't accented ones.
 - In a house's or a unit's number, "12 1/2", "12-1/2", "12½" and "12 ½" are each read as one number in any line order, are printed as typed, and match. So do ¼ and ¾, but no other fraction, and none in a box's number or a name. "121/2" matches none of them.
-- An unrecognized line counts in the key, unless it's an addressee that the key is set to ignore. The addressee is the unrecognized words that were typed before every recognized part, apart from a line that may be a door's number. That's one lone letter, or numbers with or without lone letters, where a number has at most three letters, so 12bis is one and 7-Eleven isn't.
+- An unrecognized line counts in the key, unless it's an addressee that the key is set to ignore. The addressee is the unrecognized words that were typed before every recognized part, apart from a line that may be a door's number. That's one lone letter, or numbers with or without lone letters, where a number has at most three letters, so 12bis is one and 7-Eleven isn't. A text with no recognized part has no addressee.
 - 62704 and 62704-1234 give different keys.
 - St in the middle of a street's name, or before a final number or letter, is never read as Saint. It's reported if it isn't the type.
 - A street that would run up to the region with no separator, end in a spelled-out type and leave no city ends at the first type that follows a name, and that's reported. A direction or a prefix is a name here only if that leaves a city of two types. So "12 North Street Lake Forest IL" is split after Street, and "12 North Lake Road MA" stays whole.

@@ -54,9 +54,23 @@ test "the addressee may come before a box" {
   expect address.key == key_of("PO Box 7, Salem, MA 01970")
 }
 
-test "the addressee's name may have a digit" {
-  name = each("3M Company", "Studio 54", "7-Eleven")
+test "the addressee's name may have a digit, or be initials" {
+  name = each("3M Company", "Studio 54", "7-Eleven", "J. R.")
   expect key_of("{name}, 12 Main St, Salem, MA 01970") == "12 MAIN ST SALEM MA 01970"
+}
+
+test "a bare number above the street still tells one door from the next" {
+  numbers: List<Text> = ["4", "04", "5", "4B", "4 C", "4 1/2", "12bis", "12ter", "B", "C"]
+  form = each("_, 14 Main St", "_ - 14 Main St", "Ann Lee, _, 14 Main St", "_, Ann Lee, 14 Main St")
+  for number in numbers {
+    expect key_of("{form.replace("_", number)}, Salem, MA 01970")
+      == "{number.upper_ascii()} 14 MAIN ST SALEM MA 01970"
+  }
+}
+
+test "a text with no recognized part keeps its key" {
+  typed = each("", "12", "4B, 7", "7-Eleven")
+  expect key_of(typed) == with_us_lines(Tables {}).tidy(typed).key
 }
 
 test "unrecognized words that are typed later still count" {
