@@ -40,9 +40,11 @@ fn main() -> u8 {
 
   country = Country(tables, line_order)
   with_places = Country(Tables { ..tables, places }, line_order)
+  ignoring = Country(Tables { ..tables, key_ignores_addressee: true }, line_order)
   passes = stretches.all(stretch => is_tidied_in_time(country, "12", stretch))
     and is_tidied_in_time(country, "12,", "Rear Apt 4 ")
     and city_stretches.all(stretch => is_tidied_in_time(with_places, "12", stretch))
+    and ["4B, ", "Ann Lee, "].all(stretch => is_tidied_in_time(ignoring, "Ann,", stretch))
 
   if passes { 0 } else { 1 }
 }
