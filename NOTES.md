@@ -2,7 +2,7 @@
 
 ## Open questions
 These only arise if the key ignores the addressee.
-- Is a bare number above the street an addressee? It's taken not to be, by rule 9, since "4B, 12 Main St" and "4C, 12 Main St" are two doors. So a line of just numbers and lone letters stays in the key, even if it's the company 3M. Nothing tells "Flat 2" from "Studio 54" unless Flat is a listed unit word, so both are left out.
+- Is a bare number above the street an addressee? It's taken not to be, by rule 9, since "4B, 12 Main St" and "4C, 12 Main St" are two doors. So a line of just numbers and lone letters stays in the key, even if it's the company 3M. Nothing tells "Flat 2" from "Studio 54" unless Flat is a listed unit word, so both are left out. Nor does anything tell "Rose Cottage" from "Ann Lee", so two named houses with no number share a key, against rule 5.
 - What if the mailing lines would be read with another addressee than the typed text? With the city first, "Anna Kiss, Fő utca 5, Budapest 1011" is mailed with ANNA KISS on top, which would then be read as the city. Rule 1 and leaving the name out can't both hold there without changing the lines. The older rule wins, so the key is always that of the lines, and here it keeps the name.
 - Does rule 7 cover the comma after an addressee? It's taken not to where a street or a city comes next, since nothing else shows where the name ends. "Anna Müller Hauptstr. 5 10115 Berlin" has the name in its street, and so in its key, with no doubt.
 
