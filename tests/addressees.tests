@@ -2,6 +2,7 @@
 
 import postal { Address, Country, Part, Tables }
 
+import ./countries { short_tables }
 import ./full_tables { rows }
 import ./place_tables { outcome, place, with_us_lines }
 
@@ -66,6 +67,32 @@ test "a bare number above the street still tells one door from the next" {
     expect key_of("{form.replace("_", number)}, Salem, MA 01970")
       == "{number.upper_ascii()} 14 MAIN ST SALEM MA 01970"
   }
+}
+
+fn key_in_salem(start: Str, key_ignores_addressee: Bool = true) -> Text {
+  country = with_us_lines(Tables { ..short_tables(), key_ignores_addressee })
+  country.tidy("{start}, Salem, MA 01970").key
+}
+
+test "words that may tell one door from another stay in the key" {
+  start = each(
+    "RR 2 Box 7",
+    "No. 12, Main St",
+    "1500 Broadway (between 43rd and 44th St)",
+    "Ann Lee 4B, 12 Main St",
+    "Ground Floor Flat, 5 High St",
+    "Rose Cottage, Main St",
+    "Ann Lee, One Broadway",
+  )
+
+  expect key_in_salem(start) == key_in_salem(start, false)
+}
+
+test "the addressee's other lines are still left out" {
+  expect key_in_salem(each("RR 2 Box 7", "Ann Lee, RR 2 Box 7")) == "RR 2 SALEM MA 01970 BOX 7"
+  expect key_in_salem("Ann Lee, 3 Rose House, c/o Bob Ray, 12 Main St")
+    == "3 ROSE HOUSE 12 MAIN ST SALEM MA 01970"
+  expect key_in_salem("Ann Lee, 12 Main St") == "12 MAIN ST SALEM MA 01970"
 }
 
 test "a text with no recognized part keeps its key" {

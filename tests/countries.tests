@@ -111,6 +111,25 @@ pub fn plain_usa() -> Country { in_us_order(plain_tables()) }
 
 pub fn in_salem(start: Str) -> postal.Address { plain_usa().tidy("{start}, Salem MA 01970") }
 
+// River is a type, so Fall River has the shape of a street.
+pub fn short_tables() -> Tables {
+  Tables {
+    street_types: [["ST", "Street"], ["RIV", "River"]],
+    directions: [["W", "West"], ["NW", "Northwest"]],
+    unit_words: [["FLAT"], ["APT"]],
+    alike_unit_words: ["APT"],
+    box_words: [["PO BOX"], ["BOX"]],
+    regions: [
+      ["MA", "Massachusetts"],
+      ["CT", "Connecticut"],
+      ["DC", "District of Columbia"],
+      ["NY", "New York"],
+      ["WA", "Washington"],
+    ],
+    postal_codes: ["99999"],
+  }
+}
+
 pub fn britain() -> Country {
   postal_codes: List<Text> = ["A9 9AA", "A99 9AA", "A9A 9AA", "AA9 9AA", "AA99 9AA", "AA9A 9AA"]
   tables = Tables { ..english(), postal_codes }
