@@ -135,6 +135,15 @@ pub proof fn ignoring_addressee_changes_only_key(country: Country, typed: Str) {
   }
 }
 
+pub proof fn ignoring_addressee_keeps_every_number(country: Country, typed: Str) {
+  spec ignoring = Country { ..country, key_ignores_addressee: true }
+  spec counting = Country { ..country, key_ignores_addressee: false }
+
+  claim if ignoring.tidy(typed) returns address and counting.tidy(typed) returns counted {
+    key.have_same_numbers(address.key, counted.key)
+  }
+}
+
 // The key here still has the addressee.
 fn Country.rewrite(self, reading: Reading) -> Address {
   proved require every piece in reading.pieces { key.has_no_number_in_country(piece) }

@@ -16,6 +16,13 @@ pub spec fn holds_numbers(key: [u8], terms: [Text], numbers: [[Int]]) -> Bool {
   key == terms.join(" ") and numbers_in(terms) == numbers
 }
 
+// Two keys have the same numbers, in the same order.
+pub spec fn have_same_numbers(key: [u8], other: [u8]) -> Bool {
+  any terms: List<Text>, others: List<Text> {
+    other == others.join(" ") and holds_numbers(key, terms, numbers_in(others))
+  }
+}
+
 // The numbers of the pieces, in order, except that some pieces come last.
 pub spec fn numbers_in_key_order(
   pieces: [Piece],

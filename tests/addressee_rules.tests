@@ -2,6 +2,7 @@
 
 import postal { Address, Country, Part, Tables }
 import random
+import unicode
 
 import ./forms { Form }
 import ./place_tables { place, us_places, us_tables }
@@ -66,7 +67,12 @@ test "an address has its own key under any addressee, who is still printed" (see
 const jumbled: List<Text> = [
   "Ann Lee", "Spring Lake", "Studio 54", "12", "4B", "13 Main St", "Main St", "Main St 5",
   "Broadway", "Salem", "MA", "Massachusetts", "01970", "Apt 6", "Rear", "PO Box 7", "N", "St",
+  "No. 14", "Elm7", "Haus ٤", "Garden Apartment", "(by 44th St)",
 ]
+
+fn numbers_in(key: Str) -> List<Str> {
+  key.words().filter(term => term.chars.any(unicode.is_digit))
+}
 
 fn expect_rules_hold(ignoring: Country, counting: Country, typed: Str) {
   (address, counted) = (ignoring.tidy(typed), counting.tidy(typed))
@@ -75,7 +81,11 @@ fn expect_rules_hold(ignoring: Country, counting: Country, typed: Str) {
   again = ignoring.tidy(address.text)
   expect (typed, again.text, again.key) == (typed, address.text, address.key)
 
-  if again.words.first()?.label != :unrecognized {
+  expect (typed, numbers_in(address.key)) == (typed, numbers_in(counted.key))
+  expect (typed, address.key.count("APT")) == (typed, counted.key.count("APT"))
+
+  has_door = again.words.any(word => word.label is :house_number | :box_number)
+  if again.words.first()?.label != :unrecognized or not has_door {
     expect (typed, address.key) == (typed, counted.key)
   }
 
