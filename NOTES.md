@@ -1,10 +1,7 @@
 # Notes
 
 ## Open questions
-These only arise if the key ignores the addressee.
-- Is a bare number above the street an addressee? It's taken not to be, by rule 9, since "4B, 12 Main St" and "4C, 12 Main St" are two doors. So a line of just numbers and lone letters stays in the key, even if it's the company 3M. Nothing tells "Flat 2" from "Studio 54" unless Flat is a listed unit word, so both are left out. Nor does anything tell "Rose Cottage" from "Ann Lee", so two named houses with no number share a key, against rule 5.
-- What if the mailing lines would be read with another addressee than the typed text? With the city first, "Anna Kiss, Fő utca 5, Budapest 1011" is mailed with ANNA KISS on top, which would then be read as the city. Rule 1 and leaving the name out can't both hold there without changing the lines. The older rule wins, so the key is always that of the lines, and here it keeps the name.
-- Does rule 7 cover the comma after an addressee? It's taken not to where a street or a city comes next, since nothing else shows where the name ends. "Anna Müller Hauptstr. 5 10115 Berlin" has the name in its street, and so in its key, with no doubt.
+There are none.
 
 ## Rules that must always hold
 1. Tidying a tidied address changes neither its lines nor its key.
@@ -13,7 +10,7 @@ These only arise if the key ignores the addressee.
 4. No word that I typed is lost, though my city may get its standard name, and one that isn't recognized is kept.
 5. The usual ways of typing my address give one key, and my neighbor's address gives another.
 6. Whatever I type gets an answer, and a reading that could have gone either way is reported.
-7. Leaving the commas out of an ordinary whole address keeps its key. For a street that's read as named after a direction, a unit that runs into the city, a city that won as the longest or one that was added, a doubt will do.
+7. Leaving the commas out of an ordinary whole address keeps its key. For a street that's read as named after a direction, a unit that runs into the city, a city that won as the longest or one that was added, a doubt will do. This doesn't cover the comma between an addressee and a street or a city.
 8. Typing bars or bullets in place of my commas never changes my key.
 9. Houses or units whose numbers differ in a digit, a letter or a fraction never share a key. The exception is an accent in digits and then two or more letters, as in 12ÅB.
 10. The table of places never adds, drops or changes a postal code.
@@ -21,6 +18,7 @@ These only arise if the key ignores the addressee.
 12. If my whole address fits one place in one way, every spelling of my city gives the same lines and key, with or without the commas around it.
 13. Unless I have the key ignore the addressee, the addressee counts in it, so my stored keys stay good.
 14. If I do, only the key changes, and my mailing lines still show every word of the addressee.
+15. Ignoring the addressee never takes a number out of my key.
 
 ## Other rules
 - Commas, semicolons, parentheses, bars, bullets, line ends and a dash between spaces all separate parts. So "12 - 14 Elm St" has the house number 14, and an unrecognized 12.
@@ -32,7 +30,8 @@ These only arise if the key ignores the addressee.
 - A word from a table may be typed with other accents, apostrophes or hyphens, unless that would give it two meanings.
 - In the key, an ordinal such as 2ème loses its accents, but any other word with a digit keeps them, since 12Å and 12A may be neighbors. So does a unit's number with no digit, as in Apt Å. Letters such as Ø, Ł and Œ aren't accented ones.
 - In a house's or a unit's number, "12 1/2", "12-1/2", "12½" and "12 ½" are each read as one number in any line order, are printed as typed, and match. So do ¼ and ¾, but no other fraction, and none in a box's number or a name. "121/2" matches none of them.
-- An unrecognized line counts in the key, unless it's an addressee that the key is set to ignore. The addressee is the unrecognized words that were typed before every recognized part, apart from a line that may be a door's number. That's one lone letter, or numbers with or without lone letters, where a number has at most three letters, so 12bis is one and 7-Eleven isn't. A text with no recognized part has no addressee.
+- An unrecognized line counts in the key, unless it's an addressee that the key is set to ignore. A digit of any script keeps an addressee's line in the key, and so does a `#`. Initials such as J. R. don't.
+- If the house number looks like an ordinal, the addressee ends at its first line with a digit. So "1500 Broadway (between 43rd and 44th St)", where 43rd is taken for the house number, keeps BETWEEN in its key.
 - 62704 and 62704-1234 give different keys.
 - St in the middle of a street's name, or before a final number or letter, is never read as Saint. It's reported if it isn't the type.
 - A street that would run up to the region with no separator, end in a spelled-out type and leave no city ends at the first type that follows a name, and that's reported. A direction or a prefix is a name here only if that leaves a city of two types. So "12 North Street Lake Forest IL" is split after Street, and "12 North Lake Road MA" stays whole.

@@ -149,6 +149,7 @@ fn Country.rewrite(self, reading: Reading) -> Address {
   proved require every piece in reading.pieces { key.has_no_number_in_country(piece) }
   claim identical(result.words, words_in(reading.pieces))
   claim not result.doubts.has(:left_as_typed)
+  claim @has_numbers_of(result.key, reading.pieces)
   claim any mailed: List<Piece>, terms: List<Text> {
     @layout.is_mailing_order(mailed, reading.pieces)
       and shows(result.text, mailed)
@@ -170,13 +171,21 @@ fn Country.rewrite(self, reading: Reading) -> Address {
 
 fn Country.key_without_addressee(self, pieces: [Piece]) -> Text {
   proved require every piece in pieces { key.has_no_number_in_country(piece) }
-  claim any mailed: List<Piece>, terms: List<Text> {
-    @layout.is_mailing_order(mailed, without_addressee(pieces))
-      and holds_numbers(result, terms, numbers_in_key_order(mailed, @vocabulary, @layout))
-  }
+  claim @has_numbers_of(result, pieces)
 
-  lines = @layout.arrange(without_addressee(pieces))
-  comparison_key(lines.flatten(), @vocabulary, @layout)
+  in_order = @layout.arrange(pieces).flatten()
+  kept = without_addressee(in_order, @vocabulary)
+  proof key.numbers_are_in_numbered_pieces(in_order, @vocabulary, @layout)
+  proof key.numbers_are_in_numbered_pieces(kept, @vocabulary, @layout)
+  comparison_key(kept, @vocabulary, @layout)
+}
+
+// A key has just the numbers of the pieces' mailing lines.
+spec fn Country.has_numbers_of(self, text: [u8], pieces: [Piece]) -> Bool {
+  mailed = pieces_on(@layout.arrange(pieces))
+  any terms: List<Text> {
+    holds_numbers(text, terms, numbers_in_key_order(mailed, @vocabulary, @layout))
+  }
 }
 
 fn Country.read(self, typed: Str) -> Reading {

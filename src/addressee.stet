@@ -1,41 +1,81 @@
 // Finds the name or the company that's typed above an address, so that the key can leave it out.
 
-import unicode
-
+import ./key { has_number, numbered }
 import ./layout { Piece }
-import ./tokens { is_identifier, is_number }
+import ./tokens { is_lone_letter, is_number, looks_ordinal }
+import ./vocabulary { Vocabulary }
 
-// As in 12bis. A word with more, such as 7-Eleven, is a name.
-const most_letters_in_number = 3
-
-// `pieces` are in the order that they were typed.
-pub fn without_addressee(pieces: [Piece]) -> List<Piece> {
-  // Nothing is left out from the first recognized part on, and before it only a door's number
-  // stays.
+// `pieces` are in the order of the mailing lines, where an addressee is still at the top.
+pub fn without_addressee(pieces: [Piece], vocabulary: Vocabulary) -> List<Piece> {
+  // Nothing is left out from the start of the address on, and before it only what may tell doors
+  // apart stays.
   claim every first in 0..pieces.size {
-    if pieces[first].part is not none and every piece in pieces[..first] { piece.part is none } {
+    if has_house_or_box(pieces)
+        and is_in_address(pieces[first], has_ordinal_house(pieces))
+        and every piece in pieces[..first] { not is_in_address(piece, has_ordinal_house(pieces)) } {
       identical(
         result,
-        pieces[..first].filter(piece => may_number_door(piece.tokens())) + pieces[first..],
+        pieces[..first].filter(piece => may_name_door(piece, vocabulary)) + pieces[first..],
       )
     }
   }
 
-  claim if every piece in pieces { piece.part is none } { identical(result, pieces) }
+  claim if every piece in pieces { piece.part is not some(:house_number | :box) } {
+    identical(result, pieces)
+  }
 
   // So the key never loses a house number, a street or any other recognized part.
   claim identical(recognized(result), recognized(pieces))
 
-  start = pieces.find_where(piece => piece.part is not none) else return pieces
-  pieces[..start].filter(piece => may_number_door(piece.tokens())) + pieces[start..]
+  // Nor does it lose a number, even one that wasn't recognized.
+  claim identical(numbered(result), numbered(pieces))
+
+  if not has_house_or_box(pieces) { return pieces }
+  is_house_ordinal = has_ordinal_house(pieces)
+  start = pieces.find_where(piece => is_in_address(piece, is_house_ordinal)) else return pieces
+  door_lines(pieces[..start], vocabulary) + pieces[start..]
+}
+
+fn door_lines(addressee: [Piece], vocabulary: Vocabulary) -> List<Piece> {
+  claim identical(result, addressee.filter(piece => may_name_door(piece, vocabulary)))
+  claim identical(numbered(result), numbered(addressee))
+
+  var kept = List<Piece>()
+  for at, line in addressee {
+    invariant identical(numbered(kept), numbered(addressee[..at]))
+
+    if may_name_door(line, vocabulary) { kept.push(line) }
+  }
+
+  kept
 }
 
 spec fn recognized(pieces: [Piece]) -> [Piece] { pieces.filter(piece => piece.part is not none) }
 
-// The first line of "4B, 12 Main St" or "12 - 14 Elm St" isn't recognized, but it's all that tells
-// the address from its neighbor's. Several letters with no number are likelier to be initials.
-fn may_number_door(line: [Text]) -> Bool {
-  (line.size == 1 or line.any(token => is_number(token))) and line.all(token => {
-    is_identifier(token) and token.chars.filter(unicode.is_letter).size <= most_letters_in_number
-  })
+// With neither, a name such as Rose Cottage may be all that tells the address from its neighbor's.
+fn has_house_or_box(pieces: [Piece]) -> Bool {
+  pieces.any(piece => piece.part is some(:house_number | :box))
+}
+
+fn has_ordinal_house(pieces: [Piece]) -> Bool {
+  pieces.any(
+    piece => piece.part == :house_number and piece.words.any(word => looks_ordinal(word.text))
+  )
+}
+
+// In "1500 Broadway (between 43rd and 44th St)", 43rd is taken for the house number. The address
+// has begun at the real one, so BETWEEN is no addressee.
+fn is_in_address(piece: Piece, is_house_ordinal: Bool) -> Bool {
+  piece.part is not none or (is_house_ordinal and has_number(piece))
+}
+
+// As "RR 2", "Ground Floor Flat" and "B" do. So does "Studio 54", but it's better to miss a
+// duplicate than to drop a customer. Several lone letters are likelier to be initials.
+fn may_name_door(line: Piece, vocabulary: Vocabulary) -> Bool {
+  claim result or key.numbers_of(line).size == 0
+
+  typed = line.tokens()
+  has_number(line)
+    or vocabulary.unit_words.occurs_in(typed)
+    or (typed is [token] and is_lone_letter(token))
 }

@@ -48,13 +48,39 @@ spec fn numbers_put_last(pieces: [Piece], vocabulary: Vocabulary, layout: Layout
   })
 }
 
+pub fn has_number(piece: Piece) -> Bool {
+  claim result or numbers_of(piece).size == 0
+
+  piece.words.any(word => is_number(compared_text(word)))
+}
+
+pub spec fn numbered(pieces: [Piece]) -> [Piece] {
+  pieces.filter(piece => numbers_of(piece).size > 0)
+}
+
+// So leaving any other piece out takes no number out of the key.
+pub proof fn numbers_are_in_numbered_pieces(
+  pieces: [Piece],
+  vocabulary: Vocabulary,
+  layout: Layout,
+) {
+  claim numbers_in_place(numbered(pieces), vocabulary, layout)
+    == numbers_in_place(pieces, vocabulary, layout)
+  claim numbers_put_last(numbered(pieces), vocabulary, layout)
+    == numbers_put_last(pieces, vocabulary, layout)
+
+  if pieces.size > 0 {
+    numbers_are_in_numbered_pieces(pieces[..pieces.size - 1], vocabulary, layout)
+  }
+}
+
 // So the key loses no number by leaving the country's name out.
 pub spec fn has_no_number_in_country(piece: Piece) -> Bool {
   piece.part != :country
     or every word in piece.words { word.label == :country and digits(word.text).size == 0 }
 }
 
-spec fn numbers_of(piece: Piece) -> [[Int]] { numbers_of_words(piece.words) }
+pub spec fn numbers_of(piece: Piece) -> [[Int]] { numbers_of_words(piece.words) }
 
 spec fn numbers_of_words(words: [Word]) -> [[Int]] {
   words.flat_map(word => number_in(compared_text(word)))
