@@ -43,7 +43,8 @@ There are none.
 - An abbreviated region just before the postal code is the region, whatever follows the code. Otherwise the outermost one is.
 - A region with no separator before it is reported unless it's abbreviated. Two letters between a city and a postal code count as abbreviated, even if their row has no longer spelling.
 - A city that has other words and then a spelling of the address's own region, as in "Miami Florida, FL" and "East New York, NY", keeps them in the lines and the key, and is reported.
-- A line of numbers and lone letters, such as 4B, is never the city. With no unit word, it's unrecognized.
+- A line of numbers and lone letters, such as 4B or #4, is never the city. With no unit word, it's unrecognized.
+- A number that stands alone just before the city isn't the house number, if a box, another house number or a line with a street type comes before it. For #12 and a city with no type, any earlier line will do. Without a box, a region or a postal code has to show which words are the city. Words with an abbreviated type, such as Main St, are only taken for that city in a whole address.
 - The country's name is read if it's last and follows a separator, a number or a region, or if it stands between the region and a final postal code. A final city that ends in it, as "Paris France" and "Fort de France" do, is printed whole and reported, and the key leaves the name out.
 - With no other city, a region that's spelled out, such as New York, is read as the city, and reported unless a place fits. It's never a rival to another city that fits, so "12 Broadway NYC New York 10001" has no doubt.
 - A unit word with no number, such as Bsmt, is a unit if a separator or another unit follows it, and it begins its segment or follows a unit, a house number that comes after its street, or a street's type. A road's number and a direction may follow that type, as in "Hwy 66 W Bsmt".
@@ -52,7 +53,7 @@ There are none.
 - Two letters after a unit word are the region if they spell one, other words come before them in their segment, and it's the one before the postal code or the last of several. So "Cedar Key FL" has no unit. That doesn't apply to an alike unit word, as in "12 Main St Apt NE 68102".
 - If the line order has a unit, several units keep the order that they were typed in, and numbered ones do in the key too. "2nd Floor" doesn't match "Floor 2".
 - A unit that may be taken for part of the city, such as Rear, Apt PH or Apt N, stays between the street and the city in the key. So if it's typed somewhere else, the key does depend on their split.
-- "#" before the address's only number marks the house number. "#" or "No." between a unit word and its own number is dropped.
+- "#" before the address's only number marks the house number. In a box address with no street it marks a unit, unless it follows an unrecognized word, as in "RR #2". "#" or "No." between a unit word and its own number is dropped.
 - Numbers that fill the rest of a segment after a box's are part of it, as in "Postfach 12 34 56". A fraction is part of the unit before it.
 - A street type is only labeled if it's a word of its own. In the key, a listed type is split from the end of any word with no digit in a street, a city, a region or an unrecognized line, and what's left is split in turn. A direction that's joined to a street's only type is its name, so Nordstraße matches "Nord Straße" and not "N Straße".
 - A listed 01970-1234 doesn't cover a typed 01970, and a place with no codes agrees with no valid one. If a pattern has several gaps, the part before any of them may be listed.

@@ -29,6 +29,11 @@ pub fn anchored_city(draft: Draft, layout: Layout) -> Size? {
   city_beside(draft, :region, layout) else city_beside(draft, :postal_code, layout)
 }
 
+// Whether an address has each of the two that its line order asks for.
+pub fn has_region_and_code(draft: Draft, layout: Layout) -> Bool {
+  [Part.region, Part.postal_code].all(part => draft.has(part) or not layout.has(part))
+}
+
 // Returns the free run that touches `anchor`, on the side where the layout puts the city.
 fn city_beside(draft: Draft, anchor: Part, layout: Layout) -> Size? {
   at = try draft.find(anchor)
@@ -48,11 +53,12 @@ fn farthest_from_street(draft: Draft, layout: Layout) -> Size? {
   }
 }
 
-// A line such as 4B is likelier to be a flat. A city may begin with a number, or be one letter.
+// A line such as 4B or #4 is likelier to be a flat. A city may begin with a number, or be one
+// letter.
 fn may_be_city(run: Run) -> Bool {
   run.is_free()
     and not (run.tokens.any(token => is_number(token))
-      and run.tokens.all(token => is_identifier(token)))
+      and run.tokens.all(token => is_identifier(token) or token == "#"))
 }
 
 // If there's no other city, "New York" is likelier to be the city than the region.

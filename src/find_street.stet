@@ -1,9 +1,10 @@
 // Finds the house number and the street.
 
 import ./draft { Draft, Run }
-import ./find_city { anchored_city }
+import ./find_city { anchored_city, has_region_and_code }
+import ./find_region { mark_region }
 import ./layout { Layout }
-import ./street { has_street_type }
+import ./street { has_abbreviated_type, has_street_type }
 import ./tokens {
   continues_number, end_of_number, is_fraction, is_lone_letter, is_number, is_plain_number,
   looks_ordinal,
@@ -27,8 +28,8 @@ spec fn leaves_room_for_street(number: HouseNumber, runs: [Run], is_number_first
   has_room and number.start < number.end <= run.tokens.size
 }
 
-// Marks the first house number whose street has a type, or else just the first. All of the run
-// beside it is marked as the street.
+// Marks the likeliest house number that leaves the city alone. All of the run beside it is marked
+// as the street.
 pub fn mark_numbered_street(edit draft: Draft, vocabulary: Vocabulary, layout: Layout) {
   is_number_first = layout.is_before(:house_number, :street)
 
@@ -48,10 +49,52 @@ pub fn mark_numbered_street(edit draft: Draft, vocabulary: Vocabulary, layout: L
     if candidate is some(number) { candidates.push(number) }
   }
 
-  number = candidates.min_by(candidate => not candidate.is_street_typed) else return
+  var best = likeliest(candidates) else return
+  if takes_city(candidates[best], candidates, draft, vocabulary, layout) {
+    _ = candidates.remove(best)
+    best = likeliest(candidates) else return
+  }
+
+  number = candidates[best]
   draft.mark(number.index, number.start, number.end, :house_number)
   marked = if number.start == 0 { number.index } else { number.index + 1 }
   draft.mark_run(if is_number_first { marked + 1 } else { marked - 1 }, :street)
+}
+
+// Finds the first house number whose street has a type, or else just the first.
+fn likeliest(candidates: [HouseNumber]) -> Size? {
+  try candidates.find_min_by(candidate => not candidate.is_street_typed)
+}
+
+// Whether a number is a unit's, which stands alone between the street and the city, as in
+// "12 Broadway, 4B, Fall River, MA". Nothing before it could be the street in "12, Broadway, MA".
+fn takes_city(
+  number: HouseNumber,
+  candidates: [HouseNumber],
+  draft: Draft,
+  vocabulary: Vocabulary,
+  layout: Layout,
+) -> Bool {
+  require number.index < draft.runs.size
+
+  run = draft.runs[number.index].tokens
+  is_alone = number.start == 0 and number.end == run.size
+  if not is_alone or not layout.is_before(:house_number, :street) { return false }
+
+  earlier = draft.runs[..number.index].filter(each => each.is_free())
+  follows_house = candidates.any(other => other.index < number.index)
+  follows_street = follows_house
+    or earlier.any(each => has_street_type(each.tokens, vocabulary))
+    or (run is ["#", ..] and not earlier.is_empty() and not number.is_street_typed)
+
+  if not follows_street { return false }
+
+  var located = copy draft
+  mark_region(edit located, vocabulary, layout)
+  next = located.runs.get(number.index + 1) else return false
+  city = anchored_city(located, layout) else return next.part == :region
+  is_whole = follows_house and has_region_and_code(located, layout)
+  city == number.index + 1 and (is_whole or not has_abbreviated_type(next.tokens, vocabulary))
 }
 
 fn number_before_street(runs: [Run], index: Size, vocabulary: Vocabulary) -> HouseNumber? {

@@ -1,5 +1,6 @@
 // Reads an address in two passes. The first finds its parts, and the second labels their words.
 
+import ./box_address
 import ./completion { completed }
 import ./content { flattened }
 import ./digits
@@ -49,8 +50,19 @@ fn labeled(draft: Draft, vocabulary: Vocabulary) -> List<Piece> {
   pieces
 }
 
-// The parts with the surest signs go first, and each one narrows the search for the rest.
 pub fn find_parts(take draft: Draft, vocabulary: Vocabulary, layout: Layout) -> Draft {
+  claim tokens_of(result.runs) == tokens_of(old draft.runs)
+
+  first = with_parts(draft, vocabulary, layout)
+  if not box_address.may_be_misread(first) { return first }
+
+  draft.may_have_street = false
+  streetless = with_parts(draft, vocabulary, layout)
+  if box_address.is_likelier(streetless, first, vocabulary, layout) { streetless } else { first }
+}
+
+// The parts with the surest signs go first, and each one narrows the search for the rest.
+fn with_parts(take draft: Draft, vocabulary: Vocabulary, layout: Layout) -> Draft {
   claim tokens_of(result.runs) == tokens_of(old draft.runs)
 
   find_region.mark_country(edit draft, vocabulary)
@@ -79,7 +91,12 @@ fn with_other_parts(take draft: Draft, vocabulary: Vocabulary, layout: Layout) -
 
   units.mark_boxes(edit draft, vocabulary)
   units.mark_units(edit draft, vocabulary, layout)
-  find_street.mark_numbered_street(edit draft, vocabulary, layout)
+  if draft.may_have_street {
+    find_street.mark_numbered_street(edit draft, vocabulary, layout)
+  } else {
+    units.mark_signed_units(edit draft, vocabulary)
+  }
+
   find_region.mark_region(edit draft, vocabulary, layout)
   find_street.mark_unnumbered_street(edit draft, vocabulary, layout)
   street_end.split_off_city(edit draft, vocabulary, layout)

@@ -113,6 +113,12 @@ pub fn has_street_type(run: [Text], vocabulary: Vocabulary) -> Bool {
     or (not run.is_empty() and vocabulary.street_types.occurs_in(run[1..]))
 }
 
+// People abbreviate the type of Main St far more often than that of a city such as Fall River.
+pub fn has_abbreviated_type(run: [Text], vocabulary: Vocabulary) -> Bool {
+  start = if vocabulary.type_position == :after_name { 1 } else { 0 }
+  any at in start..run.size { vocabulary.street_types.is_abbreviation(run[at..at + 1]) }
+}
+
 // Labels the words of a name. A prefix needs more than a number or a letter to stand before.
 pub fn name_words(label: Label, name: [Text], vocabulary: Vocabulary) -> List<Word> {
   claim typed_tokens(result) == name

@@ -81,6 +81,13 @@ pub fn mark_units(edit draft: Draft, vocabulary: Vocabulary, layout: Layout) {
   })
 }
 
+// Marks a number such as #12, if it was left for a house that isn't there. "RR #2" is no unit.
+pub fn mark_signed_units(edit draft: Draft, vocabulary: Vocabulary) {
+  draft.mark_each(:unit, (run, at, _) => {
+    if at == 0 and run is ["#", ..] { unit_size(run, at, vocabulary) } else { none }
+  })
+}
+
 // A # before the only number marks the house, unless it follows the unit of a street or a box, as
 // it does in "Main St Rear #4".
 fn may_have_signed_house(draft: Draft, vocabulary: Vocabulary) -> Bool {

@@ -26,7 +26,13 @@ test in_usa {
   "PO Box 7 #12, Fall River"              => "# 12 / PO BOX 7 / FALL RIVER"
   "PO Box 7 #12, Salem, MA 1970"          => "# 12 / PO BOX 7 / SALEM MA 1970"
   "PO Box 7 #12, Salem, MA 01970, thanks" => "# 12 / PO BOX 7 / SALEM MA 01970 / THANKS"
+  "PO Box 7 #4, New York 10001"           => "# 4 / PO BOX 7 / NEW YORK 10001"
   "RR #2 Box 7, Salem, MA 01970"          => "RR # 2 / BOX 7 / SALEM MA 01970"
+}
+
+test "a box's unit leaves alone a city that's read as the region" {
+  address = with_us_lines(short_tables()).tidy("Ann, PO Box 7, 4B, New York 10001")
+  expect not address.words.any(word => word.label is :house_number | :street_name)
 }
 
 test "a comma may still part a house number from its street" {

@@ -34,10 +34,13 @@ test "a unit's number before the city changes no other part" (seed: u64) {
       )
       end = form.draw(edit rng).typed([" ", ", "], [""], edit rng)
       typed = "{start}, {one_of(["4", "4B", "4 B", "#4", "#4B", "4 1/2"], edit rng)}, {end}"
-      address = country.tidy(typed)
-      expect (typed, street_and_locality(address))
-        == (typed, street_and_locality(country.tidy("{start}, {end}")))
-      expect (typed, address.doubts.has(:left_as_typed)) == (typed, false)
+      (address, without) = (country.tidy(typed), country.tidy("{start}, {end}"))
+      expect (typed, street_and_locality(address)) == (typed, street_and_locality(without))
+
+      // Ann is the city, with or without the number, if New York is read as the region.
+      if not street_and_locality(without).has((:city, "ANN")) {
+        expect (typed, address.doubts.has(:left_as_typed)) == (typed, false)
+      }
     }
   }
 }

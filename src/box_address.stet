@@ -1,0 +1,67 @@
+// A box needs no street, so a number near it may be the unit's, the city's or the postal code. This
+// chooses between an address's first reading and one that's given no street.
+
+import ./draft { Draft }
+import ./find_city { has_region_and_code }
+import ./layout { Layout, Part }
+import ./street { has_abbreviated_type }
+import ./tokens { is_number }
+import ./vocabulary { Vocabulary }
+
+pub fn may_be_misread(first: Draft) -> Bool {
+  first.has(:box) and first.runs.any(run => run.part is none | some(:street))
+}
+
+pub fn is_likelier(
+  streetless: Draft,
+  first: Draft,
+  vocabulary: Vocabulary,
+  layout: Layout,
+) -> Bool {
+  street = new_parts(:street, first, streetless)
+  house = new_parts(:house_number, first, streetless)
+  if street.has(none) or (house.has(none) and not has_lone_house_number(first)) { return false }
+
+  not street.has(:city)
+    or (is_in_line_order(streetless, layout) and has_plausible_city(streetless, vocabulary, layout))
+}
+
+// If the line order has no box, one stands where the street would.
+fn is_in_line_order(draft: Draft, layout: Layout) -> Bool {
+  parts = draft.runs
+    .filter_map(run => run.part)
+    .map(part => if part == :box and not layout.has(:box) { Part.street } else { part })
+    .filter(part => part is not :unit | :country and layout.has(part))
+
+  every at in 1..parts.size { not layout.is_before(parts[at], parts[at - 1]) }
+}
+
+// A city that looks like a street is only believed in a whole address.
+fn has_plausible_city(draft: Draft, vocabulary: Vocabulary, layout: Layout) -> Bool {
+  index = draft.find(:city) else return true
+  city = draft.runs[index].tokens
+  has_clear_start = draft.runs[index].starts_segment
+    or draft.runs.get(index - 1)?.part is some(:region | :postal_code)
+
+  if city.any(token => is_number(token)) { return false }
+  not has_abbreviated_type(city, vocabulary)
+    or (has_clear_start and has_region_and_code(draft, layout))
+}
+
+// Returns the parts that the second reading gives to the words that had this one in the first.
+fn new_parts(part: Part, first: Draft, second: Draft) -> List<Part?> {
+  before = first.token_parts()
+
+  var parts = List<Part?>()
+  for at, each in second.token_parts() {
+    if before.get(at) is some(earlier) and earlier == part { parts.push(each) }
+  }
+
+  parts
+}
+
+// With no unit word, the number in "PO Box 7, 4B, Salem" is rightly unrecognized.
+fn has_lone_house_number(draft: Draft) -> Bool {
+  house = draft.find(:house_number) else return false
+  draft.runs.get(house + 1) is some(next) and next.part == :street and next.starts_segment
+}
