@@ -1,6 +1,6 @@
 // Addresses whose city or postal code could pass for a street address.
 
-import postal { Tables }
+import postal { Country, Tables }
 
 import ./countries { mailed, short_tables }
 import ./place_tables { outcome, place, with_us_lines }
@@ -51,4 +51,65 @@ test "a comma may still part a house number from its street" {
   )
 
   expect with_us_lines(short_tables()).tidy(typed).lines().has(line)
+}
+
+fn brazil() -> Country {
+  tables = Tables {
+    street_types: [["R", "Rua"]],
+    box_words: [["CAIXA POSTAL"]],
+    regions: [["SP", "São Paulo"]],
+    postal_codes: ["99999-999"],
+    type_position: :before_name,
+  }
+
+  Country(tables, [[:street, :house_number], [:box], [:city, :region], [:postal_code]])
+}
+
+test "a box's postal code isn't a house number" {
+  typed =
+    "Caixa Postal 12, Campinas, {each("SP", "São Paulo")}, 13012-970".replace(",", each(",", ""))
+  expect outcome(brazil(), typed) == "CAIXA POSTAL 12 / CAMPINAS SP / 13012-970"
+
+  hungary = Country(Tables { box_words: [["PF"]] }, [
+    [:city],
+    [:street, :house_number],
+    [:box],
+    [:postal_code],
+  ])
+  expect outcome(hungary, "Budapest, Pf. 12, 1011") == "BUDAPEST / PF 12 / 1011"
+}
+
+test "nor is the postal code of a street with no number" {
+  expect outcome(brazil(), "Rua Augusta, Campinas, {each("SP", "São Paulo")}, 13012-970")
+    == "R AUGUSTA / CAMPINAS SP / 13012-970; no house number was found"
+}
+
+fn swiss_tables() -> Tables {
+  Tables { box_words: [["POSTFACH"]], postal_codes: ["9999", "99999"] }
+}
+
+fn in_switzerland(typed: Str) -> Text {
+  outcome(Country(swiss_tables(), [[:street, :house_number], [:box], [:postal_code, :city]]), typed)
+}
+
+test in_switzerland {
+  "Postfach 123, 3000 Bern 8"     => "POSTFACH 123 / 3000 BERN 8"
+  "3000 Bern 8, Postfach 123"     => "POSTFACH 123 / 3000 BERN 8"
+  "3000 Bern 8, Bahnhofstrasse 5" => "BAHNHOFSTRASSE 5 / 3000 BERN 8"
+}
+
+test "a box may still have a street" {
+  expect in_switzerland("Postfach 1, Markt 5, 3000 Bern 8") == "MARKT 5 / POSTFACH 1 / 3000 BERN 8"
+  expect in_switzerland("Postfach 1, Markt 1234{each("", ", Bern")}").starts_with("MARKT 1234 /")
+
+  end = each(" Campinas SP 13012-970", " Campinas, SP, 13012-970", ", São Paulo", ", 13012-970")
+  expect mailed(brazil(), "Caixa Postal 12, Rua Augusta 5{end}").starts_with("R AUGUSTA 5 /")
+}
+
+test "a numbered city that could be the street address is reported" {
+  doubt = "5 was read as part of the city's name, but could be the house number"
+  expect outcome(brazil(), "Caixa Postal 12, Rua Augusta 5, SP, 13012-970").ends_with(doubt)
+
+  code_last = Country(swiss_tables(), [[:street, :house_number], [:city, :postal_code]])
+  expect outcome(code_last, "Bern 8 3000, Bahnhofstrasse 5").ends_with(doubt)
 }
