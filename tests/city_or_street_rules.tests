@@ -44,3 +44,49 @@ test "a unit's number before the city changes no other part" (seed: u64) {
     }
   }
 }
+
+// The parts come in any order, but the box stays by the street, and the city by its region.
+fn drawn_line_order(edit rng: random.Rng) -> List<List<Part>> {
+  var street: List<Part> = [:house_number, :street]
+  var city: List<Part> = if rng.below(2) == 0 { [:city] } else { [:city, :region] }
+  rng.shuffle(edit street)
+  rng.shuffle(edit city)
+
+  var delivery: List<List<Part>> = if rng.below(4) == 0 { [street] } else { [street, [:box]] }
+  rng.shuffle(edit delivery)
+
+  var blocks: List<List<List<Part>>> = match rng.below(3) {
+    0 => [delivery, [city + [Part.postal_code]]]
+    1 => [delivery, [[Part.postal_code] + city]]
+    else => [delivery, [city], [[:postal_code]]]
+  }
+
+  rng.shuffle(edit blocks)
+  blocks.flatten()
+}
+
+fn choices_with_box(part: Part) -> Text {
+  match part {
+    :box => "PO BOX 7|Post Office Box 7; PO BOX 12345; PO BOX B"
+    :city => "{cities}; BERN 8; FALL RIVER 2; PARIS CEDEX 07; PARIS 07 SP; LYON 3E; DUBLIN 6 W"
+    :region => regions
+    :postal_code => "01970; 01970-1234"
+    :house_number | :street | :unit | :country => ""
+  }
+}
+
+test "a whole box address is never given a street, in any line order" (seed: u64) {
+  var rng = random.new(seed)
+  for _ in 0..3 {
+    line_order = drawn_line_order(edit rng)
+    country = Country(full_tables(), line_order)
+    form = Form { lines: line_order.map(line => line.map(part => choices_with_box(part))) }
+    for _ in 0..15 {
+      typed = form.draw(edit rng).typed([", "], [", "], edit rng)
+      words = country.tidy(typed).words
+      if words.any(word => word.label is :house_number | :street_name) {
+        panic("{typed} has a street in the line order {line_order}")
+      }
+    }
+  }
+}
