@@ -1,7 +1,7 @@
 # Notes
 
 ## Open questions
-There are none.
+- Does rule 16 cover a city that has a street type, and a number in its middle? It's taken not to, since "Caixa Postal 12, Rua Augusta 5 Campinas, SP, 13012-970" has that shape, and the older rule 7 needs its street.
 
 ## Rules that must always hold
 1. Tidying a tidied address changes neither its lines nor its key.
@@ -19,6 +19,7 @@ There are none.
 13. Unless I have the key ignore the addressee, the addressee counts in it, so my stored keys stay good.
 14. If I do, only the key changes, and my mailing lines still show every word of the addressee.
 15. Ignoring the addressee never takes a number out of my key.
+16. A whole box address with no street, typed in my line order with commas, is never given one, unless its city begins with a number.
 
 ## Other rules
 - Commas, semicolons, parentheses, bars, bullets, line ends and a dash between spaces all separate parts. So "12 - 14 Elm St" has the house number 14, and an unrecognized 12.
@@ -45,6 +46,9 @@ There are none.
 - A city that has other words and then a spelling of the address's own region, as in "Miami Florida, FL" and "East New York, NY", keeps them in the lines and the key, and is reported.
 - A line of numbers and lone letters, such as 4B or #4, is never the city. With no unit word, it's unrecognized.
 - A number that stands alone just before the city isn't the house number, if a box, another house number or a line with a street type comes before it. For #12 and a city with no type, any earlier line will do. Without a box, a region or a postal code has to show which words are the city. Words with an abbreviated type, such as Main St, are only taken for that city in a whole address.
+- Where the postal code comes just before the city, a number in the words after it is the city's, if there's a box or another street. So "3000 Bern 8, Bahnhofstrasse 5" has the city BERN 8.
+- Where the house number follows the street, a city's number is reported if the city has a street type and no street does, or if it follows a region or a postal code that it should come before.
+- A valid code after a region that's abbreviated or stands alone isn't a house number that follows its street, if the line order has the code just after the region.
 - The country's name is read if it's last and follows a separator, a number or a region, or if it stands between the region and a final postal code. A final city that ends in it, as "Paris France" and "Fort de France" do, is printed whole and reported, and the key leaves the name out.
 - With no other city, a region that's spelled out, such as New York, is read as the city, and reported unless a place fits. It's never a rival to another city that fits, so "12 Broadway NYC New York 10001" has no doubt.
 - A unit word with no number, such as Bsmt, is a unit if a separator or another unit follows it, and it begins its segment or follows a unit, a house number that comes after its street, or a street's type. A road's number and a direction may follow that type, as in "Hwy 66 W Bsmt".

@@ -4,7 +4,7 @@
 import ./draft { Draft }
 import ./find_city { has_region_and_code }
 import ./layout { Layout, Part }
-import ./street { has_abbreviated_type }
+import ./street { has_abbreviated_type, has_street_type }
 import ./tokens { is_number }
 import ./vocabulary { Vocabulary }
 
@@ -22,7 +22,12 @@ pub fn is_likelier(
   house = new_parts(:house_number, first, streetless)
   if street.has(none) or (house.has(none) and not has_lone_house_number(first)) { return false }
 
-  not street.has(:city)
+  // A house number only becomes the postal code or part of the city if no city is lost by that.
+  has_new_code = streetless.tokens_in(:postal_code) != first.tokens_in(:postal_code)
+  loses_city = new_parts(:city, first, streetless).has(none)
+  if loses_city and (has_new_code or house.has(:city)) { return false }
+
+  not (has_new_code or street.has(:city))
     or (is_in_line_order(streetless, layout) and has_plausible_city(streetless, vocabulary, layout))
 }
 
@@ -36,16 +41,23 @@ fn is_in_line_order(draft: Draft, layout: Layout) -> Bool {
   every at in 1..parts.size { not layout.is_before(parts[at], parts[at - 1]) }
 }
 
-// A city that looks like a street is only believed in a whole address.
+// A city that looks like a street is only believed in a whole address. Even there, one that runs
+// into its neighbors may be a street and a city with no comma between them.
 fn has_plausible_city(draft: Draft, vocabulary: Vocabulary, layout: Layout) -> Bool {
   index = draft.find(:city) else return true
   city = draft.runs[index].tokens
+  is_whole = has_region_and_code(draft, layout)
   has_clear_start = draft.runs[index].starts_segment
     or draft.runs.get(index - 1)?.part is some(:region | :postal_code)
+  has_clear_end = draft.runs.get(index + 1)?.starts_segment != false
 
-  if city.any(token => is_number(token)) { return false }
-  not has_abbreviated_type(city, vocabulary)
-    or (has_clear_start and has_region_and_code(draft, layout))
+  match city.find_where(token => is_number(token)) {
+    none => not has_abbreviated_type(city, vocabulary) or (is_whole and has_clear_start)
+    some(0) => false
+    some(at) if at == city.size - 1 => is_whole
+    some(_) =>
+      is_whole and has_clear_start and has_clear_end and not has_street_type(city, vocabulary)
+  }
 }
 
 // Returns the parts that the second reading gives to the words that had this one in the first.

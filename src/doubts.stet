@@ -3,6 +3,7 @@
 import ./find_place { Fit }
 import ./layout { Layout, Part, Piece }
 import ./places { PlaceName }
+import ./street { has_street_type }
 import ./tokens { is_identifier, is_letter_pair, is_lone_letter, is_number, is_plain_number }
 import ./vocabulary { Vocabulary }
 import ./word { Label, Word, joined }
@@ -80,6 +81,11 @@ pub fn find_doubts(
 
         if ends_in_own_region(piece, pieces, vocabulary) and piece.words.last() is some(last) {
           doubts.push(:ambiguous(last, :region))
+        }
+
+        if piece.words.last_where(word => is_number(word.text)) is some(number)
+            and may_be_street_address(pieces, at, vocabulary, layout) {
+          doubts.push(:ambiguous(number, :house_number))
         }
 
         before = pieces.get(at - 1)?.part
@@ -216,6 +222,25 @@ fn unit_doubts(city: [Word], number: Label, vocabulary: Vocabulary) -> List<Doub
   }
 
   doubts
+}
+
+// A numbered city has the shape of a street address. That's only reported if it has a type and no
+// street does, or if it follows a region or a postal code that it should come before.
+fn may_be_street_address(
+  pieces: [Piece],
+  city: Size,
+  vocabulary: Vocabulary,
+  layout: Layout,
+) -> Bool {
+  require city < pieces.size
+
+  has_only_type = has_street_type(pieces[city].tokens(), vocabulary)
+    and not pieces.any(piece => piece.words.any(word => word.label == :street_type))
+  is_misplaced = pieces.get(city - 1)?.part is some(before)
+    and before is :region | :postal_code
+    and layout.is_before(:city, before)
+
+  layout.is_before(:street, :house_number) and (has_only_type or is_misplaced)
 }
 
 // The region may have been typed twice. That's only reported, since East New York is a real place.

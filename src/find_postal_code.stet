@@ -92,14 +92,18 @@ fn expects_number(before: [Text], vocabulary: Vocabulary) -> Bool {
 }
 
 fn is_house_number(code: Candidate, draft: Draft, vocabulary: Vocabulary, layout: Layout) -> Bool {
-  require code.index < draft.runs.size and code.end <= draft.runs[code.index].tokens.size
+  require code.index < draft.runs.size
+    and code.start <= code.end <= draft.runs[code.index].tokens.size
 
-  if code.end - code.start > 1 { return false }
+  if code.end - code.start > 1 or not draft.may_have_street { return false }
 
   run = draft.runs[code.index].tokens
   after = run[code.end..]
   if layout.is_before(:street, :house_number) {
-    return code.is_first_number and after.is_empty() and layout.is_before(:street, :postal_code)
+    return code.is_first_number
+      and after.is_empty()
+      and layout.is_before(:street, :postal_code)
+      and not follows_region(code, draft, vocabulary, layout)
   }
 
   // A comma may follow it, as in "12345, Main St", unless the street has a number of its own.
@@ -114,4 +118,19 @@ fn is_house_number(code: Candidate, draft: Draft, vocabulary: Vocabulary, layout
   }
 
   has_street_type(after, vocabulary) or (code.is_first_number and not after.is_empty())
+}
+
+// The region has to be abbreviated or stand alone, since a street may be named after one.
+fn follows_region(code: Candidate, draft: Draft, vocabulary: Vocabulary, layout: Layout) -> Bool {
+  require code.index < draft.runs.size and code.start <= draft.runs[code.index].tokens.size
+
+  before = if code.start > 0 {
+    draft.runs[code.index].tokens[..code.start]
+  } else {
+    (draft.runs.get(code.index - 1) else return false).tokens[..]
+  }
+
+  region = before.last_items(vocabulary.regions.match_end(before) else return false)
+  is_plain = vocabulary.regions.is_abbreviation(region) and not vocabulary.can_end_street(region)
+  layout.is_just_before(:region, :postal_code) and (is_plain or region.size == before.size)
 }

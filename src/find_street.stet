@@ -50,7 +50,13 @@ pub fn mark_numbered_street(edit draft: Draft, vocabulary: Vocabulary, layout: L
   }
 
   var best = likeliest(candidates) else return
-  if takes_city(candidates[best], candidates, draft, vocabulary, layout) {
+  takes_city = if is_number_first {
+    is_unit_before_city(candidates[best], candidates, draft, vocabulary, layout)
+  } else {
+    is_number_of_city(candidates[best], candidates, draft, vocabulary, layout)
+  }
+
+  if takes_city {
     _ = candidates.remove(best)
     best = likeliest(candidates) else return
   }
@@ -68,7 +74,7 @@ fn likeliest(candidates: [HouseNumber]) -> Size? {
 
 // Whether a number is a unit's, which stands alone between the street and the city, as in
 // "12 Broadway, 4B, Fall River, MA". Nothing before it could be the street in "12, Broadway, MA".
-fn takes_city(
+fn is_unit_before_city(
   number: HouseNumber,
   candidates: [HouseNumber],
   draft: Draft,
@@ -78,8 +84,7 @@ fn takes_city(
   require number.index < draft.runs.size
 
   run = draft.runs[number.index].tokens
-  is_alone = number.start == 0 and number.end == run.size
-  if not is_alone or not layout.is_before(:house_number, :street) { return false }
+  if number.start > 0 or number.end < run.size { return false }
 
   earlier = draft.runs[..number.index].filter(each => each.is_free())
   follows_house = candidates.any(other => other.index < number.index)
@@ -95,6 +100,28 @@ fn takes_city(
   city = anchored_city(located, layout) else return next.part == :region
   is_whole = follows_house and has_region_and_code(located, layout)
   city == number.index + 1 and (is_whole or not has_abbreviated_type(next.tokens, vocabulary))
+}
+
+// Whether a number is the city's, as in "3000 Bern 8, Bahnhofstrasse 5". With no box and no other
+// street, it's likelier that a comma is missing, as in "3000 Bern Bahnhofstrasse 5".
+fn is_number_of_city(
+  number: HouseNumber,
+  candidates: [HouseNumber],
+  draft: Draft,
+  vocabulary: Vocabulary,
+  layout: Layout,
+) -> Bool {
+  require number.index < draft.runs.size
+
+  follows_code = draft.runs.get(number.index - 1)?.part == :postal_code
+    and not draft.runs[number.index].starts_segment
+    and layout.is_just_before(:postal_code, :city)
+
+  if not follows_code { return false }
+  candidates.size > 1
+    or draft.has(:box)
+    or (not number.is_street_typed
+      and draft.runs.any(run => run.is_free() and has_street_type(run.tokens, vocabulary)))
 }
 
 fn number_before_street(runs: [Run], index: Size, vocabulary: Vocabulary) -> HouseNumber? {

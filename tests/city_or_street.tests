@@ -66,8 +66,12 @@ fn brazil() -> Country {
 }
 
 test "a box's postal code isn't a house number" {
-  typed =
-    "Caixa Postal 12, Campinas, {each("SP", "São Paulo")}, 13012-970".replace(",", each(",", ""))
+  typed = each(
+    "Caixa Postal 12, Campinas, SP, 13012-970",
+    "Caixa Postal 12, Campinas, São Paulo, 13012-970",
+    "Caixa Postal 12 Campinas SP 13012-970",
+  )
+
   expect outcome(brazil(), typed) == "CAIXA POSTAL 12 / CAMPINAS SP / 13012-970"
 
   hungary = Country(Tables { box_words: [["PF"]] }, [

@@ -52,7 +52,7 @@ fn drawn_line_order(edit rng: random.Rng) -> List<List<Part>> {
   rng.shuffle(edit street)
   rng.shuffle(edit city)
 
-  var delivery: List<List<Part>> = if rng.below(4) == 0 { [street] } else { [street, [:box]] }
+  var delivery: List<List<Part>> = [street, [:box]]
   rng.shuffle(edit delivery)
 
   var blocks: List<List<List<Part>>> = match rng.below(3) {
@@ -79,7 +79,8 @@ test "a whole box address is never given a street, in any line order" (seed: u64
   var rng = random.new(seed)
   for _ in 0..3 {
     line_order = drawn_line_order(edit rng)
-    country = Country(full_tables(), line_order)
+    lists_box = rng.below(4) > 0
+    country = Country(full_tables(), line_order.filter(line => lists_box or line != [:box]))
     form = Form { lines: line_order.map(line => line.map(part => choices_with_box(part))) }
     for _ in 0..15 {
       typed = form.draw(edit rng).typed([", "], [", "], edit rng)
