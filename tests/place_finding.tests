@@ -3,7 +3,9 @@
 import postal { Country, Tables }
 
 import ./full_tables { full_tables }
-import ./place_tables { germany, outcome, oxfordshire, place, us_places, usa_with, with_us_lines }
+import ./place_tables {
+  germany, germany_with, outcome, oxfordshire, place, us_places, usa_with, with_us_lines,
+}
 
 fn in_usa(typed: Str) -> Text { outcome(usa_with(us_places()), typed) }
 
@@ -134,4 +136,42 @@ test "a city's commas don't matter in other line orders" {
     == "HAUPTSTR 5 / 60311 FRANKFURT AM MAIN"
   expect outcome(oxfordshire(), "12 Abingdon Road{before} Oxford{after} OX1 4AB")
     == "12 ABINGDON ROAD / OXFORD / OX1 4AB"
+}
+
+fn with_frankfurts() -> Country {
+  germany_with([
+    place("Frankfurt (Oder), Frankfurt", none, "15230"),
+    place("Frankfurt am Main, Frankfurt", none, "60311"),
+  ])
+}
+
+test "parentheses inside a listed spelling don't split the city" {
+  country = with_frankfurts()
+  typed = each(
+    "Hauptstr. 5, 15230 Frankfurt (Oder)",
+    "Hauptstr. 5 15230 Frankfurt(Oder)",
+    "15230 Frankfurt (Oder), Hauptstr. 5",
+  )
+  expect outcome(country, typed) == "HAUPTSTR 5 / 15230 FRANKFURT ODER"
+  expect country.tidy(typed).key == country.tidy("Hauptstr. 5, 15230 Frankfurt").key
+}
+
+test "other parentheses still separate parts, and so does a comma in place of the listed ones" {
+  (typed, note) = each(
+    ("Hauptstr. 5 (Hof), 15230 Frankfurt (Oder)", "HOF"),
+    ("Hauptstr. 5, 15230 Frankfurt (Oder Süd)", "ODER SÜD"),
+    ("Hauptstr. 5, 15230 Frankfurt, Oder", "ODER"),
+    ("Hauptstr. 5, 60311 Frankfurt (am Main)", "AM MAIN"),
+  )
+
+  expect with_frankfurts().tidy(typed).doubts == [:unrecognized(note)]
+}
+
+test "no place fits a city with parentheses that has another's code" {
+  typed = "Hauptstr. 5, 10115 Frankfurt (Oder)"
+  expect outcome(with_frankfurts(), typed)
+    == "{outcome(germany_with([]), typed)}; no listed place fits"
+
+  doubts = with_frankfurts().tidy("Hauptstr. 5, 60311 Frankfurt (Oder)").doubts
+  expect doubts.any(doubt => doubt is :no_place_fits([other]) and other.city == "FRANKFURT AM MAIN")
 }
