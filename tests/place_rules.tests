@@ -5,7 +5,9 @@ import random
 import unicode
 
 import ./full_tables { full_tables }
-import ./place_tables { place, us_places, usa_with, with_us_lines }
+import ./place_tables {
+  germany_with, outcome, place, us_places, us_tables, usa_with, with_us_lines,
+}
 import ./whole_addresses { one_of }
 
 // These names hold types, directions, prefixes, unit words and regions. Each has its own code.
@@ -69,6 +71,33 @@ test "every spelling gives the same lines and key, with or without its commas" (
       address = country.tidy(typed)
       expect (typed, address.text, address.key) == (typed, standard, key)
     }
+  }
+}
+
+// Each has a place for the name so far, and then one for its next word.
+const joints: List<Text> = [
+  "_ *", "_-*", "_ (*)", "_(*)", "(_) *", "_ / *", "_ - *", "_, *", "_. *",
+]
+
+fn punctuated_name(edit rng: random.Rng) -> Text {
+  var name = one_of(["Halle", "St Veit", "Lake Forest"], edit rng)
+  for word in ["Saale", "an der Glan", "West"].first_items(rng.below(4)) {
+    name = one_of(joints, edit rng).replace("_", name).replace("*", word)
+  }
+
+  name
+}
+
+test "a spelling is found when it's typed as listed, whatever its punctuation" (seed: u64) {
+  var rng = random.new(seed)
+  name = punctuated_name(edit rng)
+  tables = us_tables([Place { city: "Elmton", other_spellings: [name], postal_codes: ["15230"] }])
+  (usa, germany) = (with_us_lines(tables), germany_with(tables.places))
+  for comma in [",", ""] {
+    expect (name, outcome(usa, "12 Broadway{comma} {name}{comma} MA 15230"))
+      == (name, "12 BROADWAY / ELMTON MA 15230")
+    expect (name, outcome(germany, "Markt 5{comma} 15230 {name}"))
+      == (name, "MARKT 5 / 15230 ELMTON")
   }
 }
 
