@@ -22,7 +22,7 @@
 16. A whole box address with no street, typed in my line order with commas, is never given one, unless its city begins with a number.
 
 ## Other rules
-- Commas, semicolons, parentheses, bars, bullets, line ends and a dash between spaces all separate parts. So "12 - 14 Elm St" has the house number 14, and an unrecognized 12.
+- Commas, semicolons, parentheses, bars, bullets, line ends and a dash between spaces all separate parts, except where a place's spelling is listed with them. So "12 - 14 Elm St" has the house number 14, and an unrecognized 12.
 - So does a middle dot or a slash with a space on each side. As with a dash, a line end, another separator or a dropped period will do for a space, but a slash that begins a line stays, and "C./ Mayor" is "C/ Mayor". A slash stays between two lone letters or two numbers, and any word with a digit is a number, so it stays in "Apt 4 / 12 Elm St" and "Hauptstr. 5 / 10115 Berlin".
 - A hyphen between a street's type and a number is a space, as in Hwy-66. It stays if the whole is likelier to be a unit's, a box's or a house's number, as in "Suite PL-2" and "PL-4 Elm St", or a region and a postal code.
 - Periods, colons and double quotes are dropped, but a period or a colon between digits stays, and so does a minus sign.
@@ -64,6 +64,7 @@
 - A place's standard name is printed as the table gives it, in capitals, so St Louis isn't made SAINT LOUIS. A city that's typed just that way stays so, even if several places fit.
 - Commas that the table supplies may show a postal code, as in "Cedar Key 32625", but never hide or replace one. No word that had a part may become unrecognized, and a direction will do for the street's name, so "12 North Miami FL 33101" is on North, and reported.
 - A direction that such commas set off joins the street, as it does with typed ones. So "12 Main St, W Palm Beach FL 33480" is on Main St W in Palm Beach.
+- A city that's typed with its listed separators isn't cut short to fit another place, unless the rest is its region. So "60311 Frankfurt (Oder)" fits no place, even if Frankfurt has that code. A comma won't do for listed parentheses, and "Frankfurt (oder im Hof)" has a note.
 - The longest city is the one with the most characters as typed.
 - Two rows have the same name if they're printed alike, so case and periods don't matter.
 - The table may tell a city from a region, a unit, a direction or the country's name where commas alone don't, if a place then fits. So "East New York 11207" is that city, and not East in NY, and "Key W, FL" is Key West. And "12 Main St, Massachusetts 01970" gets Salem, as it does with MA. A region that's also a listed spelling stays the city, so no place fits "New York 11207".

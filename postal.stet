@@ -197,7 +197,7 @@ fn Country.read(self, typed: Str) -> Reading {
   claim every piece in result.pieces { key.has_no_number_in_country(piece) }
 
   segments = mended_segments(typed, @vocabulary)
-  found = read_address(segments, @vocabulary, @layout)
+  found = read_address(typed, segments, @vocabulary, @layout)
   proof content_of_flattened(word.typed_tokens(words_in(found.pieces)), segments)
   found
 }

@@ -6,7 +6,7 @@ import ./draft { Draft, tokens_of }
 import ./layout { Layout, Part }
 import ./places { Locality, PlaceName }
 import ./reading { find_parts }
-import ./spacing { with_commas }
+import ./spacing { with_commas, without_separators }
 import ./vocabulary { Vocabulary }
 
 // What the table says of an address.
@@ -41,8 +41,13 @@ fn Way.fits(self) -> Bool { not @places.is_empty() }
 
 fn Way.city_length(self) -> Size { (@draft.tokens_in(:city) else []).join(" ").char_count() }
 
-// Finds an address's parts, and the places that fit them.
-pub fn look_up(segments: [List<Text>], vocabulary: Vocabulary, layout: Layout) -> Lookup {
+// Finds an address's parts, and the places that fit them. `segments` are those of `typed`.
+pub fn look_up(
+  typed: Str,
+  segments: [List<Text>],
+  vocabulary: Vocabulary,
+  layout: Layout,
+) -> Lookup {
   spec with_no_table = find_parts(Draft(segments), vocabulary, layout)
 
   claim tokens_of(result.draft.runs) == flattened(segments)
@@ -53,7 +58,8 @@ pub fn look_up(segments: [List<Text>], vocabulary: Vocabulary, layout: Layout) -
   if vocabulary.places.is_empty() { return Lookup { draft: plain, fit: :not_looked_up } }
 
   locality = locality_of(plain, vocabulary)
-  ways = fitting_ways(segments, plain, locality.code, vocabulary, layout)
+  spans = city_spans(typed, segments, plain, vocabulary)
+  ways = fitting_ways(spans, segments, plain, locality.code, vocabulary, layout)
   if ways.max_by(way => way.city_length()) is some(longest) {
     fit: Fit = if ways.size == 1 { :one_way(longest.places) } else { :several_ways(longest.places) }
     return Lookup { draft: longest.draft, fit }
@@ -62,7 +68,14 @@ pub fn look_up(segments: [List<Text>], vocabulary: Vocabulary, layout: Layout) -
   if not locality.can_be_looked_up() { return Lookup { draft: plain, fit: :not_looked_up } }
 
   way = Way(with_region_restored(plain, vocabulary), vocabulary)
-  if way.fits() and (way.draft.has(:city) or not hides_place(segments, plain, vocabulary, layout)) {
+  agrees_with_typed_city = way.fits()
+    and if way.draft.has(:city) {
+      not splits_city(way.draft, spans)
+    } else {
+      not hides_place(spans, segments, plain, vocabulary, layout)
+    }
+
+  if agrees_with_typed_city {
     return Lookup { draft: way.draft, fit: :one_way(way.places) }
   }
 
@@ -87,14 +100,16 @@ fn with_region_restored(take draft: Draft, vocabulary: Vocabulary) -> Draft {
 // "12 Broadway Phila Pennsylvania 91103" seems to have no city, since the street has swallowed it.
 // Adding the code's own would send it to a place that disagrees with what was typed.
 fn hides_place(
+  spans: [Span],
   segments: [List<Text>],
   plain: Draft,
   vocabulary: Vocabulary,
   layout: Layout,
 ) -> Bool {
   proved require tokens_of(plain.runs) == flattened(segments)
+  proved require every span in spans { span.is_within(segments) }
 
-  city_spans(segments, plain, vocabulary).any(span => {
+  spans.any(span => {
     way = read_with_commas(span, segments, plain, vocabulary, layout) else return false
     named = Locality { ..locality_of(way.draft, vocabulary), code: none }
 
@@ -107,6 +122,7 @@ fn hides_place(
 
 // Returns each reading whose typed city fits. `code` is the plain one's postal code, if it's valid.
 fn fitting_ways(
+  spans: [Span],
   segments: [List<Text>],
   plain: Draft,
   code: Text?,
@@ -114,16 +130,29 @@ fn fitting_ways(
   layout: Layout,
 ) -> List<Way> {
   proved require tokens_of(plain.runs) == flattened(segments)
+  proved require every span in spans { span.is_within(segments) }
   claim every way in result { way.fits() and keeps_tokens_and_code(way.draft, plain) }
 
-  var ways = city_spans(segments, plain, vocabulary)
+  var ways = spans
     .filter(span => may_fit(span, segments, code, vocabulary))
     .filter_map(span => fitting_way(span, segments, plain, vocabulary, layout))
+
+  ways.retain(way => not splits_city(way.draft, spans))
 
   // The region of "12 Broadway NYC New York" only stands in for the city if there's no other.
   if ways.any(way => way.draft.has(:region)) { ways.retain(way => way.draft.has(:region)) }
 
   ways
+}
+
+// Whether a draft's city is only some of the words that were typed as one, as Frankfurt is in
+// "Frankfurt (Oder)". The others may be its region, as in "Washington, DC".
+fn splits_city(draft: Draft, spans: [Span]) -> Bool {
+  spans.any(span => {
+    if not span.has_separator() { return false }
+    parts = parts_in(span, draft)
+    parts.has(:city) and parts.any(part => part is not some(:city | :region))
+  })
 }
 
 spec fn keeps_tokens_and_code(draft: Draft, plain: Draft) -> Bool {
@@ -137,7 +166,7 @@ fn may_fit(span: Span, segments: [List<Text>], code: Text?, vocabulary: Vocabula
   require span.is_within(segments)
 
   if code is none { return true }
-  city = vocabulary.synonyms.folded(segments[span.segment][span.start..span.end])
+  city = vocabulary.synonyms.folded(span.stretches(segments).flatten())
   not vocabulary.places.fitting(Locality { city, code }).is_empty()
 }
 
@@ -158,8 +187,14 @@ fn fitting_way(
     return way
   }
 
-  if not is_city(span, plain) { return none }
-  as_typed = Way(plain, vocabulary)
+  draft = if span.has_separator() {
+    find_parts(Draft(without_separators(segments, span)), vocabulary, layout)
+  } else {
+    plain
+  }
+
+  if not is_city(span, draft) or not loses_nothing(draft, plain) { return none }
+  as_typed = Way(draft, vocabulary)
   if as_typed.fits() { as_typed } else { none }
 }
 
@@ -175,10 +210,10 @@ fn read_with_commas(
   proved require tokens_of(plain.runs) == flattened(segments)
   claim if result is some(way) { keeps_tokens_and_code(way.draft, plain) }
 
-  var parted = Draft(with_commas(segments, span.segment, span.start, span.end, vocabulary))
+  var parted = Draft(with_commas(segments, span, vocabulary))
   var draft = find_parts(parted, vocabulary, layout)
   if is_misread(span, draft) {
-    parted.mark_run(try parted.run_at(span.offset + span.start), :city)
+    parted.mark_run(try parted.run_at(span.from), :city)
     draft = find_parts(parted, vocabulary, layout)
   }
 
@@ -189,12 +224,17 @@ fn read_with_commas(
 // Luxembourg for the country. A span that's all region is rightly one, since some other words are
 // then the city.
 fn is_misread(span: Span, draft: Draft) -> Bool {
+  parts = parts_in(span, draft)
+  parts.has(:unit) or parts.has(:country) or (parts.has(:region) and parts.has(:city))
+}
+
+fn parts_in(span: Span, draft: Draft) -> List<Part?> {
   var parts = List<Part?>()
   for at, part in draft.token_parts() {
     if span.has(at) { parts.push(part) }
   }
 
-  parts.has(:unit) or parts.has(:country) or (parts.has(:region) and parts.has(:city))
+  parts
 }
 
 fn is_city(span: Span, draft: Draft) -> Bool {

@@ -29,18 +29,24 @@ pub PlaceName is Shown {
   }
 }
 
+// What parts the words of a listed spelling. Both are true of "Frankfurt (Oder)", and neither is of
+// "Biel / Bienne".
+pub data Separators { are_parentheses: Bool = true, close_last_word: Bool = true }
+
 // The sets hold positions in `names`, which is in the table's order. Spellings are folded as they
 // are in the key, and codes have no gaps.
 pub type Places {
   names: List<PlaceName>,
   by_spelling: Map<List<Text>, Set<Size>>,
   by_code: Map<Text, Set<Size>>,
+  // The segments of each spelling that has several.
+  separated: Map<List<List<Text>>, Separators>,
   // No way of typing a spelling has more tokens than this.
   pub readonly most_tokens: Size,
 }
 
 pub fn Places.empty() -> Places {
-  Places { names: [], by_spelling: Map(), by_code: Map(), most_tokens: 0 }
+  Places { names: [], by_spelling: Map(), by_code: Map(), separated: Map(), most_tokens: 0 }
 }
 
 pub fn Places.new(
@@ -51,6 +57,7 @@ pub fn Places.new(
 ) -> Places fails TableError {
   var positions = Map<PlaceName, Size>(), most_terms: Size = 0
   var by_spelling = Map<List<Text>, Set<Size>>(), by_code = Map<Text, Set<Size>>()
+  var separated = Map<List<List<Text>>, Separators>()
   for row in rows {
     position = positions.get_or_insert(name_of(row, regions), positions.size)
     for spelling in [row.city] + row.other_spellings {
@@ -58,6 +65,7 @@ pub fn Places.new(
       if terms.is_empty() { fail :blank_spelling }
       by_spelling.get_or_insert(terms, Set()).add(position)
       most_terms = max(most_terms, terms.size)
+      note_separators(edit separated, spelling, synonyms)
     }
 
     for code in row.postal_codes {
@@ -67,7 +75,21 @@ pub fn Places.new(
 
   most_tokens =
     Size.of(i128(most_terms) * synonyms.longest_phrase()) else panic("the tables fit in memory")
-  Places { names: positions.keys(), by_spelling, by_code, most_tokens }
+  Places { names: positions.keys(), by_spelling, by_code, separated, most_tokens }
+}
+
+fn note_separators(
+  edit separated: Map<List<List<Text>>, Separators>,
+  spelling: Str,
+  synonyms: Synonyms,
+) {
+  segments = tokens.segments(spelling)
+  if segments.size == 1 { return }
+
+  // If two spellings have the same segments, the laxer one counts.
+  edit noted = separated.get_or_insert(segments.map(words => synonyms.folded(words)), Separators {})
+  if tokens.segments_across_parentheses(spelling).size > 1 { noted.are_parentheses = false }
+  if not spelling.trim().ends_with(")") { noted.close_last_word = false }
 }
 
 fn name_of(row: Place, regions: WordTable) -> PlaceName fails TableError {
@@ -80,6 +102,10 @@ fn name_of(row: Place, regions: WordTable) -> PlaceName fails TableError {
 pub fn Places.is_empty(self) -> Bool { @names.is_empty() }
 
 pub fn Places.has_spelling(self, folded: [Text]) -> Bool { @by_spelling.has(folded) }
+
+pub fn Places.has_separators(self) -> Bool { @separated.size > 0 }
+
+pub fn Places.separators_in(self, folded: [List<Text>]) -> Separators? { @separated.get(folded) }
 
 // The parts of an address that a place has to agree with, if they were typed. The city is folded as
 // it is in the key, and the others are in their standard forms.

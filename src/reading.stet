@@ -22,14 +22,19 @@ import ./word { Word, has_name_for_type, keeps_city_as_typed, renames_city_only_
 // them.
 pub data Reading { pieces: List<Piece>, fit: Fit }
 
-pub fn read_address(segments: [List<Text>], vocabulary: Vocabulary, layout: Layout) -> Reading {
+pub fn read_address(
+  typed: Str,
+  segments: [List<Text>],
+  vocabulary: Vocabulary,
+  layout: Layout,
+) -> Reading {
   claim typed_tokens(words_in(result.pieces)) == flattened(segments)
   claim every piece in result.pieces { has_name_for_type(piece.words) }
   claim every piece in result.pieces { are_labeled_for(piece.part, piece.words) }
   claim every piece in result.pieces { has_no_number_in_country(piece) }
   claim every piece in result.pieces { renames_city_only_to(result.fit.places(), piece.words) }
 
-  Lookup { draft, fit } = look_up(segments, vocabulary, layout)
+  Lookup { draft, fit } = look_up(typed, segments, vocabulary, layout)
   Reading { pieces: completed(labeled(draft, vocabulary), fit.places(), layout), fit }
 }
 

@@ -2,6 +2,7 @@
 
 import unicode
 
+import ./city_spans { Span }
 import ./content {
   content, content_of_cut, content_of_segments, content_of_tokens, dash_is_not_content, flattened,
 }
@@ -33,29 +34,32 @@ pub fn mended_segments(typed: Str, vocabulary: Vocabulary) -> List<List<Text>> {
 
 // Returns the segments as they'd be if commas had been typed around a city. That never joins the
 // street, even if it's Northeast.
-pub fn with_commas(
-  segments: [List<Text>],
-  index: Size,
-  start: Size,
-  end: Size,
-  vocabulary: Vocabulary,
-) -> List<List<Text>> {
-  require index < segments.size and start <= end <= segments[index].size
+pub fn with_commas(segments: [List<Text>], city: Span, vocabulary: Vocabulary) -> List<List<Text>> {
+  require city.is_within(segments)
   claim flattened(result) == flattened(segments)
 
-  segment = segments[index]
-  (before, city, after) = (segment[..start], segment[start..end], segment[end..])
+  (before, after) = (segments[city.first][..city.start], segments[city.last][city.end..])
 
-  var parted = copy segments[..index]
+  var parted = copy segments[..city.first]
   if edit parted.last() is some(previous) and continues_street(previous, before, vocabulary) {
     previous.extend(before)
   } else if not before.is_empty() {
     parted.push(before)
   }
 
-  parted.push(city)
+  parted.push(city.stretches(segments).flatten())
   if not after.is_empty() { parted.push(after) }
-  parted + segments[index + 1..]
+  parted + segments[city.last + 1..]
+}
+
+// Returns the segments as they'd be if no separator had been typed inside a city.
+pub fn without_separators(segments: [List<Text>], city: Span) -> List<List<Text>> {
+  require city.is_within(segments)
+  claim flattened(result) == flattened(segments)
+
+  var joined = copy segments[..city.first]
+  joined.push(segments[city.first..city.last + 1].flatten())
+  joined + segments[city.last + 1..]
 }
 
 // A direction is often set off by a comma, as in "Elm St, N.W., Washington".

@@ -27,6 +27,11 @@ pub fn segments(typed: Str) -> List<List<Text>> {
   found
 }
 
+// Returns the segments that the text would have if parentheses didn't separate them.
+pub fn segments_across_parentheses(typed: Str) -> List<List<Text>> {
+  segments(typed.replace("(", " ").replace(")", " "))
+}
+
 // All that was typed, in capitals, apart from spaces, separators and stray punctuation.
 pub spec fn typed_content(typed: Str) -> [Int] {
   opaque
