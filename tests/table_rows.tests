@@ -1,10 +1,12 @@
 // Checks that an address's answer doesn't depend on how the word tables were written.
 
-import postal { Tables }
+import postal { Country, Tables }
+import random
 
 import ./countries { short_tables }
 import ./full_tables { rows }
-import ./place_tables { outcome, with_us_lines }
+import ./place_tables { outcome, place, with_us_lines }
+import ./whole_addresses { one_of }
 
 test "more spellings don't spoil addresses that don't use them" {
   var tables = short_tables()
@@ -21,4 +23,77 @@ test "more spellings don't spoil addresses that don't use them" {
 
   expect with_us_lines(tables).tidy(typed) == with_us_lines(short_tables()).tidy(typed)
   expect outcome(with_us_lines(tables), typed).starts_with(start)
+}
+
+// Some rows share a spelling with rows of other tables, or differ from one only in an accent.
+fn tangled_tables() -> Tables {
+  Tables {
+    ..short_tables(),
+    street_types: rows(
+      "ST, Street, Str; MT, Mount; MTN, Mountain; RD PT, Rp, Rotary; CO, Côte; CTE, Côté"
+    ),
+    joined_street_types: ["Street"],
+    name_prefixes: rows("Saint, St; Mont, Mtn, Mt"),
+    regions: rows("MA, Massachusetts, Mass; NY, New York; WA, Washington; OH, Ohio"),
+    places: [place("Mt Vernon", "NY", "10550")],
+  }
+}
+
+const jumbled: List<List<Text>> = [
+  ["12", "12 W", "12 Northwest", "PO Box 7", ""],
+  ["Elm St", "Elm Street", "Elmstr", "Oak Mount", "Oak Rotary", "Oak Rp", "Oak Côté", "Broadway"],
+  ["", "", "NW", "Northwest", "West", "Apt 4"],
+  ["Salem", "Port Washington", "Mtn Vernon", "Bear Mountain", "St Louis", ""],
+  ["MA", "Mass", "Massachusetts", "New York", "Washington", "Ohio", ""],
+  ["10550", ""],
+]
+
+fn expect_same_answers(a: Country, b: Country, edit rng: random.Rng) {
+  for _ in 0..15 {
+    typed = jumbled.map(part => one_of(part, edit rng) + one_of([" ", ", "], edit rng)).join("")
+    expect (typed, a.tidy(typed)) == (typed, b.tidy(typed))
+  }
+}
+
+// Deals each row's other spellings into up to three rows, and shuffles the spellings and the rows.
+fn rewritten(table: [List<Text>], edit rng: random.Rng) -> List<List<Text>> {
+  var all = List<List<Text>>()
+  for row in table {
+    var others = copy row[1..], split = List.filled(1 + rng.below(3), copy row[..1])
+    rng.shuffle(edit others)
+    for spelling in others { split[rng.below(split.size)].push(spelling) }
+    all += split
+  }
+
+  rng.shuffle(edit all)
+  all
+}
+
+test "splitting or reordering the rows changes no answer" (seed: u64) {
+  var rng = random.new(seed)
+  tables = tangled_tables()
+  other = Tables {
+    ..tables,
+    street_types: rewritten(tables.street_types, edit rng),
+    directions: rewritten(tables.directions, edit rng),
+    unit_words: rewritten(tables.unit_words, edit rng),
+    box_words: rewritten(tables.box_words, edit rng),
+    regions: rewritten(tables.regions, edit rng),
+    name_prefixes: rewritten(tables.name_prefixes, edit rng),
+  }
+
+  expect_same_answers(with_us_lines(tables), with_us_lines(other), edit rng)
+}
+
+test "a longer spelling changes no address that doesn't use it" (seed: u64) {
+  var rng = random.new(seed), tables = tangled_tables()
+  for edit row in tables.regions {
+    form =
+      one_of(["_ State", "State of _", "_-State", "Commonwealth of *", "The Great *"], edit rng)
+    row.push(form.replace("_", row[1]).replace("*", row[0]))
+  }
+
+  tables.directions[1].push(one_of(["North-by-West", "Nord Ouest", "Northwest Quadrant"], edit rng))
+  tables.street_types[2].push(one_of(["Mountains", "Mountain Pass"], edit rng))
+  expect_same_answers(with_us_lines(tangled_tables()), with_us_lines(tables), edit rng)
 }
