@@ -20,6 +20,7 @@
 14. If I do, only the key changes, and my mailing lines still show every word of the addressee.
 15. Ignoring the addressee never takes a number out of my key.
 16. A whole box address with no street, typed in my line order with commas, is never given one, unless its city begins with a number.
+17. Splitting or reordering the rows of my word tables changes no answer.
 
 ## Other rules
 - Commas, semicolons, parentheses, bars, bullets, line ends and a dash between spaces all separate parts, except where a place's spelling is listed with them. So "12 - 14 Elm St" has the house number 14, and an unrecognized 12.

@@ -6,7 +6,7 @@ import ./places { Place, Places }
 import ./postal_code { PostalCodes }
 import ./synonyms { Synonyms }
 import ./tokens
-import ./word_table { TableError, WordTable }
+import ./word_table { TableError, WordTable, merged_rows }
 
 // Each row is a standard form and then its other spellings, as in ["AVE", "Avenue", "Av"].
 // Case, periods, accents, apostrophes and hyphens don't matter. A spelling may be several words.
@@ -76,7 +76,7 @@ pub fn Vocabulary.new(tables: Tables) -> Vocabulary fails TableError {
     country_names: country_names.with_initials(directions),
     name_prefixes: WordTable(tables.name_prefixes),
     synonyms: Synonyms(
-      tables.street_types + tables.directions + tables.name_prefixes + tables.unit_words,
+      merged_rows(tables.street_types) + merged_rows(tables.directions) + merged_rows(tables.name_prefixes) + merged_rows(tables.unit_words),
       Endings(tables.joined_street_types, tables.street_types),
     ),
     postal_codes: PostalCodes(tables.postal_codes),

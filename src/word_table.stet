@@ -45,10 +45,26 @@ pub type WordTable { entries: Map<List<Text>, Entry>, longest_phrase: Size }
     digits(phrase.join(" ")).size == 0 and digits(entry.standard).size == 0
   }
 
+// Returns one row for each standard form, with the rows and their other spellings sorted. So what's
+// built from them can't depend on how the user split or ordered them.
+pub fn merged_rows(rows: [List<Text>]) -> List<List<Text>> fails TableError {
+  var merged = Map<List<Text>, List<Text>>()
+  for row in rows {
+    standard = row.first() else fail :empty_row
+    merged.get_or_insert(phrase_of(standard), [standard]).extend(row[1..])
+  }
+
+  for _, edit row in merged {
+    if row.size > 1 { row[1..].sort() }
+  }
+
+  merged.entry_list().sorted_by(entry => entry.key[..]).map(entry => entry.value)
+}
+
 // Each row is a standard form, followed by the other ways of typing it.
 pub fn WordTable.new(rows: [List<Text>]) -> WordTable fails TableError {
   var entries = Map<List<Text>, Entry>(), longest_phrase: Size = 0
-  for row in rows {
+  for row in merged_rows(rows) {
     phrases = row.map(spelling => phrase_of(spelling))
     standard = phrases.first()?.join(" ") else fail :empty_row
     for phrase in phrases {
