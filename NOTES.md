@@ -29,6 +29,7 @@
 - Periods, colons and double quotes are dropped, but a period or a colon between digits stays, and so does a minus sign.
 - A name is printed as it was typed. In the key, the spellings of a type, a prefix or a unit word match, and so do a direction's unless it begins a street's name, so "N St" and "North St" stay different streets.
 - A box word, a region or the country's name may be typed as initials with spaces, as in "P. O. Box" and "D. C.". A direction may not, since "12 N E St" is North E Street.
+- A spelling is an abbreviation if it leaves letters out of another in its row, and isn't just some of that one's words. So Washington isn't one beside Washington State, nor Northwest beside North West. With over four letters it has to leave out two, so Harbor isn't one beside Harbour. With four or fewer, and no more than the standard form, it may have other letters, as XING and PQ do.
 - A word from a table may be typed with other accents, apostrophes or hyphens, unless that would give it two meanings.
 - In the key, an ordinal such as 2ème loses its accents, but any other word with a digit keeps them, since 12Å and 12A may be neighbors. So does a unit's number with no digit, as in Apt Å. Letters such as Ø, Ł and Œ aren't accented ones.
 - In a house's or a unit's number, "12 1/2", "12-1/2", "12½" and "12 ½" are each read as one number in any line order, are printed as typed, and match. So do ¼ and ¾, but no other fraction, and none in a box's number or a name. "121/2" matches none of them.

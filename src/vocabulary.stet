@@ -76,7 +76,10 @@ pub fn Vocabulary.new(tables: Tables) -> Vocabulary fails TableError {
     country_names: country_names.with_initials(directions),
     name_prefixes: WordTable(tables.name_prefixes),
     synonyms: Synonyms(
-      merged_rows(tables.street_types) + merged_rows(tables.directions) + merged_rows(tables.name_prefixes) + merged_rows(tables.unit_words),
+      merged_rows(tables.street_types)
+        + merged_rows(tables.directions)
+        + merged_rows(tables.name_prefixes)
+        + merged_rows(tables.unit_words),
       Endings(tables.joined_street_types, tables.street_types),
     ),
     postal_codes: PostalCodes(tables.postal_codes),

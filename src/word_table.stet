@@ -1,5 +1,6 @@
 // One of the user's word tables, indexed so that any spelling finds its standard form.
 
+import ./abbreviations { Spelling }
 import ./digits { digits }
 import ./numbers { no_numbers_in_joined, numbers_in }
 import ./terms { may_have_marks, terms_of }
@@ -35,7 +36,6 @@ pub TableError is Shown {
   }
 }
 
-// A spelling is an abbreviation if its row has a longer one.
 type Entry { standard: Text, is_abbreviation: Bool }
 
 // A spelling may be a phrase of several tokens, such as NEW YORK. It's also found with other
@@ -67,13 +67,14 @@ pub fn WordTable.new(rows: [List<Text>]) -> WordTable fails TableError {
   for row in merged_rows(rows) {
     phrases = row.map(spelling => phrase_of(spelling))
     standard = phrases.first()?.join(" ") else fail :empty_row
-    for phrase in phrases {
+    spellings = phrases.map(phrase => Spelling(phrase))
+    for at, phrase in phrases {
       spelling = phrase.join(" ")
       if entries.get(phrase) is some(earlier) and earlier.standard != standard {
         fail :two_meanings(spelling)
       }
 
-      is_abbreviation = phrases.any(other => other.join(" ").char_count() > spelling.char_count())
+      is_abbreviation = spellings.any(other => spellings[at].abbreviates(other, spellings[0]))
       entries[phrase] = Entry { standard, is_abbreviation }
       longest_phrase = max(longest_phrase, phrase.size)
     }

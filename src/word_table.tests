@@ -27,9 +27,26 @@ test "the longest spelling is the one that matches" {
   expect not regions().occurs_in([])
 }
 
-test "all but a row's longest spelling are abbreviations" {
+test "a spelling that leaves letters out of another is an abbreviation" {
   expect regions().is_abbreviation(run_of("W Va"))
   expect not regions().is_abbreviation(run_of("West Virginia"))
+}
+
+fn abbreviations(spellings: Str) -> Text {
+  row = spellings.split(',').map(spelling => copy spelling.trim())
+  row.filter(spelling => WordTable.new([row]).is_abbreviation(run_of(spelling))).join(", ")
+}
+
+test abbreviations {
+  "WA, Wash, Washington, Washington State, Evergreen State" => "WA, Wash"
+  "MA, Mass, Massachusetts, Commonwealth of Mass" => "MA, Mass"
+  "OH, Ohio, Buckeye State"                       => "OH"
+  "Madrid, Comunidad de Madrid"                   => ""
+  "NW, Northwest, North West, North-by-West"      => "NW"
+  "HBR, Harbor, Harbour"                          => "HBR"
+  "Front, Frnt"                                   => "Frnt"
+  "XING, Crossing, Crssng"                        => "XING, Crssng"
+  "QC, Québec, P.Q."                              => "QC, P.Q."
 }
 
 test "a table that could spoil an address is refused" {
