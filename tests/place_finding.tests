@@ -2,6 +2,7 @@
 
 import postal { Country, Tables }
 
+import ./countries { short_tables }
 import ./full_tables { full_tables }
 import ./place_tables {
   germany, germany_with, outcome, oxfordshire, place, us_places, usa_with, with_us_lines,
@@ -117,7 +118,35 @@ test "the table can't tell a street's last word from a city that's left out or m
 
 test "a direction before the city may be the street's name, or join the street" {
   expect in_usa("12 North Miami FL 33101").starts_with("12 NORTH / MIAMI FL 33101; NORTH was read")
-  expect in_usa("12 Main St, W Palm Beach FL 33480") == "12 MAIN ST W / PALM BEACH FL 33480"
+  expect in_usa("12 Main St W Palm Beach FL 33480") == "12 MAIN ST W / PALM BEACH FL 33480"
+}
+
+const code_is_of = "no listed place fits, and the postal code is that of"
+
+test "a direction after a separator stays with the listed city that it begins" {
+  expect in_usa("12 Main St, W Palm Beach FL 33480")
+    == "12 MAIN ST / W PALM BEACH FL 33480; {code_is_of} PALM BEACH FL"
+  expect in_usa("12 Main St, N Miami FL 33161") == "12 MAIN ST / NORTH MIAMI FL 33161"
+}
+
+fn near_hartford(typed: Str) -> Text {
+  places = [
+    place("Hartford", "CT", "06101"),
+    place("West Hartford", "CT", "06107"),
+    place("Hartford", "NY", "12838"),
+    place("Washington", "DC", "20001"),
+  ]
+
+  outcome(with_us_lines(Tables { ..short_tables(), places }), typed)
+}
+
+test near_hartford {
+  "12 Main St, W Hartford, CT 06101"   => "12 MAIN ST / W HARTFORD CT 06101; {code_is_of} HARTFORD CT"
+  "12 Main St, W Hartford 06101"       => "12 MAIN ST / W HARTFORD 06101; {code_is_of} HARTFORD CT"
+  "12 Main St, W Hartford, CT 06107"   => "12 MAIN ST / WEST HARTFORD CT 06107"
+  "12 Main St W, Hartford, CT 06101"   => "12 MAIN ST W / HARTFORD CT 06101"
+  "12 Main St, W Hartford, NY 12838"   => "12 MAIN ST W / HARTFORD NY 12838"
+  "12 Elm St, NW Washington, DC 20001" => "12 ELM ST NW / WASHINGTON DC 20001"
 }
 
 test "a city may have its country's name" {
