@@ -74,6 +74,26 @@ test "every spelling gives the same lines and key, with or without its commas" (
   }
 }
 
+test "a city after a separator is checked alike, however its direction is spelled" (seed: u64) {
+  var rng = random.new(seed)
+  directions = full_tables().directions
+  spellings = directions[rng.below(directions.size)]
+  name = one_of(["Hartford", "Palm Beach", "St Paul", "New York"], edit rng)
+  places = [place(name, "CT", "06101"), place("{spellings[1]} {name}", "CT", "06107")]
+  country = with_us_lines(Tables { ..full_tables(), places })
+
+  (delivery, separator) = (one_of(deliveries, edit rng), one_of([", ", "\n", " | "], edit rng))
+  right = country.tidy("{delivery}, {places[1].city}, CT 06107")
+  for direction in spellings {
+    start = "{delivery}{separator}{direction} {name}{one_of([" CT", ", Connecticut"], edit rng)}"
+    expect (start, country.tidy("{start} 06107").text) == (start, right.text)
+
+    wrong = country.tidy("{start} 06101")
+    expect (start, wrong.lines()[0]) == (start, right.lines()[0])
+    expect (start, wrong.doubts.any(doubt => doubt is :no_place_fits([_]))) == (start, true)
+  }
+}
+
 // Each has a place for the name so far, and then one for its next word.
 const joints: List<Text> = [
   "_ *", "_-*", "_ (*)", "_(*)", "(_) *", "_ / *", "_ - *", "_, *", "_. *",
@@ -106,7 +126,10 @@ const jumbled: List<List<Text>> = [
   ["12", "12", "12", "", "01970"],
   ["Main St", "Broadway", "North", "Spring Garden St", "Elm St W", "Salem", "PO Box 7", ""],
   ["", "", "", "Apt 4", "Apt 4 B", "Rear", "N"],
-  ["Salem", "Phila", "West Palm Beach", "Palm Bch", "North Miami", "Miami", "Omaha", "Troy", ""],
+  [
+    "Salem", "Phila", "West Palm Beach", "Palm Bch", "North Miami", "Miami", "Omaha", "Troy", "",
+    "W Palm Bch", "N Miami",
+  ],
   ["MA", "PA", "FL", "FL", "NE", "Florida", ""],
   ["01970", "19103-1234", "33480", "33401", "33161", "68102", "1970", "", ""],
 ]
@@ -206,6 +229,7 @@ fn cities_by_commas(typed: Str, plain: Country) -> List<Text> {
       is_city = typed_as(address, :city) == city
         and before.sum(word => word.typed.size) == words[..start].count(word => word != ",")
 
+      if cuts_off_direction(words[..start], city, shown(address, :region), plain) { continue }
       if is_city and loses_nothing(address, without) and not fitting(address, plain).is_empty() {
         cities.push(city)
       }
@@ -213,6 +237,15 @@ fn cities_by_commas(typed: Str, plain: Country) -> List<Text> {
   }
 
   cities
+}
+
+// Whether a separator and a direction come before a city, and that direction begins a listed one.
+fn cuts_off_direction(before: [Text], city: Str, region: Str, plain: Country) -> Bool {
+  [.., ",", direction] = before else return false
+  ["N", "NORTH", "W", "WEST", "NE"].any(each => each == direction) and us_places().any(row => {
+    (region == "" or row.region == region)
+      and have_one_key("{row.city}, UT", "{direction} {city}, UT", plain)
+  })
 }
 
 fn loses_nothing(address: Address, without: Address) -> Bool {
