@@ -10,7 +10,7 @@
 4. No word that I typed is lost, though my city may get its standard name, and one that isn't recognized is kept.
 5. The usual ways of typing my address give one key, and my neighbor's address gives another.
 6. Whatever I type gets an answer, and a reading that could have gone either way is reported.
-7. Leaving the commas out of an ordinary whole address keeps its key. For a street that's read as named after a direction, a unit that runs into the city, a city that won as the longest or one that was added, a doubt will do. This doesn't cover the comma between an addressee and a street or a city.
+7. Leaving the commas out of an ordinary whole address keeps its key. For a street that's read as named after a direction, a unit that runs into the city, a city that won as the longest or one that was added, a doubt will do. This doesn't cover the comma between an addressee and a street or a city, or one before a direction that begins a listed city.
 8. Typing bars or bullets in place of my commas never changes my key.
 9. Houses or units whose numbers differ in a digit, a letter or a fraction never share a key. The exception is an accent in digits and then two or more letters, as in 12ÅB.
 10. The table of places never adds, drops or changes a postal code.
@@ -65,7 +65,7 @@
 - A listed 01970-1234 doesn't cover a typed 01970, and a place with no codes agrees with no valid one. If a pattern has several gaps, the part before any of them may be listed.
 - A place's standard name is printed as the table gives it, in capitals, so St Louis isn't made SAINT LOUIS. A city that's typed just that way stays so, even if several places fit.
 - Commas that the table supplies may show a postal code, as in "Cedar Key 32625", but never hide or replace one. No word that had a part may become unrecognized, and a direction will do for the street's name, so "12 North Miami FL 33101" is on North, and reported.
-- A direction that such commas set off joins the street, as it does with typed ones. So "12 Main St, W Palm Beach FL 33480" is on Main St W in Palm Beach.
+- A direction that such commas set off joins the street, as it does with typed ones, unless it follows a separator and begins a listed city. So "12 Main St W Palm Beach FL 33480" is on Main St W in Palm Beach, but with a comma before the W it fits no place.
 - A city that's typed with its listed separators isn't cut short to fit another place, unless the rest is its region. So "60311 Frankfurt (Oder)" fits no place, even if Frankfurt has that code. A comma won't do for listed parentheses, and "Frankfurt (oder im Hof)" has a note.
 - The longest city is the one with the most characters as typed.
 - Two rows have the same name if they're printed alike, so case and periods don't matter.

@@ -70,7 +70,7 @@ pub fn look_up(
   way = Way(with_region_restored(plain, vocabulary), vocabulary)
   agrees_with_typed_city = way.fits()
     and if way.draft.has(:city) {
-      not splits_city(way.draft, spans)
+      not splits_city(way.draft, spans, segments, vocabulary)
     } else {
       not hides_place(spans, segments, plain, vocabulary, layout)
     }
@@ -137,7 +137,7 @@ fn fitting_ways(
     .filter(span => may_fit(span, segments, code, vocabulary))
     .filter_map(span => fitting_way(span, segments, plain, vocabulary, layout))
 
-  ways.retain(way => not splits_city(way.draft, spans))
+  ways.retain(way => not splits_city(way.draft, spans, segments, vocabulary))
 
   // The region of "12 Broadway NYC New York" only stands in for the city if there's no other.
   if ways.any(way => way.draft.has(:region)) { ways.retain(way => way.draft.has(:region)) }
@@ -147,12 +147,37 @@ fn fitting_ways(
 
 // Whether a draft's city is only some of the words that were typed as one, as Frankfurt is in
 // "Frankfurt (Oder)". The others may be its region, as in "Washington, DC".
-fn splits_city(draft: Draft, spans: [Span]) -> Bool {
+fn splits_city(
+  draft: Draft,
+  spans: [Span],
+  segments: [List<Text>],
+  vocabulary: Vocabulary,
+) -> Bool {
+  proved require every span in spans { span.is_within(segments) }
+
   spans.any(span => {
-    if not span.has_separator() { return false }
+    if not span.has_separator() and not keeps_direction(span, draft, segments, vocabulary) {
+      return false
+    }
+
     parts = parts_in(span, draft)
     parts.has(:city) and parts.any(part => part is not some(:city | :region))
   })
+}
+
+// The W of "Main St, W Hartford, CT" is the city's, if the draft's region has a West Hartford.
+fn keeps_direction(
+  span: Span,
+  draft: Draft,
+  segments: [List<Text>],
+  vocabulary: Vocabulary,
+) -> Bool {
+  require span.is_within(segments)
+
+  if span.start > 0 or not vocabulary.directions.starts(segments[span.first]) { return false }
+  city = vocabulary.synonyms.folded(span.stretches(segments).flatten())
+  region = locality_of(draft, vocabulary).region
+  not vocabulary.places.fitting(Locality { city, region }).is_empty()
 }
 
 spec fn keeps_tokens_and_code(draft: Draft, plain: Draft) -> Bool {

@@ -142,7 +142,7 @@ fn near_hartford(typed: Str) -> Text {
 
 test near_hartford {
   "12 Main St, W Hartford, CT 06101"   => "12 MAIN ST / W HARTFORD CT 06101; {code_is_of} HARTFORD CT"
-  "12 Main St, W Hartford 06101"       => "12 MAIN ST / W HARTFORD 06101; {code_is_of} HARTFORD CT"
+  "12 Main St, W Hartford 06101"       => "12 MAIN ST / W HARTFORD 06101; no region was found; {code_is_of} HARTFORD CT"
   "12 Main St, W Hartford, CT 06107"   => "12 MAIN ST / WEST HARTFORD CT 06107"
   "12 Main St W, Hartford, CT 06101"   => "12 MAIN ST W / HARTFORD CT 06101"
   "12 Main St, W Hartford, NY 12838"   => "12 MAIN ST W / HARTFORD NY 12838"
