@@ -45,6 +45,7 @@ fn main() -> u8 {
     and is_tidied_in_time(country, "12,", "Rear Apt 4 ")
     and city_stretches.all(stretch => is_tidied_in_time(with_places, "12", stretch))
     and ["4B, ", "Ann Lee, "].all(stretch => is_tidied_in_time(ignoring, "Ann,", stretch))
+    and are_places_cheap(country, with_places, "#", text_size)
 
   if passes { 0 } else { 1 }
 }
@@ -58,4 +59,24 @@ fn is_tidied_in_time(country: Country, house: Str, stretch: Str) -> Bool {
   Console.print("{stretch}: {took}")
   keeps_digits = [address.text, address.key].all(text => digit_count(text) == digit_count(typed))
   took <= time_limit and keeps_digits
+}
+
+// Each Salem at the end could be the city, and trying one reads the whole text again.
+fn are_places_cheap(plain: Country, with_places: Country, stretch: Str, size: Int) -> Bool {
+  typed = "{stretch.repeat(size / stretch.size)}{" Salem".repeat(20)} MA 01970"
+
+  // One good round is enough, since the machine may be busy.
+  for _ in 0..3 {
+    (without, took) = (time_to_tidy(plain, typed), time_to_tidy(with_places, typed))
+    Console.print("{stretch}: {took} with places, and {without} with none")
+    if took <= without * 3 { return true }
+  }
+
+  false
+}
+
+fn time_to_tidy(country: Country, typed: Str) -> Duration {
+  start = Clock.monotonic()
+  if country.tidy(typed).key.is_empty() { panic("a long text has no key") }
+  Clock.monotonic() - start
 }
