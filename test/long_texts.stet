@@ -45,6 +45,9 @@ fn main() -> u8 {
     and is_tidied_in_time(country, "12,", "Rear Apt 4 ")
     and city_stretches.all(stretch => is_tidied_in_time(with_places, "12", stretch))
     and ["4B, ", "Ann Lee, "].all(stretch => is_tidied_in_time(ignoring, "Ann,", stretch))
+    and (stretches + city_stretches).all(
+      stretch => are_places_cheap(country, with_places, "{stretch} ", text_size / 20)
+    )
     and are_places_cheap(country, with_places, "#", text_size)
 
   if passes { 0 } else { 1 }
