@@ -9,6 +9,9 @@ import ./reading { find_parts }
 import ./spacing { with_commas, without_separators }
 import ./vocabulary { Vocabulary }
 
+// Each way of reading an address costs as much as the first, so a longer text isn't searched.
+const most_words_to_search = 1000
+
 // What the table says of an address.
 pub type Fit =
   | not_looked_up
@@ -58,7 +61,8 @@ pub fn look_up(
   if vocabulary.places.is_empty() { return Lookup { draft: plain, fit: :not_looked_up } }
 
   locality = locality_of(plain, vocabulary)
-  spans = city_spans(typed, segments, plain, vocabulary)
+  is_long = plain.token_parts().size > most_words_to_search
+  spans: List<Span> = if is_long { [] } else { city_spans(typed, segments, plain, vocabulary) }
   ways = fitting_ways(spans, segments, plain, locality.code, vocabulary, layout)
   if ways.max_by(way => way.city_length()) is some(longest) {
     fit: Fit = if ways.size == 1 { :one_way(longest.places) } else { :several_ways(longest.places) }
@@ -68,6 +72,12 @@ pub fn look_up(
   if not locality.can_be_looked_up() { return Lookup { draft: plain, fit: :not_looked_up } }
 
   way = Way(with_region_restored(plain, vocabulary), vocabulary)
+
+  // No city is added without a search, since the street may have swallowed another.
+  if is_long and way.fits() and not way.draft.has(:city) {
+    return Lookup { draft: plain, fit: :not_looked_up }
+  }
+
   agrees_with_typed_city = way.fits()
     and if way.draft.has(:city) {
       not splits_city(way.draft, spans, segments, vocabulary)

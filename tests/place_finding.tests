@@ -74,6 +74,15 @@ test "the city is found however many other words spell one" {
   expect in_usa("12 Elm St Rear Salem OR 97301, {names}").starts_with("12 ELM ST REAR / SALEM OR")
 }
 
+test "a text of over 1,000 words isn't searched, though a city that's set off is checked" {
+  expect in_usa("12 {"Elm ".repeat(996)}Phila PA 19103").ends_with("ELM / PHILADELPHIA PA 19103")
+
+  street = "12 {"Elm ".repeat(997)}"
+  expect in_usa("{street}Phila PA 19103").ends_with("ELM PHILA / PA 19103; no city was found")
+  expect in_usa("{street}, Phila PA 19103").ends_with("ELM / PHILADELPHIA PA 19103")
+  expect in_usa("{street}, Phila PA 91103").ends_with("is that of PASADENA CA")
+}
+
 test "a city may end in a region's name, with no region after it" {
   expect in_usa("12 Main St{each("", ",")} East New York{each("", ",")} 11207")
     == "12 MAIN ST / EAST NEW YORK NY 11207"
