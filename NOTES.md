@@ -49,7 +49,8 @@
 - A line of numbers and lone letters, such as 4B or #4, is never the city. With no unit word, it's unrecognized.
 - A number that stands alone just before the city isn't the house number, if a box, another house number or a line with a street type comes before it. For #12 and a city with no type, any earlier line will do. Without a box, a region or a postal code has to show which words are the city. Words with an abbreviated type, such as Main St, are only taken for that city in a whole address.
 - Where the postal code comes just before the city, a number in the words after it is the city's, if there's a box or another street. So "3000 Bern 8, Bahnhofstrasse 5" has the city BERN 8.
-- Where the house number follows the street, a city's number is reported if the city has a street type and no street does, or if it follows a region or a postal code that it should come before.
+- Where the house number follows the street, a city's number is reported if the city has a street type and no street does, or if it follows a region or a postal code that it should come before. So is one in a city of three or more words, if the line order has the street next and there's none.
+- With no street, a unit such as #12 is reported if it's just before a city of three or more words that has a street type before its last, as Salt Lake City does.
 - A valid code after a region that's abbreviated or stands alone isn't a house number that follows its street, if the line order has the code just after the region.
 - The country's name is read if it's last and follows a separator, a number or a region, or if it stands between the region and a final postal code. A final city that ends in it, as "Paris France" and "Fort de France" do, is printed whole and reported, and the key leaves the name out.
 - With no other city, a region that's spelled out, such as New York, is read as the city, and reported unless a place fits. It's never a rival to another city that fits, so "12 Broadway NYC New York 10001" has no doubt.

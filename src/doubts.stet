@@ -105,6 +105,12 @@ pub fn find_doubts(
           doubts.push(:ambiguous(last, :country))
         }
       }
+      some(:unit) => if piece.words is [sign, number]
+          and sign.typed == ["#"]
+          and pieces.get(at + 1) is some(next)
+          and may_begin_with_street(next, pieces, vocabulary) {
+        doubts.push(:ambiguous(number, :house_number))
+      }
       some(:region) => if may_be_in_city(piece, missing, vocabulary) {
         for word in piece.words { doubts.push(:ambiguous(word, :city)) }
       }
@@ -224,8 +230,16 @@ fn unit_doubts(city: [Word], number: Label, vocabulary: Vocabulary) -> List<Doub
   doubts
 }
 
+// "PO Box 7 #12, Salt Lake City" has the shape of "PO Box 7, #12, Main Street Salem".
+fn may_begin_with_street(city: Piece, pieces: [Piece], vocabulary: Vocabulary) -> Bool {
+  if city.part != :city or pieces.any(piece => piece.part == :street) { return false }
+  name = city.tokens()
+  name.size > 2 and has_street_type(name[..name.size - 1], vocabulary)
+}
+
 // A numbered city has the shape of a street address. That's only reported if it has a type and no
-// street does, or if it follows a region or a postal code that it should come before.
+// street does, if it follows a region or a postal code that it should come before, or if it has
+// enough words to hold a missing street that would come next.
 fn may_be_street_address(
   pieces: [Piece],
   city: Size,
@@ -239,8 +253,12 @@ fn may_be_street_address(
   is_misplaced = pieces.get(city - 1)?.part is some(before)
     and before is :region | :postal_code
     and layout.is_before(:city, before)
+  may_run_into_street = layout.is_just_before(:city, :street)
+    and pieces[city].words.size > 2
+    and not pieces.any(piece => piece.part == :street)
 
-  layout.is_before(:street, :house_number) and (has_only_type or is_misplaced)
+  layout.is_before(:street, :house_number)
+    and (has_only_type or is_misplaced or may_run_into_street)
 }
 
 // The region may have been typed twice. That's only reported, since East New York is a real place.

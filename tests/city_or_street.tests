@@ -117,3 +117,14 @@ test "a numbered city that could be the street address is reported" {
   code_last = Country(swiss_tables(), [[:street, :house_number], [:city, :postal_code]])
   expect outcome(code_last, "Bern 8 3000, Bahnhofstrasse 5").ends_with(doubt)
 }
+
+test "a box's city that may have swallowed a street is reported" {
+  doubt = "but could be the house number"
+  usa = with_us_lines(short_tables())
+  expect outcome(usa, "PO Box 7, #12, Main Street Salem, MA 01970").ends_with(doubt)
+  expect usa.tidy("PO Box 7 #12, Fall River, MA 02720").doubts == []
+
+  city_first = Country(swiss_tables(), [[:postal_code, :city], [:street, :house_number], [:box]])
+  expect outcome(city_first, "3000 Bern Markt 5, Postfach 7").ends_with(doubt)
+  expect city_first.tidy("3000 Bern 8, Postfach 7").doubts == []
+}
