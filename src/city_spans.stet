@@ -1,5 +1,6 @@
 // Finds the words of an address that spell a listed city.
 
+import ./content { flattened }
 import ./draft { Draft }
 import ./layout { Part }
 import ./tokens { is_number, segments_across_parentheses }
@@ -25,6 +26,8 @@ pub fn Span.has_separator(self) -> Bool { @first < @last }
 // Returns the span's tokens in each of its segments.
 pub fn Span.stretches(self, segments: [List<Text>]) -> List<List<Text>> {
   require @is_within(segments)
+  claim segments[@first][..@start] + flattened(result) + segments[@last][@end..]
+    == flattened(segments[@first..@last + 1])
 
   if not @has_separator() { return [segments[@first][@start..@end]] }
   var stretches: List<List<Text>> = [segments[@first][@start..]]

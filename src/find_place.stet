@@ -143,11 +143,14 @@ fn fitting_ways(
   proved require every span in spans { span.is_within(segments) }
   claim every way in result { way.fits() and keeps_tokens_and_code(way.draft, plain) }
 
-  var ways = spans
-    .filter(span => may_fit(span, segments, code, vocabulary))
-    .filter_map(span => fitting_way(span, segments, plain, vocabulary, layout))
+  var ways = List<Way>()
+  for span in spans {
+    invariant every way in ways { way.fits() and keeps_tokens_and_code(way.draft, plain) }
 
-  ways.retain(way => not splits_city(way.draft, spans, segments, vocabulary))
+    if not may_fit(span, segments, code, vocabulary) { continue }
+    way = fitting_way(span, segments, plain, vocabulary, layout) else continue
+    if not splits_city(way.draft, spans, segments, vocabulary) { ways.push(way) }
+  }
 
   // The region of "12 Broadway NYC New York" only stands in for the city if there's no other.
   if ways.any(way => way.draft.has(:region)) { ways.retain(way => way.draft.has(:region)) }

@@ -39,6 +39,13 @@ pub fn with_commas(segments: [List<Text>], city: Span, vocabulary: Vocabulary) -
   claim flattened(result) == flattened(segments)
 
   (before, after) = (segments[city.first][..city.start], segments[city.last][city.end..])
+  stretches = city.stretches(segments)
+  name = stretches.flatten()
+  prove name == flattened(stretches)
+  prove flattened(segments)
+    == flattened(segments[..city.first])
+      + flattened(segments[city.first..city.last + 1])
+      + flattened(segments[city.last + 1..])
 
   var parted = copy segments[..city.first]
   if edit parted.last() is some(previous) and continues_street(previous, before, vocabulary) {
@@ -47,7 +54,8 @@ pub fn with_commas(segments: [List<Text>], city: Span, vocabulary: Vocabulary) -
     parted.push(before)
   }
 
-  parted.push(city.stretches(segments).flatten())
+  prove flattened(parted) == flattened(segments[..city.first]) + before
+  parted.push(name)
   if not after.is_empty() { parted.push(after) }
   parted + segments[city.last + 1..]
 }
