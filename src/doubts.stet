@@ -62,6 +62,8 @@ pub fn find_doubts(
 
   var doubts = List<Doubt>()
   for at, piece in pieces {
+    invariant not doubts.has(:left_as_typed)
+
     if piece.is_added() { continue }
     match piece.part {
       none => doubts.push(:unrecognized(joined(piece.words)))
@@ -74,37 +76,7 @@ pub fn find_doubts(
         }
       }
       some(:city | :region) if is_city_known => {}
-      some(:city) => {
-        if missing.has(:region) and vocabulary.regions.has(piece.tokens()) {
-          for word in piece.words { doubts.push(:ambiguous(word, :region)) }
-        }
-
-        if ends_in_own_region(piece, pieces, vocabulary) and piece.words.last() is some(last) {
-          doubts.push(:ambiguous(last, :region))
-        }
-
-        if piece.words.last_where(word => is_number(word.text)) is some(number)
-            and may_be_street_address(pieces, at, vocabulary, layout) {
-          doubts.push(:ambiguous(number, :house_number))
-        }
-
-        before = pieces.get(at - 1)?.part
-        if not piece.starts_segment and before is some(:street | :unit | :box) {
-          number: Label = if before == :box { :box_number } else { :unit_number }
-          doubts += unit_doubts(piece.words, number, vocabulary)
-        } else if piece.words.first() is some(word)
-            and word.label == :city
-            and vocabulary.is_alike_unit_word(word.typed) {
-          // Front Royal's key is the same either way, but that of "Apt PH Salem" isn't.
-          doubts.push(:ambiguous(word, :unit_word))
-        }
-
-        if at == pieces.size - 1
-            and vocabulary.country_names.ends(piece.tokens())
-            and piece.words.last() is some(last) {
-          doubts.push(:ambiguous(last, :country))
-        }
-      }
+      some(:city) => doubts += city_doubts(pieces, at, missing, vocabulary, layout)
       some(:unit) => if piece.words is [sign, number]
           and sign.typed == ["#"]
           and pieces.get(at + 1) is some(next)
@@ -143,6 +115,52 @@ fn is_missing(part: Part, pieces: [Piece], layout: Layout) -> Bool {
   }
 
   is_expected and not pieces.any(piece => piece.part == part and not piece.is_added())
+}
+
+fn city_doubts(
+  pieces: [Piece],
+  at: Size,
+  missing: [Part],
+  vocabulary: Vocabulary,
+  layout: Layout,
+) -> List<Doubt> {
+  require at < pieces.size
+  claim not result.has(:left_as_typed)
+
+  piece = pieces[at]
+
+  var doubts = List<Doubt>()
+  if missing.has(:region) and vocabulary.regions.has(piece.tokens()) {
+    for word in piece.words { doubts.push(:ambiguous(word, :region)) }
+  }
+
+  if ends_in_own_region(piece, pieces, vocabulary) and piece.words.last() is some(last) {
+    doubts.push(:ambiguous(last, :region))
+  }
+
+  if piece.words.last_where(word => is_number(word.text)) is some(number)
+      and may_be_street_address(pieces, at, vocabulary, layout) {
+    doubts.push(:ambiguous(number, :house_number))
+  }
+
+  before = pieces.get(at - 1)?.part
+  if not piece.starts_segment and before is some(:street | :unit | :box) {
+    number: Label = if before == :box { :box_number } else { :unit_number }
+    doubts += unit_doubts(piece.words, number, vocabulary)
+  } else if piece.words.first() is some(word)
+      and word.label == :city
+      and vocabulary.is_alike_unit_word(word.typed) {
+    // Front Royal's key is the same either way, but that of "Apt PH Salem" isn't.
+    doubts.push(:ambiguous(word, :unit_word))
+  }
+
+  if at == pieces.size - 1
+      and vocabulary.country_names.ends(piece.tokens())
+      and piece.words.last() is some(last) {
+    doubts.push(:ambiguous(last, :country))
+  }
+
+  doubts
 }
 
 fn street_doubts(street: [Word], missing: [Part], vocabulary: Vocabulary) -> List<Doubt> {
