@@ -83,6 +83,9 @@ fn note_separators(
   spelling: Str,
   synonyms: Synonyms,
 ) {
+  // Splitting every spelling again would slow a large table down.
+  if spelling.bytes.all(c => c.is_letter() or c == ' ') { return }
+
   segments = tokens.segments(spelling)
   if segments.size == 1 { return }
 
