@@ -2,6 +2,7 @@
 
 ## Open questions
 - Does rule 16 cover a city that has a street type, and a number in its middle? It's taken not to, since "Caixa Postal 12, Rua Augusta 5 Campinas, SP, 13012-970" has that shape, and the older rule 7 needs its street.
+- Should a line with no digit stay in the key if it follows the real house number? The case "1500 Broadway (between 43rd and 44th St)" keeps BETWEEN, while "3 Rose House, c/o Bob Ray, 12 Main St" loses C/O BOB RAY. They're told apart by the house number that was read, 43rd, which is an ordinal.
 
 ## Rules that must always hold
 1. Tidying a tidied address changes neither its lines nor its key.
