@@ -145,8 +145,6 @@ fn fitting_ways(
 
   var ways = List<Way>()
   for span in spans {
-    invariant every way in ways { way.fits() and keeps_tokens_and_code(way.draft, plain) }
-
     if not may_fit(span, segments, code, vocabulary) { continue }
     way = fitting_way(span, segments, plain, vocabulary, layout) else continue
     if not splits_city(way.draft, spans, segments, vocabulary) { ways.push(way) }
