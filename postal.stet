@@ -87,6 +87,9 @@ pub fn Country.tidy(self, typed: Str) -> Address {
     result.key == @key_without_addressee(@read(result.text).pieces)
   }
 
+  // Either way, it has all the numbers that are read in the text.
+  claim @has_numbers_of(result.key, @read(result.text).pieces)
+
   // It's left as typed only if its own lines would be read differently, and then it says so.
   claim if @rewrite(@read(typed)) returns first and @rewrite(@read(first.text)) returns second {
     if second.text == first.text and second.key == first.key {
@@ -175,6 +178,12 @@ fn Country.key_without_addressee(self, pieces: [Piece]) -> Text {
 
   in_order = @layout.arrange(pieces).flatten()
   kept = without_addressee(in_order, @vocabulary)
+
+  // Neither step adds a piece.
+  prove every piece in in_order { key.has_no_number_in_country(piece) }
+  prove every piece in kept { key.has_no_number_in_country(piece) }
+
+  // The two lists have the same numbered pieces, so they have the same numbers.
   proof key.numbers_are_in_numbered_pieces(in_order, @vocabulary, @layout)
   proof key.numbers_are_in_numbered_pieces(kept, @vocabulary, @layout)
   comparison_key(kept, @vocabulary, @layout)

@@ -2,7 +2,7 @@
 
 import ./key { has_number, numbered }
 import ./layout { Piece }
-import ./tokens { is_lone_letter, is_number, looks_ordinal }
+import ./tokens { is_lone_letter, looks_ordinal }
 import ./vocabulary { Vocabulary }
 
 // `pieces` are in the order of the mailing lines, where an addressee is still at the top.
