@@ -5,7 +5,7 @@ import random
 import unicode
 
 import ./forms { Form }
-import ./place_tables { place, us_places, us_tables }
+import ./place_tables { us_places, us_tables }
 import ./whole_addresses { one_of }
 
 type Custom { line_order: List<List<Part>>, form: Form }

@@ -75,9 +75,12 @@ test "a bare number above the street still tells one door from the next" {
   }
 }
 
+fn usa_with_flats(key_ignores_addressee: Bool = true) -> Country {
+  with_us_lines(Tables { ..short_tables(), key_ignores_addressee })
+}
+
 fn key_in_salem(start: Str, key_ignores_addressee: Bool = true) -> Text {
-  country = with_us_lines(Tables { ..short_tables(), key_ignores_addressee })
-  country.tidy("{start}, Salem, MA 01970").key
+  usa_with_flats(key_ignores_addressee).tidy("{start}, Salem, MA 01970").key
 }
 
 test "words that may tell one door from another stay in the key" {
@@ -99,6 +102,23 @@ test "the addressee's other lines are still left out" {
   expect key_in_salem("Ann Lee, 3 Rose House, c/o Bob Ray, 12 Main St")
     == "3 ROSE HOUSE 12 MAIN ST SALEM MA 01970"
   expect key_in_salem("Ann Lee, 12 Main St") == "12 MAIN ST SALEM MA 01970"
+}
+
+test "a house's name or a city that's typed first is taken for the addressee" {
+  expect key_in_salem("{each("Rose", "Ivy")} Cottage, 12 Main St") == "12 MAIN ST SALEM MA 01970"
+  expect usa_with_flats().tidy("Salem, 12 Main St").key == "12 MAIN ST"
+}
+
+test "a name above a box is the city if there's no other, and so stays in the key" {
+  address = usa_with_flats().tidy("Ann Lee, PO Box 7")
+  expect address.lines() == ["PO BOX 7", "ANN LEE"] and address.key == "ANN LEE PO BOX 7"
+}
+
+test "the addressee only ends at its first number if the house number is an ordinal" {
+  expect key_in_salem("Ann Lee, 1500 Broadway (between 43rd and 44th St)")
+    == "1500 BROADWAY BETWEEN 43RD AND 44TH ST SALEM MA 01970"
+  expect key_in_salem("Ann Lee, 1500 Broadway (near 5 Elm St)")
+    == "1500 BROADWAY 5 ELM ST SALEM MA 01970"
 }
 
 test "a text with no recognized part keeps its key" {

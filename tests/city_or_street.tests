@@ -2,7 +2,7 @@
 
 import postal { Country, Tables }
 
-import ./countries { mailed, short_tables }
+import ./countries { mailed, short_tables, swiss_tables, switzerland }
 import ./place_tables { outcome, place, with_us_lines }
 
 test "a box's unit leaves the city alone" {
@@ -53,6 +53,21 @@ test "a comma may still part a house number from its street" {
   expect with_us_lines(short_tables()).tidy(typed).lines().has(line)
 }
 
+test "a city that follows a number may be taken for the street, and is then reported as missing" {
+  (typed, lines) = each(
+    ("Rose Cottage, 4B, Salem, MA", "ROSE COTTAGE / 4B SALEM / MA"),
+    ("PO Box 7, 29 Palms, MA 01970", "29 PALMS / PO BOX 7 / MA 01970"),
+  )
+
+  country = with_us_lines(short_tables())
+  expect mailed(country, typed) == lines and country.tidy(typed).doubts.has(:missing(:city))
+}
+
+test "a box's city may swallow a street that has no type, with no doubt" {
+  expect outcome(with_us_lines(short_tables()), "PO Box 7, #12, Broadway Salem, MA 01970")
+    == "# 12 / PO BOX 7 / BROADWAY SALEM MA 01970"
+}
+
 fn brazil() -> Country {
   tables = Tables {
     street_types: [["R", "Rua"]],
@@ -88,13 +103,7 @@ test "nor is the postal code of a street with no number" {
     == "R AUGUSTA / CAMPINAS SP / 13012-970; no house number was found"
 }
 
-fn swiss_tables() -> Tables {
-  Tables { box_words: [["POSTFACH"]], postal_codes: ["9999", "99999"] }
-}
-
-fn in_switzerland(typed: Str) -> Text {
-  outcome(Country(swiss_tables(), [[:street, :house_number], [:box], [:postal_code, :city]]), typed)
-}
+fn in_switzerland(typed: Str) -> Text { outcome(switzerland(), typed) }
 
 test in_switzerland {
   "Postfach 123, 3000 Bern 8"     => "POSTFACH 123 / 3000 BERN 8"

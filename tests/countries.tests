@@ -1,6 +1,6 @@
 // Small countries for the tests, with different tables and line orders.
 
-import postal { Country, Tables }
+import postal { Country, Place, Tables }
 
 fn english() -> Tables {
   Tables {
@@ -158,6 +158,15 @@ pub fn spain() -> Country {
 pub fn hungary() -> Country {
   tables = Tables { street_types: [["UTCA", "u"], ["KÖRÚT", "krt"]] }
   Country(tables, [[:city], [:street, :house_number], [:postal_code]])
+}
+
+pub fn swiss_tables() -> Tables {
+  Tables { box_words: [["POSTFACH"]], postal_codes: ["9999", "99999"] }
+}
+
+pub fn switzerland(places: [Place] = []) -> Country {
+  tables = Tables { ..swiss_tables(), places }
+  Country(tables, [[:street, :house_number], [:box], [:postal_code, :city]])
 }
 
 // Returns the mailing lines, with a slash between them.

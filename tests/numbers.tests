@@ -2,8 +2,9 @@
 
 import postal { Country }
 
-import ./countries { britain, france, hungary, in_salem, plain_tables, spain }
+import ./countries { britain, france, hungary, in_salem, plain_tables, short_tables, spain }
 import ./full_tables { full_usa }
+import ./place_tables { with_us_lines }
 
 // Counts the keys that an address gets with each of the numbers in place of its _.
 fn key_count(start: Str, numbers: [Text]) -> Int {
@@ -19,6 +20,12 @@ test "a number keeps its accents in the key, unless it's an ordinal" {
 // The proof stops at Unicode's tables, which take the accents off.
 test "an ordinal loses nothing but its accents" {
   expect in_salem("12 2ème St, 1ère Floor").key == "12 2EME ST SALEM MA 01970 1ERE FL"
+}
+
+test "digits and two letters pass for an ordinal, and lose their accents with no doubt" {
+  address = with_us_lines(short_tables()).tidy("12ÅB Main St, Salem, MA 01970")
+  expect address.lines()[0] == "12ÅB MAIN ST" and address.doubts == []
+  expect address.key == "12AB MAIN ST SALEM MA 01970"
 }
 
 test "a house or a unit has one key however its fraction is written" {

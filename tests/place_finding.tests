@@ -2,7 +2,7 @@
 
 import postal { Country, Tables }
 
-import ./countries { short_tables }
+import ./countries { short_tables, switzerland }
 import ./full_tables { full_tables }
 import ./place_tables {
   germany, germany_with, outcome, oxfordshire, place, us_places, usa_with, with_us_lines,
@@ -212,4 +212,22 @@ test "no place fits a city with parentheses that has another's code" {
 
   doubts = with_frankfurts().tidy("Hauptstr. 5, 60311 Frankfurt (Oder)").doubts
   expect doubts.any(doubt => doubt is :no_place_fits([other]) and other.city == "FRANKFURT AM MAIN")
+}
+
+fn with_separated_names(typed: Str) -> Text {
+  places = [
+    place("Frankfurt (Oder), Frankfurt", none, "15230"),
+    place("Biel / Bienne", none, "2502"),
+  ]
+  outcome(switzerland(places), typed)
+}
+
+test "any separator will do for a listed one that isn't parentheses" {
+  expect with_separated_names("Markt 5, 2502 Biel{each(", Bienne", " (Bienne)")}")
+    == "MARKT 5 / 2502 BIEL BIENNE"
+}
+
+test "parentheses that hold more than the listed words are a note" {
+  expect with_separated_names("Hauptstr. 5, 15230 Frankfurt (oder im Hof)")
+    == "HAUPTSTR 5 / 15230 FRANKFURT ODER / ODER IM HOF; ODER IM HOF wasn't recognized"
 }

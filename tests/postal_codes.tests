@@ -1,6 +1,7 @@
 import postal { Country, Tables }
 
-import ./countries { britain, france, hungary, labeled, mailed, spain, usa }
+import ./countries { britain, france, hungary, labeled, mailed, short_tables, spain, usa }
+import ./place_tables { with_us_lines }
 
 test "a postal code gets its pattern's gaps, and keeps its zeros" {
   zip = each("012340005", "01234 0005", "01234–0005")
@@ -44,4 +45,10 @@ test "a note after the postal code isn't the city" {
 test "a bad pattern is refused" {
   tables = Tables { postal_codes: [each("", "AAA", "#####", "99  99", "-99")] }
   expect Country(tables, [[:house_number, :street], [:city]]) fails :bad_postal_pattern(_)
+}
+
+test "a note's number may be taken for the postal code, and the real one is then reported" {
+  address = with_us_lines(short_tables()).tidy("12 Main St, Salem, MA 01970, gate code 12345")
+  expect address.lines() == ["12 MAIN ST", "SALEM", "MA 01970", "GATE CODE 12345"]
+  expect address.doubts == [:unrecognized("SALEM"), :unrecognized("MA 01970"), :missing(:region)]
 }

@@ -1,5 +1,6 @@
-import ./countries { britain, in_salem, mailed, usa }
+import ./countries { britain, in_salem, mailed, short_tables, usa }
 import ./full_tables { full_usa }
+import ./place_tables { with_us_lines }
 
 test "a unit word is split from its number" {
   expect mailed(usa(), "1 Elm St {each("Apt04b", "Apartment-04B", "Apt No. 04B")}")
@@ -15,6 +16,13 @@ test "a number that starts like a unit word is left whole" {
 test "a comma doesn't part a street from its direction" {
   expect mailed(usa(), "1 Elm St., N.W., Washington, DC") == "1 ELM ST NW / WASHINGTON DC"
   expect mailed(usa(), "1 Elm St, Oak Park, NE") == "1 ELM ST / OAK PARK NE"
+}
+
+test "a spelled-out direction between commas is unrecognized, but has its standard key" {
+  address = with_us_lines(short_tables()).tidy("12 Elm St, Northwest, Washington, DC 20001")
+  expect address.lines() == ["12 ELM ST", "NORTHWEST", "WASHINGTON DC 20001"]
+  expect address.doubts == [:unrecognized("NORTHWEST")]
+  expect address.key == "12 ELM ST NW WASHINGTON DC 20001"
 }
 
 test "initials may have spaces between them" {

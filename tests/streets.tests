@@ -1,4 +1,5 @@
-import ./countries { france, hungary, labeled, mailed, spain, usa }
+import ./countries { france, hungary, labeled, mailed, spain, switzerland, usa }
+import ./place_tables { outcome }
 
 test "an address is rewritten in its country's line order" {
   expect mailed(usa(), "007 north st. paul street, st louis") == "007 N SAINT PAUL ST / SAINT LOUIS"
@@ -30,4 +31,8 @@ test "unrecognized words are kept where they were typed" {
   expect mailed(usa(), typed) == "DR ANN NORTH / 12 HIGH ST / ROSE COURT / OXFORD"
   expect labeled(usa(), typed, :unrecognized) == "DR ANN NORTH ROSE COURT"
   expect labeled(usa(), "Ann Lee, 12 High Street", :city) == ""
+}
+
+test "the default prefixes make St Saint in any language, with no doubt" {
+  expect outcome(switzerland(), "Markt 5, 9000 St. Gallen") == "MARKT 5 / 9000 SAINT GALLEN"
 }
