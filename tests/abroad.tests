@@ -4,9 +4,12 @@ import postal { Country, Tables }
 import random
 import unicode
 
-import ./countries { in_us_order, mailed }
-import ./forms { DrawnPart, Form, expect_neighbors_differ, expect_same_key, expect_standard_lines }
-import ./full_tables { full_tables, full_usa, rows }
+import ./helpers/answers { mailed }
+import ./helpers/countries { in_us_order }
+import ./helpers/forms {
+  DrawnPart, Form, expect_neighbors_differ, expect_same_key, expect_standard_lines,
+}
+import ./helpers/full_tables { full_tables, full_usa, rows }
 
 pub data Abroad { country: Country, form: Form }
 

@@ -4,9 +4,9 @@ import postal { Address, Country, Part, Tables }
 import random
 import unicode
 
-import ./forms { Form }
-import ./place_tables { us_places, us_tables }
-import ./whole_addresses { one_of }
+import ./helpers/forms { Form }
+import ./helpers/place_tables { us_places, us_tables }
+import ./helpers/whole_addresses { one_of }
 
 type Custom { line_order: List<List<Part>>, form: Form }
 

@@ -2,9 +2,10 @@
 
 import postal { Address, Country, Part, Tables }
 
-import ./countries { short_tables }
-import ./full_tables { rows }
-import ./place_tables { outcome, place, with_us_lines }
+import ./helpers/answers { outcome }
+import ./helpers/countries { short_tables }
+import ./helpers/full_tables { rows }
+import ./helpers/place_tables { place, with_us_lines }
 
 fn tables() -> Tables {
   Tables {

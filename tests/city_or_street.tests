@@ -2,8 +2,9 @@
 
 import postal { Country, Tables }
 
-import ./countries { mailed, short_tables, swiss_tables, switzerland }
-import ./place_tables { outcome, place, with_us_lines }
+import ./helpers/answers { mailed, outcome }
+import ./helpers/countries { short_tables, swiss_tables, switzerland }
+import ./helpers/place_tables { place, with_us_lines }
 
 test "a box's unit leaves the city alone" {
   places = [place("Salem", "MA", "01970")].first_items(each(0, 1))
@@ -18,9 +19,9 @@ test "a number with no unit word is unrecognized just before the city" {
     == "12 BROADWAY / 4B / FALL RIVER MA 02720; 4B wasn't recognized"
 }
 
-fn in_usa(typed: Str) -> Text { mailed(with_us_lines(short_tables()), typed) }
+fn mailed_with_signed_unit(typed: Str) -> Text { mailed(with_us_lines(short_tables()), typed) }
 
-test in_usa {
+test mailed_with_signed_unit {
   "One Main St, #12, Salem, MA 01970"     => "ONE MAIN ST / # 12 / SALEM MA 01970"
   "One Broadway, #12, Salem, MA 01970"    => "ONE BROADWAY / # 12 / SALEM MA 01970"
   "PO Box 7 #12, Fall River"              => "# 12 / PO BOX 7 / FALL RIVER"

@@ -1,10 +1,11 @@
 import postal { Tables }
 import random
 
-import ./countries { britain, in_us_order, plain_tables, realistic_usa, usa }
-import ./whole_addresses { one_of }
+import ./helpers/answers { doubted }
+import ./helpers/countries { britain, in_us_order, plain_tables, realistic_usa, usa }
+import ./helpers/whole_addresses { one_of }
 
-fn doubts_of(typed: Str) -> Text { usa().tidy(typed).doubts.map(doubt => "{doubt}").join("; ") }
+fn doubts_of(typed: Str) -> Text { doubted(usa(), typed) }
 
 fn doubts_of_street(street: Str) -> Text { doubts_of("{street}, Troy NY 12180") }
 
@@ -53,7 +54,7 @@ test "a street that two types could end is reported" {
 }
 
 fn doubts_of_unit(unit: Str) -> Text {
-  realistic_usa().tidy("12 Main St {unit} Salem MA 01970").doubts.map(doubt => "{doubt}").join("; ")
+  doubted(realistic_usa(), "12 Main St {unit} Salem MA 01970")
 }
 
 test doubts_of_unit {

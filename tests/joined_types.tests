@@ -1,8 +1,9 @@
 import postal { Country, Tables }
 import random
 
-import ./countries { in_us_order, mailed }
-import ./full_tables { rows }
+import ./helpers/answers { mailed }
+import ./helpers/countries { in_us_order }
+import ./helpers/full_tables { rows }
 
 fn german_tables() -> Tables {
   Tables {

@@ -4,8 +4,8 @@ import postal { Country }
 import random
 import unicode
 
-import ./countries { britain, france, hungary, spain, usa }
-import ./place_tables { britain_with, place, usa_with }
+import ./helpers/countries { britain, france, hungary, spain, usa }
+import ./helpers/place_tables { britain_with, place, usa_with }
 
 const listed_words = """
   St St. Street Ave Court Ct Park Rue Calle u N North East NE Apt Ste Fl Floor Upper # Box

@@ -2,8 +2,8 @@ import postal { Country, Tables }
 import random
 import unicode
 
-import ./countries { france, in_us_order, realistic_usa, spain, usa }
-import ./whole_addresses { drawn_address, one_of, parts, typed_somehow }
+import ./helpers/countries { france, in_us_order, realistic_usa, spain, usa }
+import ./helpers/whole_addresses { drawn_address, one_of, parts, typed_somehow }
 
 fn is_same(a: Str, b: Str) -> Bool { usa().tidy(a).key == usa().tidy(b).key }
 

@@ -1,12 +1,9 @@
 import postal { Country }
 import random
 
-import ./countries { labeled, mailed, realistic_tables, realistic_usa, usa }
-import ./whole_addresses { drawn_address, one_of, typed_somehow }
-
-fn doubts_of(typed: Str) -> List<Text> {
-  realistic_usa().tidy(typed).doubts.map(doubt => "{doubt}")
-}
+import ./helpers/answers { doubt_sentences, doubted, labeled, mailed }
+import ./helpers/countries { realistic_tables, realistic_usa, usa }
+import ./helpers/whole_addresses { drawn_address, one_of, typed_somehow }
 
 test "a code that has lost its zero keeps its city and region" {
   country = realistic_usa()
@@ -16,7 +13,7 @@ test "a code that has lost its zero keeps its city and region" {
   expect labeled(country, typed, :city) == "SALEM"
   expect labeled(country, typed, :region) == "MA"
   expect labeled(country, typed, :postal_code) == "1970"
-  expect doubts_of(typed) == ["1970 fits none of the postal code patterns"]
+  expect doubted(country, typed) == "1970 fits none of the postal code patterns"
   expect country.tidy(typed).key == country.tidy("12 Main St, Salem, MA 1970").key
   expect country.tidy(typed).key != country.tidy("12 Main St, Salem, MA 01970").key
 }
@@ -28,7 +25,8 @@ test "a mistyped code may follow a region that's also a type or a unit word" {
   )
 
   expect mailed(realistic_usa(), typed) == "12 MAIN ST / {locality} {code}"
-  expect doubts_of(typed).has("{code} fits none of the postal code patterns")
+  expect doubt_sentences(realistic_usa().tidy(typed))
+    .has("{code} fits none of the postal code patterns")
 }
 
 test "a number that follows no region isn't a code" {
@@ -83,10 +81,8 @@ test "a mistyped code after a region is read as a valid one would be, and report
       expect mistyped.text == valid.text.replace("99999", code)
       expect mistyped.key == valid.key.replace("99999", code)
       expect mistyped.words.map(word => word.label) == valid.words.map(word => word.label)
-      expect mistyped.doubts.map(doubt => "{doubt}").sorted()
-        == (
-          valid.doubts.map(doubt => "{doubt}") + ["{code} fits none of the postal code patterns"]
-        ).sorted()
+      expect doubt_sentences(mistyped).sorted()
+        == (doubt_sentences(valid) + ["{code} fits none of the postal code patterns"]).sorted()
 
       again = country.tidy(mistyped.text)
       expect again.text == mistyped.text and again.key == mistyped.key

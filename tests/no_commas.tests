@@ -1,11 +1,10 @@
 import random
 
-import ./countries { mailed, realistic_usa, spain, usa }
-import ./whole_addresses { one_of }
+import ./helpers/answers { mailed, mailed_in_usa }
+import ./helpers/countries { realistic_usa, spain, usa }
+import ./helpers/whole_addresses { one_of }
 
-fn in_usa(typed: Str) -> Text { mailed(usa(), typed) }
-
-test in_usa {
+test mailed_in_usa {
   "12 Elm Street Salem"          => "12 ELM ST / SALEM"
   "12 St Paul St St Louis"       => "12 SAINT PAUL ST / SAINT LOUIS"
   "12 N St Paul Street Salem"    => "12 N SAINT PAUL ST / SALEM"
@@ -30,7 +29,7 @@ test "a house number after the street ends it" {
 }
 
 test "a street with no type is left whole, and its key still matches" {
-  expect in_usa("12 Broadway Salem") == "12 BROADWAY SALEM"
+  expect mailed_in_usa("12 Broadway Salem") == "12 BROADWAY SALEM"
   expect usa().tidy("12 Broadway Salem").key == usa().tidy("12 Broadway, Salem").key
 }
 
@@ -98,6 +97,6 @@ test in_realistic_usa {
 }
 
 test "a street keeps its last type if something else can be the city" {
-  expect in_usa("12 Oak Park Avenue New York 10001") == "12 OAK PARK AVE / NEW YORK 10001"
-  expect in_usa("12 Oak Park Avenue NY 12180, Troy") == "12 OAK PARK AVE / TROY NY 12180"
+  expect mailed_in_usa("12 Oak Park Avenue New York 10001") == "12 OAK PARK AVE / NEW YORK 10001"
+  expect mailed_in_usa("12 Oak Park Avenue NY 12180, Troy") == "12 OAK PARK AVE / TROY NY 12180"
 }

@@ -1,7 +1,8 @@
 import postal { Tables }
 
-import ./countries { in_salem, in_us_order, labeled, mailed, plain_tables }
-import ./full_tables { full_usa }
+import ./helpers/answers { labeled, mailed }
+import ./helpers/countries { in_salem, in_us_order, plain_tables }
+import ./helpers/full_tables { full_usa }
 
 test "Rear doesn't take the next unit's number" {
   (typed, line, reversed) = each(

@@ -2,9 +2,9 @@
 
 import postal { Country }
 
-import ./countries { britain, france, hungary, in_salem, plain_tables, short_tables, spain }
-import ./full_tables { full_usa }
-import ./place_tables { with_us_lines }
+import ./helpers/countries { britain, france, hungary, in_salem, plain_tables, short_tables, spain }
+import ./helpers/full_tables { full_usa }
+import ./helpers/place_tables { with_us_lines }
 
 // Counts the keys that an address gets with each of the numbers in place of its _.
 fn key_count(start: Str, numbers: [Text]) -> Int {

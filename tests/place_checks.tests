@@ -1,6 +1,7 @@
 // Addresses that no place fits.
 
-import ./place_tables { outcome, oxfordshire, place, us_places, usa_with }
+import ./helpers/answers { outcome }
+import ./helpers/place_tables { oxfordshire, place, us_places, usa_with }
 
 // Expects the table to change nothing but one doubt, and returns the places which that names.
 fn places_named(locality: Str) -> Text {

@@ -1,6 +1,6 @@
 import postal { Place }
 
-import ./place_tables { britain_with, place, us_places, usa_with }
+import ./helpers/place_tables { britain_with, place, us_places, usa_with }
 
 test "a place's region may have any spelling, but has to be listed" {
   expect usa_with(us_places()) succeeds

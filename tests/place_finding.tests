@@ -2,13 +2,12 @@
 
 import postal { Country, Tables }
 
-import ./countries { short_tables, switzerland }
-import ./full_tables { full_tables }
-import ./place_tables {
-  germany, germany_with, outcome, oxfordshire, place, us_places, usa_with, with_us_lines,
+import ./helpers/answers { outcome, outcome_with_places }
+import ./helpers/countries { short_tables, switzerland }
+import ./helpers/full_tables { full_tables }
+import ./helpers/place_tables {
+  germany, germany_with, oxfordshire, place, us_places, usa_with, with_us_lines,
 }
-
-fn in_usa(typed: Str) -> Text { outcome(usa_with(us_places()), typed) }
 
 test "a city that fits is read alike with and without its commas, and brings no doubt" {
   (typed, lines) = each(
@@ -35,19 +34,21 @@ test "a city that fits is read alike with and without its commas, and brings no 
 const unclear = "it isn't clear where the street ends"
 
 test "the longest of several cities wins, and that's reported" {
-  expect in_usa("12 Main St West Palm Beach FL")
+  expect outcome_with_places("12 Main St West Palm Beach FL")
     == "12 MAIN ST / WEST PALM BEACH FL; {unclear}; no postal code was found"
-  expect in_usa("12 Main St North Miami FL 33161") == "12 MAIN ST / NORTH MIAMI FL 33161; {unclear}"
+  expect outcome_with_places("12 Main St North Miami FL 33161")
+    == "12 MAIN ST / NORTH MIAMI FL 33161; {unclear}"
 }
 
 test "no word may become unrecognized, but one may stay so" {
-  expect in_usa("12 Main St, North Miami FL 33161") == "12 MAIN ST / NORTH MIAMI FL 33161"
-  expect in_usa("Ann, 12 Elm Omaha NE 68102")
+  expect outcome_with_places("12 Main St, North Miami FL 33161")
+    == "12 MAIN ST / NORTH MIAMI FL 33161"
+  expect outcome_with_places("Ann, 12 Elm Omaha NE 68102")
     == "ANN / 12 ELM / OMAHA NE 68102; ANN wasn't recognized"
 }
 
 test "a mistyped code is ignored, and reported" {
-  expect in_usa("12 Spring Garden St Phila PA 1912")
+  expect outcome_with_places("12 Spring Garden St Phila PA 1912")
     == "12 SPRING GARDEN ST / PHILADELPHIA PA 1912; 1912 fits none of the postal code patterns"
 }
 
@@ -70,35 +71,41 @@ test with_full_tables {
 
 test "the city is found however many other words spell one" {
   names = "SALEM ".repeat(40)
-  expect in_usa("12 {names}Salem Oregon 97301") == "12 {names}/ SALEM OR 97301"
-  expect in_usa("12 Elm St Rear Salem OR 97301, {names}").starts_with("12 ELM ST REAR / SALEM OR")
+  expect outcome_with_places("12 {names}Salem Oregon 97301") == "12 {names}/ SALEM OR 97301"
+  expect outcome_with_places("12 Elm St Rear Salem OR 97301, {names}")
+    .starts_with("12 ELM ST REAR / SALEM OR")
 }
 
 test "a text of over 1,000 words isn't searched, though a city that's set off is checked" {
-  expect in_usa("12 {"Elm ".repeat(996)}Phila PA 19103").ends_with("ELM / PHILADELPHIA PA 19103")
+  expect outcome_with_places("12 {"Elm ".repeat(996)}Phila PA 19103")
+    .ends_with("ELM / PHILADELPHIA PA 19103")
 
   street = "12 {"Elm ".repeat(997)}"
-  expect in_usa("{street}Phila PA 19103").ends_with("ELM PHILA / PA 19103; no city was found")
-  expect in_usa("{street}, Phila PA 19103").ends_with("ELM / PHILADELPHIA PA 19103")
-  expect in_usa("{street}, Phila PA 91103").ends_with("is that of PASADENA CA")
+  expect outcome_with_places("{street}Phila PA 19103")
+    .ends_with("ELM PHILA / PA 19103; no city was found")
+  expect outcome_with_places("{street}, Phila PA 19103").ends_with("ELM / PHILADELPHIA PA 19103")
+  expect outcome_with_places("{street}, Phila PA 91103").ends_with("is that of PASADENA CA")
 }
 
 test "a city may end in a region's name, with no region after it" {
-  expect in_usa("12 Main St{each("", ",")} East New York{each("", ",")} 11207")
+  expect outcome_with_places("12 Main St{each("", ",")} East New York{each("", ",")} 11207")
     == "12 MAIN ST / EAST NEW YORK NY 11207"
 }
 
 test "a region is only the city if no other words are" {
-  expect in_usa("12 Broadway {each("NYC", "New York")}{each("", ",")} New York 10001")
+  expect outcome_with_places("12 Broadway {each("NYC", "New York")}{each("", ",")} New York 10001")
     == "12 BROADWAY / NEW YORK NY 10001"
 }
 
 test "a spelled-out region with no city gets one, unless it's a listed city's name" {
-  expect in_usa("12 Main St, Massachusetts 01970") == in_usa("12 Main St, MA 01970")
-  expect in_usa("12 Main St, Florida 33161") == in_usa("12 Main St, FL 33161")
+  expect outcome_with_places("12 Main St, Massachusetts 01970")
+    == outcome_with_places("12 Main St, MA 01970")
+  expect outcome_with_places("12 Main St, Florida 33161")
+    == outcome_with_places("12 Main St, FL 33161")
 
   typed = "12 Main St, {each("New York 11207", "Oregon 01970")}"
-  expect in_usa(typed).starts_with("{outcome(usa_with([]), typed)}; no listed place fits")
+  expect outcome_with_places(typed)
+    .starts_with("{outcome(usa_with([]), typed)}; no listed place fits")
 }
 
 test "a spelling may look like a unit" {
@@ -120,22 +127,24 @@ test "a city is found before its street, if the line order has it there" {
 }
 
 test "the table can't tell a street's last word from a city that's left out or misspelled" {
-  expect in_usa("12 Old Salem, MA 01970") == "12 OLD / SALEM MA 01970"
-  expect in_usa("12 Broadway Salme MA 01970")
+  expect outcome_with_places("12 Old Salem, MA 01970") == "12 OLD / SALEM MA 01970"
+  expect outcome_with_places("12 Broadway Salme MA 01970")
     == "12 BROADWAY SALME / SALEM MA 01970; the city SALEM was added from the postal code"
 }
 
 test "a direction before the city may be the street's name, or join the street" {
-  expect in_usa("12 North Miami FL 33101").starts_with("12 NORTH / MIAMI FL 33101; NORTH was read")
-  expect in_usa("12 Main St W Palm Beach FL 33480") == "12 MAIN ST W / PALM BEACH FL 33480"
+  expect outcome_with_places("12 North Miami FL 33101")
+    .starts_with("12 NORTH / MIAMI FL 33101; NORTH was read")
+  expect outcome_with_places("12 Main St W Palm Beach FL 33480")
+    == "12 MAIN ST W / PALM BEACH FL 33480"
 }
 
 const code_is_of = "no listed place fits, and the postal code is that of"
 
 test "a direction after a separator stays with the listed city that it begins" {
-  expect in_usa("12 Main St, W Palm Beach FL 33480")
+  expect outcome_with_places("12 Main St, W Palm Beach FL 33480")
     == "12 MAIN ST / W PALM BEACH FL 33480; {code_is_of} PALM BEACH FL"
-  expect in_usa("12 Main St, N Miami FL 33161") == "12 MAIN ST / NORTH MIAMI FL 33161"
+  expect outcome_with_places("12 Main St, N Miami FL 33161") == "12 MAIN ST / NORTH MIAMI FL 33161"
 }
 
 fn near_hartford(typed: Str) -> Text {

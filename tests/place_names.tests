@@ -2,17 +2,16 @@
 
 import postal { Country }
 
-import ./place_tables {
-  germany, germany_with, outcome, oxfordshire, place, us_places, us_tables, usa_with,
+import ./helpers/answers { outcome, outcome_with_places }
+import ./helpers/place_tables {
+  germany, germany_with, oxfordshire, place, us_places, us_tables, usa_with,
 }
-
-fn in_usa(typed: Str) -> Text { outcome(usa_with(us_places()), typed) }
 
 fn key(typed: Str) -> Text { usa_with(us_places()).tidy(typed).key }
 
 const salem_added = "the city SALEM was added from the postal code"
 
-test in_usa {
+test outcome_with_places {
   "12 Broadway, NYC, NY 10001"            => "12 BROADWAY / NEW YORK NY 10001"
   "12 Broadway, NYC 10001"                => "12 BROADWAY / NEW YORK NY 10001"
   "12 Main St, W Palm Bch, FL 33401-1234" => "12 MAIN ST / WEST PALM BEACH FL 33401-1234"

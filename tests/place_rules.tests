@@ -4,11 +4,10 @@ import postal { Address, Country, Label, Place, Tables }
 import random
 import unicode
 
-import ./full_tables { full_tables }
-import ./place_tables {
-  germany_with, outcome, place, us_places, us_tables, usa_with, with_us_lines,
-}
-import ./whole_addresses { one_of }
+import ./helpers/answers { outcome, printed_as }
+import ./helpers/full_tables { full_tables }
+import ./helpers/place_tables { germany_with, place, us_places, us_tables, usa_with, with_us_lines }
+import ./helpers/whole_addresses { one_of }
 
 // These names hold types, directions, prefixes, unit words and regions. Each has its own code.
 fn hard_places() -> List<Place> {
@@ -141,10 +140,6 @@ fn jumble(edit rng: random.Rng) -> Text {
   parts.map(part => part + one_of([" ", " ", ", "], edit rng)).join("")
 }
 
-fn shown(address: Address, label: Label) -> Text {
-  address.words.filter(word => word.label == label).map(word => word.text).join(" ")
-}
-
 fn typed_as(address: Address, label: Label) -> Text {
   address.words.filter(word => word.label == label).flat_map(word => word.typed).join(" ")
 }
@@ -153,7 +148,7 @@ fn typed_as(address: Address, label: Label) -> Text {
 fn fitting(address: Address, plain: Country) -> List<Place> {
   (city, region) = (typed_as(address, :city), typed_as(address, :region))
   is_invalid = address.doubts.any(doubt => doubt is :invalid_postal_code(_))
-  code = if is_invalid { "" } else { shown(address, :postal_code) }
+  code = if is_invalid { "" } else { printed_as(address, :postal_code) }
   if code == "" and (city == "" or region == "") { return [] }
 
   us_places().filter(row => {
@@ -197,9 +192,9 @@ test "the table keeps the code, and changes nothing unless a place fits" (seed: 
   for _ in 0..20 {
     typed = jumble(edit rng)
     (address, without) = (country.tidy(typed), plain.tidy(typed))
-    code = shown(without, :postal_code)
+    code = printed_as(without, :postal_code)
     if code != "" {
-      expect (typed, shown(address, :postal_code)) == (typed, code)
+      expect (typed, printed_as(address, :postal_code)) == (typed, code)
     }
 
     match fitting(address, plain) {
@@ -208,9 +203,9 @@ test "the table keeps the code, and changes nothing unless a place fits" (seed: 
         expect (typed, Address { ..address, doubts }) == (typed, unfitted(typed, country, plain))
       }
       [row] => if not address.doubts.any(doubt => doubt is :no_place_fits(_)) {
-        expect (typed, shown(address, :city)) == (typed, row.city.upper_ascii())
+        expect (typed, printed_as(address, :city)) == (typed, row.city.upper_ascii())
       }
-      else => expect (typed, shown(address, :city)) == (typed, typed_as(address, :city))
+      else => expect (typed, printed_as(address, :city)) == (typed, typed_as(address, :city))
     }
   }
 }
@@ -229,7 +224,7 @@ fn cities_by_commas(typed: Str, plain: Country) -> List<Text> {
       is_city = typed_as(address, :city) == city
         and before.sum(word => word.typed.size) == words[..start].count(word => word != ",")
 
-      if cuts_off_direction(words[..start], city, shown(address, :region), plain) { continue }
+      if cuts_off_direction(words[..start], city, printed_as(address, :region), plain) { continue }
       if is_city and loses_nothing(address, without) and not fitting(address, plain).is_empty() {
         cities.push(city)
       }
@@ -250,9 +245,9 @@ fn cuts_off_direction(before: [Text], city: Str, region: Str, plain: Country) ->
 
 fn loses_nothing(address: Address, without: Address) -> Bool {
   (now, before) = (are_unrecognized(address), are_unrecognized(without))
-  code = shown(without, :postal_code)
-  (shown(without, :street_name) == "" or shown(address, :street_name) != "")
-    and (code == "" or code == shown(address, :postal_code))
+  code = printed_as(without, :postal_code)
+  (printed_as(without, :street_name) == "" or printed_as(address, :street_name) != "")
+    and (code == "" or code == printed_as(address, :postal_code))
     and every at in 0..now.size { before[at] or not now[at] }
 }
 

@@ -1,7 +1,8 @@
 import postal { Country, Tables }
 
-import ./countries { britain, france, hungary, labeled, mailed, short_tables, spain, usa }
-import ./place_tables { with_us_lines }
+import ./helpers/answers { labeled, mailed }
+import ./helpers/countries { britain, france, hungary, short_tables, spain, usa }
+import ./helpers/place_tables { with_us_lines }
 
 test "a postal code gets its pattern's gaps, and keeps its zeros" {
   zip = each("012340005", "01234 0005", "01234–0005")

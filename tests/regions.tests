@@ -1,11 +1,10 @@
 import postal
 
-import ./countries { france, labeled, mailed, plain_usa, usa }
-import ./full_tables { full_tables, full_usa }
+import ./helpers/answers { doubted, labeled, mailed, mailed_in_usa }
+import ./helpers/countries { france, plain_usa, usa }
+import ./helpers/full_tables { full_tables, full_usa }
 
-fn in_usa(typed: Str) -> Text { mailed(usa(), typed) }
-
-test in_usa {
+test mailed_in_usa {
   "1 Elm St, Elkins, West Virginia"  => "1 ELM ST / ELKINS WV"
   "1 Elm St New York New York 10001" => "1 ELM ST / NEW YORK NY 10001"
   "1 Elm St, Washington, D.C."       => "1 ELM ST / WASHINGTON DC"
@@ -30,16 +29,16 @@ test "a name in a note isn't the region" {
 }
 
 test "a region after the postal code doesn't displace the one before it" {
-  expect in_usa("1 Elm St, Miami FL 33101, Florida") == "1 ELM ST / MIAMI FL 33101 / FLORIDA"
+  expect mailed_in_usa("1 Elm St, Miami FL 33101, Florida") == "1 ELM ST / MIAMI FL 33101 / FLORIDA"
 }
 
 test "a flat's number isn't the city" {
-  expect in_usa("1 Elm St, 4B, New York 10001") == "1 ELM ST / 4B / NEW YORK 10001"
+  expect mailed_in_usa("1 Elm St, 4B, New York 10001") == "1 ELM ST / 4B / NEW YORK 10001"
 }
 
 test "the country's name is printed, but isn't in the key" {
   typed = "1 Elm St Troy NY 12180{each(", U.S.A.", " united states")}"
-  expect in_usa(typed) == "1 ELM ST / TROY NY 12180 / USA"
+  expect mailed_in_usa(typed) == "1 ELM ST / TROY NY 12180 / USA"
   expect usa().tidy(typed).key == "1 ELM ST TROY NY 12180"
   expect mailed(france(), "3 rue de France") == "3 RUE DE FRANCE"
 }
@@ -47,7 +46,7 @@ test "the country's name is printed, but isn't in the key" {
 test "the country's name stays out of the key without a comma, or before the postal code" {
   expect france().tidy("3 rue Cler 75007 Paris France").key
     == france().tidy("3 rue Cler, 75007 Paris, France").key
-  expect in_usa("1 Elm St, Troy, NY, USA, 12180") == "1 ELM ST / TROY NY 12180 / USA"
+  expect mailed_in_usa("1 Elm St, Troy, NY, USA, 12180") == "1 ELM ST / TROY NY 12180 / USA"
 }
 
 test "a city that ends in the country's name keeps it in the lines, and is reported" {
@@ -57,15 +56,13 @@ test "a city that ends in the country's name keeps it in the lines, and is repor
   expect address.key == france().tidy("3 rue Cler 97200 Fort de France France").key
 }
 
-fn doubts_of_place(place: Str) -> Text {
-  plain_usa().tidy("12 Main St, {place}").doubts.map(doubt => "{doubt}").join("; ")
-}
+fn doubts_of_locality(locality: Str) -> Text { doubted(plain_usa(), "12 Main St, {locality}") }
 
 test "a city that ends in its own region is reported" {
   doubt = "was read as part of the city's name, but could be the region"
-  expect doubts_of_place("Miami Florida 33101, Florida") == "FLORIDA {doubt}"
-  expect doubts_of_place("Miami FL, FL 33101") == "FL {doubt}"
-  expect doubts_of_place(each("New York, NY 10001", "Port Washington, NY 11050")) == ""
+  expect doubts_of_locality("Miami Florida 33101, Florida") == "FLORIDA {doubt}"
+  expect doubts_of_locality("Miami FL, FL 33101") == "FL {doubt}"
+  expect doubts_of_locality(each("New York, NY 10001", "Port Washington, NY 11050")) == ""
 }
 
 fn may_end_in_region(address: postal.Address) -> Bool {

@@ -2,8 +2,8 @@ import postal { Country }
 import random
 
 import ./abroad { all_abroad }
-import ./countries { plain_usa, realistic_usa, spain }
-import ./whole_addresses { drawn_address, typed_somehow }
+import ./helpers/countries { plain_usa, realistic_usa, spain }
+import ./helpers/whole_addresses { drawn_address, typed_somehow }
 
 test "bars, bullets, and middle dots or slashes between spaces separate parts" {
   address = plain_usa().tidy(

@@ -1,6 +1,7 @@
-import ./countries { britain, in_salem, mailed, short_tables, usa }
-import ./full_tables { full_usa }
-import ./place_tables { with_us_lines }
+import ./helpers/answers { mailed }
+import ./helpers/countries { britain, in_salem, short_tables, usa }
+import ./helpers/full_tables { full_usa }
+import ./helpers/place_tables { with_us_lines }
 
 test "a unit word is split from its number" {
   expect mailed(usa(), "1 Elm St {each("Apt04b", "Apartment-04B", "Apt No. 04B")}")

@@ -1,5 +1,5 @@
-import ./countries { france, hungary, labeled, mailed, spain, switzerland, usa }
-import ./place_tables { outcome }
+import ./helpers/answers { labeled, mailed, outcome }
+import ./helpers/countries { france, hungary, spain, switzerland, usa }
 
 test "an address is rewritten in its country's line order" {
   expect mailed(usa(), "007 north st. paul street, st louis") == "007 N SAINT PAUL ST / SAINT LOUIS"

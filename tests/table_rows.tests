@@ -3,10 +3,11 @@
 import postal { Country, Tables }
 import random
 
-import ./countries { short_tables }
-import ./full_tables { rows }
-import ./place_tables { outcome, place, with_us_lines }
-import ./whole_addresses { one_of }
+import ./helpers/answers { outcome }
+import ./helpers/countries { short_tables }
+import ./helpers/full_tables { rows }
+import ./helpers/place_tables { place, with_us_lines }
+import ./helpers/whole_addresses { one_of }
 
 test "more spellings don't spoil addresses that don't use them" {
   var tables = short_tables()

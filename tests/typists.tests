@@ -2,7 +2,7 @@
 
 import random
 
-import ./countries { usa }
+import ./helpers/countries { usa }
 
 // In each choice, the standard form comes first, and the other ways to type it follow.
 const houses: List<Text> = ["7", "0012", "12345", "12B", "12 1/2", "104-06"]

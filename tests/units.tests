@@ -1,8 +1,9 @@
 import postal { Country, Tables }
 import random
 
-import ./countries { britain, labeled, mailed, spain, usa }
-import ./full_tables { full_tables, full_usa }
+import ./helpers/answers { labeled, mailed }
+import ./helpers/countries { britain, spain, usa }
+import ./helpers/full_tables { full_tables, full_usa }
 
 test "a unit goes where the layout puts it, wherever it was typed" {
   typed = each("12 Elm St Apartment 004", "apt. #004, 12 Elm St", "Apt 004 12 Elm St")

@@ -66,12 +66,6 @@ pub fn oxfordshire() -> Country {
   britain_with([place("Oxford", none, "OX1"), place("Abingdon", none, "OX14")])
 }
 
-// Returns the lines with slashes between them, and then each doubt after a semicolon.
-pub fn outcome(country: Country, typed: Str) -> Text {
-  address = country.tidy(typed)
-  ([address.lines().join(" / ")] + address.doubts.map(doubt => "{doubt}")).join("; ")
-}
-
 pub fn germany_with(places: [Place]) -> Country {
   Country(Tables { places }, [[:street, :house_number], [:postal_code, :city]])
 }

@@ -168,11 +168,3 @@ pub fn switzerland(places: [Place] = []) -> Country {
   tables = Tables { ..swiss_tables(), places }
   Country(tables, [[:street, :house_number], [:box], [:postal_code, :city]])
 }
-
-// Returns the mailing lines, with a slash between them.
-pub fn mailed(country: Country, typed: Str) -> Text { country.tidy(typed).lines().join(" / ") }
-
-// Returns the words that were given a label.
-pub fn labeled(country: Country, typed: Str, label: postal.Label) -> Text {
-  country.tidy(typed).words.filter(word => word.label == label).map(word => word.text).join(" ")
-}
