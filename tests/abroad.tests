@@ -5,11 +5,12 @@ import random
 import unicode
 
 import ./helpers/answers { mailed }
-import ./helpers/countries { in_us_order }
+import ./helpers/builders { in_us_order, rows }
+import ./helpers/countries { real_size_usa }
 import ./helpers/forms {
   DrawnPart, Form, expect_neighbors_differ, expect_same_key, expect_standard_lines,
 }
-import ./helpers/full_tables { full_tables, full_usa, rows }
+import ./helpers/real_size_tables { real_size_tables }
 
 pub data Abroad { country: Country, form: Form }
 
@@ -17,7 +18,7 @@ const houses = "12; 012; 120; 1234; 12B"
 
 fn canada() -> Abroad {
   tables = Tables {
-    ..full_tables(),
+    ..real_size_tables(),
     regions: rows("ON, Ontario; PE, Prince Edward Island; QC, Québec"),
     country_names: ["Canada"],
     postal_codes: ["A9A 9A9"],
@@ -178,7 +179,12 @@ test "a whole unit and the postal code after it need no comma between them" {
   (country, street, units, city) = each(
     (france(houses, "").country, "12 rue Cler", "App 4; Bat B; App 4 B; 1er étage", " Paris"),
     (spain().country, "Calle Mayor 12", "Piso 2; Puerta B; Piso 2 B; 2do piso", " Getafe"),
-    (full_usa(), "12 Main St", "Apt 4; Apt B; Apt 4 B; Apt PH; Apt NE; Unit FL; 2nd Floor", ""),
+    (
+      real_size_usa(),
+      "12 Main St",
+      "Apt 4; Apt B; Apt 4 B; Apt PH; Apt NE; Unit FL; 2nd Floor",
+      "",
+    ),
   )
 
   for unit in units.split(';') {

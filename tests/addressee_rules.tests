@@ -5,7 +5,7 @@ import random
 import unicode
 
 import ./helpers/forms { Form }
-import ./helpers/place_tables { us_places, us_tables }
+import ./helpers/places { us_places, us_tables_with_places }
 import ./helpers/whole_addresses { one_of }
 
 type Custom { line_order: List<List<Part>>, form: Form }
@@ -40,7 +40,7 @@ fn customs() -> List<Custom> {
 
 // Returns the country with the setting on, and then with it off.
 fn countries(line_order: [List<Part>], has_places: Bool) -> (Country, Country) {
-  tables = us_tables(if has_places { us_places() } else { [] })
+  tables = us_tables_with_places(if has_places { us_places() } else { [] })
   (
     Country(Tables { ..tables, key_ignores_addressee: true }, line_order),
     Country(tables, line_order),

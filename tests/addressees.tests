@@ -3,11 +3,10 @@
 import postal { Address, Country, Part, Tables }
 
 import ./helpers/answers { outcome }
-import ./helpers/countries { short_tables }
-import ./helpers/full_tables { rows }
-import ./helpers/place_tables { place, with_us_lines }
+import ./helpers/builders { in_us_order, place, rows }
+import ./helpers/countries { box_and_flat_tables }
 
-fn tables() -> Tables {
+fn ignoring_tables() -> Tables {
   Tables {
     street_types: rows("ST, Street; LN, Lane"),
     unit_words: rows("APT, Apartment; STE, Suite"),
@@ -18,9 +17,9 @@ fn tables() -> Tables {
   }
 }
 
-fn usa() -> Country { with_us_lines(tables()) }
+fn ignoring_usa() -> Country { in_us_order(ignoring_tables()) }
 
-fn key_of(typed: Str) -> Text { usa().tidy(typed).key }
+fn key_of(typed: Str) -> Text { ignoring_usa().tidy(typed).key }
 
 const street_first: List<List<Part>> = [[:street, :house_number], [:postal_code, :city]]
 const city_first: List<List<Part>> = [[:city], [:street, :house_number], [:postal_code]]
@@ -30,7 +29,7 @@ fn with_no_words(line_order: [List<Part>], key_ignores_addressee: Bool = true) -
 }
 
 test "the addressee is printed and reported, but isn't in the key" {
-  expect outcome(usa(), "Ann Lee, 12 Main St, Salem, MA 01970")
+  expect outcome(ignoring_usa(), "Ann Lee, 12 Main St, Salem, MA 01970")
     == "ANN LEE / 12 MAIN ST / SALEM MA 01970; ANN LEE wasn't recognized"
 
   typed = each(
@@ -44,14 +43,14 @@ test "the addressee is printed and reported, but isn't in the key" {
 }
 
 test "the addressee may fill several lines, or come before a unit" {
-  address = usa().tidy("Acme Corp\nAttn: Ann Lee\n12 Main St Suite 200\nSalem, MA 01970")
+  address = ignoring_usa().tidy("Acme Corp\nAttn: Ann Lee\n12 Main St Suite 200\nSalem, MA 01970")
   expect address.lines() == ["ACME CORP", "ATTN ANN LEE", "12 MAIN ST STE 200", "SALEM MA 01970"]
   expect address.key == "12 MAIN ST SALEM MA 01970 STE 200"
   expect key_of("Ann Lee, Ste 200, 12 Main St, Salem, MA 01970") == address.key
 }
 
 test "the addressee may come before a box" {
-  address = usa().tidy("c/o Ann Lee, PO Box 7, Salem, MA 01970")
+  address = ignoring_usa().tidy("c/o Ann Lee, PO Box 7, Salem, MA 01970")
   expect address.lines() == ["C/O ANN LEE", "PO BOX 7", "SALEM MA 01970"]
   expect address.key == key_of("PO Box 7, Salem, MA 01970")
 }
@@ -77,7 +76,7 @@ test "a bare number above the street still tells one door from the next" {
 }
 
 fn usa_with_flats(key_ignores_addressee: Bool = true) -> Country {
-  with_us_lines(Tables { ..short_tables(), key_ignores_addressee })
+  in_us_order(Tables { ..box_and_flat_tables(), key_ignores_addressee })
 }
 
 fn key_in_salem(start: Str, key_ignores_addressee: Bool = true) -> Text {
@@ -124,7 +123,7 @@ test "the addressee only ends at its first number if the house number is an ordi
 
 test "a text with no recognized part keeps its key" {
   typed = each("", "12", "4B, 7", "7-Eleven")
-  expect key_of(typed) == with_us_lines(Tables {}).tidy(typed).key
+  expect key_of(typed) == in_us_order(Tables {}).tidy(typed).key
 }
 
 test "unrecognized words that are typed later still count" {
@@ -136,7 +135,7 @@ test "unrecognized words that are typed later still count" {
 }
 
 test "the key ignores the addressee of an address that a place completes" {
-  country = with_us_lines(Tables { ..tables(), places: [place("Salem", "MA", "01970")] })
+  country = in_us_order(Tables { ..ignoring_tables(), places: [place("Salem", "MA", "01970")] })
   address = country.tidy("Ann Lee, 12 Main St, 01970")
   expect address.lines() == ["ANN LEE", "12 MAIN ST", "SALEM MA 01970"]
   expect address.key == "12 MAIN ST SALEM MA 01970"
@@ -151,8 +150,13 @@ test "the key ignores the addressee where the street comes first" {
 }
 
 test "the addressee counts unless the setting is turned on" {
-  not_given = Tables { street_types: tables().street_types, regions: tables().regions }
-  country = with_us_lines(each(not_given, Tables { ..tables(), key_ignores_addressee: false }))
+  not_given = Tables {
+    street_types: ignoring_tables().street_types,
+    regions: ignoring_tables().regions,
+  }
+
+  country =
+    in_us_order(each(not_given, Tables { ..ignoring_tables(), key_ignores_addressee: false }))
   expect country.tidy("Ann Lee, 12 Main St, Salem, MA 01970").key
     == "ANN LEE 12 MAIN ST SALEM MA 01970"
 }

@@ -3,25 +3,25 @@
 import postal { Country, Tables }
 
 import ./helpers/answers { mailed, outcome }
-import ./helpers/countries { short_tables, swiss_tables, switzerland }
-import ./helpers/place_tables { place, with_us_lines }
+import ./helpers/builders { in_us_order, place }
+import ./helpers/countries { box_and_flat_tables, box_and_flat_usa, swiss_tables, switzerland }
 
 test "a box's unit leaves the city alone" {
   places = [place("Salem", "MA", "01970")].first_items(each(0, 1))
-  country = with_us_lines(Tables { ..short_tables(), places })
+  country = in_us_order(Tables { ..box_and_flat_tables(), places })
   typed = each("PO Box 7 #12, Salem, MA 01970", "PO Box 7 #12 Salem MA 01970")
   expect outcome(country, typed) == "# 12 / PO BOX 7 / SALEM MA 01970"
   expect country.tidy(typed).key == country.tidy("PO Box 7 Apt 12, Salem, MA 01970").key
 }
 
 test "a number with no unit word is unrecognized just before the city" {
-  expect outcome(with_us_lines(short_tables()), "12 Broadway, 4B, Fall River, MA 02720")
+  expect outcome(box_and_flat_usa(), "12 Broadway, 4B, Fall River, MA 02720")
     == "12 BROADWAY / 4B / FALL RIVER MA 02720; 4B wasn't recognized"
 }
 
-fn mailed_with_signed_unit(typed: Str) -> Text { mailed(with_us_lines(short_tables()), typed) }
+fn mailed_with_number_sign(typed: Str) -> Text { mailed(box_and_flat_usa(), typed) }
 
-test mailed_with_signed_unit {
+test mailed_with_number_sign {
   "One Main St, #12, Salem, MA 01970"     => "ONE MAIN ST / # 12 / SALEM MA 01970"
   "One Broadway, #12, Salem, MA 01970"    => "ONE BROADWAY / # 12 / SALEM MA 01970"
   "PO Box 7 #12, Fall River"              => "# 12 / PO BOX 7 / FALL RIVER"
@@ -32,7 +32,7 @@ test mailed_with_signed_unit {
 }
 
 test "a box's unit leaves alone a city that's read as the region" {
-  address = with_us_lines(short_tables()).tidy("Ann, PO Box 7, 4B, New York 10001")
+  address = box_and_flat_usa().tidy("Ann, PO Box 7, 4B, New York 10001")
   expect not address.words.any(word => word.label is :house_number | :street_name)
 }
 
@@ -51,7 +51,7 @@ test "a comma may still part a house number from its street" {
     ("#12, Broadway, PO Box 7", "# 12 BROADWAY"),
   )
 
-  expect with_us_lines(short_tables()).tidy(typed).lines().has(line)
+  expect box_and_flat_usa().tidy(typed).lines().has(line)
 }
 
 test "a city that follows a number may be taken for the street, and is then reported as missing" {
@@ -60,12 +60,12 @@ test "a city that follows a number may be taken for the street, and is then repo
     ("PO Box 7, 29 Palms, MA 01970", "29 PALMS / PO BOX 7 / MA 01970"),
   )
 
-  country = with_us_lines(short_tables())
+  country = box_and_flat_usa()
   expect mailed(country, typed) == lines and country.tidy(typed).doubts.has(:missing(:city))
 }
 
 test "a box's city may swallow a street that has no type, with no doubt" {
-  expect outcome(with_us_lines(short_tables()), "PO Box 7, #12, Broadway Salem, MA 01970")
+  expect outcome(box_and_flat_usa(), "PO Box 7, #12, Broadway Salem, MA 01970")
     == "# 12 / PO BOX 7 / BROADWAY SALEM MA 01970"
 }
 
@@ -130,9 +130,9 @@ test "a numbered city that could be the street address is reported" {
 
 test "a box's city that may have swallowed a street is reported" {
   doubt = "but could be the house number"
-  usa = with_us_lines(short_tables())
-  expect outcome(usa, "PO Box 7, #12, Main Street Salem, MA 01970").ends_with(doubt)
-  expect usa.tidy("PO Box 7 #12, Fall River, MA 02720").doubts == []
+  country = box_and_flat_usa()
+  expect outcome(country, "PO Box 7, #12, Main Street Salem, MA 01970").ends_with(doubt)
+  expect country.tidy("PO Box 7 #12, Fall River, MA 02720").doubts == []
 
   city_first = Country(swiss_tables(), [[:postal_code, :city], [:street, :house_number], [:box]])
   expect outcome(city_first, "3000 Bern Markt 5, Postfach 7").ends_with(doubt)

@@ -4,7 +4,7 @@ import postal { Address, Country, Label, Part }
 import random
 
 import ./helpers/forms { Form }
-import ./helpers/full_tables { full_tables }
+import ./helpers/real_size_tables { real_size_tables }
 import ./helpers/whole_addresses { one_of }
 
 // Most of these have a street type, and some have a direction or a region's name.
@@ -25,7 +25,7 @@ test "a unit's number before the city changes no other part" (seed: u64) {
   var rng = random.new(seed)
   localities: List<List<Part>> = [[:city, :region, :postal_code], [:city, :postal_code]]
   for parts in localities {
-    country = Country(full_tables(), [[:house_number, :street, :unit], [:box], parts])
+    country = Country(real_size_tables(), [[:house_number, :street, :unit], [:box], parts])
     form = Form { lines: [[cities, if parts.has(:region) { regions } else { "" }, "01970"]] }
     for _ in 0..15 {
       start = one_of(
@@ -80,7 +80,7 @@ test "a whole box address is never given a street, in any line order" (seed: u64
   for _ in 0..3 {
     line_order = drawn_line_order(edit rng)
     lists_box = rng.below(4) > 0
-    country = Country(full_tables(), line_order.filter(line => lists_box or line != [:box]))
+    country = Country(real_size_tables(), line_order.filter(line => lists_box or line != [:box]))
     form = Form { lines: line_order.map(line => line.map(part => choices_with_box(part))) }
     for _ in 0..15 {
       typed = form.draw(edit rng).typed([", "], [", "], edit rng)

@@ -2,7 +2,8 @@ import postal { Tables }
 import random
 
 import ./helpers/answers { doubted }
-import ./helpers/countries { britain, in_us_order, plain_tables, realistic_usa, usa }
+import ./helpers/builders { in_us_order }
+import ./helpers/countries { ambiguous_cities_usa, britain, unambiguous_tables, usa }
 import ./helpers/whole_addresses { one_of }
 
 fn doubts_of(typed: Str) -> Text { doubted(usa(), typed) }
@@ -43,7 +44,7 @@ test "a word that may or may not be the region is reported" {
 }
 
 test "a region with one spelling isn't reported if it's two letters between a city and a code" {
-  country = in_us_order(Tables { ..plain_tables(), regions: [["MA"], ["Ohio"]] })
+  country = in_us_order(Tables { ..unambiguous_tables(), regions: [["MA"], ["Ohio"]] })
   expect country.tidy("1 Elm St, Salem MA 01970").doubts == []
   expect country.tidy("1 Elm St, Salem {each("MA", "Ohio 01970")}").doubts
     is [:ambiguous(_, :city), ..]
@@ -54,7 +55,7 @@ test "a street that two types could end is reported" {
 }
 
 fn doubts_of_unit(unit: Str) -> Text {
-  doubted(realistic_usa(), "12 Main St {unit} Salem MA 01970")
+  doubted(ambiguous_cities_usa(), "12 Main St {unit} Salem MA 01970")
 }
 
 test doubts_of_unit {
@@ -67,13 +68,14 @@ test doubts_of_unit {
 }
 
 test "a city that follows a comma isn't taken for a unit" {
-  expect realistic_usa().tidy("12 Main St, {each("Front Royal", "N Las Vegas")}, VA 22630").doubts
+  expect ambiguous_cities_usa()
+      .tidy("12 Main St, {each("Front Royal", "N Las Vegas")}, VA 22630").doubts
     == []
 }
 
 test "leaving out the comma after any unit changes nothing, or else brings a doubt" (seed: u64) {
   var rng = random.new(seed)
-  country = realistic_usa()
+  country = ambiguous_cities_usa()
   for _ in 0..20 {
     street = one_of(["Main St", "Maple Grove Road", "Maple Rd N", "Broadway"], edit rng)
     word = one_of(["Apt", "Apartment", "Floor", "Front", "Rear", "#"], edit rng)

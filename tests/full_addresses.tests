@@ -4,8 +4,8 @@ import postal { Address }
 import random
 import unicode
 
+import ./helpers/countries { real_size_usa }
 import ./helpers/forms { Form, expect_neighbors_differ, expect_same_key, expect_standard_lines }
-import ./helpers/full_tables { full_usa }
 import ./helpers/whole_addresses { one_of }
 
 const houses = "12; 012; 120; 12345; 12B; 12 1/2"
@@ -58,53 +58,53 @@ fn form(street: Str, unit: Str) -> Form {
 
 test "a unit with no number may follow a direction or a road's number" {
   street = each("Lake Shore Dr W", "County Rd 66", "Hwy 66 W")
-  address = full_usa().tidy("12 {street}{each(", Bsmt", " Basement")}, Chicago IL 60606")
+  address = real_size_usa().tidy("12 {street}{each(", Bsmt", " Basement")}, Chicago IL 60606")
 
   expect address.text == "12 {street.upper_ascii()} BSMT\nCHICAGO IL 60606"
-  expect address.doubts == full_usa().tidy("12 {street}, Chicago IL 60606").doubts
+  expect address.doubts == real_size_usa().tidy("12 {street}, Chicago IL 60606").doubts
 }
 
 test "a unit with no number may follow a street that a comma parts from its number" {
-  expect full_usa().tidy("12B, Main Street Basement, Chicago, IL 60606").text
+  expect real_size_usa().tidy("12B, Main Street Basement, Chicago, IL 60606").text
     == "12B MAIN ST BSMT\nCHICAGO IL 60606"
 }
 
 test "a unit with no number may follow another unit" {
-  expect full_usa().tidy("12 Main St, Apt 4{each(" ", ", ")}Rear, Chicago IL 60606").text
+  expect real_size_usa().tidy("12 Main St, Apt 4{each(" ", ", ")}Rear, Chicago IL 60606").text
     == "12 MAIN ST APT 4 REAR\nCHICAGO IL 60606"
 }
 
 test "a unit with no number may come before another unit, or after a numbered street" {
-  expect full_usa().tidy("12 Lake Rd, Rear, Apt 4, Chicago IL 60606").text
+  expect real_size_usa().tidy("12 Lake Rd, Rear, Apt 4, Chicago IL 60606").text
     == "12 LAKE RD REAR APT 4\nCHICAGO IL 60606"
-  expect full_usa().tidy("12 E 5th, Upper, Chicago IL 60606").text
+  expect real_size_usa().tidy("12 E 5th, Upper, Chicago IL 60606").text
     == "12 E 5TH UPPR\nCHICAGO IL 60606"
 }
 
 test "a unit word that names a street isn't a unit" {
   street = each("12 Front", "12 N Front", "12 1/2 N Front", "12 Lake Side")
-  expect not full_usa().tidy("{street}, Troy NY").words.any(word => word.label == :unit_word)
+  expect not real_size_usa().tidy("{street}, Troy NY").words.any(word => word.label == :unit_word)
 }
 
 test "a city that ends in a unit word keeps it, and keeps its region" {
   (city, code) = (each("Cedar Key", "Big Pine Key"), each("", " 32625"))
-  address = full_usa().tidy("12B, Main Street Basement, {city}{each(" ", ", ")}FL{code}")
+  address = real_size_usa().tidy("12B, Main Street Basement, {city}{each(" ", ", ")}FL{code}")
   expect address.text == "12B MAIN ST BSMT\n{city.upper_ascii()} FL{code}"
 }
 
 test "a unit may have the letters of a region" {
   typed = "12 Main St{each(" ", ", ")}Apt NE{each("", ", Omaha NE", ", Omaha NE 68102")}"
-  expect full_usa().tidy(typed).lines()[0] == "12 MAIN ST APT NE"
+  expect real_size_usa().tidy(typed).lines()[0] == "12 MAIN ST APT NE"
 }
 
 test "Apt NE is a unit even if the postal code comes next" {
-  expect full_usa().tidy("12 Main St{each(" Apt NE ", ", Apt NE, ")}68102").text
+  expect real_size_usa().tidy("12 Main St{each(" Apt NE ", ", Apt NE, ")}68102").text
     == "12 MAIN ST APT NE\n68102"
 }
 
 test "an address with its lines marked gets its standard lines and one key" (seed: u64) {
   var rng = random.new(seed)
-  country = full_usa()
+  country = real_size_usa()
   for units in [numbered_units, bare_units] {
     for _ in 0..20 {
       expect_standard_lines(country, form(streets, units), edit rng)
@@ -114,24 +114,24 @@ test "an address with its lines marked gets its standard lines and one key" (see
 
 test "a street with no type gets its standard lines too" (seed: u64) {
   var rng = random.new(seed)
-  country = full_usa()
+  country = real_size_usa()
   for _ in 0..20 {
     expect_standard_lines(country, form(open_streets, numbered_units), edit rng)
   }
 }
 
 test "a region that ends in a type isn't the end of a street" {
-  address = full_usa().tidy("12 Broadway Providence Rhode Island 02903")
+  address = real_size_usa().tidy("12 Broadway Providence Rhode Island 02903")
 
   // Nothing shows where the street ends, so the region stands in for the city.
   expect address.text == "12 BROADWAY PROVIDENCE\nRHODE ISLAND 02903"
   expect address.doubts.has(:missing(:region))
-  expect address.key == full_usa().tidy("12 Broadway, Providence, RI 02903").key
+  expect address.key == real_size_usa().tidy("12 Broadway, Providence, RI 02903").key
 }
 
 test "an address with no commas keeps its key" (seed: u64) {
   var rng = random.new(seed)
-  country = full_usa()
+  country = real_size_usa()
   for choices in [streets, open_streets] {
     for _ in 0..20 {
       expect_same_key(country, form(choices, numbered_units), edit rng)
@@ -140,14 +140,14 @@ test "an address with no commas keeps its key" (seed: u64) {
 }
 
 test "a unit word's spellings match, even if it's read as part of a name" {
-  key = full_usa().tidy("12 Broadway, Bsmt, Chicago IL 60606").key
+  key = real_size_usa().tidy("12 Broadway, Bsmt, Chicago IL 60606").key
   typed = each("12 Broadway Basement, Chicago IL 60606", "12 Broadway, Basement Chicago IL 60606")
-  expect full_usa().tidy(typed).key == key
+  expect real_size_usa().tidy(typed).key == key
 }
 
 test "a unit with no number keeps its key whatever the commas" (seed: u64) {
   var rng = random.new(seed)
-  country = full_usa()
+  country = real_size_usa()
   for choices in [streets, open_streets] {
     for _ in 0..20 {
       drawn = form(choices, bare_units).draw(edit rng)
@@ -158,7 +158,7 @@ test "a unit with no number keeps its key whatever the commas" (seed: u64) {
 }
 
 test "a unit of two letters that's read as part of a name is reported" {
-  doubts = full_usa()
+  doubts = real_size_usa()
     .tidy(
       each("12 Main St, Apt PH Salem MA 01970", "12 Broadway Apt PH Mt Pleasant SC 29464")
     ).doubts
@@ -167,7 +167,7 @@ test "a unit of two letters that's read as part of a name is reported" {
 
 test "a unit of two letters keeps its key whatever the commas, or brings a doubt" (seed: u64) {
   var rng = random.new(seed)
-  country = full_usa()
+  country = real_size_usa()
   for _ in 0..40 {
     drawn = form("{streets}; {open_streets}", "APT PH|Apartment PH; UNIT LL").draw(edit rng)
     key = country.tidy(drawn.typed([", "], [", "], edit rng)).key
@@ -180,7 +180,7 @@ test "changing any one part of an address changes its key" (seed: u64) {
   var rng = random.new(seed)
   every_street = "{streets}; {open_streets}"
   expect_neighbors_differ(
-    full_usa(),
+    real_size_usa(),
     form(every_street, "{numbered_units}; {bare_units}"),
     edit rng,
   )
@@ -188,7 +188,7 @@ test "changing any one part of an address changes its key" (seed: u64) {
 
 test "an address that lacks its region or its postal code is still rewritten" (seed: u64) {
   var rng = random.new(seed)
-  country = full_usa()
+  country = real_size_usa()
   partial = Form {
     lines: [
       [houses, streets, "{numbered_units}; {bare_units}"],
@@ -207,25 +207,25 @@ test "an address that lacks its region or its postal code is still rewritten" (s
 }
 
 test "a code straight after a city's unit word is reported" {
-  expect full_usa().tidy("12 Main St, Cedar Key, 32625").doubts.has(:left_as_typed)
-  expect full_usa().tidy("12 Main St, Cedar Key 32625").doubts.has(:missing(:postal_code))
+  expect real_size_usa().tidy("12 Main St, Cedar Key, 32625").doubts.has(:left_as_typed)
+  expect real_size_usa().tidy("12 Main St, Cedar Key 32625").doubts.has(:missing(:postal_code))
 }
 
 test "2nd Floor keeps its ordinal, whatever comes after it" {
-  expect full_usa().tidy("12 Court St 2nd Fl N Las Vegas NV 89030").text
+  expect real_size_usa().tidy("12 Court St 2nd Fl N Las Vegas NV 89030").text
     == "12 COURT ST 2ND FL\nN LAS VEGAS NV 89030"
-  expect full_usa().tidy("12 Elm St, 2nd Floor, #4, Salem MA 01970").text
+  expect real_size_usa().tidy("12 Elm St, 2nd Floor, #4, Salem MA 01970").text
     == "12 ELM ST 2ND FL # 4\nSALEM MA 01970"
 }
 
 test "a floor's number may be four characters long, even if FL is a region" {
-  expect full_usa().tidy("12 Broadway Fl 10th Front Royal VA 22630").text
+  expect real_size_usa().tidy("12 Broadway Fl 10th Front Royal VA 22630").text
     == "12 BROADWAY FL 10TH\nFRONT ROYAL VA 22630"
 }
 
 test "a unit keeps its letters when another unit follows it" {
   unit = each("Apt 4 B", "Apt PH")
-  expect full_usa().tidy("12 Main St, {unit}, Bldg 3, Salem MA 01970").text
+  expect real_size_usa().tidy("12 Main St, {unit}, Bldg 3, Salem MA 01970").text
     == "12 MAIN ST {unit.upper_ascii()} BLDG 3\nSALEM MA 01970"
 }
 
@@ -240,7 +240,7 @@ const lettered_units = "APT 4 B|Apartment 4 B; APT PH; BLDG AA|Building AA"
 
 test "any units in any order get their standard lines and one key" (seed: u64) {
   var rng = random.new(seed)
-  country = full_usa()
+  country = real_size_usa()
   units = "{plain_units}; {lettered_units}"
   for _ in 0..20 {
     expect_standard_lines(
@@ -259,13 +259,14 @@ test "any units in any order get their standard lines and one key" (seed: u64) {
 }
 
 test "St isn't Saint before a number" {
-  expect full_usa().tidy("12 Court St 4, Salem MA 01970").text == "12 COURT ST 4\nSALEM MA 01970"
-  expect full_usa().tidy("12 North St B, Salem MA 01970").lines()[0].ends_with(" ST B")
+  expect real_size_usa().tidy("12 Court St 4, Salem MA 01970").text
+    == "12 COURT ST 4\nSALEM MA 01970"
+  expect real_size_usa().tidy("12 North St B, Salem MA 01970").lines()[0].ends_with(" ST B")
 }
 
 test "a unit with no number is read wherever it stands among the units" (seed: u64) {
   var rng = random.new(seed)
-  country = full_usa()
+  country = real_size_usa()
   bare = "REAR; UPPR|Upper; BSMT|Basement"
   next = "; APT 4; STE B|Suite B; APT PH; FRNT|Front; # 4|#4; 2ND FL|2nd Floor"
   for _ in 0..20 {
@@ -288,7 +289,7 @@ fn locality_of(address: Address) -> List<Text> {
 
 test "a line that isn't recognized leaves the city, region and code alone" (seed: u64) {
   var rng = random.new(seed)
-  country = full_usa()
+  country = real_size_usa()
   for _ in 0..20 {
     street = Form { lines: [[houses, streets]] }.draw(edit rng).standard()
     whole = Form { lines: [[cities, "IL; FL; CT; NE; NY", codes]] }.draw(edit rng).standard()

@@ -2,8 +2,7 @@ import postal { Country, Tables }
 import random
 
 import ./helpers/answers { mailed }
-import ./helpers/countries { in_us_order }
-import ./helpers/full_tables { rows }
+import ./helpers/builders { in_german_order, in_us_order, rows }
 
 fn german_tables() -> Tables {
   Tables {
@@ -11,10 +10,6 @@ fn german_tables() -> Tables {
     joined_street_types: ["Straße", "Weg"],
     postal_codes: ["99999"],
   }
-}
-
-fn in_german_order(tables: Tables) -> Country {
-  Country(tables, [[:street, :house_number], [:postal_code, :city]])
 }
 
 fn key_of(country: Country, street: Str) -> Text { country.tidy("{street} 5, 10115 Berlin").key }

@@ -4,8 +4,9 @@ import postal { Country }
 import random
 import unicode
 
+import ./helpers/builders { place }
 import ./helpers/countries { britain, france, hungary, spain, usa }
-import ./helpers/place_tables { britain_with, place, usa_with }
+import ./helpers/places { britain_with, usa_with }
 
 const listed_words = """
   St St. Street Ave Court Ct Park Rue Calle u N North East NE Apt Ste Fl Floor Upper # Box

@@ -2,7 +2,7 @@ import postal { Country, Tables }
 import random
 import unicode
 
-import ./helpers/countries { france, in_us_order, realistic_usa, spain, usa }
+import ./helpers/countries { ambiguous_cities_usa, france, spain, usa }
 import ./helpers/whole_addresses { drawn_address, one_of, parts, typed_somehow }
 
 fn is_same(a: Str, b: Str) -> Bool { usa().tidy(a).key == usa().tidy(b).key }
@@ -96,7 +96,7 @@ test "digits that were typed apart are never run together" {
   }
 }
 
-fn key_of(typed: Str) -> Text { realistic_usa().tidy(typed).key }
+fn key_of(typed: Str) -> Text { ambiguous_cities_usa().tidy(typed).key }
 
 test "a comma before the city doesn't change the key" {
   expect key_of("12 Oak Street Lake Forest IL 60045")
@@ -110,8 +110,8 @@ test "a comma before the city doesn't change the key" {
 }
 
 test "a direction in a city's name matches its other spellings, but is printed as typed" {
-  short = realistic_usa().tidy("100 Main St, N. Las Vegas, NV 89030")
-  long = realistic_usa().tidy("100 Main St, North Las Vegas, NV 89030")
+  short = ambiguous_cities_usa().tidy("100 Main St, N. Las Vegas, NV 89030")
+  long = ambiguous_cities_usa().tidy("100 Main St, North Las Vegas, NV 89030")
 
   expect short.key == long.key
   expect short.key != key_of("100 Main St, Las Vegas, NV 89030")
@@ -128,13 +128,13 @@ test "a unit that's typed in its standard form matches even if it's read as part
 test "a street that may be named after a direction keeps its key or brings a doubt" {
   street = each("North St", "N Street", "E North Road", "North Lake Shore Road")
   city = each("Salem", "Lake Forest", "St Louis", "North Las Vegas")
-  address = realistic_usa().tidy("12 {street} {city} IL 60045")
+  address = ambiguous_cities_usa().tidy("12 {street} {city} IL 60045")
   expect address.key == key_of("12 {street}, {city}, IL 60045") or not address.doubts.is_empty()
 }
 
 test "two whole addresses share a key just when they're the same address" (seed: u64) {
   var rng = random.new(seed)
-  country = realistic_usa()
+  country = ambiguous_cities_usa()
   for _ in 0..5 {
     address = drawn_address(edit rng)
     key = country.tidy(typed_somehow(address, edit rng)).key
@@ -167,9 +167,11 @@ fn tangled_tables() -> Tables {
 test "the key is the same wherever the street ends and the city begins" (seed: u64) {
   var rng = random.new(seed)
   words = "Oak St Street Saint Road Service Allée Mt Mount N North East NE".words().list()
+  no_box_line =
+    Country(tangled_tables(), [[:house_number, :street, :unit], [:city, :region, :postal_code]])
   code_first = Country(tangled_tables(), [[:house_number, :street], [:box], [:postal_code, :city]])
 
-  for country in [usa(), in_us_order(tangled_tables()), code_first] {
+  for country in [usa(), no_box_line, code_first] {
     start = one_of(["12 Elm", "Apt 4, 12 Elm", "Box 7, 12 Elm"], edit rng)
     name = List.filled_by(rng.below(6), _ => words[rng.below(words.size)])
     key = country.tidy("{start} {name.join(" ")} 01970").key

@@ -2,11 +2,11 @@ import postal { Country }
 import random
 
 import ./helpers/answers { doubt_sentences, doubted, labeled, mailed }
-import ./helpers/countries { realistic_tables, realistic_usa, usa }
+import ./helpers/countries { ambiguous_cities_tables, ambiguous_cities_usa, usa }
 import ./helpers/whole_addresses { drawn_address, one_of, typed_somehow }
 
 test "a code that has lost its zero keeps its city and region" {
-  country = realistic_usa()
+  country = ambiguous_cities_usa()
   typed = "12 Main St, Salem, {each("MA", "Massachusetts")} 1970"
 
   expect mailed(country, typed) == "12 MAIN ST / SALEM MA 1970"
@@ -24,18 +24,18 @@ test "a mistyped code may follow a region that's also a type or a unit word" {
     ("12 Main St, Miami, FL 33101-123", "MIAMI FL", "33101-123"),
   )
 
-  expect mailed(realistic_usa(), typed) == "12 MAIN ST / {locality} {code}"
-  expect doubt_sentences(realistic_usa().tidy(typed))
+  expect mailed(ambiguous_cities_usa(), typed) == "12 MAIN ST / {locality} {code}"
+  expect doubt_sentences(ambiguous_cities_usa().tidy(typed))
     .has("{code} fits none of the postal code patterns")
 }
 
 test "a number that follows no region isn't a code" {
   typed = each("12 Oak Ct 1203", "12 Main St Fl 2")
-  expect mailed(realistic_usa(), typed) == typed.upper_ascii()
-  expect labeled(realistic_usa(), typed, each(:region, :postal_code)) == ""
+  expect mailed(ambiguous_cities_usa(), typed) == typed.upper_ascii()
+  expect labeled(ambiguous_cities_usa(), typed, each(:region, :postal_code)) == ""
 }
 
-fn code_in(typed: Str) -> Text { labeled(realistic_usa(), typed, :postal_code) }
+fn code_in(typed: Str) -> Text { labeled(ambiguous_cities_usa(), typed, :postal_code) }
 
 test code_in {
   "12 Main St, Salem, MA, 1970"           => "1970"
@@ -51,7 +51,7 @@ test code_in {
 }
 
 test "a mistyped code is only read where the line order puts it just after the region" {
-  country = Country(realistic_tables(), [
+  country = Country(ambiguous_cities_tables(), [
     [:house_number, :street],
     each(
       [:city, :postal_code, :region],
@@ -65,7 +65,7 @@ test "a mistyped code is only read where the line order puts it just after the r
 
 test "a mistyped code after a region is read as a valid one would be, and reported" (seed: u64) {
   var rng = random.new(seed)
-  for country in [realistic_usa(), usa()] {
+  for country in [ambiguous_cities_usa(), usa()] {
     for _ in 0..10 {
       parts = drawn_address(edit rng)[..5] + ["_{one_of(["", " USA", ", USA"], edit rng)}"]
       typed = typed_somehow(parts, edit rng)

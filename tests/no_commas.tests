@@ -1,7 +1,7 @@
 import random
 
 import ./helpers/answers { mailed, mailed_in_usa }
-import ./helpers/countries { realistic_usa, spain, usa }
+import ./helpers/countries { ambiguous_cities_usa, spain, usa }
 import ./helpers/whole_addresses { one_of }
 
 test mailed_in_usa {
@@ -42,20 +42,20 @@ test "a street doesn't swallow a city whose words are all types" {
     ),
   )
 
-  address = realistic_usa().tidy(typed)
+  address = ambiguous_cities_usa().tidy(typed)
   expect address.text == text
   expect address.doubts.has(:unclear_street_end) and not address.doubts.has(:missing(:city))
 }
 
 test "an abbreviated type or a comma ends a street that has no city" {
-  address = realistic_usa().tidy("12 Maple Grove {each("Rd", "Road,")} MA 01970")
+  address = ambiguous_cities_usa().tidy("12 Maple Grove {each("Rd", "Road,")} MA 01970")
   expect address.text == "12 MAPLE GROVE RD\nMA 01970"
   expect address.doubts == [:missing(:city)]
 }
 
 test "a street with one type is split from any city, whatever types are in its name" (seed: u64) {
   var rng = random.new(seed)
-  country = realistic_usa()
+  country = ambiguous_cities_usa()
   for _ in 0..20 {
     name = one_of(["OAK", "N OAK", "N LAKE", "SAINT PAUL", "OLD MILL", "5TH"], edit rng)
     (typed, standard) = [("Street", "ST"), ("St", "ST"), ("Parkway", "PKWY")][rng.below(3)]
@@ -78,9 +78,9 @@ test "a street with one type is split from any city, whatever types are in its n
   }
 }
 
-fn in_realistic_usa(typed: Str) -> Text { mailed(realistic_usa(), typed) }
+fn mailed_with_ambiguous_cities(typed: Str) -> Text { mailed(ambiguous_cities_usa(), typed) }
 
-test in_realistic_usa {
+test mailed_with_ambiguous_cities {
   "12 Maple Grove Road MA"              => "12 MAPLE GRV / ROAD MA"
   "12 Maple Grove Road Lake View MA"    => "12 MAPLE GRV / ROAD LAKE VIEW MA"
   "12 Oak Road Lake View Massachusetts" => "12 OAK RD / LAKE VIEW MA"

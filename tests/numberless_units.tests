@@ -1,8 +1,8 @@
 import postal { Tables }
 
 import ./helpers/answers { labeled, mailed }
-import ./helpers/countries { in_salem, in_us_order, plain_tables }
-import ./helpers/full_tables { full_usa }
+import ./helpers/builders { in_us_order }
+import ./helpers/countries { in_salem, real_size_usa, unambiguous_tables }
 
 test "Rear doesn't take the next unit's number" {
   (typed, line, reversed) = each(
@@ -29,7 +29,7 @@ test mailed_unit {
 }
 
 test "a word that needs no number is a whole unit before the next, wherever they stand" {
-  country = full_usa()
+  country = real_size_usa()
   (word, standard) = each(("Rear", "REAR"), ("Basement", "BSMT"), ("Uppr.", "UPPR"), ("PH", "PH"))
   place = each(
     "12 Main St _, Salem MA 01970",
@@ -59,13 +59,13 @@ test "a word that needs no number is a whole unit before the next, wherever they
 
 test "a word that needs no number has to be a unit word" {
   expect in_us_order(Tables {
-    ..plain_tables(),
+    ..unambiguous_tables(),
     numberless_unit_words: ["Attic"],
   }) fails :not_a_unit_word("Attic")
 }
 
 test "with no list, any unit word takes the number after a #" {
-  country = in_us_order(Tables { ..plain_tables(), numberless_unit_words: [] })
+  country = in_us_order(Tables { ..unambiguous_tables(), numberless_unit_words: [] })
   expect mailed(country, "12 Main St Rear #4") == "12 MAIN ST REAR 4"
 }
 
@@ -75,7 +75,7 @@ test "Rear keeps an ordinal if the next unit has a number of its own" {
 
 test "a word that needs no number isn't a unit if the street needs it for a name" {
   (next, standard) = each(("#4", "# 4"), ("2nd Floor", "2ND FL"))
-  expect mailed(full_usa(), "12 {each("N", "North")} Front{each(" ", ", ")}{next}, Troy NY")
+  expect mailed(real_size_usa(), "12 {each("N", "North")} Front{each(" ", ", ")}{next}, Troy NY")
     == "12 N FRONT {standard} / TROY NY"
 }
 
@@ -86,5 +86,5 @@ test "the only number is the house's if Rear comes first, and a unit's if Rear f
 }
 
 test "a box may have such units too" {
-  expect labeled(full_usa(), "PO Box 7 Rear #4, Salem MA 01970", :unit_number) == "4"
+  expect labeled(real_size_usa(), "PO Box 7 Rear #4, Salem MA 01970", :unit_number) == "4"
 }

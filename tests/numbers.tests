@@ -2,9 +2,9 @@
 
 import postal { Country }
 
-import ./helpers/countries { britain, france, hungary, in_salem, plain_tables, short_tables, spain }
-import ./helpers/full_tables { full_usa }
-import ./helpers/place_tables { with_us_lines }
+import ./helpers/countries {
+  box_and_flat_usa, britain, france, hungary, in_salem, real_size_usa, spain, unambiguous_tables,
+}
 
 // Counts the keys that an address gets with each of the numbers in place of its _.
 fn key_count(start: Str, numbers: [Text]) -> Int {
@@ -23,7 +23,7 @@ test "an ordinal loses nothing but its accents" {
 }
 
 test "digits and two letters pass for an ordinal, and lose their accents with no doubt" {
-  address = with_us_lines(short_tables()).tidy("12ÅB Main St, Salem, MA 01970")
+  address = box_and_flat_usa().tidy("12ÅB Main St, Salem, MA 01970")
   expect address.lines()[0] == "12ÅB MAIN ST" and address.doubts == []
   expect address.key == "12AB MAIN ST SALEM MA 01970"
 }
@@ -60,11 +60,24 @@ fn numbers() -> List<List<Text>> {
 }
 
 test "two numbers share a key just when they're the same number, wherever they stand" {
-  street_first = Country(plain_tables(), [[:street, :house_number, :unit], [:postal_code, :city]])
+  street_first =
+    Country(unambiguous_tables(), [[:street, :house_number, :unit], [:postal_code, :city]])
   (country, places, end) = each(
-    (full_usa(), "_ Main St;_, Main St;#_ Main St;_ B, Main St;Apt 4 _ Main St", ", Troy NY 12180"),
-    (full_usa(), "_ Upper N St;_ East 5th Rear #4;_ W 2nd Floor B;_ North St", " Troy NY 12180"),
-    (full_usa(), "7 Elm St Apt _;7 Elm St #_;7 Elm St Apt _ B Rear;Apt_ 7 Elm St", ", Troy NY"),
+    (
+      real_size_usa(),
+      "_ Main St;_, Main St;#_ Main St;_ B, Main St;Apt 4 _ Main St",
+      ", Troy NY 12180",
+    ),
+    (
+      real_size_usa(),
+      "_ Upper N St;_ East 5th Rear #4;_ W 2nd Floor B;_ North St",
+      " Troy NY 12180",
+    ),
+    (
+      real_size_usa(),
+      "7 Elm St Apt _;7 Elm St #_;7 Elm St Apt _ B Rear;Apt_ 7 Elm St",
+      ", Troy NY",
+    ),
     (britain(), "_ High St;Apt _, 7 High St;7 High St Apt _ B Upper", ", Oxford OX1 4AB"),
     (france(), "_ rue Cler;_, rue Cler;_ bis rue Cler", " 75007 Paris"),
     (spain(), "Calle Mayor _;Calle Mayor, _;Calle Mayor _ B;C/ 2 de Mayo #_", ", 28013 Madrid"),

@@ -1,7 +1,8 @@
 // Addresses that no place fits.
 
 import ./helpers/answers { outcome }
-import ./helpers/place_tables { oxfordshire, place, us_places, usa_with }
+import ./helpers/builders { place }
+import ./helpers/places { oxfordshire, us_places, usa_with }
 
 // Expects the table to change nothing but one doubt, and returns the places which that names.
 fn places_named(locality: Str) -> Text {

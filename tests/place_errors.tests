@@ -1,6 +1,7 @@
 import postal { Place }
 
-import ./helpers/place_tables { britain_with, place, us_places, usa_with }
+import ./helpers/builders { place }
+import ./helpers/places { britain_with, us_places, usa_with }
 
 test "a place's region may have any spelling, but has to be listed" {
   expect usa_with(us_places()) succeeds

@@ -3,11 +3,10 @@
 import postal { Country, Tables }
 
 import ./helpers/answers { outcome, outcome_with_places }
-import ./helpers/countries { short_tables, switzerland }
-import ./helpers/full_tables { full_tables }
-import ./helpers/place_tables {
-  germany, germany_with, oxfordshire, place, us_places, usa_with, with_us_lines,
-}
+import ./helpers/builders { in_us_order, place }
+import ./helpers/countries { box_and_flat_tables, switzerland }
+import ./helpers/places { germany, germany_with, oxfordshire, us_places, usa_with }
+import ./helpers/real_size_tables { real_size_tables }
 
 test "a city that fits is read alike with and without its commas, and brings no doubt" {
   (typed, lines) = each(
@@ -57,12 +56,12 @@ test "a city that fits as typed is kept, even if commas would lose its code" {
   expect germany().tidy("Hauptstr., 80331 Munich").text == "HAUPTSTR\n80331 MÜNCHEN"
 }
 
-fn with_full_tables(typed: Str) -> Text {
+fn with_real_size_tables(typed: Str) -> Text {
   places = us_places() + [place("Washington", "DC", "20500"), place("Cedar Key", "FL", "32625")]
-  outcome(with_us_lines(Tables { ..full_tables(), places }), typed)
+  outcome(in_us_order(Tables { ..real_size_tables(), places }), typed)
 }
 
-test with_full_tables {
+test with_real_size_tables {
   "16 Elm Ave., NW Washington, DC 20500" => "16 ELM AVE NW / WASHINGTON DC 20500"
   "12 Main St, Cedar Key 32625"          => "12 MAIN ST / CEDAR KEY FL 32625"
   "12 Broadway Salem Apt 4 MA 01970"     => "12 BROADWAY APT 4 / SALEM MA 01970"
@@ -109,14 +108,15 @@ test "a spelled-out region with no city gets one, unless it's a listed city's na
 }
 
 test "a spelling may look like a unit" {
-  country = with_us_lines(Tables { ..full_tables(), places: [place("Key West", "FL", "33040")] })
+  country = in_us_order(Tables { ..real_size_tables(), places: [place("Key West", "FL", "33040")] })
   street = each("Main St", "Oak Hill Farm Rd", "Oak Hill Farm Way")
   expect outcome(country, "12 {street}, Key W, {each("FL", "Florida")} 33040")
     == "12 {street.upper_ascii()} / KEY WEST FL 33040"
 }
 
 test "a spelling may look like the street's direction" {
-  country = with_us_lines(Tables { ..full_tables(), places: [place("North East", "MD", "21901")] })
+  country =
+    in_us_order(Tables { ..real_size_tables(), places: [place("North East", "MD", "21901")] })
   expect outcome(country, "12 Main St, Northeast, MD 21901") == "12 MAIN ST / NORTH EAST MD 21901"
 }
 
@@ -155,7 +155,7 @@ fn near_hartford(typed: Str) -> Text {
     place("Washington", "DC", "20001"),
   ]
 
-  outcome(with_us_lines(Tables { ..short_tables(), places }), typed)
+  outcome(in_us_order(Tables { ..box_and_flat_tables(), places }), typed)
 }
 
 test near_hartford {

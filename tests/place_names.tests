@@ -3,8 +3,9 @@
 import postal { Country }
 
 import ./helpers/answers { outcome, outcome_with_places }
-import ./helpers/place_tables {
-  germany, germany_with, oxfordshire, place, us_places, us_tables, usa_with,
+import ./helpers/builders { place }
+import ./helpers/places {
+  germany, germany_with, oxfordshire, us_places, us_tables_with_places, usa_with,
 }
 
 fn key(typed: Str) -> Text { usa_with(us_places()).tidy(typed).key }
@@ -58,7 +59,8 @@ test "an added city gets its own line" {
 }
 
 test "no region is added if the line order has none" {
-  country = Country(us_tables(us_places()), [[:house_number, :street], [:city, :postal_code]])
+  country =
+    Country(us_tables_with_places(us_places()), [[:house_number, :street], [:city, :postal_code]])
   expect outcome(country, "12 Broadway, NYC 10001") == "12 BROADWAY / NEW YORK 10001"
 }
 

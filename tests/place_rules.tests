@@ -5,8 +5,10 @@ import random
 import unicode
 
 import ./helpers/answers { outcome, printed_as }
-import ./helpers/full_tables { full_tables }
-import ./helpers/place_tables { germany_with, place, us_places, us_tables, usa_with, with_us_lines }
+import ./helpers/builders { in_us_order, place }
+import ./helpers/countries { real_size_usa }
+import ./helpers/places { germany_with, us_places, us_tables_with_places, usa_with }
+import ./helpers/real_size_tables { real_size_tables }
 import ./helpers/whole_addresses { one_of }
 
 // These names hold types, directions, prefixes, unit words and regions. Each has its own code.
@@ -55,8 +57,8 @@ const deliveries: List<Text> = [
 
 test "every spelling gives the same lines and key, with or without its commas" (seed: u64) {
   var rng = random.new(seed)
-  tables = Tables { ..full_tables(), places: hard_places() }
-  (country, plain) = (with_us_lines(tables), with_us_lines(full_tables()))
+  tables = Tables { ..real_size_tables(), places: hard_places() }
+  (country, plain) = (in_us_order(tables), real_size_usa())
   for row in tables.places {
     regions = tables.regions.first_where(each => each[0] == row.region) else panic("it's listed")
     (delivery, code) = (one_of(deliveries, edit rng), row.postal_codes[0])
@@ -75,11 +77,11 @@ test "every spelling gives the same lines and key, with or without its commas" (
 
 test "a city after a separator is checked alike, however its direction is spelled" (seed: u64) {
   var rng = random.new(seed)
-  directions = full_tables().directions
+  directions = real_size_tables().directions
   spellings = directions[rng.below(directions.size)]
   name = one_of(["Hartford", "Palm Beach", "St Paul", "New York"], edit rng)
   places = [place(name, "CT", "06101"), place("{spellings[1]} {name}", "CT", "06107")]
-  country = with_us_lines(Tables { ..full_tables(), places })
+  country = in_us_order(Tables { ..real_size_tables(), places })
 
   (delivery, separator) = (one_of(deliveries, edit rng), one_of([", ", "\n", " | "], edit rng))
   right = country.tidy("{delivery}, {places[1].city}, CT 06107")
@@ -110,8 +112,10 @@ fn punctuated_name(edit rng: random.Rng) -> Text {
 test "a spelling is found when it's typed as listed, whatever its punctuation" (seed: u64) {
   var rng = random.new(seed)
   name = punctuated_name(edit rng)
-  tables = us_tables([Place { city: "Elmton", other_spellings: [name], postal_codes: ["15230"] }])
-  (usa, germany) = (with_us_lines(tables), germany_with(tables.places))
+  tables = us_tables_with_places([
+    Place { city: "Elmton", other_spellings: [name], postal_codes: ["15230"] },
+  ])
+  (usa, germany) = (in_us_order(tables), germany_with(tables.places))
   for comma in [",", ""] {
     expect (name, outcome(usa, "12 Broadway{comma} {name}{comma} MA 15230"))
       == (name, "12 BROADWAY / ELMTON MA 15230")

@@ -1,8 +1,7 @@
 import postal { Country, Tables }
 
 import ./helpers/answers { labeled, mailed }
-import ./helpers/countries { britain, france, hungary, short_tables, spain, usa }
-import ./helpers/place_tables { with_us_lines }
+import ./helpers/countries { box_and_flat_usa, britain, france, hungary, spain, usa }
 
 test "a postal code gets its pattern's gaps, and keeps its zeros" {
   zip = each("012340005", "01234 0005", "01234–0005")
@@ -49,7 +48,7 @@ test "a bad pattern is refused" {
 }
 
 test "a note's number may be taken for the postal code, and the real one is then reported" {
-  address = with_us_lines(short_tables()).tidy("12 Main St, Salem, MA 01970, gate code 12345")
+  address = box_and_flat_usa().tidy("12 Main St, Salem, MA 01970, gate code 12345")
   expect address.lines() == ["12 MAIN ST", "SALEM", "MA 01970", "GATE CODE 12345"]
   expect address.doubts == [:unrecognized("SALEM"), :unrecognized("MA 01970"), :missing(:region)]
 }

@@ -1,8 +1,8 @@
 import postal
 
 import ./helpers/answers { doubted, labeled, mailed, mailed_in_usa }
-import ./helpers/countries { france, plain_usa, usa }
-import ./helpers/full_tables { full_tables, full_usa }
+import ./helpers/countries { france, real_size_usa, unambiguous_usa, usa }
+import ./helpers/real_size_tables { real_size_tables }
 
 test mailed_in_usa {
   "1 Elm St, Elkins, West Virginia"  => "1 ELM ST / ELKINS WV"
@@ -56,7 +56,9 @@ test "a city that ends in the country's name keeps it in the lines, and is repor
   expect address.key == france().tidy("3 rue Cler 97200 Fort de France France").key
 }
 
-fn doubts_of_locality(locality: Str) -> Text { doubted(plain_usa(), "12 Main St, {locality}") }
+fn doubts_of_locality(locality: Str) -> Text {
+  doubted(unambiguous_usa(), "12 Main St, {locality}")
+}
 
 test "a city that ends in its own region is reported" {
   doubt = "was read as part of the city's name, but could be the region"
@@ -71,8 +73,8 @@ fn may_end_in_region(address: postal.Address) -> Bool {
 }
 
 test "any city that has other words and then its own region is reported, and no other is" {
-  country = full_usa()
-  for row in full_tables().regions {
+  country = real_size_usa()
+  for row in real_size_tables().regions {
     other = if row[0] == "OH" { "TX" } else { "OH" }
     for ending in row {
       expect not may_end_in_region(country.tidy("12 Main St, Elm {ending}, {other} 33101"))

@@ -1,7 +1,5 @@
 import ./helpers/answers { mailed }
-import ./helpers/countries { britain, in_salem, short_tables, usa }
-import ./helpers/full_tables { full_usa }
-import ./helpers/place_tables { with_us_lines }
+import ./helpers/countries { box_and_flat_usa, britain, in_salem, real_size_usa, usa }
 
 test "a unit word is split from its number" {
   expect mailed(usa(), "1 Elm St {each("Apt04b", "Apartment-04B", "Apt No. 04B")}")
@@ -20,7 +18,7 @@ test "a comma doesn't part a street from its direction" {
 }
 
 test "a spelled-out direction between commas is unrecognized, but has its standard key" {
-  address = with_us_lines(short_tables()).tidy("12 Elm St, Northwest, Washington, DC 20001")
+  address = box_and_flat_usa().tidy("12 Elm St, Northwest, Washington, DC 20001")
   expect address.lines() == ["12 ELM ST", "NORTHWEST", "WASHINGTON DC 20001"]
   expect address.doubts == [:unrecognized("NORTHWEST")]
   expect address.key == "12 ELM ST NW WASHINGTON DC 20001"
@@ -31,12 +29,12 @@ test "initials may have spaces between them" {
 }
 
 test "a hyphen may join a unit word to its letter, and a box's number may touch its word" {
-  expect mailed(full_usa(), "1 Elm St Apt-B, Lee") == "1 ELM ST APT B / LEE"
-  expect mailed(full_usa(), "PO Box7, Lee") == "PO BOX 7 / LEE"
+  expect mailed(real_size_usa(), "1 Elm St Apt-B, Lee") == "1 ELM ST APT B / LEE"
+  expect mailed(real_size_usa(), "PO Box7, Lee") == "PO BOX 7 / LEE"
 }
 
 test "however its initials and its number are spaced, an address reads the same" {
-  country = full_usa()
+  country = real_size_usa()
   gap = each("", ".", ". ", " ")
   (word, number) = each(
     ("P{gap}O Box", "7"),
@@ -56,7 +54,7 @@ test "however its initials and its number are spaced, an address reads the same"
 }
 
 test "N E isn't taken for Nebraska" {
-  expect full_usa().tidy("1 Elm St N E 68102").doubts.has(:missing(:region))
+  expect real_size_usa().tidy("1 Elm St N E 68102").doubts.has(:missing(:region))
 }
 
 test "a hyphen may join a street's type to the road's number" {
@@ -66,7 +64,7 @@ test "a hyphen may join a street's type to the road's number" {
 }
 
 test "any numbered road reads the same with a hyphen as with a space" {
-  country = full_usa()
+  country = real_size_usa()
   road = each("Hwy", "Rte.", "N Route", "County Road", "Old State Rd", "US-Hwy", "Scott Key Hwy")
   place = each(
     "12 _, Troy NY 12180",
@@ -95,9 +93,9 @@ test "a number that only starts like a road keeps its hyphen" {
     ("1 US-66, Troy", "US-66"),
   )
 
-  expect full_usa().tidy(typed).words.any(word => word.text == number)
+  expect real_size_usa().tidy(typed).words.any(word => word.text == number)
 }
 
 test "a numbered road may be named by a unit word" {
-  expect mailed(full_usa(), "12 N Side Road-10, Troy") == "12 N SIDE RD 10 / TROY"
+  expect mailed(real_size_usa(), "12 N Side Road-10, Troy") == "12 N SIDE RD 10 / TROY"
 }

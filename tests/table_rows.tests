@@ -4,13 +4,12 @@ import postal { Country, Tables }
 import random
 
 import ./helpers/answers { outcome }
-import ./helpers/countries { short_tables }
-import ./helpers/full_tables { rows }
-import ./helpers/place_tables { place, with_us_lines }
+import ./helpers/builders { in_us_order, place, rows }
+import ./helpers/countries { box_and_flat_tables, box_and_flat_usa }
 import ./helpers/whole_addresses { one_of }
 
 test "more spellings don't spoil addresses that don't use them" {
-  var tables = short_tables()
+  var tables = box_and_flat_tables()
   tables.regions[3].push("New York State")
   tables.regions[4].push("Washington State")
   tables.directions += rows("NW, N.W.")
@@ -22,14 +21,14 @@ test "more spellings don't spoil addresses that don't use them" {
     ("12 Elm St, NW, Washington, DC 20001", "12 ELM ST NW / WASHINGTON DC 20001"),
   )
 
-  expect with_us_lines(tables).tidy(typed) == with_us_lines(short_tables()).tidy(typed)
-  expect outcome(with_us_lines(tables), typed).starts_with(start)
+  expect in_us_order(tables).tidy(typed) == box_and_flat_usa().tidy(typed)
+  expect outcome(in_us_order(tables), typed).starts_with(start)
 }
 
 // Some rows share a spelling with rows of other tables, or differ from one only in an accent.
-fn tangled_tables() -> Tables {
+fn tables_with_shared_spellings() -> Tables {
   Tables {
-    ..short_tables(),
+    ..box_and_flat_tables(),
     street_types: rows(
       "ST, Street, Str; MT, Mount; MTN, Mountain; RD PT, Rp, Rotary; CO, Côte; CTE, Côté"
     ),
@@ -72,7 +71,7 @@ fn rewritten(table: [List<Text>], edit rng: random.Rng) -> List<List<Text>> {
 
 test "splitting or reordering the rows changes no answer" (seed: u64) {
   var rng = random.new(seed)
-  tables = tangled_tables()
+  tables = tables_with_shared_spellings()
   other = Tables {
     ..tables,
     street_types: rewritten(tables.street_types, edit rng),
@@ -83,11 +82,11 @@ test "splitting or reordering the rows changes no answer" (seed: u64) {
     name_prefixes: rewritten(tables.name_prefixes, edit rng),
   }
 
-  expect_same_answers(with_us_lines(tables), with_us_lines(other), edit rng)
+  expect_same_answers(in_us_order(tables), in_us_order(other), edit rng)
 }
 
 test "a longer spelling changes no address that doesn't use it" (seed: u64) {
-  var rng = random.new(seed), tables = tangled_tables()
+  var rng = random.new(seed), tables = tables_with_shared_spellings()
   for edit row in tables.regions {
     form =
       one_of(["_ State", "State of _", "_-State", "Commonwealth of *", "The Great *"], edit rng)
@@ -96,5 +95,5 @@ test "a longer spelling changes no address that doesn't use it" (seed: u64) {
 
   tables.directions[1].push(one_of(["North-by-West", "Nord Ouest", "Northwest Quadrant"], edit rng))
   tables.street_types[2].push(one_of(["Mountains", "Mountain Pass"], edit rng))
-  expect_same_answers(with_us_lines(tangled_tables()), with_us_lines(tables), edit rng)
+  expect_same_answers(in_us_order(tables_with_shared_spellings()), in_us_order(tables), edit rng)
 }

@@ -2,8 +2,9 @@ import postal { Country, Tables }
 import random
 
 import ./helpers/answers { labeled, mailed }
-import ./helpers/countries { britain, spain, usa }
-import ./helpers/full_tables { full_tables, full_usa }
+import ./helpers/builders { in_german_order }
+import ./helpers/countries { britain, real_size_usa, spain, usa }
+import ./helpers/real_size_tables { real_size_tables }
 
 test "a unit goes where the layout puts it, wherever it was typed" {
   typed = each("12 Elm St Apartment 004", "apt. #004, 12 Elm St", "Apt 004 12 Elm St")
@@ -78,7 +79,7 @@ fn is_listed(rows: [List<Text>], phrase: Str) -> Bool {
 
 test "a unit or a box loses only a sign that stands before its number" (seed: u64) {
   var rng = random.new(seed)
-  (country, tables) = (full_usa(), full_tables())
+  (country, tables) = (real_size_usa(), real_size_tables())
   words = "Apt;Floor;Rear;PO Box;No;No.;#;4;2nd;B;PH;Salem;,".split(';').list()
   for _ in 0..40 {
     jumble = List.filled_by(rng.below(6), _ => words[rng.below(words.size)])
@@ -94,20 +95,21 @@ test "a unit or a box loses only a sign that stands before its number" (seed: u6
   }
 }
 
-fn germany() -> Country {
-  tables = Tables { box_words: [["Postfach"]], postal_codes: ["99999"] }
-  Country(tables, [[:street, :house_number], [:box], [:postal_code, :city]])
+fn germany_with_boxes() -> Country {
+  in_german_order(Tables { box_words: [["Postfach"]], postal_codes: ["99999"] })
 }
 
 test "a box's number may be typed in groups" {
-  expect mailed(germany(), "Postfach 12 34 56, 10115 Berlin") == "POSTFACH 12 34 56 / 10115 BERLIN"
+  expect mailed(germany_with_boxes(), "Postfach 12 34 56, 10115 Berlin")
+    == "POSTFACH 12 34 56 / 10115 BERLIN"
 }
 
 test "a box or a unit keeps the whole of its number" (groups: List<u8>) {
   number = (["07"] + groups.first_items(4).map(group => "{group}")).join(" ")
   comma = each(" ", ", ")
 
-  expect labeled(germany(), "Postfach {number}{comma}10115 Berlin", :box_number) == number
+  expect labeled(germany_with_boxes(), "Postfach {number}{comma}10115 Berlin", :box_number)
+    == number
   expect labeled(usa(), "PO Box {number}, Lee{comma}NY 01238", :box_number) == number
   for suffix in ["B", "1/2", "½"] {
     expect labeled(usa(), "12 Elm St{comma}Apt 07 {suffix}, Lee", :unit_number) == "07 {suffix}"

@@ -3,7 +3,7 @@
 import postal { Address, Country, Label }
 
 import ./countries { usa }
-import ./place_tables { us_places, usa_with }
+import ./places { us_places, usa_with }
 
 // Returns the mailing lines, with a slash between them.
 pub fn mailed(country: Country, typed: Str) -> Text { shown_lines(country.tidy(typed)) }

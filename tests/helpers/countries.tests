@@ -1,6 +1,16 @@
-// Small countries for the tests, with different tables and line orders.
+// The countries that tests share. For a US address, choose by what the test needs:
+//
+// - usa() is the default. Its tables are short, and St, Ste, CT, FL and NE each have two meanings.
+// - real_size_usa() has over 150 street types and every state, so it suits drawn addresses.
+// - unambiguous_usa() keeps double meanings out of a test that's about something else.
+// - ambiguous_cities_usa() makes Lake Forest look like a street, and Front Royal like a unit.
+// - box_and_flat_usa() has just enough words to mix up a box, a unit, a street and a city.
+// - usa_with(places), in places.tests, has a table of places.
 
-import postal { Country, Place, Tables }
+import postal { Address, Country, Place, Tables }
+
+import ./builders { in_german_order, in_us_order }
+import ./real_size_tables { real_size_tables }
 
 fn english() -> Tables {
   Tables {
@@ -62,7 +72,7 @@ pub fn usa() -> Country {
 }
 
 // As in the postal service's own tables, many words of cities' names are types or unit words too.
-pub fn realistic_tables() -> Tables {
+pub fn ambiguous_cities_tables() -> Tables {
   Tables {
     street_types: [
       ["ST", "Street"],
@@ -83,14 +93,10 @@ pub fn realistic_tables() -> Tables {
   }
 }
 
-pub fn in_us_order(tables: Tables) -> Country {
-  Country(tables, [[:house_number, :street, :unit], [:city, :region, :postal_code]])
-}
-
-pub fn realistic_usa() -> Country { in_us_order(realistic_tables()) }
+pub fn ambiguous_cities_usa() -> Country { in_us_order(ambiguous_cities_tables()) }
 
 // No word here has two meanings, except for FL.
-pub fn plain_tables() -> Tables {
+pub fn unambiguous_tables() -> Tables {
   Tables {
     street_types: [["ST", "Street"], ["HWY", "Highway"]],
     unit_words: [
@@ -107,12 +113,12 @@ pub fn plain_tables() -> Tables {
   }
 }
 
-pub fn plain_usa() -> Country { in_us_order(plain_tables()) }
+pub fn unambiguous_usa() -> Country { in_us_order(unambiguous_tables()) }
 
-pub fn in_salem(start: Str) -> postal.Address { plain_usa().tidy("{start}, Salem MA 01970") }
+pub fn in_salem(start: Str) -> Address { unambiguous_usa().tidy("{start}, Salem MA 01970") }
 
-// River is a type, so Fall River has the shape of a street.
-pub fn short_tables() -> Tables {
+// Box differs from PO Box, and Flat from Apt. River is a type, so Fall River looks like a street.
+pub fn box_and_flat_tables() -> Tables {
   Tables {
     street_types: [["ST", "Street"], ["RIV", "River"]],
     directions: [["W", "West"], ["NW", "Northwest"]],
@@ -129,6 +135,10 @@ pub fn short_tables() -> Tables {
     postal_codes: ["99999"],
   }
 }
+
+pub fn box_and_flat_usa() -> Country { in_us_order(box_and_flat_tables()) }
+
+pub fn real_size_usa() -> Country { in_us_order(real_size_tables()) }
 
 pub fn britain() -> Country {
   postal_codes: List<Text> = ["A9 9AA", "A99 9AA", "A9A 9AA", "AA9 9AA", "AA99 9AA", "AA9A 9AA"]
@@ -165,6 +175,5 @@ pub fn swiss_tables() -> Tables {
 }
 
 pub fn switzerland(places: [Place] = []) -> Country {
-  tables = Tables { ..swiss_tables(), places }
-  Country(tables, [[:street, :house_number], [:box], [:postal_code, :city]])
+  in_german_order(Tables { ..swiss_tables(), places })
 }

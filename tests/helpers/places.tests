@@ -2,14 +2,7 @@
 
 import postal { Country, Place, Tables }
 
-import ./full_tables { rows }
-
-// `spellings` has the standard name first. Commas part the items of each list.
-pub fn place(spellings: Str, region: Text?, codes: Str) -> Place {
-  names = rows(spellings)[0]
-  postal_codes = rows(codes)[0].filter(code => code != "")
-  Place { city: names[0], other_spellings: names[1..], region, postal_codes }
-}
+import ./builders { in_german_order, in_us_order, place, rows }
 
 pub fn us_places() -> List<Place> {
   [
@@ -34,7 +27,8 @@ const states = """
   PA, Pennsylvania; UT, Utah; WI, Wisconsin
   """
 
-pub fn us_tables(places: [Place]) -> Tables {
+// These have the regions of us_places(), and the types and directions in its names.
+pub fn us_tables_with_places(places: [Place]) -> Tables {
   Tables {
     street_types: rows("ST, Street; DR, Drive; BCH, Beach; GDN, Garden; GRN, Green; LK, Lake"),
     directions: rows("N, North; W, West; NE, Northeast"),
@@ -46,11 +40,7 @@ pub fn us_tables(places: [Place]) -> Tables {
   }
 }
 
-pub fn with_us_lines(tables: Tables) -> Country {
-  Country(tables, [[:house_number, :street, :unit], [:box], [:city, :region, :postal_code]])
-}
-
-pub fn usa_with(places: [Place]) -> Country { with_us_lines(us_tables(places)) }
+pub fn usa_with(places: [Place]) -> Country { in_us_order(us_tables_with_places(places)) }
 
 pub fn britain_with(places: [Place]) -> Country {
   tables = Tables {
@@ -66,9 +56,7 @@ pub fn oxfordshire() -> Country {
   britain_with([place("Oxford", none, "OX1"), place("Abingdon", none, "OX14")])
 }
 
-pub fn germany_with(places: [Place]) -> Country {
-  Country(Tables { places }, [[:street, :house_number], [:postal_code, :city]])
-}
+pub fn germany_with(places: [Place]) -> Country { in_german_order(Tables { places }) }
 
 pub fn germany() -> Country {
   germany_with([

@@ -1,11 +1,8 @@
 // US tables of a real size. Many of the types are also words in the names of streets and cities.
 
-import postal { Country, Tables }
+import postal { Tables }
 
-// Semicolons part the rows, and commas part a row's spellings.
-pub fn rows(text: Str) -> List<List<Text>> {
-  text.split(';').map(row => row.split(',').map(spelling => copy spelling.trim()))
-}
+import ./builders { rows }
 
 const street_types = """
   ALY, Alley; ANX, Annex; ARC, Arcade; AVE, Avenue, Av; BYU, Bayou; BCH, Beach; BND, Bend;
@@ -31,7 +28,7 @@ const street_types = """
   VIS, Vista; WALK; WALL; WAY; WL, Well; WLS, Wells
   """
 
-pub const directions = """
+const directions = """
   N, North; S, South; E, East; W, West; NE, Northeast, North East; NW, Northwest, North West;
   SE, Southeast, South East; SW, Southwest, South West
   """
@@ -54,7 +51,7 @@ const states = """
   WV, West Virginia; WI, Wisconsin; WY, Wyoming
   """
 
-pub fn full_tables() -> Tables {
+pub fn real_size_tables() -> Tables {
   Tables {
     street_types: rows(street_types),
     directions: rows(directions),
@@ -67,8 +64,4 @@ pub fn full_tables() -> Tables {
     name_prefixes: rows("Saint, St; Mount, Mt; Fort, Ft"),
     postal_codes: ["99999", "99999-9999"],
   }
-}
-
-pub fn full_usa() -> Country {
-  Country(full_tables(), [[:house_number, :street, :unit], [:box], [:city, :region, :postal_code]])
 }
