@@ -4,9 +4,9 @@ import postal { Address, Country, Part, Tables }
 import random
 import unicode
 
+import ./helpers/choices { one_of, some_of, with_some_commas }
 import ./helpers/forms { Form }
 import ./helpers/places { us_places, us_tables_with_places }
-import ./helpers/whole_addresses { one_of }
 
 type Custom { line_order: List<List<Part>>, form: Form }
 
@@ -54,7 +54,7 @@ test "an address has its own key under any addressee, who is still printed" (see
   for custom in customs() {
     (ignoring, counting) = countries(custom.line_order, rng.below(2) == 0)
     for _ in 0..5 {
-      addressee = List.filled_by(rng.below(4), _ => one_of(names, edit rng))
+      addressee = some_of(names, 3, edit rng)
       alone = custom.form.draw(edit rng).typed([" "], [", ", "\n"], edit rng)
       typed = (addressee + [alone]).join(one_of([", ", "\n", " | "], edit rng))
       (address, expected) = (ignoring.tidy(typed), counting.tidy(alone))
@@ -102,9 +102,8 @@ test "only the key changes, it keeps the door's numbers, and tidying again keeps
   for custom in customs() {
     (ignoring, counting) = countries(custom.line_order, rng.below(2) == 0)
     for _ in 0..10 {
-      words =
-        List.filled_by(rng.below(7), _ => one_of(jumbled, edit rng) + one_of([" ", ", "], edit rng))
-      expect_rules_hold(ignoring, counting, words.join(""))
+      words = some_of(jumbled, 6, edit rng)
+      expect_rules_hold(ignoring, counting, with_some_commas(words, edit rng))
     }
   }
 }

@@ -3,9 +3,9 @@
 import postal { Address, Country, Label, Part }
 import random
 
+import ./helpers/choices { one_of }
 import ./helpers/forms { Form }
 import ./helpers/real_size_tables { real_size_tables }
-import ./helpers/whole_addresses { one_of }
 
 // Most of these have a street type, and some have a direction or a region's name.
 const cities = """

@@ -3,8 +3,8 @@ import random
 
 import ./helpers/answers { doubted }
 import ./helpers/builders { in_us_order }
+import ./helpers/choices { one_of }
 import ./helpers/countries { ambiguous_cities_usa, britain, unambiguous_tables, usa }
-import ./helpers/whole_addresses { one_of }
 
 fn doubts_of(typed: Str) -> Text { doubted(usa(), typed) }
 

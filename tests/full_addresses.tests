@@ -4,9 +4,9 @@ import postal { Address }
 import random
 import unicode
 
+import ./helpers/choices { one_of }
 import ./helpers/countries { real_size_usa }
 import ./helpers/forms { Form, expect_neighbors_differ, expect_same_key, expect_standard_lines }
-import ./helpers/whole_addresses { one_of }
 
 const houses = "12; 012; 120; 12345; 12B; 12 1/2"
 

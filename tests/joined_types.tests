@@ -2,7 +2,8 @@ import postal { Country, Tables }
 import random
 
 import ./helpers/answers { mailed }
-import ./helpers/builders { in_german_order, in_us_order, rows }
+import ./helpers/builders { in_german_order, in_us_order, items, rows }
+import ./helpers/choices { some_of }
 
 fn german_tables() -> Tables {
   Tables {
@@ -85,9 +86,9 @@ test "the list changes no line, label or doubt" (seed: u64) {
   var rng = random.new(seed)
   listed = in_german_order(overlapping_tables())
   unlisted = in_german_order(Tables { ..overlapping_tables(), joined_street_types: [] })
-  words = "Hauptstr. Nordweg Ost-Allee Landstraße Weg Ost Am Berlin 5 10115 , ,".words().list()
+  words = items("Hauptstr. Nordweg Ost-Allee Landstraße Weg Ost Am Berlin 5 10115 , ,", ' ')
   for _ in 0..20 {
-    typed = List.filled_by(rng.below(8), _ => words[rng.below(words.size)]).join(" ")
+    typed = some_of(words, 7, edit rng).join(" ")
     (address, plain) = (listed.tidy(typed), unlisted.tidy(typed))
     expect (address.text, address.words, address.doubts) == (plain.text, plain.words, plain.doubts)
   }

@@ -5,6 +5,7 @@ import random
 import unicode
 
 import ./helpers/builders { place }
+import ./helpers/choices { some_of }
 import ./helpers/countries { britain, france, hungary, spain, usa }
 import ./helpers/places { britain_with, usa_with }
 
@@ -16,8 +17,8 @@ const listed_words = """
 const kept_words = "Elm Salem Zoë bis 007 12 4B 5th 1/2 01238 0042 OX1 4AB"
 
 fn jumble(edit rng: random.Rng) -> Text {
-  words = listed_words.words().list() + kept_words.words().list()
-  List.filled_by(rng.below(12), _ => words[rng.below(words.size)]).join(" ")
+  words = "{listed_words} {kept_words}".words().map(word => copy word)
+  some_of(words, 11, edit rng).join(" ")
 }
 
 fn digits(text: Str) -> List<Char> { text.chars.filter(unicode.is_digit).sorted() }

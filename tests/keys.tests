@@ -2,8 +2,10 @@ import postal { Country, Tables }
 import random
 import unicode
 
+import ./helpers/builders { items }
+import ./helpers/choices { one_of, some_of }
 import ./helpers/countries { ambiguous_cities_usa, france, spain, usa }
-import ./helpers/whole_addresses { drawn_address, one_of, parts, typed_somehow }
+import ./helpers/us_forms { drawn_address, parts, typed_somehow }
 
 fn is_same(a: Str, b: Str) -> Bool { usa().tidy(a).key == usa().tidy(b).key }
 
@@ -166,14 +168,14 @@ fn tangled_tables() -> Tables {
 
 test "the key is the same wherever the street ends and the city begins" (seed: u64) {
   var rng = random.new(seed)
-  words = "Oak St Street Saint Road Service Allée Mt Mount N North East NE".words().list()
+  words = items("Oak St Street Saint Road Service Allée Mt Mount N North East NE", ' ')
   no_box_line =
     Country(tangled_tables(), [[:house_number, :street, :unit], [:city, :region, :postal_code]])
   code_first = Country(tangled_tables(), [[:house_number, :street], [:box], [:postal_code, :city]])
 
   for country in [usa(), no_box_line, code_first] {
     start = one_of(["12 Elm", "Apt 4, 12 Elm", "Box 7, 12 Elm"], edit rng)
-    name = List.filled_by(rng.below(6), _ => words[rng.below(words.size)])
+    name = some_of(words, 5, edit rng)
     key = country.tidy("{start} {name.join(" ")} 01970").key
     for at in 0..=name.size {
       expect country.tidy("{start} {name[..at].join(" ")}, {name[at..].join(" ")} 01970").key == key

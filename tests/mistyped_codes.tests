@@ -2,8 +2,9 @@ import postal { Country }
 import random
 
 import ./helpers/answers { doubt_sentences, doubted, labeled, mailed }
+import ./helpers/choices { one_of }
 import ./helpers/countries { ambiguous_cities_tables, ambiguous_cities_usa, usa }
-import ./helpers/whole_addresses { drawn_address, one_of, typed_somehow }
+import ./helpers/us_forms { drawn_address, typed_somehow }
 
 test "a code that has lost its zero keeps its city and region" {
   country = ambiguous_cities_usa()

@@ -1,8 +1,8 @@
 import random
 
 import ./helpers/answers { mailed, mailed_in_usa }
+import ./helpers/choices { one_of }
 import ./helpers/countries { ambiguous_cities_usa, spain, usa }
-import ./helpers/whole_addresses { one_of }
 
 test mailed_in_usa {
   "12 Elm Street Salem"          => "12 ELM ST / SALEM"

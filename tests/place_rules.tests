@@ -6,10 +6,10 @@ import unicode
 
 import ./helpers/answers { outcome, printed_as }
 import ./helpers/builders { in_us_order, place }
+import ./helpers/choices { one_of, with_some_commas }
 import ./helpers/countries { real_size_usa }
 import ./helpers/places { germany_with, us_places, us_tables_with_places, usa_with }
 import ./helpers/real_size_tables { real_size_tables }
-import ./helpers/whole_addresses { one_of }
 
 // These names hold types, directions, prefixes, unit words and regions. Each has its own code.
 fn hard_places() -> List<Place> {
@@ -141,7 +141,7 @@ const jumbled: List<List<Text>> = [
 fn jumble(edit rng: random.Rng) -> Text {
   var parts = jumbled.map(choices => one_of(choices, edit rng))
   if rng.below(4) == 0 { parts.swap(rng.below(parts.size), rng.below(parts.size)) }
-  parts.map(part => part + one_of([" ", " ", ", "], edit rng)).join("")
+  with_some_commas(parts, edit rng, one_in: 3)
 }
 
 fn typed_as(address: Address, label: Label) -> Text {

@@ -3,7 +3,7 @@ import random
 
 import ./abroad { all_abroad }
 import ./helpers/countries { ambiguous_cities_usa, spain, unambiguous_usa }
-import ./helpers/whole_addresses { drawn_address, typed_somehow }
+import ./helpers/us_forms { drawn_address, typed_somehow }
 
 test "bars, bullets, and middle dots or slashes between spaces separate parts" {
   address = unambiguous_usa().tidy(

@@ -5,8 +5,8 @@ import random
 
 import ./helpers/answers { outcome }
 import ./helpers/builders { in_us_order, place, rows }
+import ./helpers/choices { one_of, with_some_commas }
 import ./helpers/countries { box_and_flat_tables, box_and_flat_usa }
-import ./helpers/whole_addresses { one_of }
 
 test "more spellings don't spoil addresses that don't use them" {
   var tables = box_and_flat_tables()
@@ -50,7 +50,8 @@ const jumbled: List<List<Text>> = [
 
 fn expect_same_answers(a: Country, b: Country, edit rng: random.Rng) {
   for _ in 0..15 {
-    typed = jumbled.map(part => one_of(part, edit rng) + one_of([" ", ", "], edit rng)).join("")
+    parts = jumbled.map(choices => one_of(choices, edit rng))
+    typed = with_some_commas(parts, edit rng)
     expect (typed, a.tidy(typed)) == (typed, b.tidy(typed))
   }
 }

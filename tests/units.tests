@@ -2,7 +2,8 @@ import postal { Country, Tables }
 import random
 
 import ./helpers/answers { labeled, mailed }
-import ./helpers/builders { in_german_order }
+import ./helpers/builders { in_german_order, items }
+import ./helpers/choices { some_of }
 import ./helpers/countries { britain, real_size_usa, spain, usa }
 import ./helpers/real_size_tables { real_size_tables }
 
@@ -80,9 +81,9 @@ fn is_listed(rows: [List<Text>], phrase: Str) -> Bool {
 test "a unit or a box loses only a sign that stands before its number" (seed: u64) {
   var rng = random.new(seed)
   (country, tables) = (real_size_usa(), real_size_tables())
-  words = "Apt;Floor;Rear;PO Box;No;No.;#;4;2nd;B;PH;Salem;,".split(';').list()
+  words = items("Apt;Floor;Rear;PO Box;No;No.;#;4;2nd;B;PH;Salem;,", ';')
   for _ in 0..40 {
-    jumble = List.filled_by(rng.below(6), _ => words[rng.below(words.size)])
+    jumble = some_of(words, 5, edit rng)
     address = country.tidy("12 Elm St {jumble.join(" ")}")
     for at, word in address.words {
       typed = word.typed.join(" ")

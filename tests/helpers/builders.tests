@@ -2,15 +2,17 @@
 
 import postal { Country, Place, Tables }
 
-// Semicolons part the rows, and commas part a row's spellings.
-pub fn rows(text: Str) -> List<List<Text>> {
-  text.split(';').map(row => row.split(',').map(spelling => copy spelling.trim()))
+pub fn items(list: Str, separator: Ascii) -> List<Text> {
+  list.split(separator).map(item => copy item.trim())
 }
+
+// Semicolons part the rows, and commas part a row's spellings.
+pub fn rows(text: Str) -> List<List<Text>> { items(text, ';').map(row => items(row, ',')) }
 
 // `spellings` has the standard name first. Commas part the items of each list.
 pub fn place(spellings: Str, region: Text?, codes: Str) -> Place {
-  names = rows(spellings)[0]
-  postal_codes = rows(codes)[0].filter(code => code != "")
+  names = items(spellings, ',')
+  postal_codes = items(codes, ',').filter(code => code != "")
   Place { city: names[0], other_spellings: names[1..], region, postal_codes }
 }
 

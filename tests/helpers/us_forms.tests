@@ -2,6 +2,8 @@
 
 import random
 
+import ./choices { one_of }
+
 // Each choice lists the ways to type one thing. No street here is named after a direction.
 const houses: List<Text> = ["12", "012", "1600", "12345"]
 
@@ -38,8 +40,6 @@ const codes: List<Text> = ["01970", "01970-1234|019701234"]
 
 // An address has one choice from each of these, in this order.
 pub const parts: List<List<Text>> = [houses, streets, units, cities, regions, codes]
-
-pub fn one_of(choices: [Text], edit rng: random.Rng) -> Text { choices[rng.below(choices.size)] }
 
 pub fn drawn_address(edit rng: random.Rng) -> List<Text> {
   parts.map(part => one_of(part, edit rng))
