@@ -211,7 +211,7 @@ test "typing the country's name doesn't change an address's key" (seed: u64) {
 
       // It may come last, or between a region and a final postal code.
       at = drawn.parts.size - if name == "Canada" { rng.below(2) } else { 0 }
-      drawn.parts.insert(at, DrawnPart { standard: name, typed: name, line: 9 })
+      drawn.parts.insert(at, DrawnPart { spellings: [name], line: 9 })
       address = abroad.country.tidy(drawn.typed([" "], [" ", ", "], edit rng))
       expect address.key == key and not address.doubts.has(:left_as_typed)
     }

@@ -5,7 +5,7 @@ import unicode
 import ./helpers/builders { items }
 import ./helpers/choices { one_of, some_of }
 import ./helpers/countries { ambiguous_cities_usa, france, spain, usa }
-import ./helpers/us_forms { drawn_address, parts, typed_somehow }
+import ./helpers/us_forms { ambiguous_cities_form, typed_somehow }
 
 fn is_same(a: Str, b: Str) -> Bool { usa().tidy(a).key == usa().tidy(b).key }
 
@@ -136,13 +136,13 @@ test "a street that may be named after a direction keeps its key or brings a dou
 
 test "two whole addresses share a key just when they're the same address" (seed: u64) {
   var rng = random.new(seed)
-  country = ambiguous_cities_usa()
+  (country, form) = (ambiguous_cities_usa(), ambiguous_cities_form())
   for _ in 0..5 {
-    address = drawn_address(edit rng)
+    address = form.draw(edit rng)
     key = country.tidy(typed_somehow(address, edit rng)).key
-    for at, choices in parts {
+    for at, part in form.draw(edit rng).parts {
       var other = copy address
-      other[at] = one_of(choices, edit rng)
+      other.parts[at] = part
       expect (country.tidy(typed_somehow(other, edit rng)).key == key) == (other == address)
     }
   }

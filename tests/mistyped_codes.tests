@@ -4,7 +4,8 @@ import random
 import ./helpers/answers { doubt_sentences, doubted, labeled, mailed }
 import ./helpers/choices { one_of }
 import ./helpers/countries { ambiguous_cities_tables, ambiguous_cities_usa, usa }
-import ./helpers/us_forms { drawn_address, typed_somehow }
+import ./helpers/forms { Form }
+import ./helpers/us_forms { ambiguous_cities_form, typed_somehow }
 
 test "a code that has lost its zero keeps its city and region" {
   country = ambiguous_cities_usa()
@@ -66,10 +67,10 @@ test "a mistyped code is only read where the line order puts it just after the r
 
 test "a mistyped code after a region is read as a valid one would be, and reported" (seed: u64) {
   var rng = random.new(seed)
+  form = Form { lines: ambiguous_cities_form().lines[..4] + [["_; _ USA; _, USA"]] }
   for country in [ambiguous_cities_usa(), usa()] {
     for _ in 0..10 {
-      parts = drawn_address(edit rng)[..5] + ["_{one_of(["", " USA", ", USA"], edit rng)}"]
-      typed = typed_somehow(parts, edit rng)
+      typed = typed_somehow(form.draw(edit rng), edit rng)
       code = one_of(["1970", "0042", "019700", "1970-1234", "01970-123", "0197012345"], edit rng)
       valid = country.tidy(typed.replace("_", "99999"))
       mistyped = country.tidy(typed.replace("_", code))

@@ -3,7 +3,7 @@ import random
 
 import ./abroad { all_abroad }
 import ./helpers/countries { ambiguous_cities_usa, spain, unambiguous_usa }
-import ./helpers/us_forms { drawn_address, typed_somehow }
+import ./helpers/us_forms { ambiguous_cities_form, typed_somehow }
 
 test "bars, bullets, and middle dots or slashes between spaces separate parts" {
   address = unambiguous_usa().tidy(
@@ -35,7 +35,8 @@ test first_line {
 test "an address reads the same with other separators in place of its commas" (seed: u64) {
   var rng = random.new(seed)
   var samples = List<(Country, Text)>()
-  samples.push((ambiguous_cities_usa(), typed_somehow(drawn_address(edit rng), edit rng)))
+  drawn = ambiguous_cities_form().draw(edit rng)
+  samples.push((ambiguous_cities_usa(), typed_somehow(drawn, edit rng)))
   for abroad in all_abroad() {
     samples.push((abroad.country, abroad.form.draw(edit rng).typed([" ", ", "], [", "], edit rng)))
   }

@@ -1,56 +1,47 @@
-// Draws ordinary whole addresses for the realistic tables, and types them as people might.
+// The US addresses that several files draw.
 
 import random
 
-import ./choices { one_of }
+import ./forms { Drawn, Form }
 
-// Each choice lists the ways to type one thing. No street here is named after a direction.
-const houses: List<Text> = ["12", "012", "1600", "12345"]
+// Ordinary whole addresses for ambiguous_cities_usa(). No street here is named after a direction.
+// Each later part has a line of its own, so that it may get a comma where the street gets none.
+pub fn ambiguous_cities_form() -> Form {
+  street = """
+    OAK ST|Oak Street; MAPLE GROVE ST|Maple Grove Street; MAPLE GROVE RD|Maple Grove Road;
+    MAPLE RD N|Maple Road North; MAPLE RD NE|Maple Rd North East; N MAPLE RD|North Maple Road;
+    LAKE VIEW PKWY|Lake View Parkway; OLD ST CHARLES RD|Old Saint Charles Road;
+    COUNTY RD 66|County Road 66; BROADWAY; N MAIN|North Main
+    """
 
-const streets: List<Text> = [
-  "Oak St|Oak Street",
-  "Maple Grove St|Maple Grove Street",
-  "Maple Grove Rd|Maple Grove Road",
-  "Maple Rd N|Maple Road North",
-  "Maple Rd NE|Maple Rd North East",
-  "N Maple Rd|North Maple Road",
-  "Lake View Pkwy|Lake View Parkway",
-  "Old St Charles Rd|Old Saint Charles Road",
-  "County Road 66",
-  "Broadway",
-  "N Main|North Main",
-]
+  city = """
+    SALEM; LAKE FOREST; MOUNTAIN VIEW|Mtn View; SALT LAKE CITY; SAINT LOUIS|St. Louis;
+    EAST SAINT LOUIS|East St Louis|E. Saint Louis; LAS VEGAS; NORTH LAS VEGAS|N. Las Vegas;
+    NORTH EAST|Northeast|N. East
+    """
 
-const units: List<Text> = ["", "Apt 4|Apartment #4", "Apt B", "Fl 2|Floor 2"]
-
-const cities: List<Text> = [
-  "Salem",
-  "Lake Forest",
-  "Mountain View|Mtn View",
-  "Salt Lake City",
-  "St. Louis|Saint Louis",
-  "East St Louis|E. Saint Louis",
-  "Las Vegas",
-  "N. Las Vegas|North Las Vegas",
-  "North East|Northeast|N. East",
-]
-
-const regions: List<Text> = ["IL", "CT", "FL", "MA|Massachusetts"]
-const codes: List<Text> = ["01970", "01970-1234|019701234"]
-
-// An address has one choice from each of these, in this order.
-pub const parts: List<List<Text>> = [houses, streets, units, cities, regions, codes]
-
-pub fn drawn_address(edit rng: random.Rng) -> List<Text> {
-  parts.map(part => one_of(part, edit rng))
+  Form {
+    lines: [
+      ["12; 012; 1600; 12345", street],
+      ["; APT 4|Apartment #4; APT B; FL 2|Floor 2"],
+      [city],
+      ["IL; CT; FL; MA|Massachusetts"],
+      ["01970; 01970-1234|019701234"],
+    ],
+  }
 }
 
-// Uses any of the spellings, with or without each comma, and sometimes puts the unit first.
-pub fn typed_somehow(address: [Text], edit rng: random.Rng) -> Text {
-  spelled = address.map(choice => one_of(choice.split('|').map(way => copy way), edit rng))
-  [house, street, unit, city, region, code] = spelled else panic("an address has six parts")
+// The parts begin with a house number, a street and a unit.
+pub fn with_unit_sometimes_first(take drawn: Drawn, edit rng: random.Rng) -> Drawn {
+  if rng.below(3) == 0 {
+    unit = drawn.parts.remove(2)
+    drawn.parts.insert(0, unit)
+  }
 
-  line = "{house} {street}"
-  delivery = if rng.below(3) == 0 { [unit, line] } else { [line, unit] }
-  (delivery[..] + [city, region]).map(text => text + one_of([" ", ", "], edit rng)).join("") + code
+  drawn
+}
+
+// Types an address on one line, with or without each comma.
+pub fn typed_somehow(drawn: Drawn, edit rng: random.Rng) -> Text {
+  with_unit_sometimes_first(drawn, edit rng).typed([" "], [" ", ", "], edit rng)
 }
