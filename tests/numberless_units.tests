@@ -88,3 +88,28 @@ test "the only number is the house's if Rear comes first, and a unit's if Rear f
 test "a box may have such units too" {
   expect labeled(real_size_usa(), "PO Box 7 Rear #4, Salem MA 01970", :unit_number) == "4"
 }
+
+test "a unit with no number may follow a direction or a road's number" {
+  street = each("Lake Shore Dr W", "County Rd 66", "Hwy 66 W")
+  address = real_size_usa().tidy("12 {street}{each(", Bsmt", " Basement")}, Chicago IL 60606")
+
+  expect address.text == "12 {street.upper_ascii()} BSMT\nCHICAGO IL 60606"
+  expect address.doubts == real_size_usa().tidy("12 {street}, Chicago IL 60606").doubts
+}
+
+test "a unit with no number may follow a street that a comma parts from its number" {
+  expect real_size_usa().tidy("12B, Main Street Basement, Chicago, IL 60606").text
+    == "12B MAIN ST BSMT\nCHICAGO IL 60606"
+}
+
+test "a unit with no number may follow another unit" {
+  expect real_size_usa().tidy("12 Main St, Apt 4{each(" ", ", ")}Rear, Chicago IL 60606").text
+    == "12 MAIN ST APT 4 REAR\nCHICAGO IL 60606"
+}
+
+test "a unit with no number may come before another unit, or after a numbered street" {
+  expect real_size_usa().tidy("12 Lake Rd, Rear, Apt 4, Chicago IL 60606").text
+    == "12 LAKE RD REAR APT 4\nCHICAGO IL 60606"
+  expect real_size_usa().tidy("12 E 5th, Upper, Chicago IL 60606").text
+    == "12 E 5TH UPPR\nCHICAGO IL 60606"
+}

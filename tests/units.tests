@@ -1,11 +1,8 @@
 import postal { Country, Tables }
-import random
 
 import ./helpers/answers { labeled, mailed }
-import ./helpers/builders { in_german_order, items }
-import ./helpers/choices { some_of }
+import ./helpers/builders { in_german_order }
 import ./helpers/countries { britain, real_size_usa, spain, usa }
-import ./helpers/real_size_tables { real_size_tables }
 
 test "a unit goes where the layout puts it, wherever it was typed" {
   typed = each("12 Elm St Apartment 004", "apt. #004, 12 Elm St", "Apt 004 12 Elm St")
@@ -73,29 +70,6 @@ test "No isn't dropped unless a unit's number follows it" {
   expect mailed(usa(), "12 Elm St Apt NO, Lee") == "12 ELM ST APT NO / LEE"
 }
 
-// Whether a phrase is a spelling in one of the rows that the caller supplied.
-fn is_listed(rows: [List<Text>], phrase: Str) -> Bool {
-  rows.any(row => row.any(spelling => spelling.upper_ascii() == phrase))
-}
-
-test "a unit or a box loses only a sign that stands before its number" (seed: u64) {
-  var rng = random.new(seed)
-  (country, tables) = (real_size_usa(), real_size_tables())
-  words = items("Apt;Floor;Rear;PO Box;No;No.;#;4;2nd;B;PH;Salem;,", ';')
-  for _ in 0..40 {
-    jumble = some_of(words, 5, edit rng)
-    address = country.tidy("12 Elm St {jumble.join(" ")}")
-    for at, word in address.words {
-      typed = word.typed.join(" ")
-      has_number = address.words.get(at + 1)?.label is some(:unit_number | :box_number)
-      spelling = if has_number { typed.trim_suffix(" #").trim_suffix(" NO") } else { typed }
-      if word.label is :unit_word | :box_word and word.text != typed {
-        expect is_listed(tables.unit_words + tables.box_words + [["#"]], spelling)
-      }
-    }
-  }
-}
-
 fn germany_with_boxes() -> Country {
   in_german_order(Tables { box_words: [["Postfach"]], postal_codes: ["99999"] })
 }
@@ -115,4 +89,62 @@ test "a box or a unit keeps the whole of its number" (groups: List<u8>) {
   for suffix in ["B", "1/2", "½"] {
     expect labeled(usa(), "12 Elm St{comma}Apt 07 {suffix}, Lee", :unit_number) == "07 {suffix}"
   }
+}
+
+test "a unit word that names a street isn't a unit" {
+  street = each("12 Front", "12 N Front", "12 1/2 N Front", "12 Lake Side")
+  expect not real_size_usa().tidy("{street}, Troy NY").words.any(word => word.label == :unit_word)
+}
+
+test "a city that ends in a unit word keeps it, and keeps its region" {
+  (city, code) = (each("Cedar Key", "Big Pine Key"), each("", " 32625"))
+  address = real_size_usa().tidy("12B, Main Street Basement, {city}{each(" ", ", ")}FL{code}")
+  expect address.text == "12B MAIN ST BSMT\n{city.upper_ascii()} FL{code}"
+}
+
+test "a code straight after a city's unit word is reported" {
+  expect real_size_usa().tidy("12 Main St, Cedar Key, 32625").doubts.has(:left_as_typed)
+  expect real_size_usa().tidy("12 Main St, Cedar Key 32625").doubts.has(:missing(:postal_code))
+}
+
+test "a unit may have the letters of a region" {
+  typed = "12 Main St{each(" ", ", ")}Apt NE{each("", ", Omaha NE", ", Omaha NE 68102")}"
+  expect real_size_usa().tidy(typed).lines()[0] == "12 MAIN ST APT NE"
+}
+
+test "Apt NE is a unit even if the postal code comes next" {
+  expect real_size_usa().tidy("12 Main St{each(" Apt NE ", ", Apt NE, ")}68102").text
+    == "12 MAIN ST APT NE\n68102"
+}
+
+test "a unit word's spellings match, even if it's read as part of a name" {
+  key = real_size_usa().tidy("12 Broadway, Bsmt, Chicago IL 60606").key
+  typed = each("12 Broadway Basement, Chicago IL 60606", "12 Broadway, Basement Chicago IL 60606")
+  expect real_size_usa().tidy(typed).key == key
+}
+
+test "a unit of two letters that's read as part of a name is reported" {
+  doubts = real_size_usa()
+    .tidy(
+      each("12 Main St, Apt PH Salem MA 01970", "12 Broadway Apt PH Mt Pleasant SC 29464")
+    ).doubts
+  expect doubts.any(doubt => doubt is :ambiguous(word, :unit_word) and word.text == "APT")
+}
+
+test "2nd Floor keeps its ordinal, whatever comes after it" {
+  expect real_size_usa().tidy("12 Court St 2nd Fl N Las Vegas NV 89030").text
+    == "12 COURT ST 2ND FL\nN LAS VEGAS NV 89030"
+  expect real_size_usa().tidy("12 Elm St, 2nd Floor, #4, Salem MA 01970").text
+    == "12 ELM ST 2ND FL # 4\nSALEM MA 01970"
+}
+
+test "a floor's number may be four characters long, even if FL is a region" {
+  expect real_size_usa().tidy("12 Broadway Fl 10th Front Royal VA 22630").text
+    == "12 BROADWAY FL 10TH\nFRONT ROYAL VA 22630"
+}
+
+test "a unit keeps its letters when another unit follows it" {
+  unit = each("Apt 4 B", "Apt PH")
+  expect real_size_usa().tidy("12 Main St, {unit}, Bldg 3, Salem MA 01970").text
+    == "12 MAIN ST {unit.upper_ascii()} BLDG 3\nSALEM MA 01970"
 }

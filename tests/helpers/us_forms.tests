@@ -45,3 +45,52 @@ pub fn with_unit_sometimes_first(take drawn: Drawn, edit rng: random.Rng) -> Dra
 pub fn typed_somehow(drawn: Drawn, edit rng: random.Rng) -> Text {
   with_unit_sometimes_first(drawn, edit rng).typed([" "], [" ", ", "], edit rng)
 }
+
+// The choices from here on are for real_size_usa().
+pub const us_houses = "12; 012; 120; 12345; 12B; 12 1/2"
+
+pub const us_streets = """
+  MAIN ST|Main Street; LAKE SHORE DR W|Lake Shore Drive West; PARK AVE S|Park Avenue South;
+  N LAKE SHORE DR|North Lake Shore Drive; WALL ST|Wall Street; UNION SQ|Union Square;
+  SPRING GARDEN ST|Spring Garden Street; PINE RIDGE RD NE|Pine Ridge Road North East;
+  MILL CREEK CT|Mill Creek Court; MOUNT VERNON AVE|Mt Vernon Avenue; W 42ND ST|West 42nd Street;
+  SAINT CHARLES AVE|St. Charles Avenue; S FRONT ST|South Front Street; OCEAN FRONT WALK;
+  LOWER RIVER RD|Lower River Road; OLD OFFICE PARK RD|Old Office Park Road; AVE B|Avenue B;
+  COUNTY RD 66|County Road 66; HWY 66 W|Highway 66 West; K ST NW|K Street N.W.;
+  PENNSYLVANIA AVE NW|Pennsylvania Avenue Northwest; CENTRAL PARK W|Central Park West;
+  FRANCIS SCOTT KEY HWY|Francis Scott Key Highway
+  """
+
+// These have no type at the end to show where they stop.
+pub const us_open_streets = """
+  BROADWAY; N BROADWAY|North Broadway; BROADWAY E|Broadway East; EL CAMINO REAL;
+  AVE OF THE AMERICAS|Avenue of the Americas
+  """
+
+pub const us_numbered_units = """
+  ; APT 04|Apartment #04; APT 40; BLDG 3 APT 4|Building 3, Apt 4; BLDG 4 APT 3; STE 200|Suite 200;
+  FL 2|Floor 2; 2ND FL|2nd Floor; UNIT B; APT E; # 7; TRLR 5|Trailer 5
+  """
+
+pub const us_bare_units = """
+  BSMT|Basement; REAR; FRNT|Front; PH|Penthouse; UPPR|Upper; APT 4 REAR|Apt 4, Rear;
+  2ND FL FRNT|2nd Floor Front|2nd Floor, Front
+  """
+
+pub const us_cities = """
+  CHICAGO; LAKE FOREST; SALT LAKE CITY; FORT WORTH|Ft. Worth; MOUNT PLEASANT|Mt Pleasant; KEY WEST;
+  SAINT LOUIS|St. Louis; GRAND RAPIDS; COLORADO SPRINGS; NEW YORK; WASHINGTON; KANSAS CITY; UNION;
+  WEST PALM BEACH; PORT SAINT LUCIE|Port St Lucie; FRONT ROYAL; UPPER DARBY; FALLS CHURCH;
+  BOWLING GREEN; NORTH LAS VEGAS; WINSTON-SALEM; CEDAR KEY; NARRAGANSETT PIER
+  """
+
+pub const us_states = """
+  IL|Illinois; CT|Connecticut; FL|Florida; KY|Kentucky; MT|Montana; NE|Nebraska; NY|New York;
+  NC|North Carolina; RI|Rhode Island; WV|West Virginia
+  """
+
+pub const us_codes = "60606; 06066; 01970-1234|019701234"
+
+pub fn real_size_form(street: Str, unit: Str) -> Form {
+  Form { lines: [[us_houses, street, unit], [us_cities, us_states, us_codes]] }
+}
