@@ -18,7 +18,7 @@ pub data Piece { part: Part?, words: List<Word>, starts_segment: Bool = true }
 
 pub fn Piece.tokens(self) -> List<Text> { @words.flat_map(word => word.typed) }
 
-// Whether it came from the table of places, with nothing typed for it.
+// Whether it came from the table of slots, with nothing typed for it.
 pub fn Piece.is_added(self) -> Bool { @words.all(word => word.typed.is_empty()) }
 
 pub spec fn words_in(pieces: [Piece]) -> [Word] { pieces.flat_map(piece => piece.words) }
@@ -55,42 +55,43 @@ pub LayoutError is Shown {
 // An address can't be read without knowing the order of these.
 const required_parts: List<Part> = [:house_number, :street, :city]
 
-// `inserted` is 0 on one of the layout's own lines, and orders the lines that are added below it.
-type Place { line: Int, inserted: Int = 0, column: Int = 0 }
+// Where a piece is printed. `inserted` is 0 on one of the layout's own lines, and orders the lines
+// that are added below it.
+type Slot { line: Int, inserted: Int = 0, column: Int = 0 }
 
-Place is Ordered
+Slot is Ordered
 
-pub type Layout { places: Map<Part, Place> }
+pub type Layout { slots: Map<Part, Slot> }
 
 pub fn Layout.new(lines: [List<Part>]) -> Layout fails LayoutError {
   claim if succeeds {
     every line, parts in lines {
-      every column, part in parts { result.places.get(part) == Place { line, column } }
+      every column, part in parts { result.slots.get(part) == Slot { line, column } }
     }
   }
 
-  var places = Map<Part, Place>()
+  var slots = Map<Part, Slot>()
   for line, parts in lines {
     for column, part in parts {
-      if places.has(part) { fail :repeated_part(part) }
-      places[part] = Place { line, column }
+      if slots.has(part) { fail :repeated_part(part) }
+      slots[part] = Slot { line, column }
     }
   }
 
   for part in required_parts {
-    if not places.has(part) { fail :missing_part(part) }
+    if not slots.has(part) { fail :missing_part(part) }
   }
 
-  Layout { places }
+  Layout { slots }
 }
 
-pub fn Layout.has(self, part: Part) -> Bool { @places.has(part) }
+pub fn Layout.has(self, part: Part) -> Bool { @slots.has(part) }
 
 // A part that the layout leaves out counts as coming after all those that it has.
 pub fn Layout.is_before(self, first: Part, second: Part) -> Bool {
-  place = @places.get(first) else return false
-  other = @places.get(second) else return true
-  place < other
+  slot = @slots.get(first) else return false
+  other = @slots.get(second) else return true
+  slot < other
 }
 
 // Whether `second` is the next part after `first`, on the same line or on a later one.
@@ -128,67 +129,71 @@ spec fn pieces_of(part: Part, pieces: [Piece]) -> [Piece] {
 
 pub spec fn pieces_on(lines: [List<Piece>]) -> [Piece] { lines.flat_map(line => line) }
 
-type PlacedPiece { place: Place, typed_at: Int, piece: Piece }
+type SlottedPiece { slot: Slot, typed_at: Int, piece: Piece }
 
-// Sorts the pieces by their places. A piece that has no place in the layout gets a line of its own,
+// Sorts the pieces by their slots. A piece that has no slot in the layout gets a line of its own,
 // below the piece that was typed before it.
-fn Layout.placed(self, pieces: [Piece]) -> List<PlacedPiece> {
-  claim @is_mailing_order(unplaced(result), pieces)
+fn Layout.slotted(self, pieces: [Piece]) -> List<SlottedPiece> {
+  claim @is_mailing_order(without_slots(result), pieces)
 
-  var placed = List<PlacedPiece>(), line = -1
+  var slotted = List<SlottedPiece>(), line = -1
   for at, piece in pieces {
-    invariant identical(unplaced(placed), pieces[..at])
+    invariant identical(without_slots(slotted), pieces[..at])
 
-    place = @place_of(piece) else Place { line, inserted: at + 1 }
-    placed.push(PlacedPiece { place, typed_at: at, piece })
-    line = place.line
+    slot = @slot_of(piece) else Slot { line, inserted: at + 1 }
+    slotted.push(SlottedPiece { slot, typed_at: at, piece })
+    line = slot.line
   }
 
-  spec unsorted = placed
-  placed.sort_by(each => (each.place, each.typed_at))
-  proof sorting_gives_mailing_order(self, placed, unsorted)
-  placed
+  spec unsorted = slotted
+  slotted.sort_by(each => (each.slot, each.typed_at))
+  proof sorting_gives_mailing_order(self, slotted, unsorted)
+  slotted
 }
 
 // Returns the pieces on each mailing line.
 pub fn Layout.arrange(self, pieces: [Piece]) -> List<List<Piece>> {
   claim @is_mailing_order(pieces_on(result), pieces)
 
-  placed = @placed(pieces)
-  lines = placed.chunks_by(piece => (piece.place.line, piece.place.inserted))
+  slotted = @slotted(pieces)
+  lines = slotted.chunks_by(piece => (piece.slot.line, piece.slot.inserted))
   var arranged = List<List<Piece>>()
   for at, on_line in lines {
-    invariant identical(pieces_on(arranged), unplaced(lines[..at].flat_map(each => each)))
+    invariant identical(pieces_on(arranged), without_slots(lines[..at].flat_map(each => each)))
 
     arranged.push(on_line.map(each => each.piece))
   }
 
-  prove identical(lines.flat_map(each => each), placed)
+  prove identical(lines.flat_map(each => each), slotted)
   arranged
 }
 
-fn Layout.place_of(self, piece: Piece) -> Place? { @places.get(try piece.part) }
+fn Layout.slot_of(self, piece: Piece) -> Slot? { @slots.get(try piece.part) }
 
-spec fn unplaced(placed: [PlacedPiece]) -> [Piece] { placed.map(each => each.piece) }
+spec fn without_slots(slotted: [SlottedPiece]) -> [Piece] { slotted.map(each => each.piece) }
 
-spec fn Layout.fits(self, each: PlacedPiece) -> Bool {
-  if @place_of(each.piece) is some(place) { each.place == place } else { true }
+spec fn Layout.is_in_own_slot(self, each: SlottedPiece) -> Bool {
+  if @slot_of(each.piece) is some(slot) { each.slot == slot } else { true }
 }
 
-spec fn goes_before(a: PlacedPiece, b: PlacedPiece) -> Bool {
-  (a.place, a.typed_at) < (b.place, b.typed_at)
+spec fn goes_before(a: SlottedPiece, b: SlottedPiece) -> Bool {
+  (a.slot, a.typed_at) < (b.slot, b.typed_at)
 }
 
-proof fn sorting_gives_mailing_order(layout: Layout, sorted: [PlacedPiece], typed: [PlacedPiece]) {
+proof fn sorting_gives_mailing_order(
+  layout: Layout,
+  sorted: [SlottedPiece],
+  typed: [SlottedPiece],
+) {
   require is_permutation(sorted, typed), sorted.sorted(goes_before)
   require every i in 0..typed.size { typed[i].typed_at == i }
-  require every each in typed { layout.fits(each) }
-  claim layout.is_mailing_order(unplaced(sorted), unplaced(typed))
+  require every each in typed { layout.is_in_own_slot(each) }
+  claim layout.is_mailing_order(without_slots(sorted), without_slots(typed))
 
   permutation_map(sorted, typed, each => each.piece)
   prove every part: Part {
     if layout.has(part) {
-      identical(pieces_of(part, unplaced(sorted)), pieces_of(part, unplaced(typed)))
+      identical(pieces_of(part, without_slots(sorted)), pieces_of(part, without_slots(typed)))
     }
   } by {
     sorting_keeps_typed_order(layout, sorted, typed, part)
@@ -197,14 +202,14 @@ proof fn sorting_gives_mailing_order(layout: Layout, sorted: [PlacedPiece], type
 
 proof fn sorting_keeps_typed_order(
   layout: Layout,
-  sorted: [PlacedPiece],
-  typed: [PlacedPiece],
+  sorted: [SlottedPiece],
+  typed: [SlottedPiece],
   part: Part,
 ) {
   require is_permutation(sorted, typed), sorted.sorted(goes_before), layout.has(part)
   require every i in 0..typed.size { typed[i].typed_at == i }
-  require every each in typed { layout.fits(each) }
-  claim identical(pieces_of(part, unplaced(sorted)), pieces_of(part, unplaced(typed)))
+  require every each in typed { layout.is_in_own_slot(each) }
+  claim identical(pieces_of(part, without_slots(sorted)), pieces_of(part, without_slots(typed)))
 
   a = sorted.filter(each => each.piece.part == part)
   b = typed.filter(each => each.piece.part == part)
@@ -212,8 +217,8 @@ proof fn sorting_keeps_typed_order(
   // Both lists are sorted, and one is a permutation of the other, so they're equal.
   prove a.sorted(goes_before)
   prove every i in 1..b.size { b[i - 1].typed_at < b[i].typed_at }
-  prove every each in b { layout.places.get(part) == each.place }
+  prove every each in b { layout.slots.get(part) == each.slot }
   permutation_sorted(a, b, goes_before)
-  prove identical(pieces_of(part, unplaced(sorted)), unplaced(a))
-  prove identical(pieces_of(part, unplaced(typed)), unplaced(b))
+  prove identical(pieces_of(part, without_slots(sorted)), without_slots(a))
+  prove identical(pieces_of(part, without_slots(typed)), without_slots(b))
 }

@@ -99,9 +99,9 @@ test "a line that isn't recognized leaves the city, region and code alone" (seed
     flat = one_of(["4", "4B", "4 B", "2º B"], edit rng)
     note = one_of(["Florida", "Puerto Rico", "OK", "ask for Virginia", "thanks"], edit rng)
 
-    for place in [whole, "NEW YORK 10001", "WASHINGTON 20001"] {
-      address = country.tidy("{street}, {flat}, {place}")
-      expect locality_of(address) == locality_of(country.tidy("{street}, {place}"))
+    for locality in [whole, "NEW YORK 10001", "WASHINGTON 20001"] {
+      address = country.tidy("{street}, {flat}, {locality}")
+      expect locality_of(address) == locality_of(country.tidy("{street}, {locality}"))
       expect address.doubts.has(:unrecognized(unicode.upper(flat)))
     }
 

@@ -52,10 +52,11 @@ test "two streets share a key just when they have one name and one type, joined 
 
 test "a joined type matches wherever its word is taken to stand" {
   country = in_us_order(overlapping_tables())
-  place = each("5 _, Berlin", "5 Elm Pl, _", "5 Elm, Am _", "_, 5 Elm Pl, Berlin", "5 Nordweg, _")
-  key = country.tidy("{place.replace("_", "Bergstraße")} 10115").key
+  template =
+    each("5 _, Berlin", "5 Elm Pl, _", "5 Elm, Am _", "_, 5 Elm Pl, Berlin", "5 Nordweg, _")
+  key = country.tidy("{template.replace("_", "Bergstraße")} 10115").key
   for comma in [",", ""] {
-    expect country.tidy("{place.replace("_", "Bergstr.").replace(",", comma)} 10115").key == key
+    expect country.tidy("{template.replace("_", "Bergstr.").replace(",", comma)} 10115").key == key
   }
 }
 

@@ -89,8 +89,8 @@ test "digits that were typed apart are never run together" {
   country = usa()
   marks = " -–—#.:/'’\"(,".char_list().map(c => "{c}")
   for gap in marks + marks.flat_map(a => marks.map(b => a + b)) + ["---", " - ", "-#-"] {
-    for place in ["_ Main St", "7 Main St Apt _", "7 Hwy _", "PO Box _", "Gate _, 7 Main St"] {
-      typed = "{place.replace("_", "12{gap}14")}, Troy"
+    for template in ["_ Main St", "7 Main St Apt _", "7 Hwy _", "PO Box _", "Gate _, 7 Main St"] {
+      typed = "{template.replace("_", "12{gap}14")}, Troy"
       address = country.tidy(typed)
       expect digit_groups(address.text) == digit_groups(typed)
       expect digit_groups(address.key) == digit_groups(typed)

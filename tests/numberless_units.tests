@@ -31,7 +31,7 @@ test mailed_unit {
 test "a word that needs no number is a whole unit before the next, wherever they stand" {
   country = real_size_usa()
   (word, standard) = each(("Rear", "REAR"), ("Basement", "BSMT"), ("Uppr.", "UPPR"), ("PH", "PH"))
-  place = each(
+  template = each(
     "12 Main St _, Salem MA 01970",
     "12 Main St _ Salem MA 01970",
     "12 Main St, _, Salem MA 01970",
@@ -45,12 +45,12 @@ test "a word that needs no number is a whole unit before the next, wherever they
   )
 
   for next in ["#4", "# 04B", "#B", "2nd Floor", "10th Fl"] {
-    address = country.tidy(place.replace("_", "{word} {next}"))
-    expect address == country.tidy(place.replace("_", "{word}, {next}"))
+    address = country.tidy(template.replace("_", "{word} {next}"))
+    expect address == country.tidy(template.replace("_", "{word}, {next}"))
     expect address.words.any(each => each.label == :unit_word and each.text == standard)
 
     // All the rest is read as it would be without that word.
-    without = country.tidy(place.replace("_", next))
+    without = country.tidy(template.replace("_", next))
     expect address.words.filter(each => each.text != standard) == without.words
     expect address.text.replace("{standard} ", "") == without.text
     expect address.doubts == without.doubts

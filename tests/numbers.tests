@@ -62,7 +62,7 @@ fn numbers() -> List<List<Text>> {
 test "two numbers share a key just when they're the same number, wherever they stand" {
   street_first =
     Country(unambiguous_tables(), [[:street, :house_number, :unit], [:postal_code, :city]])
-  (country, places, end) = each(
+  (country, templates, end) = each(
     (
       real_size_usa(),
       "_ Main St;_, Main St;#_ Main St;_ B, Main St;Apt 4 _ Main St",
@@ -85,18 +85,18 @@ test "two numbers share a key just when they're the same number, wherever they s
     (street_first, "Elm St _ Basement;Elm St _ Apt 4;Elm St 7 Apt _", ", 10115 Berlin"),
   )
 
-  for place in places.split(';') {
+  for template in templates.split(';') {
     // "12 B, Main St" is left as typed, since its line would be read as the street B Main.
-    is_left_as_typed = country.tidy(place.replace("_", "12") + end).doubts.has(:left_as_typed)
+    is_left_as_typed = country.tidy(template.replace("_", "12") + end).doubts.has(:left_as_typed)
 
     var keys = Set<Text>()
     for ways in numbers() {
-      key = country.tidy(place.replace("_", ways[0]) + end).key
+      key = country.tidy(template.replace("_", ways[0]) + end).key
       expect not keys.has(key)
       keys.add(key)
 
       for number in ways {
-        address = country.tidy(place.replace("_", number) + end)
+        address = country.tidy(template.replace("_", number) + end)
         printed = if is_left_as_typed { number } else { number.replace("–", "-") }
         expect address.key == key and address.text.contains(printed)
         expect address.doubts.has(:left_as_typed) == is_left_as_typed
@@ -107,8 +107,8 @@ test "two numbers share a key just when they're the same number, wherever they s
 
 test "units whose letters differ have different keys" {
   letters: List<Text> = ["A", "Å", "Ä", "O", "Ö", "Ø", "И", "Й", "AB", "ÅB", "4 A", "4 Å"]
-  place = each("12 Main St Apt _", "12 Main St #_", "Suite _, 12 Main St", "12 Main St Rear #_")
-  expect key_count(place, letters) == letters.size
+  template = each("12 Main St Apt _", "12 Main St #_", "Suite _, 12 Main St", "12 Main St Rear #_")
+  expect key_count(template, letters) == letters.size
 }
 
 test "a floor's fraction doesn't make it a postal code" {

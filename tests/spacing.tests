@@ -66,7 +66,7 @@ test "a hyphen may join a street's type to the road's number" {
 test "any numbered road reads the same with a hyphen as with a space" {
   country = real_size_usa()
   road = each("Hwy", "Rte.", "N Route", "County Road", "Old State Rd", "US-Hwy", "Scott Key Hwy")
-  place = each(
+  template = each(
     "12 _, Troy NY 12180",
     "12 _ W Apt 4 Troy NY",
     "12 _ Lake Forest IL",
@@ -75,8 +75,8 @@ test "any numbered road reads the same with a hyphen as with a space" {
     "_",
   )
   for number in ["66", "066", "9A", "A1A", "12-14", "12345"] {
-    typed = place.replace("_", "{road}-{number}")
-    var spaced = country.tidy(place.replace("_", "{road} {number}"))
+    typed = template.replace("_", "{road}-{number}")
+    var spaced = country.tidy(template.replace("_", "{road} {number}"))
     if spaced.doubts.has(:left_as_typed) { spaced.text = typed }
     expect country.tidy(typed) == spaced
   }
