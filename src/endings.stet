@@ -18,7 +18,7 @@ pub fn Endings.new(listed: [Text], type_rows: [List<Text>]) -> Endings fails Tab
 
   var spellings = List<Text>()
   for entry in listed {
-    typed = tokens.segments(entry).flatten()
+    typed = tokens.tokenize(entry)
     if not types.has(typed) { fail :not_a_street_type(entry) }
     for phrase in phrases {
       if types.are_synonyms(phrase, typed) { spellings.push_unique(terms_of(phrase).join("")) }

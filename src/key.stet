@@ -95,9 +95,9 @@ pub fn comparison_key(pieces: [Piece], vocabulary: Vocabulary, layout: Layout) -
 
   has_region = pieces.any(piece => piece.part == :region)
 
-  var terms = Terms {}, last_terms = List<Text>()
+  var builder = KeyBuilder {}, last_terms = List<Text>()
   for at, piece in pieces {
-    invariant terms.numbers() == numbers_in_place(pieces[..at], vocabulary, layout)
+    invariant builder.numbers() == numbers_in_place(pieces[..at], vocabulary, layout)
     invariant numbers_in(last_terms) == numbers_put_last(pieces[..at], vocabulary, layout)
 
     if piece.part == :country { continue }
@@ -107,14 +107,14 @@ pub fn comparison_key(pieces: [Piece], vocabulary: Vocabulary, layout: Layout) -
     }
 
     if piece.part == :postal_code and not has_region {
-      standardize_region(edit terms.names, vocabulary)
+      standardize_region(edit builder.names, vocabulary)
     }
 
-    terms.add(piece, vocabulary)
+    builder.add(piece, vocabulary)
   }
 
-  drop_country_name(edit terms.names, vocabulary)
-  all = terms.done + vocabulary.synonyms.folded(terms.names) + last_terms
+  drop_country_name(edit builder.names, vocabulary)
+  all = builder.done + vocabulary.synonyms.folded(builder.names) + last_terms
   key = all.join(" ")
   prove holds_numbers(key, all, numbers_in_key_order(pieces, vocabulary, layout))
   key
@@ -122,11 +122,11 @@ pub fn comparison_key(pieces: [Piece], vocabulary: Vocabulary, layout: Layout) -
 
 // Neighboring names are folded together, since a phrase such as North East may span the split. So
 // they wait in `names` until some other word comes.
-type Terms { done: List<Text> = [], names: List<Text> = [] }
+type KeyBuilder { done: List<Text> = [], names: List<Text> = [] }
 
-spec fn Terms.numbers(self) -> [[Int]] { numbers_in(@done) + numbers_in(@names) }
+spec fn KeyBuilder.numbers(self) -> [[Int]] { numbers_in(@done) + numbers_in(@names) }
 
-fn Terms.add(edit self, piece: Piece, vocabulary: Vocabulary) {
+fn KeyBuilder.add(edit self, piece: Piece, vocabulary: Vocabulary) {
   claim @numbers() == (old self).numbers() + numbers_of_words(piece.words)
 
   kept = direction_in_name(piece.words, vocabulary)
@@ -148,7 +148,7 @@ fn Terms.add(edit self, piece: Piece, vocabulary: Vocabulary) {
 }
 
 // The direction in Nordstraße is the street's name, as it is in Nord Straße, so it isn't folded.
-fn Terms.add_start_of_name(edit self, text: Str, vocabulary: Vocabulary) {
+fn KeyBuilder.add_start_of_name(edit self, text: Str, vocabulary: Vocabulary) {
   claim @numbers() == (old self).numbers() + number_in(text)
 
   if vocabulary.synonyms.endings.cut_word(text) is some((stem, ending))

@@ -98,7 +98,7 @@ fn note_separators(
 fn name_of(row: Place, regions: WordTable) -> PlaceName fails TableError {
   city = phrase_of(row.city).join(" ")
   spelling = row.region else return PlaceName { city, region: none }
-  region = regions.standard(tokens.segments(spelling).flatten()) else fail :not_a_region(spelling)
+  region = regions.standard(tokens.tokenize(spelling)) else fail :not_a_region(spelling)
   PlaceName { city, region }
 }
 

@@ -1,7 +1,7 @@
 import ./vocabulary { Tables }
 
 fn labeled(typed: Str, tables: Tables) -> Text {
-  words = street_words(tokens.segments(typed).flatten(), Vocabulary(tables))
+  words = street_words(tokens.tokenize(typed), Vocabulary(tables))
   words.map(word => "{word.text}:{word.label.name.trim_prefix("street_")}").join(" ")
 }
 

@@ -3,7 +3,7 @@
 import ./endings { Endings }
 import ./numbers { numbers_in }
 import ./terms { terms_of }
-import ./word_table { TableError }
+import ./word_table { TableError, phrase_of }
 
 type Phrase = List<Text>
 
@@ -11,7 +11,7 @@ type Phrase = List<Text>
 pub type Synonyms { pub readonly endings: Endings, terms: Replacements, phrases: Replacements }
 
 pub fn Synonyms.new(rows: [List<Text>], take endings: Endings) -> Synonyms fails TableError {
-  plain_rows = rows.map(row => row.map(spelling => phrase_of(spelling)))
+  plain_rows = rows.map(row => row.map(spelling => terms_of_spelling(spelling)))
 
   var terms = Replacements {}, phrases = Replacements {}
   for row in plain_rows { terms.add_row(row.filter(phrase => phrase.size == 1)) }
@@ -47,10 +47,10 @@ fn with_endings_apart(take terms: Phrase, endings: Endings, listed: Replacements
   apart
 }
 
-fn phrase_of(spelling: Str) -> Phrase fails TableError {
+fn terms_of_spelling(spelling: Str) -> Phrase fails TableError {
   claim if succeeds { numbers_in(result).size == 0 }
 
-  terms_of(word_table.phrase_of(spelling))
+  terms_of(phrase_of(spelling))
 }
 
 spec fn has_no_numbers(row: [Phrase]) -> Bool {

@@ -27,6 +27,9 @@ pub fn segments(typed: Str) -> List<List<Text>> {
   found
 }
 
+// Returns all of a text's tokens, whatever separators are between them.
+pub fn tokenize(typed: Str) -> List<Text> { segments(typed).flatten() }
+
 // Returns the segments that the text would have if parentheses didn't separate them.
 pub fn segments_across_parentheses(typed: Str) -> List<List<Text>> {
   segments(typed.replace("(", " ").replace(")", " "))

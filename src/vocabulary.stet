@@ -111,7 +111,7 @@ pub fn Vocabulary.ends_with_numbered_word(self, run: [Text]) -> Bool {
 
 fn standard_unit_words(spellings: [Text], unit_words: WordTable) -> List<Text> fails TableError {
   spellings.map(spelling => {
-    standard = unit_words.standard(tokens.segments(spelling).flatten())
+    standard = unit_words.standard(tokens.tokenize(spelling))
     standard else fail TableError.not_a_unit_word(spelling)
   })
 }

@@ -131,7 +131,7 @@ pub fn phrase_of(spelling: Str) -> List<Text> fails TableError {
   claim if succeeds { digits(result.join(" ")).size == 0 }
   claim if succeeds { numbers_in(result).size == 0 }
 
-  phrase = tokens.segments(spelling).flatten()
+  phrase = tokens.tokenize(spelling)
   if phrase.is_empty() { fail :blank_spelling }
 
   // Such a row could add digits to an address, or take them away.
