@@ -1,5 +1,5 @@
 // A box needs no street, so a number near it may be the unit's, the city's or the postal code. This
-// chooses between an address's first reading and one that's given no street.
+// chooses between an address's usual reading and one that's given no street.
 
 import ./draft { Draft }
 import ./find_city { has_region_and_code }
@@ -8,8 +8,14 @@ import ./street { has_abbreviated_type, has_street_type }
 import ./tokens { is_number }
 import ./vocabulary { Vocabulary }
 
-pub fn may_be_misread(first: Draft) -> Bool {
-  first.has(:box) and first.runs.any(run => run.part is none | some(:street))
+// Where a reading supposes that the mail goes.
+pub type Delivery =
+  | street_or_box
+  // There's no street, so no number is taken for a house's.
+  | box_only
+
+pub fn may_be_misread(usual: Draft) -> Bool {
+  usual.has(:box) and usual.runs.any(run => run.part is none | some(:street))
 }
 
 pub fn is_likelier(

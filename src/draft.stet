@@ -38,7 +38,7 @@ fn Run.split(self, part: Part, size_at: pure fn(Size) -> Size?) -> List<Run> {
   sections + @section(done, @tokens.size, @part)
 }
 
-pub type Draft { pub readonly runs: List<Run>, pub may_have_street: Bool = true }
+pub type Draft { pub readonly runs: List<Run> }
   claim every pub method { tokens_of(@runs) == tokens_of(old @runs) }
   // The key leaves the country's name out, so no number may be taken for it.
   claim every run in @runs { run.part != :country or have_no_digits(run.tokens) }

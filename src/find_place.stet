@@ -3,9 +3,9 @@
 import ./city_spans { Span, city_spans }
 import ./content { flattened }
 import ./draft { Draft, tokens_of }
+import ./find_parts { find_parts }
 import ./layout { Layout, Part }
 import ./places { Locality, PlaceName }
-import ./reading { find_parts }
 import ./spacing { with_commas, without_separators }
 import ./vocabulary { Vocabulary }
 
@@ -44,20 +44,19 @@ fn Way.fits(self) -> Bool { not @places.is_empty() }
 
 fn Way.city_length(self) -> Size { (@draft.tokens_in(:city) else []).join(" ").char_count() }
 
-// Finds an address's parts, and the places that fit them. `segments` are those of `typed`.
+// `segments` are those of `typed`, and `plain` is how they're read with no table.
 pub fn look_up(
+  take plain: Draft,
   typed: Str,
   segments: [List<Text>],
   vocabulary: Vocabulary,
   layout: Layout,
 ) -> Lookup {
-  spec with_no_table = find_parts(Draft(segments), vocabulary, layout)
-
+  proved require tokens_of(plain.runs) == flattened(segments)
   claim tokens_of(result.draft.runs) == flattened(segments)
-  claim keeps_tokens_and_code(result.draft, with_no_table)
-  claim if result.fit.places().is_empty() { identical(result.draft, with_no_table) }
+  claim keeps_tokens_and_code(result.draft, old plain)
+  claim if result.fit.places().is_empty() { identical(result.draft, old plain) }
 
-  plain = find_parts(Draft(segments), vocabulary, layout)
   if vocabulary.places.is_empty() { return Lookup { draft: plain, fit: :not_looked_up } }
 
   locality = locality_of(plain, vocabulary)

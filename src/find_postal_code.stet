@@ -2,6 +2,7 @@
 
 import unicode
 
+import ./box_address { Delivery }
 import ./draft { Draft, tokens_of }
 import ./layout { Layout }
 import ./street { has_street_type }
@@ -14,19 +15,29 @@ const fewest_mistyped_digits = 4
 type Candidate { index: Size, start: Size, end: Size, is_first_number: Bool }
 
 // Only the outermost candidate is considered, at the end where the layout puts the code.
-pub fn mark_postal_code(edit draft: Draft, vocabulary: Vocabulary, layout: Layout) {
+pub fn mark_postal_code(
+  edit draft: Draft,
+  delivery: Delivery,
+  vocabulary: Vocabulary,
+  layout: Layout,
+) {
   found = candidates(draft, vocabulary, rest => vocabulary.postal_codes.match_start(rest))
   outermost = if layout.is_before(:postal_code, :street) { found.first() } else { found.last() }
   code = outermost else return
 
-  if not is_house_number(code, draft, vocabulary, layout) {
+  if not is_house_number(code, draft, delivery, vocabulary, layout) {
     draft.mark(code.index, code.start, code.end, :postal_code)
   }
 }
 
 // Returns a copy of the draft with its final number as the postal code, if that fits no pattern but
 // could be a mistyped code after a region.
-pub fn with_mistyped_code(draft: Draft, vocabulary: Vocabulary, layout: Layout) -> Draft? {
+pub fn with_mistyped_code(
+  draft: Draft,
+  delivery: Delivery,
+  vocabulary: Vocabulary,
+  layout: Layout,
+) -> Draft? {
   claim if result is some(marked) { tokens_of(marked.runs) == tokens_of(draft.runs) }
 
   run = try draft.runs.last_where(each => each.part != :country)
@@ -37,7 +48,7 @@ pub fn with_mistyped_code(draft: Draft, vocabulary: Vocabulary, layout: Layout) 
   // It has to pass the same tests as a valid code.
   code = try candidates(draft, vocabulary, rest => if rest == [number] { 1 } else { none }).last()
   is_final = draft.runs[code.index + 1..].all(each => each.part == :country)
-  if not is_final or is_house_number(code, draft, vocabulary, layout) { return none }
+  if not is_final or is_house_number(code, draft, delivery, vocabulary, layout) { return none }
 
   var marked = draft
   marked.mark(code.index, code.start, code.end, :postal_code)
@@ -91,11 +102,17 @@ fn expects_number(before: [Text], vocabulary: Vocabulary) -> Bool {
     and not is_whole
 }
 
-fn is_house_number(code: Candidate, draft: Draft, vocabulary: Vocabulary, layout: Layout) -> Bool {
+fn is_house_number(
+  code: Candidate,
+  draft: Draft,
+  delivery: Delivery,
+  vocabulary: Vocabulary,
+  layout: Layout,
+) -> Bool {
   require code.index < draft.runs.size
     and code.start <= code.end <= draft.runs[code.index].tokens.size
 
-  if code.end - code.start > 1 or not draft.may_have_street { return false }
+  if code.end - code.start > 1 or delivery == :box_only { return false }
 
   run = draft.runs[code.index].tokens
   after = run[code.end..]

@@ -1,19 +1,20 @@
-// Reads an address in two passes. The first finds its parts, and the second labels their words.
+// Reads an address in four steps:
+//
+// 1. Find its parts by the word tables alone. That tries two rival readings: a box with no street,
+//    and a mistyped postal code.
+// 2. Look it up in the table of places, which may find its parts again around a listed city.
+// 3. Label the words of each part.
+// 4. Complete it with the name and the region of the place that fits.
 
-import ./box_address
 import ./completion { completed }
 import ./content { flattened }
 import ./digits
 import ./draft { Draft, Run, tokens_of }
-import ./find_city
+import ./find_parts { find_parts }
 import ./find_place { Fit, Lookup, look_up }
-import ./find_postal_code
-import ./find_region
-import ./find_street
 import ./key { has_no_number_in_country }
 import ./layout { Layout, Piece, are_labeled_for, words_in }
 import ./street { name_words, street_words }
-import ./street_end
 import ./units { numbered_words }
 import ./vocabulary { Vocabulary }
 import ./word { Word, has_name_for_type, keeps_city_as_typed, renames_city_only_to, typed_tokens }
@@ -34,8 +35,10 @@ pub fn read_address(
   claim every piece in result.pieces { has_no_number_in_country(piece) }
   claim every piece in result.pieces { renames_city_only_to(result.fit.places(), piece.words) }
 
-  Lookup { draft, fit } = look_up(typed, segments, vocabulary, layout)
-  Reading { pieces: completed(labeled(draft, vocabulary), fit.places(), layout), fit }
+  plain = find_parts(Draft(segments), vocabulary, layout)
+  Lookup { draft, fit } = look_up(plain, typed, segments, vocabulary, layout)
+  pieces = labeled(draft, vocabulary)
+  Reading { pieces: completed(pieces, fit.places(), layout), fit }
 }
 
 fn labeled(draft: Draft, vocabulary: Vocabulary) -> List<Piece> {
@@ -53,60 +56,6 @@ fn labeled(draft: Draft, vocabulary: Vocabulary) -> List<Piece> {
   }
 
   pieces
-}
-
-pub fn find_parts(take draft: Draft, vocabulary: Vocabulary, layout: Layout) -> Draft {
-  claim tokens_of(result.runs) == tokens_of(old draft.runs)
-
-  first = with_parts(draft, vocabulary, layout)
-  if not box_address.may_be_misread(first) { return first }
-
-  draft.may_have_street = false
-  streetless = with_parts(draft, vocabulary, layout)
-  if box_address.is_likelier(streetless, first, vocabulary, layout) { streetless } else { first }
-}
-
-// The parts with the surest signs go first, and each one narrows the search for the rest.
-fn with_parts(take draft: Draft, vocabulary: Vocabulary, layout: Layout) -> Draft {
-  claim tokens_of(result.runs) == tokens_of(old draft.runs)
-
-  find_region.mark_country(edit draft, vocabulary)
-  guess = find_postal_code.with_mistyped_code(draft, vocabulary, layout)
-  find_postal_code.mark_postal_code(edit draft, vocabulary, layout)
-  find_region.mark_country_before_code(edit draft, vocabulary)
-
-  if guess is some(mistyped) {
-    finished = with_other_parts(mistyped, vocabulary, layout)
-    if confirms_mistyped_code(finished, draft.tokens_in(:postal_code)) { return finished }
-  }
-
-  with_other_parts(draft, vocabulary, layout)
-}
-
-// The region has to be just before the code. No valid code may have been found, unless that turned
-// out to be the house number, as in "Apt 4, 12345 Broadway, Salem MA 1970".
-fn confirms_mistyped_code(finished: Draft, valid_code: [Text]?) -> Bool {
-  region = finished.find(:region) else return false
-  finished.find(:postal_code) == region + 1
-    and (valid_code is none or valid_code == finished.tokens_in(:house_number))
-}
-
-fn with_other_parts(take draft: Draft, vocabulary: Vocabulary, layout: Layout) -> Draft {
-  claim tokens_of(result.runs) == tokens_of(old draft.runs)
-
-  units.mark_boxes(edit draft, vocabulary)
-  units.mark_units(edit draft, vocabulary, layout)
-  if draft.may_have_street {
-    find_street.mark_numbered_street(edit draft, vocabulary, layout)
-  } else {
-    units.mark_signed_units(edit draft, vocabulary)
-  }
-
-  find_region.mark_region(edit draft, vocabulary, layout)
-  find_street.mark_unnumbered_street(edit draft, vocabulary, layout)
-  street_end.split_off_city(edit draft, vocabulary, layout)
-  find_city.mark_city(edit draft, vocabulary, layout)
-  draft
 }
 
 fn words_of(run: Run, vocabulary: Vocabulary) -> List<Word> {
