@@ -18,23 +18,55 @@ pub fn may_be_misread(usual: Draft) -> Bool {
   usual.has(:box) and usual.runs.any(run => run.part is none | some(:street))
 }
 
-pub fn is_likelier(
+// The streetless reading wins unless it has one of these faults. So "PO Box 7 #12, Salem, MA" has a
+// unit and a city, and not the house # 12 on a street named Salem.
+pub fn keeps_usual_reading(
+  usual: Draft,
   streetless: Draft,
-  first: Draft,
   vocabulary: Vocabulary,
   layout: Layout,
 ) -> Bool {
-  street = new_parts(:street, first, streetless)
-  house = new_parts(:house_number, first, streetless)
-  if street.has(none) or (house.has(none) and not has_lone_house_number(first)) { return false }
+  strands_street_address(usual, streetless)
+    or strands_city(usual, streetless)
+    or makes_odd_locality(usual, streetless, vocabulary, layout)
+}
 
-  // A house number only becomes the postal code or part of the city if no city is lost by that.
-  has_new_code = streetless.tokens_in(:postal_code) != first.tokens_in(:postal_code)
-  loses_city = new_parts(:city, first, streetless).has(none)
-  if loses_city and (has_new_code or house.has(:city)) { return false }
+// With no street, "PO Box 7, 12 Elm St, Salem" would leave 12 ELM ST unrecognized.
+fn strands_street_address(usual: Draft, streetless: Draft) -> Bool {
+  strands(:street, usual, streetless)
+    or (strands(:house_number, usual, streetless) and not has_lone_house_number(usual))
+}
 
-  not (has_new_code or street.has(:city))
-    or (is_in_line_order(streetless, layout) and has_plausible_city(streetless, vocabulary, layout))
+// A number only becomes the postal code or part of the city if no city is lost by that. With no
+// street, "Postfach 1, 3000, Markt 5, Bern" would get the city MARKT 5, and an unrecognized BERN.
+fn strands_city(usual: Draft, streetless: Draft) -> Bool {
+  strands(:city, usual, streetless)
+    and (has_new_code(usual, streetless) or new_parts(:house_number, usual, streetless).has(:city))
+}
+
+// A street may become the city, and a number the postal code, but only if the address then looks
+// ordinary. With no street, "PO Box 7, 12 Washington, 01970" would get the city 12 WASHINGTON.
+fn makes_odd_locality(
+  usual: Draft,
+  streetless: Draft,
+  vocabulary: Vocabulary,
+  layout: Layout,
+) -> Bool {
+  is_new = has_new_code(usual, streetless) or new_parts(:street, usual, streetless).has(:city)
+  is_new and not looks_ordinary(streetless, vocabulary, layout)
+}
+
+// Whether some word of a part becomes unrecognized.
+fn strands(part: Part, usual: Draft, streetless: Draft) -> Bool {
+  new_parts(part, usual, streetless).has(none)
+}
+
+fn has_new_code(usual: Draft, streetless: Draft) -> Bool {
+  streetless.tokens_in(:postal_code) != usual.tokens_in(:postal_code)
+}
+
+fn looks_ordinary(draft: Draft, vocabulary: Vocabulary, layout: Layout) -> Bool {
+  is_in_line_order(draft, layout) and has_plausible_city(draft, vocabulary, layout)
 }
 
 // If the line order has no box, one stands where the street would.

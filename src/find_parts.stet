@@ -29,7 +29,11 @@ fn try_box_with_no_street(
 
   if not box_address.may_be_misread(usual) { return none }
   streetless = read_as(:box_only, draft, vocabulary, layout)
-  if box_address.is_likelier(streetless, usual, vocabulary, layout) { streetless } else { none }
+  if box_address.keeps_usual_reading(usual, streetless, vocabulary, layout) {
+    none
+  } else {
+    streetless
+  }
 }
 
 // The parts with the surest signs go first, and each one narrows the search for the rest.
