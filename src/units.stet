@@ -25,67 +25,115 @@ fn box_size(run: [Text], vocabulary: Vocabulary) -> Size? {
   if is_grouped { run.size } else { size }
 }
 
-pub fn mark_units(edit draft: Draft, vocabulary: Vocabulary, layout: Layout) {
-  may_sign_house = may_have_signed_house(draft, vocabulary)
-  is_number_first = layout.is_before(:house_number, :street)
-  after_number = after_lone_number(draft)
-  locality = likely_locality(draft)
-
-  draft.mark_each(:unit, (run, at, next_run) => {
-    // Neither "#12 Main St" nor "12 Upper N St" has a unit.
-    is_house_number = may_sign_house and run[at..] is ["#", next, ..] and is_plain_number(next)
-    starts_street = is_number_first and at == end_of_number(run, 0) and is_plain_number(run[0])
-    if is_house_number or starts_street { return none }
-
-    // Nor has "Cedar Key FL 32625", even if Key is a unit word. No city ends in Apt.
-    may_end_city = at > 0
-      and at == run.size - 2
-      and run == locality
-      and vocabulary.regions.has(run[at + 1..])
-      and vocabulary.unit_words.has(run[at..at + 1])
-      and not vocabulary.is_alike_unit_word(run[at..at + 1])
-
-    if may_end_city { return none }
-
-    // Rear is a whole unit in "Rear #4". But the street needs its name in "12 N Front #4" and in
-    // "12 East 5th Rear, #4".
-    may_name_street = is_number_first and at > 0
-    if numberless_size(run, at, next_run, vocabulary) is some(size) {
-      return if may_name_street and lacks_name(run[..at], vocabulary) { none } else { size }
-    }
-
-    is_ordinal_name = may_name_street
-      and looks_ordinal(run[at])
-      and lacks_name(run[..at], vocabulary)
-      and numberless_size(run, at + 1, next_run, vocabulary) is not none
-
-    if is_ordinal_name { return none }
-
-    if unit_size(run, at, vocabulary) is some(size) { return size }
-
-    rest = run[at..]
-    size = try vocabulary.unit_words.match_start(rest)
-    if vocabulary.regions.has(rest[..size]) or not is_end_or_unit(rest[size..], vocabulary) {
-      return none
-    }
-
-    // This word has no number. There may be two such in a row, as in "Upper Front".
-    earlier = at - (vocabulary.unit_words.match_end(run[..at]) else 0)
-
-    // This only matters near the run's start, and comparing runs at every word would be slow.
-    follows_number = earlier <= 2 and run == after_number
-    is_in_place = may_precede_bare_unit(run[..at], follows_number, vocabulary, layout)
-      or may_precede_bare_unit(run[..earlier], follows_number, vocabulary, layout)
-
-    if is_in_place { size } else { none }
-  })
-}
-
 // Marks a number such as #12, if it was left for a house that isn't there. "RR #2" is no unit.
 pub fn mark_signed_units(edit draft: Draft, vocabulary: Vocabulary) {
   draft.mark_each(:unit, (run, at, _) => {
-    if at == 0 and run is ["#", ..] { unit_size(run, at, vocabulary) } else { none }
+    if at == 0 and run is ["#", ..] { word_and_number_size(run, vocabulary) } else { none }
   })
+}
+
+pub fn mark_units(edit draft: Draft, vocabulary: Vocabulary, layout: Layout) {
+  finder = UnitFinder {
+    vocabulary,
+    layout,
+    is_number_first: layout.is_before(:house_number, :street),
+    may_sign_house: may_have_signed_house(draft, vocabulary),
+    after_number: after_lone_number(draft),
+    locality: likely_locality(draft),
+  }
+
+  draft.mark_each(:unit, (run, at, next_run) => finder.unit_size(run, at, next_run))
+}
+
+// What the whole address shows about its units. A method for a kind of unit returns the number of
+// tokens in the one that starts at `at`, if one does.
+type UnitFinder {
+  vocabulary: read Vocabulary,
+  layout: read Layout,
+  is_number_first: Bool,
+  may_sign_house: Bool,
+  after_number: List<Text>,
+  locality: List<Text>,
+}
+
+// There are four kinds of unit, which are tried in this order:
+//
+// - a word that needs no number and comes before another unit, as Rear does in "Rear #4"
+// - a word and its number, as in "Apt 4" and "#4"
+// - an ordinal and its word, as in "2nd Floor"
+// - a bare word, as in "12 Main St Bsmt"
+fn UnitFinder.unit_size(self, run: [Text], at: Size, next_run: [Text]) -> Size? {
+  require at < run.size
+
+  if @starts_street(run, at) or @may_end_city(run, at) { return none }
+
+  // Such a word is of no other kind, even if the street needs it for a name, as in "12 N Front #4".
+  if numberless_size(run, at, next_run, @vocabulary) is some(size) {
+    return if @street_needs_name(run[..at]) { none } else { size }
+  }
+
+  @numbered_unit_size(run[at..])
+    else @ordinal_unit_size(run, at, next_run)
+    else @bare_unit_size(run, at)
+}
+
+// "12 Upper N St" has no unit.
+fn UnitFinder.starts_street(self, run: [Text], at: Size) -> Bool {
+  require at < run.size
+
+  @is_number_first and at == end_of_number(run, 0) and is_plain_number(run[0])
+}
+
+// "Cedar Key FL 32625" has no unit, even if Key is a unit word. But no city ends in Apt.
+fn UnitFinder.may_end_city(self, run: [Text], at: Size) -> Bool {
+  at > 0
+    and at == run.size - 2
+    and run == @locality
+    and @vocabulary.regions.has(run[at + 1..])
+    and @vocabulary.unit_words.has(run[at..at + 1])
+    and not @vocabulary.is_alike_unit_word(run[at..at + 1])
+}
+
+fn UnitFinder.street_needs_name(self, before: [Text]) -> Bool {
+  @is_number_first and not before.is_empty() and lacks_name(before, @vocabulary)
+}
+
+// The # of "#12 Main St" marks the house.
+fn UnitFinder.numbered_unit_size(self, rest: [Text]) -> Size? {
+  is_house_number = @may_sign_house and rest is ["#", next, ..] and is_plain_number(next)
+  if is_house_number { none } else { word_and_number_size(rest, @vocabulary) }
+}
+
+// The ordinal of "12 East 5th Rear, #4" is the street's name.
+fn UnitFinder.ordinal_unit_size(self, run: [Text], at: Size, next_run: [Text]) -> Size? {
+  require at < run.size
+
+  size = try ordinal_and_word_size(run, at, @vocabulary)
+  is_name = @street_needs_name(run[..at])
+    and numberless_size(run, at + 1, next_run, @vocabulary) is not none
+
+  if is_name { none } else { size }
+}
+
+// A word with no number could be a region or part of a name, so what's on each side has to suit.
+fn UnitFinder.bare_unit_size(self, run: [Text], at: Size) -> Size? {
+  require at < run.size
+
+  rest = run[at..]
+  size = try @vocabulary.unit_words.match_start(rest)
+  if @vocabulary.regions.has(rest[..size]) or not is_end_or_unit(rest[size..], @vocabulary) {
+    return none
+  }
+
+  // There may be two such words in a row, as in "Upper Front".
+  earlier = at - (@vocabulary.unit_words.match_end(run[..at]) else 0)
+
+  // This only matters near the run's start, and comparing runs at every word would be slow.
+  follows_number = earlier <= 2 and run == @after_number
+  is_in_place = may_precede_bare_unit(run[..at], follows_number, @vocabulary, @layout)
+    or may_precede_bare_unit(run[..earlier], follows_number, @vocabulary, @layout)
+
+  if is_in_place { size } else { none }
 }
 
 // A # before the only number marks the house, unless it follows the unit of a street or a box, as
@@ -121,7 +169,11 @@ fn numberless_size(run: [Text], at: Size, next_run: [Text], vocabulary: Vocabula
 
 fn starts_signed_or_ordinal_unit(run: [Text], at: Size, vocabulary: Vocabulary) -> Bool {
   first = run.get(at) else return false
-  (first == "#" or looks_ordinal(first)) and unit_size(run, at, vocabulary) is not none
+  if first == "#" {
+    return word_and_number_size(run[at..], vocabulary) is not none
+  }
+
+  ordinal_and_word_size(run, at, vocabulary) is not none
 }
 
 // Whether two units are read as if a comma stood between them, as Rear and #4 are.
@@ -145,19 +197,19 @@ fn likely_locality(draft: Draft) -> List<Text> {
   if code is none and end < 2 { [] } else { draft.runs.get(end - 1)?.tokens else [] }
 }
 
-// Returns the number of tokens in the numbered unit that starts at `at`, if one does.
-fn unit_size(run: [Text], at: Size, vocabulary: Vocabulary) -> Size? {
+// Returns the number of tokens in a unit such as Apt 4, if `run` starts with one.
+fn word_and_number_size(run: [Text], vocabulary: Vocabulary) -> Size? {
+  size = try numbered_size(run, vocabulary.unit_words, vocabulary)
+  if starts_with_region_and_code(run, vocabulary) { none } else { size }
+}
+
+// Returns the number of tokens in a unit such as 2nd Floor, if one starts at `at`.
+fn ordinal_and_word_size(run: [Text], at: Size, vocabulary: Vocabulary) -> Size? {
   require at < run.size
 
-  rest = run[at..]
-  if starts_with_region_and_code(rest, vocabulary) { return none }
-
-  numbered = numbered_size(rest, vocabulary.unit_words, vocabulary)
-  if numbered is not none { return numbered }
-
-  if not looks_ordinal(rest[0]) { return none }
-  size = try unsigned_size(rest[1..], vocabulary.unit_words)
-  if takes_ordinal(run[..at], rest[1..], size, vocabulary) { size + 1 } else { none }
+  if not looks_ordinal(run[at]) { return none }
+  size = try unsigned_size(run[at + 1..], vocabulary.unit_words)
+  if takes_ordinal(run[..at], run[at + 1..], size, vocabulary) { size + 1 } else { none }
 }
 
 // Whether the unit word that starts `rest`, and has `size` tokens, takes the ordinal before it. It
