@@ -73,22 +73,21 @@ pub fn Country.tidy(self, typed: Str) -> Address {
   // A city is only renamed or added if just one place was found to fit.
   claim word.renames_city_only_to(@read(typed).fit.places(), result.words)
 
-  // The text has just those words, and the key has just their numbers, in the mailing order.
-  claim any mailed: List<Piece>, terms: List<Text> {
-    @layout.is_mailing_order(mailed, pieces)
-      and (shows(result.text, mailed)
-        or (result.text == typed and result.doubts.has(:left_as_typed)))
-      and (@key_ignores_addressee
-        or holds_numbers(result.key, terms, numbers_in_key_order(mailed, @vocabulary, @layout)))
-  }
+  // The text has just those words, in the mailing order.
+  claim @has_words_of(result.text, pieces)
+    or (result.text == typed and result.doubts.has(:left_as_typed))
 
-  // Or the key is that of the text without its addressee.
+  // The key has just the numbers that are read in the mailed text.
+  claim @has_numbers_of(result.key, @read(result.text).pieces)
+
+  // If the addressee counts, those are also the numbers of `result.words`, which were read in the
+  // typed text. The claim above doesn't cover this, since the two readings may have other labels.
+  claim if not @key_ignores_addressee { @has_numbers_of(result.key, pieces) }
+
+  // Otherwise the key is that of the mailed text without its addressee.
   claim if @key_ignores_addressee {
     result.key == @key_without_addressee(@read(result.text).pieces)
   }
-
-  // Either way, it has all the numbers that are read in the text.
-  claim @has_numbers_of(result.key, @read(result.text).pieces)
 
   // It's left as typed only if its own lines would be read differently, and then it says so.
   claim if @rewrite(@read(typed)) returns first and @rewrite(@read(first.text)) returns second {
@@ -152,12 +151,8 @@ fn Country.rewrite(self, reading: Reading) -> Address {
   proved require every piece in reading.pieces { key.has_no_number_in_country(piece) }
   claim identical(result.words, words_in(reading.pieces))
   claim not result.doubts.has(:left_as_typed)
+  claim @has_words_of(result.text, reading.pieces)
   claim @has_numbers_of(result.key, reading.pieces)
-  claim any mailed: List<Piece>, terms: List<Text> {
-    @layout.is_mailing_order(mailed, reading.pieces)
-      and shows(result.text, mailed)
-      and holds_numbers(result.key, terms, numbers_in_key_order(mailed, @vocabulary, @layout))
-  }
 
   Reading { pieces, fit } = reading
   lines = @layout.arrange(pieces)
@@ -187,6 +182,12 @@ fn Country.key_without_addressee(self, pieces: [Piece]) -> Text {
   proof key.numbers_are_in_numbered_pieces(in_order, @vocabulary, @layout)
   proof key.numbers_are_in_numbered_pieces(kept, @vocabulary, @layout)
   comparison_key(kept, @vocabulary, @layout)
+}
+
+// A text has just the words of the pieces' mailing lines, and those are in the layout's order.
+spec fn Country.has_words_of(self, text: [u8], pieces: [Piece]) -> Bool {
+  mailed = pieces_on(@layout.arrange(pieces))
+  @layout.is_mailing_order(mailed, pieces) and shows(text, mailed)
 }
 
 // A key has just the numbers of the pieces' mailing lines.

@@ -7,18 +7,14 @@ import ./vocabulary { Vocabulary }
 
 // `pieces` are in the order of the mailing lines, where an addressee is still at the top.
 pub fn without_addressee(pieces: [Piece], vocabulary: Vocabulary) -> List<Piece> {
+  spec first = start_of_address(pieces)
+
   // Nothing is left out from the start of the address on, and before it only what may tell doors
   // apart stays.
-  claim every first in 0..pieces.size {
-    if has_house_or_box(pieces)
-        and is_in_address(pieces[first], has_ordinal_house(pieces))
-        and every piece in pieces[..first] { not is_in_address(piece, has_ordinal_house(pieces)) } {
-      identical(
-        result,
-        pieces[..first].filter(piece => may_name_door(piece, vocabulary)) + pieces[first..],
-      )
-    }
-  }
+  claim identical(
+    result,
+    pieces[..first].filter(piece => may_name_door(piece, vocabulary)) + pieces[first..],
+  )
 
   claim if every piece in pieces { piece.part is not some(:house_number | :box) } {
     identical(result, pieces)
@@ -30,10 +26,36 @@ pub fn without_addressee(pieces: [Piece], vocabulary: Vocabulary) -> List<Piece>
   // Nor does it lose a number, even one that wasn't recognized.
   claim identical(numbered(result), numbered(pieces))
 
-  if not has_house_or_box(pieces) { return pieces }
-  is_house_ordinal = has_ordinal_house(pieces)
-  start = pieces.find_where(piece => is_in_address(piece, is_house_ordinal)) else return pieces
-  door_lines(pieces[..start], vocabulary) + pieces[start..]
+  start = start_of_address(pieces)
+  kept = door_lines(pieces[..start], vocabulary)
+
+  // No line of the addressee is recognized, whether it's kept or not.
+  prove recognized(pieces[..start]).size == 0 and recognized(kept).size == 0
+  kept + pieces[start..]
+}
+
+fn start_of_address(pieces: [Piece]) -> Size {
+  claim result <= pieces.size and every piece in pieces[..result] { piece.part is none }
+
+  // An address with a house or a box starts at its first recognized part.
+  claim if has_house_or_box(pieces) and not has_ordinal_house(pieces) {
+    result < pieces.size and pieces[result].part is not none
+  }
+
+  // The exception is an ordinal house number. Then it starts at any number that comes sooner.
+  claim if has_ordinal_house(pieces) {
+    result < pieces.size
+      and (pieces[result].part is not none or has_number(pieces[result]))
+      and every piece in pieces[..result] { not has_number(piece) }
+  }
+
+  if not has_house_or_box(pieces) { return 0 }
+  first_part = pieces.find_where(piece => piece.part is not none) else return 0
+  if not has_ordinal_house(pieces) { return first_part }
+
+  // In "1500 Broadway (between 43rd and 44th St)", 43rd is taken for the house number. The address
+  // has begun at the real one, so BETWEEN is no addressee.
+  pieces[..first_part].find_where(piece => has_number(piece)) else first_part
 }
 
 fn door_lines(addressee: [Piece], vocabulary: Vocabulary) -> List<Piece> {
@@ -61,12 +83,6 @@ fn has_ordinal_house(pieces: [Piece]) -> Bool {
   pieces.any(
     piece => piece.part == :house_number and piece.words.any(word => looks_ordinal(word.text))
   )
-}
-
-// In "1500 Broadway (between 43rd and 44th St)", 43rd is taken for the house number. The address
-// has begun at the real one, so BETWEEN is no addressee.
-fn is_in_address(piece: Piece, is_house_ordinal: Bool) -> Bool {
-  piece.part is not none or (is_house_ordinal and has_number(piece))
 }
 
 // As "RR 2", "Ground Floor Flat" and "B" do. So does "Studio 54", but it's better to miss a
