@@ -1,12 +1,12 @@
 // Looks an address up in the table of places, which may show where its city is.
 
-import ./city_spans { Span, city_spans }
+import ./city_spans { city_spans }
 import ./content { flattened }
 import ./draft { Draft, tokens_of }
 import ./find_parts { find_parts }
 import ./layout { Layout, Part }
 import ./places { Locality, PlaceName }
-import ./spacing { with_commas, without_separators }
+import ./span { Span, with_commas, without_separators }
 import ./vocabulary { Vocabulary }
 
 // Each way of reading an address costs as much as the first, so a longer text isn't searched.
@@ -170,7 +170,7 @@ fn splits_city(
       return false
     }
 
-    parts = parts_in(span, draft)
+    parts = parts_in(span, draft, segments)
     parts.has(:city) and parts.any(part => part is not some(:city | :region))
   })
 }
@@ -184,7 +184,10 @@ fn keeps_direction(
 ) -> Bool {
   require span.is_within(segments)
 
-  if span.start > 0 or not vocabulary.directions.starts(segments[span.first]) { return false }
+  if span.start.offset > 0 or not vocabulary.directions.starts(segments[span.start.segment]) {
+    return false
+  }
+
   city = vocabulary.synonyms.folded(span.stretches(segments).flatten())
   region = locality_of(draft, vocabulary).region
   not vocabulary.places.fitting(Locality { city, region }).is_empty()
@@ -228,7 +231,7 @@ fn fitting_way(
     plain
   }
 
-  if not is_city(span, draft) or not loses_nothing(draft, plain) { return none }
+  if not is_city(span, draft, segments) or not loses_nothing(draft, plain) { return none }
   as_typed = Way(draft, vocabulary)
   if as_typed.fits() { as_typed } else { none }
 }
@@ -247,34 +250,46 @@ fn read_with_commas(
 
   var parted = Draft(with_commas(segments, span, vocabulary))
   var draft = find_parts(parted, vocabulary, layout)
-  if is_misread(span, draft) {
-    parted.mark_run(try parted.run_at(span.from), :city)
+  if is_misread(span, draft, segments) {
+    parted.mark_run(try parted.run_at(span.start.position(segments)), :city)
     draft = find_parts(parted, vocabulary, layout)
   }
 
-  if is_city(span, draft) and loses_nothing(draft, plain) { Way(draft, vocabulary) } else { none }
+  if is_city(span, draft, segments) and loses_nothing(draft, plain) {
+    Way(draft, vocabulary)
+  } else {
+    none
+  }
 }
 
 // Even between commas, the end of East New York may be taken for a region, Key W for a unit and
 // Luxembourg for the country. A span that's all region is rightly one, since some other words are
 // then the city.
-fn is_misread(span: Span, draft: Draft) -> Bool {
-  parts = parts_in(span, draft)
+fn is_misread(span: Span, draft: Draft, segments: [List<Text>]) -> Bool {
+  require span.is_within(segments)
+
+  parts = parts_in(span, draft, segments)
   parts.has(:unit) or parts.has(:country) or (parts.has(:region) and parts.has(:city))
 }
 
-fn parts_in(span: Span, draft: Draft) -> List<Part?> {
+fn parts_in(span: Span, draft: Draft, segments: [List<Text>]) -> List<Part?> {
+  require span.is_within(segments)
+
+  (start, end) = (span.start.position(segments), span.end.position(segments))
   var parts = List<Part?>()
   for at, part in draft.token_parts() {
-    if span.has(at) { parts.push(part) }
+    if start <= at < end { parts.push(part) }
   }
 
   parts
 }
 
-fn is_city(span: Span, draft: Draft) -> Bool {
+fn is_city(span: Span, draft: Draft, segments: [List<Text>]) -> Bool {
+  require span.is_within(segments)
+
   parts = draft.token_parts()
-  every at in 0..parts.size { (parts[at] == :city) == span.has(at) }
+  (start, end) = (span.start.position(segments), span.end.position(segments))
+  every at in 0..parts.size { (parts[at] == :city) == (start <= at < end) }
 }
 
 // Whether a draft keeps the street, the postal code and a part for each word, where the plain one

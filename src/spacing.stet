@@ -2,9 +2,8 @@
 
 import unicode
 
-import ./city_spans { Span }
 import ./content {
-  content, content_of_cut, content_of_segments, content_of_tokens, dash_is_not_content, flattened,
+  content, content_of_cut, content_of_segments, content_of_tokens, dash_is_not_content,
 }
 import ./street { has_street_type }
 import ./terms { plain_terms }
@@ -32,46 +31,8 @@ pub fn mended_segments(typed: Str, vocabulary: Vocabulary) -> List<List<Text>> {
   mended
 }
 
-// Returns the segments as they'd be if commas had been typed around a city. That never joins the
-// street, even if it's Northeast.
-pub fn with_commas(segments: [List<Text>], city: Span, vocabulary: Vocabulary) -> List<List<Text>> {
-  require city.is_within(segments)
-  claim flattened(result) == flattened(segments)
-
-  (before, after) = (segments[city.first][..city.start], segments[city.last][city.end..])
-  stretches = city.stretches(segments)
-  name = stretches.flatten()
-  prove name == flattened(stretches)
-  prove flattened(segments)
-    == flattened(segments[..city.first])
-      + flattened(segments[city.first..city.last + 1])
-      + flattened(segments[city.last + 1..])
-
-  var parted = copy segments[..city.first]
-  if edit parted.last() is some(previous) and continues_street(previous, before, vocabulary) {
-    previous.extend(before)
-  } else if not before.is_empty() {
-    parted.push(before)
-  }
-
-  prove flattened(parted) == flattened(segments[..city.first]) + before
-  parted.push(name)
-  if not after.is_empty() { parted.push(after) }
-  parted + segments[city.last + 1..]
-}
-
-// Returns the segments as they'd be if no separator had been typed inside a city.
-pub fn without_separators(segments: [List<Text>], city: Span) -> List<List<Text>> {
-  require city.is_within(segments)
-  claim flattened(result) == flattened(segments)
-
-  var joined = copy segments[..city.first]
-  joined.push(segments[city.first..city.last + 1].flatten())
-  joined + segments[city.last + 1..]
-}
-
 // A direction is often set off by a comma, as in "Elm St, N.W., Washington".
-fn continues_street(previous: [Text], segment: [Text], vocabulary: Vocabulary) -> Bool {
+pub fn continues_street(previous: [Text], segment: [Text], vocabulary: Vocabulary) -> Bool {
   vocabulary.street_types.ends(previous) and vocabulary.directions.is_abbreviation(segment)
 }
 
