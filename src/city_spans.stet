@@ -2,7 +2,7 @@
 
 import ./draft { Draft }
 import ./layout { Part }
-import ./span { Boundary, Span }
+import ./span { Boundary, Span, segment_starts }
 import ./tokens { is_number, segments_across_parentheses }
 import ./vocabulary { Vocabulary }
 
@@ -40,13 +40,21 @@ pub fn city_spans(
     spans.retain(span => is_separated_as_listed(span, segments, joined, vocabulary))
   }
 
-  if spans.size > most_spans {
-    edges = landmarks(parts)
-    spans.sort_by_int(span => distance_to_nearest(edges, span, segments))
-    spans.truncate(most_spans)
-  }
+  if spans.size > most_spans { nearest_spans(spans, landmarks(parts), segments) } else { spans }
+}
 
-  spans
+fn nearest_spans(spans: [Span], edges: [Size], segments: [List<Text>]) -> List<Span> {
+  proved require every span in spans { span.is_within(segments) }
+  claim every span in result { span.is_within(segments) }
+
+  starts = segment_starts(segments)
+  var by_distance = spans.map(span => {
+    (start, end) = span.positions(starts)
+    (edges.map(edge => max(max(start - edge, edge - end), 0)).min() else 0, span)
+  })
+
+  by_distance.sort_by_int(((distance, _)) => distance)
+  by_distance.first_items(most_spans).map(((_, span)) => span)
 }
 
 fn may_follow_city(rest: [Text], vocabulary: Vocabulary) -> Bool {
@@ -119,11 +127,4 @@ fn landmarks(parts: [Part?]) -> List<Size> {
   }
 
   found
-}
-
-fn distance_to_nearest(positions: [Size], span: Span, segments: [List<Text>]) -> Int {
-  require span.is_within(segments)
-
-  (start, end) = (span.start.position(segments), span.end.position(segments))
-  positions.map(position => max(max(start - position, position - end), 0)).min() else 0
 }

@@ -11,18 +11,6 @@ pub fn Boundary.is_within(self, segments: [List<Text>]) -> Bool {
   @segment < segments.size and @offset <= segments[@segment].size
 }
 
-// Counts the tokens before it in the whole address.
-pub fn Boundary.position(self, segments: [List<Text>]) -> Size {
-  require @is_within(segments)
-
-  var count = @offset
-  for tokens in segments[..@segment] {
-    count = Size.of(count + tokens.size) else panic("the tokens fit in memory")
-  }
-
-  count
-}
-
 pub data Span { start: Boundary, end: Boundary }
 
 pub fn Span.is_within(self, segments: [List<Text>]) -> Bool {
@@ -32,6 +20,26 @@ pub fn Span.is_within(self, segments: [List<Text>]) -> Bool {
 }
 
 pub fn Span.has_separator(self) -> Bool { @start.segment < @end.segment }
+
+// Returns the position in the whole address of each segment's first token.
+pub fn segment_starts(segments: [List<Text>]) -> List<Size> {
+  claim result.size == segments.size
+
+  var starts = List<Size>(), count: Size = 0
+  for tokens in segments {
+    starts.push(count)
+    count = Size.of(count + tokens.size) else panic("the tokens fit in memory")
+  }
+
+  starts
+}
+
+// Returns where it starts and ends in the whole address. `starts` is from segment_starts.
+pub fn Span.positions(self, starts: [Size]) -> (Int, Int) {
+  require @start.segment < starts.size and @end.segment < starts.size
+
+  (starts[@start.segment] + @start.offset, starts[@end.segment] + @end.offset)
+}
 
 // Returns the span's tokens in each of its segments.
 pub fn Span.stretches(self, segments: [List<Text>]) -> List<List<Text>> {
