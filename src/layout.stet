@@ -18,7 +18,7 @@ pub data Piece { part: Part?, words: List<Word>, starts_segment: Bool = true }
 
 pub fn Piece.tokens(self) -> List<Text> { @words.flat_map(word => word.typed) }
 
-// Whether it came from the table of slots, with nothing typed for it.
+// Whether it came from the table of places, with nothing typed for it.
 pub fn Piece.is_added(self) -> Bool { @words.all(word => word.typed.is_empty()) }
 
 pub spec fn words_in(pieces: [Piece]) -> [Word] { pieces.flat_map(piece => piece.words) }
