@@ -52,6 +52,7 @@
 
 ### Cities
 - A street that would run up to the region with no separator, end in a spelled-out type and leave no city ends at the first type that follows a name, and that's reported. A direction or a prefix is a name here only if that leaves a city of two types. So "12 North Street Lake Forest IL" is split after Street, and "12 North Lake Road MA" stays whole.
+- A spelled-out region or a later line may stand in for the city, if splitting the street would give just its last type. So "12 Oak Park Avenue New York" has the city New York, while "12 Oak Street Lake Forest Illinois" is split.
 - A city that follows a street, a unit or a box with no separator is reported if it holds a unit word or begins with a number or a lone letter.
 - A line of numbers and lone letters, such as 4B or #4, is never the city. With no unit word, it's unrecognized.
 - A number that stands alone just before the city isn't the house number, if a box, another house number or a line with a street type comes before it. For #12 and a city with no type, any earlier line will do. Without a box, a region or a postal code has to show which words are the city. Words with an abbreviated type, such as Main St, are only taken for that city in a whole address.
@@ -81,12 +82,15 @@
 - If the house number looks like an ordinal, the addressee ends at its first line with a digit. So "1500 Broadway (between 43rd and 44th St)", where 43rd is taken for the house number, keeps BETWEEN in its key.
 
 ### Places
-- Two rows have the same name if they're printed alike, so case and periods don't matter.
+- Rows with the same city and region are one place. Names are the same if they're printed alike, so case and periods don't matter, but an accent, a hyphen or an abbreviation does.
+- Spellings match as cities do in the key, so W Palm Bch is West Palm Beach if the tables have W and Bch.
+- A place with no region agrees with any, and a typed code that fits no pattern is ignored.
 - A listed 01970-1234 doesn't cover a typed 01970, and a place with no codes agrees with no valid one. If a pattern has several gaps, the part before any of them may be listed.
 - A place's standard name is printed as the table gives it, in capitals, so St Louis isn't made SAINT LOUIS. A city that's typed just that way stays so, even if several places fit.
-- Commas that the table supplies may show a postal code, as in "Cedar Key 32625", but never hide or replace one. No word that had a part may become unrecognized, and a direction will do for the street's name, so "12 North Miami FL 33101" is on North, and reported.
-- The longest city is the one with the most characters as typed.
-- A direction that such commas set off joins the street, as it does with typed ones, unless it follows a separator and begins a listed city. So "12 Main St W Palm Beach FL 33480" is on Main St W in Palm Beach, but with a comma before the W it fits no place.
-- A city that's typed with its listed separators isn't cut short to fit another place, unless the rest is its region. So "60311 Frankfurt (Oder)" fits no place, even if Frankfurt has that code. A comma won't do for listed parentheses, and "Frankfurt (oder im Hof)" has a note.
+- If commas around some words would make them a city that fits, the address is read as if it had them. They may show a postal code, as in "Cedar Key 32625". No word that had a part may become unrecognized, and the street has to keep a name. A direction will do, so "12 North Miami FL 33101" is on North, and reported.
+- If several cities fit that way, the one with the most characters as typed wins, with the doubt `:unclear_street_end`. Otherwise a typed city that fits brings no doubt about itself or its region.
+- A direction that such commas set off joins the street, as it does with typed ones, unless it follows a separator and begins a listed city that agrees with any typed region. So "12 Main St W Palm Beach FL 33480" is on Main St W in Palm Beach, but with a comma before the W it fits no place.
+- Separators inside a listed spelling don't split the city when they're typed at the same words, and aren't printed. Any will do for the slash of "Biel / Bienne", but a comma won't do for the parentheses of "Frankfurt (Oder)", and "Frankfurt (oder im Hof)" has a note.
+- A city that's typed with its listed separators isn't cut short to fit another place, unless the rest is its region. So "60311 Frankfurt (Oder)" fits no place, even if Frankfurt has that code.
 - The table may tell a city from a region, a unit, a direction or the country's name where commas alone don't, if a place then fits. So "East New York 11207" is that city, and not East in NY, and "Key W, FL" is Key West. And "12 Main St, Massachusetts 01970" gets Salem, as it does with MA. A region that's also a listed spelling stays the city, so no place fits "New York 11207".
 - A city that the street has swallowed counts as typed, if commas would show a listed city with its own region, and leave the street more than a direction. So "12 Broadway Phila Pennsylvania 91103" fits no place, and doesn't get Pasadena.
