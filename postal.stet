@@ -174,8 +174,10 @@ fn Country.key_without_addressee(self, pieces: [Piece]) -> Text {
   in_order = @layout.arrange(pieces).flatten()
   kept = without_addressee(in_order, @vocabulary)
 
-  // Neither step adds a piece.
+  // Arranging them adds no piece.
   prove every piece in in_order { key.has_no_number_in_country(piece) }
+
+  // Nor does leaving out the addressee.
   prove every piece in kept { key.has_no_number_in_country(piece) }
 
   // The two lists have the same numbered pieces, so they have the same numbers.
